@@ -1,0 +1,107 @@
+// The country between the fens and the fair: its places, and the ways that join them.
+import json { Json }
+import ./measures { quarters_a_mile }
+
+// Whoever buys geese at a spot, and how many farthings they give for a pound.
+pub table Buyer | title: Str            | rate: Int {
+  cottager      | "A cottager"          | 7
+  higgler       | "The village higgler" | 9
+  poulterer     | "The town poulterer"  | 13
+  fair          | "The Goose Fair"      | 22
+}
+
+pub table Place | title: Str     | buyer: Buyer | has_tar: Bool {
+  sedge_end     | "Sedge End"    | :higgler     | true
+  thorney       | "Thorney"      | :higgler     | false
+  saltby        | "Saltby"       | :poulterer   | true
+  barley_cross  | "Barley Cross" | :higgler     | false
+  otterford     | "Otterford"    | :poulterer   | true
+  eelpool       | "Eelpool"      | :higgler     | false
+  high_wold     | "High Wold"    | :higgler     | false
+  crowhurst     | "Crowhurst"    | :higgler     | false
+  quilling      | "Quilling"     | :poulterer   | true
+  sheafley      | "Sheafley"     | :poulterer   | true
+  tollerton     | "Tollerton"    | :poulterer   | true
+  nether_haze   | "Nether Haze"  | :higgler     | false
+  windle        | "Windle"       | :higgler     | false
+  maltham       | "Maltham"      | :poulterer   | true
+  aldminster    | "Aldminster"   | :fair        | false
+}
+
+pub const home = Place.sedge_end
+pub const fair_town = Place.aldminster
+
+pub table Surface | title: Str {
+  turnpike        | "Turnpike"
+  lane            | "Lane"
+  stubble         | "Fields"
+}
+
+// A way is only ever walked toward the fair.
+pub table Way    | from: Place   | to: Place     | surface: Surface | miles: Int {
+  parsons_path   | :sedge_end    | :thorney      | :stubble         | 15
+  long_drift     | :sedge_end    | :otterford    | :lane            | 33
+  fen_causeway   | :sedge_end    | :saltby       | :turnpike        | 19
+  thorn_lane     | :thorney      | :barley_cross | :lane            | 18
+  otterford_road | :thorney      | :otterford    | :turnpike        | 20
+  withy_lane     | :saltby       | :otterford    | :lane            | 16
+  salt_road      | :saltby       | :crowhurst    | :turnpike        | 34
+  eel_path       | :saltby       | :eelpool      | :stubble         | 16
+  wold_lane      | :barley_cross | :high_wold    | :lane            | 17
+  barley_path    | :barley_cross | :high_wold    | :stubble         | 16
+  wold_road      | :otterford    | :high_wold    | :turnpike        | 22
+  mill_path      | :otterford    | :crowhurst    | :stubble         | 15
+  crow_lane      | :eelpool      | :crowhurst    | :lane            | 22
+  quilling_road  | :eelpool      | :quilling     | :turnpike        | 18
+  ridge_road     | :high_wold    | :sheafley     | :turnpike        | 16
+  hollow_lane    | :high_wold    | :tollerton    | :lane            | 19
+  tollerton_road | :crowhurst    | :tollerton    | :turnpike        | 16
+  haze_lane      | :crowhurst    | :nether_haze  | :lane            | 21
+  widows_path    | :quilling     | :nether_haze  | :stubble         | 16
+  slough_lane    | :quilling     | :nether_haze  | :lane            | 17
+  windle_lane    | :sheafley     | :windle       | :lane            | 16
+  squires_path   | :sheafley     | :windle       | :stubble         | 15
+  gallows_lane   | :tollerton    | :windle       | :lane            | 17
+  kings_road     | :tollerton    | :aldminster   | :turnpike        | 29
+  malt_path      | :tollerton    | :maltham      | :stubble         | 18
+  maltham_road   | :nether_haze  | :maltham      | :turnpike        | 15
+  beggars_lane   | :nether_haze  | :aldminster   | :lane            | 30
+  minster_lane   | :windle       | :aldminster   | :lane            | 16
+  north_road     | :windle       | :aldminster   | :turnpike        | 15
+  abbey_path     | :maltham      | :aldminster   | :stubble         | 15
+}
+
+pub Buyer is Json
+pub Place is Json
+pub Way is Json
+
+// No way leads back, and a drover with an empty purse is never trapped behind toll gates.
+claim every way: Way { Int(way.from) < Int(way.to) }
+
+claim every place: Place {
+  place == fair_town or any way: Way { way.from == place and way.surface != :turnpike }
+}
+
+// Selling along the way is always selling cheaply.
+claim every buyer: Buyer { buyer == :fair or buyer.rate < Buyer.fair.rate }
+
+pub const toll_a_score = 12
+
+// In quarter miles.
+pub fn Way.length(self) -> Int { @miles * quarters_a_mile }
+
+// The gatekeeper counts every head, in the cart or out of it, and rounds up to the penny.
+pub fn Way.toll(self, geese: Size) -> Int {
+  if @surface == :turnpike { (geese * toll_a_score).ceil_div(20) } else { 0 }
+}
+
+pub fn Place.ways_out(self) -> List<Way> { Way.all.filter(way => way.from == self) }
+
+// The length of the shortest route from here to the fair.
+pub fn Place.distance_to_fair(self) -> Int { distances_to_fair[Int(self)] }
+
+const distances_to_fair: List<Int> = Place.all.map(shortest_route)
+
+fn shortest_route(place: Place) -> Int {
+  place.ways_out().map(way => way.length() + shortest_route(way.to)).min() else 0
+}
