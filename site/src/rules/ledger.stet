@@ -1,0 +1,73 @@
+// The drover's account book. The purse is kept inside it, so money can't move without an entry.
+import json { Json }
+import ./country { Buyer, Way }
+import ./goose { Breed }
+
+pub type Expense = cart_hire | shoeing(geese: Int) | toll(Way) | grazing(Way)
+
+// `bird` is the goose's position in the flock.
+pub data Sale { bird: Int, ounces: Int, buyer: Buyer }
+
+pub type Item = purchase(breed: Breed, count: Int) | expense(Expense) | sale(Sale)
+
+// `pence` is negative for money that's paid out.
+pub data Entry { day: Int, item: Item, pence: Int }
+
+pub data CantAfford { price: Int }
+
+pub type Ledger {
+  pub readonly opening: Int,
+  pub readonly entries: List<Entry>,
+  pub readonly purse: Int,
+}
+  // The ledger balances to the penny, and the drover is never in debt.
+  claim @purse == @opening + @entries.sum(entry => entry.pence)
+  claim @purse >= 0
+
+pub Expense is Json
+pub Sale is Json
+pub Item is Json
+pub Entry is Json
+pub Ledger is Json
+
+pub fn Ledger.new(opening: Size) -> Ledger { Ledger { opening, entries: [], purse: opening } }
+
+pub fn Ledger.record(edit self, entry: Entry) {
+  claim fails == (old @purse + entry.pence < 0)
+  claim if fails { identical(self, old self) } else { @entries == old @entries + [entry] }
+  claim @opening == old @opening
+
+  if @purse + entry.pence < 0 { fail CantAfford { price: -entry.pence } }
+  @entries.push(entry)
+  @purse += entry.pence
+}
+
+pub fn Entry.geese_bought(self) -> Int {
+  if @item is :purchase(_, count) { count } else { 0 }
+}
+
+// The headings under which the year's accounts are summed.
+pub table Heading | title: Str {
+  geese           | "Geese bought"
+  cart            | "Cart hire"
+  shoeing         | "Shoeing"
+  tolls           | "Tolls"
+  grazing         | "Grazing"
+  wayside         | "Sold along the way"
+  fair            | "Sold at the fair"
+}
+
+pub fn Entry.heading(self) -> Heading {
+  match @item {
+    :purchase(_, _) => :geese
+    :expense(:cart_hire) => :cart
+    :expense(:shoeing(_)) => :shoeing
+    :expense(:toll(_)) => :tolls
+    :expense(:grazing(_)) => :grazing
+    :sale(sale) => if sale.buyer == :fair { :fair } else { :wayside }
+  }
+}
+
+pub fn Ledger.total(self, heading: Heading) -> Int {
+  @entries.sum(entry => if entry.heading() == heading { entry.pence } else { 0 })
+}
