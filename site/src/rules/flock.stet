@@ -1,0 +1,184 @@
+// Every goose that was bought this year, and the ledger that accounts for them.
+import json { Json }
+import ./country { Buyer }
+import ./goose { Breed, Goose, Percent }
+import ./ledger { Entry, Expense, Ledger, Sale }
+import ./weather { Going }
+
+// `hire` is in pence, for the whole drove.
+pub table Cart | title: Str            | seats: Int | hire: Int {
+  trap         | "Your own trap"       | 2          | 0
+  tumbril      | "The miller's cart"   | 5          | 48
+  wagon        | "The carrier's wagon" | 10         | 156
+}
+
+pub type Status = walking | riding | sold(buyer: Buyer, pence: Int)
+pub data Bird { goose: Goose, status: Status = :walking }
+
+pub fn Bird.is_walking(self) -> Bool { @status is :walking }
+pub fn Bird.is_riding(self) -> Bool { @status is :riding }
+pub fn Bird.is_sold(self) -> Bool { @status is :sold(_, _) }
+
+fn Bird.takings(self) -> Int {
+  if @status is :sold(_, pence) { pence } else { 0 }
+}
+
+fn takings_in(entry: Entry) -> Int {
+  if entry.item is :sale(_) { entry.pence } else { 0 }
+}
+
+pub type Refusal = no_such_bird | cart_is_full
+
+// A bird is known by its position in `birds`, from which it's never removed.
+pub type Flock {
+  pub readonly birds: List<Bird>,
+  pub readonly cart: Cart,
+  pub readonly ledger: Ledger,
+}
+  // Every goose that the ledger paid for is walking, riding or recorded there as sold.
+  claim @ledger.entries.sum(entry => entry.geese_bought())
+    == @birds.count(bird => bird.is_walking())
+      + @birds.count(bird => bird.is_riding())
+      + @ledger.entries.count(entry => entry.item is :sale(_))
+  // Each sold bird fetched the price of its weight, and that money is what the ledger took in.
+  claim every bird in @birds {
+    if bird.status is :sold(buyer, pence) { pence == bird.goose.worth(buyer.rate) }
+  }
+  claim @birds.sum(bird => bird.takings()) == @ledger.entries.sum(takings_in)
+  claim @birds.count(bird => bird.is_riding()) <= @cart.seats
+
+pub Cart is Json
+pub Status is Json
+pub Bird is Json
+pub Flock is Json
+
+// Opens the year's accounts by hiring the cart.
+pub fn Flock.new(purse: Size, cart: Cart) -> Flock {
+  var accounts = Ledger(purse)
+  if cart.hire > 0 {
+    accounts.record(Entry { day: 1, item: :expense(:cart_hire), pence: -cart.hire })
+  }
+
+  Flock { birds: [], cart, ledger: accounts }
+}
+
+pub fn Flock.walking(self) -> Size { @birds.count(bird => bird.is_walking()) }
+pub fn Flock.riding(self) -> Size { @birds.count(bird => bird.is_riding()) }
+pub fn Flock.sold(self) -> Size { @birds.count(bird => bird.is_sold()) }
+pub fn Flock.in_hand(self) -> Size { @birds.count(bird => not bird.is_sold()) }
+
+pub fn Flock.geese_in_hand(self) -> List<Goose> {
+  @birds.filter(bird => not bird.is_sold()).map(bird => bird.goose)
+}
+
+pub fn Flock.ounces(self) -> Int { @geese_in_hand().sum(goose => goose.ounces) }
+
+pub fn Flock.has_in_hand(self, id: Int) -> Bool {
+  0 <= id < @birds.size and not @birds[id].is_sold()
+}
+
+pub fn Flock.buy(edit self, breed: Breed, geese: [Goose]) {
+  @ledger.record(Entry {
+    day: 1,
+    item: :purchase(breed, geese.size),
+    pence: -breed.price * geese.size,
+  })
+
+  @birds.append(geese.map(goose => Bird { goose }))
+}
+
+pub fn Flock.pay(edit self, day: Int, expense: Expense, pence: Size) {
+  @ledger.record(Entry { day, item: :expense(expense), pence: -pence })
+}
+
+pub fn Flock.sell(edit self, id: Int, day: Int, buyer: Buyer) {
+  // No goose is sold twice, and selling one leaves the others alone.
+  claim succeeds == old @has_in_hand(id)
+  claim if fails { identical(self, old self) }
+  claim @birds.size == old @birds.size
+  claim every other, bird in old @birds {
+    @birds[other] == if other == id { bird.sold_to(buyer) } else { bird }
+  }
+
+  if not @has_in_hand(id) { fail Refusal.no_such_bird }
+  goose = @birds[id].goose
+  pence = goose.worth(buyer.rate)
+  @ledger.record(Entry { day, item: :sale(Sale { bird: id, ounces: goose.ounces, buyer }), pence })
+  @birds[id].status = :sold(buyer, pence)
+}
+
+pub fn Flock.sell_all(edit self, day: Int, buyer: Buyer) {
+  claim succeeds
+  claim @birds.size == old @birds.size
+  claim every id, bird in old @birds { @birds[id] == bird.sold_to(buyer) }
+
+  for id in 0..@birds.size {
+    if @has_in_hand(id) { @sell(id, day, buyer) }
+  }
+}
+
+spec fn Bird.sold_to(self, buyer: Buyer) -> Bird {
+  if @is_sold() {
+    self
+  } else {
+    Bird { goose: @goose, status: :sold(buyer, @goose.worth(buyer.rate)) }
+  }
+}
+
+pub fn Flock.lift(edit self, id: Int) {
+  if not @has_in_hand(id) { fail Refusal.no_such_bird }
+  if @birds[id].is_walking() and @riding() >= @cart.seats { fail Refusal.cart_is_full }
+  @birds[id].status = :riding
+}
+
+pub fn Flock.set_down(edit self, id: Int) {
+  if not @has_in_hand(id) { fail Refusal.no_such_bird }
+  @birds[id].status = :walking
+}
+
+// Gives the cart's seats to the sorest birds.
+pub fn Flock.cart_the_sorest(edit self) {
+  var ids = List.filled_by(@birds.size, id => id).filter(id => @has_in_hand(id))
+  for id in ids { @set_down(id) }
+
+  ids.retain(id => @birds[id].goose.soreness > 0)
+  ids.sort_by(id => -@birds[id].goose.soreness)
+  ids.truncate(@cart.seats)
+  for id in ids { @lift(id) }
+}
+
+// The sorest bird on foot, who is the one that the rest wait for.
+pub fn Flock.straggler(self) -> Int? {
+  worst = try @birds.filter(bird => bird.is_walking()).map(bird => bird.goose.soreness).max()
+  @birds.find_where(bird => bird.is_walking() and bird.goose.soreness == worst)
+}
+
+// The quarter miles that the flock can cover in a day.
+pub fn Flock.pace(self, going: Going) -> Int {
+  // No bird is driven faster than it can walk, and the flock goes no slower than it has to.
+  claim every bird in @birds {
+    if bird.is_walking() { result <= bird.goose.pace(going) }
+  }
+
+  claim if any bird in @birds { bird.is_walking() } {
+    any bird in @birds { bird.is_walking() and result == bird.goose.pace(going) }
+  } else {
+    result == going.pace
+  }
+
+  claim 0 < result <= going.pace
+
+  @birds.filter(bird => bird.is_walking()).map(bird => bird.goose.pace(going)).min() else going.pace
+}
+
+// Changes each goose that's still in hand. `change` is told whether it's riding.
+pub fn Flock.tend(edit self, change: fn(edit Goose, Bool)) {
+  for edit bird in @birds {
+    if not bird.is_sold() { change(edit bird.goose, bird.is_riding()) }
+  }
+}
+
+pub fn Flock.tread_on_thorn(edit self, id: Int) {
+  if not @has_in_hand(id) { fail Refusal.no_such_bird }
+  @birds[id].goose.tread_on_thorn()
+}
