@@ -5,6 +5,8 @@ import ./goose { Breed, Goose, Percent }
 import ./ledger { Entry, Expense, Ledger, Sale }
 import ./weather { Going }
 
+pub const shoeing_a_goose = 2
+
 // `hire` is in pence, for the whole drove.
 pub table Cart | title: Str            | seats: Int | hire: Int {
   trap         | "Your own trap"       | 2          | 0
@@ -27,7 +29,7 @@ fn takings_in(entry: Entry) -> Int {
   if entry.item is :sale(_) { entry.pence } else { 0 }
 }
 
-pub type Refusal = no_such_bird | cart_is_full
+pub type Refusal = no_such_bird | cart_is_full | already_shod
 
 // A bird is known by its position in `birds`, from which it's never removed.
 pub type Flock {
@@ -89,6 +91,17 @@ pub fn Flock.buy(edit self, breed: Breed, geese: [Goose]) {
 
 pub fn Flock.pay(edit self, day: Int, expense: Expense, pence: Size) {
   @ledger.record(Entry { day, item: :expense(expense), pence: -pence })
+}
+
+// Birds whose tar is still fresh aren't shod again, or charged for.
+pub fn Flock.needing_shoes(self) -> Size { @geese_in_hand().count(goose => goose.tar < 100) }
+
+pub fn Flock.shoeing_price(self) -> Int { @needing_shoes() * shoeing_a_goose }
+
+pub fn Flock.shoe(edit self, day: Int) {
+  if @needing_shoes() == 0 { fail Refusal.already_shod }
+  @pay(day, :shoeing(@needing_shoes()), @shoeing_price())
+  @tend((goose, _) => goose.tar = 100)
 }
 
 pub fn Flock.sell(edit self, id: Int, day: Int, buyer: Buyer) {

@@ -1,9 +1,10 @@
 // The drover's account book. The purse is kept inside it, so money can't move without an entry.
 import json { Json }
 import ./country { Buyer, Way }
+import ./fields { Farm }
 import ./goose { Breed }
 
-pub type Expense = cart_hire | shoeing(geese: Int) | toll(Way) | grazing(Way)
+pub type Expense = cart_hire | shoeing(geese: Int) | toll(Way) | grazing(Farm)
 
 // `bird` is the goose's position in the flock.
 pub data Sale { bird: Int, ounces: Int, buyer: Buyer }

@@ -1,0 +1,162 @@
+// One year's journey to the fair, a day at a time.
+import json { Json }
+import random
+import ./country { Way }
+import ./fields { Countryside, Farm, Field, farm_on }
+import ./flock { Flock }
+import ./trail { Trail }
+import ./weather { Going, Weather, days_to_fair, going_on, season_weather }
+
+// How much soreness goes in a night, or in a day spent each of these ways.
+const relief_overnight = 3
+const relief_riding = 9
+const relief_grazing = 7
+const relief_resting = 18
+
+// `straggler` is the bird that set the pace, and `pricked` is one that ended the day on a thorn.
+pub data March { way: Way, quarters: Int, did_arrive: Bool, straggler: Int?, pricked: Int? }
+pub type Day = walked(March) | grazed(farm: Farm, ounces: Int) | rested
+
+pub type Obstacle = drove_is_over | no_such_way | nothing_to_graze | no_tar_here
+
+pub type Drove {
+  seed: Int,
+  pub readonly weather: List<Weather>,
+  pub readonly diary: List<Day>,
+  pub readonly trail: Trail,
+  pub readonly flock: Flock,
+  pub readonly land: Countryside,
+}
+  // A drove lasts six weeks at most, and no goose is left unsold at its end.
+  claim @diary.size <= days_to_fair
+  claim if @diary.size == days_to_fair or @trail.is_at_fair() {
+    every bird in @flock.birds { bird.is_sold() }
+  }
+  claim @weather.size == days_to_fair
+
+pub March is Json
+pub Day is Json
+pub Drove is Json
+
+pub fn Drove.new(seed: Int, take flock: Flock, take land: Countryside) -> Drove {
+  Drove { seed, weather: season_weather(seed), diary: [], trail: Trail(), flock, land }
+}
+
+pub fn Drove.is_over(self) -> Bool { @flock.birds.all(bird => bird.is_sold()) }
+pub fn Drove.today(self) -> Int { min(@diary.size + 1, days_to_fair) }
+pub fn Drove.days_left(self) -> Int { days_to_fair - @diary.size }
+pub fn Drove.weather_today(self) -> Weather { @weather[@today() - 1] }
+pub fn Drove.going(self, way: Way) -> Going { going_on(way.surface, @weather_today()) }
+pub fn Drove.field(self) -> Field? { @land.field(try farm_on(try @trail.way())) }
+
+// A toll is paid once, at the gate.
+pub fn Drove.toll(self, way: Way) -> Int {
+  if @trail.to_go > 0 { 0 } else { way.toll(@flock.in_hand()) }
+}
+
+// How far today's walk would go. The flock stops for the night at any place that it reaches.
+pub fn Drove.reach(self, way: Way) -> Int { min(@flock.pace(@going(way)), @trail.left_of(way)) }
+
+pub fn Drove.walk(edit self, way: Way) {
+  claim succeeds
+    == old (not @is_over() and @trail.can_take(way) and @toll(way) <= @flock.ledger.purse)
+  claim if fails { identical(self, old self) }
+
+  // The slowest walking bird sets the day's distance, unless the way ends sooner.
+  claim if succeeds {
+    @trail.traveled() - old @trail.traveled()
+      == old min(@flock.pace(@going(way)), @trail.left_of(way))
+  }
+
+  // On arrival, the fair buys every goose that was still in hand.
+  claim if succeeds and @trail.is_at_fair() {
+    every id, bird in old @flock.birds {
+      bird.is_sold() or @flock.birds[id].status is :sold(:fair, _)
+    }
+  }
+
+  if @is_over() { fail Obstacle.drove_is_over }
+  if not @trail.can_take(way) { fail Obstacle.no_such_way }
+  if @toll(way) > 0 { @flock.pay(@today(), :toll(way), @toll(way)) }
+
+  (going, march) = (@going(way), @march_on(way))
+  @flock.tend((goose, is_riding) => {
+    if not is_riding { goose.walk(march.quarters, going) }
+    goose.mend(if is_riding { relief_riding } else { relief_overnight })
+  })
+
+  if march.pricked is some(id) { @flock.tread_on_thorn(id) }
+  @end_day(:walked(march))
+}
+
+fn Drove.march_on(self, way: Way) -> March {
+  quarters = @reach(way)
+  did_arrive = quarters == @trail.left_of(way)
+  March { way, quarters, did_arrive, straggler: @flock.straggler(), pricked: @thorn_on(way) }
+}
+
+// Thorns lie under the hedges, so there are none on a turnpike.
+fn Drove.thorn_on(self, way: Way) -> Int? {
+  var rng = random.stream(@seed, 1000 + @today())
+  if way.surface == :turnpike or rng.below(5) > 0 { return none }
+  id = rng.below(@flock.birds.size)
+  if @flock.birds[id].is_walking() { id } else { none }
+}
+
+// The ounces that a day's grazing here would put on the whole flock.
+pub fn Drove.gleanings(self) -> Int {
+  ration = @ration()
+  @flock.geese_in_hand().sum(goose => goose.appetite(ration))
+}
+
+pub fn Drove.ration(self) -> Size {
+  if @field() is some(field) and @flock.in_hand() > 0 { field.ration(@flock.in_hand()) } else { 0 }
+}
+
+pub fn Drove.graze(edit self) {
+  claim if fails { identical(self, old self) }
+
+  if @is_over() { fail Obstacle.drove_is_over }
+  field = @field() else fail Obstacle.nothing_to_graze
+  (ration, eaten) = (@ration(), @gleanings())
+  if eaten == 0 { fail Obstacle.nothing_to_graze }
+
+  @flock.pay(@today(), :grazing(field.farm), field.fee(@flock.in_hand()))
+  @flock.tend((goose, _) => {
+    goose.ounces += goose.appetite(ration)
+    goose.mend(relief_grazing)
+  })
+
+  @land.glean(field.farm, eaten)
+  @end_day(:grazed(field.farm, eaten))
+}
+
+pub fn Drove.rest(edit self) {
+  claim fails == old @is_over()
+  claim if fails { identical(self, old self) }
+
+  if @is_over() { fail Obstacle.drove_is_over }
+  @flock.tend((goose, _) => goose.mend(relief_resting))
+  @end_day(:rested)
+}
+
+// The flock is sold when it reaches the fair, or to whoever is at hand when time runs out.
+fn Drove.end_day(edit self, day: Day) {
+  proved require @diary.size < days_to_fair
+
+  if day is :walked(march) { @trail.advance(march.way, march.quarters) }
+  @diary.push(day)
+  if @trail.is_at_fair() or @diary.size == days_to_fair {
+    @flock.sell_all(@diary.size, @trail.buyer())
+  }
+}
+
+pub fn Drove.shoe(edit self) {
+  if not @trail.has_tar() { fail Obstacle.no_tar_here }
+  @flock.shoe(@today())
+}
+
+pub fn Drove.lift(edit self, id: Int) { @flock.lift(id) }
+pub fn Drove.set_down(edit self, id: Int) { @flock.set_down(id) }
+pub fn Drove.cart_the_sorest(edit self) { @flock.cart_the_sorest() }
+pub fn Drove.sell(edit self, id: Int) { @flock.sell(id, @today(), @trail.buyer()) }

@@ -1,0 +1,84 @@
+import ./goose { Goose }
+import ./ledger { CantAfford }
+
+// Ten-pound saddlebacks under a fine sky, with this much left in the purse.
+fn drove_of(geese: Size, pence: Size) -> Drove {
+  var flock = Flock(geese * 33 + pence, :trap)
+  flock.buy(:saddleback, List.filled(geese, Goose { breed: :saddleback, ounces: 160 }))
+  Drove { ..Drove(1, flock, Countryside()), weather: List.filled(42, Weather.fine) }
+}
+
+fn Drove.follow(edit self, route: [Way]) {
+  for way in route {
+    while @trail.place() != way.to { @walk(way) }
+  }
+}
+
+test "a toll is paid once, and bare feet slow the flock day by day" {
+  var drove = drove_of(20, 100)
+  drove.walk(:fen_causeway)
+  expect (drove.trail.traveled(), drove.flock.ledger.purse) == (28, 88)
+
+  // Seven miles leave each bird 37 - 3 sore, which takes a quarter off its pace.
+  drove.walk(:fen_causeway)
+  expect (drove.trail.traveled(), drove.flock.ledger.purse) == (28 + 21, 88)
+}
+
+test "a way has to start here, and its toll has to be found" {
+  var drove = drove_of(20, 11)
+  expect drove.walk(:kings_road) fails Obstacle.no_such_way
+  expect drove.walk(:fen_causeway) fails CantAfford { price: 12 }
+  drove.walk(:long_drift)
+  expect drove.walk(:parsons_path) fails Obstacle.no_such_way
+}
+
+test "a bird in the cart keeps its weight and its feet" {
+  var drove = drove_of(2, 100)
+  drove.lift(0)
+  drove.walk(:fen_causeway)
+  expect drove.flock.geese_in_hand().map(goose => (goose.ounces, goose.soreness))
+    == [(160, 0), (156, 34)]
+}
+
+test "grazing moves weight from the field to the flock, for a fee" {
+  var drove = drove_of(20, 19)
+  expect drove.graze() fails Obstacle.nothing_to_graze
+  drove.walk(:parsons_path)
+  drove.graze()
+  expect drove.flock.ounces() == 20 * (160 - 1 + 11)
+  expect drove.land.field(:parsons_piece).eaten == 220
+  expect drove.graze() fails CantAfford { price: 10 }
+}
+
+test "geese are shod only where there's tar, and only if they need it" {
+  var drove = drove_of(3, 100)
+  drove.shoe()
+  drove.lift(0)
+  drove.walk(:fen_causeway)
+  expect drove.shoe() fails Obstacle.no_tar_here
+  drove.follow([:fen_causeway])
+  drove.shoe()
+  expect drove.flock.ledger.total(:shoeing) == -(3 + 2) * 2
+}
+
+// Riding, these take 6, 4, 3 and 5 days.
+const direct_route: List<Way> = [:long_drift, :mill_path, :tollerton_road, :kings_road]
+
+test "a flock that arrives on the last day is sold at the fair" {
+  var drove = drove_of(1, 2)
+  drove.lift(0)
+  for _ in 0..24 { drove.rest() }
+
+  drove.follow(direct_route)
+  expect (drove.diary.size, drove.flock.ledger.purse) == (42, 55)
+  expect drove.rest() fails Obstacle.drove_is_over
+}
+
+test "a flock that's a day late is sold at the roadside" {
+  var drove = drove_of(1, 2)
+  drove.lift(0)
+  for _ in 0..25 { drove.rest() }
+
+  expect drove.follow(direct_route) fails Obstacle.drove_is_over
+  expect drove.flock.birds[0].status == :sold(:cottager, 17)
+}
