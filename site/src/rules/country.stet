@@ -7,7 +7,7 @@ pub table Buyer | title: Str            | rate: Int {
   cottager      | "A cottager"          | 7
   higgler       | "The village higgler" | 9
   poulterer     | "The town poulterer"  | 13
-  fair          | "The Goose Fair"      | 22
+  fair          | "The Goose Fair"      | 24
 }
 
 pub table Place | title: Str     | buyer: Buyer | has_tar: Bool {

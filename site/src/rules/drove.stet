@@ -17,6 +17,17 @@ const relief_resting = 18
 pub data March { way: Way, quarters: Int, did_arrive: Bool, straggler: Int?, pricked: Int? }
 pub type Day = walked(March) | grazed(farm: Farm, ounces: Int) | rested
 
+// All that a drover can do on the road. Only the first three take a day.
+pub type Step =
+  | walk(Way)
+  | graze
+  | rest
+  | shoe
+  | lift(bird: Int)
+  | set_down(bird: Int)
+  | cart_the_sorest
+  | sell(birds: List<Int>)
+
 pub type Obstacle = drove_is_over | no_such_way | nothing_to_graze | no_tar_here
 
 pub type Drove {
@@ -156,7 +167,15 @@ pub fn Drove.shoe(edit self) {
   @flock.shoe(@today())
 }
 
-pub fn Drove.lift(edit self, id: Int) { @flock.lift(id) }
-pub fn Drove.set_down(edit self, id: Int) { @flock.set_down(id) }
-pub fn Drove.cart_the_sorest(edit self) { @flock.cart_the_sorest() }
-pub fn Drove.sell(edit self, id: Int) { @flock.sell(id, @today(), @trail.buyer()) }
+pub fn Drove.take_step(edit self, step: Step) {
+  match step {
+    :walk(way) => @walk(way)
+    :graze => @graze()
+    :rest => @rest()
+    :shoe => @shoe()
+    :lift(bird) => @flock.lift(bird)
+    :set_down(bird) => @flock.set_down(bird)
+    :cart_the_sorest => @flock.cart_the_sorest()
+    :sell(birds) => for bird in birds { @flock.sell(bird, @today(), @trail.buyer()) }
+  }
+}

@@ -19,9 +19,9 @@ test "a toll is paid once, and bare feet slow the flock day by day" {
   drove.walk(:fen_causeway)
   expect (drove.trail.traveled(), drove.flock.ledger.purse) == (28, 88)
 
-  // Seven miles leave each bird 37 - 3 sore, which takes a quarter off its pace.
+  // Seven miles leave each bird 28 - 3 sore, which takes 1¼ miles off its pace.
   drove.walk(:fen_causeway)
-  expect (drove.trail.traveled(), drove.flock.ledger.purse) == (28 + 21, 88)
+  expect (drove.trail.traveled(), drove.flock.ledger.purse) == (28 + 23, 88)
 }
 
 test "a way has to start here, and its toll has to be found" {
@@ -34,10 +34,10 @@ test "a way has to start here, and its toll has to be found" {
 
 test "a bird in the cart keeps its weight and its feet" {
   var drove = drove_of(2, 100)
-  drove.lift(0)
+  drove.take_step(:lift(0))
   drove.walk(:fen_causeway)
   expect drove.flock.geese_in_hand().map(goose => (goose.ounces, goose.soreness))
-    == [(160, 0), (156, 34)]
+    == [(160, 0), (156, 25)]
 }
 
 test "grazing moves weight from the field to the flock, for a fee" {
@@ -53,7 +53,7 @@ test "grazing moves weight from the field to the flock, for a fee" {
 test "geese are shod only where there's tar, and only if they need it" {
   var drove = drove_of(3, 100)
   drove.shoe()
-  drove.lift(0)
+  drove.take_step(:lift(0))
   drove.walk(:fen_causeway)
   expect drove.shoe() fails Obstacle.no_tar_here
   drove.follow([:fen_causeway])
@@ -66,17 +66,17 @@ const direct_route: List<Way> = [:long_drift, :mill_path, :tollerton_road, :king
 
 test "a flock that arrives on the last day is sold at the fair" {
   var drove = drove_of(1, 2)
-  drove.lift(0)
+  drove.take_step(:lift(0))
   for _ in 0..24 { drove.rest() }
 
   drove.follow(direct_route)
-  expect (drove.diary.size, drove.flock.ledger.purse) == (42, 55)
+  expect (drove.diary.size, drove.flock.ledger.purse) == (42, 60)
   expect drove.rest() fails Obstacle.drove_is_over
 }
 
 test "a flock that's a day late is sold at the roadside" {
   var drove = drove_of(1, 2)
-  drove.lift(0)
+  drove.take_step(:lift(0))
   for _ in 0..25 { drove.rest() }
 
   expect drove.follow(direct_route) fails Obstacle.drove_is_over

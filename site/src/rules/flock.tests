@@ -47,6 +47,6 @@ test "a goose is sold once, and then can't be carted" {
   expect flock.sell(0, 1, :poulterer) fails Refusal.no_such_bird
   expect flock.lift(0) fails Refusal.no_such_bird
   flock.sell_all(2, :fair)
-  expect flock.ledger.purse == 240 - 66 + 17 + 55
+  expect flock.ledger.purse == 240 - 66 + 17 + 60
   expect (flock.walking(), flock.riding(), flock.sold()) == (0, 0, 2)
 }

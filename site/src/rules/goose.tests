@@ -3,13 +3,13 @@ const ten_pounder = Goose { breed: :saddleback, ounces: 160 }
 test "five miles of turnpike cost weight, and bruise bare feet" {
   var goose = ten_pounder
   goose.walk(20, :hard)
-  expect (goose.ounces, goose.soreness, goose.feet()) == (157, 26, :tender)
+  expect (goose.ounces, goose.soreness, goose.feet()) == (157, 20, :tender)
 }
 
 test "tar and sand take most of the bruising, and wear away" {
   var goose = Goose { ..ten_pounder, tar: 100 }
   goose.walk(20, :hard)
-  expect (goose.ounces, goose.soreness, goose.tar) == (157, 10, 87)
+  expect (goose.ounces, goose.soreness, goose.tar) == (157, 8, 89)
 }
 
 test "sore feet slow a goose, but never stop it" {
@@ -23,9 +23,9 @@ test "a goose stops eating at its breed's prime weight" {
   expect Goose { ..ten_pounder, ounces: 252 }.appetite(9) == 4
 }
 
-test "ten pounds at fivepence halfpenny fetch 4s 7d" {
-  expect ten_pounder.worth(22) == 55
-  expect Goose { ..ten_pounder, ounces: 162 }.worth(22) == 55
+test "ten pounds at sixpence fetch five shillings" {
+  expect ten_pounder.worth(24) == 60
+  expect Goose { ..ten_pounder, ounces: 162 }.worth(24) == 60
 }
 
 test "a new bird is lean, sound and barefoot" (breed: Breed, seed: Int, position: u8) {

@@ -35,8 +35,8 @@ pub fn season_weather(seed: Int) -> List<Weather> {
 // rest are what ten miles cost it: ounces of weight, soreness if it's barefoot, and tar if it
 // isn't.
 pub table Going | title: Str | pace: Int | wasting: Int | bruising: Int | scuffing: Int {
-  hard          | "hard"     | 28        | 5            | 52            | 26
-  baking        | "baking"   | 26        | 7            | 60            | 44
+  hard          | "hard"     | 28        | 5            | 40            | 22
+  baking        | "baking"   | 26        | 7            | 46            | 36
   soft          | "soft"     | 22        | 4            | 26            | 16
   dusty         | "dusty"    | 22        | 6            | 30            | 22
   muddy         | "muddy"    | 13        | 9            | 30            | 50

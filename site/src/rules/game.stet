@@ -1,0 +1,124 @@
+// A drover's career: one drove after another, each paid for by the last.
+import json { Json }
+import ./drove { Drove, Step }
+import ./fields { Countryside, Farm }
+import ./goose { Breed }
+import ./measures { pence_a_pound }
+import ./order { Order }
+
+pub const first_purse = 3 * pence_a_pound
+
+// A drover who has saved this much can afford a farm, which is the goal of the game.
+pub const price_of_a_farm = 25 * pence_a_pound
+
+pub data Homestead { purse: Size, land: Countryside }
+pub type Stage = at_home(Homestead) | away(Drove)
+
+// A finished year, with the purse before and after it.
+pub data Season { geese: Int, sold_at_fair: Int, opening: Int, closing: Int }
+
+pub type Move = set_out(Order) | on_the_road(Step) | let_boy_load_cart(Bool) | go_home
+
+pub data OutOfTurn {}
+
+pub type Game {
+  seed: u32,
+  pub readonly past: List<Season>,
+  pub readonly stage: Stage,
+  pub readonly boy_loads_cart: Bool,
+}
+
+pub Homestead is Json
+pub Stage is Json
+pub Season is Json
+pub Game is Json
+
+pub fn Game.new(seed: u32) -> Game {
+  stage = Stage.at_home(Homestead { purse: first_purse, land: Countryside() })
+  Game { seed, past: [], stage, boy_loads_cart: false }
+}
+
+pub fn Game.year(self) -> Int { @past.size + 1 }
+
+// This decides the year's birds, weather and thorns, so reloading the page can't change them.
+pub fn Game.luck(self) -> Int { Int(@seed) * 1000 + @year() }
+
+pub fn Game.purse(self) -> Int {
+  match @stage {
+    :at_home(home) => home.purse
+    :away(drove) => drove.flock.ledger.purse
+  }
+}
+
+// Returns false if the rules don't allow the move.
+pub fn Game.play(edit self, move: Move) -> Bool {
+  claim result or identical(self, old self)
+
+  var next = copy self
+  next.apply(move) catch _ { return false }
+  self = next
+  true
+}
+
+fn Game.apply(edit self, move: Move) {
+  match move {
+    :set_out(order) => @set_out(order)
+    :on_the_road(step) => @take_step(step)
+    :let_boy_load_cart(is_allowed) => @boy_loads_cart = is_allowed
+    :go_home => @go_home()
+  }
+
+  if @boy_loads_cart and edit @stage is :away(drove) { drove.take_step(:cart_the_sorest) }
+}
+
+fn Game.take_step(edit self, step: Step) {
+  if edit @stage is :away(drove) { drove.take_step(step) } else { fail OutOfTurn {} }
+
+  // The boy would undo a seat that the player chose, so choosing one relieves him of the job.
+  if step is :lift(_) | :set_down(_) { @boy_loads_cart = false }
+}
+
+fn Game.set_out(edit self, order: Order) {
+  // The ledger opens with the purse from home, and the fields are as they were left.
+  claim if succeeds {
+    (old @stage) is :at_home(home)
+      and @stage is :away(drove)
+      and drove.flock.ledger.opening == home.purse
+      and identical(drove.land, home.land)
+  }
+
+  :at_home(home) = @stage else fail OutOfTurn {}
+  @stage = :away(Drove(@luck(), order.fill(home.purse, @luck()), home.land))
+}
+
+fn Game.go_home(edit self) {
+  // The takings are next year's purse, and each field remembers its grazing.
+  claim if succeeds {
+    (old @stage) is :away(drove)
+      and @stage is :at_home(home)
+      and drove.is_over()
+      and home.purse == drove.flock.ledger.purse
+      and every farm: Farm { home.land.field(farm) == drove.land.field(farm).next_year() }
+  }
+
+  :away(drove) = @stage else fail OutOfTurn {}
+  if not drove.is_over() { fail OutOfTurn {} }
+  @past.push(season_of(drove))
+  @stage = :at_home(Homestead { purse: drove.flock.ledger.purse, land: drove.land.next_year() })
+}
+
+// Every finished year, including one whose drover hasn't gone home yet.
+pub fn Game.seasons(self) -> List<Season> {
+  if @stage is :away(drove) and drove.is_over() { @past + [season_of(drove)] } else { @past }
+}
+
+pub fn season_of(drove: Drove) -> Season {
+  Season {
+    geese: drove.flock.birds.size,
+    sold_at_fair: drove.flock.birds.count(bird => bird.status is :sold(:fair, _)),
+    opening: drove.flock.ledger.opening,
+    closing: drove.flock.ledger.purse,
+  }
+}
+
+pub fn Homestead.is_ruined(self) -> Bool { Breed.all.all(breed => breed.price > @purse) }
