@@ -21,11 +21,37 @@ body { background: var(--background); color: var(--ink); }
 
 .game { max-width: 1400px; margin-inline: auto; padding: 0 20px 40px; }
 
-.masthead { display: flex; flex-wrap: wrap; align-items: center; gap: 6px 24px; padding-block: 10px; }
-.masthead h1 { font-size: 1.75rem; font-style: italic; color: var(--primary); }
-
 .scene { display: block; width: 100%; height: clamp(165px, 20vw, 290px); border-radius: 12px; }
 .sliding { transition: transform 1.4s ease-in-out; }
+
+.board { display: grid; grid-template-columns: minmax(0, 9fr) minmax(0, 11fr); gap: 14px; margin-block: 10px 18px; }
+.decisions { display: grid; padding: 14px 18px; border: 1px solid var(--border); border-radius: 12px; background: var(--card); outline: none; }
+
+.panel { display: flex; flex-direction: column; gap: 10px; min-width: 0; line-height: 1.35; }
+.panel h2 { font-size: 1.4rem; }
+
+/* A choice is a card. If it's a label, the card stands in for its radio button. */
+.choices { display: grid; grid-auto-flow: column; grid-auto-columns: minmax(0, 1fr); gap: 8px; }
+.choice { position: relative; display: grid; gap: 1px; align-content: start; padding: 8px 10px; border: 1px solid var(--border); border-radius: var(--radius); line-height: 1.25; }
+.choice small { color: var(--muted-foreground); font-size: 0.87rem; }
+.choice > [type="radio"] { position: absolute; opacity: 0; pointer-events: none; }
+label.choice { width: auto; cursor: pointer; }
+label.choice:hover { background: var(--muted); }
+.choice:has(:checked) { border-color: var(--primary); background: #fbeedb; box-shadow: 0 0 0 1px var(--primary); }
+.choice:has([type="radio"]:focus-visible) { outline: 2px solid var(--primary); outline-offset: 3px; }
+
+.gain, .choice .gain { color: var(--gain); }
+.loss, .choice .loss { color: var(--loss); }
+
+@media (max-width: 960px) {
+  .game { padding-inline: 10px; }
+  .board { grid-template-columns: minmax(0, 1fr); }
+  .decisions { padding: 12px; }
+}
+
+@media (max-width: 520px) {
+  .choices { grid-auto-flow: row; }
+}
 
 @media (prefers-reduced-motion: reduce) {
   .game * { transition: none !important; }

@@ -1,15 +1,28 @@
-import ./rules/flock { Bird }
-import ./rules/game { first_purse }
-import ./rules/goose { Breed }
-import ./rules/order { suggested_order }
+import widgets/dialog
+import widgets/toasts
+import widgets/tooltips
+import ./masthead { Masthead }
+import ./panels/outfitting { Outfitting }
 import ./scene/scene { Scene }
+import ./session
 
 view Page() {
-  live order = suggested_order(first_purse)
-  live birds = Breed.all.flat_map(breed => @order.pen(breed, 1)).map(goose => Bird { goose })
-
   <div class="game light">
-    <header class="masthead"><h1>"Geese to Market"</h1></header>
-    <Scene birds={@birds} cart={@order.cart}/>
+    <Masthead/>
+    <main>
+      if session.drove is some(drove) {
+        <Scene birds={drove.flock.birds} cart={drove.flock.cart}/>
+      } else {
+        <Scene birds={session.order.birds(session.game.luck())} cart={session.order.cart}/>
+      }
+      <div class="board">
+        <section class="decisions" tabindex="-1" aria-label="What to do">
+          if session.game.stage is :at_home(home) { <Outfitting purse={home.purse}/> }
+        </section>
+      </div>
+    </main>
+    <dialog.ConfirmDialog/>
+    <toasts.ToastList/>
+    <tooltips.Tooltips/>
   </div>
 }

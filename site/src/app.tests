@@ -1,5 +1,26 @@
 import test_tabs { css, open_tab }
+import ./helpers { figures }
 
-test "the page shows a flock that three pounds can buy" with test_tabs {
-  expect open_tab("/").count(css(".scene .bird")) == 16
+with test_tabs
+
+test "a game outlasts a reload, and a new one has to be confirmed" {
+  tab = open_tab("/")
+  tab.click("Buy 16 geese")
+  bought = figures(tab)
+  tab.reload()
+  tab.click("New game")
+  tab.click("Carry on")
+  expect figures(tab) == bought
+  tab.click("New game")
+  tab.click("Start afresh")
+  expect figures(tab) == ["1", "£3"]
+}
+
+test "a save whose ledger doesn't balance isn't believed" {
+  tab = open_tab("/")
+  tab.click("Buy 16 geese")
+  honest = tab.stored(:local, "geese-to-market") else panic("nothing was saved")
+  tab.store(:local, "geese-to-market", honest.replace(`"purse":148`, `"purse":149`))
+  tab.reload()
+  expect figures(tab) == ["1", "£3"]
 }

@@ -1,5 +1,5 @@
 // What the drover means to buy before setting out. Nothing is paid until the flock leaves.
-import ./flock { Cart, Flock, shoeing_a_goose }
+import ./flock { Bird, Cart, Flock, shoeing_a_goose }
 import ./goose { Breed, Goose, hatch }
 
 // One drover and a boy can manage four score.
@@ -28,8 +28,14 @@ pub fn Order.price(self) -> Int {
 // Tolls, grazing and fresh tar come to about ninepence a bird.
 pub fn Order.road_money(self) -> Int { @geese.size * 9 }
 
-pub fn Order.pen(self, breed: Breed, seed: Int) -> List<Goose> {
+fn Order.pen(self, breed: Breed, seed: Int) -> List<Goose> {
   List.filled_by(@count(breed), position => hatch(breed, seed, position))
+}
+
+// The birds as they'd look once bought, whether or not the purse runs to them.
+pub fn Order.birds(self, seed: Int) -> List<Bird> {
+  tar = if @is_shod { 100 } else { 0 }
+  Breed.all.flat_map(breed => @pen(breed, seed)).map(bare => Bird { goose: Goose { ..bare, tar } })
 }
 
 pub fn Order.fill(self, purse: Size, seed: Int) -> Flock {

@@ -1,0 +1,42 @@
+// The title, and the figures that a drover keeps in mind.
+import widgets/dialog
+import ./rules/measures { money, weight }
+import ./session
+
+pub view Masthead() {
+  <header class="masthead">
+    <h1>"Geese to Market"</h1>
+    <dl>
+      <Figure label="Year" value="{session.game.year()}"/>
+      <Figure label="Purse" value={money(session.game.purse())}/>
+      if session.drove is some(drove) {
+        flock = drove.flock
+        <Figure label="Walking" value="{flock.walking()}"/>
+        <Figure label="Riding" value="{flock.riding()}"/>
+        <Figure label="Sold" value="{flock.sold()}"/>
+        if flock.in_hand() > 0 {
+          <Figure label="Average" value={weight(flock.ounces() / flock.in_hand())}/>
+        }
+      }
+    </dl>
+    <div class="tools">
+      <button class="ghost small" on.click={await ask_to_start_afresh()}>"New game"</button>
+    </div>
+  </header>
+}
+
+view Figure(label: Str, value: Str) {
+  <div><dt>{label}</dt><dd>{value}</dd></div>
+}
+
+fn ask_to_start_afresh() {
+  is_sure = await dialog.confirm(
+    "Start a new game?",
+    detail: "Your purse, your flock and all that the fields remember will be gone.",
+    accept: "Start afresh",
+    decline: "Carry on",
+    is_destructive: true,
+  )
+
+  if is_sure { session.start_afresh() }
+}

@@ -1,0 +1,15 @@
+.pen { grid-template-columns: 42px 1fr; grid-template-rows: auto 1fr auto; gap: 4px 6px; }
+.pen svg { width: 42px; }
+.pen small { display: block; }
+.traits, .stepper { grid-column: 1 / -1; }
+
+.stepper { display: grid; grid-template-columns: 1fr 1.2fr 1fr; gap: 4px; }
+.stepper > * { min-width: 0; width: 100%; padding-inline: 0; font-weight: 700; text-align: center; }
+
+.bill { display: flex; align-items: center; justify-content: space-between; gap: 16px; margin-top: auto; }
+.bill button { flex: none; }
+
+@media (max-width: 520px) {
+  .pen { grid-template-columns: 42px 1fr 140px; align-items: center; }
+  .stepper { grid-area: 1 / 3; }
+}

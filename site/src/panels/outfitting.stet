@@ -1,0 +1,118 @@
+// Buying the year's birds, and a cart and shoes for them.
+import ../rules/flock { Cart }
+import ../rules/goose { Breed, Goose }
+import ../rules/measures { money, weight }
+import ../rules/order { Order, largest_flock }
+import ../scene/party { GooseFigure }
+import ../session
+
+pub view Outfitting(purse: Int) {
+  live order = session.order
+  live left = purse - @order.price()
+
+  <div class="panel">
+    <hgroup>
+      <h2>"Buy your flock"</h2>
+      <p>"Aldminster Goose Fair is six weeks and a hundred miles away, and pays by weight."</p>
+    </hgroup>
+    <div class="choices">
+      for breed in Breed.all { <Pen breed={breed}/> }
+    </div>
+    <div class="choices" role="radiogroup" aria-label="Cart">
+      for cart in Cart.all { <CartChoice cart={cart}/> }
+    </div>
+    <label>
+      <input
+        type="checkbox"
+        aria-label="Shoe them in tar and sand"
+        checked={@order.is_shod}
+        on.change={session.change_order(Order { ..@order, is_shod: checked })}
+      />
+      "Shoe them in tar and sand, for {money(@order.shoeing_price())}"
+    </label>
+    <div class="bill">
+      <p role="status" class.loss={@left < @order.road_money()}>{verdict(@order, @left)}</p>
+      <button
+        class="primary"
+        on.click={session.set_out()}
+        disabled={@order.geese.is_empty() or @left < 0}
+      >
+        "Buy {@order.geese.size.with_noun("goose", "geese")}"
+      </button>
+    </div>
+  </div>
+}
+
+fn verdict(order: Order, left: Int) -> Text {
+  if order.geese.is_empty() { return "A drove needs at least one goose." }
+
+  bill = "That comes to {money(order.price())}"
+  if left < 0 { return "{bill}, which is {money(-left)} more than you have." }
+  if left >= order.road_money() { return "{bill}, and leaves {money(left)} for the road." }
+  "{bill}, and leaves only {money(left)}. Tolls, tar and grazing may take {money(order.road_money())}."
+}
+
+table temperament(breed: Breed) -> Str {
+  :grey       => "Hardy feet"
+  :saddleback => "Middling feet"
+  :white      => "Soft feet"
+}
+
+view Pen(breed: Breed) {
+  live count: Int = session.order.count(breed)
+
+  fn set_count(wanted: Int) {
+    var changed = copy session.order
+    changed.set_count(breed, wanted)
+    session.change_order(changed)
+  }
+
+  <div class="choice pen">
+    <svg viewBox="-30 -56 62 60" aria-hidden="true">
+      <GooseFigure goose={Goose { breed, ounces: breed.lean }}/>
+    </svg>
+    <div><strong>{breed.title}</strong><small>"{money(breed.price)} each"</small></div>
+    <small class="traits">
+      "{temperament(breed)}. Fattens from {weight(breed.lean)} to {weight(breed.prime)}."
+    </small>
+    <div class="stepper">
+      <button
+        type="button"
+        aria-label="One {breed.title} fewer"
+        disabled={@count == 0}
+        on.click={set_count(@count - 1)}
+      >
+        "−"
+      </button>
+      <input
+        inputmode="numeric"
+        aria-label="{breed.title}s"
+        value={@count}
+        on.change={set_count(value)}
+      />
+      <button
+        type="button"
+        aria-label="One {breed.title} more"
+        disabled={session.order.geese.size >= largest_flock}
+        on.click={set_count(@count + 1)}
+      >
+        "+"
+      </button>
+    </div>
+  </div>
+}
+
+view CartChoice(cart: Cart) {
+  live hire = if cart.hire == 0 { "free" } else { money(cart.hire) }
+
+  <label class="choice">
+    <input
+      type="radio"
+      name="cart"
+      checked={session.order.cart == cart}
+      on.change={session.change_order(Order { ..session.order, cart })}
+    />
+    <strong>{cart.title}</strong>
+    <small>"Carries {cart.seats} birds, {@hire}"</small>
+  </label>
+}

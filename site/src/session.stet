@@ -1,0 +1,38 @@
+// The game that's being played, and what the player is part way through choosing.
+import storage
+import widgets/toasts
+import ./rules/drove { Drove }
+import ./rules/game { Game, Move }
+import ./rules/order { Order, suggested_order }
+
+var first_game = new_game()
+live saved = storage.slot("geese-to-market", @first_game, on.outside_change: forget_choices())
+
+pub live game = @saved.value
+pub live drove: Drove? = if @game.stage is :away(drove) { drove } else { none }
+
+// This is none until the player changes the order that was suggested.
+var own_order: Order? = none
+pub live order = @own_order else suggested_order(@game.purse())
+
+fn new_game() -> Game { Game(u32(Random.below(1_000_000_000))) }
+
+fn forget_choices() { @own_order = none }
+
+pub fn change_order(changed: Order) { @own_order = changed }
+
+// The page only offers moves that are allowed, so a refusal means that another tab got in first.
+fn play(move: Move) -> Bool {
+  is_allowed = @saved.change(it => it.play(move))
+  if not is_allowed { toasts.show("That can't be done any more.", kind: :warning) }
+  is_allowed
+}
+
+pub fn set_out() {
+  if play(:set_out(@order)) { forget_choices() }
+}
+
+pub fn start_afresh() {
+  @saved.set(new_game())
+  forget_choices()
+}
