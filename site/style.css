@@ -40,6 +40,10 @@ label.choice:hover { background: var(--muted); }
 .choice:has(:checked) { border-color: var(--primary); background: #fbeedb; box-shadow: 0 0 0 1px var(--primary); }
 .choice:has([type="radio"]:focus-visible) { outline: 2px solid var(--primary); outline-offset: 3px; }
 
+.turnpike { --surface: #7d7873; }
+.lane { --surface: #8a5a2f; }
+.stubble { --surface: #cf9f2b; }
+
 .gain, .choice .gain { color: var(--gain); }
 .loss, .choice .loss { color: var(--loss); }
 

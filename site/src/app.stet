@@ -3,21 +3,29 @@ import widgets/toasts
 import widgets/tooltips
 import ./masthead { Masthead }
 import ./panels/outfitting { Outfitting }
-import ./scene/scene { Scene }
+import ./panels/road { Road }
+import ./scene/scene { Scene, Tableau, tableau_of }
 import ./session
 
 view Page() {
+  live tableau = match session.game.stage {
+    :at_home(_) => Tableau {
+      birds: session.order.birds(session.game.luck()),
+      cart: session.order.cart,
+    }
+    :away(drove) => tableau_of(drove)
+  }
+
   <div class="game light">
     <Masthead/>
     <main>
-      if session.drove is some(drove) {
-        <Scene birds={drove.flock.birds} cart={drove.flock.cart}/>
-      } else {
-        <Scene birds={session.order.birds(session.game.luck())} cart={session.order.cart}/>
-      }
+      <Scene tableau={@tableau} is_marching={session.march.running}/>
       <div class="board">
         <section class="decisions" tabindex="-1" aria-label="What to do">
-          if session.game.stage is :at_home(home) { <Outfitting purse={home.purse}/> }
+          match session.game.stage {
+            :at_home(home) => <Outfitting purse={home.purse}/>
+            :away(drove) => <Road drove={drove}/>
+          }
         </section>
       </div>
     </main>

@@ -2,6 +2,8 @@
 import json
 import test_tabs { BrowserTab, css, open_blank_tab }
 import ./rules/game { Game }
+import ./rules/goose { Breed }
+import ./rules/order { Order }
 
 pub fn open_game(game: Game) -> BrowserTab {
   tab = open_blank_tab()
@@ -14,3 +16,21 @@ pub fn open_game(game: Game) -> BrowserTab {
 pub fn figures(tab: BrowserTab) -> List<Text> { tab.texts(css(".masthead dd")) }
 
 pub fn choose(tab: BrowserTab, title: Str) { tab.click(css(".choice strong", text: title)) }
+
+// This year's weather starts with at least two fine days, as every year's does.
+pub fn game_with(order: Order) -> Game {
+  var game = Game(1)
+  expect game.play(:set_out(order))
+  game
+}
+
+// Twenty shod Fen Greys cost £2 3s 4d, which leaves 16s 8d.
+pub fn a_score_of_greys() -> Game { game_with(Order { geese: List.filled(20, Breed.grey) }) }
+
+pub fn text_of(tab: BrowserTab, selector: Str) -> Text { tab.texts(css(selector)).join(" | ") }
+
+pub fn walk_to(tab: BrowserTab, way_title: Str) {
+  choose(tab, way_title)
+  tab.click("Walk")
+  while text_of(tab, ".decisions h2") == way_title { tab.click("Walk") }
+}

@@ -1,7 +1,8 @@
 // The game that's being played, and what the player is part way through choosing.
 import storage
 import widgets/toasts
-import ./rules/drove { Drove }
+import ./rules/country { Way }
+import ./rules/drove { Drove, Step }
 import ./rules/game { Game, Move }
 import ./rules/order { Order, suggested_order }
 
@@ -15,9 +16,17 @@ pub live drove: Drove? = if @game.stage is :away(drove) { drove } else { none }
 var own_order: Order? = none
 pub live order = @own_order else suggested_order(@game.purse())
 
+var chosen_way: Way? = none
+pub live way_ahead: Way? = if @drove?.trail.way() is some(way) { way } else { @chosen_way }
+
 fn new_game() -> Game { Game(u32(Random.below(1_000_000_000))) }
 
-fn forget_choices() { @own_order = none }
+fn forget_choices() {
+  @own_order = none
+  @chosen_way = none
+}
+
+pub fn choose(way: Way) { @chosen_way = way }
 
 pub fn change_order(changed: Order) { @own_order = changed }
 
@@ -30,6 +39,20 @@ fn play(move: Move) -> Bool {
 
 pub fn set_out() {
   if play(:set_out(@order)) { forget_choices() }
+}
+
+pub fn take_step(step: Step) {
+  if play(:on_the_road(step)) and step is :walk(_) {
+    forget_choices()
+    march()
+  }
+}
+
+// The day's walk has already happened. This only keeps legs moving while the scenery slides by.
+pub action march() {
+  restart if running
+
+  await sleep(1.4s)
 }
 
 pub fn start_afresh() {

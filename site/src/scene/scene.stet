@@ -1,4 +1,5 @@
 // The picture at the top of the page, which shows the flock wherever it has got to.
+import ../rules/drove { Drove }
 import ../rules/flock { Bird, Cart }
 import ../rules/trail { Trail }
 import ../rules/weather { Weather }
@@ -6,30 +7,44 @@ import ./party { Party }
 import ./sky { Hills, Rain, Sky }
 import ./staging { camera }
 
-pub type Activity = standing | marching | grazing
-
-pub view Scene(
+// All that the picture shows. The defaults are those of a flock that hasn't left home.
+pub data Tableau {
   birds: List<Bird>,
   cart: Cart,
   trail: Trail = Trail(),
   weather: Weather = :fine,
-  activity: Activity = :standing,
   straggler: Int? = none,
-) {
-  live walking = birds.count(bird => bird.is_walking())
-  live riding = birds.count(bird => bird.is_riding())
+  is_grazing: Bool = false,
+}
+
+pub fn tableau_of(drove: Drove) -> Tableau {
+  Tableau {
+    birds: drove.flock.birds,
+    cart: drove.flock.cart,
+    trail: drove.trail,
+    weather: drove.weather_today(),
+    straggler: drove.flock.straggler(),
+    is_grazing: drove.diary.last() is some(:grazed(_, _)),
+  }
+}
+
+pub view Scene(tableau: Tableau, is_marching: Bool) {
+  live walking = tableau.birds.count(bird => bird.is_walking())
+  live riding = tableau.birds.count(bird => bird.is_riding())
 
   <svg
-    class="scene weather-{weather.name} {activity.name}"
+    class="scene weather-{tableau.weather.name}"
+    class.marching={is_marching}
+    class.grazing={tableau.is_grazing}
     viewBox="0 0 1400 300"
     preserveAspectRatio="xMidYMax slice"
     role="img"
     aria-label="The flock, with {@walking} on foot and {@riding} in the cart"
   >
     <Sky/>
-    <Hills camera={camera(trail)}/>
+    <Hills camera={camera(tableau.trail)}/>
     <rect y="205" width="1400" height="95" fill="#8ba55a"/>
-    <Party birds={birds} cart={cart} straggler={straggler}/>
-    if weather == :rain { <Rain/> }
+    <Party birds={tableau.birds} cart={tableau.cart} straggler={tableau.straggler}/>
+    if tableau.weather == :rain { <Rain/> }
   </svg>
 }

@@ -1,0 +1,46 @@
+// The four things that a drover can do with the whole flock, and what each would bring or cost.
+import ../rules/country { Way }
+import ../rules/drove { Drove, Step }
+import ../rules/measures { miles, money, weight }
+
+pub table Deed | title: Str {
+  walk         | "Walk"
+  graze        | "Graze"
+  rest         | "Rest"
+  shoe         | "Shoe"
+}
+
+// If there's no `step`, the deed can't be done now, and `terms` says why not.
+pub data Offer { key deed: Deed, terms: Text, step: Step? = none }
+
+pub fn offers(drove: Drove, way_ahead: Way?) -> List<Offer> {
+  [walking(drove, way_ahead), grazing(drove), resting(), shoeing(drove)]
+}
+
+fn walking(drove: Drove, way_ahead: Way?) -> Offer {
+  way = way_ahead else return Offer { deed: :walk, terms: "Choose a way" }
+  if drove.toll(way) > drove.flock.ledger.purse { return too_dear(:walk, drove.toll(way)) }
+  Offer { deed: :walk, terms: "{miles(drove.reach(way))} today", step: :walk(way) }
+}
+
+fn grazing(drove: Drove) -> Offer {
+  field = drove.field() else return Offer { deed: :graze, terms: "Only in fields" }
+  if drove.ration() == 0 { return Offer { deed: :graze, terms: "Picked clean" } }
+  if drove.gleanings() == 0 { return Offer { deed: :graze, terms: "Fully fattened" } }
+
+  fee = field.fee(drove.flock.in_hand())
+  if fee > drove.flock.ledger.purse { return too_dear(:graze, fee) }
+  Offer { deed: :graze, terms: "+{weight(drove.gleanings())} for {money(fee)}", step: :graze }
+}
+
+fn resting() -> Offer { Offer { deed: :rest, terms: "A day to mend", step: :rest } }
+
+fn shoeing(drove: Drove) -> Offer {
+  price = drove.flock.shoeing_price()
+  if not drove.trail.has_tar() { return Offer { deed: :shoe, terms: "Only in towns" } }
+  if price == 0 { return Offer { deed: :shoe, terms: "Freshly shod" } }
+  if price > drove.flock.ledger.purse { return too_dear(:shoe, price) }
+  Offer { deed: :shoe, terms: "Tar for {money(price)}", step: :shoe }
+}
+
+fn too_dear(deed: Deed, price: Int) -> Offer { Offer { deed, terms: "Can't pay {money(price)}" } }

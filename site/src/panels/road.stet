@@ -1,0 +1,50 @@
+// The day's decision: which way to go, and whether to walk, graze, rest or shoe.
+import ../prose { account_of, way_title }
+import ../rules/drove { Drove }
+import ../session
+import ./offers { Offer, offers }
+import ./ways { Crossroads, WayAhead }
+
+pub view Road(drove: Drove) {
+  <div class="panel">
+    <hgroup>
+      <h2>
+        if drove.trail.way() is some(way) {
+          {way_title(way)}
+        } else {
+          "At {drove.trail.next_stop().title}"
+        }
+      </h2>
+      <p class="news" role="status">
+        if drove.diary.last() is some(day) {
+          {account_of(day)}
+        } else {
+          "Turnpikes are quick but bruising. Only fields fatten."
+        }
+      </p>
+    </hgroup>
+    if drove.trail.way() is some(way) {
+      <WayAhead drove={drove} way={way}/>
+    } else {
+      <Crossroads drove={drove}/>
+    }
+    <div class="offers">
+      for offer in offers(drove, session.way_ahead) { <OfferButton offer={offer}/> }
+    </div>
+  </div>
+}
+
+// A button that's unavailable can still hold the focus, so a keyboard doesn't lose its place when
+// the flock arrives somewhere.
+view OfferButton(offer: Offer) {
+  <button
+    class.primary={offer.deed == :walk}
+    aria-label={offer.deed.title}
+    aria-describedby="terms-{offer.deed.name}"
+    aria-disabled={offer.step is none}
+    on.click={if offer.step is some(step) { session.take_step(step) }}
+  >
+    <strong>{offer.deed.title}</strong>
+    <small id="terms-{offer.deed.name}">{offer.terms}</small>
+  </button>
+}

@@ -1,0 +1,61 @@
+// The ways out of a place, or the way that the flock is on.
+import ../prose { way_title }
+import ../rules/country { Way }
+import ../rules/drove { Drove }
+import ../rules/fields { Field, farm_on }
+import ../rules/measures { miles, money, weight }
+import ../session
+
+pub view Crossroads(drove: Drove) {
+  <div class="choices ways" role="radiogroup" aria-label="Way to take">
+    for way in drove.trail.next_stop().ways_out() {
+      <label class="choice {way.surface.name}">
+        <input
+          type="radio"
+          name="way"
+          checked={session.way_ahead == way}
+          on.change={session.choose(way)}
+        />
+        <strong>{way_title(way)}</strong>
+        <small>"{miles(way.length())}, {drove.going(way).title} today"</small>
+        <small>{attraction(drove, way)}</small>
+      </label>
+    }
+  </div>
+}
+
+fn attraction(drove: Drove, way: Way) -> Text {
+  if farm_on(way) is some(farm) { return "{weight(drove.land.field(farm).left())} to glean" }
+  if way.surface == :turnpike { "Toll {money(drove.toll(way))}" } else { "No toll" }
+}
+
+pub view WayAhead(drove: Drove, way: Way) {
+  <div class="choices ways">
+    <div class="choice {way.surface.name}">
+      <strong>"{miles(drove.trail.to_go)} to {way.to.title}"</strong>
+      <Gauge part={way.length() - drove.trail.to_go} whole={way.length()}/>
+      <small>"The going is {drove.going(way).title} today."</small>
+    </div>
+    if drove.field() is some(field) { <Gleanings field={field} bite={drove.gleanings()}/> }
+  </div>
+}
+
+// `bite` is what another day's grazing would take. The card warns if that would harm the field.
+view Gleanings(field: Field, bite: Int) {
+  live if_left = field.next_year().heart
+  live if_grazed = Field { ..field, eaten: field.eaten + bite }.next_year().heart
+
+  <div class="choice stubble gleanings">
+    <strong>"{field.farm.title}, {weight(field.left())} left"</strong>
+    <Gauge part={field.left()} whole={field.grain()}/>
+    if @if_grazed.grain < @if_left.grain {
+      <small class="loss">"Graze today, and it's {@if_grazed.name} next year."</small>
+    } else {
+      <small>"It will be {@if_left.name} next year."</small>
+    }
+  </div>
+}
+
+view Gauge(part: Int, whole: Int) {
+  <div class="gauge"><div style.width="{part * 100 / whole}%"></div></div>
+}

@@ -1,0 +1,38 @@
+// How the page speaks of days and ways.
+import ./names { goose_name }
+import ./rules/country { Way }
+import ./rules/drove { Day, March }
+import ./rules/measures { miles, weight }
+
+pub fn geese(count: Int) -> Text { count.with_noun("goose", "geese") }
+
+// The last of the 42 days is Michaelmas, 29 September.
+pub fn date(day: Int) -> Text {
+  if day <= 13 { "{day + 18} August" } else { "{day - 13} September" }
+}
+
+pub fn way_title(way: Way) -> Text { "{way.surface.title} to {way.to.title}" }
+
+pub fn account_of(day: Day) -> Text {
+  match day {
+    :walked(march) => account_of_march(march)
+    :grazed(farm, ounces) => "Grazed {farm.title}, and the flock put on {weight(ounces)}."
+    :rested => "Rested, and let their feet mend."
+  }
+}
+
+fn account_of_march(march: March) -> Text {
+  var account = "Walked {miles(march.quarters)}"
+  if march.did_arrive {
+    account += " into {march.way.to.title}."
+  } else if march.straggler is some(id) {
+    account += ", at {goose_name(id)}'s pace."
+  } else {
+    account += ", with every bird riding."
+  }
+
+  if march.pricked is some(id) { account += " {goose_name(id)} trod on a thorn." }
+  account
+}
+
+expect [1, 13, 14, 42].map(date) == ["19 August", "31 August", "1 September", "29 September"]
