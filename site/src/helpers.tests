@@ -1,8 +1,11 @@
 // What the page tests share.
 import json
 import test_tabs { BrowserTab, css, open_blank_tab }
-import ./rules/game { Game }
-import ./rules/goose { Breed }
+import ./rules/drove { Drove }
+import ./rules/fields { Countryside }
+import ./rules/flock { Flock }
+import ./rules/game { Game, Stage }
+import ./rules/goose { Breed, Goose }
 import ./rules/order { Order }
 
 pub fn open_game(game: Game) -> BrowserTab {
@@ -22,6 +25,13 @@ pub fn game_with(order: Order) -> Game {
   var game = Game(1)
   expect game.play(:set_out(order))
   game
+}
+
+// These very birds are ready to leave home, with the trap and this many pence.
+pub fn game_of(geese: [Goose], pence: Size = 240) -> Game {
+  var flock = Flock(pence + geese.size * Breed.grey.price, :trap)
+  flock.buy(:grey, geese)
+  Game.at_stage(1, Stage.away(Drove(1, flock, Countryside())))
 }
 
 // Twenty shod Fen Greys cost £2 3s 4d, which leaves 16s 8d.

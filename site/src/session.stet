@@ -30,12 +30,14 @@ pub fn choose(way: Way) { @chosen_way = way }
 
 pub fn change_order(changed: Order) { @own_order = changed }
 
-// The page only offers moves that are allowed, so a refusal means that another tab got in first.
 fn play(move: Move) -> Bool {
   is_allowed = @saved.change(it => it.play(move))
-  if not is_allowed { toasts.show("That can't be done any more.", kind: :warning) }
+  if not is_allowed { refuse() }
   is_allowed
 }
+
+// The page only offers moves that are allowed, so a refusal means that another tab got in first.
+fn refuse() { toasts.show("That can't be done any more.", kind: :warning) }
 
 pub fn set_out() {
   if play(:set_out(@order)) { forget_choices() }
@@ -47,6 +49,13 @@ pub fn take_step(step: Step) {
     march()
   }
 }
+
+// Takes a step that the player agreed to a while ago, unless the drove has changed since.
+pub fn take_step_from(seen: Drove, step: Step) {
+  if @drove == seen { take_step(step) } else { refuse() }
+}
+
+pub fn let_boy_load_cart(is_allowed: Bool) { _ = play(:let_boy_load_cart(is_allowed)) }
 
 // The day's walk has already happened. This only keeps legs moving while the scenery slides by.
 pub action march() {

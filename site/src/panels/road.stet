@@ -3,6 +3,7 @@ import ../prose { account_of, way_title }
 import ../rules/drove { Drove }
 import ../session
 import ./offers { Offer, offers }
+import ./straggler { Straggler }
 import ./ways { Crossroads, WayAhead }
 
 pub view Road(drove: Drove) {
@@ -31,6 +32,7 @@ pub view Road(drove: Drove) {
     <div class="offers">
       for offer in offers(drove, session.way_ahead) { <OfferButton offer={offer}/> }
     </div>
+    <Straggler drove={drove}/>
   </div>
 }
 

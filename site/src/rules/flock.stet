@@ -160,6 +160,14 @@ pub fn Flock.cart_the_sorest(edit self) {
   for id in ids { @lift(id) }
 }
 
+// Whether a sore walker could have a free seat, or the seat of a bird that's less sore.
+pub fn Flock.could_cart_sorer(self) -> Bool {
+  id = @straggler() else return false
+  soreness = @birds[id].goose.soreness
+  (soreness > 0 and @riding() < @cart.seats)
+    or @birds.any(bird => bird.is_riding() and bird.goose.soreness < soreness)
+}
+
 // The sorest bird on foot, who is the one that the rest wait for.
 pub fn Flock.straggler(self) -> Int? {
   worst = try @birds.filter(bird => bird.is_walking()).map(bird => bird.goose.soreness).max()

@@ -34,7 +34,10 @@ pub Season is Json
 pub Game is Json
 
 pub fn Game.new(seed: u32) -> Game {
-  stage = Stage.at_home(Homestead { purse: first_purse, land: Countryside() })
+  Game.at_stage(seed, :at_home(Homestead { purse: first_purse, land: Countryside() }))
+}
+
+pub fn Game.at_stage(seed: u32, take stage: Stage) -> Game {
   Game { seed, past: [], stage, boy_loads_cart: false }
 }
 

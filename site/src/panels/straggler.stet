@@ -1,0 +1,58 @@
+// The bird that holds the flock back, and what can be done about it.
+import ../names { goose_name }
+import ../rules/drove { Drove }
+import ../rules/flock { Flock }
+import ../rules/goose { Goose }
+import ../rules/measures { miles, money, weight }
+import ../scene/party { GooseFigure }
+import ../selling { ask_to_sell }
+import ../session
+
+pub view Straggler(drove: Drove) {
+  <div class="straggler">
+    if drove.flock.straggler() is some(id) {
+      goose = drove.flock.birds[id].goose
+      <svg viewBox="-32 -56 70 60" aria-hidden="true"><GooseFigure goose={goose}/></svg>
+      <p>
+        <strong>"{goose_name(id)} sets the pace"</strong>
+        <small class.loss={goose.feet() is :sore | :lame}>{condition(goose, drove)}</small>
+      </p>
+      <button class="small" on.click={await ask_to_sell(drove, [id])}>
+        "Sell for {money(goose.worth(drove.trail.buyer().rate))}"
+      </button>
+    } else {
+      <p><strong>"The donkey sets the pace"</strong><small>"Every bird is riding."</small></p>
+    }
+  </div>
+  <CartLoad flock={drove.flock}/>
+}
+
+fn condition(goose: Goose, drove: Drove) -> Text {
+  shoes = if goose.tar > 0 { "tar {goose.tar}%" } else { "barefoot" }
+  summary = "{weight(goose.ounces)}, {goose.feet().name}, {shoes}."
+  going = drove.going(session.way_ahead else return summary)
+  lost = going.pace - goose.pace(going)
+  if lost == 0 { summary } else { "{summary} Costs you {miles(lost)} a day." }
+}
+
+view CartLoad(flock: Flock) {
+  <div class="cart-load">
+    <button
+      class="small"
+      disabled={not flock.could_cart_sorer()}
+      on.click={session.take_step(:cart_the_sorest)}
+    >
+      "Cart the sorest"
+    </button>
+    <label>
+      <input
+        type="checkbox"
+        role="switch"
+        checked={session.game.boy_loads_cart}
+        on.change={session.let_boy_load_cart(checked)}
+      />
+      "Have the boy do it daily"
+    </label>
+    <small class="seats">"{flock.riding()} of {flock.cart.seats} seats taken"</small>
+  </div>
+}

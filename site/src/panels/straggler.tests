@@ -1,0 +1,67 @@
+import test_tabs { BrowserTab, css, open_tab }
+import ../helpers { choose, figures, game_of, open_game, text_of }
+import ../rules/goose { Goose, Percent }
+
+with test_tabs
+
+// Agnes, Barnaby, Clover and Dorcas weigh ten pounds each, and face the turnpike with a pound.
+fn open_footsore_flock() -> BrowserTab {
+  soreness: List<Percent> = [10, 100, 50, 70]
+  tab = open_game(game_of(soreness.map(sore => Goose {
+    breed: :grey,
+    ounces: 160,
+    soreness: sore,
+  })))
+
+  choose(tab, "Turnpike to Saltby")
+  tab
+}
+
+test "carting and then selling the stragglers each lengthen the day's walk" {
+  tab = open_footsore_flock()
+  expect text_of(tab, ".straggler p > *")
+    == "Barnaby sets the pace | 10 lb, lame, barefoot. Costs you 5¼ miles a day."
+  expect text_of(tab, "#terms-walk") == "1¾ miles today"
+
+  tab.click("Cart the sorest")
+  expect tab.is_disabled("Cart the sorest") and tab.is_visible("2 of 2 seats taken")
+  expect text_of(tab, "#terms-walk") == "4½ miles today"
+  expect text_of(tab, ".name-tag") == "Clover" and tab.count(css(".scene .riding")) == 2
+
+  tab.click("Sell for 1s 10d")
+  expect tab.is_visible(
+    "The village higgler offers 1s 10d, at 2¼d a lb. The fair would give 5s for that weight."
+  )
+  tab.click("Sell")
+  expect figures(tab) == ["1", "£1 1s 10d", "1", "2", "1", "10 lb"]
+  expect tab.count(css(".scene .bird")) == 3
+
+  tab.click("Walk")
+  expect text_of(tab, ".news") == "Walked 6½ miles, at Agnes's pace."
+}
+
+test "a sale can be thought better of" {
+  tab = open_footsore_flock()
+  tab.click("Sell for 1s 10d")
+  tab.click("Keep")
+  expect figures(tab) == ["1", "£1", "4", "0", "0", "10 lb"]
+}
+
+test "a quote lapses if another tab moves the flock on" {
+  tab = open_footsore_flock()
+  other = open_tab("/")
+  other.click("Sell for 1s 10d")
+  tab.click("Walk")
+  other.click("Sell")
+  expect other.is_visible("That can't be done any more.") and figures(other)[4] == "0"
+}
+
+test "the boy swaps a mended rider for a sorer walker" {
+  tab = open_footsore_flock()
+  tab.click("Have the boy do it daily")
+  expect tab.is_visible("Clover sets the pace")
+
+  // Clover walks from 50 up to 65, while Dorcas rides from 70 down to 61.
+  tab.click("Walk")
+  expect tab.is_visible("Dorcas sets the pace")
+}

@@ -1,0 +1,31 @@
+// A sale can't be undone, so the player sees what it gives up before agreeing to it.
+import widgets/dialog
+import ./names { goose_name }
+import ./prose { geese }
+import ./rules/country { Buyer }
+import ./rules/drove { Drove }
+import ./rules/measures { money, price_a_pound }
+import ./session
+
+pub fn ask_to_sell(take drove: Drove, take ids: List<Int>) {
+  who = if ids is [only] { goose_name(only) } else { geese(ids.size) }
+  if await dialog.confirm(
+    "Sell {who}?",
+    detail: terms(drove, ids),
+    accept: "Sell",
+    decline: "Keep",
+  ) {
+    session.take_step_from(drove, :sell(ids))
+  }
+}
+
+fn terms(drove: Drove, ids: [Int]) -> Text {
+  buyer = drove.trail.buyer()
+  here = ids.sum(id => drove.flock.birds[id].goose.worth(buyer.rate))
+  at_fair = ids.sum(id => drove.flock.birds[id].goose.worth(Buyer.fair.rate))
+
+  var text = "{buyer.title} offers {money(here)}, at {price_a_pound(buyer.rate)}."
+  text += " The fair would give {money(at_fair)} for that weight."
+  if ids.size == drove.flock.in_hand() { text += " This ends the year's drove." }
+  text
+}
