@@ -11,13 +11,13 @@
   --card: #fffaf0;
   --muted: #efe5cd;
   --border: #dccdab;
-  --ink: #33261a;
+  --foreground: #33261a;
+  --secondary: #ecdfc2;
+  --accent: #ecdfc2;
   --muted-foreground: #6a5942;
   --gain: #3d6524;
   --loss: #a3301c;
 }
-
-body { background: var(--background); color: var(--ink); }
 
 .game { max-width: 1400px; margin-inline: auto; padding: 0 20px 40px; }
 
@@ -28,6 +28,7 @@ body { background: var(--background); color: var(--ink); }
 .decisions { display: grid; padding: 14px 18px; border: 1px solid var(--border); border-radius: 12px; background: var(--card); outline: none; }
 
 .panel { display: flex; flex-direction: column; gap: 10px; min-width: 0; line-height: 1.35; }
+.panel :is(p, h2, h3, dl, dd) { margin: 0; }
 .panel h2 { font-size: 1.4rem; }
 
 /* A choice is a card. If it's a label, the card stands in for its radio button. */

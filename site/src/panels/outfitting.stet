@@ -52,10 +52,10 @@ fn verdict(order: Order, left: Int) -> Text {
   "{bill}, and leaves only {money(left)}. Tolls, tar and grazing may take {money(order.road_money())}."
 }
 
-table temperament(breed: Breed) -> Str {
-  :grey       => "Hardy feet"
-  :saddleback => "Middling feet"
-  :white      => "Soft feet"
+table footing(breed: Breed) -> Str {
+  :grey       => "hardy feet"
+  :saddleback => "middling feet"
+  :white      => "soft feet"
 }
 
 view Pen(breed: Breed) {
@@ -73,7 +73,9 @@ view Pen(breed: Breed) {
     </svg>
     <div><strong>{breed.title}</strong><small>"{money(breed.price)} each"</small></div>
     <small class="traits">
-      "{temperament(breed)}. Fattens from {weight(breed.lean)} to {weight(breed.prime)}."
+      "{weight(breed.lean)}, {footing(breed)}"
+      <br/>
+      "Fattens to {weight(breed.prime)}"
     </small>
     <div class="stepper">
       <button

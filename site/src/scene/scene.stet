@@ -6,6 +6,7 @@ import ../rules/weather { Weather }
 import ./party { Party }
 import ./sky { Hills, Rain, Sky }
 import ./staging { camera }
+import ./wayside { Wayside }
 
 // All that the picture shows. The defaults are those of a flock that hasn't left home.
 pub data Tableau {
@@ -43,7 +44,7 @@ pub view Scene(tableau: Tableau, is_marching: Bool) {
   >
     <Sky/>
     <Hills camera={camera(tableau.trail)}/>
-    <rect y="205" width="1400" height="95" fill="#8ba55a"/>
+    <Wayside trail={tableau.trail}/>
     <Party birds={tableau.birds} cart={tableau.cart} straggler={tableau.straggler}/>
     if tableau.weather == :rain { <Rain/> }
   </svg>

@@ -7,11 +7,11 @@ pub view Sky() {
   </linearGradient>
   <rect class="air" width="1400" height="220"/>
   <rect width="1400" height="220" fill="url(#haze)"/>
-  <g class="sun" transform="translate(1010 58)">
+  <g class="sun" transform="translate(1010 72)">
     <circle r="46" opacity="0.3"/>
     <circle r="28"/>
   </g>
-  for i, (x, y) in [(90, 62), (430, 40), (760, 74), (1190, 48)] key i {
+  for i, (x, y) in [(90, 84), (430, 66), (760, 80), (1190, 70)] key i {
     <path
       class="cloud"
       d="M{x} {y}a16 16 0 0 1 20-15a26 26 0 0 1 48-6a20 20 0 0 1 32 8a13 13 0 0 1 20 13z"

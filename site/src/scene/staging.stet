@@ -34,7 +34,7 @@ pub fn camera(trail: Trail) -> Int {
 // The front of the cart, which grows backward from here with its seats.
 pub const cart_front = 425
 
-pub fn cart_length(seats: Int) -> Int { 58 + seats * 11 }
+pub fn cart_length(seats: Int) -> Int { 50 + seats * 18 }
 
 pub data Figure { key id: Int, bird: Bird, x: Int, y: Int }
 
@@ -52,7 +52,7 @@ pub fn figures(birds: [Bird]) -> List<Figure> {
   }
 
   var riders = all.filter(figure => figure.bird.is_riding())
-  for seat, edit rider in riders { (rider.x, rider.y) = (cart_front - 24 - seat * 13, 234) }
+  for seat, edit rider in riders { (rider.x, rider.y) = (cart_front - 28 - seat * 19, 230) }
 
   (walkers + riders).sorted_by(figure => (line_of(figure.id), figure.id))
 }
