@@ -45,6 +45,12 @@ label.choice:hover { background: var(--muted); }
 .lane { --surface: #8a5a2f; }
 .stubble { --surface: #cf9f2b; }
 
+.heart-bare { --heart: #cdbba0; }
+.heart-thin { --heart: #e6d8a8; }
+.heart-fair { --heart: #efcf6a; }
+.heart-good { --heart: #c9cc5c; }
+.heart-rich { --heart: #94bb55; }
+
 .gain, .choice .gain { color: var(--gain); }
 .loss, .choice .loss { color: var(--loss); }
 

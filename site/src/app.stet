@@ -1,6 +1,7 @@
 import widgets/dialog
 import widgets/toasts
 import widgets/tooltips
+import ./map/county_map { CountyMap }
 import ./masthead { Masthead }
 import ./panels/outfitting { Outfitting }
 import ./panels/road { Road }
@@ -27,6 +28,13 @@ view Page() {
             :away(drove) => <Road drove={drove}/>
           }
         </section>
+        <CountyMap
+          land={session.game.land()}
+          trail={@tableau.trail}
+          open_ways={session.drove?.open_ways() else []}
+          chosen={session.way_ahead}
+          on.choose={session.choose(value)}
+        />
       </div>
     </main>
     <dialog.ConfirmDialog/>

@@ -8,7 +8,7 @@ import ../session
 
 pub view Crossroads(drove: Drove) {
   <div class="choices ways" role="radiogroup" aria-label="Way to take">
-    for way in drove.trail.next_stop().ways_out() {
+    for way in drove.open_ways() {
       <label class="choice {way.surface.name}">
         <input
           type="radio"

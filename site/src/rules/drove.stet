@@ -60,6 +60,11 @@ pub fn Drove.weather_today(self) -> Weather { @weather[@today() - 1] }
 pub fn Drove.going(self, way: Way) -> Going { going_on(way.surface, @weather_today()) }
 pub fn Drove.field(self) -> Field? { @land.field(try farm_on(try @trail.way())) }
 
+// The ways that there are to choose among, which are none once the flock is on one.
+pub fn Drove.open_ways(self) -> List<Way> {
+  if @trail.place() is some(place) and not @is_over() { place.ways_out() } else { [] }
+}
+
 // A toll is paid once, at the gate.
 pub fn Drove.toll(self, way: Way) -> Int {
   if @trail.to_go > 0 { 0 } else { way.toll(@flock.in_hand()) }

@@ -53,6 +53,13 @@ pub fn Game.purse(self) -> Int {
   }
 }
 
+pub fn Game.land(self) -> Countryside {
+  match @stage {
+    :at_home(home) => home.land
+    :away(drove) => drove.land
+  }
+}
+
 // Returns false if the rules don't allow the move.
 pub fn Game.play(edit self, move: Move) -> Bool {
   claim result or identical(self, old self)

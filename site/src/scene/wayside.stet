@@ -127,6 +127,6 @@ view Stook() {
 }
 
 view Rick() {
-  <path d="M-32 0l-4-36h72L32 0z" fill="#e4c46d"/>
+  <path d="M-32 0l-4-36h72L32 0z" fill="#eed488" stroke="#b08829"/>
   <path d="M-42-34Q-20-60 0-78q20 18 42 44z" fill="#bd9338"/>
 }
