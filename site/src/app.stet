@@ -25,7 +25,7 @@ view Page() {
         <section class="decisions" tabindex="-1" aria-label="What to do">
           match session.game.stage {
             :at_home(home) => <Outfitting purse={home.purse}/>
-            :away(drove) => <Road drove={drove}/>
+            :away(drove) => if not drove.is_over() { <Road drove={drove}/> }
           }
         </section>
         <CountyMap

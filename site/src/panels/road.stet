@@ -2,12 +2,14 @@
 import ../prose { account_of, way_title }
 import ../rules/drove { Drove }
 import ../session
+import ./calendar { Calendar }
 import ./offers { Offer, offers }
 import ./straggler { Straggler }
 import ./ways { Crossroads, WayAhead }
 
 pub view Road(drove: Drove) {
   <div class="panel">
+    <Calendar drove={drove}/>
     <hgroup>
       <h2>
         if drove.trail.way() is some(way) {
