@@ -4,6 +4,7 @@ import widgets/tooltips
 import ./map/county_map { CountyMap }
 import ./masthead { Masthead }
 import ./panels/outfitting { Outfitting }
+import ./panels/reckoning { Reckoning, Ruin }
 import ./panels/road { Road }
 import ./scene/scene { Scene, Tableau, tableau_of }
 import ./session
@@ -24,8 +25,10 @@ view Page() {
       <div class="board">
         <section class="decisions" tabindex="-1" aria-label="What to do">
           match session.game.stage {
+            :at_home(home) if home.is_ruined() => <Ruin purse={home.purse}/>
             :at_home(home) => <Outfitting purse={home.purse}/>
-            :away(drove) => if not drove.is_over() { <Road drove={drove}/> }
+            :away(drove) if drove.is_over() => <Reckoning drove={drove}/>
+            :away(drove) => <Road drove={drove}/>
           }
         </section>
         <CountyMap

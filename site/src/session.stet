@@ -43,6 +43,10 @@ pub fn set_out() {
   if play(:set_out(@order)) { forget_choices() }
 }
 
+pub fn go_home() {
+  if play(:go_home) { forget_choices() }
+}
+
 pub fn take_step(step: Step) {
   if play(:on_the_road(step)) and step is :walk(_) {
     forget_choices()

@@ -85,6 +85,7 @@ view Patch(field: Field) {
     <path class="furrows" d="M3 {@height / 2}h{@width - 5}" stroke-width={@height - 4}/>
     <text x={@width / 2} y={if @middle.y > 250 { @height + 13 } else { -5 }}>
       {field.farm.title}
+      if field.heart != :fair { ", {field.heart.name}" }
     </text>
   </g>
 }

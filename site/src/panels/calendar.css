@@ -1,4 +1,4 @@
-.calendar { display: flex; flex-wrap: wrap; align-items: baseline; justify-content: space-between; gap: 4px 12px; padding-bottom: 8px; border-bottom: 1px solid var(--border); }
+.calendar { display: flex; flex-wrap: wrap; align-items: center; justify-content: space-between; gap: 4px 12px; padding-bottom: 8px; border-bottom: 1px solid var(--border); }
 
 .forecast { display: flex; gap: 12px; margin: 0; padding: 0; color: var(--muted-foreground); font-size: 0.87rem; list-style: none; }
 .forecast li { display: flex; align-items: center; gap: 4px; margin: 0; }

@@ -1,10 +1,12 @@
 // Buying the year's birds, and a cart and shoes for them.
+import ../prose { geese }
 import ../rules/flock { Cart }
 import ../rules/goose { Breed, Goose }
 import ../rules/measures { money, weight }
 import ../rules/order { Order, largest_flock }
 import ../scene/party { GooseFigure }
 import ../session
+import ./reckoning { Savings }
 
 pub view Outfitting(purse: Int) {
   live order = session.order
@@ -15,6 +17,7 @@ pub view Outfitting(purse: Int) {
       <h2>"Buy your flock"</h2>
       <p>"Aldminster Goose Fair is six weeks and a hundred miles away, and pays by weight."</p>
     </hgroup>
+    <Savings/>
     <div class="choices">
       for breed in Breed.all { <Pen breed={breed}/> }
     </div>
@@ -37,7 +40,7 @@ pub view Outfitting(purse: Int) {
         on.click={session.set_out()}
         disabled={@order.geese.is_empty() or @left < 0}
       >
-        "Buy {@order.geese.size.with_noun("goose", "geese")}"
+        "Buy {geese(@order.geese.size)}"
       </button>
     </div>
   </div>

@@ -5,6 +5,7 @@ import ../rules/drove { Drove }
 import ../rules/fields { Field, farm_on }
 import ../rules/measures { miles, money, weight }
 import ../session
+import ./gauge { Gauge }
 
 pub view Crossroads(drove: Drove) {
   <div class="choices ways" role="radiogroup" aria-label="Way to take">
@@ -54,8 +55,4 @@ view Gleanings(field: Field, bite: Int) {
       <small>"It will be {@if_left.name} next year."</small>
     }
   </div>
-}
-
-view Gauge(part: Int, whole: Int) {
-  <div class="gauge"><div style.width="{part * 100 / whole}%"></div></div>
 }

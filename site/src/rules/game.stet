@@ -122,7 +122,12 @@ pub fn Game.seasons(self) -> List<Season> {
   if @stage is :away(drove) and drove.is_over() { @past + [season_of(drove)] } else { @past }
 }
 
-pub fn season_of(drove: Drove) -> Season {
+// The first year that ended with the price of a farm in the purse.
+pub fn Game.year_of_the_farm(self) -> Int? {
+  @seasons().find_where(season => season.closing >= price_of_a_farm).map(index => index + 1)
+}
+
+fn season_of(drove: Drove) -> Season {
   Season {
     geese: drove.flock.birds.size,
     sold_at_fair: drove.flock.birds.count(bird => bird.status is :sold(:fair, _)),

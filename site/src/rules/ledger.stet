@@ -72,3 +72,11 @@ pub fn Entry.heading(self) -> Heading {
 pub fn Ledger.total(self, heading: Heading) -> Int {
   @entries.sum(entry => if entry.heading() == heading { entry.pence } else { 0 })
 }
+
+pub fn Ledger.sales_to(self, buyer: Buyer) -> List<Sale> {
+  @entries.filter_map(entry => if entry.item is :sale(sale) and sale.buyer == buyer {
+    some(sale)
+  } else {
+    none
+  })
+}

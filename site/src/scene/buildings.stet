@@ -109,3 +109,11 @@ view Bunting(x: Int) {
     <path class="canvas-{flag % 3}" d="M{x + flag * 25 - 8} {sag - 176}h16l-8 17z"/>
   }
 }
+
+// The front of the pen that the flock is sold from, in the scene's own units.
+pub view Hurdles() {
+  <g stroke="#7a5632">
+    <path d="M612 278h700M612 290h700" stroke-width="3.5"/>
+    <path d="M612 284h705" stroke-width="30" stroke-dasharray="5 65"/>
+  </g>
+}

@@ -3,6 +3,7 @@ import ../rules/drove { Drove }
 import ../rules/flock { Bird, Cart }
 import ../rules/trail { Trail }
 import ../rules/weather { Weather }
+import ./buildings { Hurdles }
 import ./party { Party }
 import ./sky { Hills, Rain, Sky }
 import ./staging { camera }
@@ -20,19 +21,27 @@ pub data Tableau {
 
 pub fn tableau_of(drove: Drove) -> Tableau {
   Tableau {
-    birds: drove.flock.birds,
+    birds: drove.flock.birds.map(as_drawn),
     cart: drove.flock.cart,
     trail: drove.trail,
-    weather: drove.weather_today(),
+    weather: if drove.trail.is_at_fair() { :fine } else { drove.weather_today() },
     straggler: drove.flock.straggler(),
     is_grazing: drove.diary.last() is some(:grazed(_, _)),
   }
 }
 
-pub view Scene(tableau: Tableau, is_marching: Bool) {
-  live walking = tableau.birds.count(bird => bird.is_walking())
-  live riding = tableau.birds.count(bird => bird.is_riding())
+// Birds that were sold at the fair are still to be seen there, standing in a pen.
+fn as_drawn(bird: Bird) -> Bird {
+  if bird.status is :sold(:fair, _) { Bird { goose: bird.goose } } else { bird }
+}
 
+fn Tableau.description(self) -> Text {
+  if @trail.is_at_fair() { return "The flock, penned at the fair" }
+  walking = @birds.count(bird => bird.is_walking())
+  "The flock, with {walking} on foot and {@birds.count(bird => bird.is_riding())} in the cart"
+}
+
+pub view Scene(tableau: Tableau, is_marching: Bool) {
   <svg
     class="scene weather-{tableau.weather.name}"
     class.marching={is_marching}
@@ -40,12 +49,13 @@ pub view Scene(tableau: Tableau, is_marching: Bool) {
     viewBox="0 0 1400 300"
     preserveAspectRatio="xMidYMax slice"
     role="img"
-    aria-label="The flock, with {@walking} on foot and {@riding} in the cart"
+    aria-label={tableau.description()}
   >
     <Sky/>
     <Hills camera={camera(tableau.trail)}/>
     <Wayside trail={tableau.trail}/>
     <Party birds={tableau.birds} cart={tableau.cart} straggler={tableau.straggler}/>
+    if tableau.trail.is_at_fair() and not is_marching { <Hurdles/> }
     if tableau.weather == :rain { <Rain/> }
   </svg>
 }

@@ -1,0 +1,2 @@
+.gauge { height: 8px; margin-block: 5px; border-radius: 4px; background: var(--muted); overflow: hidden; }
+.gauge div { height: 100%; background: var(--surface, var(--gain)); transition: width 0.8s; }

@@ -1,0 +1,12 @@
+.accounts { display: block; font-variant-numeric: lining-nums tabular-nums; }
+.accounts div { display: flex; justify-content: space-between; gap: 12px; padding-block: 1px; border-bottom: 1px dotted var(--border); }
+.accounts dt { color: inherit; font: inherit; }
+.accounts .balance { border-top: 1px solid var(--foreground); border-bottom: 3px double var(--foreground); font-weight: 700; }
+
+.legacy { font-size: 0.93rem; font-style: italic; }
+.savings { color: var(--muted-foreground); font-size: 0.93rem; }
+.triumph { padding: 8px 12px; border: 1px solid #cf9f2b; border-radius: var(--radius); background: #fbeab4; color: var(--foreground); font-size: 1rem; }
+
+/* This keeps to the left, so that a double click can't land on the next screen's Buy button. */
+.onward { align-self: start; margin-top: auto; }
+.again { align-self: start; }

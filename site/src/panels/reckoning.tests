@@ -1,0 +1,72 @@
+import test_tabs { BrowserTab, css }
+import ../helpers { a_score_of_greys, choose, figures, game_of, open_game, text_of, walk_to }
+import ../rules/goose { Goose }
+
+with test_tabs
+
+// Both fit in the trap, where they lose no weight.
+const two_riders: List<Goose> = [
+  Goose { breed: :grey, ounces: 160, soreness: 9 },
+  Goose { breed: :grey, ounces: 184, soreness: 9 },
+]
+
+fn ride_to_the_fair(tab: BrowserTab) {
+  tab.click("Cart the sorest")
+  for town in ["Saltby", "Crowhurst", "Tollerton", "Aldminster"] {
+    walk_to(tab, "Turnpike to {town}")
+  }
+}
+
+test "the fair pays by weight, the accounts add up, and the takings start the next year" {
+  tab = open_game(game_of(two_riders))
+  ride_to_the_fair(tab)
+  expect text_of(tab, ".news")
+    == "2 geese weighed 21 lb 8 oz, at 6d a lb. Barnaby was heaviest, at 11 lb 8 oz."
+  expect text_of(tab, ".accounts dt")
+    == "Purse at the start | Geese bought | Tolls | Sold at the fair | Purse now, up 6s 1d"
+  expect text_of(tab, ".accounts dd") == "£1 4s | −4s | −8d | 10s 9d | £1 10s 1d"
+  expect text_of(tab, ".savings p") == "A farm of your own costs £25. You need £23 9s 11d more."
+  expect tab.count(css(".scene .bird")) == 2
+
+  tab.click("Go home for the winter")
+  expect figures(tab) == ["2", "£1 10s 1d"] and tab.is_visible("Buy 8 geese")
+}
+
+test "twenty-five pounds win the farm" {
+  tab = open_game(game_of(two_riders, pence: 6000 + 8 - 129))
+  ride_to_the_fair(tab)
+  expect tab.is_visible("You made the price of a farm in 1 year!")
+}
+
+test "a flock that never leaves is sold at home when the six weeks are up" {
+  tab = open_game(game_of(two_riders))
+  for _ in 0..42 { tab.click("Rest") }
+
+  expect text_of(tab, ".news")
+    == "You ended 93 miles short of Aldminster. The village higgler took the flock."
+  expect text_of(tab, ".accounts dd") == "£1 4s | −4s | 3s 11d | £1 3s 11d"
+  expect text_of(tab, ".balance dt") == "Purse now, down 1d"
+}
+
+test "selling the last goose for less than another costs is ruin" {
+  tab = open_game(game_of(two_riders[..1], pence: 0))
+  tab.click("Sell for 1s 10d")
+  expect tab.has_text(css("dialog"), "This ends the year's drove.")
+  tab.click("Sell")
+  expect tab.is_visible("Sold up early")
+  tab.click("Go home for the winter")
+  tab.click("Begin again")
+  expect figures(tab) == ["1", "£3"]
+}
+
+test "next year's map shows the field that was stripped" {
+  tab = open_game(a_score_of_greys())
+  choose(tab, "Fields to Thorney")
+  tab.click("Walk")
+  for _ in 0..10 { tab.click("Graze") }
+  for _ in 0..31 { tab.click("Rest") }
+
+  expect text_of(tab, ".legacy") == "Next year, Parson's Piece will be bare."
+  tab.click("Go home for the winter")
+  expect text_of(tab, ".patch:not(.heart-fair) text") == "Parson's Piece, bare"
+}
