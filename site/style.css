@@ -27,6 +27,12 @@
 .board { display: grid; grid-template-columns: minmax(0, 9fr) minmax(0, 11fr); gap: 14px; margin-block: 10px 18px; }
 .decisions { display: grid; padding: 14px 18px; border: 1px solid var(--border); border-radius: 12px; background: var(--card); outline: none; }
 
+.books { padding: 6px 18px 16px; border: 1px solid var(--border); border-radius: 12px; background: var(--card); }
+.book { max-height: 70vh; white-space: nowrap; }
+.book meter { display: inline-block; width: 64px; margin-inline-end: 8px; vertical-align: middle; }
+.caption { display: flex; align-items: center; justify-content: space-between; gap: 12px; min-height: 36px; }
+.caption p { margin: 0; color: var(--muted-foreground); }
+
 .panel { display: flex; flex-direction: column; gap: 10px; min-width: 0; line-height: 1.35; }
 .panel :is(p, h2, h3, dl, dd) { margin: 0; }
 .panel h2 { font-size: 1.4rem; }

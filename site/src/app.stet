@@ -1,6 +1,7 @@
 import widgets/dialog
 import widgets/toasts
 import widgets/tooltips
+import ./books/books { Books }
 import ./map/county_map { CountyMap }
 import ./masthead { Masthead }
 import ./panels/outfitting { Outfitting }
@@ -39,6 +40,7 @@ view Page() {
           on.choose={session.choose(value)}
         />
       </div>
+      <Books game={session.game}/>
     </main>
     <dialog.ConfirmDialog/>
     <toasts.ToastList/>

@@ -1,0 +1,74 @@
+import test_tabs { BrowserTab, css }
+import ../helpers { choose, figures, game_of, open_game, text_of }
+import ../rules/goose { Goose }
+
+with test_tabs
+
+// The text of one column of the open book, counting from one.
+fn cells(tab: BrowserTab, column: Int) -> List<Text> {
+  tab.texts(css(".books tbody tr > :nth-child({column})"))
+}
+
+const three_greys: List<Goose> = [
+  Goose { breed: :grey, ounces: 128 },
+  Goose { breed: :grey, ounces: 160, soreness: 75 },
+  Goose { breed: :grey, ounces: 150, soreness: 25, tar: 40 },
+]
+
+test "the flock book lists every bird, whether walking, riding or sold" {
+  tab = open_game(game_of(three_greys))
+  expect cells(tab, 5) == ["Sound", "Lame", "Tender"] and cells(tab, 6) == ["0%", "0%", "40%"]
+  expect cells(tab, 7) == ["8 lb", "10 lb", "9 lb 6 oz"] and cells(tab, 8) == ["4s", "5s", "4s 8d"]
+
+  tab.click("Cart Clover")
+  tab.click("Sell for 1s 10d")
+  tab.click("Sell")
+  expect cells(tab, 4) == ["Walking", "Sold for 1s 10d", "In the cart"]
+  expect text_of(tab, ".caption p") == "As they stand, the fair would give 8s 8d for them."
+}
+
+test "a full cart takes no more, and choosing a seat by hand relieves the boy" {
+  tab = open_game(game_of(three_greys))
+  tab.click("Have the boy do it daily")
+  expect tab.is_disabled("Cart Agnes")
+  tab.click("Set down Barnaby")
+  tab.click("Cart Agnes")
+  expect cells(tab, 4) == ["In the cart", "Walking", "In the cart"]
+  expect not tab.is_checked("Have the boy do it daily")
+}
+
+test "the ticked birds are sold together, however they're sorted, and not twice" {
+  tab = open_game(game_of(three_greys))
+  tab.click("Weight")
+  expect cells(tab, 2) == ["Agnes", "Clover", "Barnaby"]
+  tab.click("Select Agnes")
+  tab.click("Select Clover")
+  tab.click("Sell 2 geese")
+  tab.click("Sell")
+  expect cells(tab, 4) == ["Sold for 1s 6d", "Sold for 1s 9d", "Walking"]
+
+  tab.click("Select Agnes")
+  tab.click("Select Barnaby")
+  expect tab.is_visible("Sell 1 goose")
+}
+
+test "the ledger runs from the opening purse to the one that's shown" {
+  tab = open_game(game_of(three_greys))
+  tab.click("Shoe")
+  tab.click("Sell for 1s 10d")
+  tab.click("Sell")
+  choose(tab, "Turnpike to Saltby")
+  tab.click("Rest")
+  tab.click("Walk")
+  tab.click("Ledger")
+  expect cells(tab, 2) == [
+    "Brought forward",
+    "Bought 3 Fen Greys",
+    "Tar and sand for 3 geese",
+    "Sold Barnaby, 10 lb at 2¼d a lb",
+    "Toll to Saltby",
+  ]
+  expect cells(tab, 3) == ["", "6s", "6d", "", "2d"] and cells(tab, 4) == ["", "", "", "1s 10d", ""]
+  expect cells(tab, 5) == ["£1 6s", "£1", "19s 6d", "£1 1s 4d", "£1 1s 2d"]
+  expect figures(tab)[1] == "£1 1s 2d" and cells(tab, 1).has("20 August")
+}
