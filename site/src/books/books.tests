@@ -72,3 +72,33 @@ test "the ledger runs from the opening purse to the one that's shown" {
   expect cells(tab, 5) == ["£1 6s", "£1", "19s 6d", "£1 1s 4d", "£1 1s 2d"]
   expect figures(tab)[1] == "£1 1s 2d" and cells(tab, 1).has("20 August")
 }
+
+test "the diary and the field book record a day's grazing" {
+  tab = open_game(game_of(three_greys[..1]))
+  tab.click("Cart Agnes")
+  tab.click("Diary")
+  expect tab.is_visible("The first day is still ahead of you.")
+  choose(tab, "Fields to Thorney")
+  tab.click("Walk")
+  tab.click("Graze")
+  expect tab.texts(css(".diary li")) == [
+    "19 August, fine. Walked 4¼ miles, with every bird riding.",
+    "20 August, fine. Grazed Parson's Piece, and the flock put on 11 oz.",
+  ]
+
+  tab.click("Fields")
+  expect [1, 3, 4, 5, 6, 7].map(column => cells(tab, column)[0])
+    == ["Parson's Piece", "Fair", "Good", "10d", "11 oz", "86 lb 13 oz"]
+}
+
+test "a year is listed once, from the moment that it ends" {
+  tab = open_game(game_of(three_greys[..1]))
+  tab.click("Years")
+  expect tab.is_visible("You haven't finished a drove yet.")
+  tab.click("Sell for 1s 6d")
+  tab.click("Sell")
+  expect cells(tab, 4) == ["−6d"]
+  tab.click("Go home for the winter")
+  expect [1, 2, 3, 4, 5].flat_map(column => cells(tab, column))
+    == ["1", "1", "0", "−6d", "£1 1s 6d"]
+}
