@@ -2,6 +2,7 @@ import widgets/dialog
 import widgets/toasts
 import widgets/tooltips
 import ./books/books { Books }
+import ./keys
 import ./map/county_map { CountyMap }
 import ./masthead { Masthead }
 import ./panels/outfitting { Outfitting }
@@ -19,7 +20,7 @@ view Page() {
     :away(drove) => tableau_of(drove)
   }
 
-  <div class="game light">
+  <div class="game light" on.keydown={keys.press(event)}>
     <Masthead/>
     <main>
       <Scene tableau={@tableau} is_marching={session.march.running}/>

@@ -24,3 +24,18 @@ test "a save whose ledger doesn't balance isn't believed" {
   tab.reload()
   expect figures(tab) == ["1", "£3"]
 }
+
+test "the page fits a phone, at home and on the road" {
+  tab = open_tab("/")
+  tab.resize(360, 740)
+  expect not tab.overflows_horizontally(css("html"))
+  tab.click("Buy 16 geese")
+  expect not tab.overflows_horizontally(css("html"))
+}
+
+test "clicking at random breaks nothing" {
+  set_time_limit(120s)
+  tab = open_tab("/")
+  tab.click("Buy 16 geese")
+  tab.run_random_steps(120)
+}

@@ -1,9 +1,12 @@
 // The title, and the figures that a drover keeps in mind.
 import widgets/dialog
+import ./help { Help }
 import ./rules/measures { money, weight }
 import ./session
 
 pub view Masthead() {
+  var is_help_open = false
+
   <header class="masthead">
     <h1>"Geese to Market"</h1>
     <dl>
@@ -20,9 +23,11 @@ pub view Masthead() {
       }
     </dl>
     <div class="tools">
+      <button class="ghost small" on.click={@is_help_open = true}>"How to play"</button>
       <button class="ghost small" on.click={await ask_to_start_afresh()}>"New game"</button>
     </div>
   </header>
+  if @is_help_open { <Help on.close={@is_help_open = false}/> }
 }
 
 view Figure(label: Str, value: Str) {
