@@ -9,6 +9,7 @@
   --radius: 8px;
   --background: #f4ecd8;
   --card: #fffaf0;
+  --popover: #fffaf0;
   --muted: #efe5cd;
   --border: #dccdab;
   --foreground: #33261a;
@@ -21,16 +22,15 @@
 
 .game { max-width: 1400px; margin-inline: auto; padding: 0 20px 40px; }
 
-.scene { display: block; width: 100%; height: clamp(165px, 20vw, 290px); border-radius: 12px; }
+.scene { display: block; width: 100%; height: clamp(144px, 20vw, 290px); border-radius: 12px; }
 .sliding { transition: transform 1.4s ease-in-out; }
 
 .board { display: grid; grid-template-columns: minmax(0, 9fr) minmax(0, 11fr); gap: 14px; margin-block: 10px 18px; }
 .decisions { display: grid; padding: 14px 18px; border: 1px solid var(--border); border-radius: 12px; background: var(--card); outline: none; }
 
-.books { padding: 6px 18px 16px; border: 1px solid var(--border); border-radius: 12px; background: var(--card); }
+.books { padding-inline: 18px; }
 .book { max-height: 70vh; white-space: nowrap; }
-.book meter { display: inline-block; width: 64px; margin-inline-end: 8px; vertical-align: middle; }
-.caption { display: flex; align-items: center; justify-content: space-between; gap: 12px; min-height: 36px; }
+.caption { display: flex; align-items: center; justify-content: space-between; gap: 12px; min-height: 48px; padding-block: 6px; }
 .caption p { margin: 0; color: var(--muted-foreground); }
 
 .panel { display: flex; flex-direction: column; gap: 10px; min-width: 0; line-height: 1.35; }
@@ -64,10 +64,13 @@ label.choice:hover { background: var(--muted); }
   .game { padding-inline: 10px; }
   .board { grid-template-columns: minmax(0, 1fr); }
   .decisions { padding: 12px; }
+  .books { padding-inline: 4px; }
 }
 
 @media (max-width: 520px) {
-  .choices { grid-auto-flow: row; }
+  .choices { gap: 6px; }
+  .choice { padding-inline: 7px; }
+  .choice small { font-size: 0.8rem; }
 }
 
 @media (prefers-reduced-motion: reduce) {

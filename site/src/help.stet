@@ -28,6 +28,9 @@ pub view Help(on.close) {
       "Take up to half of a field's grain, and it's richer next year. Take more, and it's poorer. "
       "Come home with {money(price_of_a_farm)}, and you can have a farm of your own."
     </p>
+    <p>
+      <em>"Twelve pence (12d) make a shilling (1s), and twenty shillings make a pound (£1)."</em>
+    </p>
     <shortcuts.Sheet class="keys wide-only" commands={keys.commands}/>
     <button class="primary" on.click={on.close()}>"Back to the geese"</button>
   </dialog.Dialog>

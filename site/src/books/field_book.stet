@@ -27,18 +27,18 @@ pub view FieldBook(land: Countryside) {
     column("way", "On the way from"),
     column("heart", "This year"),
     column("next", "Next year"),
-    column("fee", "A score, a day", numeric: true),
+    column("fee", "Daily fee for 20", numeric: true),
     column("eaten", "Gleaned", numeric: true),
     column("left", "Left", numeric: true),
   ]
-  live table = data_table.table(@rows, row => row.name, @columns, is_paged: false)
+  live table = data_table.table(@rows, row => row.name, @columns)
 
   <div class="caption">
     <p>
       "Take up to half, and a field is richer and cheaper next year. Take more, and it's poorer and dearer."
     </p>
   </div>
-  <data_table.Table table={@table} label="The fields" cards={false} class="book">
+  <data_table.Table table={@table} label="The fields" class="book">
     view cell(row, field) {
       match field {
         "heart" => <HeartBadge heart={row.heart}/>

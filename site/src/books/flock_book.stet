@@ -2,10 +2,12 @@
 import fields
 import extra/data_table { column }
 import ../names { goose_name }
+import ../panels/gauge { Gauge }
 import ../prose { geese }
 import ../rules/country { Buyer }
 import ../rules/drove { Drove }
 import ../rules/flock { Bird, Flock }
+import ../rules/goose { Feet }
 import ../rules/measures { money, weight }
 import ../selling { ask_to_sell }
 import ../session
@@ -16,7 +18,7 @@ data BirdRow {
   breed: Text,
   ounces: Int,
   soreness: Int?,
-  feet: Text,
+  feet: Feet,
   tar: Int?,
   whereabouts: Text,
   worth: Int?,
@@ -32,7 +34,7 @@ fn row_of(id: Int, bird: Bird) -> BirdRow {
     breed: bird.goose.breed.title,
     ounces: bird.goose.ounces,
     soreness: in_hand?.soreness,
-    feet: bird.goose.feet().title,
+    feet: bird.goose.feet(),
     tar: in_hand?.tar,
     whereabouts: whereabouts(bird),
     worth: in_hand?.worth(Buyer.fair.rate),
@@ -52,11 +54,11 @@ pub view FlockBook(drove: Drove) {
   live columns = [
     column("name", "Name"),
     column("breed", "Breed"),
-    column("whereabouts", "Where"),
-    column("soreness", "Feet"),
-    column("tar", "Tar", numeric: true),
+    column("whereabouts", "Where", width: 160),
+    column("soreness", "Feet", width: 150),
+    column("tar", "Tar", width: 80, numeric: true),
     column("ounces", "Weight", numeric: true),
-    column("worth", "Worth at the fair", numeric: true),
+    column("worth", "Worth at the fair", width: 170, numeric: true),
     data_table.actions_column("Seat", width: 110),
   ]
   live table = data_table.table(
@@ -90,15 +92,9 @@ pub view FlockBook(drove: Drove) {
     view cell(row, field) {
       match field {
         "soreness" => if row.soreness is some(soreness) {
-          <meter
-            max="100"
-            low="19.5"
-            high="39.5"
-            optimum="0"
-            value={soreness}
-            aria-label="Soreness"
-          ></meter>
-          {row.feet}
+          <div class="feet feet-{row.feet.name}">
+            {row.feet.title}<Gauge part={soreness} whole={100}/>
+          </div>
         }
         "tar" => if row.tar is some(tar) { "{tar}%" }
         "ounces" => "{weight(row.ounces)}"

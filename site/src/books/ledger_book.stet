@@ -52,8 +52,8 @@ fn describe(item: Item) -> Text {
 pub view LedgerBook(ledger: Ledger) {
   // A running balance only makes sense in one order, so no column sorts.
   live columns = [
-    column("date", "Date", sortable: false),
-    column("item", "Item", sortable: false),
+    column("date", "Date", sortable: false, width: 140),
+    column("item", "Item", sortable: false, width: 360),
     column("paid", "Paid", sortable: false, numeric: true),
     column("received", "Received", sortable: false, numeric: true),
     column("balance", "Balance", sortable: false, numeric: true),

@@ -22,8 +22,8 @@ pub view YearBook(seasons: List<Season>) {
   live rows = List.filled_by(seasons.size, index => row_of(index + 1, seasons[index]))
   live columns = [
     column("year", "Year"),
-    column("geese", "Geese bought", numeric: true),
-    column("sold_at_fair", "Reached the fair", numeric: true),
+    column("geese", "Geese bought", width: 150, numeric: true),
+    column("sold_at_fair", "Reached the fair", width: 170, numeric: true),
     column("profit", "Profit", numeric: true),
     column("purse", "Purse", numeric: true),
   ]

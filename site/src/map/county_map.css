@@ -33,3 +33,8 @@
 .legend { display: flex; flex-wrap: wrap; justify-content: center; gap: 0 16px; margin: 0; padding: 0 8px 6px; color: var(--muted-foreground); font-size: 0.85rem; list-style: none; }
 .legend li { display: flex; align-items: center; gap: 5px; margin: 0; }
 .legend svg { width: 24px; }
+
+/* On a small map, the zoom buttons would hide the last few ways. */
+@media (max-width: 600px) {
+  .map { padding-bottom: 30px; }
+}

@@ -11,13 +11,19 @@ const woods: List<(Int, Int)> = [
 ]
 
 pub view Ornaments() {
+  <linearGradient id="river" x2="0" y2="1">
+    <stop offset="0" stop-color="#b5d0d2" stop-opacity="0"/>
+    <stop offset="0.15" stop-color="#b5d0d2"/>
+    <stop offset="0.85" stop-color="#b5d0d2"/>
+    <stop offset="1" stop-color="#b5d0d2" stop-opacity="0"/>
+  </linearGradient>
   <g fill="none" stroke-linecap="round" aria-hidden="true">
     <path
       d="M250 0c-30 60 6 90 14 130s-6 70 10 110-10 70-50 96-10 80-30 114"
-      stroke="#b5d0d2"
+      stroke="url(#river)"
       stroke-width="6"
     />
-    <path d="M820 170c-40 10-10 70-22 120s-40 90-24 160" stroke="#b5d0d2" stroke-width="5"/>
+    <path d="M820 170c-40 10-10 70-22 120s-40 90-24 160" stroke="url(#river)" stroke-width="5"/>
     for i, (x, y) in reeds key i {
       <path d="M{x - 11} {y}h22m-17 4h12M{x} {y}v-11m-3 11l-4-8m10 8l4-8" stroke="#94ae98"/>
     }

@@ -10,6 +10,9 @@
 .bill button { flex: none; }
 
 @media (max-width: 520px) {
-  .pen { grid-template-columns: 42px 1fr 140px; align-items: center; }
-  .stepper { grid-area: 1 / 3; }
+  .choices.pens { grid-auto-flow: row; }
+  .pen { grid-template: auto auto / 42px 1fr 130px; row-gap: 0; align-items: center; }
+  .pen svg { grid-row: span 2; }
+  .traits { grid-area: 2 / 2; }
+  .stepper { grid-area: 1 / 3 / span 2; }
 }

@@ -18,7 +18,7 @@ pub view Outfitting(purse: Int) {
       <p>"Aldminster Goose Fair is six weeks and a hundred miles away, and pays by weight."</p>
     </hgroup>
     <Savings/>
-    <div class="choices">
+    <div class="choices pens">
       for breed in Breed.all { <Pen breed={breed}/> }
     </div>
     <div class="choices" role="radiogroup" aria-label="Cart">

@@ -53,6 +53,6 @@ view CartLoad(flock: Flock) {
       />
       "Have the boy do it daily"
     </label>
-    <small class="seats">"{flock.riding()} of {flock.cart.seats} seats taken"</small>
+    <small class="seats">"{flock.riding()} of {flock.cart.seats} seats"</small>
   </div>
 }

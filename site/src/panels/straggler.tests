@@ -24,7 +24,7 @@ test "carting and then selling the stragglers each lengthen the day's walk" {
   expect text_of(tab, "#terms-walk") == "1¾ miles today"
 
   tab.click("Cart the sorest")
-  expect tab.is_disabled("Cart the sorest") and tab.is_visible("2 of 2 seats taken")
+  expect tab.is_disabled("Cart the sorest") and tab.is_visible("2 of 2 seats")
   expect text_of(tab, "#terms-walk") == "4½ miles today"
   expect text_of(tab, ".name-tag") == "Clover" and tab.count(css(".scene .riding")) == 2
 
