@@ -23,6 +23,11 @@ view Page() {
   <div class="game light" on.keydown={keys.press(event)}>
     <Masthead/>
     <main>
+      if session.is_save_unreadable {
+        <p class="alert warning" role="alert">
+          "Your saved game couldn't be read, so this is a new one."
+        </p>
+      }
       <Scene tableau={@tableau} is_marching={session.march.running}/>
       <div class="board">
         <section class="decisions" tabindex="-1" aria-label="What to do">

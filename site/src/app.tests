@@ -23,6 +23,7 @@ test "a save whose ledger doesn't balance isn't believed" {
   tab.store(:local, "geese-to-market", honest.replace(`"purse":148`, `"purse":149`))
   tab.reload()
   expect figures(tab) == ["1", "£3"]
+  expect tab.is_visible("Your saved game couldn't be read, so this is a new one.")
 }
 
 test "the page fits a phone, at home and on the road" {

@@ -10,6 +10,7 @@ var first_game = new_game()
 live saved = storage.slot("geese-to-market", @first_game, on.outside_change: forget_choices())
 
 pub live game = @saved.value
+pub live is_save_unreadable = @saved.is_unreadable
 pub live drove: Drove? = if @game.stage is :away(drove) { drove } else { none }
 
 // This is none until the player changes the order that was suggested.
