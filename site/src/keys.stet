@@ -26,9 +26,8 @@ pub fn press(event: KeyEvent) {
 
   shortcut = @listener.press(event, commands) else return
   match shortcut {
-    :deed(deed) => {
-      offer = offers(drove, session.way_ahead).first_where(it => it.deed == deed)
-      if offer?.step is some(step) { session.take_step(step) }
+    :deed(deed) => for offer in offers(drove, session.way_ahead) {
+      if offer.deed == deed and offer.step is some(step) { session.take_step(step) }
     }
     :cart_the_sorest => if drove.flock.could_cart_sorer() { session.take_step(:cart_the_sorest) }
     :choose(position) => if drove.open_ways().get(position) is some(way) { session.choose(way) }

@@ -49,12 +49,14 @@ pub view CountyMap(
   </section>
 }
 
+// Clicking a way is only a shortcut. A keyboard chooses by the cards beside the map.
 view Route(way: Way, is_open: Bool, is_chosen: Bool, on.choose) {
   live line = path_along(way, way.length())
   live middle = midpoint(way)
 
   <g
     class="route {way.surface.name} {way.name}"
+    role="presentation"
     class.open={is_open}
     class.chosen={is_chosen}
     data-tip={markup.attribute_text("{way_title(way)}, {miles(way.length())}")}

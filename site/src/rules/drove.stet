@@ -77,11 +77,21 @@ pub fn Drove.walk(edit self, way: Way) {
   claim succeeds
     == old (not @is_over() and @trail.can_take(way) and @toll(way) <= @flock.ledger.purse)
   claim if fails { identical(self, old self) }
+  claim @flock.keeps_sales_of(old @flock)
 
   // The slowest walking bird sets the day's distance, unless the way ends sooner.
   claim if succeeds {
     @trail.traveled() - old @trail.traveled()
       == old min(@flock.pace(@going(way)), @trail.left_of(way))
+  }
+
+  // No bird is ever driven farther than it can walk, and no day's walk gets nowhere.
+  claim if succeeds {
+    every bird in old @flock.birds {
+      if bird.is_walking() {
+        0 < @trail.traveled() - old @trail.traveled() <= bird.goose.pace(old @going(way))
+      }
+    }
   }
 
   // On arrival, the fair buys every goose that was still in hand.
@@ -131,6 +141,7 @@ pub fn Drove.ration(self) -> Size {
 
 pub fn Drove.graze(edit self) {
   claim if fails { identical(self, old self) }
+  claim @flock.keeps_sales_of(old @flock)
 
   if @is_over() { fail Obstacle.drove_is_over }
   field = @field() else fail Obstacle.nothing_to_graze
@@ -150,6 +161,7 @@ pub fn Drove.graze(edit self) {
 pub fn Drove.rest(edit self) {
   claim fails == old @is_over()
   claim if fails { identical(self, old self) }
+  claim @flock.keeps_sales_of(old @flock)
 
   if @is_over() { fail Obstacle.drove_is_over }
   @flock.tend((goose, _) => goose.mend(relief_resting))
@@ -173,6 +185,10 @@ pub fn Drove.shoe(edit self) {
 }
 
 pub fn Drove.take_step(edit self, step: Step) {
+  // Nothing but walking moves the flock, and a bird that's sold stays sold, for the same money.
+  claim step is :walk(_) or @trail == old @trail
+  claim @flock.keeps_sales_of(old @flock)
+
   match step {
     :walk(way) => @walk(way)
     :graze => @graze()
@@ -181,6 +197,10 @@ pub fn Drove.take_step(edit self, step: Step) {
     :lift(bird) => @flock.lift(bird)
     :set_down(bird) => @flock.set_down(bird)
     :cart_the_sorest => @flock.cart_the_sorest()
-    :sell(birds) => for bird in birds { @flock.sell(bird, @today(), @trail.buyer()) }
+    :sell(birds) => for bird in birds {
+      invariant @flock.keeps_sales_of(old @flock)
+
+      @flock.sell(bird, @today(), @trail.buyer())
+    }
   }
 }

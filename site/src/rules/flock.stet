@@ -138,6 +138,13 @@ spec fn Bird.sold_to(self, buyer: Buyer) -> Bird {
   }
 }
 
+// The flock has as many birds as it had, and those that were sold are just as they were.
+pub spec fn Flock.keeps_sales_of(self, earlier: Flock) -> Bool {
+  @birds.size == earlier.birds.size and every id, bird in earlier.birds {
+    if bird.is_sold() { @birds[id] == bird }
+  }
+}
+
 pub fn Flock.lift(edit self, id: Int) {
   if not @has_in_hand(id) { fail Refusal.no_such_bird }
   if @birds[id].is_walking() and @riding() >= @cart.seats { fail Refusal.cart_is_full }
@@ -170,6 +177,13 @@ pub fn Flock.could_cart_sorer(self) -> Bool {
 
 // The sorest bird on foot, who is the one that the rest wait for.
 pub fn Flock.straggler(self) -> Int? {
+  claim (result is none) == (@walking() == 0)
+  claim if result is some(id) {
+    @birds[id].is_walking() and every bird in @birds {
+      if bird.is_walking() { bird.goose.soreness <= @birds[id].goose.soreness }
+    }
+  }
+
   worst = try @birds.filter(bird => bird.is_walking()).map(bird => bird.goose.soreness).max()
   @birds.find_where(bird => bird.is_walking() and bird.goose.soreness == worst)
 }

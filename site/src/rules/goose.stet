@@ -1,6 +1,7 @@
 // One goose, and what walking, resting and eating do to it.
 import json { Json }
 import random
+import ./country { home }
 import ./weather { Going }
 
 // `price` is in pence. A bird is bought at about `lean` ounces, and stops gaining at `prime`.
@@ -36,6 +37,9 @@ pub Goose is Json
 // The bird at this position in a breed's pen. About one in seven has bad feet, which nobody can
 // tell until it has walked on them.
 pub fn hatch(breed: Breed, seed: Int, position: Size) -> Goose {
+  // There's no fortune to be made by buying birds and selling them without leaving home.
+  claim result.worth(home.buyer.rate) < breed.price
+
   var rng = random.stream(seed, position * Breed.all.size + Int(breed))
   bad_feet = if rng.below(7) == 0 { 110 } else { 0 }
   Goose {
