@@ -7,17 +7,18 @@
   --font-heading: var(--font-sans);
   --font-size: 16px;
   --radius: 8px;
-  --background: #f4ecd8;
-  --card: #fffaf0;
-  --popover: #fffaf0;
-  --muted: #efe5cd;
-  --border: #dccdab;
-  --foreground: #33261a;
-  --secondary: #ecdfc2;
-  --accent: #ecdfc2;
-  --muted-foreground: #6a5942;
-  --gain: #3d6524;
-  --loss: #a3301c;
+  --background: light-dark(#f5eedc, #1c1712);
+  --card: light-dark(#fffaf0, #251e17);
+  --popover: light-dark(#fffaf0, #251e17);
+  --muted: light-dark(#f2e8d0, #2e251b);
+  --secondary: light-dark(#f2e5c6, #33291e);
+  --accent: light-dark(#f2e5c6, #33291e);
+  --border: light-dark(#dccdab, #493c2d);
+  --input: light-dark(#857457, #94846a);
+  --foreground: light-dark(#33261a, #f1e7d2);
+  --muted-foreground: light-dark(#6a5942, #bfae92);
+  --gain: light-dark(#3d6524, #9cc774);
+  --loss: light-dark(#a3301c, #f2937c);
 }
 
 .game { max-width: 1400px; margin-inline: auto; padding: 0 20px 40px; }
@@ -44,8 +45,11 @@
 .choice > [type="radio"] { position: absolute; opacity: 0; pointer-events: none; }
 label.choice { width: auto; cursor: pointer; }
 label.choice:hover { background: var(--muted); }
-.choice:has(:checked) { border-color: var(--primary); background: #fbeedb; box-shadow: 0 0 0 1px var(--primary); }
+.choice:has(:checked) { border-color: var(--primary); background: light-dark(#fbeedb, #40291c); box-shadow: 0 0 0 1px var(--primary); }
 .choice:has([type="radio"]:focus-visible) { outline: 2px solid var(--primary); outline-offset: 3px; }
+
+/* A goose's tarred feet would be lost against a dark card. */
+.portrait { border-radius: var(--radius); background: light-dark(transparent, #8ba55a); }
 
 .turnpike { --surface: #7d7873; }
 .lane { --surface: #8a5a2f; }

@@ -20,7 +20,7 @@ view Page() {
     :away(drove) => tableau_of(drove)
   }
 
-  <div class="game light" on.keydown={keys.press(event)}>
+  <div class="game" on.keydown={keys.press(event)}>
     <Masthead/>
     <main>
       if session.is_save_unreadable {

@@ -19,7 +19,7 @@ pub view CountyMap(
 ) {
   live flock_at = end_of(trail)
 
-  <section class="county" aria-label="Map">
+  <section class="county light" aria-label="Map">
     <Zoomable label="Map of the county" most={4.0}>
       <svg
         class="map"

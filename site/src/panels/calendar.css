@@ -6,7 +6,7 @@
 .forecast li:nth-child(2)::before { content: "then"; margin-inline-end: 6px; font-style: italic; }
 
 .days { display: flex; gap: 2px; width: 100%; }
-.days span { flex: 1; height: 12px; border-radius: 2px; background: var(--surface, var(--muted)); }
+.days span { flex: 1; height: 12px; border-radius: 2px; background: var(--surface, rgb(150 120 60 / 0.2)); }
 .days span:nth-child(7n):not(:last-child) { margin-inline-end: 4px; }
 .grazed { --surface: #6f9a43; }
 .rested { --surface: #8fb4cc; }

@@ -71,7 +71,7 @@ view Pen(breed: Breed) {
   }
 
   <div class="choice pen">
-    <svg viewBox="-30 -56 62 60" aria-hidden="true">
+    <svg class="portrait" viewBox="-30 -56 62 60" aria-hidden="true">
       <GooseFigure goose={Goose { breed, ounces: breed.lean }}/>
     </svg>
     <div><strong>{breed.title}</strong><small>"{money(breed.price)} each"</small></div>

@@ -12,7 +12,9 @@ pub view Straggler(drove: Drove) {
   <div class="straggler">
     if drove.flock.straggler() is some(id) {
       goose = drove.flock.birds[id].goose
-      <svg viewBox="-32 -56 70 60" aria-hidden="true"><GooseFigure goose={goose}/></svg>
+      <svg class="portrait" viewBox="-32 -56 70 60" aria-hidden="true">
+        <GooseFigure goose={goose}/>
+      </svg>
       <p>
         <strong>"{goose_name(id)} sets the pace"</strong>
         <small class.loss={goose.feet() is :sore | :lame}>{condition(goose, drove)}</small>
