@@ -29,7 +29,7 @@ pub fn press(event: KeyEvent) {
     :deed(deed) => for offer in offers(drove, session.way_ahead) {
       if offer.deed == deed and offer.step is some(step) { session.take_step(step) }
     }
-    :cart_the_sorest => if drove.flock.could_cart_sorer() { session.take_step(:cart_the_sorest) }
+    :cart_the_sorest => if drove.flock.could_load_better() { session.take_step(:cart_the_sorest) }
     :choose(position) => if drove.open_ways().get(position) is some(way) { session.choose(way) }
   }
 }

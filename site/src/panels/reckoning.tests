@@ -6,8 +6,8 @@ with test_tabs
 
 // Both fit in the trap, where they lose no weight.
 const two_riders: List<Goose> = [
-  Goose { breed: :grey, ounces: 160, soreness: 9 },
-  Goose { breed: :grey, ounces: 184, soreness: 9 },
+  Goose { breed: :grey, ounces: 160 },
+  Goose { breed: :grey, ounces: 184 },
 ]
 
 fn ride_to_the_fair(tab: BrowserTab) {

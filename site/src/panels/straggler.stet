@@ -41,7 +41,7 @@ view CartLoad(flock: Flock) {
   <div class="cart-load">
     <button
       class="small"
-      disabled={not flock.could_cart_sorer()}
+      disabled={not flock.could_load_better()}
       on.click={session.take_step(:cart_the_sorest)}
     >
       "Cart the sorest"

@@ -156,23 +156,21 @@ pub fn Flock.set_down(edit self, id: Int) {
   @birds[id].status = :walking
 }
 
-// Gives the cart's seats to the sorest birds.
+// Gives the cart's seats to the sorest birds. None is left empty, since a rider keeps its weight.
 pub fn Flock.cart_the_sorest(edit self) {
   var ids = List.filled_by(@birds.size, id => id).filter(id => @has_in_hand(id))
   for id in ids { @set_down(id) }
 
-  ids.retain(id => @birds[id].goose.soreness > 0)
   ids.sort_by(id => -@birds[id].goose.soreness)
   ids.truncate(@cart.seats)
   for id in ids { @lift(id) }
 }
 
-// Whether a sore walker could have a free seat, or the seat of a bird that's less sore.
-pub fn Flock.could_cart_sorer(self) -> Bool {
+// Whether a walker could have a free seat, or the seat of a bird that's less sore.
+pub fn Flock.could_load_better(self) -> Bool {
   id = @straggler() else return false
   soreness = @birds[id].goose.soreness
-  (soreness > 0 and @riding() < @cart.seats)
-    or @birds.any(bird => bird.is_riding() and bird.goose.soreness < soreness)
+  @riding() < @cart.seats or @birds.any(bird => bird.is_riding() and bird.goose.soreness < soreness)
 }
 
 // The sorest bird on foot, who is the one that the rest wait for.

@@ -41,6 +41,13 @@ test "carting the sorest turns out the riders that have mended" {
   expect flock.birds.map(bird => bird.status) == [:walking, :riding, :riding, :sold(:higgler, 22)]
 }
 
+test "the cart is filled even if no bird is sore" {
+  var flock = flock_of([0, 0, 0])
+  expect flock.could_load_better()
+  flock.cart_the_sorest()
+  expect flock.riding() == 2 and not flock.could_load_better()
+}
+
 test "a goose is sold once, and then can't be carted" {
   var flock = flock_of([0, 0])
   flock.sell(0, 1, :cottager)
