@@ -11,8 +11,8 @@
   --card: light-dark(#fffaf0, #251e17);
   --popover: light-dark(#fffaf0, #251e17);
   --muted: light-dark(#f2e8d0, #2e251b);
-  --secondary: light-dark(#f2e5c6, #33291e);
-  --accent: light-dark(#f2e5c6, #33291e);
+  --secondary: light-dark(#f4e7c8, #33291e);
+  --accent: light-dark(#f4e7c8, #33291e);
   --border: light-dark(#dccdab, #493c2d);
   --input: light-dark(#857457, #94846a);
   --foreground: light-dark(#33261a, #f1e7d2);

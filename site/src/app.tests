@@ -1,5 +1,7 @@
 import test_tabs { css, open_tab }
-import ./helpers { figures }
+import ./helpers { figures, open_game, text_of, walk_to }
+import ./rules/fields { Countryside }
+import ./rules/game { Game, Homestead }
 
 with test_tabs
 
@@ -24,6 +26,22 @@ test "a save whose ledger doesn't balance isn't believed" {
   tab.reload()
   expect figures(tab) == ["1", "£3"]
   expect tab.is_visible("Your saved game couldn't be read, so this is a new one.")
+}
+
+test "the largest flock can be driven all the way to the fair" {
+  set_time_limit(120s)
+  tab = open_game(Game.at_stage(1, :at_home(Homestead { purse: 4800, land: Countryside() })))
+  tab.click("Buy 80 geese")
+  tab.click("Have the boy do it daily")
+  walk_to(tab, "Lane to Otterford")
+  tab.click("Shoe")
+  walk_to(tab, "Fields to Crowhurst")
+  walk_to(tab, "Turnpike to Tollerton")
+  tab.click("Shoe")
+  walk_to(tab, "Turnpike to Aldminster")
+  tab.reload()
+  expect text_of(tab, ".news").starts_with("80 geese weighed")
+    and figures(tab)[2..] == ["0", "0", "80"]
 }
 
 test "the page fits a phone, at home and on the road" {

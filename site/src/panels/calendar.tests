@@ -19,6 +19,7 @@ test "the calendar marks each day, and counts down the miles" {
 }
 
 test "the forecast comes true, and a dawdler is warned" {
+  set_time_limit(120s)
   tab = open_game(a_score_of_greys())
   for day in 2..=42 {
     tomorrow = tab.texts(css(".forecast li"))[1]

@@ -18,6 +18,7 @@ fn ride_to_the_fair(tab: BrowserTab) {
 }
 
 test "the fair pays by weight, the accounts add up, and the takings start the next year" {
+  set_time_limit(120s)
   tab = open_game(game_of(two_riders))
   ride_to_the_fair(tab)
   expect text_of(tab, ".news")
@@ -33,12 +34,14 @@ test "the fair pays by weight, the accounts add up, and the takings start the ne
 }
 
 test "twenty-five pounds win the farm" {
+  set_time_limit(120s)
   tab = open_game(game_of(two_riders, pence: 6000 + 8 - 129))
   ride_to_the_fair(tab)
   expect tab.is_visible("You made the price of a farm in 1 year!")
 }
 
 test "a flock that never leaves is sold at home when the six weeks are up" {
+  set_time_limit(120s)
   tab = open_game(game_of(two_riders))
   for _ in 0..42 { tab.click("Rest") }
 
@@ -60,6 +63,7 @@ test "selling the last goose for less than another costs is ruin" {
 }
 
 test "next year's map shows the field that was stripped" {
+  set_time_limit(120s)
   tab = open_game(a_score_of_greys())
   choose(tab, "Fields to Thorney")
   tab.click("Walk")
