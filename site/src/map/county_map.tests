@@ -19,6 +19,15 @@ test "the line that's been walked ends at the pin, in the place that's been reac
   expect (tab.attribute(css(".pin"), "style") else "").contains("translate(176px, 318px)")
 }
 
+test "part way along, the line stops at the flock" {
+  tab = open_game(a_score_of_greys())
+  choose(tab, "Turnpike to Saltby")
+  tab.click("Walk")
+
+  // That's 7 of the 19 miles along the curve to Saltby.
+  expect tab.attribute(css(".walked"), "d") == "M48 240Q69 258 91 273"
+}
+
 test "a field on the map is eaten away as it's grazed" {
   tab = open_game(a_score_of_greys())
   expect tab.attribute(css(".parsons_piece .grain"), "width") == "48"

@@ -24,6 +24,7 @@ test "the flock goes nowhere until a way is chosen, and then as far as the butto
   tab.click("Walk")
   expect text_of(tab, ".news") == "Walked 7 miles, at Agnes's pace."
   expect tab.is_visible("12 miles to Saltby") and figures(tab)[1] == "15s 8d"
+  expect (tab.attribute(css(".ways .gauge div"), "style") else "").contains("36%")
 }
 
 test "arriving in a town asks for a new way, and offers fresh tar" {

@@ -61,6 +61,23 @@ test "geese are shod only where there's tar, and only if they need it" {
   expect drove.flock.ledger.total(:shoeing) == -(3 + 2) * 2
 }
 
+test "a bird that treads on a thorn becomes the straggler" {
+  var drove = drove_of(20, 100), thorns = 0
+  drove.shoe()
+  for way in [Way.long_drift, Way.mill_path, Way.haze_lane] {
+    while drove.trail.place() != way.to {
+      drove.walk(way)
+      if drove.diary.last() is some(:walked(march)) and march.pricked is some(id) {
+        expect drove.flock.birds[id].goose.soreness >= 55
+        expect thorns > 0 or drove.flock.straggler() == id
+        thorns += 1
+      }
+    }
+  }
+
+  expect thorns > 0
+}
+
 // Riding, these take 6, 4, 3 and 5 days.
 const direct_route: List<Way> = [:long_drift, :mill_path, :tollerton_road, :kings_road]
 
