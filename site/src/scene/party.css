@@ -32,7 +32,8 @@
 
 /* The scene says what the party is doing by a class, and --beat keeps the birds out of step. */
 @media (prefers-reduced-motion: no-preference) {
-  .bird .head { animation: peer 5s var(--beat) ease-in-out infinite; }
+  /* Only a few birds fidget, since each one that moves has to be painted again. */
+  .bird:nth-child(6n) .head { animation: peer 5s var(--beat) ease-in-out infinite; }
 
   :global(.grazing) .bird:not(.riding) .head { animation: peck 2.9s var(--beat) ease-in-out infinite; }
   :global(.marching) .trunk { animation: waddle 0.2s var(--beat) ease-in-out infinite alternate; }
