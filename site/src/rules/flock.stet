@@ -48,6 +48,19 @@ pub type Flock {
   }
   claim @birds.sum(bird => bird.takings()) == @ledger.entries.sum(takings_in)
   claim @birds.count(bird => bird.is_riding()) <= @cart.seats
+  // Each sale in the ledger names a bird, and has that bird's weight, buyer and money.
+  claim every entry in @ledger.entries {
+    if entry.item is :sale(sale) {
+      0 <= sale.bird < @birds.size
+        and @birds[sale.bird].goose.ounces == sale.ounces
+        and @birds[sale.bird].status == :sold(sale.buyer, entry.pence)
+    }
+  }
+  // A sold bird has just one such entry, and a bird in hand has none.
+  // allow(slow-guard): A year has 80 birds at most, and fewer than 200 entries.
+  claim every id, bird in @birds {
+    @ledger.entries.count(entry => entry.is_sale_of(id)) == if bird.is_sold() { 1 } else { 0 }
+  }
 
 pub Cart is Json
 pub Status is Json

@@ -47,6 +47,8 @@ pub fn Entry.geese_bought(self) -> Int {
   if @item is :purchase(_, count) { count } else { 0 }
 }
 
+pub spec fn Entry.is_sale_of(self, bird: Int) -> Bool { @item is :sale(sale) and sale.bird == bird }
+
 // The headings under which the year's accounts are summed.
 pub table Heading | title: Str {
   geese           | "Geese bought"

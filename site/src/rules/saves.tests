@@ -14,3 +14,24 @@ test "a game that the first version saved can be played on" {
   expect game.play(:go_home)
   expect (game.year(), game.purse()) == (3, 1240 + 15 + 17 + 23)
 }
+
+// Whether the save is still read once each of these pieces of it has been replaced.
+fn is_believed(edits: [(Str, Str)]) -> Bool {
+  var text: Text = second_year
+  for (honest, forged) in edits {
+    expect text.contains(honest)
+    text = text.replace(honest, forged)
+  }
+
+  json.try_decode<Game>(text) is not none
+}
+
+expect is_believed([(`"tenderness": 69`, `"tenderness": 70`)])
+
+// Each of these leaves the count of the sales and their sum as they were.
+test "a save isn't believed if a sale has the wrong bird, weight, buyer or money" {
+  expect not is_believed([(`"bird": 1,`, each(`"bird": 0,`, `"bird": 3,`, `"bird": 6,`))])
+  expect not is_believed([(`"bird": 1, "ounces": 129`, `"bird": 1, "ounces": 130`)])
+  expect not is_believed([(`"buyer": "higgler"`, `"buyer": "poulterer"`)])
+  expect not is_believed([(`"pence": 18`, `"pence": 19`), (`"pence": 22`, `"pence": 21`)])
+}
