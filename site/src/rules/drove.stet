@@ -4,6 +4,7 @@ import random
 import ./country { Way }
 import ./fields { Countryside, Farm, Field, farm_on }
 import ./flock { Flock }
+import ./promises
 import ./trail { Trail }
 import ./weather { Going, Weather, days_to_fair, going_on, season_weather }
 
@@ -44,12 +45,16 @@ pub type Drove {
     every bird in @flock.birds { bird.is_sold() }
   }
   claim @weather.size == days_to_fair
+  // The fair's price is paid only at the fair.
+  claim @trail.is_at_fair() or every bird in @flock.birds { bird.status is not :sold(:fair, _) }
 
 pub March is Json
 pub Day is Json
 pub Drove is Json
 
 pub fn Drove.new(seed: Int, take flock: Flock, take land: Countryside) -> Drove {
+  proved require every bird in flock.birds { not bird.is_sold() }
+
   Drove { seed, weather: season_weather(seed), diary: [], trail: Trail(), flock, land }
 }
 
@@ -188,6 +193,7 @@ pub fn Drove.take_step(edit self, step: Step) {
   // Nothing but walking moves the flock, and a bird that's sold stays sold, for the same money.
   claim step is :walk(_) or @trail == old @trail
   claim @flock.keeps_sales_of(old @flock)
+  claim if succeeds { promises.sells_on_the_spot(old self, step, self) }
 
   match step {
     :walk(way) => @walk(way)
@@ -197,10 +203,6 @@ pub fn Drove.take_step(edit self, step: Step) {
     :lift(bird) => @flock.lift(bird)
     :set_down(bird) => @flock.set_down(bird)
     :cart_the_sorest => @flock.cart_the_sorest()
-    :sell(birds) => for bird in birds {
-      invariant @flock.keeps_sales_of(old @flock)
-
-      @flock.sell(bird, @today(), @trail.buyer())
-    }
+    :sell(birds) => @flock.sell_each(birds, @today(), @trail.buyer())
   }
 }

@@ -99,3 +99,17 @@ test "a flock that's a day late is sold at the roadside" {
   expect drove.follow(direct_route) fails Obstacle.drove_is_over
   expect drove.flock.birds[0].status == :sold(:cottager, 17)
 }
+
+test "each bird goes to whoever buys where the flock stands" {
+  var drove = drove_of(4, 100)
+  drove.take_step(:sell([0]))
+  drove.take_step(:lift(2))
+  drove.take_step(:lift(3))
+  drove.walk(:long_drift)
+  drove.take_step(:sell([1]))
+  drove.follow(direct_route[..1])
+  drove.take_step(:sell([2]))
+  drove.follow(direct_route[1..])
+  expect drove.flock.birds.map(bird => bird.status)
+    == [:sold(:higgler, 22), :sold(:cottager, 17), :sold(:poulterer, 32), :sold(:fair, 60)]
+}

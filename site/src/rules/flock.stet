@@ -112,6 +112,20 @@ pub fn Flock.needing_shoes(self) -> Size { @geese_in_hand().count(goose => goose
 pub fn Flock.shoeing_price(self) -> Int { @needing_shoes() * shoeing_a_goose }
 
 pub fn Flock.shoe(edit self, day: Int) {
+  // Every bird in hand gets fresh tar, and nothing else about any bird changes.
+  claim if fails { identical(self, old self) }
+  claim @birds.size == old @birds.size
+  claim if succeeds {
+    every id, bird in old @birds {
+      @birds[id]
+        == if bird.is_sold() {
+          bird
+        } else {
+          Bird { ..bird, goose: Goose { ..bird.goose, tar: 100 } }
+        }
+    }
+  }
+
   if @needing_shoes() == 0 { fail Refusal.already_shod }
   @pay(day, :shoeing(@needing_shoes()), @shoeing_price())
   @tend((goose, _) => goose.tar = 100)
@@ -131,6 +145,17 @@ pub fn Flock.sell(edit self, id: Int, day: Int, buyer: Buyer) {
   pence = goose.worth(buyer.rate)
   @ledger.record(Entry { day, item: :sale(Sale { bird: id, ounces: goose.ounces, buyer }), pence })
   @birds[id].status = :sold(buyer, pence)
+}
+
+pub fn Flock.sell_each(edit self, ids: [Int], day: Int, buyer: Buyer) {
+  claim @keeps_sales_of(old self)
+  claim if succeeds {
+    every id, bird in old @birds {
+      @birds[id] == if ids.has(id) { bird.sold_to(buyer) } else { bird }
+    }
+  }
+
+  for id in ids { @sell(id, day, buyer) }
 }
 
 pub fn Flock.sell_all(edit self, day: Int, buyer: Buyer) {
@@ -158,6 +183,16 @@ pub spec fn Flock.keeps_sales_of(self, earlier: Flock) -> Bool {
   }
 }
 
+// The two flocks differ only in which of their birds ride.
+pub spec fn Flock.is_reseating_of(self, earlier: Flock) -> Bool {
+  @cart == earlier.cart
+    and @ledger == earlier.ledger
+    and @keeps_sales_of(earlier)
+    and every id, bird in earlier.birds {
+      @birds[id].goose == bird.goose and @birds[id].is_sold() == bird.is_sold()
+    }
+}
+
 pub fn Flock.lift(edit self, id: Int) {
   if not @has_in_hand(id) { fail Refusal.no_such_bird }
   if @birds[id].is_walking() and @riding() >= @cart.seats { fail Refusal.cart_is_full }
@@ -171,6 +206,8 @@ pub fn Flock.set_down(edit self, id: Int) {
 
 // Gives the cart's seats to the sorest birds. None is left empty, since a rider keeps its weight.
 pub fn Flock.cart_the_sorest(edit self) {
+  claim @is_reseating_of(old self)
+
   var ids = List.filled_by(@birds.size, id => id).filter(id => @has_in_hand(id))
   for id in ids { @set_down(id) }
 

@@ -40,6 +40,9 @@ pub fn Order.birds(self, seed: Int) -> List<Bird> {
 
 pub fn Order.fill(self, purse: Size, seed: Int) -> Flock {
   claim if succeeds { result.ledger.opening == purse }
+  claim if succeeds {
+    every bird in result.birds { bird.is_walking() }
+  }
 
   if @geese.is_empty() { fail Flaw.no_geese }
   if @geese.size > largest_flock { fail Flaw.too_many_geese }

@@ -35,3 +35,17 @@ test "a save isn't believed if a sale has the wrong bird, weight, buyer or money
   expect not is_believed([(`"buyer": "higgler"`, `"buyer": "poulterer"`)])
   expect not is_believed([(`"pence": 18`, `"pence": 19`), (`"pence": 22`, `"pence": 21`)])
 }
+
+test "a save isn't believed if the fair bought a bird that never got there" {
+  expect not is_believed([
+    (`["higgler", 18]`, `["fair", 48]`),
+    (`"higgler"}}, "pence": 18`, `"fair"}}, "pence": 48`),
+    (`"purse": 1240`, `"purse": 1270`),
+  ])
+}
+
+test "a save isn't believed if its trail skips part of the way" {
+  expect not is_believed([
+    (`["parsons_path"]`, each(`["abbey_path"]`, `["parsons_path", "abbey_path"]`)),
+  ])
+}

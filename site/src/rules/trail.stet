@@ -5,6 +5,10 @@ import ./country { Buyer, Place, Way, fair_town, home }
 // `to_go` is what's left of the last way, and is zero at a place.
 pub type Trail { pub readonly ways: List<Way>, pub readonly to_go: Size }
   claim @to_go <= (@ways.last()?.length() else 0)
+  // The trail starts at home and has no gaps, so the only way to the fair is to walk there.
+  claim every index, way in @ways {
+    way.from == if index == 0 { home } else { @ways[index - 1].to }
+  }
 
 pub Trail is Json
 
@@ -21,11 +25,18 @@ pub fn Trail.way(self) -> Way? {
 
 pub fn Trail.next_stop(self) -> Place { @ways.last()?.to else home }
 pub fn Trail.is_at_fair(self) -> Bool { @place() == fair_town }
-pub fn Trail.buyer(self) -> Buyer { @place()?.buyer else :cottager }
 pub fn Trail.has_tar(self) -> Bool { @place()?.has_tar else false }
 pub fn Trail.traveled(self) -> Int { @ways.sum(way => way.length()) - @to_go }
 pub fn Trail.distance_to_fair(self) -> Int { @to_go + @next_stop().distance_to_fair() }
 pub fn Trail.can_take(self, way: Way) -> Bool { @way() == way or @place() == way.from }
+
+pub fn Trail.buyer(self) -> Buyer {
+  // Each place has its buyer, and between them there's only a cottager.
+  claim result == if @to_go > 0 { Buyer.cottager } else { (@ways.last()?.to else home).buyer }
+  claim (result == :fair) == @is_at_fair()
+
+  @place()?.buyer else :cottager
+}
 
 pub fn Trail.left_of(self, way: Way) -> Int {
   if @to_go > 0 { @to_go } else { way.length() }
