@@ -83,6 +83,7 @@ pub fn Drove.walk(edit self, way: Way) {
     == old (not @is_over() and @trail.can_take(way) and @toll(way) <= @flock.ledger.purse)
   claim if fails { identical(self, old self) }
   claim @flock.keeps_sales_of(old @flock)
+  claim if succeeds { promises.are_kept(old self, :walk(way), self) }
 
   // The slowest walking bird sets the day's distance, unless the way ends sooner.
   claim if succeeds {
@@ -147,6 +148,7 @@ pub fn Drove.ration(self) -> Size {
 pub fn Drove.graze(edit self) {
   claim if fails { identical(self, old self) }
   claim @flock.keeps_sales_of(old @flock)
+  claim if succeeds { promises.are_kept(old self, :graze, self) }
 
   if @is_over() { fail Obstacle.drove_is_over }
   field = @field() else fail Obstacle.nothing_to_graze
@@ -167,6 +169,7 @@ pub fn Drove.rest(edit self) {
   claim fails == old @is_over()
   claim if fails { identical(self, old self) }
   claim @flock.keeps_sales_of(old @flock)
+  claim if succeeds { promises.are_kept(old self, :rest, self) }
 
   if @is_over() { fail Obstacle.drove_is_over }
   @flock.tend((goose, _) => goose.mend(relief_resting))
@@ -193,7 +196,7 @@ pub fn Drove.take_step(edit self, step: Step) {
   // Nothing but walking moves the flock, and a bird that's sold stays sold, for the same money.
   claim step is :walk(_) or @trail == old @trail
   claim @flock.keeps_sales_of(old @flock)
-  claim if succeeds { promises.sells_on_the_spot(old self, step, self) }
+  claim if succeeds { promises.are_kept(old self, step, self) }
 
   match step {
     :walk(way) => @walk(way)

@@ -113,3 +113,23 @@ test "each bird goes to whoever buys where the flock stands" {
   expect drove.flock.birds.map(bird => bird.status)
     == [:sold(:higgler, 22), :sold(:cottager, 17), :sold(:poulterer, 32), :sold(:fair, 60)]
 }
+
+test "only walking, grazing and resting take a day" {
+  var drove = drove_of(3, 100), days = List<Int>()
+  steps: List<Step> = [
+    :shoe,
+    :walk(:parsons_path),
+    :lift(0),
+    :graze,
+    :set_down(0),
+    :rest,
+    :cart_the_sorest,
+    :sell([1]),
+  ]
+  for step in steps {
+    drove.take_step(step)
+    days.push(drove.today())
+  }
+
+  expect days == [1, 2, 2, 3, 3, 4, 4, 4] and drove.days_left() == 39
+}

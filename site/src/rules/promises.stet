@@ -1,11 +1,49 @@
 // What a step on the road may and must do. Each promise compares the drove before an accepted step
 // with the drove after it.
 import ./drove { Drove, Step }
-import ./weather { days_to_fair }
+import ./weather { days_to_fair, going_on }
+
+pub spec fn are_kept(before: Drove, step: Step, after: Drove) -> Bool {
+  takes_its_time(before, step, after)
+    and goes_its_distance(before, step, after)
+    and sells_on_the_spot(before, step, after)
+}
+
+// Walking, grazing and resting each add one day to the diary, and no other step adds any.
+spec fn takes_its_time(before: Drove, step: Step, after: Drove) -> Bool {
+  days = if step is :walk(_) | :graze | :rest { 1 } else { 0 }
+  after.diary.size == before.diary.size + days
+    and after.diary[..before.diary.size] == before.diary
+    and after.weather == before.weather
+}
+
+// A walk goes as far along its way as the slowest walker can in that day's weather, unless the way
+// ends sooner. No other step moves the flock.
+spec fn goes_its_distance(before: Drove, step: Step, after: Drove) -> Bool {
+  :walk(way) = step else return after.trail == before.trail
+  weather = before.weather.get(before.diary.size) else return false
+  going = going_on(way.surface, weather)
+  distance = after.trail.traveled() - before.trail.traveled()
+  birds = before.flock.birds
+
+  none_is_overdriven = every bird in birds {
+    if bird.is_walking() { distance <= bird.goose.pace(going) }
+  }
+
+  is_the_farthest = after.trail.to_go == 0
+    or distance == going.pace
+    or any bird in birds { bird.is_walking() and distance == bird.goose.pace(going) }
+
+  keeps_to_the_way = after.trail.ways.last() == way
+    and after.trail.ways
+      == if before.trail.to_go > 0 { before.trail.ways } else { before.trail.ways + [way] }
+
+  0 < distance <= going.pace and none_is_overdriven and is_the_farthest and keeps_to_the_way
+}
 
 // A goose is sold just when the drover asks, the flock reaches the fair or the last day ends. It
 // goes to the buyer where the flock then stands, for the price of what it then weighs.
-pub spec fn sells_on_the_spot(before: Drove, step: Step, after: Drove) -> Bool {
+spec fn sells_on_the_spot(before: Drove, step: Step, after: Drove) -> Bool {
   is_the_end = after.trail.is_at_fair() or after.diary.size == days_to_fair
   buyer = after.trail.buyer()
   after.flock.birds.size == before.flock.birds.size and every id, bird in after.flock.birds {

@@ -45,6 +45,8 @@ pub fn Trail.left_of(self, way: Way) -> Int {
 pub fn Trail.advance(edit self, way: Way, quarters: Int) {
   require @can_take(way) and 0 < quarters <= @left_of(way)
   claim @traveled() == old @traveled() + quarters
+  claim @to_go == old @left_of(way) - quarters and @ways.last() == way
+  claim @ways == if old @to_go > 0 { old @ways } else { old @ways + [way] }
 
   to_go = @left_of(way) - quarters
   if @to_go == 0 { @ways.push(way) }
