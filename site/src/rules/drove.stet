@@ -112,13 +112,28 @@ pub fn Drove.walk(edit self, way: Way) {
   if @toll(way) > 0 { @flock.pay(@today(), :toll(way), @toll(way)) }
 
   (going, march) = (@going(way), @march_on(way))
-  @flock.tend((goose, is_riding) => {
+  wear_down(edit @flock, march, going)
+  @end_day(:walked(march))
+}
+
+fn wear_down(edit flock: Flock, march: March, going: Going) {
+  proved require if march.pricked is some(id) { flock.has_in_hand(id) }
+  claim succeeds and flock.is_tending_of(old flock)
+  claim every id, bird in old flock.birds {
+    flock.birds[id].goose.ounces
+      == if bird.is_walking() {
+        bird.goose.ounces_after(march.quarters, going)
+      } else {
+        bird.goose.ounces
+      }
+  }
+
+  flock.tend((goose, is_riding) => {
     if not is_riding { goose.walk(march.quarters, going) }
     goose.mend(if is_riding { relief_riding } else { relief_overnight })
   })
 
-  if march.pricked is some(id) { @flock.tread_on_thorn(id) }
-  @end_day(:walked(march))
+  if march.pricked is some(id) { flock.tread_on_thorn(id) }
 }
 
 fn Drove.march_on(self, way: Way) -> March {
@@ -129,6 +144,10 @@ fn Drove.march_on(self, way: Way) -> March {
 
 // Thorns lie under the hedges, so there are none on a turnpike.
 fn Drove.thorn_on(self, way: Way) -> Int? {
+  claim if result is some(id) {
+    0 <= id < @flock.birds.size and @flock.birds[id].is_walking()
+  }
+
   var rng = random.stream(@seed, 1000 + @today())
   if way.surface == :turnpike or rng.below(5) > 0 { return none }
   id = rng.below(@flock.birds.size)
@@ -136,10 +155,7 @@ fn Drove.thorn_on(self, way: Way) -> Int? {
 }
 
 // The ounces that a day's grazing here would put on the whole flock.
-pub fn Drove.gleanings(self) -> Int {
-  ration = @ration()
-  @flock.geese_in_hand().sum(goose => goose.appetite(ration))
-}
+pub fn Drove.gleanings(self) -> Int { @flock.appetite(@ration()) }
 
 pub fn Drove.ration(self) -> Size {
   if @field() is some(field) and @flock.in_hand() > 0 { field.ration(@flock.in_hand()) } else { 0 }
@@ -156,13 +172,23 @@ pub fn Drove.graze(edit self) {
   if eaten == 0 { fail Obstacle.nothing_to_graze }
 
   @flock.pay(@today(), :grazing(field.farm), field.fee(@flock.in_hand()))
-  @flock.tend((goose, _) => {
+  feed(edit @flock, ration)
+  @land.glean(field.farm, eaten)
+  @end_day(:grazed(field.farm, eaten))
+}
+
+fn feed(edit flock: Flock, ration: Size) {
+  claim flock.is_tending_of(old flock)
+  claim every id, bird in old flock.birds {
+    flock.birds[id].goose.ounces == bird.goose.ounces + bird.appetite(ration)
+  }
+
+  claim flock.total_ounces() == old flock.total_ounces() + old flock.appetite(ration)
+
+  flock.tend((goose, _) => {
     goose.ounces += goose.appetite(ration)
     goose.mend(relief_grazing)
   })
-
-  @land.glean(field.farm, eaten)
-  @end_day(:grazed(field.farm, eaten))
 }
 
 pub fn Drove.rest(edit self) {

@@ -15,7 +15,9 @@ pub table Farm   | title: Str       | way: Way      | acres: Int {
 
 pub fn farm_on(way: Way) -> Farm? { Farm.all.first_where(farm => farm.way == way) }
 
+// Each way through the fields has one farm, and no other way has any.
 claim every way: Way { (farm_on(way) is not none) == (way.surface == :stubble) }
+claim every farm: Farm { farm_on(farm.way) == farm }
 
 // How the land and its farmer remember you. `grain` is the ounces of goose that an acre can put
 // on, and `fee` is the pence that a score of geese pay for a day.
@@ -80,6 +82,7 @@ pub fn Field.next_year(self) -> Field { Field { farm: @farm, heart: next_heart(@
 
 // A farm that's missing has never been grazed.
 pub type Countryside { grazed: Map<Farm, Field> }
+  claim every farm, field in @grazed { field.farm == farm }
 
 pub Farm is Json
 pub Heart is Json
@@ -93,6 +96,11 @@ pub fn Countryside.field(self, farm: Farm) -> Field { @grazed.get(farm) else Fie
 pub fn Countryside.fields(self) -> List<Field> { Farm.all.map(farm => @field(farm)) }
 
 pub fn Countryside.glean(edit self, farm: Farm, ounces: Int) {
+  claim every other: Farm {
+    (was, now) = (old @field(other), @field(other))
+    now.heart == was.heart and was.left() - now.left() == if other == farm { ounces } else { 0 }
+  }
+
   field = @field(farm)
   @grazed[farm] = Field { ..field, eaten: field.eaten + ounces }
 }

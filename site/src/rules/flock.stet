@@ -21,6 +21,10 @@ pub fn Bird.is_walking(self) -> Bool { @status is :walking }
 pub fn Bird.is_riding(self) -> Bool { @status is :riding }
 pub fn Bird.is_sold(self) -> Bool { @status is :sold(_, _) }
 
+pub fn Bird.appetite(self, ration: Size) -> Int {
+  if @is_sold() { 0 } else { @goose.appetite(ration) }
+}
+
 fn Bird.takings(self) -> Int {
   if @status is :sold(_, pence) { pence } else { 0 }
 }
@@ -87,6 +91,11 @@ pub fn Flock.geese_in_hand(self) -> List<Goose> {
 }
 
 pub fn Flock.ounces(self) -> Int { @geese_in_hand().sum(goose => goose.ounces) }
+
+// Unlike `ounces`, this counts the birds that are sold too.
+pub spec fn Flock.total_ounces(self) -> Int { @birds.sum(bird => bird.goose.ounces) }
+
+pub fn Flock.appetite(self, ration: Size) -> Int { @birds.sum(bird => bird.appetite(ration)) }
 
 pub fn Flock.has_in_hand(self, id: Int) -> Bool {
   0 <= id < @birds.size and not @birds[id].is_sold()
@@ -162,6 +171,7 @@ pub fn Flock.sell_all(edit self, day: Int, buyer: Buyer) {
   claim succeeds
   claim @birds.size == old @birds.size
   claim every id, bird in old @birds { @birds[id] == bird.sold_to(buyer) }
+  claim @total_ounces() == old @total_ounces()
 
   for id in 0..@birds.size {
     if @has_in_hand(id) { @sell(id, day, buyer) }
@@ -252,6 +262,14 @@ pub fn Flock.pace(self, going: Going) -> Int {
   claim 0 < result <= going.pace
 
   @birds.filter(bird => bird.is_walking()).map(bird => bird.goose.pace(going)).min() else going.pace
+}
+
+// The two flocks differ only in the condition of the geese that are in hand.
+pub spec fn Flock.is_tending_of(self, earlier: Flock) -> Bool {
+  @cart == earlier.cart
+    and @ledger == earlier.ledger
+    and @keeps_sales_of(earlier)
+    and every id, bird in earlier.birds { @birds[id].status == bird.status }
 }
 
 // Changes each goose that's still in hand. `change` is told whether it's riding.

@@ -60,8 +60,14 @@ pub proof fn sorer_is_never_faster(sore: Goose, sound: Goose, going: Going) {
   claim if sore.soreness >= sound.soreness { sore.pace(going) <= sound.pace(going) }
 }
 
+// `wasting` is for ten miles, or forty quarters, and part of an ounce counts as a whole one.
+pub spec fn Goose.ounces_after(self, quarters: Int, going: Going) -> Int {
+  max(skin_and_bone, @ounces - (going.wasting * quarters).ceil_div(40))
+}
+
 pub fn Goose.walk(edit self, quarters: Int, going: Going) {
   require 0 < quarters <= going.pace
+  claim @ounces == (old self).ounces_after(quarters, going)
 
   // Every walk costs weight, for as long as there's any to lose.
   claim @ounces < old @ounces or @ounces == old @ounces == skin_and_bone

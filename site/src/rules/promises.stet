@@ -1,11 +1,14 @@
 // What a step on the road may and must do. Each promise compares the drove before an accepted step
 // with the drove after it.
 import ./drove { Drove, Step }
+import ./fields { Farm }
 import ./weather { days_to_fair, going_on }
 
 pub spec fn are_kept(before: Drove, step: Step, after: Drove) -> Bool {
   takes_its_time(before, step, after)
     and goes_its_distance(before, step, after)
+    and weighs_true(before, step, after)
+    and eats_what_it_gains(before, step, after)
     and sells_on_the_spot(before, step, after)
 }
 
@@ -39,6 +42,35 @@ spec fn goes_its_distance(before: Drove, step: Step, after: Drove) -> Bool {
       == if before.trail.to_go > 0 { before.trail.ways } else { before.trail.ways + [way] }
 
   0 < distance <= going.pace and none_is_overdriven and is_the_farthest and keeps_to_the_way
+}
+
+// A walk wears each walker down by the miles that it went, and grazing fattens no bird past its
+// prime. Nothing else changes a weight, whether it's riding, resting, shoeing, carting or selling.
+spec fn weighs_true(before: Drove, step: Step, after: Drove) -> Bool {
+  after.flock.birds.size == before.flock.birds.size and every id, bird in before.flock.birds {
+    (was, now) = (bird.goose.ounces, after.flock.birds[id].goose.ounces)
+    match step {
+      :walk(way) if bird.is_walking() => {
+        distance = after.trail.traveled() - before.trail.traveled()
+        now == bird.goose.ounces_after(distance, before.going(way))
+      }
+      :graze if not bird.is_sold() => was <= now <= max(was, bird.goose.breed.prime)
+      else => now == was
+    }
+  }
+}
+
+// A flock that grazes gains something, and the field that it's in loses just that much. Nothing
+// else changes a field during a drove.
+spec fn eats_what_it_gains(before: Drove, step: Step, after: Drove) -> Bool {
+  if step is not :graze { return identical(after.land, before.land) }
+
+  way = before.trail.way() else return false
+  gain = after.flock.total_ounces() - before.flock.total_ounces()
+  way.surface == :stubble and gain > 0 and every farm: Farm {
+    (was, now) = (before.land.field(farm), after.land.field(farm))
+    now.heart == was.heart and was.left() - now.left() == if farm.way == way { gain } else { 0 }
+  }
 }
 
 // A goose is sold just when the drover asks, the flock reaches the fair or the last day ends. It

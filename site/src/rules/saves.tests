@@ -49,3 +49,8 @@ test "a save isn't believed if its trail skips part of the way" {
     (`["parsons_path"]`, each(`["abbey_path"]`, `["parsons_path", "abbey_path"]`)),
   ])
 }
+
+// Otherwise a flock could fatten in one field while another lost the grain.
+test "a save isn't believed if it files a field under another farm" {
+  expect not is_believed([(`"farm": "parsons_piece"`, `"farm": "mill_field"`)])
+}
