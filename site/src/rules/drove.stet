@@ -223,6 +223,7 @@ pub fn Drove.take_step(edit self, step: Step) {
   claim step is :walk(_) or @trail == old @trail
   claim @flock.keeps_sales_of(old @flock)
   claim if succeeds { promises.are_kept(old self, step, self) }
+  claim if step is :cart_the_sorest { @is_reseating_of(old self) }
 
   match step {
     :walk(way) => @walk(way)
@@ -234,4 +235,13 @@ pub fn Drove.take_step(edit self, step: Step) {
     :cart_the_sorest => @flock.cart_the_sorest()
     :sell(birds) => @flock.sell_each(birds, @today(), @trail.buyer())
   }
+}
+
+// The two droves differ only in which of their birds ride.
+pub spec fn Drove.is_reseating_of(self, earlier: Drove) -> Bool {
+  @flock.is_reseating_of(earlier.flock)
+    and @weather == earlier.weather
+    and @diary == earlier.diary
+    and @trail == earlier.trail
+    and identical(@land, earlier.land)
 }

@@ -5,6 +5,7 @@ import ./fields { Countryside, Farm }
 import ./goose { Breed }
 import ./measures { pence_a_pound }
 import ./order { Order }
+import ./promises
 
 pub const first_purse = 3 * pence_a_pound
 
@@ -64,10 +65,56 @@ pub fn Game.land(self) -> Countryside {
 pub fn Game.play(edit self, move: Move) -> Bool {
   claim result or identical(self, old self)
 
+  // A step keeps all its promises, whether or not the boy then reloads the cart.
+  claim if result and move is :on_the_road(step) {
+    (old @stage) is :away(before)
+      and @stage is :away(after)
+      and promises.are_kept(before, step, after)
+  }
+
+  // No move undoes or changes a sale.
+  claim if (old @stage) is :away(before) and move is not :go_home {
+    @stage is :away(after) and after.flock.keeps_sales_of(before.flock)
+  }
+
+  // A word to the boy changes who rides, at most.
+  claim if move is :let_boy_load_cart(_) { @stage.is_reseating_of(old @stage) }
+
+  claim if result and move is :set_out(_) { @stage.is_outset_from(old @stage) }
+  claim if result and move is :go_home { @stage.is_homecoming_from(old @stage) }
+  claim if move is not :go_home { @past == old @past }
+  claim @seed == old @seed
+
   var next = copy self
   next.apply(move) catch _ { return false }
   self = next
   true
+}
+
+// The ledger opens with the purse from home, and the fields are as they were left. The flock has
+// all its days and all its miles ahead of it.
+spec fn Stage.is_outset_from(self, earlier: Stage) -> Bool {
+  earlier is :at_home(home)
+    and self is :away(drove)
+    and drove.flock.ledger.opening == home.purse
+    and identical(drove.land, home.land)
+    and drove.diary.is_empty()
+    and drove.trail.ways.is_empty()
+    and every bird in drove.flock.birds { not bird.is_sold() }
+}
+
+// The takings are next year's purse, and each field remembers its grazing.
+spec fn Stage.is_homecoming_from(self, earlier: Stage) -> Bool {
+  earlier is :away(drove)
+    and self is :at_home(home)
+    and drove.is_over()
+    and home.purse == drove.flock.ledger.purse
+    and every farm: Farm { home.land.field(farm) == drove.land.field(farm).next_year() }
+}
+
+spec fn Stage.is_reseating_of(self, earlier: Stage) -> Bool {
+  :away(before) = earlier else return identical(self, earlier)
+  self is :away(after) and after.is_reseating_of(before)
 }
 
 fn Game.apply(edit self, move: Move) {
@@ -89,27 +136,14 @@ fn Game.take_step(edit self, step: Step) {
 }
 
 fn Game.set_out(edit self, order: Order) {
-  // The ledger opens with the purse from home, and the fields are as they were left.
-  claim if succeeds {
-    (old @stage) is :at_home(home)
-      and @stage is :away(drove)
-      and drove.flock.ledger.opening == home.purse
-      and identical(drove.land, home.land)
-  }
+  claim if succeeds { @stage.is_outset_from(old @stage) }
 
   :at_home(home) = @stage else fail OutOfTurn {}
   @stage = :away(Drove(@luck(), order.fill(home.purse, @luck()), home.land))
 }
 
 fn Game.go_home(edit self) {
-  // The takings are next year's purse, and each field remembers its grazing.
-  claim if succeeds {
-    (old @stage) is :away(drove)
-      and @stage is :at_home(home)
-      and drove.is_over()
-      and home.purse == drove.flock.ledger.purse
-      and every farm: Farm { home.land.field(farm) == drove.land.field(farm).next_year() }
-  }
+  claim if succeeds { @stage.is_homecoming_from(old @stage) }
 
   :away(drove) = @stage else fail OutOfTurn {}
   if not drove.is_over() { fail OutOfTurn {} }

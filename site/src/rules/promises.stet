@@ -10,6 +10,7 @@ pub spec fn are_kept(before: Drove, step: Step, after: Drove) -> Bool {
     and weighs_true(before, step, after)
     and eats_what_it_gains(before, step, after)
     and sells_on_the_spot(before, step, after)
+    and after.flock.keeps_sales_of(before.flock)
 }
 
 // Walking, grazing and resting each add one day to the diary, and no other step adds any.
