@@ -102,6 +102,13 @@ pub fn Flock.has_in_hand(self, id: Int) -> Bool {
 }
 
 pub fn Flock.buy(edit self, breed: Breed, geese: [Goose]) {
+  claim succeeds == (breed.price * geese.size <= old @ledger.purse)
+  claim if succeeds {
+    @ledger.purse == old @ledger.purse - breed.price * geese.size
+  }
+
+  claim if succeeds { @birds == old @birds + geese.map(goose => Bird { goose }) }
+
   @ledger.record(Entry {
     day: 1,
     item: :purchase(breed, geese.size),
@@ -112,11 +119,25 @@ pub fn Flock.buy(edit self, breed: Breed, geese: [Goose]) {
 }
 
 pub fn Flock.pay(edit self, day: Int, expense: Expense, pence: Size) {
+  claim if succeeds { @has_paid(pence, old self, day) }
+
   @ledger.record(Entry { day, item: :expense(expense), pence: -pence })
 }
 
+// Since `earlier`, just this much has left the purse, and only what birds fetched has come in.
+pub spec fn Flock.has_paid(self, pence: Int, earlier: Flock, day: Int) -> Bool {
+  @ledger.continues(earlier.ledger, day)
+    and @ledger.purse - earlier.ledger.purse == @takings() - earlier.takings() - pence
+}
+
+spec fn Flock.takings(self) -> Int { @birds.sum(bird => bird.takings()) }
+
 // Birds whose tar is still fresh aren't shod again, or charged for.
-pub fn Flock.needing_shoes(self) -> Size { @geese_in_hand().count(goose => goose.tar < 100) }
+pub fn Flock.needing_shoes(self) -> Size {
+  claim result == @birds.count(bird => not bird.is_sold() and bird.goose.tar < 100)
+
+  @geese_in_hand().count(goose => goose.tar < 100)
+}
 
 pub fn Flock.shoeing_price(self) -> Int { @needing_shoes() * shoeing_a_goose }
 
@@ -135,6 +156,8 @@ pub fn Flock.shoe(edit self, day: Int) {
     }
   }
 
+  claim if succeeds { @has_paid(old @shoeing_price(), old self, day) }
+
   if @needing_shoes() == 0 { fail Refusal.already_shod }
   @pay(day, :shoeing(@needing_shoes()), @shoeing_price())
   @tend((goose, _) => goose.tar = 100)
@@ -143,6 +166,7 @@ pub fn Flock.shoe(edit self, day: Int) {
 pub fn Flock.sell(edit self, id: Int, day: Int, buyer: Buyer) {
   // No goose is sold twice, and selling one leaves the others alone.
   claim succeeds == old @has_in_hand(id)
+  claim @has_paid(0, old self, day)
   claim if fails { identical(self, old self) }
   claim @birds.size == old @birds.size
   claim every other, bird in old @birds {
@@ -158,6 +182,7 @@ pub fn Flock.sell(edit self, id: Int, day: Int, buyer: Buyer) {
 
 pub fn Flock.sell_each(edit self, ids: [Int], day: Int, buyer: Buyer) {
   claim @keeps_sales_of(old self)
+  claim @has_paid(0, old self, day)
   claim if succeeds {
     every id, bird in old @birds {
       @birds[id] == if ids.has(id) { bird.sold_to(buyer) } else { bird }
@@ -172,6 +197,7 @@ pub fn Flock.sell_all(edit self, day: Int, buyer: Buyer) {
   claim @birds.size == old @birds.size
   claim every id, bird in old @birds { @birds[id] == bird.sold_to(buyer) }
   claim @total_ounces() == old @total_ounces()
+  claim @has_paid(0, old self, day)
 
   for id in 0..@birds.size {
     if @has_in_hand(id) { @sell(id, day, buyer) }

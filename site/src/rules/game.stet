@@ -80,7 +80,7 @@ pub fn Game.play(edit self, move: Move) -> Bool {
   // A word to the boy changes who rides, at most.
   claim if move is :let_boy_load_cart(_) { @stage.is_reseating_of(old @stage) }
 
-  claim if result and move is :set_out(_) { @stage.is_outset_from(old @stage) }
+  claim if result and move is :set_out(order) { @stage.is_outset_from(old @stage, order) }
   claim if result and move is :go_home { @stage.is_homecoming_from(old @stage) }
   claim if move is not :go_home { @past == old @past }
   claim @seed == old @seed
@@ -91,12 +91,15 @@ pub fn Game.play(edit self, move: Move) -> Bool {
   true
 }
 
-// The ledger opens with the purse from home, and the fields are as they were left. The flock has
-// all its days and all its miles ahead of it.
-spec fn Stage.is_outset_from(self, earlier: Stage) -> Bool {
+// The ledger opens with the purse from home, and the fields are as they were left. The flock is as
+// large as the order, costs what was quoted, and has all its days and miles ahead of it.
+spec fn Stage.is_outset_from(self, earlier: Stage, order: Order) -> Bool {
   earlier is :at_home(home)
     and self is :away(drove)
     and drove.flock.ledger.opening == home.purse
+    and drove.flock.ledger.purse == home.purse - order.price()
+    and drove.flock.birds.size == order.geese.size
+    and drove.flock.cart == order.cart
     and identical(drove.land, home.land)
     and drove.diary.is_empty()
     and drove.trail.ways.is_empty()
@@ -136,7 +139,7 @@ fn Game.take_step(edit self, step: Step) {
 }
 
 fn Game.set_out(edit self, order: Order) {
-  claim if succeeds { @stage.is_outset_from(old @stage) }
+  claim if succeeds { @stage.is_outset_from(old @stage, order) }
 
   :at_home(home) = @stage else fail OutOfTurn {}
   @stage = :away(Drove(@luck(), order.fill(home.purse, @luck()), home.land))

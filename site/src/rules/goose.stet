@@ -39,6 +39,7 @@ pub Goose is Json
 pub fn hatch(breed: Breed, seed: Int, position: Size) -> Goose {
   // There's no fortune to be made by buying birds and selling them without leaving home.
   claim result.worth(home.buyer.rate) < breed.price
+  claim result.breed == breed and result.tar == 0
 
   var rng = random.stream(seed, position * Breed.all.size + Int(breed))
   bad_feet = if rng.below(7) == 0 { 110 } else { 0 }

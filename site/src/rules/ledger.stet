@@ -43,6 +43,15 @@ pub fn Ledger.record(edit self, entry: Entry) {
   @purse += entry.pence
 }
 
+// This is the earlier ledger, with nothing added but entries for this day.
+pub spec fn Ledger.continues(self, earlier: Ledger, day: Int) -> Bool {
+  @opening == earlier.opening
+    and @entries.size >= earlier.entries.size
+    and every index, entry in @entries {
+      if index < earlier.entries.size { entry == earlier.entries[index] } else { entry.day == day }
+    }
+}
+
 pub fn Entry.geese_bought(self) -> Int {
   if @item is :purchase(_, count) { count } else { 0 }
 }

@@ -29,6 +29,8 @@ pub fn Order.price(self) -> Int {
 pub fn Order.road_money(self) -> Int { @geese.size * 9 }
 
 fn Order.pen(self, breed: Breed, seed: Int) -> List<Goose> {
+  claim result.size == @count(breed) and every goose in result { goose.tar == 0 }
+
   List.filled_by(@count(breed), position => hatch(breed, seed, position))
 }
 
@@ -40,6 +42,8 @@ pub fn Order.birds(self, seed: Int) -> List<Bird> {
 
 pub fn Order.fill(self, purse: Size, seed: Int) -> Flock {
   claim if succeeds { result.ledger.opening == purse }
+  claim if succeeds { result.ledger.purse == purse - @price() }
+  claim if succeeds { result.birds.size == @geese.size and result.cart == @cart }
   claim if succeeds {
     every bird in result.birds { bird.is_walking() }
   }
@@ -48,12 +52,32 @@ pub fn Order.fill(self, purse: Size, seed: Int) -> Flock {
   if @geese.size > largest_flock { fail Flaw.too_many_geese }
 
   var bought = Flock(purse, @cart)
-  for breed in Breed.all {
+  for done, breed in Breed.all {
+    invariant bought.birds.size == @geese.count(other => Int(other) < done)
+    invariant bought.ledger.purse == purse - @cart.hire - price_of_first(@geese, done)
+    invariant every bird in bought.birds { bird.is_walking() and bird.goose.tar == 0 }
+
+    proof next_breed(@geese, breed)
     if @count(breed) > 0 { bought.buy(breed, @pen(breed, seed)) }
   }
 
+  prove price_of_first(@geese, Breed.all.size) == @geese.sum(breed => breed.price)
+  prove bought.needing_shoes() == @geese.size
   if @is_shod { bought.shoe(1) }
   bought
+}
+
+// What the birds of the first few breeds cost.
+spec fn price_of_first(geese: [Breed], breeds: Int) -> Int {
+  geese.sum(breed => if Int(breed) < breeds { breed.price } else { 0 })
+}
+
+proof fn next_breed(geese: [Breed], breed: Breed) {
+  spec count = geese.count(other => other == breed)
+  claim geese.count(other => Int(other) < Int(breed) + 1)
+    == geese.count(other => Int(other) < Int(breed)) + count
+  claim price_of_first(geese, Int(breed) + 1)
+    == price_of_first(geese, Int(breed)) + breed.price * count
 }
 
 // A mixed flock that leaves enough for the road, for the player to start from.

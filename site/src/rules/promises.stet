@@ -5,11 +5,13 @@ import ./fields { Farm }
 import ./weather { days_to_fair, going_on }
 
 pub spec fn are_kept(before: Drove, step: Step, after: Drove) -> Bool {
+  opaque
   takes_its_time(before, step, after)
     and goes_its_distance(before, step, after)
     and weighs_true(before, step, after)
     and eats_what_it_gains(before, step, after)
     and sells_on_the_spot(before, step, after)
+    and pays_its_way(before, step, after)
     and after.flock.keeps_sales_of(before.flock)
 }
 
@@ -88,4 +90,28 @@ spec fn sells_on_the_spot(before: Drove, step: Step, after: Drove) -> Bool {
       }
     }
   }
+}
+
+// The purse loses the step's price and gains what its sales fetched. That's written below the
+// ledger's older entries, with today's date.
+spec fn pays_its_way(before: Drove, step: Step, after: Drove) -> Bool {
+  after.flock.has_paid(price_of(before, step), before.flock, before.diary.size + 1)
+}
+
+spec fn price_of(drove: Drove, step: Step) -> Int {
+  match step {
+    :walk(way) if way.surface == :turnpike and drove.trail.to_go == 0 =>
+      way.toll(drove.flock.in_hand())
+    :graze => if drove.field() is some(field) { field.fee(drove.flock.in_hand()) } else { 0 }
+    :shoe => drove.flock.shoeing_price()
+    else => 0
+  }
+}
+
+// This is why the boy may reload the cart after any step.
+pub proof fn outlast_reseating(before: Drove, step: Step, after: Drove, reseated: Drove) {
+  require are_kept(before, step, after), reseated.is_reseating_of(after)
+
+  about are_kept(before, step, after), are_kept(before, step, reseated)
+  claim are_kept(before, step, reseated)
 }
