@@ -222,6 +222,7 @@ pub fn Drove.take_step(edit self, step: Step) {
   // Nothing but walking moves the flock, and a bird that's sold stays sold, for the same money.
   claim step is :walk(_) or @trail == old @trail
   claim @flock.keeps_sales_of(old @flock)
+  claim succeeds == promises.is_allowed(old self, step)
   claim if succeeds { promises.are_kept(old self, step, self) }
   claim if step is :cart_the_sorest { @is_reseating_of(old self) }
 

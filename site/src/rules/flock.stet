@@ -101,6 +101,11 @@ pub fn Flock.has_in_hand(self, id: Int) -> Bool {
   0 <= id < @birds.size and not @birds[id].is_sold()
 }
 
+// Each of these birds is in hand, and none is named twice.
+pub spec fn Flock.has_each_in_hand(self, ids: [Int]) -> Bool {
+  every index, id in ids { @has_in_hand(id) and not ids[..index].has(id) }
+}
+
 pub fn Flock.buy(edit self, breed: Breed, geese: [Goose]) {
   claim succeeds == (breed.price * geese.size <= old @ledger.purse)
   claim if succeeds {
@@ -181,6 +186,7 @@ pub fn Flock.sell(edit self, id: Int, day: Int, buyer: Buyer) {
 }
 
 pub fn Flock.sell_each(edit self, ids: [Int], day: Int, buyer: Buyer) {
+  claim succeeds == old @has_each_in_hand(ids)
   claim @keeps_sales_of(old self)
   claim @has_paid(0, old self, day)
   claim if succeeds {
@@ -242,14 +248,20 @@ pub fn Flock.set_down(edit self, id: Int) {
 
 // Gives the cart's seats to the sorest birds. None is left empty, since a rider keeps its weight.
 pub fn Flock.cart_the_sorest(edit self) {
+  claim succeeds
   claim @is_reseating_of(old self)
 
   var ids = List.filled_by(@birds.size, id => id).filter(id => @has_in_hand(id))
   for id in ids { @set_down(id) }
 
+  prove @riding() == 0
   ids.sort_by(id => -@birds[id].goose.soreness)
   ids.truncate(@cart.seats)
-  for id in ids { @lift(id) }
+  for seated, id in ids {
+    invariant @riding() <= seated
+
+    @lift(id)
+  }
 }
 
 // Whether a walker could have a free seat, or the seat of a bird that's less sore.

@@ -4,7 +4,7 @@ import ./drove { Drove, Step }
 import ./fields { Countryside, Farm }
 import ./goose { Breed }
 import ./measures { pence_a_pound }
-import ./order { Order }
+import ./order { Order, largest_flock }
 import ./promises
 
 pub const first_purse = 3 * pence_a_pound
@@ -63,6 +63,7 @@ pub fn Game.land(self) -> Countryside {
 
 // Returns false if the rules don't allow the move.
 pub fn Game.play(edit self, move: Move) -> Bool {
+  claim result == (old @stage).allows(move)
   claim result or identical(self, old self)
 
   // A step keeps all its promises, whether or not the boy then reloads the cart.
@@ -89,6 +90,17 @@ pub fn Game.play(edit self, move: Move) -> Bool {
   next.apply(move) catch _ { return false }
   self = next
   true
+}
+
+spec fn Stage.allows(self, move: Move) -> Bool {
+  match move {
+    :set_out(order) => self is :at_home(home)
+      and 1 <= order.geese.size <= largest_flock
+      and order.price() <= home.purse
+    :on_the_road(step) => self is :away(drove) and promises.is_allowed(drove, step)
+    :let_boy_load_cart(_) => true
+    :go_home => self is :away(drove) and drove.is_over()
+  }
 }
 
 // The ledger opens with the purse from home, and the fields are as they were left. The flock is as

@@ -41,6 +41,7 @@ pub fn Order.birds(self, seed: Int) -> List<Bird> {
 }
 
 pub fn Order.fill(self, purse: Size, seed: Int) -> Flock {
+  claim succeeds == (1 <= @geese.size <= largest_flock and @price() <= purse)
   claim if succeeds { result.ledger.opening == purse }
   claim if succeeds { result.ledger.purse == purse - @price() }
   claim if succeeds { result.birds.size == @geese.size and result.cart == @cart }

@@ -3,6 +3,7 @@
 import ./drove { Drove, Step }
 import ./fields { Farm }
 import ./weather { days_to_fair, going_on }
+import ./country { Way }
 
 pub spec fn are_kept(before: Drove, step: Step, after: Drove) -> Bool {
   opaque
@@ -106,6 +107,27 @@ spec fn price_of(drove: Drove, step: Step) -> Int {
     :shoe => drove.flock.shoeing_price()
     else => 0
   }
+}
+
+// The steps that have to be accepted. Without this, refusing them all would keep every promise.
+pub spec fn is_allowed(drove: Drove, step: Step) -> Bool {
+  flock = drove.flock
+  price_of(drove, step) <= flock.ledger.purse and match step {
+    :walk(way) => not drove.is_over() and drove.trail.can_take(way)
+    :graze => drove.gleanings() > 0
+    :rest => not drove.is_over()
+    :shoe => drove.trail.has_tar() and flock.needing_shoes() > 0
+    :lift(id) =>
+      flock.has_in_hand(id) and (flock.birds[id].is_riding() or flock.riding() < flock.cart.seats)
+    :set_down(id) => flock.has_in_hand(id)
+    :cart_the_sorest => true
+    :sell(ids) => flock.has_each_in_hand(ids)
+  }
+}
+
+// However empty the purse and however lame the flock, there's always a way to walk on.
+pub proof fn nobody_is_trapped(drove: Drove) {
+  claim drove.is_over() or any way: Way { is_allowed(drove, :walk(way)) }
 }
 
 // This is why the boy may reload the cart after any step.
