@@ -63,7 +63,16 @@ pub fn Drove.today(self) -> Int { min(@diary.size + 1, days_to_fair) }
 pub fn Drove.days_left(self) -> Int { days_to_fair - @diary.size }
 pub fn Drove.weather_today(self) -> Weather { @weather[@today() - 1] }
 pub fn Drove.going(self, way: Way) -> Going { going_on(way.surface, @weather_today()) }
-pub fn Drove.field(self) -> Field? { @land.field(try farm_on(try @trail.way())) }
+
+// The field that the flock is crossing.
+pub fn Drove.field(self) -> Field? {
+  claim (result is not none) == (@trail.way()?.surface == :stubble)
+  claim if result is some(field) {
+    @trail.way() == field.farm.way and field == @land.field(field.farm)
+  }
+
+  @land.field(try farm_on(try @trail.way()))
+}
 
 // The ways that there are to choose among, which are none once the flock is on one.
 pub fn Drove.open_ways(self) -> List<Way> {
@@ -162,6 +171,7 @@ pub fn Drove.ration(self) -> Size {
 }
 
 pub fn Drove.graze(edit self) {
+  claim succeeds == promises.is_allowed(old self, :graze)
   claim if fails { identical(self, old self) }
   claim @flock.keeps_sales_of(old @flock)
   claim if succeeds { promises.are_kept(old self, :graze, self) }
@@ -175,6 +185,10 @@ pub fn Drove.graze(edit self) {
   feed(edit @flock, ration)
   @land.glean(field.farm, eaten)
   @end_day(:grazed(field.farm, eaten))
+
+  // These two facts make the proof much quicker.
+  prove @flock.total_ounces() == old @flock.total_ounces() + eaten and eaten > 0
+  prove every farm: Farm { (farm.way == field.farm.way) == (farm == field.farm) }
 }
 
 fn feed(edit flock: Flock, ration: Size) {
@@ -205,6 +219,11 @@ pub fn Drove.rest(edit self) {
 // The flock is sold when it reaches the fair, or to whoever is at hand when time runs out.
 fn Drove.end_day(edit self, day: Day) {
   proved require @diary.size < days_to_fair
+  claim succeeds
+  claim @diary == old @diary + [day] and @weather == old @weather and identical(@land, old @land)
+  claim day is :walked(_) or @trail == old @trail
+  claim @flock.total_ounces() == old @flock.total_ounces()
+  claim @flock.has_paid(0, old @flock, @diary.size)
 
   if day is :walked(march) { @trail.advance(march.way, march.quarters) }
   @diary.push(day)
@@ -214,6 +233,9 @@ fn Drove.end_day(edit self, day: Day) {
 }
 
 pub fn Drove.shoe(edit self) {
+  claim succeeds == promises.is_allowed(old self, :shoe)
+  claim if succeeds { promises.are_kept(old self, :shoe, self) } else { identical(self, old self) }
+
   if not @trail.has_tar() { fail Obstacle.no_tar_here }
   @flock.shoe(@today())
 }

@@ -29,6 +29,13 @@ pub table Heart | title: Str | grain: Int | fee: Int {
   rich          | "Rich"     | 150        | 6
 }
 
+// A better grade is both richer and cheaper.
+claim every worse: Heart {
+  every better: Heart {
+    if Int(worse) < Int(better) { worse.grain < better.grain and worse.fee > better.fee }
+  }
+}
+
 pub type Usage = untouched | light | hard | stripped
 
 // A little grazing dungs the land, and a lot wears it out. Left alone, it drifts back to fair.
@@ -60,13 +67,20 @@ pub data Field { key farm: Farm, heart: Heart = :fair, eaten: Int = 0 }
   where 0 <= eaten <= farm.acres * heart.grain
 
 pub fn Field.grain(self) -> Int { @farm.acres * @heart.grain }
-pub fn Field.left(self) -> Int { @grain() - @eaten }
+
+pub fn Field.left(self) -> Int {
+  claim result >= 0 and result + @eaten == @farm.acres * @heart.grain
+
+  @grain() - @eaten
+}
+
 pub fn Field.fee(self, geese: Size) -> Int { (geese * @heart.fee).ceil_div(20) }
 
 // The ounces that each bird can find today. The pickings get thinner as the grain goes.
 pub fn Field.ration(self, geese: Size) -> Size {
   require geese > 0
   claim result * geese <= @left()
+  claim (result > 0) == (@left() >= geese)
 
   fair_grain = @farm.acres * Heart.fair.grain
   min((full_ration * @left()).ceil_div(fair_grain), @left() / geese)
@@ -78,7 +92,21 @@ pub fn Field.usage(self) -> Usage {
   if @eaten * 4 <= @grain() * 3 { :hard } else { :stripped }
 }
 
-pub fn Field.next_year(self) -> Field { Field { farm: @farm, heart: next_heart(@heart, @usage()) } }
+pub fn Field.next_year(self) -> Field {
+  spec grade = Int(@heart)
+  spec next = Int(result.heart)
+  claim result.farm == @farm and result.eaten == 0
+
+  // Left alone, a field moves a grade toward fair.
+  claim if @eaten == 0 { next == grade + (Int(Heart.fair) - grade).clamp(-1, 1) }
+
+  // Taking up to half gains a grade. Taking more loses one, and over three quarters loses two.
+  claim if 0 < @eaten <= @left() { next == min(grade + 1, Int(Heart.rich)) }
+  claim if @left() < @eaten <= 3 * @left() { next == max(grade - 1, Int(Heart.bare)) }
+  claim if 3 * @left() < @eaten { next == max(grade - 2, Int(Heart.bare)) }
+
+  Field { farm: @farm, heart: next_heart(@heart, @usage()) }
+}
 
 // A farm that's missing has never been grazed.
 pub type Countryside { grazed: Map<Farm, Field> }
