@@ -126,8 +126,17 @@ pub fn Drove.walk(edit self, way: Way) {
 }
 
 fn wear_down(edit flock: Flock, march: March, going: Going) {
-  proved require if march.pricked is some(id) { flock.has_in_hand(id) }
+  proved require if march.pricked is some(id) {
+    flock.has_in_hand(id) and flock.birds[id].is_walking()
+  }
+
   claim succeeds and flock.is_tending_of(old flock)
+  claim every id, bird in old flock.birds {
+    if bird.is_riding() {
+      flock.birds[id].goose.soreness == max(0, bird.goose.soreness - relief_riding)
+    }
+  }
+
   claim every id, bird in old flock.birds {
     flock.birds[id].goose.ounces
       == if bird.is_walking() {
@@ -195,6 +204,10 @@ fn feed(edit flock: Flock, ration: Size) {
   claim flock.is_tending_of(old flock)
   claim every id, bird in old flock.birds {
     flock.birds[id].goose.ounces == bird.goose.ounces + bird.appetite(ration)
+  }
+
+  claim every id, bird in old flock.birds {
+    bird.is_sold() or flock.birds[id].goose.soreness == max(0, bird.goose.soreness - relief_grazing)
   }
 
   claim flock.total_ounces() == old flock.total_ounces() + old flock.appetite(ration)

@@ -133,3 +133,15 @@ test "only walking, grazing and resting take a day" {
 
   expect days == [1, 2, 2, 3, 3, 4, 4, 4] and drove.days_left() == 39
 }
+
+test "feet mend by 9 in the cart, 7 at grass and 18 at rest" {
+  var drove = drove_of(1, 100), soreness = List<Int>()
+  drove.flock.tend((goose, _) => goose.soreness = 40)
+  steps: List<Step> = [:lift(0), :shoe, :walk(:parsons_path), :graze, :rest, :rest]
+  for step in steps {
+    drove.take_step(step)
+    soreness.push(drove.flock.birds[0].goose.soreness)
+  }
+
+  expect soreness == [40, 40, 31, 24, 6, 0]
+}

@@ -236,12 +236,16 @@ pub spec fn Flock.is_reseating_of(self, earlier: Flock) -> Bool {
 }
 
 pub fn Flock.lift(edit self, id: Int) {
+  claim @is_reseating_of(old self)
+
   if not @has_in_hand(id) { fail Refusal.no_such_bird }
   if @birds[id].is_walking() and @riding() >= @cart.seats { fail Refusal.cart_is_full }
   @birds[id].status = :riding
 }
 
 pub fn Flock.set_down(edit self, id: Int) {
+  claim @is_reseating_of(old self)
+
   if not @has_in_hand(id) { fail Refusal.no_such_bird }
   @birds[id].status = :walking
 }

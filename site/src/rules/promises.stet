@@ -9,10 +9,12 @@ pub spec fn are_kept(before: Drove, step: Step, after: Drove) -> Bool {
   opaque
   takes_its_time(before, step, after)
     and goes_its_distance(before, step, after)
+    and minds_their_feet(before, step, after)
     and weighs_true(before, step, after)
     and eats_what_it_gains(before, step, after)
     and sells_on_the_spot(before, step, after)
     and pays_its_way(before, step, after)
+    and is_told_truly(before, step, after)
     and after.flock.keeps_sales_of(before.flock)
 }
 
@@ -46,6 +48,18 @@ spec fn goes_its_distance(before: Drove, step: Step, after: Drove) -> Bool {
       == if before.trail.to_go > 0 { before.trail.ways } else { before.trail.ways + [way] }
 
   0 < distance <= going.pace and none_is_overdriven and is_the_farthest and keeps_to_the_way
+}
+
+// Only walking makes a bird sorer, and mending takes a day. So the pace can't be had for nothing.
+spec fn minds_their_feet(before: Drove, step: Step, after: Drove) -> Bool {
+  after.flock.birds.size == before.flock.birds.size and every id, bird in before.flock.birds {
+    (was, now) = (bird.goose.soreness, after.flock.birds[id].goose.soreness)
+    match step {
+      :walk(_) if bird.is_walking() => true
+      :walk(_) | :graze | :rest if not bird.is_sold() => now < was or now == was == 0
+      else => now == was
+    }
+  }
 }
 
 // A walk wears each walker down by the miles that it went, and grazing fattens no bird past its
@@ -106,6 +120,21 @@ spec fn price_of(drove: Drove, step: Step) -> Int {
     :graze => if drove.field() is some(field) { field.fee(drove.flock.in_hand()) } else { 0 }
     :shoe => drove.flock.shoeing_price()
     else => 0
+  }
+}
+
+// The diary's new line has the miles that were really walked, or the ounces really gained.
+spec fn is_told_truly(before: Drove, step: Step, after: Drove) -> Bool {
+  match after.diary.get(before.diary.size) {
+    some(:walked(march)) => step == :walk(march.way)
+      and march.quarters == after.trail.traveled() - before.trail.traveled()
+      and march.did_arrive == (after.trail.to_go == 0)
+      and march.straggler == before.flock.straggler()
+    some(:grazed(farm, ounces)) => step == :graze
+      and before.trail.way() == farm.way
+      and ounces == after.flock.total_ounces() - before.flock.total_ounces()
+    some(:rested) => step == :rest
+    none => true
   }
 }
 
