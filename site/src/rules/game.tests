@@ -10,14 +10,22 @@ fn Game.drove(self) -> Drove {
 
 fn Game.must(edit self, move: Move) { expect @play(move) }
 
-// A simple drover, who grazes while each bird finds at least `least_ration` and time allows.
-data Habits { route: List<Way>, least_ration: Int = 6, shoes: Bool = true, carts: Bool = true }
+// A simple drover, who grazes while each bird finds at least `least_ration` and time allows. One
+// who `spares` the fields also stops before taking more than half of one.
+data Habits {
+  route: List<Way>,
+  least_ration: Int = 6,
+  spares: Bool = false,
+  shoes: Bool = true,
+  carts: Bool = true,
+  days_in_hand: Int = 3,
+}
 
 fn Habits.next_step(self, drove: Drove) -> Step {
   (flock, purse) = (drove.flock, drove.flock.ledger.purse)
   way = @route.first_where(way => drove.trail.can_take(way)) else panic("off the route")
   distance = @route.sum(leg => leg.length()) - drove.trail.traveled()
-  has_time = drove.days_left() > distance / 12 + 3
+  has_time = drove.days_left() > distance / 12 + @days_in_hand
   spare = purse - 2 * flock.in_hand()
   is_worn = flock.geese_in_hand().any(goose => goose.tar < 45)
 
@@ -26,7 +34,8 @@ fn Habits.next_step(self, drove: Drove) -> Step {
   }
 
   if drove.field() is some(field) and has_time and field.fee(flock.in_hand()) <= spare {
-    if drove.gleanings() >= @least_ration * flock.in_hand() { return :graze }
+    holds_back = @spares and (field.eaten + drove.gleanings()) * 2 > field.grain()
+    if drove.gleanings() >= @least_ration * flock.in_hand() and not holds_back { return :graze }
   }
 
   if flock.pace(drove.going(way)) * 2 < drove.going(way).pace and drove.reach(way) < distance {
@@ -48,17 +57,34 @@ const by_the_north: List<Way> = [
   :parsons_path, :thorn_lane, :barley_path, :ridge_road, :squires_path, :north_road,
 ]
 
-fn purse_after(years: Int, habits: Habits) -> Int {
-  var game = Game(1)
+fn career(seed: u32, years: Int, habits: Habits) -> Game {
+  var game = Game(seed)
   for _ in 0..years {
     game.drive(habits)
     game.must(:go_home)
   }
 
-  game.purse()
+  game
 }
 
-// The next two tests keep the game worth playing when its numbers are tuned.
+fn purse_after(years: Int, habits: Habits) -> Int { career(1, years, habits).purse() }
+
+// Each seed has its own weather, birds and thorns. They're fixed, since care pays only as a rule,
+// and a generated seed would sooner or later be an unlucky one.
+fn a_hundred_careers(years: Int, habits: Habits) -> List<Game> {
+  List.filled_by(100, seed => career(u32(seed), years, habits))
+}
+
+fn mean_purse(games: [Game]) -> Int { games.sum(game => game.purse()) / games.size }
+
+fn count_richer(games: [Game], rivals: [Game]) -> Int {
+  leads = List.filled_by(games.size, seed => games[seed].purse() - rivals[seed].purse())
+  leads.count(lead => lead > 0)
+}
+
+fn Game.was_never_late(self) -> Bool { @past.all(season => season.sold_at_fair == season.geese) }
+
+// The next six tests keep the game worth playing when its numbers are tuned.
 test "grazing, shoeing and carting all pay" {
   careful = purse_after(1, Habits { route: by_the_north })
   expect careful > first_purse * 3 / 2
@@ -67,9 +93,44 @@ test "grazing, shoeing and carting all pay" {
   expect purse_after(1, Habits { route: by_the_north, carts: false }) < careful
 }
 
-test "sparing the fields wins the farm in four years, and stripping them doesn't" {
+test "in one run of weather, moderate grazing wins the farm in four years, and greed doesn't" {
   expect purse_after(4, Habits { route: by_the_north }) >= price_of_a_farm
   expect purse_after(4, Habits { route: by_the_north, least_ration: 2 }) < price_of_a_farm
+}
+
+test "grazing, shoeing and carting each pay in nine runs of weather out of ten" {
+  careful = a_hundred_careers(1, Habits { route: by_the_north })
+  expect mean_purse(careful) > first_purse * 3 / 2
+  for habits in [
+    Habits { route: by_turnpike },
+    Habits { route: by_the_north, least_ration: 999 },
+    Habits { route: by_the_north, shoes: false },
+    Habits { route: by_the_north, carts: false },
+  ] {
+    careless = a_hundred_careers(1, habits)
+    expect count_richer(careful, careless) >= 90
+    expect mean_purse(careful) > mean_purse(careless) * 3 / 2
+  }
+}
+
+test "a drover who keeps a week in hand reaches the fair at a profit in every run" {
+  games = a_hundred_careers(1, Habits { route: by_the_north, days_in_hand: 7 })
+  expect games.all(game => game.was_never_late() and game.purse() > first_purse)
+}
+
+test "a careful drover wins the farm in the fourth year in most runs, and never sooner" {
+  years = a_hundred_careers(4, Habits { route: by_the_north }).map(game => game.year_of_the_farm())
+  expect years.count(year => year == 4) >= 70 and years.all(year => year is none or year == 4)
+}
+
+// Neither drover is ever late, so missing the fair can't be what parts them.
+test "over eight years, sparing the fields beats stripping them in every run" {
+  set_time_limit(120s)
+  greedy = Habits { route: by_the_north, least_ration: 2, days_in_hand: 7 }
+  stripped = a_hundred_careers(8, greedy)
+  spared = a_hundred_careers(8, Habits { ..greedy, spares: true })
+  expect (spared + stripped).all(game => game.was_never_late())
+  expect count_richer(spared, stripped) == 100
 }
 
 test "a sale of several birds is refused whole if one has gone" {
