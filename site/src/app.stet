@@ -11,6 +11,14 @@ import ./panels/road { Road }
 import ./scene/scene { Scene, Tableau, tableau_of }
 import ./session
 
+// Only these two functions save the game, whatever handler is added later.
+claim never uses Storage.set except [session.play, session.start_afresh]
+
+// A sale can't be undone, so none is made without a yes.
+claim before session.play(move) {
+  move is not :on_the_road(:sell(_)) or dialog.confirm returned true
+}
+
 view Page() {
   live tableau = match session.game.stage {
     :at_home(_) => Tableau {
