@@ -235,7 +235,13 @@ pub spec fn Flock.is_reseating_of(self, earlier: Flock) -> Bool {
     }
 }
 
+spec fn Flock.birds_with(self, id: Int, status: Status) -> [Bird] {
+  bird = @birds.get(id) else return @birds
+  @birds.with_item_at(id, Bird { ..bird, status })
+}
+
 pub fn Flock.lift(edit self, id: Int) {
+  claim if succeeds { @birds == (old self).birds_with(id, :riding) }
   claim @is_reseating_of(old self)
 
   if not @has_in_hand(id) { fail Refusal.no_such_bird }
@@ -244,6 +250,7 @@ pub fn Flock.lift(edit self, id: Int) {
 }
 
 pub fn Flock.set_down(edit self, id: Int) {
+  claim if succeeds { @birds == (old self).birds_with(id, :walking) }
   claim @is_reseating_of(old self)
 
   if not @has_in_hand(id) { fail Refusal.no_such_bird }

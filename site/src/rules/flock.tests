@@ -57,3 +57,19 @@ test "a goose is sold once, and then can't be carted" {
   expect flock.ledger.purse == 240 - 66 + 17 + 60
   expect (flock.walking(), flock.riding(), flock.sold()) == (0, 0, 2)
 }
+
+type FewBirds = List<(Percent, Status)> where it.size <= 7
+
+test "carting the sorest leaves no walker sorer than a rider, and no seat empty" (birds: FewBirds) {
+  var flock = flock_of(birds.map(bird => bird.0))
+  for id, (_, status) in birds {
+    if status is :sold(buyer, _) { flock.sell(id, 1, buyer) }
+    if status is :riding and flock.riding() < 2 { flock.lift(id) }
+  }
+
+  flock.cart_the_sorest()
+  sorest = flock.geese_in_hand().map(goose => goose.soreness).sorted().reversed()
+  riders = flock.birds.filter(bird => bird.is_riding()).map(bird => bird.goose.soreness)
+  expect riders.sorted().reversed() == sorest[..min(2, sorest.size)]
+  expect not flock.could_load_better()
+}

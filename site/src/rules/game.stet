@@ -83,7 +83,9 @@ pub fn Game.play(edit self, move: Move) -> Bool {
 
   claim if result and move is :set_out(order) { @stage.is_outset_from(old @stage, order) }
   claim if result and move is :go_home { @stage.is_homecoming_from(old @stage) }
-  claim if move is not :go_home { @past == old @past }
+
+  // The book of years only grows, by a line for each homecoming.
+  claim if result and move is :go_home { @past == old @seasons() } else { @past == old @past }
   claim @seed == old @seed
 
   var next = copy self

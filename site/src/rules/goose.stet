@@ -53,6 +53,8 @@ pub fn hatch(breed: Breed, seed: Int, position: Size) -> Goose {
 // The quarter miles that it can walk in a day. The lamest bird keeps a quarter of its pace.
 pub fn Goose.pace(self, going: Going) -> Int {
   claim hobbling_pace <= result <= going.pace
+  claim if @soreness == 0 { result == going.pace }
+  claim if @soreness == 100 { result == max(hobbling_pace, going.pace.ceil_div(4)) }
 
   max(hobbling_pace, going.pace - going.pace * @soreness * 3 / 400)
 }
