@@ -145,3 +145,15 @@ test "feet mend by 9 in the cart, 7 at grass and 18 at rest" {
 
   expect soreness == [40, 40, 31, 24, 6, 0]
 }
+
+test "there are no thorns on a turnpike" (seed: Int) {
+  var drove = Drove { ..drove_of(1, 100), seed }
+  drove.walk(:fen_causeway)
+  expect drove.flock.birds[0].goose.soreness == 25
+}
+
+test "a village has no tar" {
+  var drove = drove_of(1, 100)
+  drove.follow([:parsons_path])
+  expect drove.shoe() fails Obstacle.no_tar_here
+}

@@ -20,3 +20,7 @@ test "a stripped field costs double, and takes two years alone to recover" {
   expect land.next_year().field(:mill_field).heart == :thin
   expect land.next_year().next_year().field(:mill_field).heart == :fair
 }
+
+test "a day's grazing is charged by the score, rounded up" {
+  expect [1, 20, 21].map(geese => mill_field(0).fee(geese)) == [1, 10, 11]
+}

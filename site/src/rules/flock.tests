@@ -73,3 +73,11 @@ test "carting the sorest leaves no walker sorer than a rider, and no seat empty"
   expect riders.sorted().reversed() == sorest[..min(2, sorest.size)]
   expect not flock.could_load_better()
 }
+
+test "a full cart could be loaded better if a walker is any sorer than a rider" {
+  soreness: Percent = each(30, 31)
+  var flock = flock_of([30, 90, soreness])
+  flock.lift(0)
+  flock.lift(1)
+  expect flock.could_load_better() == (soreness == 31)
+}

@@ -145,6 +145,37 @@ test "a drover who can't buy one goose is ruined" {
   expect not Homestead { purse: 24, land: Countryside() }.is_ruined()
 }
 
+test "each kind of spending goes under its own heading, and the year goes in the book" {
+  var game = Game(1)
+  game.must(:set_out(Order { geese: [:grey, :grey, :grey], cart: :tumbril }))
+  steps: List<Step> = [:walk(:parsons_path), :graze, :sell([0, 1, 2])]
+  for step in steps { game.must(:on_the_road(step)) }
+
+  ledger = game.drove().flock.ledger
+  takings = game.drove().flock.birds.sum(bird => bird.goose.ounces * 7 / 64)
+  expect Heading.all.map(heading => ledger.total(heading)) == [-72, -48, -6, 0, -2, takings, 0]
+  game.must(:go_home)
+  expect game.past == [Season { geese: 3, sold_at_fair: 0, opening: 720, closing: 592 + takings }]
+}
+
+test "each year has its own weather" {
+  var first = Game(1), second = career(1, 1, Habits { route: by_the_north })
+  first.must(:set_out(Order { geese: [:grey] }))
+  second.must(:set_out(Order { geese: [:grey] }))
+  expect first.drove().weather != second.drove().weather
+}
+
+test "the farm is won by the first year that ends with its price" {
+  past = [5999, 6000, 100, 7000].map(closing => Season {
+    geese: 1,
+    sold_at_fair: 1,
+    opening: 0,
+    closing,
+  })
+
+  expect Game { ..Game(1), past }.year_of_the_farm() == 2
+}
+
 fn any_step(drove: Drove, edit rng: random.Rng) -> Step {
   bird = rng.below(drove.flock.birds.size)
   match rng.below(12) {

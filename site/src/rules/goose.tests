@@ -32,3 +32,11 @@ test "a new bird is lean, sound and barefoot" (breed: Breed, seed: Int, position
   goose = hatch(breed, seed, position)
   expect (goose.ounces - breed.lean).abs() <= 8 and goose.soreness == 0 and goose.tar == 0
 }
+
+test "the last of the tar still helps, and tender feet bruise in proportion" {
+  var goose = Goose { ..ten_pounder, tar: 1, tenderness: 200 }
+  goose.walk(20, :hard)
+  expect (goose.soreness, goose.tar) == (16, 0)
+  goose.walk(20, :hard)
+  expect goose.soreness == 16 + 40
+}

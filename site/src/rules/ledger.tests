@@ -28,4 +28,5 @@ test "sales at the fair are summed apart from the others" {
 
   expect Heading.all.map(heading => ledger.total(heading)) == [-48, 0, 0, -5, 0, 18, 44]
   expect ledger.purse == 109
+  expect ledger.sales_to(:fair) == [Sale { bird: 1, ounces: 128, buyer: :fair }]
 }

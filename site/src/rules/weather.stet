@@ -58,3 +58,15 @@ test "every season has six weeks of weather, and starts fine" (seed: Int) {
   days = season_weather(seed)
   expect days.size == 42 and days[0] == :fine
 }
+
+test "seasons differ, and between them have every kind of weather" {
+  seasons = List.filled_by(20, seed => season_weather(seed))
+  expect Set.of(seasons).size == 20
+  expect Weather.all.all(weather => seasons.count(days => days.has(weather)) >= 15)
+}
+
+test "heat bakes a turnpike, and rain spoils the lanes and the fields" {
+  expect Weather.all.map(weather => going_on(:turnpike, weather)) == [:hard, :baking, :hard]
+  expect Weather.all.map(weather => going_on(:lane, weather)) == [:soft, :dusty, :muddy]
+  expect Weather.all.map(weather => going_on(:stubble, weather)) == [:easy, :easy, :sodden]
+}
