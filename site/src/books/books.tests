@@ -1,6 +1,7 @@
 import test_tabs { BrowserTab, css }
-import ../helpers { choose, figures, game_of, open_game, text_of }
+import ../helpers { choose, figures, game_of, game_with, open_game, text_of }
 import ../rules/goose { Goose }
+import ../rules/order { Order }
 
 with test_tabs
 
@@ -71,6 +72,16 @@ test "the ledger runs from the opening purse to the one that's shown" {
   expect cells(tab, 3) == ["", "6s", "6d", "", "2d"] and cells(tab, 4) == ["", "", "", "1s 10d", ""]
   expect cells(tab, 5) == ["£1 6s", "£1", "19s 6d", "£1 1s 4d", "£1 1s 2d"]
   expect figures(tab)[1] == "£1 1s 2d" and cells(tab, 1).has("20 August")
+}
+
+test "the ledger names the cart's hire, and the field that was paid for" {
+  var game = game_with(Order { geese: [:white], cart: :tumbril, is_shod: false })
+  expect game.play(:on_the_road(:walk(:parsons_path)))
+  expect game.play(:on_the_road(:graze))
+  tab = open_game(game)
+  tab.click("Ledger")
+  expect cells(tab, 2)[1..] == ["Cart hire", "Bought 1 Great White", "Grazing on Parson's Piece"]
+  expect cells(tab, 3)[1..] == ["4s", "3s 9d", "1d"]
 }
 
 test "the diary and the field book record a day's grazing" {

@@ -1,0 +1,65 @@
+import random
+import ../rules/fields { Countryside }
+import ../rules/flock { Flock }
+import ../rules/goose { Goose, Ounces }
+
+// Twenty barefoot Fen Greys, with this much left in the purse.
+fn drove_of(seed: Int, ounces: Ounces, pence: Size) -> Drove {
+  var flock = Flock(20 * 24 + pence, :trap)
+  flock.buy(:grey, List.filled(20, Goose { breed: :grey, ounces }))
+  Drove(seed, flock, Countryside())
+}
+
+fn total_ounces(drove: Drove) -> Int { drove.flock.birds.sum(bird => bird.goose.ounces) }
+
+// What the button should have said, going by what then happened.
+fn true_terms(deed: Deed, before: Drove, after: Drove) -> Text {
+  paid = -(after.flock.ledger.entries.get(before.flock.ledger.entries.size)?.pence else 0)
+  match deed {
+    :walk => "{miles(after.trail.traveled() - before.trail.traveled())} today"
+    :graze => "+{weight(total_ounces(after) - total_ounces(before))} for {money(paid)}"
+    :rest => "A day to mend"
+    :shoe => "Tar for {money(paid)}"
+  }
+}
+
+test "a deed is offered just when the rules accept it, and on true terms" (seed: u32, pence: u8) {
+  var drove = drove_of(seed, 170, pence), rng = random.new(seed)
+  while not drove.is_over() {
+    way = drove.trail.way() else rng.choice(drove.open_ways()) else panic("no way on")
+    offer = offers(drove, way)[max(0, rng.between(-2, 3))]
+    step: Step = match offer.deed {
+      :walk => :walk(way)
+      :graze => :graze
+      :rest => :rest
+      :shoe => :shoe
+    }
+
+    before = copy drove
+    drove.take_step(step) catch _ {
+      expect offer.step is none
+      continue
+    }
+
+    expect offer.step == step and offer.terms == true_terms(offer.deed, before, drove)
+  }
+}
+
+test "the last penny is enough for a toll, for tar or for a day's grazing" {
+  expect walking(drove_of(1, 128, 12), Way.fen_causeway).step is not none
+  expect shoeing(drove_of(1, 128, 40)).step is not none
+
+  var drove = drove_of(1, 128, 10)
+  drove.walk(:parsons_path)
+  expect grazing(drove).step is not none
+}
+
+test "grazing stops, and says why, when the birds are full or the field is bare" {
+  for (ounces, reason) in [(190, "Fully fattened"), (100, "Picked clean")] {
+    var drove = drove_of(1, ounces, 1000)
+    drove.walk(:parsons_path)
+    while grazing(drove).step is some(step) { drove.take_step(step) }
+
+    expect grazing(drove).terms == reason and not drove.is_over()
+  }
+}
