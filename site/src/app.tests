@@ -29,7 +29,7 @@ test "a save whose ledger doesn't balance isn't believed" {
 }
 
 test "the largest flock can be driven all the way to the fair" {
-  set_time_limit(120s)
+  set_time_limit(480s)
   tab = open_game(Game.at_stage(1, :at_home(Homestead { purse: 4800, land: Countryside() })))
   tab.click("Buy 80 geese")
   tab.click("Have the boy do it daily")

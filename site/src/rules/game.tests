@@ -211,3 +211,24 @@ test "a drove played at random ends, adds up and can be saved" (seed: u32) {
   expect first_purse + Heading.all.sum(heading => ledger.total(heading)) == game.purse()
   expect json.decode<Game>(json.encode(game)) == game
 }
+
+type FewMoves = List<Move> where it.size <= 30
+
+// The proofs say nothing of a call that panics. A second tab can send a move that makes no sense by
+// the time it arrives, so these are tried between sensible ones, at home, on the road and after it.
+test "no move panics, and the game can be saved and read after each" (seed: u32, moves: FewMoves) {
+  var game = Game(seed), rng = random.new(seed)
+  for move in moves {
+    _ = game.play(move)
+    expect json.decode<Game>(json.encode(game)) == game
+    for _ in 0..rng.below(30) {
+      _ = game.play(match game.stage {
+        :at_home(home) => :set_out(suggested_order(home.purse))
+        :away(drove) if drove.is_over() => :go_home
+        :away(drove) => :on_the_road(any_step(drove, edit rng))
+      })
+
+      if game.stage is :at_home(_) or game.drove().is_over() { break }
+    }
+  }
+}
