@@ -237,6 +237,7 @@ fn Drove.end_day(edit self, day: Day) {
   claim day is :walked(_) or @trail == old @trail
   claim @flock.total_ounces() == old @flock.total_ounces()
   claim @flock.has_paid(0, old @flock, @diary.size)
+  claim @flock.keeps_sales_of(old @flock)
 
   if day is :walked(march) { @trail.advance(march.way, march.quarters) }
   @diary.push(day)
@@ -251,6 +252,13 @@ pub fn Drove.shoe(edit self) {
 
   if not @trail.has_tar() { fail Obstacle.no_tar_here }
   @flock.shoe(@today())
+}
+
+fn Drove.sell(edit self, birds: List<Int>) {
+  claim succeeds == promises.is_allowed(old self, :sell(birds))
+  claim if succeeds { promises.are_kept(old self, :sell(birds), self) }
+
+  @flock.sell_each(birds, @today(), @trail.buyer())
 }
 
 pub fn Drove.take_step(edit self, step: Step) {
@@ -269,7 +277,7 @@ pub fn Drove.take_step(edit self, step: Step) {
     :lift(bird) => @flock.lift(bird)
     :set_down(bird) => @flock.set_down(bird)
     :cart_the_sorest => @flock.cart_the_sorest()
-    :sell(birds) => @flock.sell_each(birds, @today(), @trail.buyer())
+    :sell(birds) => @sell(birds)
   }
 }
 

@@ -159,6 +159,13 @@ pub proof fn nobody_is_trapped(drove: Drove) {
   claim drove.is_over() or any way: Way { is_allowed(drove, :walk(way)) }
 }
 
+pub proof fn are_kept_by_carting(before: Drove, step: Step, after: Drove) {
+  require step is :lift(_) | :set_down(_) | :cart_the_sorest, after.is_reseating_of(before)
+
+  about are_kept(before, step, after)
+  claim are_kept(before, step, after)
+}
+
 // This is why the boy may reload the cart after any step.
 pub proof fn outlast_reseating(before: Drove, step: Step, after: Drove, reseated: Drove) {
   require are_kept(before, step, after), reseated.is_reseating_of(after)
