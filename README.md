@@ -9,6 +9,10 @@ It's HTML and SVG, written in Stet. Stet's pages are experimental, and this one 
     stet prove          # proves the claims
     stet release        # writes the site to site/dist
 
+## An open question
+
+Should stripping the fields cost a drover the farm? Today it often doesn't. In a hundred runs of weather, a simulated drover who strips them wins it by the fourth year in 52, and one who spares them in 79. One who grazes moderately, and lets some fields get poorer, does best, with 85. The brief says only that the countryside remembers, so the numbers have been left as they are.
+
 ## How to play
 
 1. Buy your birds, pick a cart, and shoe the flock in tar and sand. Keep something back for the road.
@@ -21,23 +25,33 @@ The game is saved in the browser after each move. Twelve pence (12d) make a shil
 
 ## The rules that it keeps
 
-These are proved, of the code in site/src/rules.
+### Proved
 
-- **Every goose is accounted for.** The geese that the ledger paid for are as many as those walking, those riding and the ledger's sales. A sold goose stays sold, for the same money. The cart never holds more than its seats.
-- **The slowest walking bird sets each day's distance.** A day's walk is exactly that bird's pace, or the rest of the way if that's shorter. A sorer bird is never faster. Nothing but walking moves the flock.
-- **Buyers pay by weight on arrival.** Reaching the fair sells every goose that's still in hand to the fair. Each sold goose fetched its weight times its buyer's price, rounded down to the penny, and the ledger's sales add up to that money. Every other buyer pays less a pound than the fair.
-- **The ledger balances to the penny.** The purse is the opening purse plus every entry, and is never below zero.
-- **A drove lasts 42 days at most,** and no goose is unsold after the last.
-- **The takings are next year's purse,** and each field's next grade follows from how it was used. Sorting that use into light, hard and stripped is only tested.
-- **A penniless drover isn't trapped.** Every place before the fair has a way out that isn't a turnpike.
-- **A move that's refused changes nothing.**
+These hold for every game, and for every move that `Game.play` is given, whether or not the boy loads the cart. Each says where its proof stops.
 
-These are only tested.
+- **Every goose is accounted for.** A drove starts with as many geese as were ordered. The geese that the ledger paid for are as many as those walking, those riding and the ledger's sales. Each sold goose has just one entry, with its weight, its buyer and its money, and no other goose has any. No move undoes or changes a sale. The cart never holds more than its seats. That the sorest birds get those seats is only tested.
+- **The slowest walking bird sets each day's distance.** A day's walk is exactly that bird's pace in that day's weather, or the rest of the way if that's shorter. A sound bird goes at full pace, and a sorer one is never faster. Only walking makes a bird sorer, and no bird mends unless a day passes. Nothing but walking moves the flock, along ways that join up from home. The paces between sound and lame, and what each weather does to the ground, are only tested.
+- **Buyers pay by weight on arrival.** A goose is sold just when you sell it, when the flock reaches the fair, or when day 42 ends. It goes to the buyer where the flock then stands, for its weight times that buyer's price, rounded down to the penny. The fair buys only at Aldminster, and every other buyer pays less a pound.
+- **Only walking and grazing change a weight.** A walker loses what the day's miles cost on that ground, down to a floor of five pounds. Grazing takes weight off no bird, and fattens none past its breed's prime. The flock gains just what its field loses, and no other field changes. Riding, resting, shoeing, carting and selling leave every weight and field alone. The size of a day's ration is only tested.
+- **The ledger balances to the penny.** The purse is the opening purse plus every entry, and is never below zero. Setting out costs the order's price. After that, a step costs just its toll, fee or tar, and brings in just what its sales fetched. Its entries have that day's date, and older entries never change. The prices themselves, and the name and heading that an expense gets, are only tested.
+- **Walking, grazing and resting take one day each, and no other move takes any.** A drove lasts 42 days at most, and no goose is unsold after the last. The diary has the miles that were walked and the ounces that were gained.
+- **The takings are next year's purse, and the fields remember.** A field that you took up to half of gains a grade. It loses one if you took more, and two if you took over three quarters. Left alone, it moves a grade toward fair. No field goes beyond bare or rich, and a better grade has more grain and a lower fee.
+- **A move is accepted just when it's allowed, and one that's refused changes nothing.** `Stage.allows` and `promises.is_allowed` list the conditions, such as that a way starts here and its toll can be paid.
+- **A penniless drover isn't trapped.** Until the drove is over, there's always a walk that will be accepted. It may not reach the fair in time.
+- **The page sells geese at your word only after a yes in a dialog,** and only `session.play` and `session.start_afresh` save the game. These two rest on Stet's experimental model of a page. That the dialog names the right birds and price, and that `session.play` saves what `Game.play` gave it, are only tested.
 
-- The prices of birds, carts, shoes, tolls and grazing, and how fast feet, tar and weight wear away.
-- That walkers lose weight and riders don't, and that a flock gains just what its field loses. It's proved only that one goose's walk costs it weight, down to a floor of five pounds.
-- All that the page shows: its figures, quotes, warnings, books, map and picture. Saving, two tabs at once and the keys are tested too.
-- That the game rewards care. A simulated drover does better by grazing, shoeing, carting and sparing the fields, on one run of weather.
+### Checked as it runs
+
+- A saved game is checked against its types' claims as it's read, and isn't believed if, say, its ledger doesn't balance or its sales don't match its birds. A forgery that keeps all those rules is believed.
+- The proofs are of moves that finish. An index, a sum or a range that the compiler couldn't prove safe is checked each time, and a move that fails such a check isn't saved. That none does is only tested.
+
+### Only tested
+
+- All that's called so above, thorns, and how fast feet and tar wear away. The proofs take the numbers in the tables of breeds, buyers, ways, fields and ground as given.
+- Winning the farm, and ruin.
+- All that the page shows: its figures, quotes, warnings, books, map and picture. The Walk, Graze, Rest and Shoe buttons are compared with the rules over random droves.
+- Saving, reading a save from the first version, two tabs at once and the keys.
+- That the game rewards care, by simulated drovers on the northern route in a hundred runs of weather. Grazing, shoeing and carting each pay in at least 90 of them. A careful drover wins the farm in the fourth year in at least 70, and never sooner. Over eight years, sparing the fields beats stripping them in all of them.
 
 ## Where the brief was silent
 
@@ -51,7 +65,7 @@ These are only tested.
 
 | In site/src | |
 |-|-|
-| rules/ | The game and its claims, with no vars or views. Start at flock.stet and drove.stet |
+| rules/ | The game and its claims, with no vars or views. Start at flock.stet and drove.stet. What a move must do is in `Game.play` and promises.stet |
 | session.stet | The saved game, and the choices that are half made |
 | panels/ | Buying, the road and the year's reckoning |
 | scene/, map/ | The two SVG pictures |
