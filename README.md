@@ -36,7 +36,7 @@ These hold for every game, and for every move that `Game.play` is given, whether
 - **The ledger balances to the penny.** The purse is the opening purse plus every entry, and is never below zero. Setting out costs the order's price. After that, a step costs just its toll, fee or tar, and brings in just what its sales fetched. Its entries have that day's date, and older entries never change. The prices themselves, and the name and heading that an expense gets, are only tested.
 - **Walking, grazing and resting take one day each, and no other move takes any.** A drove lasts 42 days at most, and no goose is unsold after the last. The diary has the miles that were walked and the ounces that were gained.
 - **The takings are next year's purse, and the fields remember.** A field that you took up to half of gains a grade. It loses one if you took more, and two if you took over three quarters. Left alone, it moves a grade toward fair. No field goes beyond bare or rich, and a better grade has more grain and a lower fee.
-- **A move is accepted just when it's allowed, and one that's refused changes nothing.** `Stage.allows` and `promises.is_allowed` list the conditions, such as that a way starts here and its toll can be paid.
+- **A move is accepted just when it's allowed, and one that's refused changes nothing.** `Stage.allows` and `promises.is_allowed` list the conditions, such as that a way starts here and its toll can be paid. Working out whether there's tar to be had, or anything to graze, is only tested.
 - **A penniless drover isn't trapped.** Until the drove is over, there's always a walk that will be accepted. It may not reach the fair in time.
 - **The page sells geese at your word only after a yes in a dialog,** and only `session.play` and `session.start_afresh` save the game. These two rest on Stet's experimental model of a page. That the dialog names the right birds and price, and that `session.play` saves what `Game.play` gave it, are only tested.
 
@@ -47,7 +47,7 @@ These hold for every game, and for every move that `Game.play` is given, whether
 
 ### Only tested
 
-- All that's called so above, thorns, and how fast feet and tar wear away. The proofs take the numbers in the tables of breeds, buyers, ways, fields and ground as given.
+- Thorns, how fast feet and tar wear away, and the parts named at the ends of the rules above. The proofs take the numbers in the tables of breeds, buyers, ways, fields and ground as given.
 - Winning the farm, and ruin.
 - All that the page shows: its figures, quotes, warnings, books, map and picture. The Walk, Graze, Rest and Shoe buttons are compared with the rules over random droves.
 - Saving, reading a save from the first version, two tabs at once and the keys.
