@@ -1,3 +1,4 @@
+import json
 import test_tabs { BrowserTab, css, open_tab }
 import ../helpers { choose, figures, game_of, open_game, text_of }
 import ../rules/goose { Goose, Percent }
@@ -54,6 +55,18 @@ test "a quote lapses if another tab moves the flock on" {
   tab.click("Walk")
   other.click("Sell")
   expect other.is_visible("That can't be done any more.") and figures(other)[4] == "0"
+}
+
+// The higgler offered 1s 10d, and out on the road a cottager would give 1s 5d.
+test "a quote lapses even if this tab hasn't yet heard that the flock moved on" {
+  var game = game_of([Goose { breed: :grey, ounces: 160 }])
+  tab = open_game(game)
+  tab.click("Sell for 1s 10d")
+  expect game.play(:on_the_road(:walk(:long_drift)))
+  tab.store(:local, "geese-to-market", json.encode(game), is_heard: false)
+  tab.click("Sell")
+  expect figures(tab)[..5] == ["1", "£1", "1", "0", "0"]
+  expect tab.is_visible("That can't be done any more.")
 }
 
 test "the boy swaps a mended rider for a sorer walker" {
