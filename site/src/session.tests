@@ -1,0 +1,49 @@
+import json
+import test_tabs
+import ./helpers { figures, game_of, open_game }
+import ./rules/fields { Countryside }
+import ./rules/game { Homestead }
+import ./rules/goose { Goose }
+
+with test_tabs
+
+type Screen = home | road | reckoning | ruin
+
+// A game that shows this screen, with this many pence more than it needs to.
+fn game_on(screen: Screen, extra: u8) -> Game {
+  if screen is :home | :ruin {
+    purse: Size = if screen == :home { 720 } else { 0 }
+    return Game.at_stage(1, :at_home(Homestead { purse: purse + extra, land: Countryside() }))
+  }
+
+  var away = game_of([Goose { breed: :grey, ounces: 160 }], pence: 240 + Int(extra))
+  if screen == :reckoning { expect away.play(:on_the_road(:sell([0]))) }
+  away
+}
+
+// The other tab's game allows each of these moves too, so the rules can't be what refuses them.
+test "no control changes a game that the player hasn't seen" {
+  set_time_limit(120s)
+  (screen, clicks) = each(
+    (Screen.home, "Buy 16 geese"),
+    (Screen.road, "Walk"),
+    (Screen.road, "Rest"),
+    (Screen.road, "Shoe"),
+    (Screen.road, "Cart the sorest"),
+    (Screen.road, "Have the boy do it daily"),
+    (Screen.road, "Sell for 1s 10d,Sell"),
+    (Screen.road, "New game,Start afresh"),
+    (Screen.reckoning, "Go home for the winter"),
+    (Screen.ruin, "Begin again"),
+  )
+
+  tab = open_game(game_on(screen, 0))
+  if screen == :road { helpers.choose(tab, "Lane to Otterford") }
+  shown = figures(tab)
+  unseen = json.encode(game_on(screen, 1))
+  tab.store(:local, "geese-to-market", unseen, is_heard: false)
+  for label in clicks.split(',') { tab.click(label) }
+
+  expect tab.stored(:local, "geese-to-market") == unseen
+  expect tab.is_visible("That can't be done any more.") and figures(tab) != shown
+}
