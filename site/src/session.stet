@@ -31,8 +31,11 @@ pub fn choose(way: Way) { @chosen_way = way }
 
 pub fn change_order(changed: Order) { @own_order = changed }
 
+// Another tab may have saved a move that this one hasn't heard of yet. The player chose by what was
+// on the screen, so no other game is played on.
 fn play(move: Move) -> Bool {
-  is_allowed = @saved.change(it => it.play(move))
+  shown = @game
+  is_allowed = @saved.change(it => it == shown and it.play(move))
   if not is_allowed { refuse() }
   is_allowed
 }
@@ -70,6 +73,12 @@ pub action march() {
 }
 
 pub fn start_afresh() {
-  @saved.set(new_game())
-  forget_choices()
+  (shown, fresh) = (@game, new_game())
+  is_replaced = @saved.change(it => {
+    if it != shown { return false }
+    it = fresh
+    true
+  })
+
+  if is_replaced { forget_choices() } else { refuse() }
 }

@@ -47,3 +47,25 @@ test "no control changes a game that the player hasn't seen" {
   expect tab.stored(:local, "geese-to-market") == unseen
   expect tab.is_visible("That can't be done any more.") and figures(tab) != shown
 }
+
+// In the next two, what's shown isn't what's stored, and yet no other tab has played.
+test "play goes on while the browser's storage is full, and is saved once there's room" {
+  tab = open_game(game_on(:road, 0))
+  tab.set_storage_full(true)
+  for _ in 0..2 { tab.click("Rest") }
+
+  tab.set_storage_full(false)
+  tab.click("Rest")
+  tab.reload()
+  expect tab.is_visible("Day 4 of 42")
+}
+
+test "a save that can't be read doesn't stop a new game, and is put aside" {
+  tab = open_game(game_on(:road, 0))
+  tab.store(:local, "geese-to-market", "torn")
+  tab.reload()
+  for label in each("Buy 16 geese", "New game,Start afresh").split(',') { tab.click(label) }
+
+  expect tab.stored(:local, "geese-to-market.unread") == "torn"
+  expect not tab.is_visible("That can't be done any more.")
+}
