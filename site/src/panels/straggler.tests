@@ -41,6 +41,16 @@ test "carting and then selling the stragglers each lengthen the day's walk" {
   expect text_of(tab, ".news") == "Walked 6½ miles, at Agnes's pace."
 }
 
+test "a straggler isn't blamed for miles that another bird would lose anyway" {
+  tab = open_game(game_of(List.filled(2, Goose { breed: :grey, ounces: 160, soreness: 50 })))
+  choose(tab, "Turnpike to Saltby")
+  expect text_of(tab, ".straggler small") == "10 lb, sore, barefoot. Another is as slow."
+  expect text_of(tab, "#terms-walk") == "4½ miles today"
+  tab.click("Sell for 1s 10d")
+  tab.click("Sell")
+  expect text_of(tab, "#terms-walk") == "4½ miles today"
+}
+
 test "a sale can be thought better of" {
   tab = open_footsore_flock()
   tab.click("Sell for 1s 10d")
