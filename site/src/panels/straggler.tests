@@ -1,4 +1,5 @@
 import json
+import random
 import test_tabs { BrowserTab, css, open_tab }
 import ../helpers { choose, figures, game_of, open_game, text_of }
 import ../rules/goose { Goose, Percent }
@@ -49,6 +50,27 @@ test "a straggler isn't blamed for miles that another bird would lose anyway" {
   tab.click("Sell for 1s 10d")
   tab.click("Sell")
   expect text_of(tab, "#terms-walk") == "4½ miles today"
+}
+
+fn quarters_on_offer(tab: BrowserTab) -> Int {
+  terms = List.filled_by(40, quarters => "{miles(quarters)} today")
+  terms.find(text_of(tab, "#terms-walk")) else panic("no walk is on offer")
+}
+
+test "selling a straggler wins back just the miles that it was said to cost" {
+  set_time_limit(120s)
+  (seed, way) = each((1, "Turnpike to Saltby"), (2, "Lane to Otterford"), (3, "Fields to Thorney"))
+  var rng = random.new(seed)
+  geese = List.filled_by(7, _ => Goose { breed: :grey, ounces: 160, soreness: rng.below(5) * 25 })
+  tab = open_game(game_of(geese))
+  choose(tab, way)
+  for _ in 1..geese.size {
+    (words, before) = (text_of(tab, ".straggler small"), quarters_on_offer(tab))
+    tab.click("Sell for 1s 10d")
+    tab.click("Sell")
+    gain = quarters_on_offer(tab) - before
+    expect words.cut_text("Costs you ").1 == if gain > 0 { "{miles(gain)} a day." } else { none }
+  }
 }
 
 test "a sale can be thought better of" {
