@@ -2,7 +2,6 @@
 import ../names { goose_name }
 import ../rules/drove { Drove }
 import ../rules/flock { Flock }
-import ../rules/goose { Goose }
 import ../rules/measures { miles, money, weight }
 import ../scene/party { GooseFigure }
 import ../selling { ask_to_sell }
@@ -17,7 +16,7 @@ pub view Straggler(drove: Drove) {
       </svg>
       <p>
         <strong>"{goose_name(id)} sets the pace"</strong>
-        <small class.loss={goose.feet() is :sore | :lame}>{condition(goose, drove)}</small>
+        <small class.loss={goose.feet() is :sore | :lame}>{condition(id, drove)}</small>
       </p>
       <button class="small" on.click={await ask_to_sell(drove, [id])}>
         "Sell for {money(goose.worth(drove.trail.buyer().rate))}"
@@ -29,12 +28,19 @@ pub view Straggler(drove: Drove) {
   <CartLoad flock={drove.flock}/>
 }
 
-fn condition(goose: Goose, drove: Drove) -> Text {
+fn condition(id: Int, drove: Drove) -> Text {
+  goose = drove.flock.birds[id].goose
   shoes = if goose.tar > 0 { "tar {goose.tar}%" } else { "barefoot" }
   summary = "{weight(goose.ounces)}, {goose.feet().name}, {shoes}."
   going = drove.going(session.way_ahead else return summary)
-  lost = going.pace - goose.pace(going)
-  if lost == 0 { summary } else { "{summary} Costs you {miles(lost)} a day." }
+  if goose.pace(going) == going.pace { return summary }
+
+  lost = drove.flock.pace_without(id, going) - goose.pace(going)
+  if lost == 0 {
+    "{summary} Another is as slow."
+  } else {
+    "{summary} Costs you {miles(lost)} a day."
+  }
 }
 
 view CartLoad(flock: Flock) {

@@ -21,8 +21,10 @@ fn open_footsore_flock() -> BrowserTab {
 
 test "carting and then selling the stragglers each lengthen the day's walk" {
   tab = open_footsore_flock()
+
+  // Barnaby can walk 1¾ miles, and Dorcas 3½.
   expect text_of(tab, ".straggler p > *")
-    == "Barnaby sets the pace | 10 lb, lame, barefoot. Costs you 5¼ miles a day."
+    == "Barnaby sets the pace | 10 lb, lame, barefoot. Costs you 1¾ miles a day."
   expect text_of(tab, "#terms-walk") == "1¾ miles today"
 
   tab.click("Cart the sorest")

@@ -310,7 +310,16 @@ pub fn Flock.pace(self, going: Going) -> Int {
 
   claim 0 < result <= going.pace
 
-  @birds.filter(bird => bird.is_walking()).map(bird => bird.goose.pace(going)).min() else going.pace
+  slowest_pace(@birds, going)
+}
+
+// What the pace would be if this bird were sold, or given a free seat.
+pub fn Flock.pace_without(self, id: Int, going: Going) -> Int {
+  min(slowest_pace(@birds[..id], going), slowest_pace(@birds[id + 1..], going))
+}
+
+fn slowest_pace(birds: [Bird], going: Going) -> Int {
+  birds.filter(bird => bird.is_walking()).map(bird => bird.goose.pace(going)).min() else going.pace
 }
 
 // The two flocks differ only in the condition of the geese that are in hand.
