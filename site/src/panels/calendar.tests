@@ -1,5 +1,7 @@
 import test_tabs { css }
-import ../helpers { a_score_of_greys, choose, open_game, text_of }
+import ../helpers { a_score_of_greys, choose, game_of, open_game, text_of }
+import ../rules/country { Way }
+import ../rules/goose { Goose }
 
 with test_tabs
 
@@ -32,4 +34,20 @@ test "the forecast comes true, and a dawdler is warned" {
   }
 
   expect tab.count(css(".forecast li")) == 1
+}
+
+// Those 15 miles are all fields, where no goose walks more than 4¼ in a day.
+test "three days aren't enough from Maltham, so the drover isn't told to hurry" {
+  var game = game_of([Goose { breed: :grey, ounces: 160 }])
+  expect game.play(:on_the_road(:lift(0)))
+  for way in [Way.fen_causeway, :salt_road, :tollerton_road, :malt_path] {
+    while game.play(:on_the_road(:walk(way))) {}
+  }
+
+  while game.stage is :away(drove) and drove.days_left() > 3 {
+    expect game.play(:on_the_road(:rest))
+  }
+
+  expect text_of(open_game(game), ".outlook")
+    == "The fair is 15 miles off by the shortest way, and can't be reached in time."
 }
