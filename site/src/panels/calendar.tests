@@ -1,11 +1,13 @@
+import json
+import random
 import test_tabs { css }
 import ../helpers { a_score_of_greys, choose, game_of, open_game, text_of }
 import ../rules/country { Way }
+import ../rules/fields { Countryside }
 import ../rules/goose { Goose }
+import ../rules/order { Order }
 
-with test_tabs
-
-test "the calendar marks each day, and counts down the miles" {
+test "the calendar marks each day, and counts down the miles" with test_tabs {
   tab = open_game(a_score_of_greys())
   expect text_of(tab, ".outlook")
     == "The fair is 93 miles off by the shortest way, which is 2¼ miles a day."
@@ -20,7 +22,7 @@ test "the calendar marks each day, and counts down the miles" {
     == "The fair is 88 miles off by the shortest way, which is 2¼ miles a day."
 }
 
-test "the forecast comes true, and a dawdler is warned" {
+test "the forecast comes true, and a dawdler is warned" with test_tabs {
   set_time_limit(120s)
   tab = open_game(a_score_of_greys())
   for day in 2..=42 {
@@ -37,7 +39,7 @@ test "the forecast comes true, and a dawdler is warned" {
 }
 
 // Those 15 miles are all fields, where no goose walks more than 4¼ in a day.
-test "three days aren't enough from Maltham, so the drover isn't told to hurry" {
+test "three days aren't enough from Maltham, so the drover isn't told to hurry" with test_tabs {
   var game = game_of([Goose { breed: :grey, ounces: 160 }])
   expect game.play(:on_the_road(:lift(0)))
   for way in [Way.fen_causeway, :salt_road, :tollerton_road, :malt_path] {
@@ -50,4 +52,40 @@ test "three days aren't enough from Maltham, so the drover isn't told to hurry" 
 
   expect text_of(open_game(game), ".outlook")
     == "The fair is 15 miles off by the shortest way, and can't be reached in time."
+}
+
+// Tries every route, by the game's own moves.
+fn can_arrive(drove: Drove) -> Bool {
+  drove.trail.is_at_fair() or Way.all.filter(way => drove.trail.can_take(way)).any(way => {
+    var next = copy drove
+    next.walk(way) catch _ { return false }
+    can_arrive(next)
+  })
+}
+
+// The same drove, had every day been fine after the four that are forecast.
+fn with_luck(drove: Drove) -> Drove {
+  lucky = List.filled_by(42, day => if day < drove.diary.size + 4 {
+    drove.weather[day]
+  } else {
+    Weather.fine
+  })
+
+  json.decode<Drove>(json.encode(drove).replace(json.encode(drove.weather), json.encode(lucky)))
+}
+
+// One goose in the cart, with money for the tolls, travels as fast as any flock can.
+test "the fair is called out of reach just when no luck would get a flock there" (seed: u32) {
+  var drove = Drove(seed, Order { geese: [:grey] }.fill(240, seed), Countryside())
+  var rng = random.new(seed)
+  drove.take_step(:lift(0))
+  for _ in 0..rng.between(18, 30) { drove.rest() }
+
+  while not drove.is_over() {
+    words = outlook(drove.trail.distance_to_fair(), drove.days_left())
+    is_given_up = words.ends_with("can't be reached in time.")
+    expect is_given_up == not can_arrive(with_luck(drove))
+    expect not (is_given_up and can_arrive(drove))
+    drove.walk(drove.trail.way() else rng.choice(drove.open_ways()) else panic("no way on"))
+  }
 }
