@@ -4,16 +4,18 @@ import markup
 import ../prose { account_of, date }
 import ../rules/drove { Day, Drove }
 import ../rules/measures { miles }
-import ../rules/weather { Going, Weather, days_to_fair }
+import ../rules/weather { Weather, days_to_fair }
 
 const forecast_days = 4
 
 // Few flocks keep up more than three miles a day, what with mud, thorns and stops for the night.
 const steady_pace = 12
 
+type Prospect = in_good_time | pressed | too_late
+
 pub view Calendar(drove: Drove) {
   live today = drove.today()
-  live distance = drove.trail.distance_to_fair()
+  live prospect = prospect_of(drove)
 
   <div class="calendar">
     <p class="today"><strong>"Day {@today} of {days_to_fair}"</strong>", {date(@today)}"</p>
@@ -31,9 +33,7 @@ pub view Calendar(drove: Drove) {
       }
       for day in @today..=days_to_fair { <span class.now={day == @today}></span> }
     </div>
-    <p class="outlook" class.loss={@distance > drove.days_left() * steady_pace}>
-      {outlook(@distance, drove.days_left())}
-    </p>
+    <p class="outlook" class.loss={@prospect != :in_good_time}>{outlook(drove, @prospect)}</p>
   </div>
 }
 
@@ -53,13 +53,24 @@ fn pastime(day: Day) -> Literal {
   }
 }
 
-fn outlook(distance: Int, days_left: Int) -> Text {
-  needed = distance.ceil_div(days_left)
-  how_far = "The fair is {miles(distance)} off by the shortest way"
-  if Going.all.all(going => going.pace < needed) {
-    return "{how_far}, and can't be reached in time."
-  }
+// The days beyond the forecast count as fine, so the page neither gives up while there's hope nor
+// gives away their weather.
+fn prospect_of(drove: Drove) -> Prospect {
+  var skies: List<Weather> = drove.weather[drove.diary.size..]
+  for day in forecast_days..skies.size { skies[day] = :fine }
 
-  if needed > steady_pace { return "Hurry! {how_far}, which is {miles(needed)} a day." }
-  "{how_far}, which is {miles(needed)} a day."
+  if not drove.trail.could_reach_fair(skies) { return :too_late }
+  is_pressed = drove.trail.distance_to_fair() > drove.days_left() * steady_pace
+  if is_pressed { :pressed } else { :in_good_time }
+}
+
+fn outlook(drove: Drove, prospect: Prospect) -> Text {
+  distance = drove.trail.distance_to_fair()
+  how_far = "The fair is {miles(distance)} off by the shortest way"
+  how_fast = "which is {miles(distance.ceil_div(drove.days_left()))} a day"
+  match prospect {
+    :in_good_time => "{how_far}, {how_fast}."
+    :pressed => "Hurry! {how_far}, {how_fast}."
+    :too_late => "{how_far}, and can't be reached in time."
+  }
 }

@@ -30,9 +30,9 @@ test "the forecast comes true, and a dawdler is warned" with test_tabs {
     tab.click("Rest")
     expect tab.count(css(".scene.weather-{tomorrow.lower_ascii()}")) == 1
 
-    // The 93 miles take 31 days at three miles a day, and 14 at the best pace there is.
-    expect text_of(tab, ".outlook").starts_with("Hurry!") == (13 <= day <= 29)
-    expect text_of(tab, ".outlook").ends_with("can't be reached in time.") == (day >= 30)
+    // The 93 miles take 31 days at three miles a day, and the turnpikes take 3, 5, 3 and 5 at best.
+    expect text_of(tab, ".outlook").starts_with("Hurry!") == (13 <= day <= 27)
+    expect text_of(tab, ".outlook").ends_with("can't be reached in time.") == (day >= 28)
   }
 
   expect tab.count(css(".forecast li")) == 1
@@ -82,8 +82,7 @@ test "the fair is called out of reach just when no luck would get a flock there"
   for _ in 0..rng.between(18, 30) { drove.rest() }
 
   while not drove.is_over() {
-    words = outlook(drove.trail.distance_to_fair(), drove.days_left())
-    is_given_up = words.ends_with("can't be reached in time.")
+    is_given_up = outlook(drove, prospect_of(drove)).ends_with("can't be reached in time.")
     expect is_given_up == not can_arrive(with_luck(drove))
     expect not (is_given_up and can_arrive(drove))
     drove.walk(drove.trail.way() else rng.choice(drove.open_ways()) else panic("no way on"))

@@ -1,6 +1,7 @@
 // The ways that a flock has taken, and so where it stands.
 import json { Json }
 import ./country { Buyer, Place, Way, fair_town, home }
+import ./weather { Weather, going_on }
 
 // `to_go` is what's left of the last way, and is zero at a place.
 pub type Trail { pub readonly ways: List<Way>, pub readonly to_go: Size }
@@ -51,4 +52,16 @@ pub fn Trail.advance(edit self, way: Way, quarters: Int) {
   to_go = @left_of(way) - quarters
   if @to_go == 0 { @ways.push(way) }
   @to_go = to_go
+}
+
+// Whether any route gets sound birds to the fair, in days that have this weather.
+pub fn Trail.could_reach_fair(self, days: [Weather]) -> Bool {
+  if @is_at_fair() { return true }
+
+  weather = days.first() else return false
+  Way.all.filter(way => @can_take(way)).any(way => {
+    var next = copy self
+    next.advance(way, min(going_on(way.surface, weather).pace, @left_of(way)))
+    next.could_reach_fair(days[1..])
+  })
 }
