@@ -53,6 +53,13 @@ test "the ticked birds are sold together, however they're sorted, and not twice"
   expect tab.is_visible("Sell 1 goose")
 }
 
+test "turning down an offer leaves the birds ticked" {
+  tab = open_game(game_of(three_greys))
+  for label in ["Select Agnes", "Select Clover", "Sell 2 geese", "Keep"] { tab.click(label) }
+
+  expect tab.is_checked("Select Agnes") and tab.is_checked("Select Clover")
+}
+
 test "the ledger runs from the opening purse to the one that's shown" {
   tab = open_game(game_of(three_greys))
   tab.click("Shoe")
