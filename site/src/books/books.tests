@@ -1,4 +1,5 @@
-import test_tabs { BrowserTab, css }
+import random
+import test_tabs { BrowserTab, css, open_tab }
 import ../helpers { choose, figures, game_of, game_with, open_game, text_of }
 import ../rules/goose { Goose }
 import ../rules/order { Order }
@@ -58,6 +59,43 @@ test "turning down an offer leaves the birds ticked" {
   for label in ["Select Agnes", "Select Clover", "Sell 2 geese", "Keep"] { tab.click(label) }
 
   expect tab.is_checked("Select Agnes") and tab.is_checked("Select Clover")
+}
+
+type Aside = decline | escape | let_quote_lapse | read_other_books | read_advice | rest
+
+fn turn_aside(tab: BrowserTab, aside: Aside) {
+  if aside is :decline | :escape | :let_quote_lapse { tab.click("Sell 2 geese") }
+  match aside {
+    :decline => tab.click("Keep")
+    :escape => tab.press("escape")
+    :let_quote_lapse => {
+      open_tab("/").click("Rest")
+      tab.click("Sell")
+    }
+    :read_other_books => for book in ["Ledger", "Diary", "Fields", "Years", "Flock"] {
+      tab.click(book)
+    }
+    :read_advice => for label in ["How to play", "Back to the geese"] { tab.click(label) }
+    :rest => tab.click("Rest")
+  }
+}
+
+test "the flock book keeps its ticks and its order through anything but a sale" {
+  set_time_limit(120s)
+  var asides: List<Aside> = Aside.all, rng = random.new(each(1, 2))
+  rng.shuffle(edit asides)
+  tab = open_game(game_of(three_greys))
+  for label in ["Weight", "Select Agnes", "Select Clover"] { tab.click(label) }
+
+  for aside in asides {
+    turn_aside(tab, aside)
+    expect cells(tab, 2) == ["Agnes", "Clover", "Barnaby"]
+    expect cells(tab, 2).map(name => tab.is_checked("Select {name}")) == [true, true, false]
+  }
+
+  tab.click("Sell 2 geese")
+  tab.click("Sell")
+  expect tab.count(css(".books :checked")) == 0 and figures(tab)[4] == "2"
 }
 
 test "the ledger runs from the opening purse to the one that's shown" {
