@@ -7,16 +7,13 @@ import ./rules/drove { Drove }
 import ./rules/measures { money, price_a_pound }
 import ./session
 
-pub fn ask_to_sell(take drove: Drove, take ids: List<Int>) {
+// Returns whether the birds were sold.
+pub fn ask_to_sell(take drove: Drove, take ids: List<Int>) -> ignorable Bool {
   who = if ids is [only] { goose_name(only) } else { geese(ids.size) }
-  if await dialog.confirm(
-    "Sell {who}?",
-    detail: terms(drove, ids),
-    accept: "Sell",
-    decline: "Keep",
-  ) {
-    session.take_step_from(drove, :sell(ids))
-  }
+  is_agreed =
+    await dialog.confirm("Sell {who}?", detail: terms(drove, ids), accept: "Sell", decline: "Keep")
+
+  is_agreed and session.take_step_from(drove, :sell(ids))
 }
 
 fn terms(drove: Drove, ids: [Int]) -> Text {

@@ -51,16 +51,22 @@ pub fn go_home() {
   if play(:go_home) { forget_choices() }
 }
 
-pub fn take_step(step: Step) {
-  if play(:on_the_road(step)) and step is :walk(_) {
+// Returns whether the step was taken.
+pub fn take_step(step: Step) -> ignorable Bool {
+  if not play(:on_the_road(step)) { return false }
+  if step is :walk(_) {
     forget_choices()
     march()
   }
+
+  true
 }
 
 // Takes a step that the player agreed to a while ago, unless the drove has changed since.
-pub fn take_step_from(seen: Drove, step: Step) {
-  if @drove == seen { take_step(step) } else { refuse() }
+pub fn take_step_from(seen: Drove, step: Step) -> Bool {
+  if @drove == seen { return take_step(step) }
+  refuse()
+  false
 }
 
 pub fn let_boy_load_cart(is_allowed: Bool) { _ = play(:let_boy_load_cart(is_allowed)) }

@@ -32,8 +32,12 @@ pub view Books(game: Game) {
       view label(book) { {book.title} }
     </tabs.Tabs>
     <tabs.Panel id="books">
+      // The flock book is only hidden while another is open, so that it keeps its ticks and order.
+      if game.stage is :away(drove) {
+        <div hidden={@open != :flock}><FlockBook drove={drove}/></div>
+      }
       match @open {
-        :flock => if game.stage is :away(drove) { <FlockBook drove={drove}/> }
+        :flock => {}
         :ledger => if game.stage is :away(drove) { <LedgerBook ledger={drove.flock.ledger}/> }
         :diary => if game.stage is :away(drove) { <Diary drove={drove}/> }
         :fields => <FieldBook land={game.land()}/>

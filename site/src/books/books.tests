@@ -95,7 +95,7 @@ test "the flock book keeps its ticks and its order through anything but a sale" 
 
   tab.click("Sell 2 geese")
   tab.click("Sell")
-  expect tab.count(css(".books :checked")) == 0 and figures(tab)[4] == "2"
+  expect tab.count(css(".books input:checked")) == 0 and figures(tab)[4] == "2"
 }
 
 test "the ledger runs from the opening purse to the one that's shown" {

@@ -78,10 +78,7 @@ pub view FlockBook(drove: Drove) {
       if not @ticked.is_empty() {
         <button
           class="small"
-          on.click={
-            await ask_to_sell(drove, @ticked)
-            @table.clear_selection()
-          }
+          on.click={if await ask_to_sell(drove, @ticked) { @table.clear_selection() }}
         >
           "Sell {geese(@ticked.size)}"
         </button>
