@@ -38,3 +38,8 @@ test "a field on the map is eaten away as it's grazed" {
   // That leaves 1,180 of its 1,400 ounces.
   expect tab.attribute(css(".parsons_piece .grain"), "width") == "40"
 }
+
+test "the legend says what villages and towns pay" {
+  legend = open_game(a_score_of_greys()).texts(css(".legend li"))
+  expect legend.has("Village, 2¼d a lb") and legend.has("Town, 3¼d a lb, with tar")
+}
