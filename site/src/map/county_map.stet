@@ -2,7 +2,7 @@
 import markup
 import extra/zoomable { Zoomable }
 import ../prose { way_title }
-import ../rules/country { Place, Surface, Way }
+import ../rules/country { Buyer, Place, Surface, Way }
 import ../rules/fields { Countryside, Field }
 import ../rules/measures { miles, price_a_pound, weight }
 import ../rules/trail { Trail }
@@ -122,10 +122,14 @@ view Legend() {
       </li>
     }
     <li>
+      <svg class="place" viewBox="-20 -10 28 20" aria-hidden="true"><circle r="5"/></svg>
+      "Village, {price_a_pound(Buyer.higgler.rate)}"
+    </li>
+    <li>
       <svg class="place" viewBox="-20 -12 28 20" aria-hidden="true">
         <path d="M-8 7V-3l8-8 8 8V7z"/>
       </svg>
-      "Town, with tar"
+      "Town, {price_a_pound(Buyer.poulterer.rate)}, with tar"
     </li>
     <li>"Numbers are miles"</li>
   </ul>

@@ -6,7 +6,8 @@ import ../rules/goose { Goose }
 import ../rules/measures { weight }
 import ./staging { Figure, cart_front, cart_length, figures }
 
-pub view Party(birds: List<Bird>, cart: Cart, straggler: Int?) {
+// A bird is named and weighed only once it's bought, when the flock book lists it too.
+pub view Party(birds: List<Bird>, cart: Cart, straggler: Int?, is_bought: Bool) {
   live placed = figures(birds)
 
   <g transform="translate(578 268)"><Drover/></g>
@@ -16,7 +17,7 @@ pub view Party(birds: List<Bird>, cart: Cart, straggler: Int?) {
       class.riding={figure.bird.is_riding()}
       style.transform="translate({figure.x}px, {figure.y}px)"
       style.--beat="{-(figure.id * 370 % 2900)}ms"
-      data-tip={markup.attribute_text(caption(figure))}
+      data-tip={if is_bought { markup.attribute_text(caption(figure)) } else { none }}
     >
       <GooseFigure goose={figure.bird.goose}/>
     </g>

@@ -9,10 +9,11 @@ import ./sky { Hills, Rain, Sky }
 import ./staging { camera }
 import ./wayside { Wayside }
 
-// All that the picture shows. The defaults are those of a flock that hasn't left home.
+// All that the picture shows. The defaults are those of a flock that isn't bought yet.
 pub data Tableau {
   birds: List<Bird>,
   cart: Cart,
+  is_bought: Bool = false,
   trail: Trail = Trail(),
   weather: Weather = :fine,
   straggler: Int? = none,
@@ -23,6 +24,7 @@ pub fn tableau_of(drove: Drove) -> Tableau {
   Tableau {
     birds: drove.flock.birds.map(as_drawn),
     cart: drove.flock.cart,
+    is_bought: true,
     trail: drove.trail,
     weather: if drove.trail.is_at_fair() { :fine } else { drove.weather_today() },
     straggler: drove.flock.straggler(),
@@ -54,7 +56,12 @@ pub view Scene(tableau: Tableau, is_marching: Bool) {
     <Sky/>
     <Hills camera={camera(tableau.trail)}/>
     <Wayside trail={tableau.trail}/>
-    <Party birds={tableau.birds} cart={tableau.cart} straggler={tableau.straggler}/>
+    <Party
+      birds={tableau.birds}
+      cart={tableau.cart}
+      straggler={tableau.straggler}
+      is_bought={tableau.is_bought}
+    />
     if tableau.trail.is_at_fair() and not is_marching { <Hurdles/> }
     if tableau.weather == :rain { <Rain/> }
   </svg>
