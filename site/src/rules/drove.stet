@@ -146,6 +146,11 @@ fn wear_down(edit flock: Flock, march: March, going: Going) {
       }
   }
 
+  claim every id, bird in old flock.birds {
+    (was, now) = (bird.goose.tar, flock.birds[id].goose.tar)
+    if bird.is_walking() { now < was or now == was == 0 } else { now == was }
+  }
+
   flock.tend((goose, is_riding) => {
     if not is_riding { goose.walk(march.quarters, going) }
     goose.mend(if is_riding { relief_riding } else { relief_overnight })

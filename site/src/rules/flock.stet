@@ -327,7 +327,11 @@ pub spec fn Flock.is_tending_of(self, earlier: Flock) -> Bool {
   @cart == earlier.cart
     and @ledger == earlier.ledger
     and @keeps_sales_of(earlier)
-    and every id, bird in earlier.birds { @birds[id].status == bird.status }
+    and every id, bird in earlier.birds {
+      @birds[id].status == bird.status
+        and @birds[id].goose.breed == bird.goose.breed
+        and @birds[id].goose.tenderness == bird.goose.tenderness
+    }
 }
 
 // Changes each goose that's still in hand. `change` is told whether it's riding.

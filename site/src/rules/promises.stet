@@ -10,6 +10,8 @@ pub spec fn are_kept(before: Drove, step: Step, after: Drove) -> Bool {
   takes_its_time(before, step, after)
     and goes_its_distance(before, step, after)
     and minds_their_feet(before, step, after)
+    and tars_just_when_shod(before, step, after)
+    and keeps_its_stock(before, after)
     and weighs_true(before, step, after)
     and eats_what_it_gains(before, step, after)
     and sells_on_the_spot(before, step, after)
@@ -60,6 +62,28 @@ spec fn minds_their_feet(before: Drove, step: Step, after: Drove) -> Bool {
       else => now == was
     }
   }
+}
+
+// Shoeing gives every bird in hand fresh tar. Nothing else adds any, and only walking wears it.
+spec fn tars_just_when_shod(before: Drove, step: Step, after: Drove) -> Bool {
+  after.flock.birds.size == before.flock.birds.size and every id, bird in before.flock.birds {
+    (was, now) = (bird.goose.tar, after.flock.birds[id].goose.tar)
+    match step {
+      :shoe if not bird.is_sold() => now == 100
+      :walk(_) if bird.is_walking() => now < was or now == was == 0
+      else => now == was
+    }
+  }
+}
+
+// The cart is still the one that was hired, and each bird has the breed and the feet it came with.
+spec fn keeps_its_stock(before: Drove, after: Drove) -> Bool {
+  after.flock.cart == before.flock.cart
+    and after.flock.birds.size == before.flock.birds.size
+    and every id, bird in before.flock.birds {
+      now = after.flock.birds[id].goose
+      now.breed == bird.goose.breed and now.tenderness == bird.goose.tenderness
+    }
 }
 
 // A walk wears each walker down by the miles that it went, and grazing fattens no bird past its
