@@ -272,6 +272,7 @@ pub fn Drove.take_step(edit self, step: Step) {
   claim @flock.keeps_sales_of(old @flock)
   claim succeeds == promises.is_allowed(old self, step)
   claim if succeeds { promises.are_kept(old self, step, self) }
+  claim if succeeds { promises.seats_as_asked(old self, step, self) }
   claim if step is :cart_the_sorest { @is_reseating_of(old self) }
 
   match step {

@@ -78,6 +78,23 @@ pub fn Game.play(edit self, move: Move) -> Bool {
     @stage is :away(after) and after.flock.keeps_sales_of(before.flock)
   }
 
+  // The boy has the job from when he's given it until he's told to stop, or a seat is chosen by
+  // hand.
+  claim if result {
+    @boy_loads_cart == match move {
+      :let_boy_load_cart(is_allowed) => is_allowed
+      :on_the_road(:lift(_) | :set_down(_)) => false
+      else => old @boy_loads_cart
+    }
+  }
+
+  // Without him, the seats are the player's own choice.
+  claim if result and move is :on_the_road(step) and not @boy_loads_cart {
+    (old @stage) is :away(before)
+      and @stage is :away(after)
+      and promises.seats_as_asked(before, step, after)
+  }
+
   // A word to the boy changes who rides, at most.
   claim if move is :let_boy_load_cart(_) { @stage.is_reseating_of(old @stage) }
 

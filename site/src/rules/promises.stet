@@ -162,6 +162,19 @@ spec fn is_told_truly(before: Drove, step: Step, after: Drove) -> Bool {
   }
 }
 
+// A bird gets into the cart or out of it just when the drover asks. This is kept apart from the
+// other promises, since it holds only while the boy isn't loading the cart.
+pub spec fn seats_as_asked(before: Drove, step: Step, after: Drove) -> Bool {
+  after.flock.birds.size == before.flock.birds.size and every id, bird in after.flock.birds {
+    bird.is_sold() or match step {
+      :cart_the_sorest => true
+      :lift(chosen) if chosen == id => bird.is_riding()
+      :set_down(chosen) if chosen == id => bird.is_walking()
+      else => bird.status == before.flock.birds[id].status
+    }
+  }
+}
+
 // The steps that have to be accepted. Without this, refusing them all would keep every promise.
 pub spec fn is_allowed(drove: Drove, step: Step) -> Bool {
   flock = drove.flock
