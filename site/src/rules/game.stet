@@ -122,14 +122,15 @@ spec fn Stage.allows(self, move: Move) -> Bool {
   }
 }
 
-// The ledger opens with the purse from home, and the fields are as they were left. The flock is as
-// large as the order, costs what was quoted, and has all its days and miles ahead of it.
+// The ledger opens with the purse from home, and the fields are as they were left. The flock is
+// what was ordered, costs what was quoted, and has all its days and miles ahead of it.
 spec fn Stage.is_outset_from(self, earlier: Stage, order: Order) -> Bool {
   earlier is :at_home(home)
     and self is :away(drove)
     and drove.flock.ledger.opening == home.purse
     and drove.flock.ledger.purse == home.purse - order.price()
     and drove.flock.birds.size == order.geese.size
+    and order.is_met_by(drove.flock.birds)
     and drove.flock.cart == order.cart
     and identical(drove.land, home.land)
     and drove.diary.is_empty()

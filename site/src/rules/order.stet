@@ -29,7 +29,8 @@ pub fn Order.price(self) -> Int {
 pub fn Order.road_money(self) -> Int { @geese.size * 9 }
 
 fn Order.pen(self, breed: Breed, seed: Int) -> List<Goose> {
-  claim result.size == @count(breed) and every goose in result { goose.tar == 0 }
+  claim result.size == @count(breed)
+    and every goose in result { goose.breed == breed and goose.tar == 0 }
 
   List.filled_by(@count(breed), position => hatch(breed, seed, position))
 }
@@ -38,6 +39,17 @@ fn Order.pen(self, breed: Breed, seed: Int) -> List<Goose> {
 pub fn Order.birds(self, seed: Int) -> List<Bird> {
   tar = if @is_shod { 100 } else { 0 }
   Breed.all.flat_map(breed => @pen(breed, seed)).map(bare => Bird { goose: Goose { ..bare, tar } })
+}
+
+// These are the breeds that were ordered, and they're shod just if that was paid for.
+pub spec fn Order.is_met_by(self, birds: [Bird]) -> Bool {
+  has_each_breed = every breed: Breed {
+    birds.count(bird => bird.goose.breed == breed) == @count(breed)
+  }
+
+  has_each_breed and every bird in birds {
+    bird.goose.tar == if @is_shod { 100 } else { 0 }
+  }
 }
 
 pub fn Order.fill(self, purse: Size, seed: Int) -> Flock {
@@ -49,6 +61,8 @@ pub fn Order.fill(self, purse: Size, seed: Int) -> Flock {
     every bird in result.birds { bird.is_walking() }
   }
 
+  claim if succeeds { @is_met_by(result.birds) }
+
   if @geese.is_empty() { fail Flaw.no_geese }
   if @geese.size > largest_flock { fail Flaw.too_many_geese }
 
@@ -57,6 +71,10 @@ pub fn Order.fill(self, purse: Size, seed: Int) -> Flock {
     invariant bought.birds.size == @geese.count(other => Int(other) < done)
     invariant bought.ledger.purse == purse - @cart.hire - price_of_first(@geese, done)
     invariant every bird in bought.birds { bird.is_walking() and bird.goose.tar == 0 }
+    invariant every kind: Breed {
+      bought.birds.count(bird => bird.goose.breed == kind)
+        == if Int(kind) < done { @count(kind) } else { 0 }
+    }
 
     proof next_breed(@geese, breed)
     if @count(breed) > 0 { bought.buy(breed, @pen(breed, seed)) }
