@@ -103,6 +103,10 @@ pub fn Game.play(edit self, move: Move) -> Bool {
 
   // The book of years only grows, by a line for each homecoming.
   claim if result and move is :go_home { @past == old @seasons() } else { @past == old @past }
+  claim if result and move is :go_home {
+    (old @stage) is :away(drove) and @past.last() is some(season) and season.is_true_of(drove)
+  }
+
   claim @seed == old @seed
 
   var next = copy self
@@ -138,13 +142,21 @@ spec fn Stage.is_outset_from(self, earlier: Stage, order: Order) -> Bool {
     and every bird in drove.flock.birds { not bird.is_sold() }
 }
 
-// The takings are next year's purse, and each field remembers its grazing.
+// No goose is left unsold, the takings are next year's purse, and each field remembers its grazing.
 spec fn Stage.is_homecoming_from(self, earlier: Stage) -> Bool {
   earlier is :away(drove)
     and self is :at_home(home)
-    and drove.is_over()
+    and drove.flock.birds.all(bird => bird.status is :sold(_, _))
     and home.purse == drove.flock.ledger.purse
     and every farm: Farm { home.land.field(farm) == drove.land.field(farm).next_year() }
+}
+
+// The farm is won by this line in the book of years.
+spec fn Season.is_true_of(self, drove: Drove) -> Bool {
+  ledger = drove.flock.ledger
+  @geese == drove.flock.birds.size
+    and @opening == ledger.opening
+    and @closing - @opening == ledger.entries.sum(entry => entry.pence)
 }
 
 spec fn Stage.is_reseating_of(self, earlier: Stage) -> Bool {
