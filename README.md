@@ -9,9 +9,13 @@ It's HTML and SVG, written in Stet. Stet's pages are experimental, and this one 
     stet prove          # proves the claims
     stet release        # writes the site to site/dist
 
-## An open question
+## Open questions
 
-Should stripping the fields cost a drover the farm? Today it often doesn't. In a hundred runs of weather, a simulated drover who strips them wins it by the fourth year in 52, and one who spares them in 79. One who grazes moderately, and lets some fields get poorer, does best, with 85. The brief says only that the countryside remembers, so the numbers have been left as they are.
+- **Should stripping the fields cost a drover the farm?** Today it often doesn't. In a hundred runs of weather, a simulated drover who strips them wins it by the fourth year in 52, and one who spares them in 79. One who grazes moderately, and lets some fields get poorer, does best, with 85. The brief says only that the countryside remembers, so the numbers have been left as they are.
+- **Should a bird in the cart lose weight?** The brief says that every mile wears it away, but today a rider loses none. So ten Great Whites can ride the wagon all the way, unshod, and end the first year with about £5 6s, where a careful drover on foot has £5 14s.
+- **Should going home keep the year's ledger and diary?** Today only a line in the book of years is left, and the page doesn't ask first. In a window up to about 1,024 pixels wide, that button can appear where Walk was. A double click is ignored, but a slower tap isn't.
+- **Should half-made choices outlast a reload?** Today only moves are saved, so a reload forgets an order that isn't bought yet, the chosen way and the ticks in the flock book. A browser that's killed may also lose its last minute of moves.
+- **Should a save that was edited by hand be checked further?** Its diary and its book of years are believed as they stand. A diary that names bird −1 makes the road's panel fail to draw.
 
 ## How to play
 
@@ -21,7 +25,9 @@ Should stripping the fields cost a drover the farm? Today it often doesn't. In a
 4. Reach the fair by day 42, or the flock goes to whoever will buy it where you stand.
 5. Go home and do it again. A field that you took up to half of is richer and cheaper next year, and one that you took more of is poorer and dearer, within five grades from bare to rich. Left alone, it drifts back to fair.
 
-The game is saved in the browser after each move. Twelve pence (12d) make a shilling (1s), and twenty shillings make a pound.
+The page says how many miles a day you'd gain by selling the straggler. The calendar gives up on the fair only when sound birds couldn't get there in the forecast weather, with every later day fine. A sore flock may be too late sooner.
+
+The game is saved in the browser after each move. If another tab has got in first, your move is refused. Twelve pence (12d) make a shilling (1s), and twenty shillings make a pound.
 
 ## The rules that it keeps
 
@@ -29,16 +35,18 @@ The game is saved in the browser after each move. Twelve pence (12d) make a shil
 
 These hold for every game, and for every move that `Game.play` is given, whether or not the boy loads the cart. Each says where its proof stops.
 
-- **Every goose is accounted for.** A drove starts with as many geese as were ordered. The geese that the ledger paid for are as many as those walking, those riding and the ledger's sales. Each sold goose has just one entry, with its weight, its buyer and its money, and no other goose has any. No move undoes or changes a sale. The cart never holds more than its seats. That the sorest birds get those seats is only tested.
+- **Every goose is accounted for.** A drove starts with as many geese of each breed as were ordered, and the drover goes home only once all are sold. No step changes a breed or the cart. The geese that the ledger paid for are as many as those walking, those riding and the ledger's sales. Each sold goose has just one entry, with its weight, its buyer and its money, and no other goose has any. No move undoes or changes a sale.
+- **The cart never holds more than its seats.** Unless the boy has the job, a bird gets in or out just when you ask, or when it's sold. He has it until you tell him to stop or choose a seat yourself. That he does it, and that he and "Cart the sorest" pick the sorest birds, is only tested.
+- **Shoeing gives every bird in hand fresh tar.** A flock sets out shod just if that was ordered. Nothing else adds tar, and only walking wears it away.
 - **The slowest walking bird sets each day's distance.** A day's walk is exactly that bird's pace in that day's weather, or the rest of the way if that's shorter. A sound bird goes at full pace, and a sorer one is never faster. Only walking makes a bird sorer, and no bird mends unless a day passes. Nothing but walking moves the flock, along ways that join up from home. The paces between sound and lame, and what each weather does to the ground, are only tested.
 - **Buyers pay by weight on arrival.** A goose is sold just when you sell it, when the flock reaches the fair, or when day 42 ends. It goes to the buyer where the flock then stands, for its weight times that buyer's price, rounded down to the penny. The fair buys only at Aldminster, and every other buyer pays less a pound.
 - **Only walking and grazing change a weight.** A walker loses what the day's miles cost on that ground, down to a floor of five pounds. Grazing takes weight off no bird, and fattens none past its breed's prime. The flock gains just what its field loses, and no other field changes. Riding, resting, shoeing, carting and selling leave every weight and field alone. The size of a day's ration is only tested.
 - **The ledger balances to the penny.** The purse is the opening purse plus every entry, and is never below zero. Setting out costs the order's price. After that, a step costs just its toll, fee or tar, and brings in just what its sales fetched. Its entries have that day's date, and older entries never change. The prices themselves, and the name and heading that an expense gets, are only tested.
 - **Walking, grazing and resting take one day each, and no other move takes any.** A drove lasts 42 days at most, and no goose is unsold after the last. The diary has the miles that were walked and the ounces that were gained.
-- **The takings are next year's purse, and the fields remember.** A field that you took up to half of gains a grade. It loses one if you took more, and two if you took over three quarters. Left alone, it moves a grade toward fair. No field goes beyond bare or rich, and a better grade has more grain and a lower fee.
+- **The takings are next year's purse, and the fields remember.** Going home writes the true number of geese bought, and the true opening and closing purse, in the book of years. Its count of those that reached the fair is only tested. A field that you took up to half of gains a grade. It loses one if you took more, and two if you took over three quarters. Left alone, it moves a grade toward fair. No field goes beyond bare or rich, and a better grade has more grain and a lower fee.
 - **A move is accepted just when it's allowed, and one that's refused changes nothing.** `Stage.allows` and `promises.is_allowed` list the conditions, such as that a way starts here and its toll can be paid. Working out whether there's tar to be had, or anything to graze, is only tested.
 - **A penniless drover isn't trapped.** Until the drove is over, there's always a walk that will be accepted. It may not reach the fair in time.
-- **The page sells geese at your word only after a yes in a dialog,** and only `session.play` and `session.start_afresh` save the game. These two rest on Stet's experimental model of a page. That the dialog names the right birds and price, and that `session.play` saves what `Game.play` gave it, are only tested.
+- **The page sells geese at your word only after a yes in a dialog,** and only `session.play` and `session.start_afresh` save the game. These two rest on Stet's experimental model of a page. That the dialog names the right birds and price, that the offer lapses if the drove changes meanwhile, and that `session.play` saves what `Game.play` gave it, are only tested.
 
 ### Checked as it runs
 
@@ -49,8 +57,8 @@ These hold for every game, and for every move that `Game.play` is given, whether
 
 - Thorns, how fast feet and tar wear away, and the parts named at the ends of the rules above. The proofs take the numbers in the tables of breeds, buyers, ways, fields and ground as given.
 - Winning the farm, and ruin.
-- All that the page shows: its figures, quotes, warnings, books, map and picture. The Walk, Graze, Rest and Shoe buttons are compared with the rules over random droves.
-- Saving, reading a save from the first version, two tabs at once and the keys.
+- All that the page shows: its figures, quotes, warnings, books, map and picture. The Walk, Graze, Rest and Shoe buttons, and the warning that the fair is out of reach, are compared with the rules over random droves. A straggler's cost is compared with what selling it gains.
+- Saving, reading a save from the first version, two tabs at once, the keys, and that each price or weight in a tooltip can be read without a mouse.
 - That the game rewards care, by simulated drovers on the northern route in a hundred runs of weather. Grazing, shoeing and carting each pay in at least 90 of them. A careful drover wins the farm in the fourth year in at least 70, and never sooner. Over eight years, sparing the fields beats stripping them in all of them.
 
 ## Where the brief was silent
