@@ -147,6 +147,8 @@ pub fn Flock.needing_shoes(self) -> Size {
 pub fn Flock.shoeing_price(self) -> Int { @needing_shoes() * shoeing_a_goose }
 
 pub fn Flock.shoe(edit self, day: Int) {
+  claim succeeds == old (@needing_shoes() > 0 and @shoeing_price() <= @ledger.purse)
+
   // Every bird in hand gets fresh tar, and nothing else about any bird changes.
   claim if fails { identical(self, old self) }
   claim @birds.size == old @birds.size

@@ -97,6 +97,7 @@ proof fn next_breed(geese: [Breed], breed: Breed) {
     == geese.count(other => Int(other) < Int(breed)) + count
   claim price_of_first(geese, Int(breed) + 1)
     == price_of_first(geese, Int(breed)) + breed.price * count
+  claim price_of_first(geese, Int(breed) + 1) <= geese.sum(other => other.price)
 }
 
 // A mixed flock that leaves enough for the road, for the player to start from.
