@@ -95,6 +95,11 @@ pub fn Game.play(edit self, move: Move) -> Bool {
       and promises.seats_as_asked(before, step, after)
   }
 
+  claim if move is :let_boy_load_cart(false) { identical(@stage, old @stage) }
+  claim if result and move is :set_out(_) and not @boy_loads_cart {
+    @stage is :away(drove) and drove.flock.riding() == 0
+  }
+
   // A word to the boy changes who rides, at most.
   claim if move is :let_boy_load_cart(_) { @stage.is_reseating_of(old @stage) }
 
