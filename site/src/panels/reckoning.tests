@@ -74,3 +74,36 @@ test "next year's map shows the field that was stripped" {
   tab.click("Go home for the winter")
   expect text_of(tab, ".patch:not(.heart-fair) text") == "Parson's Piece, bare"
 }
+
+// Agnes is sold after a day on the lane, which leaves £1 1s 5d.
+fn open_reckoning() -> BrowserTab {
+  var game = game_of(two_riders[..1])
+  expect game.play(:on_the_road(:walk(:long_drift)))
+  expect game.play(:on_the_road(:sell([0])))
+  open_game(game)
+}
+
+// The save, and what the reckoning, the ledger and the diary show.
+fn records(tab: BrowserTab) -> List<Text> {
+  books = ["Ledger", "Diary"].map(book => {
+    tab.click(book)
+    text_of(tab, ".books")
+  })
+
+  save = tab.stored(:local, "geese-to-market") else panic("nothing was saved")
+  books + [save, text_of(tab, ".decisions")]
+}
+
+test "going home asks first, and staying changes nothing" {
+  set_time_limit(120s)
+  tab = open_reckoning()
+  before = records(tab)
+  tab.click("Go home for the winter")
+  expect text_of(tab, "dialog").contains("ledger and diary won't be kept")
+  if each(false, true) { tab.press("escape") } else { tab.click("Stay") }
+  expect records(tab) == before
+
+  for label in ["Go home for the winter", "Go home", "Years"] { tab.click(label) }
+
+  expect figures(tab) == ["2", "£1 1s 5d"] and tab.count(css(".books tbody tr")) == 1
+}
