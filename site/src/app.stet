@@ -19,6 +19,13 @@ claim before session.play(move) {
   move is not :on_the_road(:sell(_)) or dialog.confirm returned true
 }
 
+// Going home and starting afresh each throw away the year's ledger and diary, so they need one too.
+claim before session.play(move) { move is not :go_home or dialog.confirm returned true }
+
+claim before session.start_afresh(shown) {
+  shown.stage is :at_home(_) or dialog.confirm returned true
+}
+
 view Page() {
   live tableau = match session.game.stage {
     :at_home(_) => Tableau {

@@ -43,5 +43,5 @@ fn ask_to_start_afresh() {
     is_destructive: true,
   )
 
-  if is_sure { session.start_afresh() }
+  if is_sure { session.start_afresh(session.game) }
 }

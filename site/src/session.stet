@@ -78,8 +78,8 @@ pub action march() {
   await sleep(1.4s)
 }
 
-pub fn start_afresh() {
-  (shown, fresh) = (@game, new_game())
+pub fn start_afresh(shown: Game) {
+  fresh = new_game()
   is_replaced = @saved.change(it => {
     if it != shown { return false }
     it = fresh
