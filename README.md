@@ -13,7 +13,6 @@ It's HTML and SVG, written in Stet. Stet's pages are experimental, and this one 
 
 - **Should stripping the fields cost a drover the farm?** Today it often doesn't. In a hundred runs of weather, a simulated drover who strips them wins it by the fourth year in 52, and one who spares them in 79. One who grazes moderately, and lets some fields get poorer, does best, with 85. The brief says only that the countryside remembers, so the numbers have been left as they are.
 - **Should a bird in the cart lose weight?** The brief says that every mile wears it away, but today a rider loses none. So ten Great Whites can ride the wagon all the way, unshod, and end the first year with about £5 6s, where a careful drover on foot has £5 14s.
-- **Should going home keep the year's ledger and diary?** Today only a line in the book of years is left, and the page doesn't ask first. In a window up to about 1,024 pixels wide, that button can appear where Walk was. A double click is ignored, but a slower tap isn't.
 - **Should half-made choices outlast a reload?** Today only moves are saved, so a reload forgets an order that isn't bought yet, the chosen way and the ticks in the flock book. A browser that's killed may also lose its last minute of moves.
 - **Should a save that was edited by hand be checked further?** Its diary and its book of years are believed as they stand. A diary that names bird −1 makes the road's panel fail to draw.
 
@@ -23,7 +22,7 @@ It's HTML and SVG, written in Stet. Stet's pages are experimental, and this one 
 2. At each place, choose a way, by its card or on the map. Turnpikes are quick, but charge a toll and bruise the feet. Lanes are free, and turn to mud in the rain. Fields are slow, but you can graze there.
 3. Each day, **Walk**, **Graze** or **Rest** (W, G, R). Towns have fresh tar (S). The sorest walker sets the pace, so put it in the cart (C), or sell it cheaply.
 4. Reach the fair by day 42, or the flock goes to whoever will buy it where you stand.
-5. Go home and do it again. A field that you took up to half of is richer and cheaper next year, and one that you took more of is poorer and dearer, within five grades from bare to rich. Left alone, it drifts back to fair.
+5. Go home and do it again. The page asks first, since the year's reckoning, ledger and diary aren't kept, but only a line in the book of years. A field that you took up to half of is richer and cheaper next year, and one that you took more of is poorer and dearer, within five grades from bare to rich. Left alone, it drifts back to fair.
 
 The page says how many miles a day you'd gain by selling the straggler. The calendar gives up on the fair only when sound birds couldn't get there in the forecast weather, with every later day fine. A sore flock may be too late sooner.
 
@@ -46,7 +45,7 @@ These hold for every game, and for every move that `Game.play` is given, whether
 - **The takings are next year's purse, and the fields remember.** Going home writes the true number of geese bought, and the true opening and closing purse, in the book of years. Its count of those that reached the fair is only tested. A field that you took up to half of gains a grade. It loses one if you took more, and two if you took over three quarters. Left alone, it moves a grade toward fair. No field goes beyond bare or rich, and a better grade has more grain and a lower fee.
 - **A move is accepted just when it's allowed, and one that's refused changes nothing.** `Stage.allows` and `promises.is_allowed` list the conditions, such as that a way starts here and its toll can be paid. Working out whether there's tar to be had, or anything to graze, is only tested.
 - **A penniless drover isn't trapped.** Until the drove is over, there's always a walk that will be accepted. It may not reach the fair in time.
-- **The page sells geese at your word only after a yes in a dialog,** and only `session.play` and `session.start_afresh` save the game. These two rest on Stet's experimental model of a page. That the dialog names the right birds and price, that the offer lapses if the drove changes meanwhile, and that `session.play` saves what `Game.play` gave it, are only tested.
+- **It takes a yes in a dialog to sell geese at your word, or to throw away a year's ledger and diary,** whether by going home or by starting a new game. Only `session.play` and `session.start_afresh` save the game. These rest on Stet's experimental model of a page. What each dialog says, that a yes to a sale or to going home lapses if the game moves on meanwhile, that those two functions replace only the game on the screen, and that `session.play` saves what `Game.play` gave it, are only tested.
 
 ### Checked as it runs
 

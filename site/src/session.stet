@@ -47,8 +47,9 @@ pub fn set_out() {
   if play(:set_out(@order)) { forget_choices() }
 }
 
-pub fn go_home() {
-  if play(:go_home) { forget_choices() }
+// The player agreed to this a while ago, so it's refused if the game has changed since.
+pub fn go_home_from(seen: Game) {
+  if @game != seen { refuse() } else if play(:go_home) { forget_choices() }
 }
 
 // Returns whether the step was taken.

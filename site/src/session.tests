@@ -33,7 +33,7 @@ test "no control changes a game that the player hasn't seen" {
     (Screen.road, "Have the boy do it daily"),
     (Screen.road, "Sell for 1s 10d,Sell"),
     (Screen.road, "New game,Start afresh"),
-    (Screen.reckoning, "Go home for the winter"),
+    (Screen.reckoning, "Go home for the winter,Go home"),
     (Screen.ruin, "Begin again"),
   )
 

@@ -155,6 +155,7 @@ test "a year is listed once, from the moment that it ends" {
   tab.click("Sell")
   expect cells(tab, 4) == ["−6d"]
   tab.click("Go home for the winter")
+  tab.click("Go home")
   expect [1, 2, 3, 4, 5].flat_map(column => cells(tab, column))
     == ["1", "1", "0", "−6d", "£1 1s 6d"]
 }

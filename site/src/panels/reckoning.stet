@@ -1,9 +1,10 @@
 // The end of a year: what the flock fetched, where the money went, and how near the farm is.
+import widgets/dialog
 import ../names { goose_name }
 import ../prose { geese }
 import ../rules/country { Buyer }
 import ../rules/drove { Drove }
-import ../rules/game { price_of_a_farm }
+import ../rules/game { Game, price_of_a_farm }
 import ../rules/ledger { Heading, Ledger }
 import ../rules/measures { miles, money, price_a_pound, weight }
 import ../session
@@ -17,8 +18,22 @@ pub view Reckoning(drove: Drove) {
     <Accounts ledger={drove.flock.ledger}/>
     <p class="legacy">{legacy(drove)}</p>
     <Savings/>
-    <button class="primary onward" on.click={session.go_home()}>"Go home for the winter"</button>
+    <button class="primary onward" on.click={await ask_to_go_home(session.game)}>
+      "Go home for the winter"
+    </button>
   </div>
+}
+
+fn ask_to_go_home(take seen: Game) {
+  is_agreed = await dialog.confirm(
+    "Go home for the winter?",
+    detail: "This year's reckoning, ledger and diary won't be kept. Only a line in the book of years will be left.",
+    accept: "Go home",
+    decline: "Stay",
+    is_destructive: true,
+  )
+
+  if is_agreed { session.go_home_from(seen) }
 }
 
 // A headline, and the story below it.

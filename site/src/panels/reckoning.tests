@@ -1,4 +1,4 @@
-import test_tabs { BrowserTab, css }
+import test_tabs { BrowserTab, css, open_tab }
 import ../helpers { a_score_of_greys, choose, figures, game_of, open_game, text_of, walk_to }
 import ../rules/goose { Goose }
 
@@ -30,6 +30,7 @@ test "the fair pays by weight, the accounts add up, and the takings start the ne
   expect tab.count(css(".scene .bird")) == 2
 
   tab.click("Go home for the winter")
+  tab.click("Go home")
   expect figures(tab) == ["2", "£1 10s 1d"] and tab.is_visible("Buy 8 geese")
 }
 
@@ -58,6 +59,7 @@ test "selling the last goose for less than another costs is ruin" {
   tab.click("Sell")
   expect tab.is_visible("Sold up early")
   tab.click("Go home for the winter")
+  tab.click("Go home")
   tab.click("Begin again")
   expect figures(tab) == ["1", "£3"]
 }
@@ -72,6 +74,7 @@ test "next year's map shows the field that was stripped" {
 
   expect text_of(tab, ".legacy") == "Next year, Parson's Piece will be bare."
   tab.click("Go home for the winter")
+  tab.click("Go home")
   expect text_of(tab, ".patch:not(.heart-fair) text") == "Parson's Piece, bare"
 }
 
@@ -106,4 +109,28 @@ test "going home asks first, and staying changes nothing" {
   for label in ["Go home for the winter", "Go home", "Years"] { tab.click(label) }
 
   expect figures(tab) == ["2", "£1 1s 5d"] and tab.count(css(".books tbody tr")) == 1
+}
+
+test "a yes to going home is refused once another tab has finished the next year" {
+  set_time_limit(120s)
+  tab = open_reckoning()
+  tab.click("Go home for the winter")
+  other = open_tab("/")
+  for label in ["Go home for the winter", "Go home", "Buy 5 geese"] { other.click(label) }
+
+  other.click(css(".book thead [type=checkbox]"))
+  for label in ["Sell 5 geese", "Sell"] { other.click(label) }
+
+  second_year = records(other)
+  tab.click("Go home")
+  expect tab.is_visible("That can't be done any more.") and tab.is_visible("Sold up early")
+  expect figures(tab)[0] == "2" and records(tab) == second_year
+}
+
+test "pressing Enter twice doesn't go home" {
+  tab = open_reckoning()
+  tab.press_in("Go home for the winter", "enter")
+  expect tab.is_focused("Stay")
+  tab.press("enter")
+  expect figures(tab)[0] == "1" and tab.is_focused("Go home for the winter")
 }
