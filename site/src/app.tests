@@ -1,7 +1,9 @@
+import json
 import test_tabs { css, open_tab }
-import ./helpers { figures, open_game, text_of, walk_to }
+import ./helpers { figures, game_of, open_game, text_of, walk_to }
 import ./rules/fields { Countryside }
 import ./rules/game { Game, Homestead }
+import ./rules/goose { Goose }
 
 with test_tabs
 
@@ -26,6 +28,23 @@ test "a save whose ledger doesn't balance isn't believed" {
   tab.reload()
   expect figures(tab) == ["1", "£3"]
   expect tab.is_visible("Your saved game couldn't be read, so this is a new one.")
+}
+
+test "a save whose diary names a bird that was never bought isn't believed" {
+  set_time_limit(120s)
+  (straggler, pricked) = each((-1, 0), (1, 0), (0, 1), (0, 0))
+  var game = game_of([Goose { breed: :grey, ounces: 160 }])
+  expect game.play(:on_the_road(:walk(:long_drift)))
+  birds = `"straggler":` + "{straggler}," + `"pricked":` + "{pricked}"
+  tab = open_tab("/")
+  tab.store(:local, "geese-to-market", json.encode(game).replace(`"straggler":0`, birds))
+  tab.reload()
+  if straggler == pricked == 0 {
+    expect text_of(tab, ".news") == "Walked 5½ miles, at Agnes's pace. Agnes trod on a thorn."
+  } else {
+    expect figures(tab) == ["1", "£3"]
+    expect tab.is_visible("Your saved game couldn't be read, so this is a new one.")
+  }
 }
 
 test "the largest flock can be driven all the way to the fair" {
