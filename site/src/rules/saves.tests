@@ -1,5 +1,6 @@
 // A save is tested against its types' claims as it's read, so a new claim could lock a player out.
 import json
+import ./drove { Day, March }
 import ./game { Game }
 
 // The first version of the game wrote this, on day 4 of a second year. Only its spacing is ours.
@@ -53,4 +54,19 @@ test "a save isn't believed if its trail skips part of the way" {
 // Otherwise a flock could fatten in one field while another lost the grain.
 test "a save isn't believed if it files a field under another farm" {
   expect not is_believed([(`"farm": "parsons_piece"`, `"farm": "mill_field"`)])
+}
+
+type NearTheFlock = Int where -2 <= it <= 7
+type FewWalks = List<(NearTheFlock?, NearTheFlock?)> where it.size <= 4
+
+// Six birds were bought. Three of them have been sold, and the diary may still name those.
+test "a save is believed just if every bird in its diary was bought" (walks: FewWalks) {
+  var days = ""
+  for (straggler, pricked) in walks {
+    march = March { way: :parsons_path, quarters: 4, did_arrive: false, straggler, pricked }
+    days += "{json.encode(Day.walked(march))}, "
+  }
+
+  named = walks.flat_map(walk => [walk.0, walk.1]).filter_map(id => id)
+  expect is_believed([(`"rested"`, days + `"rested"`)]) == named.all(id => id is 0..=5)
 }
