@@ -14,7 +14,6 @@ It's HTML and SVG, written in Stet. Stet's pages are experimental, and this one 
 - **Should stripping the fields cost a drover the farm?** Today it often doesn't. In a hundred runs of weather, a simulated drover who strips them wins it by the fourth year in 52, and one who spares them in 79. One who grazes moderately, and lets some fields get poorer, does best, with 85. The brief says only that the countryside remembers, so the numbers have been left as they are.
 - **Should a bird in the cart lose weight?** The brief says that every mile wears it away, but today a rider loses none. So ten Great Whites can ride the wagon all the way, unshod, and end the first year with about £5 6s, where a careful drover on foot has £5 14s.
 - **Should half-made choices outlast a reload?** Today only moves are saved, so a reload forgets an order that isn't bought yet, the chosen way and the ticks in the flock book. A browser that's killed may also lose its last minute of moves.
-- **Should a save that was edited by hand be checked further?** Its diary and its book of years are believed as they stand. A diary that names bird −1 makes the road's panel fail to draw.
 
 ## How to play
 
@@ -49,7 +48,7 @@ These hold for every game, and for every move that `Game.play` is given, whether
 
 ### Checked as it runs
 
-- A saved game is checked against its types' claims as it's read, and isn't believed if, say, its ledger doesn't balance or its sales don't match its birds. A forgery that keeps all those rules is believed.
+- A saved game is checked against its types' claims as it's read, and isn't believed if, say, its ledger doesn't balance, its sales don't match its birds, or its diary names a bird that was never bought. Every move is proved to keep those claims. A forgery that keeps them all is believed, such as one of the book of years or of the diary's miles.
 - The proofs are of moves that finish. An index, a sum or a range that the compiler couldn't prove safe is checked each time, and a move that fails such a check isn't saved. That none does is only tested.
 
 ### Only tested

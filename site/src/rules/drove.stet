@@ -47,6 +47,13 @@ pub type Drove {
   claim @weather.size == days_to_fair
   // The fair's price is paid only at the fair.
   claim @trail.is_at_fair() or every bird in @flock.birds { bird.status is not :sold(:fair, _) }
+  // The diary names only birds that were bought.
+  claim every day in @diary {
+    if day is :walked(march) and march.straggler is some(id) { 0 <= id < @flock.birds.size }
+  }
+  claim every day in @diary {
+    if day is :walked(march) and march.pricked is some(id) { 0 <= id < @flock.birds.size }
+  }
 
 pub March is Json
 pub Day is Json
