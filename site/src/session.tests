@@ -1,6 +1,6 @@
 import json
 import test_tabs
-import ./helpers { figures, game_of, open_game }
+import ./helpers { figures, game_of, open_game, text_of }
 import ./rules/fields { Countryside }
 import ./rules/game { Homestead }
 import ./rules/goose { Goose }
@@ -68,4 +68,18 @@ test "a save that can't be read doesn't stop a new game, and is put aside" {
 
   expect tab.stored(:local, "geese-to-market.unread") == "torn"
   expect not tab.is_visible("That can't be done any more.")
+}
+
+const game_is_kept =
+  "Your saved game couldn't be read. The game on screen will be saved at your next move."
+
+test "a save that's damaged under an open tab doesn't make its game a new one" {
+  tab = open_game(game_on(:road, 0))
+  tab.click("Rest")
+  tab.store(:local, "geese-to-market", "torn")
+  expect tab.is_visible("Day 2 of 42") and text_of(tab, ".alert") == game_is_kept
+  tab.click("Rest")
+  expect text_of(tab, ".alert") == ""
+  tab.reload()
+  expect tab.is_visible("Day 3 of 42")
 }
