@@ -1,4 +1,5 @@
 import json
+import random
 import test_tabs
 import ./helpers { figures, game_of, open_game, text_of }
 import ./rules/fields { Countryside }
@@ -70,6 +71,8 @@ test "a save that can't be read doesn't stop a new game, and is put aside" {
   expect not tab.is_visible("That can't be done any more.")
 }
 
+const game_is_new = "Your saved game couldn't be read, so this is a new one."
+
 const game_is_kept =
   "Your saved game couldn't be read. The game on screen will be saved at your next move."
 
@@ -82,4 +85,33 @@ test "a save that's damaged under an open tab doesn't make its game a new one" {
   expect text_of(tab, ".alert") == ""
   tab.reload()
   expect tab.is_visible("Day 3 of 42")
+}
+
+type Happening = damage | reload | move | save_elsewhere | erase
+
+test "the banner calls a game new just if the page opened on a save that's still damaged" {
+  set_time_limit(240s)
+  var rng = random.new(each(1, 2, 3)), banner = ""
+  tab = test_tabs.open_tab("/")
+  for turn in 0..40 {
+    shown = figures(tab)
+    happening = Happening.all[rng.below(Happening.all.size)]
+    match happening {
+      :damage => tab.store(:local, "geese-to-market", "torn {turn}")
+      :reload => tab.reload()
+      :move => tab.click(if tab.is_visible("Rest") { "Rest" } else { "Buy 16 geese" })
+      :save_elsewhere => tab.store(:local, "geese-to-market", json.encode(game_on(:road, 0)))
+      :erase => tab.store(:local, "geese-to-market", none)
+    }
+
+    banner = match happening {
+      :damage => if banner == "" { game_is_kept } else { banner }
+      :reload if banner != "" => game_is_new
+      else => ""
+    }
+
+    expect text_of(tab, ".alert") == banner
+    if happening == :damage { expect figures(tab) == shown }
+    if banner == game_is_new { expect figures(tab) == ["1", "£3"] }
+  }
 }
