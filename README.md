@@ -25,7 +25,7 @@ It's HTML and SVG, written in Stet. Stet's pages are experimental, and this one 
 
 The page says how many miles a day you'd gain by selling the straggler. The calendar gives up on the fair only when sound birds couldn't get there in the forecast weather, with every later day fine. A sore flock may be too late sooner.
 
-The game is saved in the browser after each move. If another tab has got in first, your move is refused. Twelve pence (12d) make a shilling (1s), and twenty shillings make a pound.
+The game is saved in the browser after each move. If another tab has got in first, your move is refused. A page that opens on a damaged save starts a new game. One that's already open keeps its game, and saves it at the next move. A banner says which. Twelve pence (12d) make a shilling (1s), and twenty shillings make a pound.
 
 ## The rules that it keeps
 
@@ -56,7 +56,7 @@ These hold for every game, and for every move that `Game.play` is given, whether
 - Thorns, how fast feet and tar wear away, and the parts named at the ends of the rules above. The proofs take the numbers in the tables of breeds, buyers, ways, fields and ground as given.
 - Winning the farm, and ruin.
 - All that the page shows: its figures, quotes, warnings, books, map and picture. The Walk, Graze, Rest and Shoe buttons, and the warning that the fair is out of reach, are compared with the rules over random droves. A straggler's cost is compared with what selling it gains.
-- Saving, reading a save from the first version, two tabs at once, the keys, and that each price or weight in a tooltip can be read without a mouse.
+- Saving, reading a save from the first version, the banner about a damaged save, two tabs at once, the keys, and that each price or weight in a tooltip can be read without a mouse.
 - That the game rewards care, by simulated drovers on the northern route in a hundred runs of weather. Grazing, shoeing and carting each pay in at least 90 of them. A careful drover wins the farm in the fourth year in at least 70, and never sooner. Over eight years, sparing the fields beats stripping them in all of them.
 
 ## Where the brief was silent

@@ -40,7 +40,11 @@ view Page() {
     <main>
       if session.is_save_unreadable {
         <p class="alert warning" role="alert">
-          "Your saved game couldn't be read, so this is a new one."
+          if session.was_save_ever_sound {
+            "Your saved game couldn't be read. The game on screen will be saved at your next move."
+          } else {
+            "Your saved game couldn't be read, so this is a new one."
+          }
         </p>
       }
       <Scene tableau={@tableau} is_marching={session.march.running}/>

@@ -13,6 +13,16 @@ pub live game = @saved.value
 pub live is_save_unreadable = @saved.is_unreadable
 pub live drove: Drove? = if @game.stage is :away(drove) { drove } else { none }
 
+// A tab keeps its game if the save is damaged under it. Only one that opened on a damaged save has
+// had to start a new game.
+pub var was_save_ever_sound = false
+
+task note_sound_save {
+  run while not @is_save_unreadable
+
+  @was_save_ever_sound = true
+}
+
 // This is none until the player changes the order that was suggested.
 var own_order: Order? = none
 pub live order = @own_order else suggested_order(@game.purse())

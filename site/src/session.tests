@@ -91,11 +91,15 @@ type Happening = damage | reload | move | save_elsewhere | erase
 
 test "the banner calls a game new just if the page opened on a save that's still damaged" {
   set_time_limit(240s)
-  var rng = random.new(each(1, 2, 3)), banner = ""
+
+  // Every two happenings get a turn straight after some damage.
+  var runs =
+    Happening.all.flat_map(first => Happening.all.map(next => [Happening.damage, first, next]))
+  var rng = random.new(1), banner = ""
+  rng.shuffle(edit runs)
   tab = test_tabs.open_tab("/")
-  for turn in 0..40 {
+  for turn, happening in runs.flat_map(run => run) {
     shown = figures(tab)
-    happening = Happening.all[rng.below(Happening.all.size)]
     match happening {
       :damage => tab.store(:local, "geese-to-market", "torn {turn}")
       :reload => tab.reload()
