@@ -12,14 +12,13 @@ It's HTML and SVG, written in Stet. Stet's pages are experimental, and this one 
 ## Open questions
 
 - **Should stripping the fields cost a drover the farm?** Today it often doesn't. In a hundred runs of weather, a simulated drover who strips them wins it by the fourth year in 52, and one who spares them in 79. One who grazes moderately, and lets some fields get poorer, does best, with 85. The brief says only that the countryside remembers, so the numbers have been left as they are.
-- **Should a bird in the cart lose weight?** The brief says that every mile wears it away, but today a rider loses none. So ten Great Whites can ride the wagon all the way, unshod, and end the first year with about £5 6s, where a careful drover on foot has £5 14s.
 - **Should half-made choices outlast a reload?** Today only moves are saved, so a reload forgets an order that isn't bought yet, the chosen way and the ticks in the flock book. A browser that's killed may also lose its last minute of moves.
 
 ## How to play
 
 1. Buy your birds, pick a cart, and shoe the flock in tar and sand. Keep something back for the road.
 2. At each place, choose a way, by its card or on the map. Turnpikes are quick, but charge a toll and bruise the feet. Lanes are free, and turn to mud in the rain. Fields are slow, but you can graze there.
-3. Each day, **Walk**, **Graze** or **Rest** (W, G, R). Towns have fresh tar (S). The sorest walker sets the pace, so put it in the cart (C), or sell it cheaply.
+3. Each day, **Walk**, **Graze** or **Rest** (W, G, R). Towns have fresh tar (S). The sorest walker sets the pace, so put it in the cart (C), or sell it cheaply. A rider loses weight too, about half as fast.
 4. Reach the fair by day 42, or the flock goes to whoever will buy it where you stand.
 5. Go home and do it again. The page asks first, since the year's reckoning, ledger and diary aren't kept, but only a line in the book of years. A field that you took up to half of is richer and cheaper next year, and one that you took more of is poorer and dearer, within five grades from bare to rich. Left alone, it drifts back to fair.
 
@@ -38,7 +37,7 @@ These hold for every game, and for every move that `Game.play` is given, whether
 - **Shoeing gives every bird in hand fresh tar.** A flock sets out shod just if that was ordered. Nothing else adds tar, and only walking wears it away.
 - **The slowest walking bird sets each day's distance.** A day's walk is exactly that bird's pace in that day's weather, or the rest of the way if that's shorter. A sound bird goes at full pace, and a sorer one is never faster. Only walking makes a bird sorer, and no bird mends unless a day passes. Nothing but walking moves the flock, along ways that join up from home. The paces between sound and lame, and what each weather does to the ground, are only tested.
 - **Buyers pay by weight on arrival.** A goose is sold just when you sell it, when the flock reaches the fair, or when day 42 ends. It goes to the buyer where the flock then stands, for its weight times that buyer's price, rounded down to the penny. The fair buys only at Aldminster, and every other buyer pays less a pound.
-- **Only walking and grazing change a weight.** A walker loses what the day's miles cost on that ground, down to a floor of five pounds. Grazing takes weight off no bird, and fattens none past its breed's prime. The flock gains just what its field loses, and no other field changes. Riding, resting, shoeing, carting and selling leave every weight and field alone. The size of a day's ration is only tested.
+- **Only walking and grazing change a weight.** Every walk takes weight off every goose in hand, down to a floor of five pounds. A walker loses what the day's miles cost on that ground in that weather, and a rider half of that, rounded up. Where a bird is when the walk begins decides which. Grazing takes weight off no bird, and fattens none past its breed's prime. The flock gains just what its field loses, and no other field changes. Resting, shoeing, carting and selling leave every weight and field alone. The size of a day's ration is only tested.
 - **The ledger balances to the penny.** The purse is the opening purse plus every entry, and is never below zero. Setting out costs the order's price. After that, a step costs just its toll, fee or tar, and brings in just what its sales fetched. Its entries have that day's date, and older entries never change. The prices themselves, and the name and heading that an expense gets, are only tested.
 - **Walking, grazing and resting take one day each, and no other move takes any.** A drove lasts 42 days at most, and no goose is unsold after the last. The diary has the miles that were walked and the ounces that were gained.
 - **The takings are next year's purse, and the fields remember.** Going home writes the true number of geese bought, and the true opening and closing purse, in the book of years. Its count of those that reached the fair is only tested. A field that you took up to half of gains a grade. It loses one if you took more, and two if you took over three quarters. Left alone, it moves a grade toward fair. No field goes beyond bare or rich, and a better grade has more grain and a lower fee.
@@ -57,7 +56,7 @@ These hold for every game, and for every move that `Game.play` is given, whether
 - Winning the farm, and ruin.
 - All that the page shows: its figures, quotes, warnings, books, map and picture. The Walk, Graze, Rest and Shoe buttons, and the warning that the fair is out of reach, are compared with the rules over random droves. A straggler's cost is compared with what selling it gains.
 - Saving, reading a save from the first version, the banner about a damaged save, two tabs at once, the keys, and that each price or weight in a tooltip can be read without a mouse.
-- That the game rewards care, by simulated drovers on the northern route in a hundred runs of weather. Grazing, shoeing and carting each pay in at least 90 of them. A careful drover wins the farm in the fourth year in at least 70, and never sooner. Over eight years, sparing the fields beats stripping them in all of them.
+- That the game rewards care, by simulated drovers on the northern route in a hundred runs of weather. Grazing, shoeing and carting each pay in at least 90 of them. A careful drover wins the farm by the fifth year in at least 90, and never before the fourth. Over eight years, sparing the fields beats stripping them in all of them.
 
 ## Where the brief was silent
 

@@ -63,6 +63,12 @@ test "the largest flock can be driven all the way to the fair" {
     and figures(tab)[2..] == ["0", "0", "80"]
 }
 
+test "the advice says that riders lose weight too" {
+  tab = open_tab("/")
+  tab.click("How to play")
+  expect tab.has_text(css("dialog"), "Riders in the cart lose weight too")
+}
+
 test "the page fits a phone, at home and on the road" {
   tab = open_tab("/")
   tab.resize(360, 740)

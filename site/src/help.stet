@@ -15,6 +15,7 @@ pub view Help(on.close) {
     </p>
     <p>
       <strong>"Every mile costs weight. "</strong>
+      "Riders in the cart lose weight too: half as much as walkers, rounded up to the ounce. "
       "Turnpikes are quick, but they charge a toll and bruise the feet. Lanes are free, and turn to mud in "
       "the rain. Fields are slow, and only there can you stop to graze. You halt for the night at any place you reach."
     </p>

@@ -4,7 +4,7 @@ import ../rules/goose { Goose }
 
 with test_tabs
 
-// Both fit in the trap, where they lose no weight.
+// Both fit in the trap, where the turnpikes to the fair cost each 35 ounces in this weather.
 const two_riders: List<Goose> = [
   Goose { breed: :grey, ounces: 160 },
   Goose { breed: :grey, ounces: 184 },
@@ -22,21 +22,21 @@ test "the fair pays by weight, the accounts add up, and the takings start the ne
   tab = open_game(game_of(two_riders))
   ride_to_the_fair(tab)
   expect text_of(tab, ".news")
-    == "2 geese weighed 21 lb 8 oz, at 6d a lb. Barnaby was heaviest, at 11 lb 8 oz."
+    == "2 geese weighed 17 lb 2 oz, at 6d a lb. Barnaby was heaviest, at 9 lb 5 oz."
   expect text_of(tab, ".accounts dt")
-    == "Purse at the start | Geese bought | Tolls | Sold at the fair | Purse now, up 6s 1d"
-  expect text_of(tab, ".accounts dd") == "£1 4s | −4s | −8d | 10s 9d | £1 10s 1d"
-  expect text_of(tab, ".savings p") == "A farm of your own costs £25. You need £23 9s 11d more."
+    == "Purse at the start | Geese bought | Tolls | Sold at the fair | Purse now, up 3s 9d"
+  expect text_of(tab, ".accounts dd") == "£1 4s | −4s | −8d | 8s 5d | £1 7s 9d"
+  expect text_of(tab, ".savings p") == "A farm of your own costs £25. You need £23 12s 3d more."
   expect tab.count(css(".scene .bird")) == 2
 
   tab.click("Go home for the winter")
   tab.click("Go home")
-  expect figures(tab) == ["2", "£1 10s 1d"] and tab.is_visible("Buy 8 geese")
+  expect figures(tab) == ["2", "£1 7s 9d"] and tab.is_visible("Buy 7 geese")
 }
 
 test "twenty-five pounds win the farm" {
   set_time_limit(120s)
-  tab = open_game(game_of(two_riders, pence: 6000 + 8 - 129))
+  tab = open_game(game_of(two_riders, pence: 6000 + 8 - 101))
   ride_to_the_fair(tab)
   expect tab.is_visible("You made the price of a farm in 1 year!")
 }

@@ -148,6 +148,8 @@ fn wear_down(edit flock: Flock, march: March, going: Going) {
     flock.birds[id].goose.ounces
       == if bird.is_walking() {
         bird.goose.ounces_after(march.quarters, going)
+      } else if bird.is_riding() {
+        bird.goose.ounces_after_riding(march.quarters, going)
       } else {
         bird.goose.ounces
       }
@@ -159,7 +161,7 @@ fn wear_down(edit flock: Flock, march: March, going: Going) {
   }
 
   flock.tend((goose, is_riding) => {
-    if not is_riding { goose.walk(march.quarters, going) }
+    if is_riding { goose.ride(march.quarters, going) } else { goose.walk(march.quarters, going) }
     goose.mend(if is_riding { relief_riding } else { relief_overnight })
   })
 

@@ -32,12 +32,37 @@ test "a way has to start here, and its toll has to be found" {
   expect drove.walk(:parsons_path) fails Obstacle.no_such_way
 }
 
-test "a bird in the cart keeps its weight and its feet" {
+test "a bird in the cart loses half the weight, and keeps its feet" {
   var drove = drove_of(2, 100)
   drove.take_step(:lift(0))
   drove.walk(:fen_causeway)
   expect drove.flock.geese_in_hand().map(goose => (goose.ounces, goose.soreness))
-    == [(160, 0), (156, 25)]
+    == [(158, 0), (156, 25)]
+}
+
+test "a rider's half is rounded up, and a rest costs nothing" {
+  (step, quarters, walker, rider) = each(
+    (Step.walk(:fen_causeway), 28, 156, 158),
+    (Step.walk(:long_drift), 22, 157, 158),
+    (Step.walk(:parsons_path), 17, 159, 159),
+    (Step.rest, 0, 160, 160),
+  )
+
+  var drove = drove_of(2, 100)
+  drove.take_step(:lift(1))
+  drove.take_step(step)
+  expect drove.trail.traveled() == quarters
+  expect drove.flock.geese_in_hand().map(goose => Int(goose.ounces)) == [walker, rider]
+}
+
+test "a rider wastes no further than five pounds" {
+  var drove = drove_of(1, 100)
+  drove.flock.tend((goose, _) => goose.ounces = 81)
+  drove.take_step(:lift(0))
+  for _ in 0..2 {
+    drove.walk(:fen_causeway)
+    expect drove.flock.ounces() == 80
+  }
 }
 
 test "grazing moves weight from the field to the flock, for a fee" {
@@ -78,7 +103,7 @@ test "a bird that treads on a thorn becomes the straggler" {
   expect thorns > 0
 }
 
-// Riding, these take 6, 4, 3 and 5 days.
+// Riding, these take 6, 4, 3 and 5 days, and 12, 4, 5 and 9 ounces.
 const direct_route: List<Way> = [:long_drift, :mill_path, :tollerton_road, :kings_road]
 
 test "a flock that arrives on the last day is sold at the fair" {
@@ -87,7 +112,7 @@ test "a flock that arrives on the last day is sold at the fair" {
   for _ in 0..24 { drove.rest() }
 
   drove.follow(direct_route)
-  expect (drove.diary.size, drove.flock.ledger.purse) == (42, 60)
+  expect (drove.diary.size, drove.flock.ledger.purse) == (42, 48)
   expect drove.rest() fails Obstacle.drove_is_over
 }
 
@@ -97,7 +122,7 @@ test "a flock that's a day late is sold at the roadside" {
   for _ in 0..25 { drove.rest() }
 
   expect drove.follow(direct_route) fails Obstacle.drove_is_over
-  expect drove.flock.birds[0].status == :sold(:cottager, 17)
+  expect drove.flock.birds[0].status == :sold(:cottager, 14)
 }
 
 test "each bird goes to whoever buys where the flock stands" {
@@ -111,7 +136,7 @@ test "each bird goes to whoever buys where the flock stands" {
   drove.take_step(:sell([2]))
   drove.follow(direct_route[1..])
   expect drove.flock.birds.map(bird => bird.status)
-    == [:sold(:higgler, 22), :sold(:cottager, 17), :sold(:poulterer, 32), :sold(:fair, 60)]
+    == [:sold(:higgler, 22), :sold(:cottager, 17), :sold(:poulterer, 30), :sold(:fair, 48)]
 }
 
 test "only walking, grazing and resting take a day" {

@@ -259,7 +259,7 @@ pub fn Flock.set_down(edit self, id: Int) {
   @birds[id].status = :walking
 }
 
-// Gives the cart's seats to the sorest birds. None is left empty, since a rider keeps its weight.
+// Gives the cart's seats to the sorest birds. None is left empty, since a rider loses less weight.
 pub fn Flock.cart_the_sorest(edit self) {
   claim succeeds
   claim @is_reseating_of(old self)

@@ -93,9 +93,11 @@ test "grazing, shoeing and carting all pay" {
   expect purse_after(1, Habits { route: by_the_north, carts: false }) < careful
 }
 
-test "in one run of weather, moderate grazing wins the farm in four years, and greed doesn't" {
-  expect purse_after(4, Habits { route: by_the_north }) >= price_of_a_farm
-  expect purse_after(4, Habits { route: by_the_north, least_ration: 2 }) < price_of_a_farm
+test "in one run of weather, moderate grazing wins the farm in five years, and beats greed" {
+  moderate = Habits { route: by_the_north }
+  greedy_purse = purse_after(4, Habits { ..moderate, least_ration: 2 })
+  expect purse_after(5, moderate) >= price_of_a_farm
+  expect greedy_purse < price_of_a_farm and greedy_purse < purse_after(4, moderate)
 }
 
 test "grazing, shoeing and carting each pay in nine runs of weather out of ten" {
@@ -118,9 +120,10 @@ test "a drover who keeps a week in hand reaches the fair at a profit in every ru
   expect games.all(game => game.was_never_late() and game.purse() > first_purse)
 }
 
-test "a careful drover wins the farm in the fourth year in most runs, and never sooner" {
-  years = a_hundred_careers(4, Habits { route: by_the_north }).map(game => game.year_of_the_farm())
-  expect years.count(year => year == 4) >= 70 and years.all(year => year is none or year == 4)
+test "a careful drover wins in the fourth or fifth year in nine runs of ten, and never sooner" {
+  years = a_hundred_careers(5, Habits { route: by_the_north }).map(game => game.year_of_the_farm())
+  expect years.count(year => year is some(4 | 5)) >= 90
+  expect years.all(year => year is none | some(4 | 5))
 }
 
 // Neither drover is ever late, so missing the fair can't be what parts them.
@@ -131,6 +134,19 @@ test "over eight years, sparing the fields beats stripping them in every run" {
   spared = a_hundred_careers(8, Habits { ..greedy, spares: true })
   expect (spared + stripped).all(game => game.was_never_late())
   expect count_richer(spared, stripped) == 100
+}
+
+// A day on the turnpike leaves the walker sorest, so the boy gives it a rider's seat that night.
+test "where a bird is when the walk begins decides what it loses" {
+  var game = Game(1)
+  game.must(:set_out(Order { geese: [:grey, :grey, :grey], is_shod: false }))
+  game.must(:let_boy_load_cart(true))
+  before = game.drove().flock.birds
+  game.must(:on_the_road(:walk(:fen_causeway)))
+  after = game.drove().flock.birds
+  expect before.map(bird => bird.is_riding()) == [true, true, false]
+  expect after.map(bird => bird.is_riding()) == [true, false, true]
+  expect List.filled_by(3, id => before[id].goose.ounces - after[id].goose.ounces) == [2, 2, 4]
 }
 
 test "a sale of several birds is refused whole if one has gone" {

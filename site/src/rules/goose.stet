@@ -1,4 +1,4 @@
-// One goose, and what walking, resting and eating do to it.
+// One goose, and what walking, riding, resting and eating do to it.
 import json { Json }
 import random
 import ./country { home }
@@ -68,6 +68,12 @@ pub spec fn Goose.ounces_after(self, quarters: Int, going: Going) -> Int {
   max(skin_and_bone, @ounces - (going.wasting * quarters).ceil_div(40))
 }
 
+// A rider loses half of what the miles cost a walker, rounded up.
+pub spec fn Goose.ounces_after_riding(self, quarters: Int, going: Going) -> Int {
+  on_foot = (going.wasting * quarters).ceil_div(40)
+  max(skin_and_bone, @ounces - (on_foot + 1) / 2)
+}
+
 pub fn Goose.walk(edit self, quarters: Int, going: Going) {
   require 0 < quarters <= going.pace
   claim @ounces == (old self).ounces_after(quarters, going)
@@ -80,6 +86,17 @@ pub fn Goose.walk(edit self, quarters: Int, going: Going) {
   @ounces = max(skin_and_bone, @ounces - wear(going.wasting, quarters))
   @soreness = min(100, @soreness + wear(bruising, quarters))
   @tar = max(0, @tar - wear(going.scuffing, quarters))
+}
+
+pub fn Goose.ride(edit self, quarters: Int, going: Going) {
+  require 0 < quarters <= going.pace
+  claim @ounces == (old self).ounces_after_riding(quarters, going)
+
+  // No ride is free, and none costs more than walking would.
+  claim @ounces < old @ounces or @ounces == old @ounces == skin_and_bone
+  claim @ounces >= (old self).ounces_after(quarters, going)
+
+  @ounces = max(skin_and_bone, @ounces - wear(going.wasting, quarters).ceil_div(2))
 }
 
 fn wear(in_ten_miles: Int, quarters: Int) -> Int { (in_ten_miles * quarters).ceil_div(40) }

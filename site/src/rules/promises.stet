@@ -86,16 +86,16 @@ spec fn keeps_its_stock(before: Drove, after: Drove) -> Bool {
     }
 }
 
-// A walk wears each walker down by the miles that it went, and grazing fattens no bird past its
-// prime. Nothing else changes a weight, whether it's riding, resting, shoeing, carting or selling.
+// A walk wears down each bird in hand, as a walker or a rider by where it was when the walk began.
+// Grazing fattens no bird past its prime. Resting, shoeing, carting and selling change no weight.
 spec fn weighs_true(before: Drove, step: Step, after: Drove) -> Bool {
+  distance = after.trail.traveled() - before.trail.traveled()
   after.flock.birds.size == before.flock.birds.size and every id, bird in before.flock.birds {
     (was, now) = (bird.goose.ounces, after.flock.birds[id].goose.ounces)
     match step {
-      :walk(way) if bird.is_walking() => {
-        distance = after.trail.traveled() - before.trail.traveled()
-        now == bird.goose.ounces_after(distance, before.going(way))
-      }
+      :walk(way) if bird.is_walking() => now == bird.goose.ounces_after(distance, before.going(way))
+      :walk(way) if bird.is_riding() =>
+        now == bird.goose.ounces_after_riding(distance, before.going(way))
       :graze if not bird.is_sold() => was <= now <= max(was, bird.goose.breed.prime)
       else => now == was
     }

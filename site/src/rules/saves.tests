@@ -16,6 +16,14 @@ test "a game that the first version saved can be played on" {
   expect (game.year(), game.purse()) == (3, 1240 + 15 + 17 + 23)
 }
 
+// It's raining, so 3½ miles of fields cost a walker two ounces.
+test "the riders in an old save lose weight from their next walk" {
+  var game = json.decode<Game>(second_year)
+  expect game.play(:on_the_road(:walk(:parsons_path)))
+  :away(drove) = game.stage else panic("the drover is at home")
+  expect drove.flock.geese_in_hand().map(goose => Int(goose.ounces)) == [139 - 1, 160 - 1, 215 - 2]
+}
+
 // Whether the save is still read once each of these pieces of it has been replaced.
 fn is_believed(edits: [(Str, Str)]) -> Bool {
   var text: Text = second_year
