@@ -9,22 +9,19 @@ It's HTML and SVG, written in Stet. Stet's pages are experimental, and this one 
     stet prove          # proves the claims
     stet release        # writes the site to site/dist
 
-## Open questions
-
-- **Should stripping the fields cost a drover the farm?** Today it often doesn't. In a hundred runs of weather, a simulated drover who strips them wins it by the fourth year in 52, and one who spares them in 79. One who grazes moderately, and lets some fields get poorer, does best, with 85. The brief says only that the countryside remembers, so the numbers have been left as they are.
-- **Should half-made choices outlast a reload?** Today only moves are saved, so a reload forgets an order that isn't bought yet, the chosen way and the ticks in the flock book. A browser that's killed may also lose its last minute of moves.
-
 ## How to play
 
 1. Buy your birds, pick a cart, and shoe the flock in tar and sand. Keep something back for the road.
 2. At each place, choose a way, by its card or on the map. Turnpikes are quick, but charge a toll and bruise the feet. Lanes are free, and turn to mud in the rain. Fields are slow, but you can graze there.
 3. Each day, **Walk**, **Graze** or **Rest** (W, G, R). Towns have fresh tar (S). The sorest walker sets the pace, so put it in the cart (C), or sell it cheaply. A rider loses weight too, about half as fast.
 4. Reach the fair by day 42, or the flock goes to whoever will buy it where you stand.
-5. Go home and do it again. The page asks first, since the year's reckoning, ledger and diary aren't kept, but only a line in the book of years. A field that you took up to half of is richer and cheaper next year, and one that you took more of is poorer and dearer, within five grades from bare to rich. Left alone, it drifts back to fair.
+5. Go home and do it again. The page asks first, since the year's reckoning, ledger and diary aren't kept, but only a line in the book of years. A field that you took up to half of is richer and cheaper next year, and one that you took more of is poorer and dearer, within five grades from bare to rich. Left alone, it drifts back to fair. Stripping the fields delays the farm, but doesn't cost you it.
 
 The page says how many miles a day you'd gain by selling the straggler. The calendar gives up on the fair only when sound birds couldn't get there in the forecast weather, with every later day fine. A sore flock may be too late sooner.
 
-The game is saved in the browser after each move. If another tab has got in first, your move is refused. A page that opens on a damaged save starts a new game. One that's already open keeps its game, and saves it at the next move. A banner says which. Twelve pence (12d) make a shilling (1s), and twenty shillings make a pound.
+The game is saved in the browser after each move, though a browser that's killed may lose its last minute of them. A reload forgets half-made choices: an order that isn't bought yet, the chosen way and the ticks in the flock book. If another tab has got in first, your move is refused. A page that opens on a damaged save starts a new game. One that's already open keeps its game, and saves it at the next move. A banner says which.
+
+Twelve pence (12d) make a shilling (1s), and twenty shillings make a pound.
 
 ## The rules that it keeps
 
@@ -56,7 +53,7 @@ These hold for every game, and for every move that `Game.play` is given, whether
 - Winning the farm, and ruin.
 - All that the page shows: its figures, quotes, warnings, books, map and picture. The Walk, Graze, Rest and Shoe buttons, and the warning that the fair is out of reach, are compared with the rules over random droves. A straggler's cost is compared with what selling it gains.
 - Saving, reading a save from the first version, the banner about a damaged save, two tabs at once, the keys, and that each price or weight in a tooltip can be read without a mouse.
-- That the game rewards care, by simulated drovers on the northern route in a hundred runs of weather. Grazing, shoeing and carting each pay in at least 90 of them. A careful drover wins the farm by the fifth year in at least 90, and never before the fourth. Over eight years, sparing the fields beats stripping them in all of them.
+- That the game rewards care, by simulated drovers on the northern route in a hundred runs of weather. Grazing, shoeing and carting each pay in at least 90 of them. A careful drover wins the farm by the fifth year in at least 90, and never before the fourth. Over eight years, sparing the fields beats stripping them in all of them. A drover who strips them, and is never late for the fair, still wins the farm within those eight, though later on average.
 
 ## Where the brief was silent
 

@@ -82,6 +82,10 @@ fn count_richer(games: [Game], rivals: [Game]) -> Int {
   leads.count(lead => lead > 0)
 }
 
+fn years_to_the_farm(games: [Game]) -> List<Int> {
+  games.filter_map(game => game.year_of_the_farm())
+}
+
 fn Game.was_never_late(self) -> Bool { @past.all(season => season.sold_at_fair == season.geese) }
 
 // The next six tests keep the game worth playing when its numbers are tuned.
@@ -134,6 +138,10 @@ test "over eight years, sparing the fields beats stripping them in every run" {
   spared = a_hundred_careers(8, Habits { ..greedy, spares: true })
   expect (spared + stripped).all(game => game.was_never_late())
   expect count_richer(spared, stripped) == 100
+
+  // Stripping them only delays the farm.
+  (sooner, later) = (years_to_the_farm(spared), years_to_the_farm(stripped))
+  expect sooner.size == later.size == 100 and sooner.sum() < later.sum()
 }
 
 // A day on the turnpike leaves the walker sorest, so the boy gives it a rider's seat that night.
