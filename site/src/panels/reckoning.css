@@ -4,7 +4,7 @@
 .accounts .balance { border-top: 1px solid var(--foreground); border-bottom: 3px double var(--foreground); font-weight: 700; }
 
 .legacy { font-size: 0.93rem; font-style: italic; }
-.savings { color: var(--muted-foreground); font-size: 0.93rem; }
+.rounding, .savings { color: var(--muted-foreground); font-size: 0.93rem; }
 .triumph { padding: 8px 12px; border: 1px solid #cf9f2b; border-radius: var(--radius); background: light-dark(#fbeab4, #46380f); color: var(--foreground); font-size: 1rem; }
 
 /* This keeps to the left, so that a double click can't land on the next screen's Buy button. */

@@ -15,6 +15,7 @@ pub view Reckoning(drove: Drove) {
 
   <div class="panel">
     <hgroup role="status"><h2>{@ending.0}</h2><p class="news">{@ending.1}</p></hgroup>
+    <p class="rounding">"Each bird is priced alone, and rounded down to the penny."</p>
     <Accounts ledger={drove.flock.ledger}/>
     <p class="legacy">{legacy(drove)}</p>
     <Savings/>

@@ -1,3 +1,4 @@
+import json
 import test_tabs { BrowserTab, css, open_tab }
 import ../helpers { a_score_of_greys, choose, figures, game_of, open_game, text_of, walk_to }
 import ../rules/goose { Goose }
@@ -32,6 +33,19 @@ test "the fair pays by weight, the accounts add up, and the takings start the ne
   tab.click("Go home for the winter")
   tab.click("Go home")
   expect figures(tab) == ["2", "£1 7s 9d"] and tab.is_visible("Buy 7 geese")
+}
+
+// Priced together, their 14 lb 14 oz would be 7s 5¼d.
+test "the reckoning says that each bird's price is rounded down" {
+  at_home = json.encode(game_of([two_riders[0], Goose { breed: :grey, ounces: 81 }]))
+  seven_miles_out = `"ways":["fen_causeway","salt_road","tollerton_road","kings_road"],"to_go":28`
+  tab = open_game(json.decode<Game>(at_home.replace(`"ways":[],"to_go":0`, seven_miles_out)))
+  for label in ["Cart the sorest", "Walk", "Ledger"] { tab.click(label) }
+
+  expect tab.is_visible("Each bird is priced alone, and rounded down to the penny.")
+  expect tab.texts(css(".books tbody tr > :nth-child(2)"))[2..]
+    == ["Sold Agnes, 9 lb 14 oz at 6d a lb", "Sold Barnaby, 5 lb at 6d a lb"]
+  expect tab.texts(css(".books tbody tr > :nth-child(4)"))[2..] == ["4s 11d", "2s 6d"]
 }
 
 test "twenty-five pounds win the farm" {
