@@ -5,6 +5,7 @@
 
 .stepper { display: grid; grid-template-columns: 1fr 1.2fr 1fr; gap: 4px; }
 .stepper > * { min-width: 0; width: 100%; padding-inline: 0; font-weight: 700; text-align: center; }
+.flock-limit { font-size: 0.93rem; font-weight: 700; }
 
 .bill { display: flex; align-items: center; justify-content: space-between; gap: 16px; margin-top: auto; }
 .bill button { flex: none; }

@@ -21,6 +21,9 @@ pub view Outfitting(purse: Int) {
     <div class="choices pens">
       for breed in Breed.all { <Pen breed={breed}/> }
     </div>
+    if @order.geese.size >= largest_flock {
+      <p class="flock-limit" role="status">"A flock is {largest_flock} birds at most."</p>
+    }
     <div class="choices" role="radiogroup" aria-label="Cart">
       for cart in Cart.all { <CartChoice cart={cart}/> }
     </div>

@@ -1,5 +1,7 @@
 import test_tabs { BrowserTab, css, open_tab }
-import ../helpers { choose, figures }
+import ../helpers { choose, figures, open_game }
+import ../rules/fields { Countryside }
+import ../rules/game { Game, Homestead }
 
 with test_tabs
 
@@ -46,4 +48,18 @@ test "a typed count is kept to what makes sense" {
   tab.type("Great Whites", "0")
   tab.press("enter")
   expect bill(tab) == "A drove needs at least one goose." and tab.is_disabled("Buy 0 geese")
+}
+
+test "the limit is written by the pens just while it stops their + buttons" {
+  tab = open_game(Game.at_stage(1, :at_home(Homestead { purse: 24 * 240, land: Countryside() })))
+  for (greys, whites) in [(80, 0), (79, 0), (79, 1)] {
+    for (pen, count) in [("Saddlebacks", 0), ("Great Whites", whites), ("Fen Greys", greys)] {
+      tab.type(pen, "{count}")
+      tab.press("enter")
+    }
+
+    is_full = greys + whites == 80
+    expect tab.is_disabled("One Fen Grey more") == is_full
+    expect tab.is_visible(css(".pens + p", text: "A flock is 80 birds at most.")) == is_full
+  }
 }
