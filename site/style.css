@@ -31,6 +31,10 @@
 
 .books { padding-inline: 18px; }
 .book { max-height: 70vh; white-space: nowrap; }
+.close-ruled :is(th, td, button) { font-size: 14px; }
+.close-ruled :is(th, td):not(:first-child) { padding-inline: 4px; }
+.close-ruled td button { width: 100%; padding-inline: 0; }
+.close-ruled .gauge { height: 5px; margin-block: 2px; }
 .caption { display: flex; align-items: center; justify-content: space-between; gap: 12px; min-height: 48px; padding-block: 6px; }
 .caption p { margin: 0; color: var(--muted-foreground); }
 

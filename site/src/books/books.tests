@@ -1,6 +1,6 @@
 import random
 import test_tabs { BrowserTab, css, open_tab }
-import ../helpers { choose, figures, game_of, game_with, open_game, text_of }
+import ../helpers { a_score_of_greys, choose, figures, game_of, game_with, open_game, text_of }
 import ../rules/goose { Goose }
 import ../rules/order { Order }
 
@@ -158,4 +158,68 @@ test "a year is listed once, from the moment that it ends" {
   tab.click("Go home")
   expect [1, 2, 3, 4, 5].flat_map(column => cells(tab, column))
     == ["1", "1", "0", "−6d", "£1 1s 6d"]
+}
+
+// Scrolls down the flock book, and returns the names that it saw. No bird's tick, name, feet,
+// weight or button may be off to the side, or cut short.
+fn read_down_the_flock(tab: BrowserTab, window_width: Int) -> Set<Text> {
+  headings = List.filled_by(9, index => text_of(tab, ".book thead th:nth-child({index + 1})"))
+  columns = [0] + ["Name", "Feet", "Weight", "Seat"].map(
+    title => headings.find(title) else panic("no such column")
+  )
+  book = tab.bounding_box(css(".book"))
+  expect book.x >= 0.0 and book.x + book.width <= F64(window_width)
+
+  var names = Set<Text>()
+  tab.scroll_by(css(".book"), 0.0, -9999.0)
+  loop {
+    for index in columns {
+      boxes = tab.bounding_boxes(css(".book tbody tr:has(button) > :nth-child({index + 1})"))
+      expect boxes.all(box => box.x >= book.x and box.x + box.width <= book.x + book.width)
+    }
+
+    unread = cells(tab, 2).filter(name => not names.has(name))
+    if unread.is_empty() { return names }
+
+    for name in unread {
+      names.add(name)
+      for index in columns {
+        cell = css(".book tr:has([aria-label='Select {name}']) > :nth-child({index + 1})")
+        expect not tab.overflows_horizontally(cell)
+      }
+    }
+
+    tab.scroll_by(css(".book"), 0.0, 500.0)
+  }
+}
+
+test "what a drover needs of the flock book shows at any width, without scrolling sideways" {
+  set_time_limit(240s)
+  tab = open_game(a_score_of_greys())
+  tab.click("Cart the sorest")
+  for width in [360, 390, 768, 1024, 1179, 1180] {
+    tab.resize(width, 800)
+    expect read_down_the_flock(tab, width).size == 20
+  }
+}
+
+test "a phone has room for every name, and for the longest weight" {
+  set_time_limit(240s)
+  open_game(game_of(List.filled(80, Goose { breed: :grey, ounces: 334, soreness: 25 }))).close()
+  tab = test_tabs.open_blank_tab()
+  tab.resize(360, 800)
+  tab.add_touch_screen()
+  tab.visit("/")
+  expect read_down_the_flock(tab, 360).size == 80
+}
+
+test "a narrow flock book keeps its ticks, its order and its other columns" {
+  tab = open_game(game_of(three_greys))
+  for label in ["Sell for 1s 10d", "Sell", "Weight", "Select Clover"] { tab.click(label) }
+
+  tab.resize(360, 800)
+  tab.click("Cart Clover")
+  expect cells(tab, 5) == ["Cart", "Set down", "Sold"] and tab.is_checked("Select Clover")
+  expect [2, 3, 4, 6, 7, 8, 9].map(column => cells(tab, column)[1])
+    == ["Clover", "Tender", "9 lb 6 oz", "In the cart", "Fen Grey", "40%", "4s 8d"]
 }

@@ -1,6 +1,6 @@
 // Every goose that was bought this year, and where it is now.
 import fields
-import extra/data_table { column }
+import extra/data_table { Column, column }
 import ../names { goose_name }
 import ../panels/gauge { Gauge }
 import ../prose { geese }
@@ -49,18 +49,37 @@ fn whereabouts(bird: Bird) -> Text {
   }
 }
 
+const wide_columns: List<Column> = [
+  column("name", "Name"),
+  column("breed", "Breed"),
+  column("whereabouts", "Where", width: 160),
+  column("soreness", "Feet", width: 150),
+  column("tar", "Tar", width: 80, numeric: true),
+  column("ounces", "Weight", numeric: true),
+  column("worth", "Worth at the fair", width: 170, numeric: true),
+  data_table.actions_column("Seat", width: 110),
+]
+
+// Those take 1,066 pixels with the ticks, and the rest is for the margins and scroll bars.
+const room_for_every_column = 1180
+
+// The ticks and the first four of these fit a window of 360 pixels.
+const narrow_columns: List<Column> = [
+  column("name", "Name", width: 76),
+  column("soreness", "Feet", width: 60),
+  column("ounces", "Weight", width: 80, numeric: true),
+  data_table.actions_column("Seat", width: 80),
+  column("whereabouts", "Where", width: 130),
+  column("breed", "Breed"),
+  column("tar", "Tar", width: 60, numeric: true),
+  column("worth", "Worth at the fair", width: 150, numeric: true),
+]
+
 pub view FlockBook(drove: Drove) {
+  var window_width = Window.size().0
   live rows = List.filled_by(drove.flock.birds.size, id => row_of(id, drove.flock.birds[id]))
-  live columns = [
-    column("name", "Name"),
-    column("breed", "Breed"),
-    column("whereabouts", "Where", width: 160),
-    column("soreness", "Feet", width: 150),
-    column("tar", "Tar", width: 80, numeric: true),
-    column("ounces", "Weight", numeric: true),
-    column("worth", "Worth at the fair", width: 170, numeric: true),
-    data_table.actions_column("Seat", width: 110),
-  ]
+  live is_narrow = @window_width < room_for_every_column
+  live columns = if @is_narrow { narrow_columns } else { wide_columns }
   live table = data_table.table(
     @rows,
     row => "{row.id}",
@@ -69,6 +88,13 @@ pub view FlockBook(drove: Drove) {
     selectable: not drove.is_over(),
   )
   live ticked = @table.selected_rows().map(row => row.id).filter(id => drove.flock.has_in_hand(id))
+
+  task follow_window {
+    loop {
+      await Window.wait_for(["resize"])
+      @window_width = Window.size().0
+    }
+  }
 
   if not drove.is_over() {
     <div class="caption">
@@ -85,7 +111,13 @@ pub view FlockBook(drove: Drove) {
       }
     </div>
   }
-  <data_table.Table table={@table} label="The flock" cards={false} class="book">
+  <data_table.Table
+    table={@table}
+    label="The flock"
+    cards={false}
+    class="book"
+    class.close-ruled={@is_narrow}
+  >
     view cell(row, field) {
       match field {
         "soreness" => if row.soreness is some(soreness) {
@@ -106,7 +138,11 @@ pub view FlockBook(drove: Drove) {
 view SeatButton(flock: Flock, id: Int) {
   bird = flock.birds.get(id) else return
 
-  if bird.is_sold() { return }
+  // On a phone, the column that says so is off to the side.
+  if bird.is_sold() {
+    <em class="narrow-only">"Sold"</em>
+    return
+  }
 
   words = if bird.is_riding() { "Set down" } else { "Cart" }
 
