@@ -18,6 +18,13 @@ const relief_resting = 18
 pub data March { way: Way, quarters: Int, did_arrive: Bool, straggler: Int?, pricked: Int? }
 pub type Day = walked(March) | grazed(farm: Farm, ounces: Int) | rested
 
+// Whether a flock of this size has every bird that the day names.
+fn Day.fits_a_flock_of(self, size: Int) -> Bool {
+  :walked(march) = self else return true
+  if march.straggler is some(id) and not (0 <= id < size) { return false }
+  if march.pricked is some(id) { 0 <= id < size } else { true }
+}
+
 // All that a drover can do on the road. Only the first three take a day.
 pub type Step =
   | walk(Way)
@@ -48,12 +55,7 @@ pub type Drove {
   // The fair's price is paid only at the fair.
   claim @trail.is_at_fair() or every bird in @flock.birds { bird.status is not :sold(:fair, _) }
   // The diary names only birds that were bought.
-  claim every day in @diary {
-    if day is :walked(march) and march.straggler is some(id) { 0 <= id < @flock.birds.size }
-  }
-  claim every day in @diary {
-    if day is :walked(march) and march.pricked is some(id) { 0 <= id < @flock.birds.size }
-  }
+  claim every day in @diary { day.fits_a_flock_of(@flock.birds.size) }
 
 pub March is Json
 pub Day is Json
@@ -245,7 +247,7 @@ pub fn Drove.rest(edit self) {
 
 // The flock is sold when it reaches the fair, or to whoever is at hand when time runs out.
 fn Drove.end_day(edit self, day: Day) {
-  proved require @diary.size < days_to_fair
+  proved require @diary.size < days_to_fair and day.fits_a_flock_of(@flock.birds.size)
   claim succeeds
   claim @diary == old @diary + [day] and @weather == old @weather and identical(@land, old @land)
   claim day is :walked(_) or @trail == old @trail
