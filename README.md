@@ -15,11 +15,11 @@ It's HTML and SVG, written in Stet. Stet's pages are experimental, and this one 
 2. At each place, choose a way, by its card or on the map. Turnpikes are quick, but charge a toll and bruise the feet. Lanes are free, and turn to mud in the rain. Fields are slow, but you can graze there.
 3. Each day, **Walk**, **Graze** or **Rest** (W, G, R). Towns have fresh tar (S). The sorest walker sets the pace, so put it in the cart (C), or sell it cheaply. A rider loses weight too, about half as fast.
 4. Reach the fair by day 42, or the flock goes to whoever will buy it where you stand. Each bird is priced alone, and rounded down to the penny.
-5. Go home and do it again. The page asks first, since the year's reckoning, ledger and diary aren't kept, but only a line in the book of years. A field that you took up to half of is richer and cheaper next year, and one that you took more of is poorer and dearer, within five grades from bare to rich. Left alone, it drifts back to fair. Stripping the fields delays the farm, but doesn't cost you it.
+5. Go home and do it again. The page asks first, since the year's reckoning, ledger and diary aren't kept, but only a line in the book of years. A field that you took up to half of is richer and cheaper next year, and one that you took more of is poorer and dearer, within five grades from bare to rich. Left alone, it drifts back to fair. Stripping the fields only delays the farm.
 
 The page says how many miles a day you'd gain by selling the straggler. The calendar gives up on the fair only when sound birds couldn't get there in the forecast weather, with every later day fine. A sore flock may be too late sooner. In a window that's too narrow for the whole flock book, down to 360 pixels, each bird's tick, name, feet, weight and seat button come first, and the rest are off to the side.
 
-The game is saved in the browser after each move, though a browser that's killed may lose its last minute of them. A reload forgets half-made choices: an order that isn't bought yet, the chosen way and the ticks in the flock book. If another tab has got in first, your move is refused. A page that opens on a damaged save starts a new game. One that's already open keeps its game, and saves it at the next move. A banner says which.
+The game is saved in the browser after each move, though a browser that's killed may lose its last minute of them. A reload forgets half-made choices: an order that isn't bought yet, the chosen way and the ticks in the flock book. If another tab has got in first, your move is refused. A page that opens on a damaged save starts a new game. One that's already open keeps its game, and saves it at the next move. A banner says which. If there's a tab of each kind, the first to move decides the game for both.
 
 Twelve pence (12d) make a shilling (1s), and twenty shillings make a pound.
 

@@ -7,6 +7,5 @@
 .rounding, .savings { color: var(--muted-foreground); font-size: 0.93rem; }
 .triumph { padding: 8px 12px; border: 1px solid #cf9f2b; border-radius: var(--radius); background: light-dark(#fbeab4, #46380f); color: var(--foreground); font-size: 1rem; }
 
-/* This keeps to the left, so that a double click can't land on the next screen's Buy button. */
 .onward { align-self: start; margin-top: auto; }
 .again { align-self: start; }
