@@ -17,6 +17,26 @@ It's HTML and SVG, written in Stet. Stet's pages are experimental, and this one 
 4. Reach the fair by day 42, or the flock goes to whoever will buy it where you stand. Each bird is priced alone, and rounded down to the penny.
 5. Go home and do it again. The page asks first, since the year's reckoning, ledger and diary aren't kept, but only a line in the book of years. A field that you took up to half of is richer and cheaper next year, and one that you took more of is poorer and dearer, within five grades from bare to rich. Left alone, it drifts back to fair. Stripping the fields only delays the farm.
 
+### Bargains
+
+Each year, three of these inns order geese ahead. The year's luck picks them, and each one's price: 8d, 9d or 10d a pound, and 2d more at Sheafley. Each wants two geese for every whole pound in your purse before you buy, but at least 2 and at most 10.
+
+| Inn | Least weight of each bird | Last day |
+|-|-|-|
+| The Anchor, Saltby | 9 lb | 4 |
+| The Swan, Otterford | 10 lb | 12 |
+| The Feathers, Quilling | 11 lb | 18 |
+| The Wheatsheaf, Sheafley | 9 lb | 24 |
+| The George, Tollerton | 11 lb | 26 |
+| The Barley Mow, Maltham | 12 lb | 33 |
+
+- **Take** any or none as you buy the flock, for a pledge of a shilling a goose. The flock must be as large as they want together, and one route must pass all their towns.
+- **Deliver** in the inn's town: just the number wanted, all at once, and none under the least weight. Any breed will do, walking or riding, however lame. The inn pays for each bird's weight, rounded down to the penny, and returns the pledge. It takes no day. If you arrive by the last day's walk, you may still deliver next morning.
+- Deliver offers the birds that are ticked in the flock book. With none ticked, it offers the sorest that are heavy enough, with ties going to the heavier and then to the first bought. It asks first.
+- **A bargain is lost** when its last day ends with the flock outside that town, or the next day ends; when the flock starts along a way from which the town can't be reached; or when fewer geese are in hand than it wants. The inn keeps the pledge, and nothing more is charged. A way's card, or the question before a sale or a delivery, warns of the last two.
+
+### The page
+
 The page says how many miles a day you'd gain by selling the straggler. The calendar gives up on the fair only when sound birds couldn't get there in the forecast weather, with every later day fine. A sore flock may be too late sooner. In a window that's too narrow for the whole flock book, down to 360 pixels, each bird's tick, name, feet, weight and seat button come first, and the rest are off to the side.
 
 The game is saved in the browser after each move, though a browser that's killed may lose its last minute of them. A reload forgets half-made choices: an order that isn't bought yet, the chosen way and the ticks in the flock book. If another tab has got in first, your move is refused. A page that opens on a damaged save starts a new game. One that's already open keeps its game, and saves it at the next move. A banner says which. If there's a tab of each kind, the first to move decides the game for both.
