@@ -97,11 +97,21 @@ pub fn Way.toll(self, geese: Size) -> Int {
 
 pub fn Place.ways_out(self) -> List<Way> { Way.all.filter(way => way.from == self) }
 
-// The length of the shortest route from here to the fair.
-pub fn Place.distance_to_fair(self) -> Int { distances_to_fair[Int(self)] }
+// The length of the shortest route from here to there, if there's any.
+pub fn Place.distance_to(self, goal: Place) -> Int? { distances[Int(self)][Int(goal)] }
 
-const distances_to_fair: List<Int> = Place.all.map(shortest_route)
+pub fn Place.distance_to_fair(self) -> Int {
+  @distance_to(fair_town) else panic("every place leads to the fair")
+}
 
-fn shortest_route(place: Place) -> Int {
-  place.ways_out().map(way => way.length() + shortest_route(way.to)).min() else 0
+pub fn Place.leads_to(self, goal: Place) -> Bool { @distance_to(goal) is not none }
+
+const distances: List<List<Int?>> =
+  Place.all.map(start => Place.all.map(goal => shortest_route(start, goal)))
+
+fn shortest_route(start: Place, goal: Place) -> Int? {
+  if start == goal { return 0 }
+  start.ways_out()
+    .filter_map(way => shortest_route(way.to, goal).map(rest => way.length() + rest))
+    .min()
 }

@@ -16,3 +16,10 @@ test "the distance to the fair is that of the shortest route" {
   expect Place.tollerton.distance_to_fair() == 29 * 4
   expect home.distance_to_fair() == (33 + 15 + 16 + 29) * 4
 }
+
+test "a town is as far as the shortest route to it, and no route leads back or across" {
+  expect home.distance_to(:otterford) == 33 * 4
+    and home.distance_to(:quilling) == (19 + 16 + 18) * 4
+  expect Place.saltby.distance_to(:saltby) == 0
+  expect not Place.otterford.leads_to(:saltby) and not Place.sheafley.leads_to(:maltham)
+}

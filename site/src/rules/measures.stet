@@ -32,7 +32,9 @@ pub fn miles(quarters: Int) -> Text {
   "{in_fourths(quarters)} {unit}"
 }
 
-pub fn price_a_pound(farthings: Int) -> Text { "{in_fourths(farthings)}d a lb" }
+pub fn price_a_pound(farthings: Int) -> Text {
+  if farthings % 4 == 0 { "{money(farthings / 4)} a lb" } else { "{in_fourths(farthings)}d a lb" }
+}
 
 fn in_fourths(fourths: Int) -> Text {
   fraction = match fourths % 4 {
