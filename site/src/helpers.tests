@@ -6,6 +6,7 @@ import ./rules/fields { Countryside }
 import ./rules/flock { Flock }
 import ./rules/game { Game, Stage }
 import ./rules/goose { Breed, Goose }
+import ./rules/inns { Inn, Terms }
 import ./rules/order { Order }
 
 pub fn open_game(game: Game) -> BrowserTab {
@@ -32,6 +33,18 @@ pub fn game_of(geese: [Goose], pence: Size = 240) -> Game {
   var flock = Flock(pence + geese.size * Breed.grey.price, :trap)
   flock.buy(:grey, geese)
   Game.at_stage(1, Stage.away(Drove(1, flock, Countryside())))
+}
+
+// The first new game whose offers include all these inns.
+pub fn game_offering(inns: [Inn]) -> Game {
+  var seed: u32 = 0
+  while terms_from(Game(seed), inns).size < inns.size { seed += 1 }
+
+  Game(seed)
+}
+
+pub fn terms_from(game: Game, inns: [Inn]) -> List<Terms> {
+  game.offers().filter(terms => inns.has(terms.inn))
 }
 
 // Twenty shod Fen Greys cost £2 3s 4d, which leaves 16s 8d.

@@ -2,6 +2,7 @@
 import ./names { goose_name }
 import ./rules/country { Way }
 import ./rules/drove { Day, March }
+import ./rules/inns { Inn }
 import ./rules/measures { miles, weight }
 
 pub fn geese(count: Int) -> Text { count.with_noun("goose", "geese") }
@@ -12,6 +13,8 @@ pub fn date(day: Int) -> Text {
 }
 
 pub fn way_title(way: Way) -> Text { "{way.surface.title} to {way.to.title}" }
+
+pub fn the_inn(inn: Inn) -> Text { "the {inn.sign}" }
 
 pub fn account_of(day: Day) -> Text {
   match day {

@@ -2,7 +2,7 @@
 import fields
 import extra/data_table { column }
 import ../names { goose_name }
-import ../prose { date, geese }
+import ../prose { date, geese, the_inn }
 import ../rules/ledger { Item, Ledger }
 import ../rules/measures { money, price_a_pound, weight }
 
@@ -44,6 +44,7 @@ fn describe(item: Item) -> Text {
     :expense(:shoeing(count)) => "Tar and sand for {geese(count)}"
     :expense(:toll(way)) => "Toll to {way.to.title}"
     :expense(:grazing(farm)) => "Grazing on {farm.title}"
+    :expense(:pledge(inn)) => "Pledge paid to {the_inn(inn)}"
     :sale(sale) =>
       "Sold {goose_name(sale.bird)}, {weight(sale.ounces)} at {price_a_pound(sale.buyer.rate)}"
   }

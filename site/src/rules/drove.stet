@@ -1,9 +1,11 @@
 // One year's journey to the fair, a day at a time.
 import json { Json }
 import random
+import ./bargain { Bargain }
 import ./country { Way }
 import ./fields { Countryside, Farm, Field, farm_on }
 import ./flock { Flock }
+import ./inns { Inn, Terms }
 import ./promises
 import ./trail { Trail }
 import ./weather { Going, Weather, days_to_fair, going_on, season_weather }
@@ -36,7 +38,7 @@ pub type Step =
   | cart_the_sorest
   | sell(birds: List<Int>)
 
-pub type Obstacle = drove_is_over | no_such_way | nothing_to_graze | no_tar_here
+pub type Obstacle = drove_is_over | no_such_way | nothing_to_graze | no_tar_here | already_pledged
 
 pub type Drove {
   seed: Int,
@@ -45,6 +47,7 @@ pub type Drove {
   pub readonly trail: Trail,
   pub readonly flock: Flock,
   pub readonly land: Countryside,
+  pub readonly bargains: List<Bargain> = [],
 }
   // A drove lasts six weeks at most, and no goose is left unsold at its end.
   claim @diary.size <= days_to_fair
@@ -65,6 +68,17 @@ pub fn Drove.new(seed: Int, take flock: Flock, take land: Countryside) -> Drove 
   proved require every bird in flock.birds { not bird.is_sold() }
 
   Drove { seed, weather: season_weather(seed), diary: [], trail: Trail(), flock, land }
+}
+
+// This is part of setting out, and no step on the road.
+pub fn Drove.take_bargain(edit self, terms: Terms) {
+  if @bargain_with(terms.inn) is not none { fail Obstacle.already_pledged }
+  @flock.pay(@today(), :pledge(terms.inn), terms.pledge())
+  @bargains.push(Bargain { terms })
+}
+
+pub fn Drove.bargain_with(self, inn: Inn) -> Bargain? {
+  @bargains.first_where(bargain => bargain.terms.inn == inn)
 }
 
 pub fn Drove.is_over(self) -> Bool { @flock.birds.all(bird => bird.is_sold()) }
@@ -305,4 +319,5 @@ pub spec fn Drove.is_reseating_of(self, earlier: Drove) -> Bool {
     and @diary == earlier.diary
     and @trail == earlier.trail
     and identical(@land, earlier.land)
+    and @bargains == earlier.bargains
 }

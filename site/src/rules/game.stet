@@ -1,8 +1,10 @@
 // A drover's career: one drove after another, each paid for by the last.
 import json { Json }
+import ./bargain { Bargain }
 import ./drove { Drove, Step }
 import ./fields { Countryside, Farm }
 import ./goose { Breed }
+import ./inns { Terms, offers_for }
 import ./measures { pence_a_pound }
 import ./order { Order, largest_flock }
 import ./promises
@@ -44,7 +46,7 @@ pub fn Game.at_stage(seed: u32, take stage: Stage) -> Game {
 
 pub fn Game.year(self) -> Int { @past.size + 1 }
 
-// This decides the year's birds, weather and thorns, so reloading the page can't change them.
+// This decides the year's birds, weather, thorns and offers, so reloading can't change them.
 pub fn Game.luck(self) -> Int { Int(@seed) * 1000 + @year() }
 
 pub fn Game.purse(self) -> Int {
@@ -61,9 +63,18 @@ pub fn Game.land(self) -> Countryside {
   }
 }
 
+// The inns make their offers only to a drover who's about to buy a flock.
+pub fn Game.offers(self) -> List<Terms> {
+  if @stage is :at_home(home) and not home.is_ruined() {
+    offers_for(@luck(), home.purse)
+  } else {
+    []
+  }
+}
+
 // Returns false if the rules don't allow the move.
 pub fn Game.play(edit self, move: Move) -> Bool {
-  claim result == (old @stage).allows(move)
+  claim result == (old @stage).allows(move, old @offers())
   claim result or identical(self, old self)
 
   // A step keeps all its promises, whether or not the boy then reloads the cart.
@@ -120,19 +131,32 @@ pub fn Game.play(edit self, move: Move) -> Bool {
   true
 }
 
-spec fn Stage.allows(self, move: Move) -> Bool {
+spec fn Stage.allows(self, move: Move, offers: [Terms]) -> Bool {
   match move {
     :set_out(order) => self is :at_home(home)
       and 1 <= order.geese.size <= largest_flock
       and order.price() <= home.purse
+      and may_take_its_bargains(order, offers)
     :on_the_road(step) => self is :away(drove) and promises.is_allowed(drove, step)
     :let_boy_load_cart(_) => true
     :go_home => self is :away(drove) and drove.is_over()
   }
 }
 
+// Each is one of the year's offers, and is taken once. One route passes all their towns, and the
+// flock is as large as they want together.
+spec fn may_take_its_bargains(order: Order, offers: [Terms]) -> Bool {
+  are_offered = every index, terms in order.bargains {
+    offers.has(terms) and every earlier in 0..index { order.bargains[earlier].inn != terms.inn }
+  }
+
+  are_offered
+    and order.has_a_route()
+    and order.bargains.sum(terms => terms.geese) <= order.geese.size
+}
+
 // The ledger opens with the purse from home, and the fields are as they were left. The flock is
-// what was ordered, costs what was quoted, and has all its days and miles ahead of it.
+// what was ordered, costs what was quoted, and has all its days, miles and bargains ahead of it.
 spec fn Stage.is_outset_from(self, earlier: Stage, order: Order) -> Bool {
   earlier is :at_home(home)
     and self is :away(drove)
@@ -141,6 +165,7 @@ spec fn Stage.is_outset_from(self, earlier: Stage, order: Order) -> Bool {
     and drove.flock.birds.size == order.geese.size
     and order.is_met_by(drove.flock.birds)
     and drove.flock.cart == order.cart
+    and drove.bargains == order.bargains.map(terms => Bargain { terms, outcome: :open })
     and identical(drove.land, home.land)
     and drove.diary.is_empty()
     and drove.trail.ways.is_empty()
@@ -191,7 +216,11 @@ fn Game.set_out(edit self, order: Order) {
   claim if succeeds { @stage.is_outset_from(old @stage, order) }
 
   :at_home(home) = @stage else fail OutOfTurn {}
-  @stage = :away(Drove(@luck(), order.fill(home.purse, @luck()), home.land))
+  order.check_bargains(@offers())
+  var drove = Drove(@luck(), order.fill(home.purse, @luck()), home.land)
+  for terms in order.bargains { drove.take_bargain(terms) }
+
+  @stage = :away(drove)
 }
 
 fn Game.go_home(edit self) {

@@ -144,6 +144,12 @@ test "over eight years, sparing the fields beats stripping them in every run" {
   expect sooner.size == later.size == 100 and sooner.sum() < later.sum()
 }
 
+// The sums are those of the last version that had no inns.
+test "a drover who takes no bargain has the takings that there were before the inns" {
+  (route, total) = each((by_the_north, 241_223), (by_turnpike, 70_095))
+  expect a_hundred_careers(2, Habits { route }).sum(game => game.purse()) == total
+}
+
 // A day on the turnpike leaves the walker sorest, so the boy gives it a rider's seat that night.
 test "where a bird is when the walk begins decides what it loses" {
   var game = Game(1)
@@ -177,7 +183,7 @@ test "each kind of spending goes under its own heading, and the year goes in the
 
   ledger = game.drove().flock.ledger
   takings = game.drove().flock.birds.sum(bird => bird.goose.ounces * 7 / 64)
-  expect Heading.all.map(heading => ledger.total(heading)) == [-72, -48, -6, 0, -2, takings, 0]
+  expect Heading.all.map(heading => ledger.total(heading)) == [-72, -48, -6, 0, -2, 0, takings, 0]
   game.must(:go_home)
   expect game.past == [Season { geese: 3, sold_at_fair: 0, opening: 720, closing: 592 + takings }]
 }

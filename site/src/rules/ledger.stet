@@ -3,8 +3,9 @@ import json { Json }
 import ./country { Buyer, Way }
 import ./fields { Farm }
 import ./goose { Breed }
+import ./inns { Inn }
 
-pub type Expense = cart_hire | shoeing(geese: Int) | toll(Way) | grazing(Farm)
+pub type Expense = cart_hire | shoeing(geese: Int) | toll(Way) | grazing(Farm) | pledge(Inn)
 
 // `bird` is the goose's position in the flock.
 pub data Sale { bird: Int, ounces: Int, buyer: Buyer }
@@ -65,6 +66,7 @@ pub table Heading | title: Str {
   shoeing         | "Shoeing"
   tolls           | "Tolls"
   grazing         | "Grazing"
+  pledges_paid    | "Pledges paid"
   wayside         | "Sold along the way"
   fair            | "Sold at the fair"
 }
@@ -76,6 +78,7 @@ pub fn Entry.heading(self) -> Heading {
     :expense(:shoeing(_)) => :shoeing
     :expense(:toll(_)) => :tolls
     :expense(:grazing(_)) => :grazing
+    :expense(:pledge(_)) => :pledges_paid
     :sale(sale) => if sale.buyer == :fair { :fair } else { :wayside }
   }
 }

@@ -1,14 +1,20 @@
 // What the drover means to buy before setting out. Nothing is paid until the flock leaves.
 import ./flock { Bird, Cart, Flock, shoeing_a_goose }
 import ./goose { Breed, Goose, hatch }
+import ./inns { Terms }
 
 // One drover and a boy can manage four score.
 pub const largest_flock = 80
 
 // `geese` has a breed for each bird.
-pub data Order { geese: List<Breed> = [], cart: Cart = :trap, is_shod: Bool = true }
+pub data Order {
+  geese: List<Breed> = [],
+  cart: Cart = :trap,
+  is_shod: Bool = true,
+  bargains: List<Terms> = [],
+}
 
-pub type Flaw = no_geese | too_many_geese
+pub type Flaw = no_geese | too_many_geese | not_on_offer | no_route | too_few_for_bargains
 
 pub fn Order.count(self, breed: Breed) -> Size { @geese.count(other => other == breed) }
 
@@ -20,9 +26,27 @@ pub fn Order.set_count(edit self, breed: Breed, count: Int) {
 
 pub fn Order.shoeing_price(self) -> Int { @geese.size * shoeing_a_goose }
 
-pub fn Order.price(self) -> Int {
+pub fn Order.price(self) -> Int { @flock_price() + @pledges() }
+
+pub fn Order.flock_price(self) -> Int {
   shoeing = if @is_shod { @shoeing_price() } else { 0 }
   @geese.sum(breed => breed.price) + @cart.hire + shoeing
+}
+
+pub fn Order.pledges(self) -> Int { @bargains.sum(terms => terms.pledge()) }
+pub fn Order.geese_promised(self) -> Int { @bargains.sum(terms => terms.geese) }
+
+// No way leads back, so one route passes all the towns if, of any two, one leads to the other.
+pub fn Order.has_a_route(self) -> Bool {
+  @bargains.all(one => @bargains.all(other => {
+    one.inn.town.leads_to(other.inn.town) or other.inn.town.leads_to(one.inn.town)
+  }))
+}
+
+pub fn Order.check_bargains(self, offers: [Terms]) {
+  if not @bargains.all(terms => offers.has(terms)) { fail Flaw.not_on_offer }
+  if not @has_a_route() { fail Flaw.no_route }
+  if @geese.size < @geese_promised() { fail Flaw.too_few_for_bargains }
 }
 
 // Tolls, grazing and fresh tar come to about ninepence a bird.
@@ -53,9 +77,9 @@ pub spec fn Order.is_met_by(self, birds: [Bird]) -> Bool {
 }
 
 pub fn Order.fill(self, purse: Size, seed: Int) -> Flock {
-  claim succeeds == (1 <= @geese.size <= largest_flock and @price() <= purse)
+  claim succeeds == (1 <= @geese.size <= largest_flock and @flock_price() <= purse)
   claim if succeeds { result.ledger.opening == purse }
-  claim if succeeds { result.ledger.purse == purse - @price() }
+  claim if succeeds { result.ledger.purse == purse - @flock_price() }
   claim if succeeds { result.birds.size == @geese.size and result.cart == @cart }
   claim if succeeds {
     every bird in result.birds { bird.is_walking() }
