@@ -1,13 +1,15 @@
 // What the page tests share.
 import json
 import test_tabs { BrowserTab, css, open_blank_tab }
-import ./rules/drove { Drove }
+import ./rules/country { Way }
+import ./rules/drove { Day, Drove }
 import ./rules/fields { Countryside }
 import ./rules/flock { Flock }
 import ./rules/game { Game, Stage }
 import ./rules/goose { Breed, Goose }
-import ./rules/inns { Inn, Terms }
+import ./rules/inns { BasePrice, Inn, Terms }
 import ./rules/order { Order }
+import ./rules/trail { Trail }
 
 pub fn open_game(game: Game) -> BrowserTab {
   tab = open_blank_tab()
@@ -33,6 +35,37 @@ pub fn game_of(geese: [Goose], pence: Size = 240) -> Game {
   var flock = Flock(pence + geese.size * Breed.grey.price, :trap)
   flock.buy(:grey, geese)
   Game.at_stage(1, Stage.away(Drove(1, flock, Countryside())))
+}
+
+pub fn two_for(inn: Inn, base_price: BasePrice = 9) -> Terms { Terms { inn, geese: 2, base_price } }
+
+pub fn sound_geese(count: Size) -> List<Goose> {
+  List.filled(count, Goose { breed: :white, ounces: 200, tar: 100 })
+}
+
+// These very birds have come by these ways, and are `to_go` quarter miles from the end of the last.
+// They have these bargains, and a pound that's left after the pledges.
+pub fn bargaining(
+  geese: [Goose],
+  bargains: [Terms],
+  ways: List<Way> = [],
+  to_go: Size = 0,
+  days_spent: Size = 0,
+) -> Game {
+  var drove = drove_in(game_of(geese, pence: 240 + bargains.sum(terms => terms.pledge())))
+  for terms in bargains { drove.take_bargain(terms) }
+
+  trail = json.fill(`{"ways":?,"to_go":?}`, ways, to_go)
+  diary = json.encode(List.filled(days_spent, Day.rested))
+  at_home = json.encode(Game.at_stage(1, :away(drove)))
+  json.decode<Game>(
+    at_home.replace(json.encode(Trail()), trail).replace(`"diary":[]`, `"diary":` + diary)
+  )
+}
+
+pub fn drove_in(game: Game) -> Drove {
+  :away(drove) = game.stage else panic("the drover is at home")
+  drove
 }
 
 // The first new game whose offers include all these inns.

@@ -1,7 +1,7 @@
 // One year's journey to the fair, a day at a time.
 import json { Json }
 import random
-import ./bargain { Bargain }
+import ./bargain { Bargain, note_losses }
 import ./country { Way }
 import ./fields { Countryside, Farm, Field, farm_on }
 import ./flock { Flock }
@@ -274,6 +274,8 @@ fn Drove.end_day(edit self, day: Day) {
   if @trail.is_at_fair() or @diary.size == days_to_fair {
     @flock.sell_all(@diary.size, @trail.buyer())
   }
+
+  note_losses(edit @bargains, @trail, @diary.size, @flock.in_hand())
 }
 
 pub fn Drove.shoe(edit self) {
@@ -289,6 +291,7 @@ fn Drove.sell(edit self, birds: List<Int>) {
   claim if succeeds { promises.are_kept(old self, :sell(birds), self) }
 
   @flock.sell_each(birds, @today(), @trail.buyer())
+  note_losses(edit @bargains, @trail, @diary.size, @flock.in_hand())
 }
 
 pub fn Drove.take_step(edit self, step: Step) {
