@@ -10,8 +10,8 @@ pub view Help(on.close) {
     <h2 tabindex="-1" autofocus>"An old drover's advice"</h2>
     <p>
       <strong>"Be at Aldminster by Michaelmas. "</strong>
-      "The fair buys your flock on the day you arrive, at {price_a_pound(Buyer.fair.rate)}. "
-      "Miss day 42 and you'll sell where you stand, for as little as {price_a_pound(Buyer.cottager.rate)}."
+      "The fair buys your flock on the day you arrive, at {price_a_pound(Buyer.fair.rate())}. "
+      "Miss day 42 and you'll sell where you stand, for as little as {price_a_pound(Buyer.cottager.rate())}."
     </p>
     <p>
       <strong>"Every mile costs weight. "</strong>

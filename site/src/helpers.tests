@@ -63,6 +63,19 @@ pub fn bargaining(
   )
 }
 
+// The Anchor wants two at 9d. Agnes and Clover walk, and Barnaby, who's lame, rides.
+pub fn three_at_saltby() -> Game {
+  geese = [(191, 0), (144, 80), (143, 0)].map(((ounces, soreness)) => Goose {
+    breed: :grey,
+    ounces,
+    soreness,
+  })
+
+  var game = bargaining(geese, [two_for(:anchor)], ways: [:fen_causeway], days_spent: 3)
+  expect game.play(:on_the_road(:lift(1)))
+  game
+}
+
 pub fn drove_in(game: Game) -> Drove {
   :away(drove) = game.stage else panic("the drover is at home")
   drove

@@ -18,10 +18,10 @@ pub fn ask_to_sell(take drove: Drove, take ids: List<Int>) -> ignorable Bool {
 
 fn terms(drove: Drove, ids: [Int]) -> Text {
   buyer = drove.trail.buyer()
-  here = ids.sum(id => drove.flock.birds[id].goose.worth(buyer.rate))
-  at_fair = ids.sum(id => drove.flock.birds[id].goose.worth(Buyer.fair.rate))
+  here = ids.sum(id => drove.flock.birds[id].goose.worth(buyer.rate()))
+  at_fair = ids.sum(id => drove.flock.birds[id].goose.worth(Buyer.fair.rate()))
 
-  var text = "{buyer.title} offers {money(here)}, at {price_a_pound(buyer.rate)}."
+  var text = "{buyer.title()} offers {money(here)}, at {price_a_pound(buyer.rate())}."
   text += " The fair would give {money(at_fair)} for that weight."
   if ids.size == drove.flock.in_hand() { text += " This ends the year's drove." }
   text

@@ -37,7 +37,7 @@ fn row_of(id: Int, bird: Bird) -> BirdRow {
     feet: bird.goose.feet(),
     tar: in_hand?.tar,
     whereabouts: whereabouts(bird),
-    worth: in_hand?.worth(Buyer.fair.rate),
+    worth: in_hand?.worth(Buyer.fair.rate()),
   }
 }
 

@@ -45,8 +45,12 @@ fn describe(item: Item) -> Text {
     :expense(:toll(way)) => "Toll to {way.to.title}"
     :expense(:grazing(farm)) => "Grazing on {farm.title}"
     :expense(:pledge(inn)) => "Pledge paid to {the_inn(inn)}"
-    :sale(sale) =>
-      "Sold {goose_name(sale.bird)}, {weight(sale.ounces)} at {price_a_pound(sale.buyer.rate)}"
+    :pledge_returned(inn) => "Pledge returned by {the_inn(inn)}"
+    :sale(sale) => {
+      to_whom = if sale.buyer is :inn(terms) { " to {the_inn(terms.inn)}" } else { "" }
+      price = price_a_pound(sale.buyer.rate())
+      "Sold {goose_name(sale.bird)}{to_whom}, {weight(sale.ounces)} at {price}"
+    }
   }
 }
 
@@ -54,7 +58,7 @@ pub view LedgerBook(ledger: Ledger) {
   // A running balance only makes sense in one order, so no column sorts.
   live columns = [
     column("date", "Date", sortable: false, width: 140),
-    column("item", "Item", sortable: false, width: 360),
+    column("item", "Item", sortable: false, width: 460),
     column("paid", "Paid", sortable: false, numeric: true),
     column("received", "Received", sortable: false, numeric: true),
     column("balance", "Balance", sortable: false, numeric: true),

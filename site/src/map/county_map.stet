@@ -97,9 +97,11 @@ view Marker(place: Place) {
   live tar = if place.has_tar { ", and has tar" } else { "" }
 
   <g
-    class="place buyer-{place.buyer.name}"
+    class="place"
+    class.buyer-poulterer={place.buyer == :poulterer}
+    class.buyer-fair={place.buyer == :fair}
     transform="translate({@at.x} {@at.y})"
-    data-tip={markup.attribute_text("{place.title} pays {price_a_pound(place.buyer.rate)}{@tar}")}
+    data-tip={markup.attribute_text("{place.title} pays {price_a_pound(place.buyer.rate())}{@tar}")}
   >
     match place.buyer {
       :fair => <path d="M-15 9V-3L0-15v-11l11 4-10 3v4L15-3V9H5L0-1-5 9z"/>
@@ -123,13 +125,13 @@ view Legend() {
     }
     <li>
       <svg class="place" viewBox="-20 -10 28 20" aria-hidden="true"><circle r="5"/></svg>
-      "Village, {price_a_pound(Buyer.higgler.rate)}"
+      "Village, {price_a_pound(Buyer.higgler.rate())}"
     </li>
     <li>
       <svg class="place" viewBox="-20 -12 28 20" aria-hidden="true">
         <path d="M-8 7V-3l8-8 8 8V7z"/>
       </svg>
-      "Town, {price_a_pound(Buyer.poulterer.rate)}, with tar"
+      "Town, {price_a_pound(Buyer.poulterer.rate())}, with tar"
     </li>
     <li>"Numbers are miles"</li>
   </ul>

@@ -43,7 +43,10 @@ fn ending_of(drove: Drove) -> (Text, Text) {
   if sales.max_by(sale => sale.ounces) is some(best) {
     scales = "{geese(sales.size)} weighed {weight(sales.sum(sale => sale.ounces))}"
     heaviest = "{goose_name(best.bird)} was heaviest, at {weight(best.ounces)}"
-    return ("Sold at the Goose Fair!", "{scales}, at {price_a_pound(Buyer.fair.rate)}. {heaviest}.")
+    return (
+      "Sold at the Goose Fair!",
+      "{scales}, at {price_a_pound(Buyer.fair.rate())}. {heaviest}.",
+    )
   }
 
   short = "{miles(drove.trail.distance_to_fair())} short of Aldminster"
@@ -51,7 +54,7 @@ fn ending_of(drove: Drove) -> (Text, Text) {
     return ("Sold up early", "You sold your last goose {short}.")
   }
 
-  ("Too late for the fair", "You ended {short}. {drove.trail.buyer().title} took the flock.")
+  ("Too late for the fair", "You ended {short}. {drove.trail.buyer().title()} took the flock.")
 }
 
 fn legacy(drove: Drove) -> Text {

@@ -19,7 +19,7 @@ pub view Straggler(drove: Drove) {
         <small class.loss={goose.feet() is :sore | :lame}>{condition(id, drove)}</small>
       </p>
       <button class="small" on.click={await ask_to_sell(drove, [id])}>
-        "Sell for {money(goose.worth(drove.trail.buyer().rate))}"
+        "Sell for {money(goose.worth(drove.trail.buyer().rate()))}"
       </button>
     } else {
       <p><strong>"The donkey sets the pace"</strong><small>"Every bird is riding."</small></p>

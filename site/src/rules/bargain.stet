@@ -4,7 +4,7 @@ import ./inns { Terms }
 import ./trail { Trail }
 
 pub type Loss = out_of_reach | too_late | too_few_geese
-pub type Outcome = open | lost(Loss)
+pub type Outcome = open | kept | lost(Loss)
 
 pub data Bargain { terms: Terms, outcome: Outcome = :open }
 

@@ -1,7 +1,10 @@
-import ../helpers { bargaining, drove_in, game_offering, sound_geese, terms_from, two_for }
+import ../helpers {
+  bargaining, drove_in, game_offering, sound_geese, terms_from, three_at_saltby, two_for,
+}
 import ./drove { Step }
 import ./game { Game }
-import ./goose { Breed }
+import ./goose { Breed, Goose }
+import ./ledger { Heading }
 import ./order { Order }
 
 fn whites(count: Size, take bargains: List<Terms>) -> Order {
@@ -92,4 +95,60 @@ test "a sale loses each bargain that wants more geese than are left, by itself" 
   expect after(edit game, :sell([0, 1])) == [:open, :open]
   expect after(edit game, :sell([2])) == [:open, :lost(:too_few_geese)]
   expect after(edit game, :walk(:long_drift)) == [:lost(:out_of_reach), :lost(:too_few_geese)]
+}
+
+test "an inn takes just the number that it wants, each once and none too light" {
+  var game = three_at_saltby()
+  offered: List<List<Int>> = [[], [0], [0, 2], [0, 1, 2], [0, 0], [0, 3], [-1, 1]]
+  for birds in offered {
+    expect not game.play(:on_the_road(:deliver(:anchor, birds))) and game == three_at_saltby()
+  }
+
+  expect not game.play(:on_the_road(:deliver(:swan, [0, 1])))
+}
+
+test "an inn pays for each bird's weight and returns the pledge, and that takes no day" {
+  var game = three_at_saltby()
+  expect after(edit game, :deliver(:anchor, [0, 1])) == [:kept]
+  expect drove_in(game).flock.birds.map(bird => bird.status)
+    == [:sold(:inn(two_for(:anchor)), 107), :sold(:inn(two_for(:anchor)), 81), :walking]
+  expect (game.purse(), drove_in(game).today()) == (240 + 17 * 12 + 8, 4)
+
+  expect after(edit game, :sell([2])) == [:kept] and drove_in(game).is_over()
+  headings: List<Heading> = [:pledges_paid, :pledges_returned, :inns, :wayside, :fair]
+  expect headings.map(heading => drove_in(game).flock.ledger.total(heading))
+    == [-24, 24, 188, 29, 0]
+}
+
+test "birds are delivered only in the town, and until the morning after the last day" {
+  (to_go, rests, is_accepted) = each((0, 1, true), (0, 2, false), (1, 0, false))
+  var game = near_saltby(to_go, 3)
+  for _ in 0..rests { _ = after(edit game, :rest) }
+
+  expect game.play(:on_the_road(:deliver(:anchor, [0, 1]))) == is_accepted
+}
+
+test "a bargain is kept once, and stays kept" {
+  var game = bargaining(sound_geese(4), [two_for(:anchor)], ways: [:fen_causeway], days_spent: 4)
+  expect after(edit game, :deliver(:anchor, [0, 1])) == [:kept]
+  expect not game.play(:on_the_road(:deliver(:anchor, [2, 3])))
+  expect after(edit game, :walk(:withy_lane)) == [:kept]
+}
+
+test "keeping one bargain can leave too few geese for another" {
+  var game = bargaining(sound_geese(4), [two_for(:anchor), two_for(:swan)], ways: [:fen_causeway])
+  expect after(edit game, :sell([0])) == [:open, :open]
+  expect drove_in(game).flock.birds[0].status == :sold(:poulterer, 40)
+  expect after(edit game, :deliver(:anchor, [1, 2])) == [:kept, :lost(:too_few_geese)]
+}
+
+test "the sorest that are heavy enough are offered, then the heavier, then the first bought" {
+  birds = [(159, 80), (160, 25), (176, 25), (160, 25), (208, 0)]
+  geese = birds.map(((ounces, soreness)) => Goose { breed: :white, ounces, soreness })
+  var flock = drove_in(bargaining(geese, [])).flock
+  expect flock.sorest_for(two_for(:swan)) == [1, 2]
+  expect flock.sorest_for(two_for(:anchor)) == [0, 2]
+  expect flock.sorest_for(two_for(:barley_mow)) == [4]
+  flock.sell(2, 1, :higgler)
+  expect flock.sorest_for(two_for(:swan)) == [1, 3]
 }

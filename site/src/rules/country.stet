@@ -1,13 +1,30 @@
 // The country between the fens and the fair: its places, and the ways that join them.
 import json { Json }
+import ./inns { Terms }
 import ./measures { quarters_a_mile }
 
-// Whoever buys geese at a spot, and how many farthings they give for a pound.
-pub table Buyer | title: Str            | rate: Int {
-  cottager      | "A cottager"          | 7
-  higgler       | "The village higgler" | 9
-  poulterer     | "The town poulterer"  | 13
-  fair          | "The Goose Fair"      | 24
+// Whoever buys geese at a spot. An inn buys only what it has bargained for.
+pub type Buyer = cottager | higgler | poulterer | fair | inn(Terms)
+
+pub fn Buyer.title(self) -> Text {
+  match self {
+    :cottager => "A cottager"
+    :higgler => "The village higgler"
+    :poulterer => "The town poulterer"
+    :fair => "The Goose Fair"
+    :inn(terms) => "The {terms.inn.sign}"
+  }
+}
+
+// The farthings that it gives for a pound.
+pub fn Buyer.rate(self) -> Int {
+  match self {
+    :cottager => 7
+    :higgler => 9
+    :poulterer => 13
+    :fair => 24
+    :inn(terms) => terms.rate()
+  }
 }
 
 pub table Place | title: Str     | buyer: Buyer | has_tar: Bool {
@@ -82,8 +99,14 @@ claim every place: Place {
   place == fair_town or any way: Way { way.from == place and way.surface != :turnpike }
 }
 
-// Selling along the way is always selling cheaply.
-claim every buyer: Buyer { buyer == :fair or buyer.rate < Buyer.fair.rate }
+// Selling along the way is always selling cheaply, unless it's to an inn, which outbids the fair.
+claim every buyer: Buyer {
+  if buyer is :inn(_) {
+    buyer.rate() > Buyer.fair.rate()
+  } else {
+    buyer == :fair or buyer.rate() < Buyer.fair.rate()
+  }
+}
 
 pub const toll_a_score = 12
 

@@ -37,8 +37,18 @@ pub type Step =
   | set_down(bird: Int)
   | cart_the_sorest
   | sell(birds: List<Int>)
+  | deliver(inn: Inn, birds: List<Int>)
 
-pub type Obstacle = drove_is_over | no_such_way | nothing_to_graze | no_tar_here | already_pledged
+pub type Obstacle =
+  | drove_is_over
+  | no_such_way
+  | nothing_to_graze
+  | no_tar_here
+  | already_pledged
+  | no_open_bargain
+
+// Why an inn won't take the birds that it's offered.
+pub type Objection = not_in_town | wrong_number | too_light(bird: Int)
 
 pub type Drove {
   seed: Int,
@@ -294,6 +304,25 @@ fn Drove.sell(edit self, birds: List<Int>) {
   note_losses(edit @bargains, @trail, @diary.size, @flock.in_hand())
 }
 
+pub fn Drove.objection_to(self, birds: [Int], terms: Terms) -> Objection? {
+  if @trail.place() != terms.inn.town { return :not_in_town }
+  if birds.size != terms.geese { return :wrong_number }
+
+  heavy_enough = @flock.heavy_enough_for(terms.inn)
+  :too_light(try birds.first_where(id => not heavy_enough.has(id)))
+}
+
+fn Drove.deliver(edit self, inn: Inn, birds: List<Int>) {
+  index = @bargains.find_where(bargain => bargain.terms.inn == inn and bargain.is_open())
+    else fail Obstacle.no_open_bargain
+  terms = @bargains[index].terms
+  if @objection_to(birds, terms) is some(objection) { fail objection }
+
+  @flock.deliver(birds, @today(), terms)
+  @bargains[index].outcome = :kept
+  note_losses(edit @bargains, @trail, @diary.size, @flock.in_hand())
+}
+
 pub fn Drove.take_step(edit self, step: Step) {
   // Nothing but walking moves the flock, and a bird that's sold stays sold, for the same money.
   claim step is :walk(_) or @trail == old @trail
@@ -312,6 +341,7 @@ pub fn Drove.take_step(edit self, step: Step) {
     :set_down(bird) => @flock.set_down(bird)
     :cart_the_sorest => @flock.cart_the_sorest()
     :sell(birds) => @sell(birds)
+    :deliver(inn, birds) => @deliver(inn, birds)
   }
 }
 

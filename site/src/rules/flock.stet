@@ -2,6 +2,7 @@
 import json { Json }
 import ./country { Buyer }
 import ./goose { Breed, Goose, Percent }
+import ./inns { Inn, Terms }
 import ./ledger { Entry, Expense, Ledger, Sale }
 import ./weather { Going }
 
@@ -48,7 +49,7 @@ pub type Flock {
       + @ledger.entries.count(entry => entry.item is :sale(_))
   // Each sold bird fetched the price of its weight, and that money is what the ledger took in.
   claim every bird in @birds {
-    if bird.status is :sold(buyer, pence) { pence == bird.goose.worth(buyer.rate) }
+    if bird.status is :sold(buyer, pence) { pence == bird.goose.worth(buyer.rate()) }
   }
   claim @birds.sum(bird => bird.takings()) == @ledger.entries.sum(takings_in)
   claim @birds.count(bird => bird.is_riding()) <= @cart.seats
@@ -182,7 +183,7 @@ pub fn Flock.sell(edit self, id: Int, day: Int, buyer: Buyer) {
 
   if not @has_in_hand(id) { fail Refusal.no_such_bird }
   goose = @birds[id].goose
-  pence = goose.worth(buyer.rate)
+  pence = goose.worth(buyer.rate())
   @ledger.record(Entry { day, item: :sale(Sale { bird: id, ounces: goose.ounces, buyer }), pence })
   @birds[id].status = :sold(buyer, pence)
 }
@@ -198,6 +199,26 @@ pub fn Flock.sell_each(edit self, ids: [Int], day: Int, buyer: Buyer) {
   }
 
   for id in ids { @sell(id, day, buyer) }
+}
+
+// The inn takes these birds, and gives back the pledge.
+pub fn Flock.deliver(edit self, ids: [Int], day: Int, terms: Terms) {
+  @sell_each(ids, day, :inn(terms))
+  @ledger.record(Entry { day, item: :pledge_returned(terms.inn), pence: terms.pledge() })
+}
+
+// The birds in hand that this inn would take, in the order that they were bought.
+pub fn Flock.heavy_enough_for(self, inn: Inn) -> List<Int> {
+  ids = List.filled_by(@birds.size, id => id)
+  ids.filter(id => @has_in_hand(id) and @birds[id].goose.ounces >= inn.least_ounces())
+}
+
+// The birds to offer if the drover hasn't chosen, which are too few if too few are heavy enough.
+pub fn Flock.sorest_for(self, terms: Terms) -> List<Int> {
+  var ids = @heavy_enough_for(terms.inn)
+  ids.sort_by(id => (-@birds[id].goose.soreness, -@birds[id].goose.ounces))
+  ids.truncate(terms.geese)
+  ids.sorted()
 }
 
 pub fn Flock.sell_all(edit self, day: Int, buyer: Buyer) {
@@ -216,7 +237,7 @@ spec fn Bird.sold_to(self, buyer: Buyer) -> Bird {
   if @is_sold() {
     self
   } else {
-    Bird { goose: @goose, status: :sold(buyer, @goose.worth(buyer.rate)) }
+    Bird { goose: @goose, status: :sold(buyer, @goose.worth(buyer.rate())) }
   }
 }
 

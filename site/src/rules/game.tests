@@ -183,7 +183,8 @@ test "each kind of spending goes under its own heading, and the year goes in the
 
   ledger = game.drove().flock.ledger
   takings = game.drove().flock.birds.sum(bird => bird.goose.ounces * 7 / 64)
-  expect Heading.all.map(heading => ledger.total(heading)) == [-72, -48, -6, 0, -2, 0, takings, 0]
+  expect Heading.all.map(heading => ledger.total(heading))
+    == [-72, -48, -6, 0, -2, 0, 0, 0, takings, 0]
   game.must(:go_home)
   expect game.past == [Season { geese: 3, sold_at_fair: 0, opening: 720, closing: 592 + takings }]
 }

@@ -38,7 +38,7 @@ pub Goose is Json
 // tell until it has walked on them.
 pub fn hatch(breed: Breed, seed: Int, position: Size) -> Goose {
   // There's no fortune to be made by buying birds and selling them without leaving home.
-  claim result.worth(home.buyer.rate) < breed.price
+  claim result.worth(home.buyer.rate()) < breed.price
   claim result.breed == breed and result.tar == 0
 
   var rng = random.stream(seed, position * Breed.all.size + Int(breed))

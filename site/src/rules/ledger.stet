@@ -10,7 +10,11 @@ pub type Expense = cart_hire | shoeing(geese: Int) | toll(Way) | grazing(Farm) |
 // `bird` is the goose's position in the flock.
 pub data Sale { bird: Int, ounces: Int, buyer: Buyer }
 
-pub type Item = purchase(breed: Breed, count: Int) | expense(Expense) | sale(Sale)
+pub type Item =
+  | purchase(breed: Breed, count: Int)
+  | expense(Expense)
+  | sale(Sale)
+  | pledge_returned(Inn)
 
 // `pence` is negative for money that's paid out.
 pub data Entry { day: Int, item: Item, pence: Int }
@@ -60,15 +64,17 @@ pub fn Entry.geese_bought(self) -> Int {
 pub spec fn Entry.is_sale_of(self, bird: Int) -> Bool { @item is :sale(sale) and sale.bird == bird }
 
 // The headings under which the year's accounts are summed.
-pub table Heading | title: Str {
-  geese           | "Geese bought"
-  cart            | "Cart hire"
-  shoeing         | "Shoeing"
-  tolls           | "Tolls"
-  grazing         | "Grazing"
-  pledges_paid    | "Pledges paid"
-  wayside         | "Sold along the way"
-  fair            | "Sold at the fair"
+pub table Heading  | title: Str {
+  geese            | "Geese bought"
+  cart             | "Cart hire"
+  shoeing          | "Shoeing"
+  tolls            | "Tolls"
+  grazing          | "Grazing"
+  pledges_paid     | "Pledges paid"
+  pledges_returned | "Pledges returned"
+  inns             | "Sold to inns"
+  wayside          | "Sold along the way"
+  fair             | "Sold at the fair"
 }
 
 pub fn Entry.heading(self) -> Heading {
@@ -79,6 +85,8 @@ pub fn Entry.heading(self) -> Heading {
     :expense(:toll(_)) => :tolls
     :expense(:grazing(_)) => :grazing
     :expense(:pledge(_)) => :pledges_paid
+    :pledge_returned(_) => :pledges_returned
+    :sale(sale) if sale.buyer is :inn(_) => :inns
     :sale(sale) => if sale.buyer == :fair { :fair } else { :wayside }
   }
 }

@@ -26,7 +26,7 @@ test "sales at the fair are summed apart from the others" {
     pence: 44,
   })
 
-  expect Heading.all.map(heading => ledger.total(heading)) == [-48, 0, 0, -5, 0, 0, 18, 44]
+  expect Heading.all.map(heading => ledger.total(heading)) == [-48, 0, 0, -5, 0, 0, 0, 0, 18, 44]
   expect ledger.purse == 109
   expect ledger.sales_to(:fair) == [Sale { bird: 1, ounces: 128, buyer: :fair }]
 }

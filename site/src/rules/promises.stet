@@ -1,7 +1,9 @@
 // What a step on the road may and must do. Each promise compares the drove before an accepted step
 // with the drove after it.
+import ./bargain { Bargain }
 import ./drove { Drove, Step }
 import ./fields { Farm }
+import ./inns { Terms }
 import ./weather { days_to_fair, going_on }
 import ./country { Way }
 
@@ -116,14 +118,20 @@ spec fn eats_what_it_gains(before: Drove, step: Step, after: Drove) -> Bool {
 }
 
 // A goose is sold just when the drover asks, the flock reaches the fair or the last day ends. It
-// goes to the buyer where the flock then stands, for the price of what it then weighs.
+// goes to the buyer where the flock then stands, for the price of what it then weighs. Only a
+// delivery goes to an inn, on the terms of its bargain.
 spec fn sells_on_the_spot(before: Drove, step: Step, after: Drove) -> Bool {
   is_the_end = after.trail.is_at_fair() or after.diary.size == days_to_fair
   buyer = after.trail.buyer()
   after.flock.birds.size == before.flock.birds.size and every id, bird in after.flock.birds {
     if not before.flock.birds[id].is_sold() {
       if is_the_end or (step is :sell(ids) and ids.has(id)) {
-        bird.status == :sold(buyer, bird.goose.worth(buyer.rate))
+        bird.status == :sold(buyer, bird.goose.worth(buyer.rate()))
+      } else if step is :deliver(inn, ids) and ids.has(id) {
+        bird.status is :sold(:inn(terms), pence)
+          and terms.inn == inn
+          and before.bargains.has(Bargain { terms, outcome: :open })
+          and pence == bird.goose.worth((terms.base_price + inn.premium) * 4)
       } else {
         not bird.is_sold()
       }
@@ -131,10 +139,11 @@ spec fn sells_on_the_spot(before: Drove, step: Step, after: Drove) -> Bool {
   }
 }
 
-// The purse loses the step's price and gains what its sales fetched. That's written below the
-// ledger's older entries, with today's date.
+// The purse loses the step's price, and gains what its sales fetched. A delivery also brings back
+// a shilling a goose. That's written below the ledger's older entries, with today's date.
 spec fn pays_its_way(before: Drove, step: Step, after: Drove) -> Bool {
-  after.flock.has_paid(price_of(before, step), before.flock, before.diary.size + 1)
+  returned = if step is :deliver(_, ids) { ids.size * 12 } else { 0 }
+  after.flock.has_paid(price_of(before, step) - returned, before.flock, before.diary.size + 1)
 }
 
 spec fn price_of(drove: Drove, step: Step) -> Int {
@@ -188,7 +197,22 @@ pub spec fn is_allowed(drove: Drove, step: Step) -> Bool {
     :set_down(id) => flock.has_in_hand(id)
     :cart_the_sorest => true
     :sell(ids) => flock.has_each_in_hand(ids)
+    :deliver(inn, ids) => any bargain in drove.bargains {
+      bargain.terms.inn == inn and bargain.outcome == :open and meets(bargain.terms, drove, ids)
+    }
   }
+}
+
+// The flock is in the inn's town, and no day has been spent since the last. These are just as many
+// birds as the inn wants, each in hand and none under the least weight.
+spec fn meets(terms: Terms, drove: Drove, ids: [Int]) -> Bool {
+  drove.trail.place() == terms.inn.town
+    and drove.diary.size <= terms.inn.last_day
+    and ids.size == terms.geese
+    and drove.flock.has_each_in_hand(ids)
+    and every id in ids {
+      drove.flock.birds[id].goose.ounces >= terms.inn.least_pounds * 16
+    }
 }
 
 // However empty the purse and however lame the flock, there's always a way to walk on.

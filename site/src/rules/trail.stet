@@ -35,6 +35,7 @@ pub fn Trail.buyer(self) -> Buyer {
   // Each place has its buyer, and between them there's only a cottager.
   claim result == if @to_go > 0 { Buyer.cottager } else { (@ways.last()?.to else home).buyer }
   claim (result == :fair) == @is_at_fair()
+  claim result is not :inn(_)
 
   @place()?.buyer else :cottager
 }
