@@ -2,10 +2,15 @@
 import ./names { goose_name }
 import ./rules/country { Way }
 import ./rules/drove { Day, March }
-import ./rules/inns { Inn }
-import ./rules/measures { miles, weight }
+import ./rules/inns { Inn, Terms }
+import ./rules/measures { miles, price_a_pound, weight }
 
 pub fn geese(count: Int) -> Text { count.with_noun("goose", "geese") }
+
+pub fn listed(items: [Text]) -> Text {
+  if items.size < 2 { return items.join("") }
+  "{items[..items.size - 1].join(", ")} and {items[items.size - 1]}"
+}
 
 // The last of the 42 days is Michaelmas, 29 September.
 pub fn date(day: Int) -> Text {
@@ -15,6 +20,13 @@ pub fn date(day: Int) -> Text {
 pub fn way_title(way: Way) -> Text { "{way.surface.title} to {way.to.title}" }
 
 pub fn the_inn(inn: Inn) -> Text { "the {inn.sign}" }
+
+pub fn inn_title(inn: Inn) -> Text { "The {inn.sign}, {inn.town.title}" }
+
+pub fn wants(terms: Terms) -> Text {
+  birds = "{geese(terms.geese)} of {weight(terms.inn.least_ounces())} or more"
+  "{birds}, by day {terms.inn.last_day}, at {price_a_pound(terms.rate())}"
+}
 
 pub fn account_of(day: Day) -> Text {
   match day {

@@ -1,4 +1,5 @@
 // The game that's being played, and what the player is part way through choosing.
+import crc
 import storage
 import widgets/toasts
 import ./rules/country { Way }
@@ -6,8 +7,17 @@ import ./rules/drove { Drove, Step }
 import ./rules/game { Game, Move }
 import ./rules/order { Order, suggested_order }
 
-var first_game = new_game()
-live saved = storage.slot("geese-to-market", @first_game, on.outside_change: forget_choices())
+const save_key = "geese-to-market"
+
+// A damaged save stays where it is until the first move. The new game draws its luck from that
+// text, so that a reload shows the same offers.
+var first_game = if Storage.get(:local, save_key) is some(text) {
+  Game(crc.crc32(0, text))
+} else {
+  new_game()
+}
+
+live saved = storage.slot(save_key, @first_game, on.outside_change: forget_choices())
 
 pub live game = @saved.value
 pub live is_save_unreadable = @saved.is_unreadable
@@ -21,6 +31,14 @@ task note_sound_save {
   run while not @is_save_unreadable
 
   @was_save_ever_sound = true
+}
+
+// A first game is saved before any move, or a reload would bring other offers.
+task save_first_game {
+  run while @saved.found is none and not @is_save_unreadable
+
+  shown = @game
+  if shown.stage is :at_home(_) { start_afresh(shown) }
 }
 
 // This is none until the player changes the order that was suggested.

@@ -7,11 +7,15 @@
 .stepper > * { min-width: 0; width: 100%; padding-inline: 0; font-weight: 700; text-align: center; }
 .flock-limit { font-size: 0.93rem; font-weight: 700; }
 
+h3 { font-size: 1rem; }
+.inn-offer { grid-template-rows: auto 1fr auto; gap: 2px; }
+.inn-offer span { display: flex; align-items: center; gap: 8px; }
+
 .bill { display: flex; align-items: center; justify-content: space-between; gap: 16px; margin-top: auto; }
 .bill button { flex: none; }
 
 @media (max-width: 520px) {
-  .choices.pens { grid-auto-flow: row; }
+  .choices.pens, .choices.inn-offers { grid-auto-flow: row; }
   .pen { grid-template: auto auto / 42px 1fr 130px; row-gap: 0; align-items: center; }
   .pen svg { grid-row: span 2; }
   .traits { grid-area: 2 / 2; }

@@ -1,7 +1,8 @@
 // Buying the year's birds, and a cart and shoes for them.
-import ../prose { geese }
+import ../prose { geese, inn_title, listed, wants }
 import ../rules/flock { Cart }
 import ../rules/goose { Breed, Goose }
+import ../rules/inns { Terms }
 import ../rules/measures { money, weight }
 import ../rules/order { Order, largest_flock }
 import ../scene/party { GooseFigure }
@@ -11,6 +12,7 @@ import ./reckoning { Savings }
 pub view Outfitting(purse: Int) {
   live order = session.order
   live left = purse - @order.price()
+  live snag = snag_in_bargains(@order)
 
   <div class="panel">
     <hgroup>
@@ -36,17 +38,33 @@ pub view Outfitting(purse: Int) {
       />
       "Shoe them in tar and sand, for {money(@order.shoeing_price())}"
     </label>
+    <h3 id="inn-offers">"Bargains with the inns, if you want any"</h3>
+    <div class="choices inn-offers" role="group" aria-labelledby="inn-offers">
+      for terms in session.game.offers() { <InnOffer terms={terms}/> }
+    </div>
     <div class="bill">
-      <p role="status" class.loss={@left < @order.road_money()}>{verdict(@order, @left)}</p>
+      <p role="status" class.loss={@snag is not none or @left < @order.road_money()}>
+        {@snag else verdict(@order, @left)}
+      </p>
       <button
         class="primary"
         on.click={session.set_out()}
-        disabled={@order.geese.is_empty() or @left < 0}
+        disabled={@order.geese.is_empty() or @left < 0 or @snag is not none}
       >
         "Buy {geese(@order.geese.size)}"
       </button>
     </div>
   </div>
+}
+
+fn snag_in_bargains(order: Order) -> Text? {
+  if not order.has_a_route() {
+    towns = listed(order.bargains.map(terms => "{terms.inn.town.title}"))
+    return "No route passes {if order.bargains.size == 2 { "both" } else { "all of" }} {towns}."
+  }
+
+  if order.geese.size >= order.geese_promised() { return none }
+  "That's too few. You're promising {geese(order.geese_promised())}, and buying {order.geese.size}."
 }
 
 fn verdict(order: Order, left: Int) -> Text {
@@ -122,5 +140,28 @@ view CartChoice(cart: Cart) {
     />
     <strong>{cart.title}</strong>
     <small>"Carries {cart.seats} birds, {@hire}"</small>
+  </label>
+}
+
+view InnOffer(terms: Terms) {
+  fn set_taken(is_taken: Bool) {
+    bargains = session.game.offers().filter(offer => {
+      if offer == terms { is_taken } else { session.order.bargains.has(offer) }
+    })
+
+    session.change_order(Order { ..session.order, bargains })
+  }
+
+  <label class="choice inn-offer">
+    <strong>{inn_title(terms.inn)}</strong>
+    <small>{wants(terms)}</small>
+    <span>
+      <input
+        type="checkbox"
+        checked={session.order.bargains.has(terms)}
+        on.change={set_taken(checked)}
+      />
+      "Pledge {money(terms.pledge())}"
+    </span>
   </label>
 }

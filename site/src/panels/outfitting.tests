@@ -1,5 +1,5 @@
 import test_tabs { BrowserTab, css, open_tab }
-import ../helpers { choose, figures, open_game }
+import ../helpers { choose, figures, game_offering, open_game }
 import ../rules/fields { Countryside }
 import ../rules/game { Game, Homestead }
 
@@ -62,4 +62,82 @@ test "the limit is written by the pens just while it stops their + buttons" {
     expect tab.is_disabled("One Fen Grey more") == is_full
     expect tab.is_visible(css(".pens + p", text: "A flock is 80 birds at most.")) == is_full
   }
+}
+
+fn offers(tab: BrowserTab) -> List<Text> { tab.texts(css(".inn-offer > *")) }
+
+fn order_whites(tab: BrowserTab, count: Int) {
+  for (pen, wanted) in [("Fen Greys", 0), ("Saddlebacks", 0), ("Great Whites", count)] {
+    tab.type(pen, "{wanted}")
+    tab.press("enter")
+  }
+}
+
+test "the offers show their terms, and none is chosen at first" {
+  tab = open_game(game_offering([:anchor, :swan, :wheatsheaf]))
+  expect offers(tab) == [
+    "The Anchor, Saltby",
+    "6 geese of 9 lb or more, by day 4, at 10d a lb",
+    "Pledge 6s",
+    "The Swan, Otterford",
+    "6 geese of 10 lb or more, by day 12, at 8d a lb",
+    "Pledge 6s",
+    "The Wheatsheaf, Sheafley",
+    "6 geese of 9 lb or more, by day 24, at 10d a lb",
+    "Pledge 6s",
+  ]
+  expect tab.count(css(".inn-offer :checked")) == 0
+}
+
+test "neither a reload nor another flock alters an offer, even before the game's first move" {
+  tab = open_tab("/")
+  if each(false, true) {
+    tab.store(:local, "geese-to-market", "torn")
+    tab.reload()
+  }
+
+  shown = offers(tab)
+  order_whites(tab, 3)
+  expect shown.size == 9 and offers(tab) == shown
+  for _ in 0..2 {
+    tab.reload()
+    expect offers(tab) == shown
+  }
+
+  expect offers(open_tab("/")) == shown
+}
+
+test "the bill includes each pledge, and says why a flock won't do for its bargains" {
+  set_time_limit(120s)
+  tab = open_game(game_offering([:anchor, :swan]))
+  order_whites(tab, 12)
+  choose(tab, "The Anchor, Saltby")
+  expect bill(tab).starts_with("That comes to £2 13s, and leaves only 7s.")
+  choose(tab, "The Swan, Otterford")
+  expect bill(tab).starts_with("That comes to £2 19s, and leaves only 1s.")
+
+  order_whites(tab, 11)
+  expect bill(tab) == "That's too few. You're promising 12 geese, and buying 11."
+  expect tab.is_disabled("Buy 11 geese")
+  order_whites(tab, 13)
+  expect bill(tab) == "That comes to £3 2s 11d, which is 2s 11d more than you have."
+  expect tab.is_disabled("Buy 13 geese")
+
+  order_whites(tab, 12)
+  for label in ["Buy 12 geese", "Ledger"] { tab.click(label) }
+
+  expect figures(tab)[1] == "1s"
+  expect tab.texts(css(".books tbody tr > :nth-child(2)"))[3..]
+    == ["Pledge paid to the Anchor", "Pledge paid to the Swan"]
+}
+
+test "bargains that no route can keep are refused, until one is given up" {
+  tab = open_game(game_offering([:feathers, :wheatsheaf]))
+  for inn in ["The Wheatsheaf, Sheafley", "The Feathers, Quilling"] { choose(tab, inn) }
+
+  expect bill(tab) == "No route passes both Quilling and Sheafley."
+    and tab.is_disabled("Buy 16 geese")
+  choose(tab, "The Feathers, Quilling")
+  tab.click("Buy 16 geese")
+  expect figures(tab)[1] == "6s 4d"
 }
