@@ -12,6 +12,8 @@ pub fn listed(items: [Text]) -> Text {
   "{items[..items.size - 1].join(", ")} and {items[items.size - 1]}"
 }
 
+pub fn days(count: Int) -> Text { count.with_noun("day", "days") }
+
 // The last of the 42 days is Michaelmas, 29 September.
 pub fn date(day: Int) -> Text {
   if day <= 13 { "{day + 18} August" } else { "{day - 13} September" }
@@ -20,6 +22,12 @@ pub fn date(day: Int) -> Text {
 pub fn way_title(way: Way) -> Text { "{way.surface.title} to {way.to.title}" }
 
 pub fn the_inn(inn: Inn) -> Text { "the {inn.sign}" }
+
+// This is "the Anchor's bargain", or "the Swan's and the Feathers' bargains".
+pub fn bargains_of(inns: [Inn]) -> Text {
+  owners = inns.map(inn => the_inn(inn) + if inn.sign.ends_with("s") { "'" } else { "'s" })
+  "{listed(owners)} {if inns.size == 1 { "bargain" } else { "bargains" }}"
+}
 
 pub fn inn_title(inn: Inn) -> Text { "The {inn.sign}, {inn.town.title}" }
 

@@ -1,9 +1,10 @@
 // A sale can't be undone, so the player sees what it gives up before agreeing to it.
 import widgets/dialog
 import ./names { goose_name }
-import ./prose { geese }
+import ./prose { bargains_of, geese }
 import ./rules/country { Buyer }
 import ./rules/drove { Drove }
+import ./rules/inns { Inn }
 import ./rules/measures { money, price_a_pound }
 import ./session
 
@@ -23,6 +24,15 @@ fn terms(drove: Drove, ids: [Int]) -> Text {
 
   var text = "{buyer.title()} offers {money(here)}, at {price_a_pound(buyer.rate())}."
   text += " The fair would give {money(at_fair)} for that weight."
-  if ids.size == drove.flock.in_hand() { text += " This ends the year's drove." }
+  text + warnings(drove, ids.size, drove.inns_left_short_by(ids.size))
+}
+
+fn warnings(drove: Drove, parting: Size, let_down: [Inn]) -> Text {
+  var text = ""
+  if not let_down.is_empty() {
+    text += " This loses {bargains_of(let_down)}, since too few geese would be left."
+  }
+
+  if parting == drove.flock.in_hand() { text += " This ends the year's drove." }
   text
 }

@@ -9,10 +9,13 @@ test "the flock goes nowhere until a way is chosen, and then as far as the butto
   tab = open_game(a_score_of_greys())
   expect tab.texts(css(".ways small")) == [
     "15 miles, easy today",
+    "4 days at today's pace",
     "87 lb 8 oz to glean",
     "33 miles, soft today",
+    "6 days at today's pace",
     "No toll",
     "19 miles, hard today",
+    "3 days at today's pace",
     "Toll 1s",
   ]
   expect text_of(tab, ".offers small")

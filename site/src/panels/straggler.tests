@@ -1,7 +1,7 @@
 import json
 import random
 import test_tabs { BrowserTab, css, open_tab }
-import ../helpers { choose, figures, game_of, open_game, text_of }
+import ../helpers { bargaining, choose, figures, game_of, open_game, sound_geese, text_of, two_for }
 import ../rules/goose { Goose, Percent }
 
 with test_tabs
@@ -111,4 +111,15 @@ test "the boy swaps a mended rider for a sorer walker" {
   // Clover walks from 50 up to 65, while Dorcas rides from 70 down to 61.
   tab.click("Walk")
   expect tab.is_visible("Dorcas sets the pace")
+}
+
+test "the question before a sale warns just when it would leave too few for a bargain" {
+  tab = open_game(bargaining(sound_geese(3), [two_for(:anchor), two_for(:swan)]))
+  tab.click("Sell for 2s 4d")
+  expect text_of(tab, "dialog p").ends_with("for that weight.")
+  for label in ["Sell", "Sell for 2s 4d"] { tab.click(label) }
+
+  expect text_of(tab, "dialog p").ends_with(
+    "This loses the Anchor's and the Swan's bargains, since too few geese would be left."
+  )
 }

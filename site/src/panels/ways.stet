@@ -1,5 +1,5 @@
 // The ways out of a place, or the way that the flock is on.
-import ../prose { way_title }
+import ../prose { bargains_of, days, way_title }
 import ../rules/country { Way }
 import ../rules/drove { Drove }
 import ../rules/fields { Field, farm_on }
@@ -10,6 +10,7 @@ import ./gauge { Gauge }
 pub view Crossroads(drove: Drove) {
   <div class="choices ways" role="radiogroup" aria-label="Way to take">
     for way in drove.open_ways() {
+      missed = drove.inns_missed_by(way)
       <label class="choice {way.surface.name}">
         <input
           type="radio"
@@ -19,7 +20,9 @@ pub view Crossroads(drove: Drove) {
         />
         <strong>{way_title(way)}</strong>
         <small>"{miles(way.length())}, {drove.going(way).title} today"</small>
+        <small>"{days(drove.days_on(way))} at today's pace"</small>
         <small>{attraction(drove, way)}</small>
+        if not missed.is_empty() { <small class="loss">"Loses {bargains_of(missed)}"</small> }
       </label>
     }
   </div>
@@ -36,6 +39,7 @@ pub view WayAhead(drove: Drove, way: Way) {
       <strong>"{miles(drove.trail.to_go)} to {way.to.title}"</strong>
       <Gauge part={way.length() - drove.trail.to_go} whole={way.length()}/>
       <small>"The going is {drove.going(way).title} today."</small>
+      <small>"{days(drove.days_on(way))} at today's pace"</small>
     </div>
     if drove.field() is some(field) { <Gleanings field={field} bite={drove.gleanings()}/> }
   </div>

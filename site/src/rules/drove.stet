@@ -91,6 +91,20 @@ pub fn Drove.bargain_with(self, inn: Inn) -> Bargain? {
   @bargains.first_where(bargain => bargain.terms.inn == inn)
 }
 
+pub fn Drove.open_bargains(self) -> List<Terms> {
+  @bargains.filter(bargain => bargain.is_open()).map(bargain => bargain.terms)
+}
+
+// The inns whose bargains would be lost by starting along this way.
+pub fn Drove.inns_missed_by(self, way: Way) -> List<Inn> {
+  @open_bargains().map(terms => terms.inn).filter(inn => not way.to.leads_to(inn.town))
+}
+
+// The inns whose bargains would be lost by parting with this many geese.
+pub fn Drove.inns_left_short_by(self, geese: Size) -> List<Inn> {
+  @open_bargains().filter(terms => @flock.in_hand() - geese < terms.geese).map(terms => terms.inn)
+}
+
 pub fn Drove.is_over(self) -> Bool { @flock.birds.all(bird => bird.is_sold()) }
 pub fn Drove.today(self) -> Int { min(@diary.size + 1, days_to_fair) }
 pub fn Drove.days_left(self) -> Int { days_to_fair - @diary.size }
@@ -119,6 +133,11 @@ pub fn Drove.toll(self, way: Way) -> Int {
 
 // How far today's walk would go. The flock stops for the night at any place that it reaches.
 pub fn Drove.reach(self, way: Way) -> Int { min(@flock.pace(@going(way)), @trail.left_of(way)) }
+
+// The days that this way, or the rest of it, would take at today's pace.
+pub fn Drove.days_on(self, way: Way) -> Int {
+  @trail.left_of(way).ceil_div(@flock.pace(@going(way)))
+}
 
 pub fn Drove.walk(edit self, way: Way) {
   claim succeeds

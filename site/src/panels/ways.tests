@@ -1,0 +1,34 @@
+import test_tabs { css }
+import ../helpers { bargaining, choose, game_of, open_game, sound_geese, text_of, two_for }
+import ../rules/goose { Goose }
+
+with test_tabs
+
+test "a card warns of just the bargains that its way would lose" {
+  tab = open_game(bargaining(sound_geese(4), [two_for(:anchor), two_for(:swan)]))
+  expect ["stubble", "lane", "turnpike"].map(way => text_of(tab, ".ways .{way} .loss"))
+    == ["Loses the Anchor's bargain", "Loses the Anchor's bargain", ""]
+}
+
+test "every way out of an inn's town loses its bargain" {
+  bargains = [two_for(:anchor), two_for(:feathers)]
+  tab = open_game(bargaining(sound_geese(4), bargains, ways: [:fen_causeway]))
+  expect tab.texts(css(".ways .loss")) == [
+    "Loses the Anchor's and the Feathers' bargains",
+    "Loses the Anchor's and the Feathers' bargains",
+    "Loses the Anchor's bargain",
+  ]
+}
+
+// Half lame, Agnes walks 2¾, 3½ and 4½ miles a day on the three ways.
+test "a way's days go by the straggler's pace, and then by what's left of it" {
+  tab = open_game(game_of([Goose { breed: :grey, ounces: 160, soreness: 50 }]))
+  expect text_of(tab, ".ways small:nth-of-type(2)")
+    == "6 days at today's pace | 10 days at today's pace | 5 days at today's pace"
+  choose(tab, "Turnpike to Saltby")
+  for label in ["Cart the sorest", "Walk"] { tab.click(label) }
+
+  expect text_of(tab, ".ways small:nth-of-type(2)") == "2 days at today's pace"
+  tab.click("Walk")
+  expect text_of(tab, ".ways small:nth-of-type(2)") == "1 day at today's pace"
+}
