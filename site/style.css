@@ -18,6 +18,7 @@
   --foreground: light-dark(#33261a, #f1e7d2);
   --muted-foreground: light-dark(#6a5942, #bfae92);
   --gain: light-dark(#3d6524, #9cc774);
+  --inn: light-dark(#27588f, #7fb0e6);
   --loss: light-dark(#a3301c, #f2937c);
 }
 

@@ -1,9 +1,10 @@
 // How the page speaks of days and ways.
 import ./names { goose_name }
+import ./rules/bargain { Bargain }
 import ./rules/country { Way }
 import ./rules/drove { Day, March }
 import ./rules/inns { Inn, Terms }
-import ./rules/measures { miles, price_a_pound, weight }
+import ./rules/measures { miles, money, price_a_pound, weight }
 
 pub fn geese(count: Int) -> Text { count.with_noun("goose", "geese") }
 
@@ -23,9 +24,13 @@ pub fn way_title(way: Way) -> Text { "{way.surface.title} to {way.to.title}" }
 
 pub fn the_inn(inn: Inn) -> Text { "the {inn.sign}" }
 
+fn possessive(inn: Inn) -> Text {
+  if inn.sign.ends_with("s") { "{inn.sign}'" } else { "{inn.sign}'s" }
+}
+
 // This is "the Anchor's bargain", or "the Swan's and the Feathers' bargains".
 pub fn bargains_of(inns: [Inn]) -> Text {
-  owners = inns.map(inn => the_inn(inn) + if inn.sign.ends_with("s") { "'" } else { "'s" })
+  owners = inns.map(inn => "the {possessive(inn)}")
   "{listed(owners)} {if inns.size == 1 { "bargain" } else { "bargains" }}"
 }
 
@@ -34,6 +39,21 @@ pub fn inn_title(inn: Inn) -> Text { "The {inn.sign}, {inn.town.title}" }
 pub fn wants(terms: Terms) -> Text {
   birds = "{geese(terms.geese)} of {weight(terms.inn.least_ounces())} or more"
   "{birds}, by day {terms.inn.last_day}, at {price_a_pound(terms.rate())}"
+}
+
+// This is none while the bargain is open.
+pub fn ending_of_bargain(bargain: Bargain) -> Text? {
+  (inn, pledge) = (bargain.terms.inn, money(bargain.terms.pledge()))
+  subject = "The {possessive(inn)} bargain"
+  why = match bargain.outcome {
+    :open => return none
+    :kept => return "{subject} was kept, and the pledge of {pledge} came back."
+    :lost(:out_of_reach) => "the flock took a way that doesn't lead to {inn.town.title}"
+    :lost(:too_late) => "the geese weren't delivered by day {inn.last_day}"
+    :lost(:too_few_geese) => "fewer than {geese(bargain.terms.geese)} were left"
+  }
+
+  "{subject} was lost, since {why}. The inn kept the pledge of {pledge}."
 }
 
 pub fn account_of(day: Day) -> Text {

@@ -2,9 +2,11 @@
 import crc
 import storage
 import widgets/toasts
+import ./prose { ending_of_bargain }
 import ./rules/country { Way }
 import ./rules/drove { Drove, Step }
 import ./rules/game { Game, Move }
+import ./rules/inns { Terms }
 import ./rules/order { Order, suggested_order }
 
 const save_key = "geese-to-market"
@@ -82,13 +84,26 @@ pub fn go_home_from(seen: Game) {
 
 // Returns whether the step was taken.
 pub fn take_step(step: Step) -> ignorable Bool {
+  were_open = @drove?.open_bargains() else []
   if not play(:on_the_road(step)) { return false }
+  tell_of_losses(were_open)
   if step is :walk(_) {
     forget_choices()
     march()
   }
 
   true
+}
+
+// On a phone, the list of bargains may be out of sight.
+fn tell_of_losses(were_open: [Terms]) {
+  for bargain in @drove?.bargains else [] {
+    if bargain.outcome is :lost(_)
+        and were_open.has(bargain.terms)
+        and ending_of_bargain(bargain) is some(news) {
+      toasts.show(news, kind: :warning, duration: 8s)
+    }
+  }
 }
 
 // Takes a step that the player agreed to a while ago, unless the drove has changed since.

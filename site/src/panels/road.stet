@@ -2,6 +2,7 @@
 import ../prose { account_of, way_title }
 import ../rules/drove { Drove }
 import ../session
+import ./bargains { Bargains }
 import ./calendar { Calendar }
 import ./offers { Offer, offers }
 import ./straggler { Straggler }
@@ -34,6 +35,7 @@ pub view Road(drove: Drove) {
     <div class="offers">
       for offer in offers(drove, session.way_ahead) { <OfferButton offer={offer}/> }
     </div>
+    <Bargains drove={drove}/>
     <Straggler drove={drove}/>
   </div>
 }

@@ -31,6 +31,10 @@ pub fn Trail.traveled(self) -> Int { @ways.sum(way => way.length()) - @to_go }
 pub fn Trail.distance_to_fair(self) -> Int { @to_go + @next_stop().distance_to_fair() }
 pub fn Trail.can_take(self, way: Way) -> Bool { @way() == way or @place() == way.from }
 
+pub fn Trail.distance_to(self, goal: Place) -> Int? {
+  @to_go + (try @next_stop().distance_to(goal))
+}
+
 pub fn Trail.buyer(self) -> Buyer {
   // Each place has its buyer, and between them there's only a cottager.
   claim result == if @to_go > 0 { Buyer.cottager } else { (@ways.last()?.to else home).buyer }
