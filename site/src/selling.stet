@@ -1,26 +1,53 @@
 // A sale can't be undone, so the player sees what it gives up before agreeing to it.
 import widgets/dialog
 import ./names { goose_name }
-import ./prose { bargains_of, geese }
+import ./prose { bargains_of, geese, listed, the_inn }
 import ./rules/country { Buyer }
 import ./rules/drove { Drove }
-import ./rules/inns { Inn }
+import ./rules/inns { Inn, Terms }
 import ./rules/measures { money, price_a_pound }
 import ./session
 
 // Returns whether the birds were sold.
 pub fn ask_to_sell(take drove: Drove, take ids: List<Int>) -> ignorable Bool {
   who = if ids is [only] { goose_name(only) } else { geese(ids.size) }
-  is_agreed =
-    await dialog.confirm("Sell {who}?", detail: terms(drove, ids), accept: "Sell", decline: "Keep")
+  is_agreed = await dialog.confirm(
+    "Sell {who}?",
+    detail: sale_quote(drove, ids),
+    accept: "Sell",
+    decline: "Keep",
+  )
 
   is_agreed and session.take_step_from(drove, :sell(ids))
 }
 
-fn terms(drove: Drove, ids: [Int]) -> Text {
+pub fn ask_to_deliver(take drove: Drove, terms: Terms, take ids: List<Int>) {
+  is_agreed = await dialog.confirm(
+    "Deliver {geese(ids.size)} to {the_inn(terms.inn)}?",
+    detail: delivery_quote(drove, terms, ids),
+    accept: "Hand them over",
+    decline: "Keep",
+  )
+
+  if is_agreed { _ = session.take_step_from(drove, :deliver(terms.inn, ids)) }
+}
+
+pub fn takings(drove: Drove, ids: [Int], buyer: Buyer) -> Int {
+  ids.sum(id => drove.flock.birds[id].goose.worth(buyer.rate()))
+}
+
+fn delivery_quote(drove: Drove, terms: Terms, ids: [Int]) -> Text {
+  buyer = Buyer.inn(terms)
+  var text =
+    "{buyer.title()} gives {money(takings(drove, ids, buyer))} for {listed(ids.map(goose_name))},"
+  text += " at {price_a_pound(buyer.rate())}, and returns your pledge of {money(terms.pledge())}."
+  text
+    + warnings(drove, ids.size, drove.inns_left_short_by(ids.size).filter(inn => inn != terms.inn))
+}
+
+fn sale_quote(drove: Drove, ids: [Int]) -> Text {
   buyer = drove.trail.buyer()
-  here = ids.sum(id => drove.flock.birds[id].goose.worth(buyer.rate()))
-  at_fair = ids.sum(id => drove.flock.birds[id].goose.worth(Buyer.fair.rate()))
+  (here, at_fair) = (takings(drove, ids, buyer), takings(drove, ids, :fair))
 
   var text = "{buyer.title()} offers {money(here)}, at {price_a_pound(buyer.rate())}."
   text += " The fair would give {money(at_fair)} for that weight."

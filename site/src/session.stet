@@ -50,6 +50,9 @@ pub live order = @own_order else suggested_order(@game.purse())
 var chosen_way: Way? = none
 pub live way_ahead: Way? = if @drove?.trail.way() is some(way) { way } else { @chosen_way }
 
+// The birds in hand that are ticked in the flock book.
+pub var ticked: List<Int> = []
+
 fn new_game() -> Game { Game(u32(Random.below(1_000_000_000))) }
 
 fn forget_choices() {
@@ -58,6 +61,8 @@ fn forget_choices() {
 }
 
 pub fn choose(way: Way) { @chosen_way = way }
+
+pub fn tick(take birds: List<Int>) { @ticked = birds }
 
 pub fn change_order(changed: Order) { @own_order = changed }
 

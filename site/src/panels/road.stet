@@ -4,6 +4,7 @@ import ../rules/drove { Drove }
 import ../session
 import ./bargains { Bargains }
 import ./calendar { Calendar }
+import ./delivery { NextDelivery }
 import ./offers { Offer, offers }
 import ./straggler { Straggler }
 import ./ways { Crossroads, WayAhead }
@@ -36,6 +37,7 @@ pub view Road(drove: Drove) {
       for offer in offers(drove, session.way_ahead) { <OfferButton offer={offer}/> }
     </div>
     <Bargains drove={drove}/>
+    <NextDelivery drove={drove}/>
     <Straggler drove={drove}/>
   </div>
 }

@@ -1,0 +1,109 @@
+import test_tabs { BrowserTab, css, open_tab }
+import ../helpers { bargaining, figures, open_game, sound_geese, text_of, three_at_saltby, two_for }
+import ../rules/goose { Goose }
+
+with test_tabs
+
+fn save(tab: BrowserTab) -> Text {
+  tab.stored(:local, "geese-to-market") else panic("nothing was saved")
+}
+
+test "the ticked birds are delivered only if they're just what the inn wants" {
+  set_time_limit(120s)
+  tab = open_game(three_at_saltby())
+  before = save(tab)
+  for (name, reason) in [
+    ("Agnes", "The inn wants just 2 geese, and you've ticked 1 in the flock book."),
+    ("Clover", "You've ticked Clover, who is under 9 lb."),
+    ("Barnaby", "The inn wants just 2 geese, and you've ticked 3 in the flock book."),
+  ] {
+    tab.click("Select {name}")
+    expect text_of(tab, "#terms-deliver") == reason and tab.is_disabled("Deliver")
+    tab.press_in("Deliver", "enter")
+    expect tab.count(css("dialog")) == 0 and save(tab) == before
+  }
+
+  tab.click("Select Clover")
+  expect text_of(tab, "#terms-deliver") == "The 2 you ticked, for 15s 8d and the pledge."
+  for label in ["Deliver", "Hand them over"] { tab.click(label) }
+
+  expect figures(tab)[..5] == ["1", "£1 17s 8d", "1", "0", "2"]
+  expect tab.is_visible("Day 4 of 42") and tab.is_visible("0 of 2 seats")
+  expect text_of(tab, ".bargains")
+    == "The Anchor's bargain was kept, and the pledge of 2s came back."
+  expect tab.count(css(".books input:checked")) == 0 and not tab.is_visible("Deliver")
+
+  tab.click("Ledger")
+  expect tab.texts(css(".books tbody tr > :nth-child(2)"))[2..] == [
+    "Pledge paid to the Anchor",
+    "Sold Agnes to the Anchor, 11 lb 15 oz at 9d a lb",
+    "Sold Barnaby to the Anchor, 9 lb at 9d a lb",
+    "Pledge returned by the Anchor",
+  ]
+  expect tab.texts(css(".books tbody tr > :nth-child(4)"))[2..] == ["", "8s 11d", "6s 9d", "2s"]
+}
+
+test "with nothing ticked, the question names the sorest that will do, and the money" {
+  birds = [(159, 80), (160, 25), (176, 25), (160, 25), (208, 0)]
+  geese = birds.map(((ounces, soreness)) => Goose { breed: :white, ounces, soreness })
+  tab = open_game(bargaining(geese, [two_for(:swan, base_price: 8)], ways: [:long_drift]))
+  tab.click("Deliver")
+  expect tab.is_visible("Deliver 2 geese to the Swan?")
+  expect text_of(tab, "dialog p")
+    == "The Swan gives 14s for Barnaby and Clover, at 8d a lb, and returns your pledge of 2s."
+  tab.click("Hand them over")
+  expect figures(tab)[1] == "£1 16s"
+}
+
+test "Deliver says why it can't be done outside the town, or with too few that are heavy enough" {
+  geese = [200, 143].map(ounces => Goose { breed: :white, ounces })
+  (to_go, reason) = each(
+    (1, "Only at the Anchor, in Saltby."),
+    (0, "The inn wants 2 geese of 9 lb or more, and you have 1."),
+  )
+
+  tab = open_game(bargaining(geese, [two_for(:anchor)], ways: [:fen_causeway], to_go: to_go))
+  expect text_of(tab, "#terms-deliver") == reason and tab.is_disabled("Deliver")
+}
+
+fn open_four_at_saltby() -> BrowserTab {
+  open_game(bargaining(sound_geese(4), [two_for(:anchor), two_for(:swan)], ways: [:fen_causeway]))
+}
+
+test "a delivery warns if it would lose another bargain, and declining changes nothing" {
+  set_time_limit(120s)
+  tab = open_four_at_saltby()
+  tab.click("Deliver")
+  expect text_of(tab, "dialog p").ends_with("returns your pledge of 2s.")
+  for label in ["Keep", "Sell for 3s 4d"] { tab.click(label) }
+
+  expect text_of(tab, "dialog p").ends_with("for that weight.")
+  tab.click("Sell")
+  expect tab.count(css(".standing")) == 2
+
+  before = save(tab)
+  tab.click("Deliver")
+  expect text_of(tab, "dialog p")
+    .ends_with("This loses the Swan's bargain, since too few geese would be left.")
+  tab.click("Keep")
+  expect save(tab) == before
+
+  for label in ["Deliver", "Hand them over"] { tab.click(label) }
+
+  expect tab.texts(css(".bargains li")) == [
+    "The Anchor's bargain was kept, and the pledge of 2s came back.",
+    "The Swan's bargain was lost, since fewer than 2 geese were left. The inn kept the pledge of 2s.",
+  ]
+}
+
+test "a yes to a delivery is refused if another tab has rested, or delivered first" {
+  set_time_limit(120s)
+  tab = open_four_at_saltby()
+  tab.click("Deliver")
+  other = open_tab("/")
+  for label in each("Rest", "Deliver,Hand them over").split(',') { other.click(label) }
+
+  before = save(other)
+  tab.click("Hand them over")
+  expect tab.is_visible("That can't be done any more.") and save(tab) == before
+}
