@@ -47,6 +47,21 @@ test "a save whose diary names a bird that was never bought isn't believed" {
   }
 }
 
+test "a save from before the inns shows three offers at home, and no bargains in past years" {
+  past = `[{"geese":16,"sold_at_fair":16,"opening":720,"closing":1391}]`
+  stage = `{"at_home":{"purse":1391,"land":{"grazed":[]}}}`
+  tab = open_tab("/")
+  tab.store(
+    :local,
+    "geese-to-market",
+    `{"seed":1,"past":` + past + `,"stage":` + stage + `,"boy_loads_cart":true}`,
+  )
+  tab.reload()
+  tab.click("Years")
+  expect tab.texts(css(".inn-offer span")) == ["Pledge 10s", "Pledge 10s", "Pledge 10s"]
+  expect text_of(tab, ".books tbody td") == "1 | 16 | 16 | £2 15s 11d | £5 15s 11d | None taken"
+}
+
 test "the largest flock can be driven all the way to the fair" {
   set_time_limit(480s)
   tab = open_game(Game.at_stage(1, :at_home(Homestead { purse: 4800, land: Countryside() })))

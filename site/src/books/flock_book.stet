@@ -88,7 +88,7 @@ pub view FlockBook(drove: Drove) {
     selectable: not drove.is_over(),
   )
   live ticked = @table.selected_rows().map(row => row.id).filter(id => drove.flock.has_in_hand(id))
-  live deliveries = drove.bargains.count(bargain => bargain.outcome == :kept)
+  live deliveries = drove.bargains_kept()
 
   // Deliver is with the road's buttons, and offers the birds that are ticked here.
   task share_ticks {

@@ -4,7 +4,15 @@ import extra/data_table { column }
 import ../rules/game { Season }
 import ../rules/measures { money }
 
-data YearRow { year: Int, geese: Int, sold_at_fair: Int, profit: Int, purse: Int }
+data YearRow {
+  year: Int,
+  geese: Int,
+  sold_at_fair: Int,
+  profit: Int,
+  purse: Int,
+  bargains_kept: Int,
+  bargains_taken: Int,
+}
 
 pub YearRow is fields.Fields
 
@@ -15,6 +23,8 @@ fn row_of(year: Int, season: Season) -> YearRow {
     sold_at_fair: season.sold_at_fair,
     profit: season.closing - season.opening,
     purse: season.closing,
+    bargains_kept: season.bargains_kept,
+    bargains_taken: season.bargains_taken,
   }
 }
 
@@ -26,6 +36,7 @@ pub view YearBook(seasons: List<Season>) {
     column("sold_at_fair", "Reached the fair", width: 170, numeric: true),
     column("profit", "Profit", numeric: true),
     column("purse", "Purse", numeric: true),
+    column("bargains_kept", "Bargains kept", width: 160, numeric: true),
   ]
   live table = data_table.table(@rows, row => "{row.year}", @columns, is_paged: false)
 
@@ -42,6 +53,8 @@ pub view YearBook(seasons: List<Season>) {
           {money(row.profit)}
         </span>
         "purse" => "{money(row.purse)}"
+        "bargains_kept" if row.bargains_taken == 0 => "None taken"
+        "bargains_kept" => "{row.bargains_kept} of {row.bargains_taken}"
         else => "{@table.cell_text(row, field)}"
       }
     }

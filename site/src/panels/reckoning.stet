@@ -8,6 +8,7 @@ import ../rules/game { Game, price_of_a_farm }
 import ../rules/ledger { Heading, Ledger }
 import ../rules/measures { miles, money, price_a_pound, weight }
 import ../session
+import ./bargains { Bargains }
 import ./gauge { Gauge }
 
 pub view Reckoning(drove: Drove) {
@@ -17,6 +18,7 @@ pub view Reckoning(drove: Drove) {
     <hgroup role="status"><h2>{@ending.0}</h2><p class="news">{@ending.1}</p></hgroup>
     <p class="rounding">"Each bird is priced alone, and rounded down to the penny."</p>
     <Accounts ledger={drove.flock.ledger}/>
+    <Bargains drove={drove}/>
     <p class="legacy">{legacy(drove)}</p>
     <Savings/>
     <button class="primary onward" on.click={await ask_to_go_home(session.game)}>

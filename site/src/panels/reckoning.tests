@@ -1,6 +1,9 @@
 import json
 import test_tabs { BrowserTab, css, open_tab }
-import ../helpers { a_score_of_greys, choose, figures, game_of, open_game, text_of, walk_to }
+import ../helpers {
+  a_score_of_greys, bargaining, choose, figures, game_of, open_game, sound_geese, text_of,
+  three_at_saltby, two_for, walk_to,
+}
 import ../rules/goose { Goose }
 
 with test_tabs
@@ -147,4 +150,36 @@ test "pressing Enter twice doesn't go home" {
   expect tab.is_focused("Stay")
   tab.press("enter")
   expect figures(tab)[0] == "1" and tab.is_focused("Go home for the winter")
+}
+
+test "the reckoning and the book of years show a bargain that was kept" {
+  set_time_limit(120s)
+  tab = open_game(three_at_saltby())
+  for label in ["Deliver", "Hand them over", "Sell for 2s 5d", "Sell", "Years"] { tab.click(label) }
+
+  expect tab.texts(css(".accounts dt"))[2..6]
+    == ["Pledges paid", "Pledges returned", "Sold to inns", "Sold along the way"]
+  expect text_of(tab, ".accounts dd") == "£1 8s | −6s | −2s | 2s | 15s 8d | 2s 5d | £2 1d"
+  expect text_of(tab, ".bargains")
+    == "The Anchor's bargain was kept, and the pledge of 2s came back."
+
+  for label in ["Go home for the winter", "Go home"] { tab.click(label) }
+
+  expect text_of(tab, ".books tbody td") == "1 | 3 | 0 | 12s 1d | £2 1d | 1 of 1"
+}
+
+test "the reckoning shows a lost bargain's pledge as paid and not returned" {
+  var game = bargaining(sound_geese(2), [two_for(:anchor), two_for(:swan)], days_spent: 3)
+  expect game.play(:on_the_road(:rest)) and game.play(:on_the_road(:sell([0, 1])))
+  tab = open_game(game)
+  expect text_of(tab, ".accounts dt")
+    == "Purse at the start | Geese bought | Pledges paid | Sold along the way | Purse now, down 3s 4d"
+  expect text_of(tab, ".accounts dd") == "£1 8s | −4s | −4s | 4s 8d | £1 4s 8d"
+  expect tab.texts(css(".bargains li")) == [
+    "The Anchor's bargain was lost, since the geese weren't delivered by day 4. The inn kept the pledge of 2s.",
+    "The Swan's bargain was lost, since fewer than 2 geese were left. The inn kept the pledge of 2s.",
+  ]
+
+  tab.click("Years")
+  expect text_of(tab, ".books tbody td:last-child") == "0 of 2"
 }

@@ -95,6 +95,8 @@ pub fn Drove.open_bargains(self) -> List<Terms> {
   @bargains.filter(bargain => bargain.is_open()).map(bargain => bargain.terms)
 }
 
+pub fn Drove.bargains_kept(self) -> Size { @bargains.count(bargain => bargain.outcome == :kept) }
+
 // The inns whose bargains would be lost by starting along this way.
 pub fn Drove.inns_missed_by(self, way: Way) -> List<Inn> {
   @open_bargains().map(terms => terms.inn).filter(inn => not way.to.leads_to(inn.town))

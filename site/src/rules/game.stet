@@ -18,7 +18,14 @@ pub data Homestead { purse: Size, land: Countryside }
 pub type Stage = at_home(Homestead) | away(Drove)
 
 // A finished year, with the purse before and after it.
-pub data Season { geese: Int, sold_at_fair: Int, opening: Int, closing: Int }
+pub data Season {
+  geese: Int,
+  sold_at_fair: Int,
+  opening: Int,
+  closing: Int,
+  bargains_taken: Int = 0,
+  bargains_kept: Int = 0,
+}
 
 pub type Move = set_out(Order) | on_the_road(Step) | let_boy_load_cart(Bool) | go_home
 
@@ -186,6 +193,8 @@ spec fn Season.is_true_of(self, drove: Drove) -> Bool {
   ledger = drove.flock.ledger
   @geese == drove.flock.birds.size
     and @opening == ledger.opening
+    and @bargains_taken == drove.bargains.size
+    and @bargains_kept == drove.bargains.count(bargain => bargain.outcome == :kept)
     and @closing - @opening == ledger.entries.sum(entry => entry.pence)
 }
 
@@ -248,6 +257,8 @@ fn season_of(drove: Drove) -> Season {
     sold_at_fair: drove.flock.birds.count(bird => bird.status is :sold(:fair, _)),
     opening: drove.flock.ledger.opening,
     closing: drove.flock.ledger.purse,
+    bargains_taken: drove.bargains.size,
+    bargains_kept: drove.bargains_kept(),
   }
 }
 

@@ -1,5 +1,6 @@
 // A save is tested against its types' claims as it's read, so a new claim could lock a player out.
 import json
+import ./country { Way }
 import ./drove { Day, March }
 import ./game { Game }
 
@@ -22,6 +23,18 @@ test "the riders in an old save lose weight from their next walk" {
   expect game.play(:on_the_road(:walk(:parsons_path)))
   :away(drove) = game.stage else panic("the drover is at home")
   expect drove.flock.geese_in_hand().map(goose => Int(goose.ounces)) == [139 - 1, 160 - 1, 215 - 2]
+}
+
+// The last version that had no inns ended with this purse too.
+test "an old save on the road has no bargains, and the same moves end it with the same purse" {
+  var game = json.decode<Game>(second_year)
+  route: List<Way> = [:parsons_path, :otterford_road, :mill_path, :tollerton_road, :kings_road]
+  for way in route {
+    while game.play(:on_the_road(:walk(way))) {}
+  }
+
+  expect game.play(:go_home) and game.purse() == 1384
+  expect game.past.map(season => season.bargains_taken) == [0, 0]
 }
 
 // Whether the save is still read once each of these pieces of it has been replaced.
