@@ -32,3 +32,14 @@ test "a way's days go by the straggler's pace, and then by what's left of it" {
   tab.click("Walk")
   expect text_of(tab, ".ways small:nth-of-type(2)") == "1 day at today's pace"
 }
+
+test "the buttons stay put when the flock sets off, unless a card had a warning" {
+  set_time_limit(120s)
+  width = each(360, 480, 768, 1100, 1400)
+  tab = open_game(game_of(sound_geese(2)))
+  tab.resize(width, 900)
+  choose(tab, "Fields to Thorney")
+  height = tab.bounding_box(css(".ways")).height
+  tab.click("Walk")
+  expect (tab.bounding_box(css(".ways")).height - height).abs() < 0.5
+}
