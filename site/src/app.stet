@@ -35,6 +35,8 @@ view Page() {
     :away(drove) => tableau_of(drove)
   }
 
+  live bargains = session.drove?.open_bargains() else session.game.offers()
+
   <div class="game" on.keydown={keys.press(event)}>
     <Masthead/>
     <main>
@@ -62,6 +64,7 @@ view Page() {
           trail={@tableau.trail}
           open_ways={session.drove?.open_ways() else []}
           chosen={session.way_ahead}
+          inns={@bargains.map(terms => terms.inn)}
           on.choose={session.choose(value)}
         />
       </div>

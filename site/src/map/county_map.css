@@ -1,4 +1,4 @@
-.county { --paper: #f9f0d6; display: grid; align-content: center; border: 1px solid var(--border); border-radius: 12px; background: var(--paper); overflow: hidden; }
+.county { --paper: #f9f0d6; display: grid; align-content: start; border: 1px solid var(--border); border-radius: 12px; background: var(--paper); overflow: hidden; }
 .map { display: block; width: 100%; background: var(--paper); }
 .map text { text-anchor: middle; paint-order: stroke; stroke: var(--paper); stroke-width: 3.5; stroke-linejoin: round; }
 
@@ -19,6 +19,13 @@
 .grain { fill: var(--heart); }
 .furrows { stroke: rgb(90 60 10 / 0.18); stroke-dasharray: 1 4; }
 .patch text { fill: #6b5a1c; font-size: 12px; font-style: italic; }
+/* This name grows to the left, away from Thorney's. */
+.patch.parsons_piece text { text-anchor: end; }
+
+.inn { pointer-events: none; }
+.bracket { stroke: var(--inn); stroke-width: 2; }
+.sign circle { fill: var(--inn); stroke: var(--paper); stroke-width: 1.5; }
+.sign path { fill: #fffaf0; fill-rule: evenodd; }
 
 .place path { fill: #4a3826; stroke: var(--paper); stroke-width: 1.5; }
 .place circle { fill: #fffaf0; stroke: #4a3826; stroke-width: 2; }

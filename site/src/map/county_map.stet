@@ -4,17 +4,19 @@ import extra/zoomable { Zoomable }
 import ../prose { way_title }
 import ../rules/country { Buyer, Place, Surface, Way }
 import ../rules/fields { Countryside, Field }
+import ../rules/inns { Inn }
 import ../rules/measures { miles, price_a_pound, weight }
 import ../rules/trail { Trail }
-import ./geography { end_of, midpoint, path_along, path_of, point_of }
+import ./geography { end_of, midpoint, path_along, path_of, point_of, sign_offset }
 import ./ornaments { Ornaments }
 
-// The ways in `open_ways` can be picked, and `chosen` is lit up.
+// The ways in `open_ways` can be picked, and `chosen` is lit up. The `inns` have their signs out.
 pub view CountyMap(
   land: Countryside,
   trail: Trail,
   open_ways: List<Way>,
   chosen: Way?,
+  inns: List<Inn>,
   on.choose: Way,
 ) {
   live flock_at = end_of(trail)
@@ -38,6 +40,7 @@ pub view CountyMap(
             on.choose={on.choose(way)}
           />
         }
+        for inn in inns { <InnMark inn={inn}/> }
         for place in Place.all { <Marker place={place}/> }
         <g class="pin sliding" style.transform="translate({@flock_at.x}px, {@flock_at.y}px)">
           <path d="M0 0l-9-13a14 14 0 1 1 18 0z"/>
@@ -45,7 +48,7 @@ pub view CountyMap(
         </g>
       </svg>
     </Zoomable>
-    <Legend/>
+    <Legend has_inns={not inns.is_empty()}/>
   </section>
 }
 
@@ -85,7 +88,10 @@ view Patch(field: Field) {
     <rect class="earth" width={@width} height={@height} rx="3"/>
     <rect class="grain" width={@width * field.left() / field.grain()} height={@height} rx="3"/>
     <path class="furrows" d="M3 {@height / 2}h{@width - 5}" stroke-width={@height - 4}/>
-    <text x={@width / 2} y={if @middle.y > 250 { @height + 13 } else { -5 }}>
+    <text
+      x={if field.farm == :parsons_piece { @width } else { @width / 2 }}
+      y={if @middle.y > 250 { @height + 13 } else { -5 }}
+    >
       {field.farm.title}
       if field.heart != :fair { ", {field.heart.name}" }
     </text>
@@ -112,7 +118,22 @@ view Marker(place: Place) {
   </g>
 }
 
-view Legend() {
+view InnMark(inn: Inn) {
+  live at = point_of(inn.town)
+  live offset = sign_offset(inn)
+
+  <g class="inn {inn.name}" transform="translate({@at.x} {@at.y})">
+    <path class="bracket" d="M0 0L{@offset.0} {@offset.1}"/>
+    <g class="sign" transform="translate({@offset.0} {@offset.1})"><Tankard/></g>
+  </g>
+}
+
+view Tankard() {
+  <circle r="13"/>
+  <path d="M-7-7h10v3h5v8h-5v3h-10zM3-2v4h3v-4z"/>
+}
+
+view Legend(has_inns: Bool) {
   <ul class="legend">
     for surface in Surface.all {
       <li>
@@ -133,6 +154,12 @@ view Legend() {
       </svg>
       "Town, {price_a_pound(Buyer.poulterer.rate())}, with tar"
     </li>
+    if has_inns {
+      <li>
+        <svg class="sign" viewBox="-24 -14 38 28" aria-hidden="true"><Tankard/></svg>
+        "Inn's bargain"
+      </li>
+    }
     <li>"Numbers are miles"</li>
   </ul>
 }

@@ -1,5 +1,11 @@
-import test_tabs { css }
-import ../helpers { a_score_of_greys, choose, open_game, text_of, walk_to }
+import json
+import test_tabs { BrowserTab, css }
+import ../helpers {
+  a_score_of_greys, bargaining, choose, game_offering, open_game, sound_geese, text_of, two_for,
+  walk_to,
+}
+import ../rules/fields { Farm, Heart }
+import ../rules/game { Game }
 
 with test_tabs
 
@@ -42,4 +48,48 @@ test "a field on the map is eaten away as it's grazed" {
 test "the legend says what villages and towns pay" {
   legend = open_game(a_score_of_greys()).texts(css(".legend li"))
   expect legend.has("Village, 2¼d a lb") and legend.has("Town, 3¼d a lb, with tar")
+}
+
+fn marked(tab: BrowserTab) -> List<Inn> {
+  Inn.all.filter(inn => tab.count(css(".inn.{inn.name}")) == 1)
+}
+
+test "the offers are marked at home, and on the road just the bargains that are still open" {
+  tab = open_game(game_offering([:anchor, :swan, :george]))
+  expect marked(tab) == [:anchor, :swan, :george]
+  expect tab.attribute(css(".inn.anchor"), "transform") == "translate(176 318)"
+
+  for label in ["The Anchor, Saltby", "The Swan, Otterford"] { choose(tab, label) }
+
+  tab.click("Buy 16 geese")
+  expect marked(tab) == [:anchor, :swan]
+  choose(tab, "Lane to Otterford")
+  tab.click("Walk")
+  expect marked(tab) == [:swan]
+}
+
+// A field's name is longer when it has its grade after it.
+test "no inn's sign covers a name or a number, and no two of those touch" {
+  set_time_limit(240s)
+  all_six = json.encode(bargaining(sound_geese(2), Inn.all.map(inn => two_for(inn))))
+  tab = open_game(Game(1))
+  for heart in Heart.all {
+    grazed = json.encode(Farm.all.map(farm => (farm, Field { farm, heart })))
+    tab.store(:local, "geese-to-market", all_six.replace(`"grazed":[]`, `"grazed":` + grazed))
+    expect tab.count(css(".patch.heart-{heart.name}")) == 8 and marked(tab).size == 6
+    for width in [360, 1400] {
+      tab.resize(width, 900)
+      boxes = tab.bounding_boxes(
+        css(".map .sign, .map .pin, .map .place text, .map .patch text, .map .route text")
+      )
+      for later, one in boxes {
+        for other in boxes[..later] {
+          expect one.x >= other.x + other.width
+            or other.x >= one.x + one.width
+            or one.y >= other.y + other.height
+            or other.y >= one.y + one.height
+        }
+      }
+    }
+  }
 }

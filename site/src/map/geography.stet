@@ -1,5 +1,6 @@
 // Where places and ways lie on the map, which is 820 by 450.
 import ../rules/country { Place, Way }
+import ../rules/inns { Inn }
 import ../rules/trail { Trail }
 
 pub data Point { x: Int, y: Int }
@@ -25,6 +26,16 @@ table coordinates(place: Place) -> (Int, Int) {
 pub fn point_of(place: Place) -> Point {
   (x, y) = coordinates(place)
   Point { x, y }
+}
+
+// How far an inn's sign hangs from its town, to be clear of the names and of the flock's pin.
+pub table sign_offset(inn: Inn) -> (Int, Int) {
+  :anchor     => (-36, 4)
+  :swan       => (25, -38)
+  :feathers   => (-30, -20)
+  :wheatsheaf => (-30, -18)
+  :george     => (27, -36)
+  :barley_mow => (-46, 3)
 }
 
 // How far a way bows to the right of a straight line, in hundredths of its length.

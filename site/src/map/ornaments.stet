@@ -1,7 +1,7 @@
 // The river, fens, hills and woods of the map. They have no effect on the game.
 
 const reeds: List<(Int, Int)> = [
-  (30, 170), (62, 316), (28, 352), (96, 372), (54, 404), (140, 418), (22, 296),
+  (30, 146), (62, 316), (28, 352), (96, 372), (54, 404), (140, 418), (22, 296),
 ]
 
 const hills: List<(Int, Int)> = [(446, 44), (476, 34), (432, 176), (560, 138), (206, 46), (236, 34)]
