@@ -84,6 +84,12 @@ test "the advice says that riders lose weight too" {
   expect tab.has_text(css("dialog"), "Riders in the cart lose weight too")
 }
 
+test "the advice explains bargains" {
+  tab = open_tab("/")
+  tab.click("How to play")
+  expect tab.has_text(css("dialog"), "for a pledge of a shilling a goose")
+}
+
 test "the page fits a phone, at home and on the road" {
   tab = open_tab("/")
   tab.resize(360, 740)

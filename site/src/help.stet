@@ -25,6 +25,13 @@ pub view Help(on.close) {
       "the cart, where they mend. When it's full, rest a day or sell one cheap."
     </p>
     <p>
+      <strong>"The inns outbid the fair. "</strong>
+      "Each year, three offer a bargain, which you take as you buy the flock, for a pledge of a shilling a goose. "
+      "Reach the inn's town by its last day's walk, and Deliver just the number that it wants, none under its weight. "
+      "That's the birds you've ticked, or else the sorest that will do. The inn pays by weight and returns the pledge. "
+      "It keeps the pledge if you're late, take a way that can't lead there, or have too few geese left."
+    </p>
+    <p>
       <strong>"The land remembers. "</strong>
       "Take up to half of a field's grain, and it's richer next year. Take more, and it's poorer. "
       "Come home with {money(price_of_a_farm)}, and you can have a farm of your own."
