@@ -53,6 +53,10 @@ test "with nothing ticked, the question names the sorest that will do, and the m
     == "The Swan gives 14s for Barnaby and Clover, at 8d a lb, and returns your pledge of 2s."
   tab.click("Hand them over")
   expect figures(tab)[1] == "£1 16s"
+
+  // The button has gone, and the keys still work.
+  tab.press("r")
+  expect tab.is_visible("Day 2 of 42")
 }
 
 test "Deliver says why it can't be done outside the town, or with too few that are heavy enough" {
@@ -106,4 +110,13 @@ test "a yes to a delivery is refused if another tab has rested, or delivered fir
   before = save(other)
   tab.click("Hand them over")
   expect tab.is_visible("That can't be done any more.") and save(tab) == before
+}
+
+test "three bargains fit a phone, with Deliver just below the day's other buttons" {
+  bargains = [two_for(:anchor), two_for(:swan), two_for(:barley_mow)]
+  tab = open_game(bargaining(sound_geese(4), bargains, ways: [:fen_causeway]))
+  tab.resize(360, 740)
+  expect not tab.overflows_horizontally(css("html"))
+    and not tab.overflows_horizontally(css(".panel"))
+  expect tab.bounding_box("Deliver").y - tab.bounding_box("Walk").y < 100.0
 }

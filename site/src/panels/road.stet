@@ -36,8 +36,8 @@ pub view Road(drove: Drove) {
     <div class="offers">
       for offer in offers(drove, session.way_ahead) { <OfferButton offer={offer}/> }
     </div>
-    <Bargains drove={drove}/>
     <NextDelivery drove={drove}/>
+    <Bargains drove={drove}/>
     <Straggler drove={drove}/>
   </div>
 }
