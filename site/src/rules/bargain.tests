@@ -1,9 +1,13 @@
+import json
+import random
 import ../helpers {
   bargaining, drove_in, game_offering, sound_geese, terms_from, three_at_saltby, two_for,
 }
-import ./drove { Step }
+import ./country { Place, Way }
+import ./drove { Drove, Step }
 import ./game { Game }
 import ./goose { Breed, Goose }
+import ./inns { Inn }
 import ./ledger { Heading }
 import ./order { Order }
 
@@ -151,4 +155,95 @@ test "the sorest that are heavy enough are offered, then the heavier, then the f
   expect flock.sorest_for(two_for(:barley_mow)) == [4]
   flock.sell(2, 1, :higgler)
   expect flock.sorest_for(two_for(:swan)) == [1, 3]
+}
+
+fn can_reach(start: Place, town: Place) -> Bool {
+  start == town or Way.all.any(way => way.from == start and can_reach(way.to, town))
+}
+
+// What the rules say becomes of an open bargain, worked out from the step and not by `loss_of`.
+fn fate_of(terms: Terms, before: Drove, step: Step, now: Drove) -> Outcome {
+  inn = terms.inn
+  if step is :deliver(to, _) and to == inn { return :kept }
+  if step is :walk(way) and not can_reach(way.to, inn.town) { return :lost(:out_of_reach) }
+  if step is :walk(_) | :graze | :rest {
+    ended = before.today()
+    is_outside = now.trail.place() != inn.town
+    if (ended == inn.last_day and is_outside) or ended == inn.last_day + 1 {
+      return :lost(:too_late)
+    }
+  }
+
+  if now.flock.walking() + now.flock.riding() < terms.geese { :lost(:too_few_geese) } else { :open }
+}
+
+// A drover who mostly makes for the next inn, and now and then dawdles, sells or strays.
+fn next_step(drove: Drove, edit rng: random.Rng) -> Step {
+  open = drove.open_bargains()
+  ways = Way.all.filter(way => drove.trail.can_take(way))
+  if rng.below(10) == 0 {
+    return :sell(rng.sample(List.filled_by(drove.flock.birds.size, id => id), rng.between(1, 4)))
+  }
+
+  next = open.first() else return :walk(rng.choice(ways) else panic("no way on"))
+  if drove.trail.place() == next.inn.town and rng.below(4) > 0 {
+    return :deliver(next.inn, drove.flock.sorest_for(next))
+  }
+
+  nearest = ways.min_by(way => way.length() + (way.to.distance_to(next.inn.town) else 9999))
+  match rng.below(12) {
+    0..=2 => :rest
+    3 => :graze
+    4 => :walk(rng.choice(ways) else panic("no way on"))
+    else => :walk(nearest else panic("no way on"))
+  }
+}
+
+// Plays a year, comparing each step with `fate_of` and with its warning. Returns how the bargains
+// ended.
+fn play_at_random(seed: u32) -> List<Outcome> {
+  var game = Game(seed), rng = random.new(seed)
+  while not game.play(
+    :set_out(
+      whites(12, rng.sample(game.offers(), rng.between(1, 2)).sorted_by(terms => Int(terms.inn)))
+    )
+  ) {}
+  expect game.play(:let_boy_load_cart(true))
+
+  while not drove_in(game).is_over() {
+    before = drove_in(game)
+    step = next_step(before, edit rng)
+    if not game.play(:on_the_road(step)) { continue }
+
+    now = drove_in(game)
+    warned = match step {
+      :walk(way) => before.inns_missed_by(way)
+      :sell(ids) => before.inns_left_short_by(ids.size)
+      :deliver(inn, ids) => before.inns_left_short_by(ids.size).filter(other => other != inn)
+      else => []
+    }
+
+    for index, was in before.bargains {
+      outcome = now.bargains[index].outcome
+      expect outcome
+        == if was.is_open() { fate_of(was.terms, before, step, now) } else { was.outcome }
+      expect warned.has(was.terms.inn)
+        == (was.is_open() and outcome is :lost(:out_of_reach | :too_few_geese))
+    }
+  }
+
+  drove = drove_in(game)
+  expect drove.flock.ledger.total(:pledges_paid) == -72 * drove.bargains.size
+  expect drove.flock.ledger.total(:pledges_returned) == 72 * drove.bargains_kept()
+  expect drove.flock.birds.count(bird => bird.status is :sold(:inn(_), _))
+    == 6 * drove.bargains_kept()
+  expect json.decode<Game>(json.encode(game)) == game
+  drove.bargains.map(bargain => bargain.outcome)
+}
+
+test "over random droves, bargains end in every way, as the rules and the warnings say" {
+  set_time_limit(120s)
+  endings = List.filled_by(400, seed => u32(seed)).flat_map(play_at_random)
+  kinds: List<Outcome> = [:kept, :lost(:out_of_reach), :lost(:too_late), :lost(:too_few_geese)]
+  expect kinds.all(kind => endings.count(ending => ending == kind) >= 20) and not endings.has(:open)
 }
