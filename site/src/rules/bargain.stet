@@ -1,6 +1,7 @@
 // An offer that the drover has taken, and what has become of it.
 import json { Json }
 import ./inns { Terms }
+import ./ledger { Entry }
 import ./trail { Trail }
 
 pub type Loss = out_of_reach | too_late | too_few_geese
@@ -14,6 +15,29 @@ pub Bargain is Json
 
 pub fn Bargain.is_open(self) -> Bool { @outcome is :open }
 
+// No inn has two bargains. Each has one pledge paid, and one returned just if it's kept. No other
+// pledge is in the ledger, and each is a shilling a goose.
+pub spec fn are_pledged(bargains: [Bargain], pledges: [Entry]) -> Bool {
+  opaque
+  are_distinct = every later in 0..bargains.size {
+    every earlier in 0..later { bargains[earlier].terms.inn != bargains[later].terms.inn }
+  }
+
+  are_entered = every bargain in bargains {
+    pledges.count(entry => entry.item == :expense(:pledge(bargain.terms.inn))) == 1
+      and pledges.count(entry => entry.item == :pledge_returned(bargain.terms.inn))
+        == if bargain.outcome == :kept { 1 } else { 0 }
+  }
+
+  are_distinct and are_entered and every entry in pledges {
+    any bargain in bargains {
+      (inn, pence) = (bargain.terms.inn, bargain.terms.geese * 12)
+      (entry.item == :expense(:pledge(inn)) and entry.pence == -pence)
+        or (entry.item == :pledge_returned(inn) and entry.pence == pence)
+    }
+  }
+}
+
 // Why these terms can no longer be met, if they can't. A flock takes its way in the morning, so
 // that's the reason given if the same day's end would have been another.
 pub fn loss_of(terms: Terms, trail: Trail, days_spent: Int, in_hand: Int) -> Loss? {
@@ -26,9 +50,51 @@ pub fn loss_of(terms: Terms, trail: Trail, days_spent: Int, in_hand: Int) -> Los
 
 // Marks each open bargain that can no longer be kept.
 pub fn note_losses(edit bargains: List<Bargain>, trail: Trail, days_spent: Int, in_hand: Int) {
+  claim bargains.size == old bargains.size
+  claim every index, was in old bargains {
+    bargains[index]
+      == if was.is_open() and loss_of(was.terms, trail, days_spent, in_hand) is some(loss) {
+        Bargain { ..was, outcome: :lost(loss) }
+      } else {
+        was
+      }
+  }
+
   for edit bargain in bargains {
     if bargain.is_open() and loss_of(bargain.terms, trail, days_spent, in_hand) is some(loss) {
       bargain.outcome = :lost(loss)
     }
+  }
+}
+
+pub proof fn taking_pays_once(bargains: [Bargain], pledges: [Entry], taken: Bargain, paid: Entry) {
+  require are_pledged(bargains, pledges), taken.outcome == :open
+  require every bargain in bargains { bargain.terms.inn != taken.terms.inn }
+  require paid.item == :expense(:pledge(taken.terms.inn)), paid.pence == -taken.terms.geese * 12
+  claim are_pledged(bargains + [taken], pledges + [paid])
+
+  unfold are_pledged(bargains, pledges)
+  prove every entry in pledges {
+    entry.item != :expense(:pledge(taken.terms.inn))
+      and entry.item != :pledge_returned(taken.terms.inn)
+  }
+}
+
+pub proof fn keeping_repays_once(
+  before: [Bargain],
+  after: [Bargain],
+  pledges: [Entry],
+  kept: Int,
+  repaid: Entry,
+) {
+  require are_pledged(before, pledges), 0 <= kept < before.size, before[kept].outcome == :open
+  require after == before.with_item_at(kept, Bargain { ..before[kept], outcome: :kept })
+  require repaid.item == :pledge_returned(before[kept].terms.inn)
+  require repaid.pence == before[kept].terms.geese * 12
+  claim are_pledged(after, pledges + [repaid])
+
+  unfold are_pledged(before, pledges)
+  prove every index, bargain in before {
+    index == kept or bargain.terms.inn != before[kept].terms.inn
   }
 }

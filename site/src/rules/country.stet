@@ -108,6 +108,14 @@ claim every buyer: Buyer {
   }
 }
 
+// A place leads to itself, and to just those that its ways lead to.
+claim every start: Place {
+  every goal: Place {
+    start.leads_to(goal)
+      == (start == goal or any way: Way { way.from == start and way.to.leads_to(goal) })
+  }
+}
+
 pub const toll_a_score = 12
 
 // In quarter miles.

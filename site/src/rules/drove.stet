@@ -1,11 +1,14 @@
 // One year's journey to the fair, a day at a time.
 import json { Json }
 import random
-import ./bargain { Bargain, note_losses }
+import ./bargain {
+  Bargain, are_pledged, loss_of, note_losses, keeping_repays_once, taking_pays_once,
+}
 import ./country { Way }
 import ./fields { Countryside, Farm, Field, farm_on }
 import ./flock { Flock }
 import ./inns { Inn, Terms }
+import ./ledger { Entry }
 import ./promises
 import ./trail { Trail }
 import ./weather { Going, Weather, days_to_fair, going_on, season_weather }
@@ -69,6 +72,15 @@ pub type Drove {
   claim @trail.is_at_fair() or every bird in @flock.birds { bird.status is not :sold(:fair, _) }
   // The diary names only birds that were bought.
   claim every day in @diary { day.fits_a_flock_of(@flock.birds.size) }
+  // A pledge is paid once, and has come back once just if its bargain is kept.
+  // allow(slow-guard): A year has three bargains at most, and two such entries for each.
+  claim are_pledged(@bargains, @flock.ledger.pledges())
+  // No bargain is left open that can't be kept.
+  claim every bargain in @bargains {
+    if bargain.is_open() {
+      loss_of(bargain.terms, @trail, @diary.size, @flock.in_hand()) is none
+    }
+  }
 
 pub March is Json
 pub Day is Json
@@ -76,19 +88,31 @@ pub Drove is Json
 
 pub fn Drove.new(seed: Int, take flock: Flock, take land: Countryside) -> Drove {
   proved require every bird in flock.birds { not bird.is_sold() }
+  proved require flock.ledger.pledges().is_empty()
 
   Drove { seed, weather: season_weather(seed), diary: [], trail: Trail(), flock, land }
 }
 
 // This is part of setting out, and no step on the road.
 pub fn Drove.take_bargain(edit self, terms: Terms) {
-  if @bargain_with(terms.inn) is not none { fail Obstacle.already_pledged }
+  proved require @diary.is_empty() and @trail.ways.is_empty() and terms.geese <= @flock.in_hand()
+  spec is_new = every bargain in old @bargains { bargain.terms.inn != terms.inn }
+  claim succeeds == (is_new and terms.pledge() <= old @flock.ledger.purse)
+  claim if succeeds {
+    @bargains == old @bargains + [Bargain { terms, outcome: :open }]
+  }
+
+  claim if succeeds {
+    @flock.ledger.purse == old @flock.ledger.purse - terms.pledge()
+  }
+
+  if @bargains.any(bargain => bargain.terms.inn == terms.inn) { fail Obstacle.already_pledged }
   @flock.pay(@today(), :pledge(terms.inn), terms.pledge())
   @bargains.push(Bargain { terms })
-}
 
-pub fn Drove.bargain_with(self, inn: Inn) -> Bargain? {
-  @bargains.first_where(bargain => bargain.terms.inn == inn)
+  spec paid = @flock.ledger.entries[@flock.ledger.entries.size - 1]
+  prove @flock.ledger.pledges() == old @flock.ledger.pledges() + [paid]
+  proof taking_pays_once(old @bargains, old @flock.ledger.pledges(), Bargain { terms }, paid)
 }
 
 pub fn Drove.open_bargains(self) -> List<Terms> {
@@ -177,6 +201,11 @@ pub fn Drove.walk(edit self, way: Way) {
   (going, march) = (@going(way), @march_on(way))
   wear_down(edit @flock, march, going)
   @end_day(:walked(march))
+
+  // These facts make the proof much quicker.
+  prove promises.settles_its_bargains(old self, :walk(way), self)
+  prove promises.pays_its_way(old self, :walk(way), self)
+  prove promises.sells_on_the_spot(old self, :walk(way), self)
 }
 
 fn wear_down(edit flock: Flock, march: March, going: Going) {
@@ -256,7 +285,10 @@ pub fn Drove.graze(edit self) {
   @land.glean(field.farm, eaten)
   @end_day(:grazed(field.farm, eaten))
 
-  // These two facts make the proof much quicker.
+  // These facts make the proof much quicker.
+  prove promises.settles_its_bargains(old self, :graze, self)
+  prove promises.pays_its_way(old self, :graze, self)
+  prove promises.sells_on_the_spot(old self, :graze, self)
   prove @flock.total_ounces() == old @flock.total_ounces() + eaten and eaten > 0
   prove every farm: Farm { (farm.way == field.farm.way) == (farm == field.farm) }
 }
@@ -298,6 +330,16 @@ fn Drove.end_day(edit self, day: Day) {
   claim day is :walked(_) or @trail == old @trail
   claim @flock.total_ounces() == old @flock.total_ounces()
   claim @flock.has_paid(0, old @flock, @diary.size)
+  claim @bargains.size == old @bargains.size and every index, was in old @bargains {
+    @bargains[index]
+      == if was.is_open()
+          and loss_of(was.terms, @trail, @diary.size, @flock.in_hand()) is some(loss) {
+            Bargain { ..was, outcome: :lost(loss) }
+          } else {
+            was
+          }
+  }
+
   claim @flock.keeps_sales_of(old @flock)
 
   if day is :walked(march) { @trail.advance(march.way, march.quarters) }
@@ -323,6 +365,11 @@ fn Drove.sell(edit self, birds: List<Int>) {
 
   @flock.sell_each(birds, @today(), @trail.buyer())
   note_losses(edit @bargains, @trail, @diary.size, @flock.in_hand())
+
+  // These facts make the proof much quicker.
+  prove promises.settles_its_bargains(old self, :sell(birds), self)
+  prove promises.pays_its_way(old self, :sell(birds), self)
+  prove promises.sells_on_the_spot(old self, :sell(birds), self)
 }
 
 pub fn Drove.objection_to(self, birds: [Int], terms: Terms) -> Objection? {
@@ -334,6 +381,10 @@ pub fn Drove.objection_to(self, birds: [Int], terms: Terms) -> Objection? {
 }
 
 fn Drove.deliver(edit self, inn: Inn, birds: List<Int>) {
+  claim succeeds == promises.is_allowed(old self, :deliver(inn, birds))
+  claim if fails { identical(self, old self) }
+  claim if succeeds { promises.are_kept(old self, :deliver(inn, birds), self) }
+
   index = @bargains.find_where(bargain => bargain.terms.inn == inn and bargain.is_open())
     else fail Obstacle.no_open_bargain
   terms = @bargains[index].terms
@@ -341,6 +392,10 @@ fn Drove.deliver(edit self, inn: Inn, birds: List<Int>) {
 
   @flock.deliver(birds, @today(), terms)
   @bargains[index].outcome = :kept
+
+  spec repaid = Entry { day: @diary.size + 1, item: :pledge_returned(inn), pence: terms.pledge() }
+  proof keeping_repays_once(old @bargains, @bargains, old @flock.ledger.pledges(), index, repaid)
+  prove every at, other in old @bargains { (other.terms.inn == inn) == (at == index) }
   note_losses(edit @bargains, @trail, @diary.size, @flock.in_hand())
 }
 

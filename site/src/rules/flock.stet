@@ -165,6 +165,7 @@ pub fn Flock.shoe(edit self, day: Int) {
   }
 
   claim if succeeds { @has_paid(old @shoeing_price(), old self, day) }
+  claim @ledger.pledges() == old @ledger.pledges() and @in_hand() == old @in_hand()
 
   if @needing_shoes() == 0 { fail Refusal.already_shod }
   @pay(day, :shoeing(@needing_shoes()), @shoeing_price())
@@ -174,6 +175,7 @@ pub fn Flock.shoe(edit self, day: Int) {
 pub fn Flock.sell(edit self, id: Int, day: Int, buyer: Buyer) {
   // No goose is sold twice, and selling one leaves the others alone.
   claim succeeds == old @has_in_hand(id)
+  claim @ledger.pledges() == old @ledger.pledges()
   claim @has_paid(0, old self, day)
   claim if fails { identical(self, old self) }
   claim @birds.size == old @birds.size
@@ -190,6 +192,8 @@ pub fn Flock.sell(edit self, id: Int, day: Int, buyer: Buyer) {
 
 pub fn Flock.sell_each(edit self, ids: [Int], day: Int, buyer: Buyer) {
   claim succeeds == old @has_each_in_hand(ids)
+  claim if fails { identical(self, old self) }
+  claim @ledger.pledges() == old @ledger.pledges()
   claim @keeps_sales_of(old self)
   claim @has_paid(0, old self, day)
   claim if succeeds {
@@ -198,17 +202,36 @@ pub fn Flock.sell_each(edit self, ids: [Int], day: Int, buyer: Buyer) {
     }
   }
 
-  for id in ids { @sell(id, day, buyer) }
+  var rest = copy self
+  for id in ids { rest.sell(id, day, buyer) }
+
+  self = rest
 }
 
 // The inn takes these birds, and gives back the pledge.
 pub fn Flock.deliver(edit self, ids: [Int], day: Int, terms: Terms) {
+  spec repaid = Entry { day, item: :pledge_returned(terms.inn), pence: terms.pledge() }
+  claim succeeds == old @has_each_in_hand(ids)
+  claim if fails { identical(self, old self) }
+  claim @keeps_sales_of(old self) and @cart == old @cart
+  claim if succeeds { @has_paid(-terms.pledge(), old self, day) }
+  claim if succeeds { @ledger.pledges() == old @ledger.pledges() + [repaid] }
+  claim if succeeds {
+    every id, bird in old @birds {
+      @birds[id] == if ids.has(id) { bird.sold_to(:inn(terms)) } else { bird }
+    }
+  }
+
   @sell_each(ids, day, :inn(terms))
   @ledger.record(Entry { day, item: :pledge_returned(terms.inn), pence: terms.pledge() })
 }
 
 // The birds in hand that this inn would take, in the order that they were bought.
 pub fn Flock.heavy_enough_for(self, inn: Inn) -> List<Int> {
+  claim every id: Int {
+    result.has(id) == (@has_in_hand(id) and @birds[id].goose.ounces >= inn.least_pounds * 16)
+  }
+
   ids = List.filled_by(@birds.size, id => id)
   ids.filter(id => @has_in_hand(id) and @birds[id].goose.ounces >= inn.least_ounces())
 }
@@ -227,6 +250,7 @@ pub fn Flock.sell_all(edit self, day: Int, buyer: Buyer) {
   claim every id, bird in old @birds { @birds[id] == bird.sold_to(buyer) }
   claim @total_ounces() == old @total_ounces()
   claim @has_paid(0, old self, day)
+  claim @ledger.pledges() == old @ledger.pledges()
 
   for id in 0..@birds.size {
     if @has_in_hand(id) { @sell(id, day, buyer) }
@@ -252,6 +276,7 @@ pub spec fn Flock.keeps_sales_of(self, earlier: Flock) -> Bool {
 pub spec fn Flock.is_reseating_of(self, earlier: Flock) -> Bool {
   @cart == earlier.cart
     and @ledger == earlier.ledger
+    and @in_hand() == earlier.in_hand()
     and @keeps_sales_of(earlier)
     and every id, bird in earlier.birds {
       @birds[id].goose == bird.goose and @birds[id].is_sold() == bird.is_sold()
@@ -349,6 +374,7 @@ fn slowest_pace(birds: [Bird], going: Going) -> Int {
 pub spec fn Flock.is_tending_of(self, earlier: Flock) -> Bool {
   @cart == earlier.cart
     and @ledger == earlier.ledger
+    and @in_hand() == earlier.in_hand()
     and @keeps_sales_of(earlier)
     and every id, bird in earlier.birds {
       @birds[id].status == bird.status

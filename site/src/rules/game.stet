@@ -222,18 +222,36 @@ fn Game.take_step(edit self, step: Step) {
 }
 
 fn Game.set_out(edit self, order: Order) {
+  claim succeeds == (old @stage).allows(:set_out(order), old @offers())
   claim if succeeds { @stage.is_outset_from(old @stage, order) }
+  claim if succeeds { @stage is :away(drove) and drove.flock.riding() == 0 }
 
   :at_home(home) = @stage else fail OutOfTurn {}
   order.check_bargains(@offers())
   var drove = Drove(@luck(), order.fill(home.purse, @luck()), home.land)
-  for terms in order.bargains { drove.take_bargain(terms) }
+  spec outset = drove
+  for taken, terms in order.bargains {
+    invariant drove.bargains
+      == order.bargains[..taken].map(it => Bargain { terms: it, outcome: :open })
+    invariant drove.flock.ledger.purse
+      == outset.flock.ledger.purse - order.bargains[..taken].sum(it => it.pledge())
+    invariant drove.flock.birds == outset.flock.birds
+    invariant every later in 0..taken {
+      every earlier in 0..later { order.bargains[earlier].inn != order.bargains[later].inn }
+    }
+
+    drove.take_bargain(terms)
+  }
 
   @stage = :away(drove)
 }
 
 fn Game.go_home(edit self) {
   claim if succeeds { @stage.is_homecoming_from(old @stage) }
+  claim if succeeds { @past == old @seasons() }
+  claim if succeeds {
+    (old @stage) is :away(drove) and @past.last() is some(season) and season.is_true_of(drove)
+  }
 
   :away(drove) = @stage else fail OutOfTurn {}
   if not drove.is_over() { fail OutOfTurn {} }

@@ -57,6 +57,11 @@ pub spec fn Ledger.continues(self, earlier: Ledger, day: Int) -> Bool {
     }
 }
 
+// The entries in which a pledge is paid or returned.
+pub spec fn Ledger.pledges(self) -> [Entry] {
+  @entries.filter(entry => entry.item is :expense(:pledge(_)) | :pledge_returned(_))
+}
+
 pub fn Entry.geese_bought(self) -> Int {
   if @item is :purchase(_, count) { count } else { 0 }
 }

@@ -86,6 +86,7 @@ pub fn Order.fill(self, purse: Size, seed: Int) -> Flock {
   }
 
   claim if succeeds { @is_met_by(result.birds) }
+  claim if succeeds { result.ledger.pledges().is_empty() }
 
   if @geese.is_empty() { fail Flaw.no_geese }
   if @geese.size > largest_flock { fail Flaw.too_many_geese }
@@ -95,6 +96,7 @@ pub fn Order.fill(self, purse: Size, seed: Int) -> Flock {
     invariant bought.birds.size == @geese.count(other => Int(other) < done)
     invariant bought.ledger.purse == purse - @cart.hire - price_of_first(@geese, done)
     invariant every bird in bought.birds { bird.is_walking() and bird.goose.tar == 0 }
+    invariant bought.ledger.pledges().is_empty()
     invariant every kind: Breed {
       bought.birds.count(bird => bird.goose.breed == kind)
         == if Int(kind) < done { @count(kind) } else { 0 }

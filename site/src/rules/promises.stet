@@ -19,6 +19,7 @@ pub spec fn are_kept(before: Drove, step: Step, after: Drove) -> Bool {
     and sells_on_the_spot(before, step, after)
     and pays_its_way(before, step, after)
     and is_told_truly(before, step, after)
+    and settles_its_bargains(before, step, after)
     and after.flock.keeps_sales_of(before.flock)
 }
 
@@ -120,7 +121,7 @@ spec fn eats_what_it_gains(before: Drove, step: Step, after: Drove) -> Bool {
 // A goose is sold just when the drover asks, the flock reaches the fair or the last day ends. It
 // goes to the buyer where the flock then stands, for the price of what it then weighs. Only a
 // delivery goes to an inn, on the terms of its bargain.
-spec fn sells_on_the_spot(before: Drove, step: Step, after: Drove) -> Bool {
+pub spec fn sells_on_the_spot(before: Drove, step: Step, after: Drove) -> Bool {
   is_the_end = after.trail.is_at_fair() or after.diary.size == days_to_fair
   buyer = after.trail.buyer()
   after.flock.birds.size == before.flock.birds.size and every id, bird in after.flock.birds {
@@ -141,7 +142,7 @@ spec fn sells_on_the_spot(before: Drove, step: Step, after: Drove) -> Bool {
 
 // The purse loses the step's price, and gains what its sales fetched. A delivery also brings back
 // a shilling a goose. That's written below the ledger's older entries, with today's date.
-spec fn pays_its_way(before: Drove, step: Step, after: Drove) -> Bool {
+pub spec fn pays_its_way(before: Drove, step: Step, after: Drove) -> Bool {
   returned = if step is :deliver(_, ids) { ids.size * 12 } else { 0 }
   after.flock.has_paid(price_of(before, step) - returned, before.flock, before.diary.size + 1)
 }
@@ -168,6 +169,30 @@ spec fn is_told_truly(before: Drove, step: Step, after: Drove) -> Bool {
       and ounces == after.flock.total_ounces() - before.flock.total_ounces()
     some(:rested) => step == :rest
     none => true
+  }
+}
+
+// A bargain's terms never change, and one that's kept or lost stays so. An open one is kept just by
+// a delivery to its inn, and is lost as soon as its town, its time or its geese are gone.
+pub spec fn settles_its_bargains(before: Drove, step: Step, after: Drove) -> Bool {
+  after.bargains.size == before.bargains.size and every index, was in before.bargains {
+    (now, inn, days) = (after.bargains[index], was.terms.inn, after.diary.size)
+    now.terms == was.terms
+      and now.outcome
+        == if was.outcome != :open {
+          was.outcome
+        } else if step is :deliver(to, _) and to == inn {
+          :kept
+        } else if step is :walk(way) and not way.to.leads_to(inn.town) {
+          :lost(:out_of_reach)
+        } else if days > inn.last_day
+            or (days == inn.last_day and after.trail.place() != inn.town) {
+              :lost(:too_late)
+            } else if after.flock.in_hand() < was.terms.geese {
+              :lost(:too_few_geese)
+            } else {
+              :open
+            }
   }
 }
 
@@ -218,6 +243,13 @@ spec fn meets(terms: Terms, drove: Drove, ids: [Int]) -> Bool {
 // However empty the purse and however lame the flock, there's always a way to walk on.
 pub proof fn nobody_is_trapped(drove: Drove) {
   claim drove.is_over() or any way: Way { is_allowed(drove, :walk(way)) }
+}
+
+// The reckoning never has a bargain that's still open, so no pledge is left in doubt.
+pub proof fn every_bargain_ends(drove: Drove) {
+  claim if drove.is_over() {
+    every bargain in drove.bargains { bargain.outcome != :open }
+  }
 }
 
 pub proof fn are_kept_by_carting(before: Drove, step: Step, after: Drove) {
