@@ -72,12 +72,6 @@ pub proof fn taking_pays_once(bargains: [Bargain], pledges: [Entry], taken: Barg
   require every bargain in bargains { bargain.terms.inn != taken.terms.inn }
   require paid.item == :expense(:pledge(taken.terms.inn)), paid.pence == -taken.terms.geese * 12
   claim are_pledged(bargains + [taken], pledges + [paid])
-
-  unfold are_pledged(bargains, pledges)
-  prove every entry in pledges {
-    entry.item != :expense(:pledge(taken.terms.inn))
-      and entry.item != :pledge_returned(taken.terms.inn)
-  }
 }
 
 pub proof fn keeping_repays_once(
@@ -92,9 +86,4 @@ pub proof fn keeping_repays_once(
   require repaid.item == :pledge_returned(before[kept].terms.inn)
   require repaid.pence == before[kept].terms.geese * 12
   claim are_pledged(after, pledges + [repaid])
-
-  unfold are_pledged(before, pledges)
-  prove every index, bargain in before {
-    index == kept or bargain.terms.inn != before[kept].terms.inn
-  }
 }

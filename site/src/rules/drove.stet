@@ -111,7 +111,6 @@ pub fn Drove.take_bargain(edit self, terms: Terms) {
   @bargains.push(Bargain { terms })
 
   spec paid = @flock.ledger.entries[@flock.ledger.entries.size - 1]
-  prove @flock.ledger.pledges() == old @flock.ledger.pledges() + [paid]
   proof taking_pays_once(old @bargains, old @flock.ledger.pledges(), Bargain { terms }, paid)
 }
 
