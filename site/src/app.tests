@@ -1,6 +1,6 @@
 import json
 import test_tabs { css, open_tab }
-import ./helpers { figures, game_of, open_game, text_of, walk_to }
+import ./helpers { choose, figures, game_of, game_offering, open_game, text_of, walk_to }
 import ./rules/fields { Countryside }
 import ./rules/game { Game, Homestead }
 import ./rules/goose { Goose }
@@ -76,6 +76,45 @@ test "the largest flock can be driven all the way to the fair" {
   tab.reload()
   expect text_of(tab, ".news").starts_with("80 geese weighed")
     and figures(tab)[2..] == ["0", "0", "80"]
+}
+
+test "the largest flock can keep three of the largest bargains, on a phone" {
+  set_time_limit(480s)
+  poor = json.encode(game_offering([:anchor, :swan, :wheatsheaf]))
+  tab = open_game(json.decode<Game>(poor.replace(`"purse":720`, `"purse":5900`)))
+  tab.resize(360, 740)
+  for (pen, count) in [("Fen Greys", 0), ("Saddlebacks", 0), ("Great Whites", 80)] {
+    tab.type(pen, "{count}")
+    tab.press("enter")
+  }
+
+  for inn in ["The Anchor, Saltby", "The Swan, Otterford", "The Wheatsheaf, Sheafley"] {
+    choose(tab, inn)
+  }
+
+  for label in ["Buy 80 geese", "Have the boy do it daily"] { tab.click(label) }
+
+  for way in [
+    "Turnpike to Saltby",
+    "Lane to Otterford",
+    "Turnpike to High Wold",
+    "Turnpike to Sheafley",
+  ] {
+    walk_to(tab, way)
+    if way == "Turnpike to High Wold" { continue }
+    for label in ["Deliver", "Hand them over", "Shoe"] { tab.click(label) }
+  }
+
+  tab.reload()
+  expect tab.count(css(".bargains .gain")) == 3 and figures(tab)[4] == "30"
+
+  // The Wheatsheaf's are the ledger's longest lines.
+  tab.click("Ledger")
+  tab.scroll_by(css(".book:not(.close-ruled)"), 0.0, 9999.0)
+  expect text_of(tab, ".books").contains(" to the Wheatsheaf, ")
+  expect not tab.overflows_horizontally(
+    css(".book:not(.close-ruled) tr:nth-last-child(4) > td:nth-child(2)")
+  )
 }
 
 test "the advice says that riders lose weight too" {
