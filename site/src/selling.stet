@@ -26,7 +26,7 @@ pub fn ask_to_deliver(take drove: Drove, terms: Terms, take ids: List<Int>) {
     "Deliver {geese(ids.size)} to {the_inn(terms.inn)}?",
     detail: delivery_quote(drove, terms, ids),
     accept: "Hand them over",
-    decline: "Keep",
+    decline: "Not yet",
   )
 
   if is_agreed { _ = session.take_step_from(drove, :deliver(terms.inn, ids)) }

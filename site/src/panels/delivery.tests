@@ -79,7 +79,7 @@ test "a delivery warns if it would lose another bargain, and declining changes n
   tab = open_four_at_saltby()
   tab.click("Deliver")
   expect text_of(tab, "dialog p").ends_with("returns your pledge of 2s.")
-  for label in ["Keep", "Sell for 3s 4d"] { tab.click(label) }
+  for label in ["Not yet", "Sell for 3s 4d"] { tab.click(label) }
 
   expect text_of(tab, "dialog p").ends_with("for that weight.")
   tab.click("Sell")
@@ -89,7 +89,7 @@ test "a delivery warns if it would lose another bargain, and declining changes n
   tab.click("Deliver")
   expect text_of(tab, "dialog p")
     .ends_with("This loses the Swan's bargain, since too few geese would be left.")
-  tab.click("Keep")
+  tab.click("Not yet")
   expect save(tab) == before
 
   for label in ["Deliver", "Hand them over"] { tab.click(label) }
