@@ -11,7 +11,7 @@ It's HTML and SVG, written in Stet. Stet's pages are experimental, and this one 
 
 ## How to play
 
-1. Buy your birds, pick a cart, and shoe the flock in tar and sand. Keep something back for the road.
+1. Buy your birds, pick a cart, shoe the flock in tar and sand, and take any bargains that you want. Keep something back for the road.
 2. At each place, choose a way, by its card or on the map. Turnpikes are quick, but charge a toll and bruise the feet. Lanes are free, and turn to mud in the rain. Fields are slow, but you can graze there.
 3. Each day, **Walk**, **Graze** or **Rest** (W, G, R). Towns have fresh tar (S). The sorest walker sets the pace, so put it in the cart (C), or sell it cheaply. A rider loses weight too, about half as fast.
 4. Reach the fair by day 42, or the flock goes to whoever will buy it where you stand. Each bird is priced alone, and rounded down to the penny.
@@ -37,9 +37,11 @@ Each year, three of these inns order geese ahead. The year's luck picks them, an
 
 ### The page
 
+The map marks the towns of the offers, and then of the open bargains. A bargain's days left include today. Its miles are by the shortest way, and a way's days are at today's pace, rounded up. A loss is told at once, and stays in the list with its reason. The reckoning leaves out any line that comes to nothing, such as "Pledges returned" when none was.
+
 The page says how many miles a day you'd gain by selling the straggler. The calendar gives up on the fair only when sound birds couldn't get there in the forecast weather, with every later day fine. A sore flock may be too late sooner. In a window that's too narrow for the whole flock book, down to 360 pixels, each bird's tick, name, feet, weight and seat button come first, and the rest are off to the side.
 
-The game is saved in the browser after each move, though a browser that's killed may lose its last minute of them. A reload forgets half-made choices: an order that isn't bought yet, the chosen way and the ticks in the flock book. If another tab has got in first, your move is refused. A page that opens on a damaged save starts a new game. One that's already open keeps its game, and saves it at the next move. A banner says which. If there's a tab of each kind, the first to move decides the game for both.
+The game is saved in the browser when it's begun and after each move, though a browser that's killed may lose its last minute of them. A reload forgets half-made choices: an order that isn't bought yet and its bargains, the chosen way and the ticks in the flock book. If another tab has got in first, your move is refused. A page that opens on a damaged save starts a new game, which is the same one at each reload. One that's already open keeps its game, and saves it at the next move. A banner says which. If there's a tab of each kind, the first to move decides the game for both.
 
 Twelve pence (12d) make a shilling (1s), and twenty shillings make a pound.
 
@@ -53,33 +55,38 @@ These hold for every game, and for every move that `Game.play` is given, whether
 - **The cart never holds more than its seats.** Unless the boy has the job, a bird gets in or out just when you ask, or when it's sold. He has it until you tell him to stop or choose a seat yourself. That he does it, and that he and "Cart the sorest" pick the sorest birds, is only tested.
 - **Shoeing gives every bird in hand fresh tar.** A flock sets out shod just if that was ordered. Nothing else adds tar, and only walking wears it away.
 - **The slowest walking bird sets each day's distance.** A day's walk is exactly that bird's pace in that day's weather, or the rest of the way if that's shorter. A sound bird goes at full pace, and a sorer one is never faster. Only walking makes a bird sorer, and no bird mends unless a day passes. Nothing but walking moves the flock, along ways that join up from home. The paces between sound and lame, and what each weather does to the ground, are only tested.
-- **Buyers pay by weight on arrival.** A goose is sold just when you sell it, when the flock reaches the fair, or when day 42 ends. It goes to the buyer where the flock then stands, for its weight times that buyer's price, rounded down to the penny. The fair buys only at Aldminster, and every other buyer pays less a pound.
-- **Only walking and grazing change a weight.** Every walk takes weight off every goose in hand, down to a floor of five pounds. A walker loses what the day's miles cost on that ground in that weather, and a rider half of that, rounded up. Where a bird is when the walk begins decides which. Grazing takes weight off no bird, and fattens none past its breed's prime. The flock gains just what its field loses, and no other field changes. Resting, shoeing, carting and selling leave every weight and field alone. The size of a day's ration is only tested.
-- **The ledger balances to the penny.** The purse is the opening purse plus every entry, and is never below zero. Setting out costs the order's price. After that, a step costs just its toll, fee or tar, and brings in just what its sales fetched. Its entries have that day's date, and older entries never change. The prices themselves, and the name and heading that an expense gets, are only tested.
+- **Buyers pay by weight on arrival.** A goose is sold just when you sell or deliver it, when the flock reaches the fair, or when day 42 ends. A delivered one goes to its inn, at the bargain's price, and any other to the buyer where the flock then stands. It fetches its weight times that buyer's price, rounded down to the penny. The fair buys only at Aldminster. An inn pays more a pound, and every other buyer less.
+- **A pledge is paid once, and comes back once, just when its bargain is kept.** It's a shilling a goose, and the ledger has no other pledges. A drove starts with just the bargains that were ordered, which must be among the year's offers, with enough geese for them all. There are three offers, from different inns, each for the number that the purse calls for. Which inns and prices the luck picks, and the check that one route passes their towns, are only tested.
+- **A bargain is kept just by a delivery on its terms, and is lost just for the three reasons above.** A delivery is accepted just when the bargain is open, the flock is in the town, no day has been spent since the last, and the birds are the right number, in hand and heavy enough. A kept or lost bargain stays so, and none is open when the drove is over. Losing one moves no money. Which birds Deliver offers is only tested.
+- **Only walking and grazing change a weight.** Every walk takes weight off every goose in hand, down to a floor of five pounds. A walker loses what the day's miles cost on that ground in that weather, and a rider half of that, rounded up. Where a bird is when the walk begins decides which. Grazing takes weight off no bird, and fattens none past its breed's prime. The flock gains just what its field loses, and no other field changes. Resting, shoeing, carting, selling and delivering leave every weight and field alone. The size of a day's ration is only tested.
+- **The ledger balances to the penny.** The purse is the opening purse plus every entry, and is never below zero. Setting out costs the order's price, with its pledges. After that, a step costs just its toll, fee or tar, and brings in just what its sales fetched and a delivery's pledge. Its entries have that day's date, and older entries never change. The prices themselves, and the name and heading that an expense gets, are only tested.
 - **Walking, grazing and resting take one day each, and no other move takes any.** A drove lasts 42 days at most, and no goose is unsold after the last. The diary has the miles that were walked and the ounces that were gained.
-- **The takings are next year's purse, and the fields remember.** Going home writes the true number of geese bought, and the true opening and closing purse, in the book of years. Its count of those that reached the fair is only tested. A field that you took up to half of gains a grade. It loses one if you took more, and two if you took over three quarters. Left alone, it moves a grade toward fair. No field goes beyond bare or rich, and a better grade has more grain and a lower fee.
+- **The takings are next year's purse, and the fields remember.** Going home writes the true numbers of geese bought and of bargains taken and kept, and the true opening and closing purse, in the book of years. Its count of those that reached the fair is only tested. A field that you took up to half of gains a grade. It loses one if you took more, and two if you took over three quarters. Left alone, it moves a grade toward fair. No field goes beyond bare or rich, and a better grade has more grain and a lower fee.
 - **A move is accepted just when it's allowed, and one that's refused changes nothing.** `Stage.allows` and `promises.is_allowed` list the conditions, such as that a way starts here and its toll can be paid. Working out whether there's tar to be had, or anything to graze, is only tested.
 - **A penniless drover isn't trapped.** Until the drove is over, there's always a walk that will be accepted. It may not reach the fair in time.
-- **It takes a yes in a dialog to sell geese at your word, or to throw away a year's ledger and diary,** whether by going home or by starting a new game. Only `session.play` and `session.start_afresh` save the game. These rest on Stet's experimental model of a page. What each dialog says, that a yes to a sale or to going home lapses if the game moves on meanwhile, that those two functions replace only the game on the screen, and that `session.play` saves what `Game.play` gave it, are only tested.
+- **It takes a yes in a dialog to sell or deliver geese at your word, or to throw away a year's ledger and diary,** whether by going home or by starting a new game. Only `session.play` and `session.start_afresh` save the game. These rest on Stet's experimental model of a page. What each dialog says, that a yes to a sale, a delivery or going home lapses if the game moves on meanwhile, that those two functions replace only the game on the screen, and that `session.play` saves what `Game.play` gave it, are only tested.
 
 ### Checked as it runs
 
-- A saved game is checked against its types' claims as it's read, and isn't believed if, say, its ledger doesn't balance, its sales don't match its birds, or its diary names a bird that was never bought. Every move is proved to keep those claims. A forgery that keeps them all is believed, such as one of the book of years or of the diary's miles.
+- A saved game is checked against its types' claims as it's read, and isn't believed if, say, its ledger doesn't balance, its sales don't match its birds, its pledges don't match its bargains, or its diary names a bird that was never bought. Every move is proved to keep those claims. A forgery that keeps them all is believed, such as one of the book of years or of the diary's miles.
 - The proofs are of moves that finish. An index, a sum or a range that the compiler couldn't prove safe is checked each time, and a move that fails such a check isn't saved. That none does is only tested.
 
 ### Only tested
 
-- Thorns, how fast feet and tar wear away, and the parts named at the ends of the rules above. The proofs take the numbers in the tables of breeds, buyers, ways, fields and ground as given.
+- Thorns, how fast feet and tar wear away, and the parts named at the ends of the rules above. The proofs take the numbers in the tables of breeds, buyers, inns, ways, fields and ground as given.
 - Winning the farm, and ruin.
-- All that the page shows: its figures, quotes, warnings, books, map and picture. The Walk, Graze, Rest and Shoe buttons, and the warning that the fair is out of reach, are compared with the rules over random droves. A straggler's cost is compared with what selling it gains.
-- Saving, reading a save from the first version, the banner about a damaged save, two tabs at once, the keys, and that each price or weight in a tooltip can be read without a mouse.
-- That the game rewards care, by simulated drovers on the northern route in a hundred runs of weather. Grazing, shoeing and carting each pay in at least 90 of them. A careful drover wins the farm by the fifth year in at least 90, and never before the fourth. Over eight years, sparing the fields beats stripping them in all of them. A drover who strips them, and is never late for the fair, still wins the farm within those eight, though later on average.
+- All that the page shows: its figures, quotes, warnings, books, map and picture. The Walk, Graze, Rest and Shoe buttons, and the warnings that the fair is out of reach or that a bargain would be lost, are compared with the rules over random droves. A straggler's cost is compared with what selling it gains.
+- That a drover who takes no bargain has the birds, weather, thorns and takings that there were before the inns, by the purses of 200 simulated careers.
+- That no inn's sign covers a name on the map, and no two names touch, in one serif font. The flock's pin still slides over names as it goes.
+- Saving, that a reload keeps the offers, reading a save from before the inns or from the first version, the banner about a damaged save, two tabs at once, the keys, and that each price or weight in a tooltip can be read without a mouse.
+- That the game rewards care, by simulated drovers who take no bargains, on the northern route in a hundred runs of weather. Grazing, shoeing and carting each pay in at least 90 of them. A careful drover wins the farm by the fifth year in at least 90, and never before the fourth. Over eight years, sparing the fields beats stripping them in all of them. A drover who strips them, and is never late for the fair, still wins the farm within those eight, though later on average.
 
 ## Where the brief was silent
 
 - The flock stops for the night at any place that it reaches, even if it could have gone farther.
 - If every bird is riding, the donkey goes at a fresh goose's pace.
 - The fair buys on the day that you arrive, so coming early only wastes days of grazing.
+- If one walk both turns away from an inn and runs out its time, the way is given as the reason.
 - A flock is 80 birds at most. No goose dies or strays, though one may tread on a thorn.
 - A drover who can't afford one goose is ruined. One who has won the farm may play on.
 
@@ -87,10 +94,10 @@ These hold for every game, and for every move that `Game.play` is given, whether
 
 | In site/src | |
 |-|-|
-| rules/ | The game and its claims, with no vars or views. Start at flock.stet and drove.stet. What a move must do is in `Game.play` and promises.stet |
+| rules/ | The game and its claims, with no vars or views. Start at flock.stet and drove.stet, and for bargains at inns.stet and bargain.stet. What a move must do is in `Game.play` and promises.stet |
 | session.stet | The saved game, and the choices that are half made |
-| panels/ | Buying, the road and the year's reckoning |
+| panels/ | Buying, the road, the bargains and the year's reckoning |
 | scene/, map/ | The two SVG pictures |
 | books/ | The flock, the ledger, the diary, the fields and past years |
 
-The page uses Stet's look, data table, zoomable, icons, dialogs, tabs, toasts, tooltips and shortcuts. The short summary of the year's accounts is a list of terms and not a data table, since it has no columns to head or sort. The flock book doesn't use the data table's cards on a phone, since only two birds would be in view.
+The page uses Stet's look, data table, zoomable, icons, dialogs, tabs, toasts, tooltips and shortcuts. The short summary of the year's accounts is a list of terms and not a data table, since it has no columns to head or sort. Nor are the bargains, which are three short paragraphs at most. The flock book doesn't use the data table's cards on a phone, since only two birds would be in view.
