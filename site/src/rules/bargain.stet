@@ -87,3 +87,12 @@ pub proof fn keeping_repays_once(
   require repaid.pence == before[kept].terms.geese * 12
   claim are_pledged(after, pledges + [repaid])
 }
+
+pub proof fn losing_repays_nothing(before: [Bargain], after: [Bargain], pledges: [Entry]) {
+  require are_pledged(before, pledges), after.size == before.size
+  require every index, was in before {
+    after[index].terms == was.terms and (after[index].outcome == :kept) == (was.outcome == :kept)
+  }
+
+  claim are_pledged(after, pledges)
+}

@@ -2,7 +2,8 @@
 import json { Json }
 import random
 import ./bargain {
-  Bargain, are_pledged, loss_of, note_losses, keeping_repays_once, taking_pays_once,
+  Bargain, are_pledged, loss_of, note_losses, keeping_repays_once, losing_repays_nothing,
+  taking_pays_once,
 }
 import ./country { Way }
 import ./fields { Countryside, Farm, Field, farm_on }
@@ -205,6 +206,8 @@ pub fn Drove.walk(edit self, way: Way) {
   prove promises.settles_its_bargains(old self, :walk(way), self)
   prove promises.pays_its_way(old self, :walk(way), self)
   prove promises.sells_on_the_spot(old self, :walk(way), self)
+  prove promises.goes_its_distance(old self, :walk(way), self)
+  prove promises.weighs_true(old self, :walk(way), self)
 }
 
 fn wear_down(edit flock: Flock, march: March, going: Going) {
@@ -363,9 +366,14 @@ fn Drove.sell(edit self, birds: List<Int>) {
   claim if succeeds { promises.are_kept(old self, :sell(birds), self) }
 
   @flock.sell_each(birds, @today(), @trail.buyer())
+
+  // Only a sale of no birds can be accepted once the last day is over.
+  prove @diary.size < days_to_fair or birds.is_empty()
+  prove @flock.has_paid(0, old @flock, @diary.size + 1)
   note_losses(edit @bargains, @trail, @diary.size, @flock.in_hand())
 
   // These facts make the proof much quicker.
+  proof losing_repays_nothing(old @bargains, @bargains, @flock.ledger.pledges())
   prove promises.settles_its_bargains(old self, :sell(birds), self)
   prove promises.pays_its_way(old self, :sell(birds), self)
   prove promises.sells_on_the_spot(old self, :sell(birds), self)

@@ -192,7 +192,7 @@ pub fn Flock.sell(edit self, id: Int, day: Int, buyer: Buyer) {
 
 pub fn Flock.sell_each(edit self, ids: [Int], day: Int, buyer: Buyer) {
   claim succeeds == old @has_each_in_hand(ids)
-  claim if fails { identical(self, old self) }
+  claim if fails or ids.is_empty() { identical(self, old self) }
   claim @ledger.pledges() == old @ledger.pledges()
   claim @keeps_sales_of(old self)
   claim @has_paid(0, old self, day)

@@ -33,7 +33,7 @@ spec fn takes_its_time(before: Drove, step: Step, after: Drove) -> Bool {
 
 // A walk goes as far along its way as the slowest walker can in that day's weather, unless the way
 // ends sooner. No other step moves the flock.
-spec fn goes_its_distance(before: Drove, step: Step, after: Drove) -> Bool {
+pub spec fn goes_its_distance(before: Drove, step: Step, after: Drove) -> Bool {
   :walk(way) = step else return after.trail == before.trail
   weather = before.weather.get(before.diary.size) else return false
   going = going_on(way.surface, weather)
@@ -91,7 +91,7 @@ spec fn keeps_its_stock(before: Drove, after: Drove) -> Bool {
 
 // A walk wears down each bird in hand, as a walker or a rider by where it was when the walk began.
 // Grazing fattens no bird past its prime. Resting, shoeing, carting and selling change no weight.
-spec fn weighs_true(before: Drove, step: Step, after: Drove) -> Bool {
+pub spec fn weighs_true(before: Drove, step: Step, after: Drove) -> Bool {
   distance = after.trail.traveled() - before.trail.traveled()
   after.flock.birds.size == before.flock.birds.size and every id, bird in before.flock.birds {
     (was, now) = (bird.goose.ounces, after.flock.birds[id].goose.ounces)
