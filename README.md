@@ -13,7 +13,7 @@ It's HTML and SVG, written in Stet. Stet's pages are experimental, and this one 
 
 1. Buy your birds, pick a cart, shoe the flock in tar and sand, and take any bargains that you want. Keep something back for the road.
 2. At each place, choose a way, by its card or on the map. Turnpikes are quick, but charge a toll and bruise the feet. Lanes are free, and turn to mud in the rain. Fields are slow, but you can graze there.
-3. Each day, **Walk**, **Graze** or **Rest** (W, G, R). Towns have fresh tar (S). The sorest walker sets the pace, so put it in the cart (C), or sell it cheaply. A rider loses weight too, about half as fast.
+3. Each day, **Walk**, **Graze** or **Rest** (W, G, R). Towns have fresh tar (S). The sorest walker sets the pace, so put it in the cart (C), or sell it cheaply. A rider loses weight too, about half as fast. If the purse is short of a toll or a grazing fee, Walk or Graze asks whether to sell your lightest bird on the spot (the sorer of two, and then the first bought), pay for the rest and go on that same day. The last goose is never taken, and tar is for coin alone.
 4. Reach the fair by day 42, or the flock goes to whoever will buy it where you stand. Each bird is priced alone, and rounded down to the penny.
 5. Go home and do it again. The page asks first, since the year's reckoning, ledger and diary aren't kept, but only a line in the book of years. A field that you took up to half of is richer and cheaper next year, and one that you took more of is poorer and dearer, within five grades from bare to rich. Left alone, it drifts back to fair. Stripping the fields only delays the farm.
 
@@ -87,6 +87,8 @@ These hold for every game, and for every move that `Game.play` is given, whether
 - If every bird is riding, the donkey goes at a fresh goose's pace.
 - The fair buys on the day that you arrive, so coming early only wastes days of grazing.
 - If one walk both turns away from an inn and runs out its time, the way is given as the reason.
+- Only the lightest goose is ever asked for. If the purse would still be short after its sale, or none of the rest would eat, the button says "Can't pay".
+- Paying with a goose is a sale and then a walk or a day's grazing. So the boy, if he has the job, fills its seat before the flock sets off, and a bargain that both would lose is lost for too few geese. The question also warns of a bargain whose time would run out that day.
 - A flock is 80 birds at most. No goose dies or strays, though one may tread on a thorn.
 - A drover who can't afford one goose is ruined. One who has won the farm may play on.
 
