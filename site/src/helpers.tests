@@ -6,7 +6,7 @@ import ./rules/drove { Day, Drove }
 import ./rules/fields { Countryside }
 import ./rules/flock { Flock }
 import ./rules/game { Game, Stage }
-import ./rules/goose { Breed, Goose }
+import ./rules/goose { Breed, Goose, Ounces, Percent }
 import ./rules/inns { BasePrice, Inn, Terms }
 import ./rules/order { Order }
 import ./rules/trail { Trail }
@@ -44,15 +44,16 @@ pub fn sound_geese(count: Size) -> List<Goose> {
 }
 
 // These very birds have come by these ways, and are `to_go` quarter miles from the end of the last.
-// They have these bargains, and a pound that's left after the pledges.
+// They have these bargains, and this many pence left after the pledges.
 pub fn bargaining(
   geese: [Goose],
   bargains: [Terms],
   ways: List<Way> = [],
   to_go: Size = 0,
   days_spent: Size = 0,
+  pence: Size = 240,
 ) -> Game {
-  var drove = drove_in(game_of(geese, pence: 240 + bargains.sum(terms => terms.pledge())))
+  var drove = drove_in(game_of(geese, pence: pence + bargains.sum(terms => terms.pledge())))
   for terms in bargains { drove.take_bargain(terms) }
 
   trail = json.fill(`{"ways":?,"to_go":?}`, ways, to_go)
@@ -74,6 +75,22 @@ pub fn three_at_saltby() -> Game {
   var game = bargaining(geese, [two_for(:anchor)], ways: [:fen_causeway], days_spent: 3)
   expect game.play(:on_the_road(:lift(1)))
   game
+}
+
+// Each bird has these ounces, and is this sore.
+pub fn geese_of(birds: [(Ounces, Percent)]) -> List<Goose> {
+  birds.map(((ounces, soreness)) => Goose { breed: :saddleback, ounces, soreness })
+}
+
+// Agnes and the next nine weigh 10 lb, and Keziah 9 lb 8 oz. They're in Parson's Piece, with 2d.
+pub fn eleven_in_the_field() -> Game {
+  geese = geese_of(List.filled_by(11, id => (if id == 10 { 152 } else { 160 }, 0)))
+  bargaining(geese, [], ways: [:parsons_path], to_go: 40, pence: 2)
+}
+
+// Barnaby is the lightest, at 7 lb 11 oz. The toll to Saltby is 10d for them all.
+pub fn sixteen_at_home(pence: Size = 4) -> Game {
+  game_of(geese_of(List.filled_by(16, id => (if id == 1 { 123 } else { 160 }, 0))), pence: pence)
 }
 
 pub fn drove_in(game: Game) -> Drove {

@@ -267,6 +267,14 @@ fn Drove.thorn_on(self, way: Way) -> Int? {
 // The ounces that a day's grazing here would put on the whole flock.
 pub fn Drove.gleanings(self) -> Int { @flock.appetite(@ration()) }
 
+// What they would be if this bird were sold first. The others may then find more each.
+pub fn Drove.gleanings_without(self, id: Int) -> Int {
+  require @flock.has_in_hand(id) and @flock.in_hand() > 1
+
+  ration = (@field() else return 0).ration(@flock.in_hand() - 1)
+  @flock.appetite(ration) - @flock.birds[id].appetite(ration)
+}
+
 pub fn Drove.ration(self) -> Size {
   if @field() is some(field) and @flock.in_hand() > 0 { field.ration(@flock.in_hand()) } else { 0 }
 }

@@ -343,6 +343,12 @@ pub fn Flock.straggler(self) -> Int? {
   @birds.find_where(bird => bird.is_walking() and bird.goose.soreness == worst)
 }
 
+// The lightest bird in hand. Ties go to the sorer, and then to the first bought.
+pub fn Flock.lightest(self) -> Int? {
+  ids = List.filled_by(@birds.size, id => id).filter(id => @has_in_hand(id))
+  ids.min_by(id => (@birds[id].goose.ounces, -@birds[id].goose.soreness))
+}
+
 // The quarter miles that the flock can cover in a day.
 pub fn Flock.pace(self, going: Going) -> Int {
   // No bird is driven faster than it can walk, and the flock goes no slower than it has to.

@@ -1,0 +1,38 @@
+// Paying a toll or a grazing fee with a goose, when the purse is short of it.
+import ./country { Way }
+import ./drove { Drove, Step }
+
+// What a goose may pay for. Tar is for coin alone.
+pub type Charge = toll(Way) | grazing
+
+// `bird` is sold, `due` is then paid for the others, and `purse` is what that leaves.
+pub data Payment { bird: Int, fetches: Int, due: Int, purse: Int }
+
+// The step that the charge is for.
+pub fn Charge.step(self) -> Step {
+  if self is :toll(way) { :walk(way) } else { :graze }
+}
+
+// This is none if coin will do, or if the lightest goose won't.
+pub fn payment_for(drove: Drove, charge: Charge) -> Payment? {
+  (geese, purse) = (drove.flock.in_hand(), drove.flock.ledger.purse)
+  if geese < 2 or (try price_for(drove, charge, geese)) <= purse { return none }
+
+  bird = try drove.flock.lightest()
+  if charge is :grazing and (drove.gleanings() == 0 or drove.gleanings_without(bird) == 0) {
+    return none
+  }
+
+  fetches = drove.flock.birds[bird].goose.worth(drove.trail.buyer().rate())
+  due = try price_for(drove, charge, geese - 1)
+  if due > purse + fetches { return none }
+  Payment { bird, fetches, due, purse: purse + fetches - due }
+}
+
+// This is none unless the flock is at that gate, or in a field.
+fn price_for(drove: Drove, charge: Charge, geese: Size) -> Int? {
+  match charge {
+    :toll(way) => if drove.trail.place() == way.from { way.toll(geese) } else { none }
+    :grazing => (try drove.field()).fee(geese)
+  }
+}
