@@ -7,6 +7,7 @@ import ./goose { Breed }
 import ./inns { Terms, offers_for }
 import ./measures { pence_a_pound }
 import ./order { Order, largest_flock }
+import ./payment { Charge, pay_with_goose }
 import ./promises
 
 pub const first_purse = 3 * pence_a_pound
@@ -27,7 +28,12 @@ pub data Season {
   bargains_kept: Int = 0,
 }
 
-pub type Move = set_out(Order) | on_the_road(Step) | let_boy_load_cart(Bool) | go_home
+pub type Move =
+  | set_out(Order)
+  | on_the_road(Step)
+  | pay_with_goose(Charge)
+  | let_boy_load_cart(Bool)
+  | go_home
 
 pub data OutOfTurn {}
 
@@ -145,6 +151,7 @@ spec fn Stage.allows(self, move: Move, offers: [Terms]) -> Bool {
       and order.price() <= home.purse
       and may_take_its_bargains(order, offers)
     :on_the_road(step) => self is :away(drove) and promises.is_allowed(drove, step)
+    :pay_with_goose(charge) => self is :away(drove) and promises.may_pay_with_goose(drove, charge)
     :let_boy_load_cart(_) => true
     :go_home => self is :away(drove) and drove.is_over()
   }
@@ -207,6 +214,7 @@ fn Game.apply(edit self, move: Move) {
   match move {
     :set_out(order) => @set_out(order)
     :on_the_road(step) => @take_step(step)
+    :pay_with_goose(charge) => @pay(charge)
     :let_boy_load_cart(is_allowed) => @boy_loads_cart = is_allowed
     :go_home => @go_home()
   }
@@ -219,6 +227,14 @@ fn Game.take_step(edit self, step: Step) {
 
   // The boy would undo a seat that the player chose, so choosing one relieves him of the job.
   if step is :lift(_) | :set_down(_) { @boy_loads_cart = false }
+}
+
+fn Game.pay(edit self, charge: Charge) {
+  if edit @stage is :away(drove) {
+    pay_with_goose(edit drove, charge, @boy_loads_cart)
+  } else {
+    fail OutOfTurn {}
+  }
 }
 
 fn Game.set_out(edit self, order: Order) {

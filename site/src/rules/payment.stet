@@ -8,6 +8,8 @@ pub type Charge = toll(Way) | grazing
 // `bird` is sold, `due` is then paid for the others, and `purse` is what that leaves.
 pub data Payment { bird: Int, fetches: Int, due: Int, purse: Int }
 
+pub data NoGooseWillDo {}
+
 // The step that the charge is for.
 pub fn Charge.step(self) -> Step {
   if self is :toll(way) { :walk(way) } else { :graze }
@@ -35,4 +37,12 @@ fn price_for(drove: Drove, charge: Charge, geese: Size) -> Int? {
     :toll(way) => if drove.trail.place() == way.from { way.toll(geese) } else { none }
     :grazing => (try drove.field()).fee(geese)
   }
+}
+
+// This is a sale and then a step, so the boy may fill the bird's seat between them.
+pub fn pay_with_goose(edit drove: Drove, charge: Charge, boy_loads_cart: Bool) {
+  payment = payment_for(drove, charge) else fail NoGooseWillDo {}
+  drove.take_step(:sell([payment.bird]))
+  if boy_loads_cart { drove.take_step(:cart_the_sorest) }
+  drove.take_step(charge.step())
 }

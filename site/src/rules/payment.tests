@@ -1,6 +1,11 @@
-import ../helpers { bargaining, drove_in, eleven_in_the_field, game_of, geese_of, sixteen_at_home }
+import json
+import random
+import ../helpers {
+  bargaining, drove_in, eleven_in_the_field, game_of, geese_of, sixteen_at_home, two_for,
+}
 import ./game { Game }
-import ./goose { Goose }
+import ./goose { Goose, Ounces, Percent }
+import ./ledger { Entry, Sale }
 
 const to_saltby = Charge.toll(:fen_causeway)
 
@@ -55,4 +60,103 @@ test "a goose that fetches too little isn't taken, and nor is a heavier one" {
 test "no goose pays for grazing that none of the others would eat" {
   expect quote(in_parsons_piece(geese_of([(160, 0), (256, 0)])), :grazing) is none
   expect quote(in_parsons_piece(geese_of([(160, 0), (255, 0)])), :grazing)?.bird == 0
+}
+
+fn pay(edit game: Game, charge: Charge) -> Drove {
+  expect game.play(:pay_with_goose(charge))
+  drove_in(game)
+}
+
+test "the goose is sold, the toll is paid and the rest walk, all in one day" {
+  var game = sixteen_at_home()
+  drove = pay(edit game, to_saltby)
+  expect (drove.flock.in_hand(), drove.trail.traveled(), drove.today()) == (15, 28, 2)
+  expect game.purse() == 12
+    and drove.flock.ledger.entries[1..] == [
+      Entry { day: 1, item: :sale(Sale { bird: 1, ounces: 123, buyer: :higgler }), pence: 17 },
+      Entry { day: 1, item: :expense(:toll(:fen_causeway)), pence: -9 },
+    ]
+}
+
+test "a drover who has the coin can't pay with a goose" {
+  var game = sixteen_at_home(pence: 10)
+  expect not game.play(:pay_with_goose(to_saltby)) and game == sixteen_at_home(pence: 10)
+}
+
+test "only the birds that remain are grazed" {
+  var game = eleven_in_the_field()
+  drove = pay(edit game, :grazing)
+  expect drove.flock.birds[10].status == :sold(:cottager, 16) and game.purse() == 13
+  expect drove.flock.birds.map(bird => Int(bird.goose.ounces)) == List.filled(10, 171) + [152]
+  expect (drove.land.field(:parsons_piece).eaten, drove.today()) == (6 * 16 + 14, 2)
+}
+
+test "a lame goose that pays the toll doesn't hold the others back" {
+  var game = game_of(geese_of([(160, 0), (128, 80), (160, 0)]), pence: 0)
+  expect pay(edit game, to_saltby).trail.traveled() == 28 and game.purse() == 16
+}
+
+// The two lamest ride. The third would walk 4½ miles, and the sound one walks 7.
+test "the boy fills the goose's seat before the flock sets off, if he has the job" {
+  (has_the_job, quarters, riding) = each((true, 28, 2), (false, 18, 1))
+  var game = game_of(geese_of([(128, 90), (160, 80), (160, 50), (160, 0)]), pence: 0)
+  expect game.play(:on_the_road(:cart_the_sorest)) and game.play(:let_boy_load_cart(has_the_job))
+  drove = pay(edit game, to_saltby)
+  expect (drove.trail.traveled(), drove.flock.riding()) == (quarters, riding)
+  expect game.boy_loads_cart == has_the_job
+}
+
+test "a bargain that both the sale and the way would lose is lost for too few geese" {
+  geese = geese_of([(160, 0), (176, 0)])
+  var game = bargaining(geese, [two_for(:anchor)], ways: [:fen_causeway], pence: 0)
+  expect pay(edit game, :toll(:salt_road)).bargains[0].outcome == :lost(:too_few_geese)
+}
+
+// What the ticket says, done by the old moves: the purse is short, so sell the lightest and go on.
+fn paid_by_hand(game: Game, step: Step) -> Game? {
+  (flock, purse) = (drove_in(game).flock, game.purse())
+  rich = json.encode(game).replace(`"purse":` + "{purse}", `"purse":` + "{purse + 999}")
+  var lent = json.decode<Game>(
+    rich.replace(
+      `"opening":` + "{flock.ledger.opening}",
+      `"opening":` + "{flock.ledger.opening + 999}",
+    )
+  )
+  var by_hand = copy game
+  if by_hand.play(:on_the_road(step)) or not lent.play(:on_the_road(step)) { return none }
+
+  var ids = List.filled_by(flock.birds.size, id => id).filter(id => flock.has_in_hand(id))
+  ids.sort_by(id => -flock.birds[id].goose.soreness)
+  ids.sort_by(id => flock.birds[id].goose.ounces)
+  expect by_hand.play(:on_the_road(:sell([ids[0]])))
+  if by_hand.play(:on_the_road(step)) { by_hand } else { none }
+}
+
+// Plays a year on a thin purse, paying with a goose whenever that's allowed. Returns what was paid.
+fn play_at_random(seed: Int) -> List<Charge> {
+  var rng = random.new(seed), paid = List<Charge>()
+  birds = List.filled_by(rng.between(1, 40), _ => (80 + 44 * rng.below(5), 10 * rng.below(3)))
+  var game = game_of(
+    geese_of(birds.map(((ounces, sore)) => (Ounces(ounces), Percent(sore)))),
+    pence: rng.below(12),
+  )
+  expect game.play(:let_boy_load_cart(seed % 2 == 0))
+  while not drove_in(game).is_over() {
+    before = copy game
+    way = rng.choice(Way.all.filter(way => drove_in(game).trail.can_take(way)))
+      else panic("no way on")
+    charge: Charge = if rng.below(2) == 0 { :grazing } else { :toll(way) }
+    expected = paid_by_hand(before, charge.step())
+    expect game.play(:pay_with_goose(charge)) == (expected is not none)
+    expect game == (expected else before)
+    if expected is none { _ = game.play(:on_the_road(charge.step())) } else { paid.push(charge) }
+  }
+
+  paid
+}
+
+test "over random droves, paying with a goose is just selling the lightest and going on" {
+  set_time_limit(120s)
+  paid = List.filled_by(60, seed => seed).flat_map(play_at_random)
+  expect 20 <= paid.count(charge => charge is :grazing) <= paid.size - 20
 }

@@ -4,6 +4,7 @@ import ./bargain { Bargain }
 import ./drove { Drove, Step }
 import ./fields { Farm }
 import ./inns { Terms }
+import ./payment { Charge }
 import ./weather { days_to_fair, going_on }
 import ./country { Way }
 
@@ -238,6 +239,23 @@ spec fn meets(terms: Terms, drove: Drove, ids: [Int]) -> Bool {
     and every id in ids {
       drove.flock.birds[id].goose.ounces >= terms.inn.least_pounds * 16
     }
+}
+
+// A goose may pay just when the step lacks nothing but coin, and the lightest one's price makes up
+// what's due for the others. There has to be another, and for grazing, another that would eat.
+pub spec fn may_pay_with_goose(drove: Drove, charge: Charge) -> Bool {
+  (flock, others) = (drove.flock, drove.flock.in_hand() - 1)
+  id = flock.lightest() else return false
+  means = flock.ledger.purse + flock.birds[id].goose.worth(drove.trail.buyer().rate())
+  others > 0 and price_of(drove, charge.step()) > flock.ledger.purse and match charge {
+    :toll(way) => drove.trail.can_take(way) and way.toll(others) <= means
+    :grazing => drove.gleanings() > 0
+      and drove.field() is some(field)
+      and field.fee(others) <= means
+      and any other, bird in flock.birds {
+        other != id and not bird.is_sold() and bird.goose.ounces < bird.goose.breed.prime
+      }
+  }
 }
 
 // However empty the purse and however lame the flock, there's always a way to walk on.
