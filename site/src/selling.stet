@@ -4,8 +4,10 @@ import ./names { goose_name }
 import ./prose { bargains_of, geese, listed, the_inn }
 import ./rules/country { Buyer }
 import ./rules/drove { Drove }
+import ./rules/game { Game }
 import ./rules/inns { Inn, Terms }
 import ./rules/measures { money, price_a_pound }
+import ./rules/payment { Charge, Payment, payment_for }
 import ./session
 
 // Returns whether the birds were sold.
@@ -32,6 +34,22 @@ pub fn ask_to_deliver(take drove: Drove, terms: Terms, take ids: List<Int>) {
   if is_agreed { _ = session.take_step_from(drove, :deliver(terms.inn, ids)) }
 }
 
+pub action ask_to_pay(game: Game, charge: Charge) {
+  skip if running
+
+  :away(drove) = game.stage else return
+  payment = payment_for(drove, charge) else return
+  name = goose_name(payment.bird)
+  is_agreed = await dialog.confirm(
+    "Pay the {name_of(charge)} with {name}?",
+    detail: payment_quote(drove, charge, payment),
+    accept: if charge is :toll(_) { "Pay and walk" } else { "Pay and graze" },
+    decline: "Keep {name}",
+  )
+
+  if is_agreed { session.pay_with_goose_from(game, charge) }
+}
+
 pub fn takings(drove: Drove, ids: [Int], buyer: Buyer) -> Int {
   ids.sum(id => drove.flock.birds[id].goose.worth(buyer.rate()))
 }
@@ -52,6 +70,17 @@ fn sale_quote(drove: Drove, ids: [Int]) -> Text {
   var text = "{buyer.title()} offers {money(here)}, at {price_a_pound(buyer.rate())}."
   text += " The fair would give {money(at_fair)} for that weight."
   text + warnings(drove, ids.size, drove.inns_left_short_by(ids.size))
+}
+
+fn name_of(charge: Charge) -> Str {
+  if charge is :toll(_) { "toll" } else { "grazing fee" }
+}
+
+fn payment_quote(drove: Drove, charge: Charge, payment: Payment) -> Text {
+  (buyer, others) = (drove.trail.buyer(), geese(drove.flock.in_hand() - 1))
+  var text = "{buyer.title()} gives {money(payment.fetches)} for {goose_name(payment.bird)},"
+  text += " at {price_a_pound(buyer.rate())}. The {name_of(charge)} for {others} is then"
+  text + " {money(payment.due)}, which leaves {money(payment.purse)} in the purse."
 }
 
 fn warnings(drove: Drove, parting: Size, let_down: [Inn]) -> Text {

@@ -8,6 +8,7 @@ import ./rules/drove { Drove, Step }
 import ./rules/game { Game, Move }
 import ./rules/inns { Terms }
 import ./rules/order { Order, suggested_order }
+import ./rules/payment { Charge }
 
 const save_key = "geese-to-market"
 
@@ -88,11 +89,18 @@ pub fn go_home_from(seen: Game) {
 }
 
 // Returns whether the step was taken.
-pub fn take_step(step: Step) -> ignorable Bool {
+pub fn take_step(step: Step) -> ignorable Bool { play_on_the_road(:on_the_road(step)) }
+
+// The player agreed to this a while ago, so it's refused if the game has changed since.
+pub fn pay_with_goose_from(seen: Game, charge: Charge) {
+  if @game != seen { refuse() } else { _ = play_on_the_road(:pay_with_goose(charge)) }
+}
+
+fn play_on_the_road(move: Move) -> Bool {
   were_open = @drove?.open_bargains() else []
-  if not play(:on_the_road(step)) { return false }
+  if not play(move) { return false }
   tell_of_losses(were_open)
-  if step is :walk(_) {
+  if move is :on_the_road(:walk(_)) | :pay_with_goose(:toll(_)) {
     forget_choices()
     march()
   }

@@ -1,7 +1,9 @@
 // The four things that a drover can do with the whole flock, and what each would bring or cost.
+import ../names { goose_name }
 import ../rules/country { Way }
 import ../rules/drove { Drove, Step }
 import ../rules/measures { miles, money, weight }
+import ../rules/payment { Charge, payment_for }
 
 pub table Deed | title: Str {
   walk         | "Walk"
@@ -10,8 +12,9 @@ pub table Deed | title: Str {
   shoe         | "Shoe"
 }
 
-// If there's no `step`, the deed can't be done now, and `terms` says why not.
-pub data Offer { key deed: Deed, terms: Text, step: Step? = none }
+// An offer has a `step` if the purse allows it, or else a `charge` if a goose could pay that. With
+// neither, the deed can't be done now, and `terms` says why not.
+pub data Offer { key deed: Deed, terms: Text, step: Step? = none, charge: Charge? = none }
 
 pub fn offers(drove: Drove, way_ahead: Way?) -> List<Offer> {
   [walking(drove, way_ahead), grazing(drove), resting(), shoeing(drove)]
@@ -19,7 +22,10 @@ pub fn offers(drove: Drove, way_ahead: Way?) -> List<Offer> {
 
 fn walking(drove: Drove, way_ahead: Way?) -> Offer {
   way = way_ahead else return Offer { deed: :walk, terms: "Choose a way" }
-  if drove.toll(way) > drove.flock.ledger.purse { return too_dear(:walk, drove.toll(way)) }
+  if drove.toll(way) > drove.flock.ledger.purse {
+    return with_a_goose(:walk, drove, :toll(way)) else too_dear(:walk, drove.toll(way))
+  }
+
   Offer { deed: :walk, terms: "{miles(drove.reach(way))} today", step: :walk(way) }
 }
 
@@ -29,7 +35,10 @@ fn grazing(drove: Drove) -> Offer {
   if drove.gleanings() == 0 { return Offer { deed: :graze, terms: "Fully fattened" } }
 
   fee = field.fee(drove.flock.in_hand())
-  if fee > drove.flock.ledger.purse { return too_dear(:graze, fee) }
+  if fee > drove.flock.ledger.purse {
+    return with_a_goose(:graze, drove, :grazing) else too_dear(:graze, fee)
+  }
+
   Offer { deed: :graze, terms: "+{weight(drove.gleanings())} for {money(fee)}", step: :graze }
 }
 
@@ -41,6 +50,11 @@ fn shoeing(drove: Drove) -> Offer {
   if price == 0 { return Offer { deed: :shoe, terms: "Freshly shod" } }
   if price > drove.flock.ledger.purse { return too_dear(:shoe, price) }
   Offer { deed: :shoe, terms: "Tar for {money(price)}", step: :shoe }
+}
+
+fn with_a_goose(deed: Deed, drove: Drove, charge: Charge) -> Offer? {
+  payment = try payment_for(drove, charge)
+  Offer { deed, terms: "Pay with {goose_name(payment.bird)}", charge }
 }
 
 fn too_dear(deed: Deed, price: Int) -> Offer { Offer { deed, terms: "Can't pay {money(price)}" } }

@@ -2,6 +2,7 @@ import random
 import ../rules/fields { Countryside }
 import ../rules/flock { Flock }
 import ../rules/goose { Goose, Ounces }
+import ../rules/payment { pay_with_goose }
 
 // Twenty barefoot Fen Greys, with this much left in the purse.
 fn drove_of(seed: Int, ounces: Ounces, pence: Size) -> Drove {
@@ -41,7 +42,26 @@ test "a deed is offered just when the rules accept it, and on true terms" (seed:
       continue
     }
 
+    expect offer.charge is none
     expect offer.step == step and offer.terms == true_terms(offer.deed, before, drove)
+  }
+}
+
+test "a goose is named just when the rules would take one, and it's the one that goes" (seed: u32) {
+  var rng = random.new(seed), drove = drove_of(seed, 170, seed % 12)
+  while not drove.is_over() {
+    way = drove.trail.way() else rng.choice(drove.open_ways()) else panic("no way on")
+    charge: Charge = if rng.below(2) == 0 { :grazing } else { :toll(way) }
+    offer = offers(drove, way)[if charge is :grazing { 1 } else { 0 }]
+    entries = drove.flock.ledger.entries.size
+    pay_with_goose(edit drove, charge, false) catch _ {
+      expect offer.charge is none and not offer.terms.starts_with("Pay with")
+      drove.take_step(offer.step else :rest)
+      continue
+    }
+
+    :sale(sale) = drove.flock.ledger.entries[entries].item else panic("no goose was sold")
+    expect offer == Offer { deed: offer.deed, terms: "Pay with {goose_name(sale.bird)}", charge }
   }
 }
 

@@ -1,6 +1,7 @@
 // The day's decision: which way to go, and whether to walk, graze, rest or shoe.
 import ../prose { account_of, way_title }
 import ../rules/drove { Drove }
+import ../selling
 import ../session
 import ./bargains { Bargains }
 import ./calendar { Calendar }
@@ -42,6 +43,12 @@ pub view Road(drove: Drove) {
   </div>
 }
 
+// A deed's button and its key both do this.
+pub fn take_offer(offer: Offer) {
+  if offer.step is some(step) { session.take_step(step) }
+  if offer.charge is some(charge) { selling.ask_to_pay(session.game, charge) }
+}
+
 // A button that's unavailable can still hold the focus, so a keyboard doesn't lose its place when
 // the flock arrives somewhere.
 view OfferButton(offer: Offer) {
@@ -49,8 +56,8 @@ view OfferButton(offer: Offer) {
     class.primary={offer.deed == :walk}
     aria-label={offer.deed.title}
     aria-describedby="terms-{offer.deed.name}"
-    aria-disabled={offer.step is none}
-    on.click={if offer.step is some(step) { session.take_step(step) }}
+    aria-disabled={offer.step is none and offer.charge is none}
+    on.click={take_offer(offer)}
   >
     <strong>{offer.deed.title}</strong>
     <small id="terms-{offer.deed.name}">{offer.terms}</small>

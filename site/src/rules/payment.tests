@@ -76,6 +76,7 @@ test "the goose is sold, the toll is paid and the rest walk, all in one day" {
       Entry { day: 1, item: :sale(Sale { bird: 1, ounces: 123, buyer: :higgler }), pence: 17 },
       Entry { day: 1, item: :expense(:toll(:fen_causeway)), pence: -9 },
     ]
+  expect (drove.flock.ledger.total(:wayside), drove.flock.ledger.total(:tolls)) == (17, -9)
 }
 
 test "a drover who has the coin can't pay with a goose" {

@@ -1,0 +1,155 @@
+import json
+import test_tabs { BrowserTab, css, open_tab }
+import ./helpers {
+  bargaining, choose, eleven_in_the_field, figures, game_of, geese_of, open_game, sixteen_at_home,
+  text_of,
+}
+
+with test_tabs
+
+fn save(tab: BrowserTab) -> Text {
+  tab.stored(:local, "geese-to-market") else panic("nothing was saved")
+}
+
+fn open_at_the_gate(game: Game) -> BrowserTab {
+  tab = open_game(game)
+  choose(tab, "Turnpike to Saltby")
+  tab
+}
+
+test "Walk asks for the lightest goose, and a yes sells it, pays the toll and walks" {
+  set_time_limit(120s)
+  tab = open_at_the_gate(sixteen_at_home())
+  expect tab.is_visible("Toll 10d") and text_of(tab, "#terms-walk") == "Pay with Barnaby"
+  if each(true, false) { tab.click("Walk") } else { tab.press("w") }
+  expect tab.is_visible("Pay the toll with Barnaby?")
+  expect text_of(tab, "dialog p")
+    == "The village higgler gives 1s 5d for Barnaby, at 2¼d a lb."
+      + " The toll for 15 geese is then 9d, which leaves 1s in the purse."
+
+  tab.click("Pay and walk")
+  expect figures(tab)[..5] == ["1", "1s", "15", "0", "1"]
+  expect tab.is_visible("Day 2 of 42") and tab.is_visible("12 miles to Saltby")
+  tab.click("Ledger")
+  expect tab.texts(css(".books tbody tr > *"))[10..20] == [
+    "19 August", "Sold Barnaby, 7 lb 11 oz at 2¼d a lb", "", "1s 5d", "1s 9d",
+    "19 August", "Toll to Saltby", "9d", "", "1s",
+  ]
+
+  // The keys still work, and the way that was chosen isn't carried past Saltby.
+  while not tab.is_visible("At Saltby") { tab.press("w") }
+
+  expect text_of(tab, "#terms-walk") == "Choose a way"
+}
+
+// Agnes is 10 lb 12 oz after the walk, and a cottager gives 1s 6d for her.
+test "the reckoning counts the goose as sold along the way, and the toll as a toll" {
+  set_time_limit(120s)
+  tab = open_at_the_gate(game_of(geese_of([(176, 0), (123, 0)]), pence: 0))
+  for label in ["Walk", "Pay and walk", "Sell for 1s 6d", "Sell"] { tab.click(label) }
+
+  expect tab.texts(css(".accounts dt"))[2..4] == ["Tolls", "Sold along the way"]
+  expect tab.texts(css(".accounts dd"))[2..4] == ["−1d", "2s 11d"]
+}
+
+test "only a drover who's short of coin is asked" {
+  set_time_limit(120s)
+  (pence, way, is_asked, purse, walking) = each(
+    (10, "Turnpike to Saltby", false, "0d", "16"),
+    (9, "Turnpike to Saltby", true, "1s 5d", "15"),
+    (4, "Lane to Otterford", false, "4d", "16"),
+  )
+
+  tab = open_game(sixteen_at_home(pence: pence))
+  choose(tab, way)
+  tab.click("Walk")
+  if is_asked { tab.click("Pay and walk") }
+  expect tab.count(css("dialog")) == 0 and tab.is_visible("Day 2 of 42")
+  expect figures(tab)[1..3] == [purse, walking]
+}
+
+test "Graze asks for the lightest goose, and a yes sells it, pays the fee and grazes" {
+  set_time_limit(120s)
+  tab = open_game(eleven_in_the_field())
+  expect text_of(tab, "#terms-graze") == "Pay with Keziah"
+  if each(true, false) { tab.click("Graze") } else { tab.press("g") }
+  expect tab.is_visible("Pay the grazing fee with Keziah?")
+  expect text_of(tab, "dialog p")
+    == "A cottager gives 1s 4d for Keziah, at 1¾d a lb."
+      + " The grazing fee for 10 geese is then 5d, which leaves 1s 1d in the purse."
+
+  tab.click("Pay and graze")
+  expect figures(tab) == ["1", "1s 1d", "10", "0", "1", "10 lb 11 oz"]
+  expect tab.is_visible("Day 2 of 42") and tab.is_visible("Parson's Piece, 80 lb 10 oz left")
+}
+
+test "a rider may be taken, and a tick makes no difference" {
+  set_time_limit(120s)
+  geese = geese_of([(144, 0), (144, 25), (144, 25), (192, 80)])
+  var game = bargaining(geese, [], ways: [:fen_causeway], pence: 0)
+  expect game.play(:on_the_road(:lift(1)))
+  tab = open_game(game)
+  tab.click("Select Dorcas")
+  choose(tab, "Turnpike to Crowhurst")
+  tab.click("Walk")
+  expect text_of(tab, "dialog p")
+    == "The town poulterer gives 2s 5d for Barnaby, at 3¼d a lb."
+      + " The toll for 3 geese is then 2d, which leaves 2s 3d in the purse."
+
+  tab.click("Pay and walk")
+  expect figures(tab)[..5] == ["1", "2s 3d", "3", "0", "1"] and tab.is_visible("0 of 2 seats")
+}
+
+test "the last goose isn't asked for, and nor is one for tar" {
+  set_time_limit(120s)
+  (one, four) = (geese_of([(160, 0)]), geese_of([(160, 0), (160, 0), (160, 0), (160, 0)]))
+  (game, deed, terms) = each(
+    (game_of(one, pence: 0), "Walk", "Can't pay 1d"),
+    (bargaining(one, [], ways: [:parsons_path], to_go: 40, pence: 0), "Graze", "Can't pay 1d"),
+    (bargaining(four, [], ways: [:fen_causeway], pence: 0), "Shoe", "Can't pay 8d"),
+  )
+
+  tab = open_game(game)
+  if deed == "Walk" { choose(tab, "Turnpike to Saltby") }
+  expect text_of(tab, "#terms-{deed.lower_ascii()}") == terms and tab.is_disabled(deed)
+  before = save(tab)
+  tab.press_in(deed, "enter")
+  tab.press(deed.lower_ascii().first_bytes(1))
+  expect tab.count(css("dialog")) == 0 and save(tab) == before
+}
+
+test "declining changes nothing, and no key answers for the drover" {
+  set_time_limit(120s)
+  tab = open_at_the_gate(sixteen_at_home())
+  before = save(tab)
+  for key in ["w", "w", "r"] { tab.press(key) }
+
+  if each(true, false) { tab.click("Keep Barnaby") } else { tab.press("escape") }
+  expect tab.count(css("dialog")) == 0 and save(tab) == before
+  tab.press("w")
+  expect tab.is_visible("Pay the toll with Barnaby?")
+}
+
+test "a yes is refused if another tab has rested, or paid first" {
+  set_time_limit(120s)
+  tab = open_at_the_gate(sixteen_at_home())
+  tab.click("Walk")
+  other = open_tab("/")
+  choose(other, "Turnpike to Saltby")
+  for label in each("Rest", "Walk,Pay and walk").split(',') { other.click(label) }
+
+  before = save(other)
+  tab.click("Pay and walk")
+  expect tab.is_visible("That can't be done any more.") and save(tab) == before
+}
+
+test "a yes is refused if the save has changed, though this tab hasn't heard" {
+  set_time_limit(120s)
+  tab = open_game(eleven_in_the_field())
+  tab.click("Graze")
+  var rested = eleven_in_the_field()
+  expect rested.play(:on_the_road(:rest))
+  tab.store(:local, "geese-to-market", json.encode(rested), is_heard: false)
+  tab.click("Pay and graze")
+  expect tab.is_visible("That can't be done any more.") and save(tab) == json.encode(rested)
+}
