@@ -2,6 +2,7 @@
 import widgets/dialog
 import ./names { goose_name }
 import ./prose { bargains_of, geese, listed, the_inn }
+import ./rules/bargain { Bargain, Loss }
 import ./rules/country { Buyer }
 import ./rules/drove { Drove }
 import ./rules/game { Game }
@@ -42,7 +43,8 @@ pub action ask_to_pay(game: Game, charge: Charge) {
   name = goose_name(payment.bird)
   is_agreed = await dialog.confirm(
     "Pay the {name_of(charge)} with {name}?",
-    detail: payment_quote(drove, charge, payment),
+    detail: payment_quote(drove, charge, payment)
+      + payment_warnings(drove, game.bargains_lost_by(:pay_with_goose(charge))),
     accept: if charge is :toll(_) { "Pay and walk" } else { "Pay and graze" },
     decline: "Keep {name}",
   )
@@ -83,12 +85,34 @@ fn payment_quote(drove: Drove, charge: Charge, payment: Payment) -> Text {
   text + " {money(payment.due)}, which leaves {money(payment.purse)} in the purse."
 }
 
-fn warnings(drove: Drove, parting: Size, let_down: [Inn]) -> Text {
+fn payment_warnings(drove: Drove, lost: [Bargain]) -> Text {
   var text = ""
-  if not let_down.is_empty() {
-    text += " This loses {bargains_of(let_down)}, since too few geese would be left."
+  for loss in Loss.all {
+    inns = lost.filter(bargain => bargain.outcome == :lost(loss)).map(bargain => bargain.terms.inn)
+    text += warning_of(loss, inns)
   }
 
+  if drove.days_left() == 1 {
+    text += " The others are sold tonight, since it's the last day."
+  }
+
+  text
+}
+
+fn warnings(drove: Drove, parting: Size, let_down: [Inn]) -> Text {
+  var text = warning_of(:too_few_geese, let_down)
   if parting == drove.flock.in_hand() { text += " This ends the year's drove." }
   text
+}
+
+fn warning_of(loss: Loss, inns: [Inn]) -> Text {
+  if inns.is_empty() { return "" }
+
+  why = match loss {
+    :out_of_reach => "this way doesn't lead to {inns.map(inn => "{inn.town.title}").join(" or ")}"
+    :too_late => "time would run out"
+    :too_few_geese => "too few geese would be left"
+  }
+
+  " This loses {bargains_of(inns)}, since {why}."
 }

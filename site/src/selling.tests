@@ -2,7 +2,7 @@ import json
 import test_tabs { BrowserTab, css, open_tab }
 import ./helpers {
   bargaining, choose, eleven_in_the_field, figures, game_of, geese_of, open_game, sixteen_at_home,
-  text_of,
+  text_of, two_for,
 }
 
 with test_tabs
@@ -152,4 +152,61 @@ test "a yes is refused if the save has changed, though this tab hasn't heard" {
   tab.store(:local, "geese-to-market", json.encode(rested), is_heard: false)
   tab.click("Pay and graze")
   expect tab.is_visible("That can't be done any more.") and save(tab) == json.encode(rested)
+}
+
+// What the question says after the figures.
+fn warning(tab: BrowserTab) -> Text {
+  "{text_of(tab, "dialog p").cut_text(" in the purse.").1 else panic("no figures")}".trim()
+}
+
+test "the question warns of too few geese for a bargain, and a yes loses it and says so" {
+  set_time_limit(120s)
+  tab = open_at_the_gate(bargaining(geese_of([(160, 0), (176, 0)]), [two_for(:anchor)], pence: 0))
+  before = save(tab)
+  tab.click("Walk")
+  expect warning(tab) == "This loses the Anchor's bargain, since too few geese would be left."
+  tab.click("Keep Agnes")
+  expect save(tab) == before and text_of(tab, ".toast") == ""
+
+  for label in ["Walk", "Pay and walk"] { tab.click(label) }
+
+  expect text_of(tab, ".toast")
+    .starts_with("The Anchor's bargain was lost, since fewer than 2 geese were left.")
+  expect figures(tab)[..5] == ["1", "1s 9d", "1", "0", "1"] and tab.is_visible("12 miles to Saltby")
+}
+
+test "the question warns of the bargains that the way would lose, and of no others" {
+  set_time_limit(120s)
+  bargains = [two_for(:anchor), two_for(:feathers), two_for(:george)]
+  geese = geese_of(List.filled(3, (160, 0)))
+  tab = open_game(bargaining(geese, bargains, ways: [:fen_causeway], pence: 0))
+  choose(tab, "Turnpike to Crowhurst")
+  tab.click("Walk")
+  expect warning(tab)
+    == "This loses the Anchor's and the Feathers' bargains, since this way doesn't lead to Saltby or Quilling."
+  tab.click("Pay and walk")
+  expect tab.count(css(".bargains .loss:not(span)")) == 2 and tab.count(css(".toast")) == 2
+}
+
+// The Swan's last day is the 12th.
+test "the question warns if the day would be a bargain's last, or the drove's" {
+  set_time_limit(120s)
+  (bargains, days_spent, expected) = each(
+    (1, 10, ""),
+    (1, 11, "This loses the Swan's bargain, since time would run out."),
+    (0, 41, "The others are sold tonight, since it's the last day."),
+  )
+
+  tab = open_game(
+    bargaining(
+      geese_of(List.filled(3, (160, 0))),
+      List.filled(bargains, two_for(:swan)),
+      ways: [:parsons_path],
+      to_go: 40,
+      days_spent: days_spent,
+      pence: 0,
+    )
+  )
+  tab.click("Graze")
+  expect warning(tab) == expected
 }

@@ -144,6 +144,14 @@ pub fn Game.play(edit self, move: Move) -> Bool {
   true
 }
 
+// The open bargains that this move would lose, each with its reason. It's tried on a copy.
+pub fn Game.bargains_lost_by(self, move: Move) -> List<Bargain> {
+  var trial = copy self
+  _ = trial.play(move)
+  (:away(before), :away(after)) = (@stage, trial.stage) else return []
+  after.bargains.filter(bargain => bargain.outcome is :lost(_) and not before.bargains.has(bargain))
+}
+
 spec fn Stage.allows(self, move: Move, offers: [Terms]) -> Bool {
   match move {
     :set_out(order) => self is :at_home(home)

@@ -3,8 +3,10 @@ import random
 import ../helpers {
   bargaining, drove_in, eleven_in_the_field, game_of, geese_of, sixteen_at_home, two_for,
 }
+import ./bargain { Bargain }
 import ./game { Game }
 import ./goose { Goose, Ounces, Percent }
+import ./inns { Terms }
 import ./ledger { Entry, Sale }
 
 const to_saltby = Charge.toll(:fen_causeway)
@@ -111,6 +113,15 @@ test "a bargain that both the sale and the way would lose is lost for too few ge
   geese = geese_of([(160, 0), (176, 0)])
   var game = bargaining(geese, [two_for(:anchor)], ways: [:fen_causeway], pence: 0)
   expect pay(edit game, :toll(:salt_road)).bargains[0].outcome == :lost(:too_few_geese)
+}
+
+test "a bargain that's already lost isn't warned of again" {
+  geese = geese_of(List.filled(4, (160, 0)))
+  bargains = [Terms { ..two_for(:anchor), geese: 4 }, Terms { ..two_for(:swan), geese: 3 }]
+  var game = bargaining(geese, bargains, pence: 0)
+  expect game.play(:on_the_road(:sell([0])))
+  expect game.bargains_lost_by(:on_the_road(:sell([1])))
+    == [Bargain { terms: bargains[1], outcome: :lost(:too_few_geese) }]
 }
 
 // What the ticket says, done by the old moves: the purse is short, so sell the lightest and go on.
