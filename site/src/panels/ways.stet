@@ -4,6 +4,7 @@ import ../rules/country { Way }
 import ../rules/drove { Drove }
 import ../rules/fields { Field, farm_on }
 import ../rules/measures { miles, money, weight }
+import ../rules/payment { payment_for }
 import ../session
 import ./gauge { Gauge }
 
@@ -41,8 +42,14 @@ pub view WayAhead(drove: Drove, way: Way) {
       <small>"The going is {drove.going(way).title} today."</small>
       <small>"{days(drove.days_on(way))} at today's pace"</small>
     </div>
-    if drove.field() is some(field) { <Gleanings field={field} bite={drove.gleanings()}/> }
+    if drove.field() is some(field) { <Gleanings field={field} bite={next_bite(drove)}/> }
   </div>
+}
+
+// A goose that pays the fee doesn't stay to eat.
+fn next_bite(drove: Drove) -> Int {
+  payment = payment_for(drove, :grazing) else return drove.gleanings()
+  drove.gleanings_without(payment.bird)
 }
 
 // `bite` is what another day's grazing would take. The card warns if that would harm the field.

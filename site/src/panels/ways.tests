@@ -1,5 +1,10 @@
+import json
 import test_tabs { css }
-import ../helpers { bargaining, choose, game_of, open_game, sound_geese, text_of, two_for }
+import ../helpers {
+  bargaining, choose, eleven_in_the_field, game_of, open_game, sound_geese, text_of, two_for,
+}
+import ../rules/fields { Countryside }
+import ../rules/game { Game }
 import ../rules/goose { Goose }
 
 with test_tabs
@@ -31,6 +36,21 @@ test "a way's days go by the straggler's pace, and then by what's left of it" {
   expect text_of(tab, ".ways small:nth-of-type(2)") == "2 days at today's pace"
   tab.click("Walk")
   expect text_of(tab, ".ways small:nth-of-type(2)") == "1 day at today's pace"
+}
+
+// Half of the field is 700 ounces. Each bird would take 7, and ten are left to eat.
+test "the field's warning doesn't count the goose that would pay the fee" {
+  set_time_limit(120s)
+  (eaten, warning) =
+    each((630, "It will be good next year."), (631, "Graze today, and it's thin next year."))
+
+  var land = Countryside()
+  land.glean(:parsons_piece, eaten)
+  untouched = json.encode(eleven_in_the_field())
+  tab = open_game(
+    json.decode<Game>(untouched.replace(json.encode(Countryside()), json.encode(land)))
+  )
+  expect text_of(tab, ".gleanings small") == warning
 }
 
 test "the buttons stay put when the flock sets off, unless a card had a warning" {
