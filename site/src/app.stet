@@ -16,7 +16,8 @@ claim never uses Storage.set except [session.play, session.start_afresh]
 
 // A sale, a delivery or a payment with a goose can't be undone, so none is made without a yes.
 claim before session.play(move) {
-  move is not :on_the_road(:sell(_) | :deliver(_, _)) | :pay_with_goose(_) or dialog.confirm returned true
+  move is not :on_the_road(:sell(_) | :deliver(_, _)) | :pay_with_goose(_)
+    or dialog.confirm returned true
 }
 
 // Going home and starting afresh each throw away the year's ledger and diary, so they need one too.

@@ -129,6 +129,12 @@ test "the advice explains bargains" {
   expect tab.has_text(css("dialog"), "for a pledge of a shilling a goose")
 }
 
+test "the advice explains paying with a goose" {
+  tab = open_tab("/")
+  tab.click("How to play")
+  expect tab.has_text(css("dialog"), "Walk or Graze offers to sell your lightest bird")
+}
+
 test "the page fits a phone, at home and on the road" {
   tab = open_tab("/")
   tab.resize(360, 740)

@@ -25,6 +25,11 @@ pub view Help(on.close) {
       "the cart, where they mend. When it's full, rest a day or sell one cheap."
     </p>
     <p>
+      <strong>"A goose will do for coin. "</strong>
+      "If the purse is short of a toll or a grazing fee, Walk or Graze offers to sell your lightest bird on the spot, "
+      "so long as that's enough, and the rest go on that same day. Your last goose is never taken, and tar is for coin alone."
+    </p>
+    <p>
       <strong>"The inns outbid the fair. "</strong>
       "Each year, three offer a bargain, which you take as you buy the flock, for a pledge of a shilling a goose. "
       "Reach the inn's town by its last day's walk, and Deliver just the number that it wants, none under its weight. "
