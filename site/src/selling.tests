@@ -210,3 +210,38 @@ test "the question warns if the day would be a bargain's last, or the drove's" {
   tab.click("Graze")
   expect warning(tab) == expected
 }
+
+// A drover may be tapping Enter on Graze, day after day, when the purse runs out.
+test "pressing Enter once too often doesn't hand over a goose" {
+  set_time_limit(120s)
+  tab = open_game(eleven_in_the_field())
+  before = save(tab)
+  tab.press_in("Graze", "enter")
+  expect tab.is_visible("Pay the grazing fee with Keziah?")
+  tab.press("enter")
+  expect save(tab) == before
+}
+
+// No name is longer than Alderman's.
+test "the largest flock can pay with a goose on a phone" {
+  set_time_limit(120s)
+  geese = geese_of(List.filled_by(80, id => (if id == 69 { 123 } else { 160 }, 0)))
+  bargains = [two_for(:anchor), two_for(:feathers), two_for(:george)]
+  at_saltby = bargaining(geese, bargains, ways: [:fen_causeway], pence: 30)
+  in_a_field = bargaining(geese, [], ways: [:parsons_path], to_go: 40, pence: 30)
+  (game, deed, yes, purse) =
+    each((at_saltby, "Walk", "Pay and walk", "6d"), (in_a_field, "Graze", "Pay and graze", "3d"))
+
+  tab = open_game(game)
+  tab.resize(360, 740)
+  if deed == "Walk" { choose(tab, "Turnpike to Crowhurst") }
+  expect tab.has_text(deed, "Pay with Alderman")
+  expect not tab.overflows_horizontally(deed) and not tab.overflows_horizontally(css("html"))
+
+  tab.click(deed)
+  box = tab.bounding_box(css("dialog"))
+  expect box.x >= 0.0 and box.x + box.width <= 360.0 and box.y + box.height <= 740.0
+  expect not tab.overflows_horizontally(css("dialog"))
+  tab.click(yes)
+  expect figures(tab)[1..3] == [purse, "79"]
+}
