@@ -270,6 +270,10 @@ pub fn Drove.gleanings(self) -> Int { @flock.appetite(@ration()) }
 // What they would be if this bird were sold first. The others may then find more each.
 pub fn Drove.gleanings_without(self, id: Int) -> Int {
   require @flock.has_in_hand(id) and @flock.in_hand() > 1
+  claim if @gleanings() > 0 {
+    result >= 0
+      and (result > 0) == any other, bird in @flock.birds { other != id and bird.is_hungry() }
+  }
 
   ration = (@field() else return 0).ration(@flock.in_hand() - 1)
   @flock.appetite(ration) - @flock.birds[id].appetite(ration)

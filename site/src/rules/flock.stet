@@ -26,6 +26,8 @@ pub fn Bird.appetite(self, ration: Size) -> Int {
   if @is_sold() { 0 } else { @goose.appetite(ration) }
 }
 
+pub spec fn Bird.is_hungry(self) -> Bool { not @is_sold() and @goose.ounces < @goose.breed.prime }
+
 fn Bird.takings(self) -> Int {
   if @status is :sold(_, pence) { pence } else { 0 }
 }
@@ -96,7 +98,11 @@ pub fn Flock.ounces(self) -> Int { @geese_in_hand().sum(goose => goose.ounces) }
 // Unlike `ounces`, this counts the birds that are sold too.
 pub spec fn Flock.total_ounces(self) -> Int { @birds.sum(bird => bird.goose.ounces) }
 
-pub fn Flock.appetite(self, ration: Size) -> Int { @birds.sum(bird => bird.appetite(ration)) }
+pub fn Flock.appetite(self, ration: Size) -> Int {
+  claim result >= 0 and (result > 0) == (ration > 0 and any bird in @birds { bird.is_hungry() })
+
+  @birds.sum(bird => bird.appetite(ration))
+}
 
 pub fn Flock.has_in_hand(self, id: Int) -> Bool {
   0 <= id < @birds.size and not @birds[id].is_sold()
@@ -137,6 +143,32 @@ pub spec fn Flock.has_paid(self, pence: Int, earlier: Flock, day: Int) -> Bool {
 }
 
 spec fn Flock.takings(self) -> Int { @birds.sum(bird => bird.takings()) }
+
+pub proof fn selling_one_adds_its_price(earlier: Flock, id: Int, later: Flock, day: Int) {
+  require later.has_paid(0, earlier, day), later.keeps_sales_of(earlier), earlier.has_in_hand(id)
+  require every other, bird in earlier.birds {
+    other == id or later.birds[other].is_sold() == bird.is_sold()
+  }
+
+  claim if later.birds[id].status is :sold(_, pence) {
+    later.ledger.purse == earlier.ledger.purse + pence
+  }
+
+  prove every other, bird in earlier.birds {
+    other == id or later.birds[other].takings() == bird.takings()
+  }
+
+  prove later.takings() == earlier.takings() + later.birds[id].takings()
+}
+
+pub proof fn selling_none_adds_nothing(earlier: Flock, paid: Int, later: Flock, day: Int) {
+  require later.has_paid(paid, earlier, day), later.keeps_sales_of(earlier)
+  require every id, bird in earlier.birds { later.birds[id].is_sold() == bird.is_sold() }
+  claim later.ledger.purse == earlier.ledger.purse - paid
+
+  prove every id, bird in earlier.birds { later.birds[id].takings() == bird.takings() }
+  prove later.takings() == earlier.takings()
+}
 
 // Birds whose tar is still fresh aren't shod again, or charged for.
 pub fn Flock.needing_shoes(self) -> Size {
@@ -345,6 +377,17 @@ pub fn Flock.straggler(self) -> Int? {
 
 // The lightest bird in hand. Ties go to the sorer, and then to the first bought.
 pub fn Flock.lightest(self) -> Int? {
+  claim (result is none) == (@in_hand() == 0)
+  claim if result is some(id) {
+    @has_in_hand(id) and every other, bird in @birds {
+      (chosen, rival) = (@birds[id].goose, bird.goose)
+      bird.is_sold()
+        or chosen.ounces < rival.ounces
+        or (chosen.ounces == rival.ounces and chosen.soreness > rival.soreness)
+        or (chosen.ounces == rival.ounces and chosen.soreness == rival.soreness and id <= other)
+    }
+  }
+
   ids = List.filled_by(@birds.size, id => id).filter(id => @has_in_hand(id))
   ids.min_by(id => (@birds[id].goose.ounces, -@birds[id].goose.soreness))
 }

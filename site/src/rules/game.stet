@@ -97,6 +97,13 @@ pub fn Game.play(edit self, move: Move) -> Bool {
       and promises.are_kept(before, step, after)
   }
 
+  claim if result and move is :pay_with_goose(charge) {
+    (old @stage) is :away(before)
+      and @stage is :away(after)
+      and promises.sells_and_then_steps(before, charge, @boy_loads_cart, after)
+      and promises.takes_just_what_was_asked(before, charge, after)
+  }
+
   // No move undoes or changes a sale.
   claim if (old @stage) is :away(before) and move is not :go_home {
     @stage is :away(after) and after.flock.keeps_sales_of(before.flock)

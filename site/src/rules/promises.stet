@@ -3,8 +3,9 @@
 import ./bargain { Bargain }
 import ./drove { Drove, Step }
 import ./fields { Farm }
+import ./flock { selling_none_adds_nothing, selling_one_adds_its_price }
 import ./inns { Terms }
-import ./payment { Charge }
+import ./payment { Charge, payment_for }
 import ./weather { days_to_fair, going_on }
 import ./country { Way }
 
@@ -252,10 +253,43 @@ pub spec fn may_pay_with_goose(drove: Drove, charge: Charge) -> Bool {
     :grazing => drove.gleanings() > 0
       and drove.field() is some(field)
       and field.fee(others) <= means
-      and any other, bird in flock.birds {
-        other != id and not bird.is_sold() and bird.goose.ounces < bird.goose.breed.prime
-      }
+      and any other, bird in flock.birds { other != id and bird.is_hungry() }
   }
+}
+
+// Paying with a goose keeps every promise of selling the lightest, and then every promise of the
+// step. Only the boy changes a seat meanwhile.
+pub spec fn sells_and_then_steps(
+  before: Drove,
+  charge: Charge,
+  has_boy: Bool,
+  after: Drove,
+) -> Bool {
+  opaque
+  id = before.flock.lightest() else return false
+  any between: Drove {
+    are_kept(before, :sell([id]), between)
+      and are_kept(between, charge.step(), after)
+      and (has_boy
+        or (seats_as_asked(before, :sell([id]), between)
+          and seats_as_asked(between, charge.step(), after)))
+  }
+}
+
+// No goose is taken from a drover who could have paid in coin, or is the last, or goes for nothing.
+// The bird and the money are those of the question. The others are still in hand, unless that day
+// was the last.
+pub spec fn takes_just_what_was_asked(before: Drove, charge: Charge, after: Drove) -> Bool {
+  asked = payment_for(before, charge) else return false
+  not is_allowed(before, charge.step())
+    and before.flock.in_hand() > 1
+    and after.diary.size == before.diary.size + 1
+    and after.flock.birds[asked.bird].status == :sold(before.trail.buyer(), asked.fetches)
+    and if after.diary.size < days_to_fair {
+      after.flock.in_hand() == before.flock.in_hand() - 1
+        and after.flock.ledger.purse == asked.purse
+        and asked.purse == before.flock.ledger.purse + asked.fetches - asked.due
+    }
 }
 
 // However empty the purse and however lame the flock, there's always a way to walk on.
@@ -283,4 +317,62 @@ pub proof fn outlast_reseating(before: Drove, step: Step, after: Drove, reseated
 
   about are_kept(before, step, after), are_kept(before, step, reseated)
   claim are_kept(before, step, reseated)
+}
+
+// How things stand once one goose of several is sold.
+pub proof fn after_selling_one(before: Drove, id: Int, after: Drove) {
+  require are_kept(before, :sell([id]), after), before.flock.has_in_hand(id)
+
+  spec buyer = before.trail.buyer()
+  spec fetched = before.flock.birds[id].goose.worth(buyer.rate())
+  claim after.trail == before.trail
+    and identical(after.land, before.land)
+    and after.diary.size == before.diary.size
+  claim after.flock.birds.size == before.flock.birds.size
+    and after.flock.birds[id].status == :sold(buyer, fetched)
+  claim every other, bird in before.flock.birds {
+    other == id
+      or (after.flock.birds[other].is_hungry() == bird.is_hungry()
+        and after.flock.birds[other].is_sold() == bird.is_sold())
+  }
+
+  claim after.flock.in_hand() == before.flock.in_hand() - 1
+  claim after.flock.ledger.purse == before.flock.ledger.purse + fetched
+
+  selling_one_adds_its_price(before.flock, id, after.flock, before.diary.size + 1)
+}
+
+// How things stand once a step that was charged for is over, unless it ended the drove.
+pub proof fn after_paying(before: Drove, charge: Charge, after: Drove) {
+  require are_kept(before, charge.step(), after), is_allowed(before, charge.step())
+  require price_of(before, charge.step()) > 0
+  claim after.diary.size == before.diary.size + 1 and after.flock.keeps_sales_of(before.flock)
+  claim if after.diary.size < days_to_fair { after.flock.in_hand() == before.flock.in_hand() }
+  claim if after.diary.size < days_to_fair {
+    after.flock.ledger.purse == before.flock.ledger.purse - price_of(before, charge.step())
+  }
+
+  if after.diary.size < days_to_fair {
+    prove not after.trail.is_at_fair()
+    selling_none_adds_nothing(
+      before.flock,
+      price_of(before, charge.step()),
+      after.flock,
+      after.diary.size,
+    )
+  }
+}
+
+// And after a payment with a goose.
+pub proof fn payments_outlast_reseating(
+  before: Drove,
+  charge: Charge,
+  after: Drove,
+  reseated: Drove,
+) {
+  require sells_and_then_steps(before, charge, true, after), reseated.is_reseating_of(after)
+
+  about sells_and_then_steps(before, charge, true, after),
+    sells_and_then_steps(before, charge, true, reseated)
+  claim sells_and_then_steps(before, charge, true, reseated)
 }
