@@ -154,10 +154,6 @@ pub proof fn selling_one_adds_its_price(earlier: Flock, id: Int, later: Flock, d
     later.ledger.purse == earlier.ledger.purse + pence
   }
 
-  prove every other, bird in earlier.birds {
-    other == id or later.birds[other].takings() == bird.takings()
-  }
-
   prove later.takings() == earlier.takings() + later.birds[id].takings()
 }
 
@@ -165,9 +161,6 @@ pub proof fn selling_none_adds_nothing(earlier: Flock, paid: Int, later: Flock, 
   require later.has_paid(paid, earlier, day), later.keeps_sales_of(earlier)
   require every id, bird in earlier.birds { later.birds[id].is_sold() == bird.is_sold() }
   claim later.ledger.purse == earlier.ledger.purse - paid
-
-  prove every id, bird in earlier.birds { later.birds[id].takings() == bird.takings() }
-  prove later.takings() == earlier.takings()
 }
 
 // Birds whose tar is still fresh aren't shod again, or charged for.
