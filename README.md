@@ -49,7 +49,7 @@ Twelve pence (12d) make a shilling (1s), and twenty shillings make a pound.
 
 ### Proved
 
-These hold for every game, and for every move that `Game.play` is given, whether or not the boy loads the cart. Each says where its proof stops.
+These hold for every game, and for every move that `Game.play` is given, whether or not the boy loads the cart. Each says where its proof stops. Paying with a goose counts in them as a sale and then a walk or a day's grazing.
 
 - **Every goose is accounted for.** A drove starts with as many geese of each breed as were ordered, and the drover goes home only once all are sold. No step changes a breed or the cart. The geese that the ledger paid for are as many as those walking, those riding and the ledger's sales. Each sold goose has just one entry, with its weight, its buyer and its money, and no other goose has any. No move undoes or changes a sale.
 - **The cart never holds more than its seats.** Unless the boy has the job, a bird gets in or out just when you ask, or when it's sold. He has it until you tell him to stop or choose a seat yourself. That he does it, and that he and "Cart the sorest" pick the sorest birds, is only tested.
@@ -58,13 +58,14 @@ These hold for every game, and for every move that `Game.play` is given, whether
 - **Buyers pay by weight on arrival.** A goose is sold just when you sell or deliver it, when the flock reaches the fair, or when day 42 ends. A delivered one goes to its inn, at the bargain's price, and any other to the buyer where the flock then stands. It fetches its weight times that buyer's price, rounded down to the penny. The fair buys only at Aldminster. An inn pays more a pound, and every other buyer less.
 - **A pledge is paid once, and comes back once, just when its bargain is kept.** It's a shilling a goose, and the ledger has no other pledges. A drove starts with just the bargains that were ordered, which must be among the year's offers, with enough geese for them all. There are three offers, from different inns, each for the number that the purse calls for. Which inns and prices the luck picks, and the check that one route passes their towns, are only tested.
 - **A bargain is kept just by a delivery on its terms, and is lost just for the three reasons above.** A delivery is accepted just when the bargain is open, the flock is in the town, no day has been spent since the last, and the birds are the right number, in hand and heavy enough. A kept or lost bargain stays so, and none is open when the drove is over. Losing one moves no money. Which birds Deliver offers is only tested.
+- **A goose pays a toll or a fee only when coin can't, and the last one never does.** It's the lightest in hand, then the sorer, then the first bought. The payment is accepted just when the walk or the grazing lacks nothing but coin, the bird's price makes up what's due for the others, and for grazing one of them would eat. That one bird is sold, the others are charged for, and their day is spent, or else nothing changes. The bird, its price and the purse are those that `payment_for` worked out, though on day 42 the others' prices are added that night. That the question prints those figures, its warnings, and that the boy fills the empty seat first, are only tested.
 - **Only walking and grazing change a weight.** Every walk takes weight off every goose in hand, down to a floor of five pounds. A walker loses what the day's miles cost on that ground in that weather, and a rider half of that, rounded up. Where a bird is when the walk begins decides which. Grazing takes weight off no bird, and fattens none past its breed's prime. The flock gains just what its field loses, and no other field changes. Resting, shoeing, carting, selling and delivering leave every weight and field alone. The size of a day's ration is only tested.
 - **The ledger balances to the penny.** The purse is the opening purse plus every entry, and is never below zero. Setting out costs the order's price, with its pledges. After that, a step costs just its toll, fee or tar, and brings in just what its sales fetched and a delivery's pledge. Its entries have that day's date, and older entries never change. The prices themselves, and the name and heading that an expense gets, are only tested.
 - **Walking, grazing and resting take one day each, and no other move takes any.** A drove lasts 42 days at most, and no goose is unsold after the last. The diary has the miles that were walked and the ounces that were gained.
 - **The takings are next year's purse, and the fields remember.** Going home writes the true numbers of geese bought and of bargains taken and kept, and the true opening and closing purse, in the book of years. Its count of those that reached the fair is only tested. A field that you took up to half of gains a grade. It loses one if you took more, and two if you took over three quarters. Left alone, it moves a grade toward fair. No field goes beyond bare or rich, and a better grade has more grain and a lower fee.
-- **A move is accepted just when it's allowed, and one that's refused changes nothing.** `Stage.allows` and `promises.is_allowed` list the conditions, such as that a way starts here and its toll can be paid. Working out whether there's tar to be had, or anything to graze, is only tested.
+- **A move is accepted just when it's allowed, and one that's refused changes nothing.** `Stage.allows`, `promises.is_allowed` and `promises.may_pay_with_goose` list the conditions, such as that a way starts here and its toll can be paid. Working out whether there's tar to be had, or anything to graze, is only tested.
 - **A penniless drover isn't trapped.** Until the drove is over, there's always a walk that will be accepted. It may not reach the fair in time.
-- **It takes a yes in a dialog to sell or deliver geese at your word, or to throw away a year's ledger and diary,** whether by going home or by starting a new game. Only `session.play` and `session.start_afresh` save the game. These rest on Stet's experimental model of a page. What each dialog says, that a yes to a sale, a delivery or going home lapses if the game moves on meanwhile, that those two functions replace only the game on the screen, and that `session.play` saves what `Game.play` gave it, are only tested.
+- **It takes a yes in a dialog to sell, deliver or pay with geese at your word, or to throw away a year's ledger and diary,** whether by going home or by starting a new game. Only `session.play` and `session.start_afresh` save the game. These rest on Stet's experimental model of a page. What each dialog says, that a yes to a sale, a delivery, a payment or going home lapses if the game moves on meanwhile, that those two functions replace only the game on the screen, and that `session.play` saves what `Game.play` gave it, are only tested.
 
 ### Checked as it runs
 
@@ -88,7 +89,7 @@ These hold for every game, and for every move that `Game.play` is given, whether
 - The fair buys on the day that you arrive, so coming early only wastes days of grazing.
 - If one walk both turns away from an inn and runs out its time, the way is given as the reason.
 - Only the lightest goose is ever asked for. If the purse would still be short after its sale, or none of the rest would eat, the button says "Can't pay".
-- Paying with a goose is a sale and then a walk or a day's grazing. So the boy, if he has the job, fills its seat before the flock sets off, and a bargain that both would lose is lost for too few geese. The question also warns of a bargain whose time would run out that day.
+- Paying with a goose is a sale and then a walk or a day's grazing. So the boy, if he has the job, fills its seat before the flock sets off, and a bargain that both would lose is lost for too few geese. The question also warns of a bargain whose time would run out that day, and says if it's day 42. A field's warning about next year counts only the birds that would stay to eat.
 - A flock is 80 birds at most. No goose dies or strays, though one may tread on a thorn.
 - A drover who can't afford one goose is ruined. One who has won the farm may play on.
 
@@ -96,7 +97,7 @@ These hold for every game, and for every move that `Game.play` is given, whether
 
 | In site/src | |
 |-|-|
-| rules/ | The game and its claims, with no vars or views. Start at flock.stet and drove.stet, and for bargains at inns.stet and bargain.stet. What a move must do is in `Game.play` and promises.stet |
+| rules/ | The game and its claims, with no vars or views. Start at flock.stet and drove.stet, for bargains at inns.stet and bargain.stet, and for paying with a goose at payment.stet. What a move must do is in `Game.play` and promises.stet |
 | session.stet | The saved game, and the choices that are half made |
 | panels/ | Buying, the road, the bargains and the year's reckoning |
 | scene/, map/ | The two SVG pictures |
