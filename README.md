@@ -13,7 +13,7 @@ It's HTML and SVG, written in Stet. Stet's pages are experimental, and this one 
 
 1. Buy your birds, pick a cart, shoe the flock in tar and sand, and take any bargains that you want. Keep something back for the road.
 2. At each place, choose a way, by its card or on the map. Turnpikes are quick, but charge a toll and bruise the feet. Lanes are free, and turn to mud in the rain. Fields are slow, but you can graze there.
-3. Each day, **Walk**, **Graze** or **Rest** (W, G, R). Towns have fresh tar (S). The sorest walker sets the pace, so put it in the cart (C), or sell it cheaply. A rider loses weight too, about half as fast. If the purse is short of a toll or a grazing fee, Walk or Graze asks whether to sell your lightest bird on the spot (the sorer of two, and then the first bought), pay for the rest and go on that same day. The last goose is never taken, and tar is for coin alone.
+3. Each day, **Walk**, **Graze** or **Rest** (W, G, R). Towns have fresh tar (S). The sorest walker sets the pace, so put it in the cart (C), or sell it cheaply. A rider loses weight too, about half as fast. If the purse is short of a toll or a grazing fee, Walk or Graze asks whether to sell your lightest bird on the spot, pay for the rest and go on that same day. Ties go to the sorer and then to the first bought, the last goose is never taken, and tar is for coin alone.
 4. Reach the fair by day 42, or the flock goes to whoever will buy it where you stand. Each bird is priced alone, and rounded down to the penny.
 5. Go home and do it again. The page asks first, since the year's reckoning, ledger and diary aren't kept, but only a line in the book of years. A field that you took up to half of is richer and cheaper next year, and one that you took more of is poorer and dearer, within five grades from bare to rich. Left alone, it drifts back to fair. Stripping the fields only delays the farm.
 

@@ -55,6 +55,7 @@ test "grazing thins the field, with a warning before the day that would harm it"
   expect figures(tab)[1] == "14s 2d"
 }
 
+// The lightest of these thirty fetches less than the toll or the fee for the others.
 test "an empty purse closes the turnpike and the grazing, but not the way" {
   tab = open_game(game_with(Order { geese: List.filled(30, Breed.grey), is_shod: false }))
   choose(tab, "Turnpike to Saltby")
