@@ -98,10 +98,13 @@ pub fn Flock.ounces(self) -> Int { @geese_in_hand().sum(goose => goose.ounces) }
 // Unlike `ounces`, this counts the birds that are sold too.
 pub spec fn Flock.total_ounces(self) -> Int { @birds.sum(bird => bird.goose.ounces) }
 
-pub fn Flock.appetite(self, ration: Size) -> Int {
-  claim result >= 0 and (result > 0) == (ration > 0 and any bird in @birds { bird.is_hungry() })
+pub fn Flock.appetite(self, ration: Size) -> Int { @birds.sum(bird => bird.appetite(ration)) }
 
-  @birds.sum(bird => bird.appetite(ration))
+// As a claim of `appetite`, this would slow the proof of grazing.
+pub proof fn only_the_hungry_eat(flock: Flock, ration: Size) {
+  claim flock.appetite(ration) >= 0
+  claim (flock.appetite(ration) > 0)
+    == (ration > 0 and any bird in flock.birds { bird.is_hungry() })
 }
 
 pub fn Flock.has_in_hand(self, id: Int) -> Bool {

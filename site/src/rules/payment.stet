@@ -1,6 +1,7 @@
 // Paying a toll or a grazing fee with a goose, when the purse is short of it.
 import ./country { Way }
 import ./drove { Drove, Step }
+import ./flock { only_the_hungry_eat }
 import ./promises
 
 // What a goose may pay for. Tar is for coin alone.
@@ -24,6 +25,7 @@ pub fn payment_for(drove: Drove, charge: Charge) -> Payment? {
   if geese < 2 or (try price_for(drove, charge, geese)) <= purse { return none }
 
   bird = try drove.flock.lightest()
+  proof only_the_hungry_eat(drove.flock, drove.ration())
   if charge is :grazing and (drove.gleanings() == 0 or drove.gleanings_without(bird) == 0) {
     return none
   }
@@ -58,6 +60,7 @@ pub fn pay_with_goose(edit drove: Drove, charge: Charge, boy_loads_cart: Bool) {
 
   spec between = drove
   proof promises.after_selling_one(old drove, payment.bird, between)
+  proof only_the_hungry_eat(between.flock, between.ration())
   prove promises.is_allowed(between, charge.step())
   drove.take_step(charge.step())
   proof promises.after_paying(between, charge, drove)
