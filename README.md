@@ -49,23 +49,24 @@ Twelve pence (12d) make a shilling (1s), and twenty shillings make a pound.
 
 ### Proved
 
-These hold for every game, and for every move that `Game.play` is given, whether or not the boy loads the cart. Each says where its proof stops. Paying with a goose counts in them as a sale and then a walk or a day's grazing.
+These hold for every game and every move, whether or not the boy loads the cart. Paying with a goose counts as a sale and then a walk or a day's grazing. The proofs are about what a move does, and not about what the page shows. They take the game's prices and tables as given, and each rule ends with any other part that's only tested.
 
-- **Every goose is accounted for.** A drove starts with as many geese of each breed as were ordered, and the drover goes home only once all are sold. No step changes a breed or the cart. The geese that the ledger paid for are as many as those walking, those riding and the ledger's sales. Each sold goose has just one entry, with its weight, its buyer and its money, and no other goose has any. No move undoes or changes a sale.
-- **The cart never holds more than its seats.** Unless the boy has the job, a bird gets in or out just when you ask, or when it's sold. He has it until you tell him to stop or choose a seat yourself. That he does it, and that he and "Cart the sorest" pick the sorest birds, is only tested.
+- **Every goose is accounted for.** A drove starts with the geese that were ordered, and each is then walking, riding or sold. A sold goose has just one sale in the ledger, with its weight, its buyer and its money, and a goose in hand has none. No move undoes or changes a sale, or changes a breed or the cart. The drover goes home only once all are sold.
+- **The cart never holds more than its seats.** Unless the boy is loading it, a bird gets in or out just when you ask, or when it's sold. The job is his until you tell him to stop or choose a seat yourself. That he does it, and that he and "Cart the sorest" pick the sorest birds, is only tested.
 - **Shoeing gives every bird in hand fresh tar.** A flock sets out shod just if that was ordered. Nothing else adds tar, and only walking wears it away.
-- **The slowest walking bird sets each day's distance.** A day's walk is exactly that bird's pace in that day's weather, or the rest of the way if that's shorter. A sound bird goes at full pace, and a sorer one is never faster. Only walking makes a bird sorer, and no bird mends unless a day passes. Nothing but walking moves the flock, along ways that join up from home. The paces between sound and lame, and what each weather does to the ground, are only tested.
-- **Buyers pay by weight on arrival.** A goose is sold just when you sell or deliver it, when the flock reaches the fair, or when day 42 ends. A delivered one goes to its inn, at the bargain's price, and any other to the buyer where the flock then stands. It fetches its weight times that buyer's price, rounded down to the penny. The fair buys only at Aldminster. An inn pays more a pound, and every other buyer less.
-- **A pledge is paid once, and comes back once, just when its bargain is kept.** It's a shilling a goose, and the ledger has no other pledges. A drove starts with just the bargains that were ordered, which must be among the year's offers, with enough geese for them all. There are three offers, from different inns, each for the number that the purse calls for. Which inns and prices the luck picks, and the check that one route passes their towns, are only tested.
-- **A bargain is kept just by a delivery on its terms, and is lost just for the three reasons above.** A delivery is accepted just when the bargain is open, the flock is in the town, no day has been spent since the last, and the birds are the right number, in hand and heavy enough. A kept or lost bargain stays so, and none is open when the drove is over. Losing one moves no money. Which birds Deliver offers is only tested.
-- **A goose pays a toll or a fee only when coin can't, and the last one never does.** It's the lightest in hand, then the sorer, then the first bought. The payment is accepted just when the walk or the grazing lacks nothing but coin, the bird's price makes up what's due for the others, and for grazing one of them would eat. That one bird is sold, the others are charged for, and their day is spent, or else nothing changes. The bird, its price and the purse are those that `payment_for` worked out, though on day 42 the others' prices are added that night. That the question prints those figures, its warnings, and that the boy fills the empty seat first, are only tested.
-- **Only walking and grazing change a weight.** Every walk takes weight off every goose in hand, down to a floor of five pounds. A walker loses what the day's miles cost on that ground in that weather, and a rider half of that, rounded up. Where a bird is when the walk begins decides which. Grazing takes weight off no bird, and fattens none past its breed's prime. The flock gains just what its field loses, and no other field changes. Resting, shoeing, carting, selling and delivering leave every weight and field alone. The size of a day's ration is only tested.
-- **The ledger balances to the penny.** The purse is the opening purse plus every entry, and is never below zero. Setting out costs the order's price, with its pledges. After that, a step costs just its toll, fee or tar, and brings in just what its sales fetched and a delivery's pledge. Its entries have that day's date, and older entries never change. The prices themselves, and the name and heading that an expense gets, are only tested.
+- **The slowest walking bird sets each day's distance.** A day's walk is exactly that bird's pace in that day's weather, or the rest of the way if that's shorter. A bird with no soreness at all goes at full pace, and a sorer one is never faster. One that the page calls "Sound" may already be a little slow. Only walking makes a bird sorer, and no bird mends unless a day passes. Only walking moves the flock, along ways that join up from home. How much a partly sore bird slows, and what each weather does to the ground, are only tested.
+- **Buyers pay by weight on arrival.** A goose is sold just when you sell or deliver it, when the flock reaches the fair, or when day 42 ends. A delivered one goes to its inn, at the bargain's price, and any other to the buyer where the flock then stands. It fetches its weight times that price, rounded down to the penny. The fair buys only at Aldminster. Inns pay more a pound than the fair, and every other buyer less.
+- **A pledge is paid once, and comes back once, just when its bargain is kept.** It's a shilling a goose, and the ledger has no other pledges. A drove starts with just the bargains that you took from the year's offers, and with enough geese for them all. Any purse gives three offers, from different inns, each for the number of geese stated above. That the offers you see are worked out from your own purse, which inns and prices the luck picks, and the check that one route passes their towns, are only tested.
+- **A bargain is kept just by a delivery on its terms, and is lost just for the three reasons above.** A delivery is accepted just when the bargain is open, the flock is in the town by the morning after the last day, and the birds are the right number, in hand and heavy enough. A kept or lost bargain stays so, and none is open when the drove is over. Losing one moves no money. Which birds Deliver offers is only tested.
+- **A goose pays a toll or a fee only when coin can't, and the last one never does.** It's the lightest in hand, with ties going to the sorer and then to the first bought. The payment is accepted just when only coin is lacking, the purse and that bird's price cover what's due for the others, and for grazing, one of them would eat. That one bird is sold, and the others are paid for and spend their day. The bird and its price are those worked out for the question, and before day 42, so is the purse that's left. That the boy fills the empty seat first is only tested.
+- **Only walking and grazing change a weight.** Every walk takes weight off every goose in hand, down to a floor of five pounds. A walker loses what the day's miles cost on that ground in that weather, and a bird that sets off in the cart loses half of that, rounded up. Grazing takes weight off no bird, and fattens none past its breed's prime. The flock gains just what its field loses, and nothing else changes a field during a drove. The size of a day's ration is only tested.
+- **The ledger balances to the penny.** The purse is the opening purse plus every entry, and is never below zero. Setting out costs the order's price, with its pledges. After that, a move costs just its toll, fee or tar, and brings in just what its sales fetched and any pledge that's returned. Its entries have that day's date, and older entries never change. Working out a toll, a fee or the price of tar, and the name and heading that an expense gets, are only tested.
 - **Walking, grazing and resting take one day each, and no other move takes any.** A drove lasts 42 days at most, and no goose is unsold after the last. The diary has the miles that were walked and the ounces that were gained.
-- **The takings are next year's purse, and the fields remember.** Going home writes the true numbers of geese bought and of bargains taken and kept, and the true opening and closing purse, in the book of years. Its count of those that reached the fair is only tested. A field that you took up to half of gains a grade. It loses one if you took more, and two if you took over three quarters. Left alone, it moves a grade toward fair. No field goes beyond bare or rich, and a better grade has more grain and a lower fee.
-- **A move is accepted just when it's allowed, and one that's refused changes nothing.** `Stage.allows`, `promises.is_allowed` and `promises.may_pay_with_goose` list the conditions, such as that a way starts here and its toll can be paid. Working out whether there's tar to be had, or anything to graze, is only tested.
+- **The takings are next year's purse.** The book of years gets the true opening and closing purse, and the true numbers of geese bought and of bargains taken and kept. Its count of the geese that reached the fair is only tested.
+- **The fields remember.** A field that you took up to half of gains a grade. It loses one if you took more, and two if you took over three quarters. Left alone, it moves a grade toward fair. No field goes beyond bare or rich, and a better grade has more grain and a lower fee.
+- **A move is accepted just when it's allowed, and one that's refused changes nothing.** For example, a walk is accepted just when you have geese, the flock is on that way or at its start, and any toll can be paid. Working out whether there's tar to be had, or anything to graze, is only tested.
 - **A penniless drover isn't trapped.** Until the drove is over, there's always a walk that will be accepted. It may not reach the fair in time.
-- **It takes a yes in a dialog to sell, deliver or pay with geese at your word, or to throw away a year's ledger and diary,** whether by going home or by starting a new game. Only `session.play` and `session.start_afresh` save the game. These rest on Stet's experimental model of a page. What each dialog says, that a yes to a sale, a delivery, a payment or going home lapses if the game moves on meanwhile, that those two functions replace only the game on the screen, and that `session.play` saves what `Game.play` gave it, are only tested.
+- **The page needs a yes to sell geese on the road, deliver them or pay with one, and to go home or start a new game during a drove.** The sales at the fair and at the end of day 42 need none. Only a move or a new game writes the save. These proofs rest on Stet's experimental model of a page, and show only that some question got a yes. The rest is only tested: that it was the right question, that a yes lapses if the game moves on meanwhile (one to a new game doesn't), that the save holds the move's result, and that it replaces only the game on the screen.
 
 ### Checked as it runs
 
@@ -97,7 +98,7 @@ These hold for every game, and for every move that `Game.play` is given, whether
 
 | In site/src | |
 |-|-|
-| rules/ | The game and its claims, with no vars or views. Start at flock.stet and drove.stet, for bargains at inns.stet and bargain.stet, and for paying with a goose at payment.stet. What a move must do is in `Game.play` and promises.stet |
+| rules/ | The game and its claims, with no vars or views. Start at flock.stet and drove.stet, for bargains at inns.stet and bargain.stet, and for paying with a goose at payment.stet. What a move must do is in `Game.play` and promises.stet, and when it's allowed is in `Stage.allows` |
 | session.stet | The saved game, and the choices that are half made |
 | panels/ | Buying, the road, the bargains and the year's reckoning |
 | scene/, map/ | The two SVG pictures |
