@@ -1,4 +1,4 @@
-import test_tabs { BrowserTab, css, open_tab }
+import test_tabs { BrowserTab, css, open_blank_tab, open_tab }
 import ../helpers { choose, figures, game_offering, open_game }
 import ../rules/fields { Countryside }
 import ../rules/game { Game, Homestead }
@@ -36,6 +36,43 @@ test "a thin purse gets a warning, and an overdrawn one can't buy" {
   expect tab.is_disabled("Buy 20 geese")
 }
 
+fn at_home_with(purse: Size) -> Game {
+  Game.at_stage(1, :at_home(Homestead { purse, land: Countryside() }))
+}
+
+test "the bill follows a count as it's typed, and one click or tap buys that" {
+  set_time_limit(120s)
+  is_by_touch = each(false, true)
+  tab = open_blank_tab()
+  if is_by_touch { tab.add_touch_screen() }
+  tab.visit("/")
+  for (typed, button, words) in [
+    ("2", "Buy 10 geese", "£1 10s 2d, and leaves £1 9s 10d for the road."),
+    ("13", "Buy 21 geese", "£3 2s 3d, which is 2s 3d more than you have."),
+    ("", "Buy 8 geese", "£1 4s 4d, and leaves £1 15s 8d for the road."),
+    ("geese", "Buy 8 geese", "£1 4s 4d, and leaves £1 15s 8d for the road."),
+    ("12", "Buy 20 geese", "£2 19s 4d, and leaves only 8d. Tolls, tar and grazing may take 15s."),
+  ] {
+    tab.type("Saddlebacks", typed)
+    expect bill(tab) == "That comes to {words}" and tab.value("Saddlebacks") == typed
+    expect tab.is_disabled(button) == (typed == "13")
+  }
+
+  if is_by_touch { tab.tap("Buy 20 geese") } else { tab.click("Buy 20 geese") }
+  expect figures(tab)[..3] == ["1", "8d", "20"]
+}
+
+// The line about the limit goes, which moves the button. That mustn't happen under the press.
+test "the first press of Buy counts, after typing a full flock down" {
+  tab = open_game(at_home_with(25 * 240))
+  expect ["Fen Greys", "Saddlebacks", "Great Whites"].map(pen => tab.value(pen))
+    == ["20", "40", "20"]
+  tab.type("Saddlebacks", "10")
+  expect bill(tab) == "That comes to £7 14s 10d, and leaves £17 5s 2d for the road."
+  tab.click("Buy 50 geese")
+  expect figures(tab)[..3] == ["1", "£17 5s 2d", "50"]
+}
+
 test "a typed count is kept to what makes sense" {
   tab = open_tab("/")
   for (typed, kept) in [("geese", "4"), ("500", "68"), ("-3", "0")] {
@@ -51,7 +88,7 @@ test "a typed count is kept to what makes sense" {
 }
 
 test "the limit is written by the pens just while it stops their + buttons" {
-  tab = open_game(Game.at_stage(1, :at_home(Homestead { purse: 24 * 240, land: Countryside() })))
+  tab = open_game(at_home_with(24 * 240))
   for (greys, whites) in [(80, 0), (79, 0), (79, 1)] {
     for (pen, count) in [("Saddlebacks", 0), ("Great Whites", whites), ("Fen Greys", greys)] {
       tab.type(pen, "{count}")
