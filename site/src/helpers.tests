@@ -18,6 +18,10 @@ pub fn open_game(game: Game) -> BrowserTab {
   tab
 }
 
+pub fn saved_game(tab: BrowserTab) -> Game {
+  json.decode<Game>(tab.stored(:local, "geese-to-market") else panic("nothing was saved"))
+}
+
 // The year and the purse, and on the road the birds walking, riding and sold, and their average.
 pub fn figures(tab: BrowserTab) -> List<Text> { tab.texts(css(".masthead dd")) }
 

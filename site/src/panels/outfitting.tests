@@ -1,5 +1,6 @@
+import random
 import test_tabs { BrowserTab, css, open_blank_tab, open_tab }
-import ../helpers { choose, figures, game_offering, open_game }
+import ../helpers { choose, drove_in, figures, game_offering, open_game, saved_game, text_of }
 import ../rules/fields { Countryside }
 import ../rules/game { Game, Homestead }
 
@@ -71,6 +72,55 @@ test "the first press of Buy counts, after typing a full flock down" {
   expect bill(tab) == "That comes to £7 14s 10d, and leaves £17 5s 2d for the road."
   tab.click("Buy 50 geese")
   expect figures(tab)[..3] == ["1", "£17 5s 2d", "50"]
+}
+
+// What a player might type in a pen, and how many birds that asks for.
+const entries: List<(Text, Int)> = [
+  ("", 0), ("geese", 0), ("1.5", 0), ("7x", 0), ("-3", 0), ("0", 0), ("3", 3), ("07", 7),
+  (" 12 ", 12), ("+9", 9), ("１５", 15), ("41", 41), ("500", 500), ("99999999999999999999", 500),
+]
+
+// Changes the order in some way, and keeps `counts` up with it. The focus stays where it lands.
+fn fiddle(tab: BrowserTab, edit counts: List<Int>, edit rng: random.Rng) {
+  pen = rng.below(3)
+  (title, room) = (Breed.all[pen].title, 80 - counts.sum() + counts[pen])
+  match rng.below(8) {
+    0 => choose(tab, Cart.all[rng.below(3)].title)
+    1 => tab.click("Shoe them in tar and sand")
+    2 if counts[pen] < room => {
+      tab.click("One {title} more")
+      counts[pen] += 1
+    }
+    3 if counts[pen] > 0 => {
+      tab.click("One {title} fewer")
+      counts[pen] -= 1
+    }
+    else => {
+      (typed, wanted) = entries[rng.below(entries.size)]
+      tab.type("{title}s", typed)
+      counts[pen] = min(wanted, room)
+    }
+  }
+}
+
+test "however an order is made, the page shows it at once, and one press buys just that" {
+  set_time_limit(240s)
+  var rng = random.new(each(0..16)), counts: List<Int> = [20, 40, 20]
+  tab = open_game(at_home_with(25 * 240))
+  for _ in 0..6 {
+    fiddle(tab, edit counts, edit rng)
+    expect text_of(tab, ".bill button") == "Buy {geese(counts.sum())}"
+    expect Breed.all.map(breed => tab.count(css(".scene .{breed.name}"))) == counts
+  }
+
+  billed = bill(tab)
+  expect tab.is_disabled(css(".bill button")) == (counts.sum() == 0)
+  if counts.sum() == 0 { return }
+
+  tab.click(css(".bill button"))
+  flock = drove_in(saved_game(tab)).flock
+  expect Breed.all.map(breed => flock.birds.count(bird => bird.goose.breed == breed)) == counts
+  expect billed.starts_with("That comes to {money(25 * 240 - flock.ledger.purse)},")
 }
 
 test "a typed count is kept to what makes sense" {
