@@ -1,4 +1,5 @@
 // Buying the year's birds, and a cart and shoes for them.
+import unicode
 import ../prose { geese, inn_title, listed, wants }
 import ../rules/flock { Cart }
 import ../rules/goose { Breed, Goose }
@@ -82,13 +83,37 @@ table footing(breed: Breed) -> Str {
   :white      => "soft feet"
 }
 
+// The birds that a box asks for, in the digits of any script. Anything but a whole number is none.
+fn count_in(typed: Str) -> Int {
+  var count = 0
+  trimmed = unicode.trim(typed)
+  for char in (trimmed.strip_prefix("+") else trimmed).chars {
+    digit = unicode.digit_value(char) else return 0
+    count = min(count * 10 + digit, largest_flock)
+  }
+
+  count
+}
+
+// What's been typed in a pen's box, and the count that it gave the order.
+data Entry { text: Text, count: Int }
+
 view Pen(breed: Breed) {
+  var entry: Entry? = none
   live count: Int = session.order.count(breed)
+
+  // An entry stays as it was typed until it's finished, or something else changes the count.
+  live shown = if @entry is some(entry) and entry.count == @count { entry.text } else { "{@count}" }
 
   fn set_count(wanted: Int) {
     var changed = copy session.order
     changed.set_count(breed, wanted)
     session.change_order(changed)
+  }
+
+  fn enter(text: Text) {
+    set_count(count_in(text))
+    @entry = Entry { text, count: @count }
   }
 
   <div class="choice pen">
@@ -113,8 +138,9 @@ view Pen(breed: Breed) {
       <input
         inputmode="numeric"
         aria-label="{breed.title}s"
-        value={@count}
-        on.change={set_count(value)}
+        value={@shown}
+        on.input={enter(value)}
+        on.change={@entry = none}
       />
       <button
         type="button"

@@ -1,3 +1,4 @@
+import json
 import random
 import test_tabs { BrowserTab, css, open_blank_tab, open_tab }
 import ../helpers { choose, drove_in, figures, game_offering, open_game, saved_game, text_of }
@@ -125,7 +126,9 @@ test "however an order is made, the page shows it at once, and one press buys ju
 
 test "a typed count is kept to what makes sense" {
   tab = open_tab("/")
-  for (typed, kept) in [("geese", "4"), ("500", "68"), ("-3", "0")] {
+  for (typed, kept) in [
+    ("geese", "0"), ("500", "68"), ("-3", "0"), ("", "0"), ("07", "7"), ("0", "0"),
+  ] {
     tab.type("Fen Greys", typed)
     tab.press("tab")
     expect tab.value("Fen Greys") == kept
@@ -135,6 +138,20 @@ test "a typed count is kept to what makes sense" {
   tab.type("Great Whites", "0")
   tab.press("enter")
   expect bill(tab) == "A drove needs at least one goose." and tab.is_disabled("Buy 0 geese")
+}
+
+test "an emptied box can be typed in, and gives way to the buttons and to another tab's game" {
+  tab = open_tab("/")
+  tab.type("Saddlebacks", "")
+  for key in ["x", "backspace", "1", "1"] { tab.press(key) }
+
+  expect tab.value("Saddlebacks") == "11" and tab.is_visible("Buy 19 geese")
+  tab.click("One Saddleback fewer")
+  expect tab.value("Saddlebacks") == "10"
+
+  tab.type("Saddlebacks", "geese")
+  tab.store(:local, "geese-to-market", json.encode(at_home_with(25 * 240)))
+  expect tab.value("Saddlebacks") == "40" and tab.is_visible("Buy 80 geese")
 }
 
 test "the limit is written by the pens just while it stops their + buttons" {
