@@ -1,7 +1,7 @@
 import json
 import random
 import test_tabs
-import ./helpers { figures, game_of, open_game, text_of }
+import ./helpers { figures, game_of, open_game, saved_game, text_of }
 import ./rules/fields { Countryside }
 import ./rules/game { Homestead }
 import ./rules/goose { Goose }
@@ -47,6 +47,22 @@ test "no control changes a game that the player hasn't seen" {
 
   expect tab.stored(:local, "geese-to-market") == unseen
   expect tab.is_visible("That can't be done any more.") and figures(tab) != shown
+}
+
+test "a yes to starting afresh is refused if another tab has played on, until it's asked again" {
+  set_time_limit(120s)
+  (screen, move) = each((Screen.road, "Rest"), (Screen.home, "Buy 16 geese"))
+  tab = open_game(game_on(screen, 0))
+  tab.click("New game")
+  other = test_tabs.open_tab("/")
+  other.click(move)
+  newer = saved_game(other)
+  tab.click("Start afresh")
+  expect tab.is_visible("That can't be done any more.") and saved_game(tab) == newer
+
+  for label in ["New game", "Start afresh"] { tab.click(label) }
+
+  expect figures(tab) == ["1", "£3"] and figures(other) == ["1", "£3"]
 }
 
 // In the next two, what's shown isn't what's stored, and yet no other tab has played.
