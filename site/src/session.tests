@@ -1,7 +1,9 @@
 import json
 import random
 import test_tabs
-import ./helpers { figures, game_of, open_game, saved_game, text_of }
+import ./helpers {
+  eleven_in_the_field, figures, game_of, open_game, saved_game, text_of, three_at_saltby,
+}
 import ./rules/fields { Countryside }
 import ./rules/game { Homestead }
 import ./rules/goose { Goose }
@@ -63,6 +65,65 @@ test "a yes to starting afresh is refused if another tab has played on, until it
   for label in ["New game", "Start afresh"] { tab.click(label) }
 
   expect figures(tab) == ["1", "£3"] and figures(other) == ["1", "£3"]
+}
+
+// Each game has the button that asks a question there, and the one that says yes.
+fn questions() -> List<(Game, Text, Text)> {
+  [
+    (game_on(:home, 0), "New game", "Start afresh"),
+    (game_on(:road, 0), "New game", "Start afresh"),
+    (three_at_saltby(), "Sell for 2s 5d", "Sell"),
+    (three_at_saltby(), "Deliver", "Hand them over"),
+    (eleven_in_the_field(), "Graze", "Pay and graze"),
+    (game_on(:reckoning, 0), "Go home for the winter", "Go home"),
+  ]
+}
+
+// What another tab could make of this game, by one move or by starting afresh.
+fn games_after(game: Game) -> List<Game> {
+  moves: List<Move> = [
+    :let_boy_load_cart(true),
+    :set_out(suggested_order(game.purse())),
+    :on_the_road(:rest),
+    :on_the_road(:set_down(0)),
+    :go_home,
+  ]
+
+  var later: List<Game> = [Game(2)]
+  for move in moves {
+    var next = copy game
+    if next.play(move) and next != game { later.push(next) }
+  }
+
+  later
+}
+
+test "a yes changes the game that it was asked of, and no other" {
+  set_time_limit(240s)
+  (start, ask, yes) = questions()[each(0..questions().size)]
+
+  // With the cart loaded, a word to the boy changes the game but not its drove.
+  var asked_of = copy start
+  _ = asked_of.play(:on_the_road(:cart_the_sorest))
+  tab = open_game(asked_of)
+  for newer in games_after(asked_of) {
+    tab.click(ask)
+    tab.store(:local, "geese-to-market", json.encode(newer))
+
+    // Some questions go with the screen that asked them.
+    if tab.is_visible(yes) {
+      tab.click(yes)
+      expect tab.is_visible("That can't be done any more.")
+    }
+
+    expect saved_game(tab) == newer
+    tab.store(:local, "geese-to-market", json.encode(asked_of))
+    tab.reload()
+  }
+
+  for label in [ask, yes] { tab.click(label) }
+
+  expect saved_game(tab) != asked_of and not tab.is_visible("That can't be done any more.")
 }
 
 // In the next two, what's shown isn't what's stored, and yet no other tab has played.
