@@ -43,7 +43,7 @@ The map marks the towns of the offers, and then of the open bargains. A bargain'
 
 The page says how many miles a day you'd gain by selling the straggler. The calendar gives up on the fair only when sound birds couldn't get there in the forecast weather, with every later day fine. A sore flock may be too late sooner. In a window that's too narrow for the whole flock book, down to 360 pixels, each bird's tick, name, feet, weight and seat button come first, and the rest are off to the side.
 
-The game is saved in the browser when it's begun and after each move, though a browser that's killed may lose its last minute of them. A reload forgets half-made choices: an order that isn't bought yet and its bargains, the chosen way and the ticks in the flock book. If another tab has got in first, your move is refused. A page that opens on a damaged save starts a new game, which is the same one at each reload. One that's already open keeps its game, and saves it at the next move. A banner says which. If there's a tab of each kind, the first to move decides the game for both.
+The game is saved in the browser when it's begun and after each move, though a browser that's killed may lose its last minute of them. A reload forgets half-made choices: an order that isn't bought yet and its bargains, the chosen way and the ticks in the flock book. If another tab has got in first, your move is refused. So is a yes to any question, if the game has changed since it was asked. A page that opens on a damaged save starts a new game, which is the same one at each reload. One that's already open keeps its game, and saves it at the next move. A banner says which. If there's a tab of each kind, the first to move decides the game for both.
 
 Twelve pence (12d) make a shilling (1s), and twenty shillings make a pound.
 
@@ -68,7 +68,7 @@ These hold for every game and every move, whether or not the boy loads the cart.
 - **The fields remember.** A field that you took up to half of gains a grade. It loses one if you took more, and two if you took over three quarters. Left alone, it moves a grade toward fair. No field goes beyond bare or rich, and a better grade has more grain and a lower fee.
 - **A move is accepted just when it's allowed, and one that's refused changes nothing.** For example, a walk is accepted just when you have geese, the flock is on that way or at its start, and any toll can be paid. Working out whether there's tar to be had, or anything to graze, is only tested.
 - **A penniless drover isn't trapped.** Until the drove is over, there's always a walk that will be accepted. It may not reach the fair in time.
-- **The page needs a yes to sell geese on the road, deliver them or pay with one, and to go home or start a new game during a drove.** The sales at the fair and at the end of day 42 need none. Only a move or a new game writes the save. These proofs rest on Stet's experimental model of a page, and show only that some question got a yes. The rest is only tested: that it was the right question, that a yes lapses if the game moves on meanwhile (one to a new game doesn't), that the save holds the move's result, and that it replaces only the game on the screen.
+- **The page needs a yes to sell geese on the road, deliver them or pay with one, and to go home or start a new game during a drove.** The sales at the fair and at the end of day 42 need none. Only a move or a new game writes the save, and every question is asked through one check that the game hasn't changed meanwhile. These proofs rest on Stet's experimental model of a page, and show only that some question got a yes. The rest is only tested: that it was the right question, that the check refuses a late yes, that the save holds the move's result, and that it replaces only the game on the screen.
 
 ### Checked as it runs
 

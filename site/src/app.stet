@@ -14,17 +14,20 @@ import ./session
 // Only these two functions save the game, whatever handler is added later.
 claim never uses Storage.set except [session.play, session.start_afresh]
 
+// Every question is asked by the one function that refuses a yes once the game has moved on.
+claim never uses dialog.confirm except [session.confirm]
+
 // A sale, a delivery or a payment with a goose can't be undone, so none is made without a yes.
 claim before session.play(move) {
   move is not :on_the_road(:sell(_) | :deliver(_, _)) | :pay_with_goose(_)
-    or dialog.confirm returned true
+    or session.confirm returned true
 }
 
 // Going home and starting afresh each throw away the year's ledger and diary, so they need one too.
-claim before session.play(move) { move is not :go_home or dialog.confirm returned true }
+claim before session.play(move) { move is not :go_home or session.confirm returned true }
 
 claim before session.start_afresh(shown) {
-  shown.stage is :at_home(_) or dialog.confirm returned true
+  shown.stage is :at_home(_) or session.confirm returned true
 }
 
 view Page() {

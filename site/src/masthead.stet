@@ -1,5 +1,4 @@
 // The title, and the figures that a drover keeps in mind.
-import widgets/dialog
 import ./help { Help }
 import ./rules/measures { money, weight }
 import ./session
@@ -35,7 +34,7 @@ view Figure(label: Str, value: Str) {
 }
 
 fn ask_to_start_afresh() {
-  is_sure = await dialog.confirm(
+  is_sure = await session.confirm(
     "Start a new game?",
     detail: "Your purse, your flock and all that the fields remember will be gone.",
     accept: "Start afresh",

@@ -1,5 +1,4 @@
 // A sale can't be undone, so the player sees what it gives up before agreeing to it.
-import widgets/dialog
 import ./names { goose_name }
 import ./prose { bargains_of, geese, listed, the_inn }
 import ./rules/bargain { Bargain, Loss }
@@ -14,25 +13,25 @@ import ./session
 // Returns whether the birds were sold.
 pub fn ask_to_sell(take drove: Drove, take ids: List<Int>) -> ignorable Bool {
   who = if ids is [only] { goose_name(only) } else { geese(ids.size) }
-  is_agreed = await dialog.confirm(
+  is_agreed = await session.confirm(
     "Sell {who}?",
     detail: sale_quote(drove, ids),
     accept: "Sell",
     decline: "Keep",
   )
 
-  is_agreed and session.take_step_from(drove, :sell(ids))
+  is_agreed and session.take_step(:sell(ids))
 }
 
 pub fn ask_to_deliver(take drove: Drove, terms: Terms, take ids: List<Int>) {
-  is_agreed = await dialog.confirm(
+  is_agreed = await session.confirm(
     "Deliver {geese(ids.size)} to {the_inn(terms.inn)}?",
     detail: delivery_quote(drove, terms, ids),
     accept: "Hand them over",
     decline: "Not yet",
   )
 
-  if is_agreed { _ = session.take_step_from(drove, :deliver(terms.inn, ids)) }
+  if is_agreed { session.take_step(:deliver(terms.inn, ids)) }
 }
 
 pub action ask_to_pay(game: Game, charge: Charge) {
@@ -41,7 +40,7 @@ pub action ask_to_pay(game: Game, charge: Charge) {
   :away(drove) = game.stage else return
   payment = payment_for(drove, charge) else return
   name = goose_name(payment.bird)
-  is_agreed = await dialog.confirm(
+  is_agreed = await session.confirm(
     "Pay the {name_of(charge)} with {name}?",
     detail: payment_quote(drove, charge, payment)
       + payment_warnings(drove, game.bargains_lost_by(:pay_with_goose(charge))),
@@ -49,7 +48,7 @@ pub action ask_to_pay(game: Game, charge: Charge) {
     decline: "Keep {name}",
   )
 
-  if is_agreed { session.pay_with_goose_from(game, charge) }
+  if is_agreed { session.pay_with_goose(charge) }
 }
 
 pub fn takings(drove: Drove, ids: [Int], buyer: Buyer) -> Int {

@@ -1,6 +1,7 @@
 // The game that's being played, and what the player is part way through choosing.
 import crc
 import storage
+import widgets/dialog
 import widgets/toasts
 import ./prose { ending_of_bargain }
 import ./rules/country { Way }
@@ -79,22 +80,44 @@ fn play(move: Move) -> Bool {
 // The page only offers moves that are allowed, so a refusal means that another tab got in first.
 fn refuse() { toasts.show("That can't be done any more.", kind: :warning) }
 
+// Asks about the game as it stands. A yes is refused if the game has changed meanwhile.
+pub fn confirm(
+  title: Str,
+  detail: Str,
+  accept: Str,
+  decline: Str,
+  is_destructive: Bool = false,
+) -> Bool {
+  claim not result or dialog.confirm returned true
+
+  asked_of = copy @game
+  is_agreed = await dialog.confirm(
+    title,
+    detail: detail,
+    accept: accept,
+    decline: decline,
+    is_destructive: is_destructive,
+  )
+  if is_agreed and @game != asked_of {
+    refuse()
+    return false
+  }
+
+  is_agreed
+}
+
 pub fn set_out() {
   if play(:set_out(@order)) { forget_choices() }
 }
 
-// The player agreed to this a while ago, so it's refused if the game has changed since.
-pub fn go_home_from(seen: Game) {
-  if @game != seen { refuse() } else if play(:go_home) { forget_choices() }
+pub fn go_home() {
+  if play(:go_home) { forget_choices() }
 }
 
 // Returns whether the step was taken.
 pub fn take_step(step: Step) -> ignorable Bool { play_on_the_road(:on_the_road(step)) }
 
-// The player agreed to this a while ago, so it's refused if the game has changed since.
-pub fn pay_with_goose_from(seen: Game, charge: Charge) {
-  if @game != seen { refuse() } else { _ = play_on_the_road(:pay_with_goose(charge)) }
-}
+pub fn pay_with_goose(charge: Charge) { _ = play_on_the_road(:pay_with_goose(charge)) }
 
 fn play_on_the_road(move: Move) -> Bool {
   were_open = @drove?.open_bargains() else []
@@ -117,13 +140,6 @@ fn tell_of_losses(were_open: [Terms]) {
       toasts.show(news, kind: :warning, duration: 8s)
     }
   }
-}
-
-// Takes a step that the player agreed to a while ago, unless the drove has changed since.
-pub fn take_step_from(seen: Drove, step: Step) -> Bool {
-  if @drove == seen { return take_step(step) }
-  refuse()
-  false
 }
 
 pub fn let_boy_load_cart(is_allowed: Bool) { _ = play(:let_boy_load_cart(is_allowed)) }

@@ -1,10 +1,9 @@
 // The end of a year: what the flock fetched, where the money went, and how near the farm is.
-import widgets/dialog
 import ../names { goose_name }
 import ../prose { geese }
 import ../rules/country { Buyer }
 import ../rules/drove { Drove }
-import ../rules/game { Game, price_of_a_farm }
+import ../rules/game { price_of_a_farm }
 import ../rules/ledger { Heading, Ledger }
 import ../rules/measures { miles, money, price_a_pound, weight }
 import ../session
@@ -21,14 +20,14 @@ pub view Reckoning(drove: Drove) {
     <Bargains drove={drove}/>
     <p class="legacy">{legacy(drove)}</p>
     <Savings/>
-    <button class="primary onward" on.click={await ask_to_go_home(session.game)}>
+    <button class="primary onward" on.click={await ask_to_go_home()}>
       "Go home for the winter"
     </button>
   </div>
 }
 
-fn ask_to_go_home(take seen: Game) {
-  is_agreed = await dialog.confirm(
+fn ask_to_go_home() {
+  is_agreed = await session.confirm(
     "Go home for the winter?",
     detail: "This year's reckoning, ledger and diary won't be kept. Only a line in the book of years will be left.",
     accept: "Go home",
@@ -36,7 +35,7 @@ fn ask_to_go_home(take seen: Game) {
     is_destructive: true,
   )
 
-  if is_agreed { session.go_home_from(seen) }
+  if is_agreed { session.go_home() }
 }
 
 // A headline, and the story below it.

@@ -4,6 +4,7 @@ import ../helpers {
   a_score_of_greys, bargaining, choose, figures, game_of, open_game, sound_geese, text_of,
   three_at_saltby, two_for, walk_to,
 }
+import ../rules/game { Game }
 import ../rules/goose { Goose }
 
 with test_tabs
