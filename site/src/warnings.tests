@@ -1,0 +1,142 @@
+import test_tabs { BrowserTab, css, open_tab }
+import ./helpers {
+  bargaining, choose, drove_in, figures, game_offering, geese_of, open_game, saved_game, terms_from,
+  text_of, two_for,
+}
+import ./rules/game { Game }
+import ./rules/goose { Breed, Goose }
+import ./rules/order { Order }
+
+with test_tabs
+
+fn ten_pounders(count: Size) -> List<Goose> { geese_of(List.filled(count, (160, 0))) }
+
+fn question(tab: BrowserTab) -> Text { text_of(tab, "dialog p") }
+
+// The Anchor wants two of these six by day 4.
+fn near_saltby(to_go: Size, day: Int) -> Game {
+  bargaining(
+    ten_pounders(6),
+    [two_for(:anchor)],
+    ways: [:fen_causeway],
+    to_go: to_go,
+    days_spent: day - 1,
+  )
+}
+
+const anchor_is_late = "This loses the Anchor's bargain, since time would run out."
+
+test "in the inn's town, Rest asks only on the morning after the last day, and a no changes nothing" {
+  set_time_limit(120s)
+  tab = open_game(near_saltby(0, 4))
+  tab.click("Rest")
+  expect tab.count(css("dialog")) == 0 and tab.is_visible("Day 5 of 42")
+
+  before = saved_game(tab)
+  if each(true, false) { tab.click("Rest") } else { tab.press("r") }
+  expect tab.is_visible("Rest today?") and question(tab) == anchor_is_late
+  tab.click("Not yet")
+  expect saved_game(tab) == before
+  for label in ["Deliver", "Hand them over"] { tab.click(label) }
+
+  expect text_of(tab, ".bargains").starts_with("The Anchor's bargain was kept")
+}
+
+test "a yes to resting loses the bargain, says so and spends the day" {
+  tab = open_game(near_saltby(0, 5))
+  for label in ["Rest", "Rest anyway"] { tab.click(label) }
+
+  expect text_of(tab, ".toast")
+    .starts_with("The Anchor's bargain was lost, since the geese weren't delivered by day 4.")
+  expect tab.is_visible("Day 6 of 42")
+}
+
+test "no key answers for the drover, and nor does one Enter too many" {
+  tab = open_game(near_saltby(0, 5))
+  tab.press_in("Rest", "enter")
+  for key in ["r", "r", "enter"] { tab.press(key) }
+
+  expect tab.count(css("dialog")) == 0 and saved_game(tab) == near_saltby(0, 5)
+}
+
+test "two miles short on the last day, Rest asks, but Walk arrives in time" {
+  tab = open_game(near_saltby(8, 4))
+  tab.click("Rest")
+  expect question(tab) == anchor_is_late
+  for label in ["Not yet", "Walk"] { tab.click(label) }
+
+  expect tab.count(css("dialog")) == 0 and tab.is_visible("At Saltby")
+  expect text_of(tab, ".standing").starts_with("No days left, so deliver this morning.")
+}
+
+test "Walk asks before a way that doesn't lead to the inn, and a no keeps the way chosen" {
+  tab = open_game(bargaining(ten_pounders(6), [two_for(:anchor), two_for(:swan)]))
+  choose(tab, "Lane to Otterford")
+  tab.click("Walk")
+  expect question(tab) == "This loses the Anchor's bargain, since this way doesn't lead to Saltby."
+  tab.click("Not yet")
+  tab.press("w")
+  tab.click("Walk anyway")
+  expect tab.is_visible("Day 2 of 42") and text_of(tab, ".bargains strong") == "The Swan, Otterford"
+}
+
+test "in a field on a bargain's last day, each deed asks, and none does once it's lost" {
+  set_time_limit(120s)
+  tab = open_game(
+    bargaining(ten_pounders(6), [two_for(:swan)], ways: [:parsons_path], to_go: 56, days_spent: 11)
+  )
+  deed = each("Walk", "Graze", "Rest")
+  tab.click(deed)
+  expect question(tab) == "This loses the Swan's bargain, since time would run out."
+  tab.click("{deed} anyway")
+  for label in ["Walk", "Graze", "Rest"] { tab.click(label) }
+
+  expect tab.count(css("dialog")) == 0 and tab.is_visible("Day 16 of 42")
+}
+
+test "paying with a goose warns that the rest can't keep both bargains, and both stay open" {
+  var game = game_offering([:anchor, :swan])
+  geese = List.filled(3, Breed.saddleback) + List.filled(9, Breed.white)
+  expect game.play(:set_out(Order {
+    geese,
+    cart: :tumbril,
+    bargains: terms_from(game, [:anchor, :swan]),
+  }))
+
+  tab = open_game(game)
+  expect figures(tab)[1] == "0d"
+  choose(tab, "Turnpike to Saltby")
+  tab.click("Walk")
+  expect question(tab).ends_with(
+    " in the purse. Only 11 geese would be left, while the Anchor and the Swan want 12 together."
+  )
+  tab.click("Pay and walk")
+  expect tab.count(css("dialog")) == 0 and tab.count(css(".standing")) == 2
+}
+
+test "a sale warns once it would leave fewer geese than the bargains want together" {
+  tab = open_game(bargaining(ten_pounders(5), [two_for(:anchor), two_for(:swan)]))
+  tab.click("Sell for 1s 10d")
+  expect question(tab).ends_with(" for that weight.")
+  for label in ["Sell", "Sell for 1s 10d"] { tab.click(label) }
+
+  expect question(tab).ends_with(
+    " for that weight. Only 3 geese would be left, while the Anchor and the Swan want 4 together."
+  )
+  tab.click("Sell")
+  expect tab.count(css(".standing")) == 2
+}
+
+test "a delivery's warning counts only the bargains that would stay open" {
+  set_time_limit(120s)
+  (count, others, warning) = each(
+    (4, 1, ""),
+    (6, 2, ""),
+    (5, 2, " Only 3 geese would be left, while the Swan and the George want 4 together."),
+  )
+
+  bargains = [two_for(:anchor), two_for(:swan), two_for(:george)][..others + 1]
+  tab = open_game(bargaining(ten_pounders(count), bargains, ways: [:fen_causeway]))
+  tab.click("Deliver")
+  expect question(tab).ends_with("returns your pledge of 2s.{warning}")
+}
