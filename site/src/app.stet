@@ -8,6 +8,7 @@ import ./masthead { Masthead }
 import ./panels/outfitting { Outfitting }
 import ./panels/reckoning { Reckoning, Ruin }
 import ./panels/road { Road }
+import ./rules/game { Game }
 import ./scene/scene { Scene, Tableau, tableau_of }
 import ./session
 
@@ -21,6 +22,14 @@ claim never uses dialog.confirm except [session.confirm]
 claim before session.play(move) {
   move is not :on_the_road(:sell(_) | :deliver(_, _)) | :pay_with_goose(_)
     or session.confirm returned true
+}
+
+// No bargain is lost without a yes. The moves that are named here can't lose one, and any other is
+// either agreed to, or has been tried and found to lose none.
+claim before session.play(move) {
+  move is :set_out(_) | :let_boy_load_cart(_) | :on_the_road(:shoe | :lift(_) | :set_down(_) | :cart_the_sorest)
+    or session.confirm returned true
+    or any Game.bargains_lost_by(_, tried) returned lost { tried == move and lost.is_empty() }
 }
 
 // Going home and starting afresh each throw away the year's ledger and diary, so they need one too.

@@ -1,10 +1,15 @@
+import json
+import random
 import test_tabs { BrowserTab, css, open_tab }
 import ./helpers {
   bargaining, choose, drove_in, figures, game_offering, geese_of, open_game, saved_game, terms_from,
   text_of, two_for,
 }
+import ./rules/bargain { Loss }
+import ./rules/country { Way }
 import ./rules/game { Game }
 import ./rules/goose { Breed, Goose }
+import ./rules/inns { GeeseWanted, Inn, Terms }
 import ./rules/order { Order }
 
 with test_tabs
@@ -139,4 +144,90 @@ test "a delivery's warning counts only the bargains that would stay open" {
   tab = open_game(bargaining(ten_pounders(count), bargains, ways: [:fen_causeway]))
   tab.click("Deliver")
   expect question(tab).ends_with("returns your pledge of 2s.{warning}")
+}
+
+// A flock that has little to spare: its first bargain is nearly due, and its geese are all but
+// promised.
+fn draw_game(edit rng: random.Rng) -> Game {
+  spots: List<(List<Way>, Size, List<Inn>)> = [
+    ([], 0, [:anchor, :swan, :george]),
+    ([:fen_causeway], 8, [:anchor, :feathers, :barley_mow]),
+    ([:fen_causeway], 0, [:anchor, :swan, :wheatsheaf]),
+    ([:parsons_path], 40, [:swan, :george, :barley_mow]),
+    ([:long_drift], 0, [:swan, :wheatsheaf]),
+  ]
+
+  (ways, to_go, inns) = spots[rng.below(spots.size)]
+  bargains = inns.map(inn => Terms { ..two_for(inn), geese: GeeseWanted(rng.between(2, 4)) })
+  is_in_town = to_go == 0 and not ways.is_empty()
+  var game = bargaining(
+    ten_pounders(rng.between(4, bargains.sum(terms => terms.geese) + 3)),
+    bargains,
+    ways: ways,
+    to_go: to_go,
+    days_spent: inns[0].last_day - rng.below(2) - (if is_in_town { 0 } else { 1 }),
+    pence: 240 * rng.below(2),
+  )
+  expect game.play(:let_boy_load_cart(rng.below(2) == 0))
+  game
+}
+
+table reason_for(loss: Loss) -> Str {
+  :out_of_reach  => "this way doesn't lead to"
+  :too_late      => "time would run out"
+  :too_few_geese => "too few geese would be left"
+}
+
+// Presses a control, and says yes to any question. What was asked has to match what then happened
+// to the saved game. Returns the kinds of warning that were called for.
+fn press_and_compare(tab: BrowserTab, control: Str) -> List<Text> {
+  before = drove_in(saved_game(tab))
+  if control.size == 1 { tab.press(control) } else { tab.click(control) }
+  asked = question(tab)
+  if asked != "" { tab.click(css("dialog button:last-of-type")) }
+  expect tab.count(css("dialog")) == 0
+
+  after = drove_in(saved_game(tab))
+  sentences = asked.split('.').list()
+  var called_for = List<Text>()
+  for bargain in after.bargains {
+    naming = sentences.filter(it => it.contains("loses") and it.contains(bargain.terms.inn.sign))
+    if bargain.outcome is :lost(loss) {
+      expect naming is [only] and only.contains(reason_for(loss))
+      called_for.push(loss.name)
+    } else {
+      expect naming == []
+    }
+  }
+
+  (left, open) = (after.flock.in_hand(), after.open_bargains())
+  has_sold = left < before.flock.in_hand()
+  wanted = open.sum(terms => terms.geese)
+  expect (asked != "") == (has_sold or not called_for.is_empty())
+  together = sentences.first_where(it => it.contains("together"))
+  expect (together is not none) == (has_sold and left < wanted)
+  if together is some(warning) {
+    expect warning.contains(" {left} geese ") and warning.contains(" want {wanted} ")
+    expect Inn.all.filter(inn => warning.contains(inn.sign)) == open.map(terms => terms.inn)
+    called_for.push("together")
+  }
+
+  called_for
+}
+
+test "whatever is pressed, the question names just the bargains that go, and those left short" {
+  set_time_limit(480s)
+  var rng = random.new(1), called_for = List<Text>()
+  tab = open_tab("/")
+  for _ in 0..100 {
+    tab.store(:local, "geese-to-market", json.encode(draw_game(edit rng)))
+    tab.press("{rng.between(1, 3)}")
+    buttons: List<Text> = ["Walk", "Graze", "Rest", "Shoe", "Deliver", css(".straggler button")]
+    controls =
+      buttons.filter(it => tab.is_visible(it) and tab.is_enabled(it)) + ["w", "g", "r", "c"]
+    called_for += press_and_compare(tab, controls[rng.below(controls.size)])
+  }
+
+  kinds = Loss.all.map(loss => "{loss.name}") + ["together"]
+  expect kinds.filter(kind => called_for.count(it => it == kind) < 3) == []
 }

@@ -304,6 +304,12 @@ pub proof fn every_bargain_ends(drove: Drove) {
   }
 }
 
+// This is why the page needn't ask before shoeing the flock or changing a seat.
+pub proof fn chores_lose_no_bargain(before: Drove, step: Step, after: Drove) {
+  require step is :shoe | :lift(_) | :set_down(_) | :cart_the_sorest, are_kept(before, step, after)
+  claim after.bargains == before.bargains
+}
+
 pub proof fn are_kept_by_carting(before: Drove, step: Step, after: Drove) {
   require step is :lift(_) | :set_down(_) | :cart_the_sorest, after.is_reseating_of(before)
 
