@@ -33,7 +33,8 @@ Each year, three of these inns order geese ahead. The year's luck picks them, an
 - **Take** any or none as you buy the flock, for a pledge of a shilling a goose. The flock must be as large as they want together, and one route must pass all their towns.
 - **Deliver** in the inn's town: just the number wanted, all at once, and none under the least weight. Any breed will do, walking or riding, however lame. The inn pays for each bird's weight, rounded down to the penny, and returns the pledge. It takes no day. If you arrive by the last day's walk, you may still deliver next morning.
 - Deliver offers the birds that are ticked in the flock book. With none ticked, it offers the sorest that are heavy enough, with ties going to the heavier and then to the first bought. It asks first.
-- **A bargain is lost** when its last day ends with the flock outside that town, or the next day ends; when the flock starts along a way from which the town can't be reached; or when fewer geese are in hand than it wants. The inn keeps the pledge, and nothing more is charged. A way's card, or the question before a sale or a delivery, warns of the last two.
+- **A bargain is lost** when its last day ends with the flock outside that town, or the next day ends; when the flock starts along a way from which the town can't be reached; or when fewer geese are in hand than it wants. The inn keeps the pledge, and nothing more is charged.
+- **You're asked first.** Walk, Graze and Rest ask just when they would lose a bargain, and name each one and why. So does the question before a sale, a delivery or a payment with a goose, which stays one question. It also warns whenever the geese left would be fewer than the bargains that stay open want together. Those stay open, so you still choose which to keep. A way's card names the bargains that it can't lead to.
 
 ### The page
 
@@ -92,7 +93,7 @@ These hold for every game and every move, whether or not the boy loads the cart.
 - The fair buys on the day that you arrive, so coming early only wastes days of grazing.
 - If one walk both turns away from an inn and runs out its time, the way is given as the reason.
 - Only the lightest goose is ever asked for. If the purse would still be short after its sale, or none of the rest would eat, the button says "Can't pay".
-- Paying with a goose is a sale and then a walk or a day's grazing. So the boy, if he has the job, fills its seat before the flock sets off, and a bargain that both would lose is lost for too few geese. The question also warns of a bargain whose time would run out that day, and says if it's day 42. A field's warning about next year counts only the birds that would stay to eat.
+- Paying with a goose is a sale and then a walk or a day's grazing. So the boy, if he has the job, fills its seat before the flock sets off, and a bargain that both would lose is lost for too few geese. The question says if it's day 42. A field's warning about next year counts only the birds that would stay to eat.
 - A flock is 80 birds at most. No goose dies or strays, though one may tread on a thorn.
 - A drover who can't afford one goose is ruined. One who has won the farm may play on.
 

@@ -27,7 +27,9 @@ claim before session.play(move) {
 // No bargain is lost without a yes. The moves that are named here can't lose one, and any other is
 // either agreed to, or has been tried and found to lose none.
 claim before session.play(move) {
-  move is :set_out(_) | :let_boy_load_cart(_) | :on_the_road(:shoe | :lift(_) | :set_down(_) | :cart_the_sorest)
+  move is :set_out(_)
+      | :let_boy_load_cart(_)
+      | :on_the_road(:shoe | :lift(_) | :set_down(_) | :cart_the_sorest)
     or session.confirm returned true
     or any Game.bargains_lost_by(_, tried) returned lost { tried == move and lost.is_empty() }
 }

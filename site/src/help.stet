@@ -34,7 +34,8 @@ pub view Help(on.close) {
       "Each year, three offer a bargain, which you take as you buy the flock, for a pledge of a shilling a goose. "
       "Reach the inn's town by its last day's walk, and Deliver just the number that it wants, none under its weight. "
       "That's the birds you've ticked, or else the sorest that will do. The inn pays by weight and returns the pledge. "
-      "It keeps the pledge if you're late, take a way that can't lead there, or have too few geese left."
+      "It keeps the pledge if you're late, take a way that can't lead there, or have too few geese left. "
+      "You're always asked before a bargain is lost."
     </p>
     <p>
       <strong>"The land remembers. "</strong>

@@ -4,6 +4,7 @@ import ./helpers {
   bargaining, choose, eleven_in_the_field, figures, game_of, geese_of, open_game, sixteen_at_home,
   text_of, two_for,
 }
+import ./rules/game { Game }
 
 with test_tabs
 

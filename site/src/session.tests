@@ -2,7 +2,8 @@ import json
 import random
 import test_tabs
 import ./helpers {
-  eleven_in_the_field, figures, game_of, open_game, saved_game, text_of, three_at_saltby,
+  bargaining, sound_geese, two_for, eleven_in_the_field, figures, game_of, open_game, saved_game,
+  text_of, three_at_saltby,
 }
 import ./rules/fields { Countryside }
 import ./rules/game { Homestead }
@@ -75,6 +76,11 @@ fn questions() -> List<(Game, Text, Text)> {
     (three_at_saltby(), "Sell for 2s 5d", "Sell"),
     (three_at_saltby(), "Deliver", "Hand them over"),
     (eleven_in_the_field(), "Graze", "Pay and graze"),
+    (
+      bargaining(sound_geese(3), [two_for(:anchor)], ways: [:fen_causeway], days_spent: 4),
+      "Rest",
+      "Rest anyway",
+    ),
     (game_on(:reckoning, 0), "Go home for the winter", "Go home"),
   ]
 }

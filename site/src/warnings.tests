@@ -146,8 +146,8 @@ test "a delivery's warning counts only the bargains that would stay open" {
   expect question(tab).ends_with("returns your pledge of 2s.{warning}")
 }
 
-// A flock that has little to spare: its first bargain is nearly due, and its geese are all but
-// promised.
+// A flock with little to spare. Its first bargain is nearly due, and it has just enough geese for
+// the largest, or for them all, or one over.
 fn draw_game(edit rng: random.Rng) -> Game {
   spots: List<(List<Way>, Size, List<Inn>)> = [
     ([], 0, [:anchor, :swan, :george]),
@@ -159,9 +159,11 @@ fn draw_game(edit rng: random.Rng) -> Game {
 
   (ways, to_go, inns) = spots[rng.below(spots.size)]
   bargains = inns.map(inn => Terms { ..two_for(inn), geese: GeeseWanted(rng.between(2, 4)) })
+  wants = bargains.map(terms => Int(terms.geese))
+  sizes = [wants.max() else panic("no bargains"), wants.sum(), wants.sum() + 1]
   is_in_town = to_go == 0 and not ways.is_empty()
   var game = bargaining(
-    ten_pounders(rng.between(4, bargains.sum(terms => terms.geese) + 3)),
+    ten_pounders(sizes[rng.below(sizes.size)]),
     bargains,
     ways: ways,
     to_go: to_go,
@@ -184,7 +186,12 @@ fn press_and_compare(tab: BrowserTab, control: Str) -> List<Text> {
   before = drove_in(saved_game(tab))
   if control.size == 1 { tab.press(control) } else { tab.click(control) }
   asked = question(tab)
-  if asked != "" { tab.click(css("dialog button:last-of-type")) }
+
+  // The no comes first, and a toast's button may follow the yes.
+  if tab.texts(css("dialog button")).get(1) is some(yes) {
+    tab.click(css("dialog button", text: yes))
+  }
+
   expect tab.count(css("dialog")) == 0
 
   after = drove_in(saved_game(tab))

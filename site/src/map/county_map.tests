@@ -64,7 +64,8 @@ test "the offers are marked at home, and on the road just the bargains that are 
   tab.click("Buy 16 geese")
   expect marked(tab) == [:anchor, :swan]
   choose(tab, "Lane to Otterford")
-  tab.click("Walk")
+  for label in ["Walk", "Walk anyway"] { tab.click(label) }
+
   expect marked(tab) == [:swan]
 }
 

@@ -30,7 +30,8 @@ test "choosing a way loses nothing, and the first walk on it says what was lost 
   choose(tab, "Fields to Thorney")
   expect tab.count(css(".standing")) == 2 and text_of(tab, ".toast") == ""
 
-  tab.click("Walk")
+  for label in ["Walk", "Walk anyway"] { tab.click(label) }
+
   news = "The Anchor's bargain was lost, since the flock took a way that doesn't lead to Saltby."
   expect text_of(tab, ".toast").starts_with(news)
   tab.click("Walk")
@@ -47,7 +48,8 @@ test "resting on the morning after the last day loses the bargain, and costs not
   expect tab.is_visible("Day 5 of 42")
   expect text_of(tab, ".standing")
     == "No days left, so deliver this morning. You're there. 2 heavy enough now."
-  tab.click("Rest")
+  for label in ["Rest", "Rest anyway"] { tab.click(label) }
+
   expect text_of(tab, ".bargains").contains("lost, since the geese weren't delivered by day 4.")
   expect figures(tab)[1] == "£1"
 }

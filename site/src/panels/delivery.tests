@@ -81,7 +81,9 @@ test "a delivery warns if it would lose another bargain, and declining changes n
   expect text_of(tab, "dialog p").ends_with("returns your pledge of 2s.")
   for label in ["Not yet", "Sell for 3s 4d"] { tab.click(label) }
 
-  expect text_of(tab, "dialog p").ends_with("for that weight.")
+  expect text_of(tab, "dialog p").ends_with(
+    "for that weight. Only 3 geese would be left, while the Anchor and the Swan want 4 together."
+  )
   tab.click("Sell")
   expect tab.count(css(".standing")) == 2
 

@@ -1,12 +1,13 @@
 // The day's decision: which way to go, and whether to walk, graze, rest or shoe.
 import ../prose { account_of, way_title }
-import ../rules/drove { Drove }
+import ../rules/drove { Drove, Step }
 import ../selling
 import ../session
+import ../warnings { warnings_of_loss }
 import ./bargains { Bargains }
 import ./calendar { Calendar }
 import ./delivery { NextDelivery }
-import ./offers { Offer, offers }
+import ./offers { Deed, Offer, offers }
 import ./straggler { Straggler }
 import ./ways { Crossroads, WayAhead }
 
@@ -45,8 +46,24 @@ pub view Road(drove: Drove) {
 
 // A deed's button and its key both do this.
 pub fn take_offer(offer: Offer) {
-  if offer.step is some(step) { session.take_step(step) }
-  if offer.charge is some(charge) { selling.ask_to_pay(session.game, charge) }
+  if offer.step is some(step) { step_or_ask(offer.deed, step) }
+  if offer.charge is some(charge) { selling.ask_to_pay(charge) }
+}
+
+// A step is taken at once, unless it would lose a bargain.
+action step_or_ask(deed: Deed, step: Step) {
+  skip if running
+
+  lost = session.game.bargains_lost_by(:on_the_road(step))
+  is_agreed = lost.is_empty()
+    or await session.confirm(
+      "{deed.title} today?",
+      detail: warnings_of_loss(lost).join(" "),
+      accept: "{deed.title} anyway",
+      decline: "Not yet",
+    )
+
+  if is_agreed { session.take_step(step) }
 }
 
 // A button that's unavailable can still hold the focus, so a keyboard doesn't lose its place when

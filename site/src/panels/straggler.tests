@@ -113,10 +113,12 @@ test "the boy swaps a mended rider for a sorer walker" {
   expect tab.is_visible("Dorcas sets the pace")
 }
 
-test "the question before a sale warns just when it would leave too few for a bargain" {
+test "the question before a sale tells too few for both bargains from too few for either" {
   tab = open_game(bargaining(sound_geese(3), [two_for(:anchor), two_for(:swan)]))
   tab.click("Sell for 2s 4d")
-  expect text_of(tab, "dialog p").ends_with("for that weight.")
+  expect text_of(tab, "dialog p").ends_with(
+    "for that weight. Only 2 geese would be left, while the Anchor and the Swan want 4 together."
+  )
   for label in ["Sell", "Sell for 2s 4d"] { tab.click(label) }
 
   expect text_of(tab, "dialog p").ends_with(

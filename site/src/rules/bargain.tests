@@ -213,22 +213,17 @@ fn play_at_random(seed: u32) -> List<Outcome> {
   while not drove_in(game).is_over() {
     before = drove_in(game)
     step = next_step(before, edit rng)
+    warned = game.bargains_lost_by(:on_the_road(step))
     if not game.play(:on_the_road(step)) { continue }
 
     now = drove_in(game)
-    warned = match step {
-      :walk(way) => before.inns_missed_by(way)
-      :sell(ids) => before.inns_left_short_by(ids.size)
-      :deliver(inn, ids) => before.inns_left_short_by(ids.size).filter(other => other != inn)
-      else => []
-    }
-
+    missed = if step is :walk(way) { before.inns_missed_by(way) } else { [] }
     for index, was in before.bargains {
       outcome = now.bargains[index].outcome
       expect outcome
         == if was.is_open() { fate_of(was.terms, before, step, now) } else { was.outcome }
-      expect warned.has(was.terms.inn)
-        == (was.is_open() and outcome is :lost(:out_of_reach | :too_few_geese))
+      expect warned.has(now.bargains[index]) == (was.is_open() and outcome is :lost(_))
+      expect missed.has(was.terms.inn) == (was.is_open() and outcome == :lost(:out_of_reach))
     }
   }
 

@@ -126,11 +126,6 @@ pub fn Drove.inns_missed_by(self, way: Way) -> List<Inn> {
   @open_bargains().map(terms => terms.inn).filter(inn => not way.to.leads_to(inn.town))
 }
 
-// The inns whose bargains would be lost by parting with this many geese.
-pub fn Drove.inns_left_short_by(self, geese: Size) -> List<Inn> {
-  @open_bargains().filter(terms => @flock.in_hand() - geese < terms.geese).map(terms => terms.inn)
-}
-
 pub fn Drove.is_over(self) -> Bool { @flock.birds.all(bird => bird.is_sold()) }
 pub fn Drove.today(self) -> Int { min(@diary.size + 1, days_to_fair) }
 pub fn Drove.days_left(self) -> Int { days_to_fair - @diary.size }

@@ -151,11 +151,15 @@ pub fn Game.play(edit self, move: Move) -> Bool {
   true
 }
 
-// The open bargains that this move would lose, each with its reason. It's tried on a copy.
-pub fn Game.bargains_lost_by(self, move: Move) -> List<Bargain> {
+// The drove as this move would leave it, or none if it would be refused. It's tried on a copy.
+pub fn Game.drove_after(self, move: Move) -> Drove? {
   var trial = copy self
-  _ = trial.play(move)
-  (:away(before), :away(after)) = (@stage, trial.stage) else return []
+  if trial.play(move) and trial.stage is :away(drove) { drove } else { none }
+}
+
+// The open bargains that this move would lose, each with its reason.
+pub fn Game.bargains_lost_by(self, move: Move) -> List<Bargain> {
+  (:away(before), some(after)) = (@stage, @drove_after(move)) else return []
   after.bargains.filter(bargain => bargain.outcome is :lost(_) and not before.bargains.has(bargain))
 }
 
