@@ -1,7 +1,8 @@
 import json
 import test_tabs { css }
 import ../helpers {
-  bargaining, choose, eleven_in_the_field, game_of, open_game, sound_geese, text_of, two_for,
+  bargaining, choose, eleven_in_the_field, game_of, geese_of, open_game, sound_geese, text_of,
+  two_for,
 }
 import ../rules/fields { Countryside }
 import ../rules/game { Game }
@@ -36,6 +37,16 @@ test "a way's days go by the straggler's pace, and then by what's left of it" {
   expect text_of(tab, ".ways small:nth-of-type(2)") == "2 days at today's pace"
   tab.click("Walk")
   expect text_of(tab, ".ways small:nth-of-type(2)") == "1 day at today's pace"
+}
+
+// Agnes walks 1¼, 1½ and 1¾ miles a day on the three ways, and the others 7 on the turnpike.
+test "a turnpike's days don't count the goose that would pay its toll" {
+  set_time_limit(120s)
+  (pence, turnpike_days) = each((0, 3), (2, 11))
+  tab = open_game(game_of(geese_of([(128, 100), (160, 0), (160, 0)]), pence: pence))
+  expect tab.texts(css(".ways small:nth-of-type(2)"))
+    == [12, 22, turnpike_days].map(count => "{count} days at today's pace")
+  expect tab.is_visible("Toll 2d")
 }
 
 // Half of the field is 700 ounces. Each bird would take 7, and ten are left to eat.
