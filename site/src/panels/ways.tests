@@ -1,12 +1,13 @@
 import json
-import test_tabs { css }
+import random
+import test_tabs { css, open_tab }
 import ../helpers {
-  bargaining, choose, eleven_in_the_field, game_of, geese_of, open_game, sound_geese, text_of,
-  two_for,
+  bargaining, choose, drove_in, eleven_in_the_field, game_of, geese_of, open_game, sound_geese,
+  text_of, two_for,
 }
 import ../rules/fields { Countryside }
 import ../rules/game { Game }
-import ../rules/goose { Goose }
+import ../rules/goose { Goose, Ounces, Percent }
 
 with test_tabs
 
@@ -47,6 +48,53 @@ test "a turnpike's days don't count the goose that would pay its toll" {
   expect tab.texts(css(".ways small:nth-of-type(2)"))
     == [12, 22, turnpike_days].map(count => "{count} days at today's pace")
   expect tab.is_visible("Toll 2d")
+}
+
+// A few birds of mixed weights and feet, at a gate with little or no coin. The sorest may ride, and
+// the boy may have the job of filling a seat.
+fn draw_game(edit rng: random.Rng) -> Game {
+  birds = List.filled_by(rng.between(1, 6), _ => {
+    (Ounces(rng.between(120, 200)), Percent(25 * rng.below(5)))
+  })
+
+  routes: List<List<Way>> = [[], [:parsons_path], [:fen_causeway]]
+  var game = bargaining(
+    geese_of(birds),
+    [],
+    ways: routes[rng.below(3)],
+    days_spent: rng.below(20),
+    pence: rng.below(3),
+  )
+  if rng.below(2) == 0 { expect game.play(:on_the_road(:cart_the_sorest)) }
+  expect game.play(:let_boy_load_cart(rng.below(2) == 0))
+  game
+}
+
+// The quarter miles of the first day on this way, whatever pays for it. A flock that can't pay
+// isn't going anywhere, and its card has its own pace.
+fn first_day_on(way: Way, game: Game) -> Int {
+  var played = copy game
+  if played.play(:on_the_road(:walk(way))) or played.play(:pay_with_goose(:toll(way))) {
+    return drove_in(played).trail.traveled() - drove_in(game).trail.traveled()
+  }
+
+  drove_in(game).reach(way)
+}
+
+test "each card's days are at the pace that the flock then really sets off at" {
+  set_time_limit(240s)
+  var rng = random.new(1), changed_by_paying = 0
+  tab = open_tab("/")
+  for _ in 0..80 {
+    game = draw_game(edit rng)
+    tab.store(:local, "geese-to-market", json.encode(game))
+    ways = drove_in(game).open_ways()
+    expect tab.texts(css(".ways small:nth-of-type(2)"))
+      == ways.map(way => "{days(way.length().ceil_div(first_day_on(way, game)))} at today's pace")
+    changed_by_paying += ways.count(way => first_day_on(way, game) != drove_in(game).reach(way))
+  }
+
+  expect changed_by_paying >= 10
 }
 
 // Half of the field is 700 ounces. Each bird would take 7, and ten are left to eat.
