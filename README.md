@@ -40,7 +40,7 @@ Each year, three of these inns order geese ahead. The year's luck picks them, an
 
 The bill, the Buy button and the picture follow a count as it's typed, and Buy takes just what they show. A box that's empty, or holds anything but a whole number in digits, counts as none, and a count that's too large counts as all that there's room for. The box shows that number once you leave it or press Enter.
 
-The map marks the towns of the offers, and then of the open bargains. A bargain's days left include today. Its miles are by the shortest way, and a way's days are at today's pace, rounded up. A loss is told at once, and stays in the list with its reason. The reckoning leaves out any line that comes to nothing, such as "Pledges returned" when none was.
+The map marks the towns of the offers, and then of the open bargains. A bargain's days left include today. Its miles are by the shortest way, and a way's days are at today's pace, rounded up. Where a goose would pay the toll, that's the pace of the flock that would really set off. A loss is told at once, and stays in the list with its reason. The reckoning leaves out any line that comes to nothing, such as "Pledges returned" when none was.
 
 The page says how many miles a day you'd gain by selling the straggler. The calendar gives up on the fair only when sound birds couldn't get there in the forecast weather, with every later day fine. A sore flock may be too late sooner. In a window that's too narrow for the whole flock book, down to 360 pixels, each bird's tick, name, feet, weight and seat button come first, and the rest are off to the side.
 

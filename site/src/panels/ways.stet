@@ -21,12 +21,19 @@ pub view Crossroads(drove: Drove) {
         />
         <strong>{way_title(way)}</strong>
         <small>"{miles(way.length())}, {drove.going(way).title} today"</small>
-        <small>"{days(drove.days_on(way))} at today's pace"</small>
+        <small>"{days(days_from_the_gate(drove, way))} at today's pace"</small>
         <small>{attraction(drove, way)}</small>
         if not missed.is_empty() { <small class="loss">"Loses {bargains_of(missed)}"</small> }
       </label>
     }
   </div>
+}
+
+// A goose that pays the toll doesn't set off with the others, and the boy may fill its seat. So
+// that day is tried, to see how far they'd go.
+fn days_from_the_gate(drove: Drove, way: Way) -> Int {
+  after = session.game.drove_after(:pay_with_goose(:toll(way))) else return drove.days_on(way)
+  way.length().ceil_div(way.length() - after.trail.to_go)
 }
 
 fn attraction(drove: Drove, way: Way) -> Text {
