@@ -245,3 +245,20 @@ test "bargains that no route can keep are refused, until one is given up" {
   tab.click("Buy 16 geese")
   expect figures(tab)[1] == "6s 4d"
 }
+
+test "the right edge of a pen's + adds a bird of that breed, in any window" {
+  set_time_limit(120s)
+  tab = open_tab("/")
+  for width in [360, 521, 600, 961, 970, 1024, 1080, 1300] {
+    tab.resize(width, 1200)
+    expect not tab.overflows_horizontally(css(".pen"))
+
+    plus = tab.bounding_box("One Saddleback more")
+    tab.point_at("One Saddleback more", plus.width - 2.0, plus.height / 2.0)
+    tab.pointer_down()
+    tab.pointer_up()
+    expect ["Fen Greys", "Saddlebacks", "Great Whites"].map(pen => tab.value(pen))
+      == ["4", "9", "4"]
+    tab.click("One Saddleback fewer")
+  }
+}
