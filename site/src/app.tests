@@ -1,6 +1,9 @@
 import json
-import test_tabs { css, open_tab }
-import ./helpers { choose, figures, game_of, game_offering, open_game, text_of, walk_to }
+import test_tabs { BoundingBox, css, open_tab }
+import ./helpers {
+  bargaining, choose, eleven_in_the_field, figures, game_of, game_offering, open_game, sound_geese,
+  text_of, two_for, walk_to,
+}
 import ./rules/fields { Countryside }
 import ./rules/game { Game, Homestead }
 import ./rules/goose { Goose }
@@ -148,4 +151,33 @@ test "clicking at random breaks nothing" {
   tab = open_tab("/")
   tab.click("Buy 16 geese")
   tab.run_random_steps(120)
+}
+
+fn is_inside(part: BoundingBox, card: BoundingBox) -> Bool {
+  card.x <= part.x
+    and part.x + part.width <= card.x + card.width
+    and card.y <= part.y
+    and part.y + part.height <= card.y + card.height
+}
+
+// The cards are at their narrowest just past a width where the layout changes.
+test "every card holds all its words and buttons, at any width from 360 pixels" {
+  set_time_limit(240s)
+  tab = open_game(
+    each(
+      game_offering([:swan, :wheatsheaf, :barley_mow]),
+      bargaining(sound_geese(4), [two_for(:anchor), two_for(:feathers)], ways: [:fen_causeway]),
+      eleven_in_the_field(),
+    )
+  )
+
+  for width in List.filled_by(55, step => 360 + step * 20) + [521, 601, 961, 1920] {
+    tab.resize(width, 900)
+    cards = tab.bounding_boxes(css(".choice"))
+    parts = tab.bounding_boxes(
+      css(".choice :is(strong, small, button, .portrait, input:not([type=radio]))")
+    )
+    expect parts.filter(part => not cards.any(card => is_inside(part, card))) == []
+    expect not tab.overflows_horizontally(css(".choice"))
+  }
 }
