@@ -171,7 +171,7 @@ test "every card holds all its words and buttons, at any width from 360 pixels" 
     )
   )
 
-  for width in List.filled_by(55, step => 360 + step * 20) + [521, 601, 961, 1920] {
+  for width in List.filled_by(55, step => 360 + step * 20) + [521, 536, 601, 961, 1227, 1920] {
     tab.resize(width, 900)
     cards = tab.bounding_boxes(css(".choice"))
     parts = tab.bounding_boxes(

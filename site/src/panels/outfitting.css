@@ -1,4 +1,6 @@
-.pen { grid-template-columns: 42px 1fr; grid-template-rows: auto 1fr auto; gap: 4px 6px; }
+.panel { container-type: inline-size; }
+
+.pen { grid-template-columns: 42px minmax(0, 1fr); grid-template-rows: auto 1fr auto; gap: 4px 6px; }
 .pen svg { width: 42px; }
 .pen small { display: block; }
 .traits, .stepper { grid-column: 1 / -1; }
@@ -15,8 +17,13 @@ h3 { font-size: 1rem; }
 .bill button { flex: none; }
 
 @media (max-width: 520px) {
-  .choices.pens, .choices.inn-offers { grid-auto-flow: row; }
-  .pen { grid-template: auto auto / 42px 1fr 130px; row-gap: 0; align-items: center; }
+  .choices.inn-offers { grid-auto-flow: row; }
+}
+
+/* This goes by the panel, which is as narrow beside the map as it is on a phone. */
+@container (width < 490px) {
+  .choices.pens { grid-auto-flow: row; }
+  .pen { grid-template: auto auto / 42px minmax(0, 1fr) 130px; row-gap: 0; align-items: center; }
   .pen svg { grid-row: span 2; }
   .traits { grid-area: 2 / 2; }
   .stepper { grid-area: 1 / 3 / span 2; }
