@@ -146,6 +146,34 @@ test "a delivery's warning counts only the bargains that would stay open" {
   expect question(tab).ends_with("returns your pledge of 2s.{warning}")
 }
 
+test "one question before a payment has both what's lost and what's left short" {
+  bargains = [two_for(:anchor), two_for(:swan), two_for(:george)]
+  tab = open_game(bargaining(ten_pounders(4), bargains, days_spent: 3, pence: 0))
+  choose(tab, "Turnpike to Saltby")
+  tab.click("Walk")
+  expect question(tab).ends_with(
+    "{anchor_is_late} Only 3 geese would be left, while the Swan and the George want 4 together."
+  )
+  tab.click("Pay and walk")
+  expect tab.count(css("dialog")) == 0 and tab.count(css(".standing")) == 2
+}
+
+test "the largest flock is asked about three bargains at once, on a phone" {
+  set_time_limit(120s)
+  inns: List<Inn> = [:anchor, :swan, :wheatsheaf]
+  bargains = inns.map(inn => Terms { ..two_for(inn), geese: 10 })
+  tab = open_game(bargaining(ten_pounders(80), bargains, ways: [:fen_causeway], days_spent: 4))
+  tab.resize(360, 740)
+  choose(tab, "Fields to Eelpool")
+  tab.click("Walk")
+  expect question(tab)
+    == "This loses the Anchor's, the Swan's and the Wheatsheaf's bargains,"
+      + " since this way doesn't lead to Saltby or Otterford or Sheafley."
+  expect not tab.overflows_horizontally(css("dialog"))
+  tab.click("Walk anyway")
+  expect tab.count(css(".standing")) == 0 and tab.is_visible("Day 6 of 42")
+}
+
 // A flock with little to spare. Its first bargain is nearly due, and it has just enough geese for
 // the largest, or for them all, or one over.
 fn draw_game(edit rng: random.Rng) -> Game {
