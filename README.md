@@ -2,7 +2,7 @@
 
 A game in a web page. You're a drover with three pounds, and six weeks to walk a flock a hundred miles to Aldminster Goose Fair. Every mile wears away the weight that you hope to sell. The takings buy next year's flock, and £25 buys a farm.
 
-It's HTML and SVG, written in Stet. Stet's pages are experimental, and this one has been tried only in Chromium.
+It's HTML and SVG, written in Stet. Stet's pages are experimental, and this one has been tried only in Chromium. It doesn't support high contrast mode (forced colors), where the chosen card looks like the others, and the calendar's days and the bar toward the farm vanish.
 
     stet run --watch    # serves the page, and prints its address
     stet test           # runs the tests, many of which need Chromium
@@ -69,6 +69,7 @@ These hold for every game and every move, whether or not the boy loads the cart.
 - **The fields remember.** A field that you took up to half of gains a grade. It loses one if you took more, and two if you took over three quarters. Left alone, it moves a grade toward fair. No field goes beyond bare or rich, and a better grade has more grain and a lower fee.
 - **A move is accepted just when it's allowed, and one that's refused changes nothing.** For example, a walk is accepted just when you have geese, the flock is on that way or at its start, and any toll can be paid. Working out whether there's tar to be had, or anything to graze, is only tested.
 - **A penniless drover isn't trapped.** Until the drove is over, there's always a walk that will be accepted. It may not reach the fair in time.
+- **No bargain is lost without a yes.** Shoeing, changing a seat and a word to the boy lose none. The page makes any other move on the road only after a yes, or after trying that move and finding no loss. That the trial is of the game on the screen and finds every loss, and that the question names each one, are only tested. This too rests on Stet's experimental model of a page.
 - **The page needs a yes to sell geese on the road, deliver them or pay with one, and to go home or start a new game during a drove.** The sales at the fair and at the end of day 42 need none. Only a move or a new game writes the save, and every question is asked through one check that the game hasn't changed meanwhile. These proofs rest on Stet's experimental model of a page, and show only that some question got a yes. The rest is only tested: that it was the right question, that the check refuses a late yes, that the save holds the move's result, and that it replaces only the game on the screen.
 
 ### Checked as it runs
@@ -80,8 +81,9 @@ These hold for every game and every move, whether or not the boy loads the cart.
 
 - Thorns, how fast feet and tar wear away, and the parts named at the ends of the rules above. The proofs take the numbers in the tables of breeds, buyers, inns, ways, fields and ground as given.
 - Winning the farm, and ruin.
-- All that the page shows: its figures, quotes, warnings, books, map and picture. The Walk, Graze, Rest and Shoe buttons, and the warnings that the fair is out of reach or that a bargain would be lost, are compared with the rules over random droves. A straggler's cost is compared with what selling it gains.
+- All that the page shows: its figures, quotes, warnings, books, map and picture. The Walk, Graze, Rest and Shoe buttons, and the warnings that the fair is out of reach or that a bargain would be lost, are compared with the rules over random droves. A straggler's cost is compared with what selling it gains. Over drawn cases, the bill is compared with what Buy takes, a question's warnings with what its yes does, and a way's days with the first day's walk.
 - That a drover who takes no bargain has the birds, weather, thorns and takings that there were before the inns, by the purses of 200 simulated careers.
+- That the cards for pens, carts, inns and ways hold their words and buttons, at some sixty widths from 360 pixels up, in one serif font.
 - That no inn's sign covers a name on the map, and no two names touch, in one serif font. The flock's pin still slides over names as it goes.
 - Saving, that a reload keeps the offers, reading a save from before the inns or from the first version, the banner about a damaged save, two tabs at once, the keys, and that each price or weight in a tooltip can be read without a mouse.
 - That the game rewards care, by simulated drovers who take no bargains, on the northern route in a hundred runs of weather. Grazing, shoeing and carting each pay in at least 90 of them. A careful drover wins the farm by the fifth year in at least 90, and never before the fourth. Over eight years, sparing the fields beats stripping them in all of them. A drover who strips them, and is never late for the fair, still wins the farm within those eight, though later on average.
@@ -102,7 +104,8 @@ These hold for every game and every move, whether or not the boy loads the cart.
 | In site/src | |
 |-|-|
 | rules/ | The game and its claims, with no vars or views. Start at flock.stet and drove.stet, for bargains at inns.stet and bargain.stet, and for paying with a goose at payment.stet. What a move must do is in `Game.play` and promises.stet, and when it's allowed is in `Stage.allows` |
-| session.stet | The saved game, and the choices that are half made |
+| session.stet | The saved game, the choices that are half made, and `confirm`, which asks every question |
+| selling.stet, warnings.stet | The questions before parting with geese, and what any question says of the bargains |
 | panels/ | Buying, the road, the bargains and the year's reckoning |
 | scene/, map/ | The two SVG pictures |
 | books/ | The flock, the ledger, the diary, the fields and past years |

@@ -54,3 +54,7 @@ All of it was in Chromium, on the site that `stet release` writes. The first rev
 The first review's four questions are still open, and there's one more.
 
 5. **In high contrast, no card shows that it's chosen.** With forced colors on, choose the miller's cart, or a way. Its card looks just like the others, and only the picture, the bill or the map tells which it is. The calendar's days and the bar toward the farm vanish too. Should the page support that mode?
+
+## Since those reviews
+
+Both bugs are fixed, and the owner has answered all five questions. The page now warns of too few geese for the bargains together (1), asks before a day's step loses one (3) and refuses a late yes to "Start afresh" (4). Only the lightest goose is offered, as before (2), and high contrast mode isn't supported (5).
