@@ -1,9 +1,9 @@
 import json
 import test_tabs { BoundingBox, css, open_tab }
-import ./helpers {
-  bargaining, choose, eleven_in_the_field, figures, game_of, game_offering, open_game, sound_geese,
-  text_of, two_for, walk_to,
+import ./helpers/games {
+  bargaining, eleven_in_the_field, game_of, game_offering, sound_geese, two_for,
 }
+import ./helpers/page { choose, figures, open_game, saved_text, store_text, text_of, walk_to }
 import ./rules/fields { Countryside }
 import ./rules/game { Game, Homestead }
 import ./rules/goose { Goose }
@@ -26,8 +26,8 @@ test "a game outlasts a reload, and a new one has to be confirmed" {
 test "a save whose ledger doesn't balance isn't believed" {
   tab = open_tab("/")
   tab.click("Buy 16 geese")
-  honest = tab.stored(:local, "geese-to-market") else panic("nothing was saved")
-  tab.store(:local, "geese-to-market", honest.replace(`"purse":148`, `"purse":149`))
+  honest = saved_text(tab)
+  store_text(tab, honest.replace(`"purse":148`, `"purse":149`))
   tab.reload()
   expect figures(tab) == ["1", "£3"]
   expect tab.is_visible("Your saved game couldn't be read, so this is a new one.")
@@ -40,7 +40,7 @@ test "a save whose diary names a bird that was never bought isn't believed" {
   expect game.play(:on_the_road(:walk(:long_drift)))
   birds = `"straggler":` + "{straggler}," + `"pricked":` + "{pricked}"
   tab = open_tab("/")
-  tab.store(:local, "geese-to-market", json.encode(game).replace(`"straggler":0`, birds))
+  store_text(tab, json.encode(game).replace(`"straggler":0`, birds))
   tab.reload()
   if straggler == pricked == 0 {
     expect text_of(tab, ".news") == "Walked 5½ miles, at Agnes's pace. Agnes trod on a thorn."
@@ -54,11 +54,7 @@ test "a save from before the inns shows three offers at home, and no bargains in
   past = `[{"geese":16,"sold_at_fair":16,"opening":720,"closing":1391}]`
   stage = `{"at_home":{"purse":1391,"land":{"grazed":[]}}}`
   tab = open_tab("/")
-  tab.store(
-    :local,
-    "geese-to-market",
-    `{"seed":1,"past":` + past + `,"stage":` + stage + `,"boy_loads_cart":true}`,
-  )
+  store_text(tab, `{"seed":1,"past":` + past + `,"stage":` + stage + `,"boy_loads_cart":true}`)
   tab.reload()
   tab.click("Years")
   expect tab.texts(css(".inn-offer span")) == ["Pledge 10s", "Pledge 10s", "Pledge 10s"]

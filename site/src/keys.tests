@@ -1,5 +1,6 @@
 import test_tabs { BrowserTab, css }
-import ./helpers { a_score_of_greys, figures, open_game, text_of }
+import ./helpers/games { a_score_of_greys }
+import ./helpers/page { figures, open_game, text_of }
 import ./rules/game { Game }
 
 with test_tabs

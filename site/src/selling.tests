@@ -1,16 +1,12 @@
 import json
 import test_tabs { BrowserTab, css, open_tab }
-import ./helpers {
-  bargaining, choose, eleven_in_the_field, figures, game_of, geese_of, open_game, sixteen_at_home,
-  text_of, two_for,
+import ./helpers/games {
+  bargaining, eleven_in_the_field, game_of, geese_of, sixteen_at_home, two_for,
 }
+import ./helpers/page { choose, figures, open_game, question, saved_text, store_game, text_of }
 import ./rules/game { Game }
 
 with test_tabs
-
-fn save(tab: BrowserTab) -> Text {
-  tab.stored(:local, "geese-to-market") else panic("nothing was saved")
-}
 
 fn open_at_the_gate(game: Game) -> BrowserTab {
   tab = open_game(game)
@@ -24,7 +20,7 @@ test "Walk asks for the lightest goose, and a yes sells it, pays the toll and wa
   expect tab.is_visible("Toll 10d") and text_of(tab, "#terms-walk") == "Pay with Barnaby"
   if each(true, false) { tab.click("Walk") } else { tab.press("w") }
   expect tab.is_visible("Pay the toll with Barnaby?")
-  expect text_of(tab, "dialog p")
+  expect question(tab)
     == "The village higgler gives 1s 5d for Barnaby, at 2¼d a lb."
       + " The toll for 15 geese is then 9d, which leaves 1s in the purse."
 
@@ -75,7 +71,7 @@ test "Graze asks for the lightest goose, and a yes sells it, pays the fee and gr
   expect text_of(tab, "#terms-graze") == "Pay with Keziah"
   if each(true, false) { tab.click("Graze") } else { tab.press("g") }
   expect tab.is_visible("Pay the grazing fee with Keziah?")
-  expect text_of(tab, "dialog p")
+  expect question(tab)
     == "A cottager gives 1s 4d for Keziah, at 1¾d a lb."
       + " The grazing fee for 10 geese is then 5d, which leaves 1s 1d in the purse."
 
@@ -93,7 +89,7 @@ test "a rider may be taken, and a tick makes no difference" {
   tab.click("Select Dorcas")
   choose(tab, "Turnpike to Crowhurst")
   tab.click("Walk")
-  expect text_of(tab, "dialog p")
+  expect question(tab)
     == "The town poulterer gives 2s 5d for Barnaby, at 3¼d a lb."
       + " The toll for 3 geese is then 2d, which leaves 2s 3d in the purse."
 
@@ -113,20 +109,20 @@ test "the last goose isn't asked for, and nor is one for tar" {
   tab = open_game(game)
   if deed == "Walk" { choose(tab, "Turnpike to Saltby") }
   expect text_of(tab, "#terms-{deed.lower_ascii()}") == terms and tab.is_disabled(deed)
-  before = save(tab)
+  before = saved_text(tab)
   tab.press_in(deed, "enter")
   tab.press(deed.lower_ascii().first_bytes(1))
-  expect tab.count(css("dialog")) == 0 and save(tab) == before
+  expect tab.count(css("dialog")) == 0 and saved_text(tab) == before
 }
 
 test "declining changes nothing, and no key answers for the drover" {
   set_time_limit(120s)
   tab = open_at_the_gate(sixteen_at_home())
-  before = save(tab)
+  before = saved_text(tab)
   for key in ["w", "w", "r"] { tab.press(key) }
 
   if each(true, false) { tab.click("Keep Barnaby") } else { tab.press("escape") }
-  expect tab.count(css("dialog")) == 0 and save(tab) == before
+  expect tab.count(css("dialog")) == 0 and saved_text(tab) == before
   tab.press("w")
   expect tab.is_visible("Pay the toll with Barnaby?")
 }
@@ -139,9 +135,9 @@ test "a yes is refused if another tab has rested, or paid first" {
   choose(other, "Turnpike to Saltby")
   for label in each("Rest", "Walk,Pay and walk").split(',') { other.click(label) }
 
-  before = save(other)
+  before = saved_text(other)
   tab.click("Pay and walk")
-  expect tab.is_visible("That can't be done any more.") and save(tab) == before
+  expect tab.is_visible("That can't be done any more.") and saved_text(tab) == before
 }
 
 test "a yes is refused if the save has changed, though this tab hasn't heard" {
@@ -150,24 +146,24 @@ test "a yes is refused if the save has changed, though this tab hasn't heard" {
   tab.click("Graze")
   var rested = eleven_in_the_field()
   expect rested.play(:on_the_road(:rest))
-  tab.store(:local, "geese-to-market", json.encode(rested), is_heard: false)
+  store_game(tab, rested, is_heard: false)
   tab.click("Pay and graze")
-  expect tab.is_visible("That can't be done any more.") and save(tab) == json.encode(rested)
+  expect tab.is_visible("That can't be done any more.") and saved_text(tab) == json.encode(rested)
 }
 
 // What the question says after the figures.
 fn warning(tab: BrowserTab) -> Text {
-  "{text_of(tab, "dialog p").cut_text(" in the purse.").1 else panic("no figures")}".trim()
+  "{question(tab).cut_text(" in the purse.").1 else panic("no figures")}".trim()
 }
 
 test "the question warns of too few geese for a bargain, and a yes loses it and says so" {
   set_time_limit(120s)
   tab = open_at_the_gate(bargaining(geese_of([(160, 0), (176, 0)]), [two_for(:anchor)], pence: 0))
-  before = save(tab)
+  before = saved_text(tab)
   tab.click("Walk")
   expect warning(tab) == "This loses the Anchor's bargain, since too few geese would be left."
   tab.click("Keep Agnes")
-  expect save(tab) == before and text_of(tab, ".toast") == ""
+  expect saved_text(tab) == before and text_of(tab, ".toast") == ""
 
   for label in ["Walk", "Pay and walk"] { tab.click(label) }
 
@@ -216,11 +212,11 @@ test "the question warns if the day would be a bargain's last, or the drove's" {
 test "pressing Enter once too often doesn't hand over a goose" {
   set_time_limit(120s)
   tab = open_game(eleven_in_the_field())
-  before = save(tab)
+  before = saved_text(tab)
   tab.press_in("Graze", "enter")
   expect tab.is_visible("Pay the grazing fee with Keziah?")
   tab.press("enter")
-  expect save(tab) == before
+  expect saved_text(tab) == before
 }
 
 // No name is longer than Alderman's.

@@ -1,9 +1,11 @@
 import json
 import random
 import test_tabs
-import ./helpers {
-  bargaining, sound_geese, two_for, eleven_in_the_field, figures, game_of, open_game, saved_game,
-  text_of, three_at_saltby,
+import ./helpers/games {
+  bargaining, eleven_in_the_field, game_of, sound_geese, three_at_saltby, two_for,
+}
+import ./helpers/page {
+  figures, open_game, saved_game, saved_text, store_game, store_text, text_of,
 }
 import ./rules/fields { Countryside }
 import ./rules/game { Homestead }
@@ -42,13 +44,13 @@ test "no control changes a game that the player hasn't seen" {
   )
 
   tab = open_game(game_on(screen, 0))
-  if screen == :road { helpers.choose(tab, "Lane to Otterford") }
+  if screen == :road { page.choose(tab, "Lane to Otterford") }
   shown = figures(tab)
-  unseen = json.encode(game_on(screen, 1))
-  tab.store(:local, "geese-to-market", unseen, is_heard: false)
+  unseen = game_on(screen, 1)
+  store_game(tab, unseen, is_heard: false)
   for label in clicks.split(',') { tab.click(label) }
 
-  expect tab.stored(:local, "geese-to-market") == unseen
+  expect saved_text(tab) == json.encode(unseen)
   expect tab.is_visible("That can't be done any more.") and figures(tab) != shown
 }
 
@@ -114,7 +116,7 @@ test "a yes changes the game that it was asked of, and no other" {
   tab = open_game(asked_of)
   for newer in games_after(asked_of) {
     tab.click(ask)
-    tab.store(:local, "geese-to-market", json.encode(newer))
+    store_game(tab, newer)
 
     // Some questions go with the screen that asked them.
     if tab.is_visible(yes) {
@@ -123,7 +125,7 @@ test "a yes changes the game that it was asked of, and no other" {
     }
 
     expect saved_game(tab) == newer
-    tab.store(:local, "geese-to-market", json.encode(asked_of))
+    store_game(tab, asked_of)
     tab.reload()
   }
 
@@ -146,11 +148,11 @@ test "play goes on while the browser's storage is full, and is saved once there'
 
 test "a save that can't be read doesn't stop a new game, and is put aside" {
   tab = open_game(game_on(:road, 0))
-  tab.store(:local, "geese-to-market", "torn")
+  store_text(tab, "torn")
   tab.reload()
   for label in each("Buy 16 geese", "New game,Start afresh").split(',') { tab.click(label) }
 
-  expect tab.stored(:local, "geese-to-market.unread") == "torn"
+  expect tab.stored(:local, "{save_key}.unread") == "torn"
   expect not tab.is_visible("That can't be done any more.")
 }
 
@@ -162,7 +164,7 @@ const game_is_kept =
 test "a save that's damaged under an open tab doesn't make its game a new one" {
   tab = open_game(game_on(:road, 0))
   tab.click("Rest")
-  tab.store(:local, "geese-to-market", "torn")
+  store_text(tab, "torn")
   expect tab.is_visible("Day 2 of 42") and text_of(tab, ".alert") == game_is_kept
   tab.click("Rest")
   expect text_of(tab, ".alert") == ""
@@ -184,11 +186,11 @@ test "the banner calls a game new just if the page opened on a save that's still
   for turn, happening in runs.flat_map(run => run) {
     shown = figures(tab)
     match happening {
-      :damage => tab.store(:local, "geese-to-market", "torn {turn}")
+      :damage => store_text(tab, "torn {turn}")
       :reload => tab.reload()
       :move => tab.click(if tab.is_visible("Rest") { "Rest" } else { "Buy 16 geese" })
-      :save_elsewhere => tab.store(:local, "geese-to-market", json.encode(game_on(:road, 0)))
-      :erase => tab.store(:local, "geese-to-market", none)
+      :save_elsewhere => store_game(tab, game_on(:road, 0))
+      :erase => store_text(tab, none)
     }
 
     banner = match happening {

@@ -1,10 +1,7 @@
-import json
 import random
 import test_tabs { BrowserTab, css, open_tab }
-import ./helpers {
-  bargaining, choose, drove_in, figures, game_offering, geese_of, open_game, saved_game, terms_from,
-  text_of, two_for,
-}
+import ./helpers/games { bargaining, drove_in, game_offering, geese_of, terms_from, two_for }
+import ./helpers/page { choose, figures, open_game, question, saved_game, store_game, text_of }
 import ./rules/bargain { Loss }
 import ./rules/country { Way }
 import ./rules/game { Game }
@@ -15,8 +12,6 @@ import ./rules/order { Order }
 with test_tabs
 
 fn ten_pounders(count: Size) -> List<Goose> { geese_of(List.filled(count, (160, 0))) }
-
-fn question(tab: BrowserTab) -> Text { text_of(tab, "dialog p") }
 
 // The Anchor wants two of these six by day 4.
 fn near_saltby(to_go: Size, day: Int) -> Game {
@@ -255,7 +250,7 @@ test "whatever is pressed, the question names just the bargains that go, and tho
   var rng = random.new(1), called_for = List<Text>()
   tab = open_tab("/")
   for _ in 0..100 {
-    tab.store(:local, "geese-to-market", json.encode(draw_game(edit rng)))
+    store_game(tab, draw_game(edit rng))
     tab.press("{rng.between(1, 3)}")
     buttons: List<Text> = ["Walk", "Graze", "Rest", "Shoe", "Deliver", css(".straggler button")]
     controls =

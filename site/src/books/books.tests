@@ -1,15 +1,11 @@
 import random
 import test_tabs { BrowserTab, css, open_tab }
-import ../helpers { a_score_of_greys, choose, figures, game_of, game_with, open_game, text_of }
+import ../helpers/games { a_score_of_greys, game_of, game_with }
+import ../helpers/page { cells, choose, figures, open_game, text_of }
 import ../rules/goose { Goose }
 import ../rules/order { Order }
 
 with test_tabs
-
-// The text of one column of the open book, counting from one.
-fn cells(tab: BrowserTab, column: Int) -> List<Text> {
-  tab.texts(css(".books tbody tr > :nth-child({column})"))
-}
 
 const three_greys: List<Goose> = [
   Goose { breed: :grey, ounces: 128 },

@@ -1,9 +1,7 @@
 import json
 import test_tabs { BrowserTab, css }
-import ../helpers {
-  a_score_of_greys, bargaining, choose, game_offering, open_game, sound_geese, text_of, two_for,
-  walk_to,
-}
+import ../helpers/games { a_score_of_greys, bargaining, game_offering, sound_geese, two_for }
+import ../helpers/page { choose, open_game, store_text, text_of, walk_to }
 import ../rules/fields { Farm, Heart }
 import ../rules/game { Game }
 
@@ -76,7 +74,7 @@ test "no inn's sign covers a name or a number, and no two of those touch" {
   tab = open_game(Game(1))
   for heart in Heart.all {
     grazed = json.encode(Farm.all.map(farm => (farm, Field { farm, heart })))
-    tab.store(:local, "geese-to-market", all_six.replace(`"grazed":[]`, `"grazed":` + grazed))
+    store_text(tab, all_six.replace(`"grazed":[]`, `"grazed":` + grazed))
     expect tab.count(css(".patch.heart-{heart.name}")) == 8 and marked(tab).size == 6
     for width in [360, 1400] {
       tab.resize(width, 900)

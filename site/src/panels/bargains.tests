@@ -1,5 +1,6 @@
 import test_tabs { css }
-import ../helpers { bargaining, choose, figures, open_game, sound_geese, text_of, two_for }
+import ../helpers/games { bargaining, sound_geese, two_for }
+import ../helpers/page { choose, figures, open_game, text_of }
 import ../rules/goose { Goose }
 
 with test_tabs

@@ -1,7 +1,8 @@
 import json
 import random
 import test_tabs { css }
-import ../helpers { a_score_of_greys, choose, game_of, open_game, text_of }
+import ../helpers/games { a_score_of_greys, game_of }
+import ../helpers/page { choose, open_game, text_of }
 import ../rules/country { Way }
 import ../rules/fields { Countryside }
 import ../rules/goose { Goose }

@@ -1,17 +1,14 @@
 import test_tabs { BrowserTab, css, open_tab }
-import ../helpers { bargaining, figures, open_game, sound_geese, text_of, three_at_saltby, two_for }
+import ../helpers/games { bargaining, sound_geese, three_at_saltby, two_for }
+import ../helpers/page { cells, figures, open_game, question, saved_text, text_of }
 import ../rules/goose { Goose }
 
 with test_tabs
 
-fn save(tab: BrowserTab) -> Text {
-  tab.stored(:local, "geese-to-market") else panic("nothing was saved")
-}
-
 test "the ticked birds are delivered only if they're just what the inn wants" {
   set_time_limit(120s)
   tab = open_game(three_at_saltby())
-  before = save(tab)
+  before = saved_text(tab)
   for (name, reason) in [
     ("Agnes", "The inn wants just 2 geese, and you've ticked 1 in the flock book."),
     ("Clover", "You've ticked Clover, who is under 9 lb."),
@@ -20,7 +17,7 @@ test "the ticked birds are delivered only if they're just what the inn wants" {
     tab.click("Select {name}")
     expect text_of(tab, "#terms-deliver") == reason and tab.is_disabled("Deliver")
     tab.press_in("Deliver", "enter")
-    expect tab.count(css("dialog")) == 0 and save(tab) == before
+    expect tab.count(css("dialog")) == 0 and saved_text(tab) == before
   }
 
   tab.click("Select Clover")
@@ -34,13 +31,13 @@ test "the ticked birds are delivered only if they're just what the inn wants" {
   expect tab.count(css(".books input:checked")) == 0 and not tab.is_visible("Deliver")
 
   tab.click("Ledger")
-  expect tab.texts(css(".books tbody tr > :nth-child(2)"))[2..] == [
+  expect cells(tab, 2)[2..] == [
     "Pledge paid to the Anchor",
     "Sold Agnes to the Anchor, 11 lb 15 oz at 9d a lb",
     "Sold Barnaby to the Anchor, 9 lb at 9d a lb",
     "Pledge returned by the Anchor",
   ]
-  expect tab.texts(css(".books tbody tr > :nth-child(4)"))[2..] == ["", "8s 11d", "6s 9d", "2s"]
+  expect cells(tab, 4)[2..] == ["", "8s 11d", "6s 9d", "2s"]
 }
 
 test "with nothing ticked, the question names the sorest that will do, and the money" {
@@ -49,7 +46,7 @@ test "with nothing ticked, the question names the sorest that will do, and the m
   tab = open_game(bargaining(geese, [two_for(:swan, base_price: 8)], ways: [:long_drift]))
   tab.click("Deliver")
   expect tab.is_visible("Deliver 2 geese to the Swan?")
-  expect text_of(tab, "dialog p")
+  expect question(tab)
     == "The Swan gives 14s for Barnaby and Clover, at 8d a lb, and returns your pledge of 2s."
   tab.click("Hand them over")
   expect figures(tab)[1] == "£1 16s"
@@ -78,21 +75,21 @@ test "a delivery warns if it would lose another bargain, and declining changes n
   set_time_limit(120s)
   tab = open_four_at_saltby()
   tab.click("Deliver")
-  expect text_of(tab, "dialog p").ends_with("returns your pledge of 2s.")
+  expect question(tab).ends_with("returns your pledge of 2s.")
   for label in ["Not yet", "Sell for 3s 4d"] { tab.click(label) }
 
-  expect text_of(tab, "dialog p").ends_with(
+  expect question(tab).ends_with(
     "for that weight. Only 3 geese would be left, while the Anchor and the Swan want 4 together."
   )
   tab.click("Sell")
   expect tab.count(css(".standing")) == 2
 
-  before = save(tab)
+  before = saved_text(tab)
   tab.click("Deliver")
-  expect text_of(tab, "dialog p")
+  expect question(tab)
     .ends_with("This loses the Swan's bargain, since too few geese would be left.")
   tab.click("Not yet")
-  expect save(tab) == before
+  expect saved_text(tab) == before
 
   for label in ["Deliver", "Hand them over"] { tab.click(label) }
 
@@ -109,9 +106,9 @@ test "a yes to a delivery is refused if another tab has rested, or delivered fir
   other = open_tab("/")
   for label in each("Rest", "Deliver,Hand them over").split(',') { other.click(label) }
 
-  before = save(other)
+  before = saved_text(other)
   tab.click("Hand them over")
-  expect tab.is_visible("That can't be done any more.") and save(tab) == before
+  expect tab.is_visible("That can't be done any more.") and saved_text(tab) == before
 }
 
 test "three bargains fit a phone, with Deliver just below the day's other buttons" {

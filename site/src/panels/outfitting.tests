@@ -1,7 +1,9 @@
-import json
 import random
 import test_tabs { BrowserTab, css, open_blank_tab, open_tab }
-import ../helpers { choose, drove_in, figures, game_offering, open_game, saved_game, text_of }
+import ../helpers/games { drove_in, game_offering }
+import ../helpers/page {
+  cells, choose, figures, open_game, saved_game, store_game, store_text, text_of,
+}
 import ../rules/fields { Countryside }
 import ../rules/game { Game, Homestead }
 
@@ -150,7 +152,7 @@ test "an emptied box can be typed in, and gives way to the buttons and to anothe
   expect tab.value("Saddlebacks") == "10"
 
   tab.type("Saddlebacks", "geese")
-  tab.store(:local, "geese-to-market", json.encode(at_home_with(25 * 240)))
+  store_game(tab, at_home_with(25 * 240))
   expect tab.value("Saddlebacks") == "40" and tab.is_visible("Buy 80 geese")
 }
 
@@ -196,7 +198,7 @@ test "the offers show their terms, and none is chosen at first" {
 test "neither a reload nor another flock alters an offer, even before the game's first move" {
   tab = open_tab("/")
   if each(false, true) {
-    tab.store(:local, "geese-to-market", "torn")
+    store_text(tab, "torn")
     tab.reload()
   }
 
@@ -231,8 +233,7 @@ test "the bill includes each pledge, and says why a flock won't do for its barga
   for label in ["Buy 12 geese", "Ledger"] { tab.click(label) }
 
   expect figures(tab)[1] == "1s"
-  expect tab.texts(css(".books tbody tr > :nth-child(2)"))[3..]
-    == ["Pledge paid to the Anchor", "Pledge paid to the Swan"]
+  expect cells(tab, 2)[3..] == ["Pledge paid to the Anchor", "Pledge paid to the Swan"]
 }
 
 test "bargains that no route can keep are refused, until one is given up" {

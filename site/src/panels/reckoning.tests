@@ -1,9 +1,9 @@
 import json
 import test_tabs { BrowserTab, css, open_tab }
-import ../helpers {
-  a_score_of_greys, bargaining, choose, figures, game_of, open_game, sound_geese, text_of,
-  three_at_saltby, two_for, walk_to,
+import ../helpers/games {
+  a_score_of_greys, bargaining, game_of, sound_geese, three_at_saltby, two_for,
 }
+import ../helpers/page { cells, choose, figures, open_game, saved_text, text_of, walk_to }
 import ../rules/game { Game }
 import ../rules/goose { Goose }
 
@@ -47,9 +47,9 @@ test "the reckoning says that each bird's price is rounded down" {
   for label in ["Cart the sorest", "Walk", "Ledger"] { tab.click(label) }
 
   expect tab.is_visible("Each bird is priced alone, and rounded down to the penny.")
-  expect tab.texts(css(".books tbody tr > :nth-child(2)"))[2..]
+  expect cells(tab, 2)[2..]
     == ["Sold Agnes, 9 lb 14 oz at 6d a lb", "Sold Barnaby, 5 lb at 6d a lb"]
-  expect tab.texts(css(".books tbody tr > :nth-child(4)"))[2..] == ["4s 11d", "2s 6d"]
+  expect cells(tab, 4)[2..] == ["4s 11d", "2s 6d"]
 }
 
 test "twenty-five pounds win the farm" {
@@ -111,8 +111,7 @@ fn records(tab: BrowserTab) -> List<Text> {
     text_of(tab, ".books")
   })
 
-  save = tab.stored(:local, "geese-to-market") else panic("nothing was saved")
-  books + [save, text_of(tab, ".decisions")]
+  books + [saved_text(tab), text_of(tab, ".decisions")]
 }
 
 test "going home asks first, and staying changes nothing" {

@@ -1,5 +1,6 @@
 import test_tabs { css, open_tab }
-import ../helpers { a_score_of_greys, choose, figures, game_with, open_game, text_of, walk_to }
+import ../helpers/games { a_score_of_greys, game_with }
+import ../helpers/page { choose, figures, open_game, text_of, walk_to }
 import ../rules/goose { Breed }
 import ../rules/order { Order }
 

@@ -1,7 +1,7 @@
-import json
 import random
 import test_tabs { BrowserTab, css, open_tab }
-import ../helpers { bargaining, choose, figures, game_of, open_game, sound_geese, text_of, two_for }
+import ../helpers/games { bargaining, game_of, sound_geese, two_for }
+import ../helpers/page { choose, figures, open_game, question, store_game, text_of }
 import ../rules/goose { Goose, Percent }
 
 with test_tabs
@@ -97,7 +97,7 @@ test "a quote lapses even if this tab hasn't yet heard that the flock moved on" 
   tab = open_game(game)
   tab.click("Sell for 1s 10d")
   expect game.play(:on_the_road(:walk(:long_drift)))
-  tab.store(:local, "geese-to-market", json.encode(game), is_heard: false)
+  store_game(tab, game, is_heard: false)
   tab.click("Sell")
   expect figures(tab)[..5] == ["1", "£1", "1", "0", "0"]
   expect tab.is_visible("That can't be done any more.")
@@ -116,12 +116,12 @@ test "the boy swaps a mended rider for a sorer walker" {
 test "the question before a sale tells too few for both bargains from too few for either" {
   tab = open_game(bargaining(sound_geese(3), [two_for(:anchor), two_for(:swan)]))
   tab.click("Sell for 2s 4d")
-  expect text_of(tab, "dialog p").ends_with(
+  expect question(tab).ends_with(
     "for that weight. Only 2 geese would be left, while the Anchor and the Swan want 4 together."
   )
   for label in ["Sell", "Sell for 2s 4d"] { tab.click(label) }
 
-  expect text_of(tab, "dialog p").ends_with(
+  expect question(tab).ends_with(
     "This loses the Anchor's and the Swan's bargains, since too few geese would be left."
   )
 }

@@ -1,10 +1,10 @@
 import json
 import random
 import test_tabs { css, open_tab }
-import ../helpers {
-  bargaining, choose, drove_in, eleven_in_the_field, game_of, geese_of, open_game, sound_geese,
-  text_of, two_for,
+import ../helpers/games {
+  bargaining, drove_in, eleven_in_the_field, game_of, geese_of, sound_geese, two_for,
 }
+import ../helpers/page { choose, open_game, store_game, text_of }
 import ../rules/fields { Countryside }
 import ../rules/game { Game }
 import ../rules/goose { Goose, Ounces, Percent }
@@ -87,7 +87,7 @@ test "each card's days are at the pace that the flock then really sets off at" {
   tab = open_tab("/")
   for _ in 0..80 {
     game = draw_game(edit rng)
-    tab.store(:local, "geese-to-market", json.encode(game))
+    store_game(tab, game)
     ways = drove_in(game).open_ways()
     expect tab.texts(css(".ways small:nth-of-type(2)"))
       == ways.map(way => "{days(way.length().ceil_div(first_day_on(way, game)))} at today's pace")

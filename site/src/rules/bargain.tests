@@ -1,6 +1,6 @@
 import json
 import random
-import ../helpers {
+import ../helpers/games {
   bargaining, drove_in, game_offering, sound_geese, terms_from, three_at_saltby, two_for,
 }
 import ./country { Place, Way }

@@ -1,6 +1,6 @@
 import json
 import random
-import ../helpers {
+import ../helpers/games {
   bargaining, drove_in, eleven_in_the_field, game_of, geese_of, sixteen_at_home, two_for,
 }
 import ./bargain { Bargain }

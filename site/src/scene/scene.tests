@@ -1,5 +1,6 @@
 import test_tabs { css, wait }
-import ../helpers { a_score_of_greys, choose, open_game, walk_to }
+import ../helpers/games { a_score_of_greys }
+import ../helpers/page { choose, open_game, walk_to }
 
 with test_tabs
 

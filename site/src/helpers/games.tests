@@ -1,31 +1,14 @@
-// What the page tests share.
+// The games that tests start from.
 import json
-import test_tabs { BrowserTab, css, open_blank_tab }
-import ./rules/country { Way }
-import ./rules/drove { Day, Drove }
-import ./rules/fields { Countryside }
-import ./rules/flock { Flock }
-import ./rules/game { Game, Stage }
-import ./rules/goose { Breed, Goose, Ounces, Percent }
-import ./rules/inns { BasePrice, Inn, Terms }
-import ./rules/order { Order }
-import ./rules/trail { Trail }
-
-pub fn open_game(game: Game) -> BrowserTab {
-  tab = open_blank_tab()
-  tab.visit("/")
-  tab.store(:local, "geese-to-market", json.encode(game))
-  tab
-}
-
-pub fn saved_game(tab: BrowserTab) -> Game {
-  json.decode<Game>(tab.stored(:local, "geese-to-market") else panic("nothing was saved"))
-}
-
-// The year and the purse, and on the road the birds walking, riding and sold, and their average.
-pub fn figures(tab: BrowserTab) -> List<Text> { tab.texts(css(".masthead dd")) }
-
-pub fn choose(tab: BrowserTab, title: Str) { tab.click(css(".choice strong", text: title)) }
+import ../rules/country { Way }
+import ../rules/drove { Day, Drove }
+import ../rules/fields { Countryside }
+import ../rules/flock { Flock }
+import ../rules/game { Game, Stage }
+import ../rules/goose { Breed, Goose, Ounces, Percent }
+import ../rules/inns { BasePrice, Inn, Terms }
+import ../rules/order { Order }
+import ../rules/trail { Trail }
 
 // This year's weather starts with at least two fine days, as every year's does.
 pub fn game_with(order: Order) -> Game {
@@ -116,11 +99,3 @@ pub fn terms_from(game: Game, inns: [Inn]) -> List<Terms> {
 
 // Twenty shod Fen Greys cost £2 3s 4d, which leaves 16s 8d.
 pub fn a_score_of_greys() -> Game { game_with(Order { geese: List.filled(20, Breed.grey) }) }
-
-pub fn text_of(tab: BrowserTab, selector: Str) -> Text { tab.texts(css(selector)).join(" | ") }
-
-pub fn walk_to(tab: BrowserTab, way_title: Str) {
-  choose(tab, way_title)
-  tab.click("Walk")
-  while text_of(tab, ".decisions h2") == way_title { tab.click("Walk") }
-}
