@@ -1,11 +1,9 @@
 import json
 import test_tabs { BoundingBox, css, open_tab }
 import ./helpers/games {
-  bargaining, eleven_in_the_field, game_of, game_offering, sound_geese, two_for,
+  at_home_with, eleven_in_the_field, game_of, game_offering, sound_geese, two_for,
 }
 import ./helpers/page { choose, figures, open_game, saved_text, store_text, text_of, walk_to }
-import ./rules/fields { Countryside }
-import ./rules/game { Game, Homestead }
 import ./rules/goose { Goose }
 
 with test_tabs
@@ -63,7 +61,7 @@ test "a save from before the inns shows three offers at home, and no bargains in
 
 test "the largest flock can be driven all the way to the fair" {
   set_time_limit(480s)
-  tab = open_game(Game.at_stage(1, :at_home(Homestead { purse: 4800, land: Countryside() })))
+  tab = open_game(at_home_with(4800))
   tab.click("Buy 80 geese")
   tab.click("Have the boy do it daily")
   walk_to(tab, "Lane to Otterford")
@@ -79,8 +77,7 @@ test "the largest flock can be driven all the way to the fair" {
 
 test "the largest flock can keep three of the largest bargains, on a phone" {
   set_time_limit(480s)
-  poor = json.encode(game_offering([:anchor, :swan, :wheatsheaf]))
-  tab = open_game(json.decode<Game>(poor.replace(`"purse":720`, `"purse":5900`)))
+  tab = open_game(game_offering([:anchor, :swan, :wheatsheaf], purse: 5900))
   tab.resize(360, 740)
   for (pen, count) in [("Fen Greys", 0), ("Saddlebacks", 0), ("Great Whites", 80)] {
     tab.type(pen, "{count}")
@@ -162,7 +159,9 @@ test "every card holds all its words and buttons, at any width from 360 pixels" 
   tab = open_game(
     each(
       game_offering([:swan, :wheatsheaf, :barley_mow]),
-      bargaining(sound_geese(4), [two_for(:anchor), two_for(:feathers)], ways: [:fen_causeway]),
+      game_of(sound_geese(4), bargains: [two_for(:anchor), two_for(:feathers)], ways: [
+        :fen_causeway,
+      ]),
       eleven_in_the_field(),
     )
   )

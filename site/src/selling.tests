@@ -1,7 +1,7 @@
 import json
 import test_tabs { BrowserTab, css, open_tab }
 import ./helpers/games {
-  bargaining, eleven_in_the_field, game_of, geese_of, sixteen_at_home, two_for,
+  eleven_in_the_field, game_of, geese_of, in_parsons_piece, sixteen_at_home, ten_pounders, two_for,
 }
 import ./helpers/page { choose, figures, open_game, question, saved_text, store_game, text_of }
 import ./rules/game { Game }
@@ -83,7 +83,7 @@ test "Graze asks for the lightest goose, and a yes sells it, pays the fee and gr
 test "a rider may be taken, and a tick makes no difference" {
   set_time_limit(120s)
   geese = geese_of([(144, 0), (144, 25), (144, 25), (192, 80)])
-  var game = bargaining(geese, [], ways: [:fen_causeway], pence: 0)
+  var game = game_of(geese, ways: [:fen_causeway], pence: 0)
   expect game.play(:on_the_road(:lift(1)))
   tab = open_game(game)
   tab.click("Select Dorcas")
@@ -99,11 +99,11 @@ test "a rider may be taken, and a tick makes no difference" {
 
 test "the last goose isn't asked for, and nor is one for tar" {
   set_time_limit(120s)
-  (one, four) = (geese_of([(160, 0)]), geese_of([(160, 0), (160, 0), (160, 0), (160, 0)]))
+  (one, four) = (ten_pounders(1), ten_pounders(4))
   (game, deed, terms) = each(
     (game_of(one, pence: 0), "Walk", "Can't pay 1d"),
-    (bargaining(one, [], ways: [:parsons_path], to_go: 40, pence: 0), "Graze", "Can't pay 1d"),
-    (bargaining(four, [], ways: [:fen_causeway], pence: 0), "Shoe", "Can't pay 8d"),
+    (in_parsons_piece(one), "Graze", "Can't pay 1d"),
+    (game_of(four, ways: [:fen_causeway], pence: 0), "Shoe", "Can't pay 8d"),
   )
 
   tab = open_game(game)
@@ -158,7 +158,9 @@ fn warning(tab: BrowserTab) -> Text {
 
 test "the question warns of too few geese for a bargain, and a yes loses it and says so" {
   set_time_limit(120s)
-  tab = open_at_the_gate(bargaining(geese_of([(160, 0), (176, 0)]), [two_for(:anchor)], pence: 0))
+  tab = open_at_the_gate(
+    game_of(geese_of([(160, 0), (176, 0)]), bargains: [two_for(:anchor)], pence: 0)
+  )
   before = saved_text(tab)
   tab.click("Walk")
   expect warning(tab) == "This loses the Anchor's bargain, since too few geese would be left."
@@ -175,8 +177,8 @@ test "the question warns of too few geese for a bargain, and a yes loses it and 
 test "the question warns of the bargains that the way would lose, and of no others" {
   set_time_limit(120s)
   bargains = [two_for(:anchor), two_for(:feathers), two_for(:george)]
-  geese = geese_of(List.filled(3, (160, 0)))
-  tab = open_game(bargaining(geese, bargains, ways: [:fen_causeway], pence: 0))
+  geese = ten_pounders(3)
+  tab = open_game(game_of(geese, bargains: bargains, ways: [:fen_causeway], pence: 0))
   choose(tab, "Turnpike to Crowhurst")
   tab.click("Walk")
   expect warning(tab)
@@ -188,19 +190,19 @@ test "the question warns of the bargains that the way would lose, and of no othe
 // The Swan's last day is the 12th.
 test "the question warns if the day would be a bargain's last, or the drove's" {
   set_time_limit(120s)
-  (bargains, days_spent, expected) = each(
-    (1, 10, ""),
-    (1, 11, "This loses the Swan's bargain, since time would run out."),
-    (0, 41, "The others are sold tonight, since it's the last day."),
+  (bargains, day, expected) = each(
+    (1, 11, ""),
+    (1, 12, "This loses the Swan's bargain, since time would run out."),
+    (0, 42, "The others are sold tonight, since it's the last day."),
   )
 
   tab = open_game(
-    bargaining(
-      geese_of(List.filled(3, (160, 0))),
-      List.filled(bargains, two_for(:swan)),
+    game_of(
+      ten_pounders(3),
+      bargains: List.filled(bargains, two_for(:swan)),
       ways: [:parsons_path],
       to_go: 40,
-      days_spent: days_spent,
+      day: day,
       pence: 0,
     )
   )
@@ -224,8 +226,8 @@ test "the largest flock can pay with a goose on a phone" {
   set_time_limit(120s)
   geese = geese_of(List.filled_by(80, id => (if id == 69 { 123 } else { 160 }, 0)))
   bargains = [two_for(:anchor), two_for(:feathers), two_for(:george)]
-  at_saltby = bargaining(geese, bargains, ways: [:fen_causeway], pence: 30)
-  in_a_field = bargaining(geese, [], ways: [:parsons_path], to_go: 40, pence: 30)
+  at_saltby = game_of(geese, bargains: bargains, ways: [:fen_causeway], pence: 30)
+  in_a_field = in_parsons_piece(geese, pence: 30)
   (game, deed, yes, purse) =
     each((at_saltby, "Walk", "Pay and walk", "6d"), (in_a_field, "Graze", "Pay and graze", "3d"))
 

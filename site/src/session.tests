@@ -2,12 +2,11 @@ import json
 import random
 import test_tabs
 import ./helpers/games {
-  bargaining, eleven_in_the_field, game_of, sound_geese, three_at_saltby, two_for,
+  at_home_with, eleven_in_the_field, game_of, near_saltby, sound_geese, three_at_saltby,
 }
 import ./helpers/page {
   figures, open_game, saved_game, saved_text, store_game, store_text, text_of,
 }
-import ./rules/fields { Countryside }
 import ./rules/game { Homestead }
 import ./rules/goose { Goose }
 
@@ -19,7 +18,7 @@ type Screen = home | road | reckoning | ruin
 fn game_on(screen: Screen, extra: u8) -> Game {
   if screen is :home | :ruin {
     purse: Size = if screen == :home { 720 } else { 0 }
-    return Game.at_stage(1, :at_home(Homestead { purse: purse + extra, land: Countryside() }))
+    return at_home_with(purse + extra)
   }
 
   var away = game_of([Goose { breed: :grey, ounces: 160 }], pence: 240 + Int(extra))
@@ -78,11 +77,7 @@ fn questions() -> List<(Game, Text, Text)> {
     (three_at_saltby(), "Sell for 2s 5d", "Sell"),
     (three_at_saltby(), "Deliver", "Hand them over"),
     (eleven_in_the_field(), "Graze", "Pay and graze"),
-    (
-      bargaining(sound_geese(3), [two_for(:anchor)], ways: [:fen_causeway], days_spent: 4),
-      "Rest",
-      "Rest anyway",
-    ),
+    (near_saltby(sound_geese(3), day: 5), "Rest", "Rest anyway"),
     (game_on(:reckoning, 0), "Go home for the winter", "Go home"),
   ]
 }

@@ -1,6 +1,8 @@
 import random
 import test_tabs { BrowserTab, css, open_tab }
-import ./helpers/games { bargaining, drove_in, game_offering, geese_of, terms_from, two_for }
+import ./helpers/games {
+  drove_in, game_of, game_offering, near_saltby, ten_pounders, terms_from, two_for,
+}
 import ./helpers/page { choose, figures, open_game, question, saved_game, store_game, text_of }
 import ./rules/bargain { Loss }
 import ./rules/country { Way }
@@ -11,24 +13,11 @@ import ./rules/order { Order }
 
 with test_tabs
 
-fn ten_pounders(count: Size) -> List<Goose> { geese_of(List.filled(count, (160, 0))) }
-
-// The Anchor wants two of these six by day 4.
-fn near_saltby(to_go: Size, day: Int) -> Game {
-  bargaining(
-    ten_pounders(6),
-    [two_for(:anchor)],
-    ways: [:fen_causeway],
-    to_go: to_go,
-    days_spent: day - 1,
-  )
-}
-
 const anchor_is_late = "This loses the Anchor's bargain, since time would run out."
 
 test "in the inn's town, Rest asks only on the morning after the last day, and a no changes nothing" {
   set_time_limit(120s)
-  tab = open_game(near_saltby(0, 4))
+  tab = open_game(near_saltby(ten_pounders(6), day: 4))
   tab.click("Rest")
   expect tab.count(css("dialog")) == 0 and tab.is_visible("Day 5 of 42")
 
@@ -43,7 +32,7 @@ test "in the inn's town, Rest asks only on the morning after the last day, and a
 }
 
 test "a yes to resting loses the bargain, says so and spends the day" {
-  tab = open_game(near_saltby(0, 5))
+  tab = open_game(near_saltby(ten_pounders(6), day: 5))
   for label in ["Rest", "Rest anyway"] { tab.click(label) }
 
   expect text_of(tab, ".toast")
@@ -52,15 +41,15 @@ test "a yes to resting loses the bargain, says so and spends the day" {
 }
 
 test "no key answers for the drover, and nor does one Enter too many" {
-  tab = open_game(near_saltby(0, 5))
+  tab = open_game(near_saltby(ten_pounders(6), day: 5))
   tab.press_in("Rest", "enter")
   for key in ["r", "r", "enter"] { tab.press(key) }
 
-  expect tab.count(css("dialog")) == 0 and saved_game(tab) == near_saltby(0, 5)
+  expect tab.count(css("dialog")) == 0 and saved_game(tab) == near_saltby(ten_pounders(6), day: 5)
 }
 
 test "two miles short on the last day, Rest asks, but Walk arrives in time" {
-  tab = open_game(near_saltby(8, 4))
+  tab = open_game(near_saltby(ten_pounders(6), to_go: 8, day: 4))
   tab.click("Rest")
   expect question(tab) == anchor_is_late
   for label in ["Not yet", "Walk"] { tab.click(label) }
@@ -70,7 +59,7 @@ test "two miles short on the last day, Rest asks, but Walk arrives in time" {
 }
 
 test "Walk asks before a way that doesn't lead to the inn, and a no keeps the way chosen" {
-  tab = open_game(bargaining(ten_pounders(6), [two_for(:anchor), two_for(:swan)]))
+  tab = open_game(game_of(ten_pounders(6), bargains: [two_for(:anchor), two_for(:swan)]))
   choose(tab, "Lane to Otterford")
   tab.click("Walk")
   expect question(tab) == "This loses the Anchor's bargain, since this way doesn't lead to Saltby."
@@ -83,7 +72,7 @@ test "Walk asks before a way that doesn't lead to the inn, and a no keeps the wa
 test "in a field on a bargain's last day, each deed asks, and none does once it's lost" {
   set_time_limit(120s)
   tab = open_game(
-    bargaining(ten_pounders(6), [two_for(:swan)], ways: [:parsons_path], to_go: 56, days_spent: 11)
+    game_of(ten_pounders(6), bargains: [two_for(:swan)], ways: [:parsons_path], to_go: 56, day: 12)
   )
   deed = each("Walk", "Graze", "Rest")
   tab.click(deed)
@@ -115,7 +104,7 @@ test "paying with a goose warns that the rest can't keep both bargains, and both
 }
 
 test "a sale warns once it would leave fewer geese than the bargains want together" {
-  tab = open_game(bargaining(ten_pounders(5), [two_for(:anchor), two_for(:swan)]))
+  tab = open_game(game_of(ten_pounders(5), bargains: [two_for(:anchor), two_for(:swan)]))
   tab.click("Sell for 1s 10d")
   expect question(tab).ends_with(" for that weight.")
   for label in ["Sell", "Sell for 1s 10d"] { tab.click(label) }
@@ -136,14 +125,14 @@ test "a delivery's warning counts only the bargains that would stay open" {
   )
 
   bargains = [two_for(:anchor), two_for(:swan), two_for(:george)][..others + 1]
-  tab = open_game(bargaining(ten_pounders(count), bargains, ways: [:fen_causeway]))
+  tab = open_game(game_of(ten_pounders(count), bargains: bargains, ways: [:fen_causeway]))
   tab.click("Deliver")
   expect question(tab).ends_with("returns your pledge of 2s.{warning}")
 }
 
 test "one question before a payment has both what's lost and what's left short" {
   bargains = [two_for(:anchor), two_for(:swan), two_for(:george)]
-  tab = open_game(bargaining(ten_pounders(4), bargains, days_spent: 3, pence: 0))
+  tab = open_game(game_of(ten_pounders(4), bargains: bargains, day: 4, pence: 0))
   choose(tab, "Turnpike to Saltby")
   tab.click("Walk")
   expect question(tab).ends_with(
@@ -157,7 +146,7 @@ test "the largest flock is asked about three bargains at once, on a phone" {
   set_time_limit(120s)
   inns: List<Inn> = [:anchor, :swan, :wheatsheaf]
   bargains = inns.map(inn => Terms { ..two_for(inn), geese: 10 })
-  tab = open_game(bargaining(ten_pounders(80), bargains, ways: [:fen_causeway], days_spent: 4))
+  tab = open_game(game_of(ten_pounders(80), bargains: bargains, ways: [:fen_causeway], day: 5))
   tab.resize(360, 740)
   choose(tab, "Fields to Eelpool")
   tab.click("Walk")
@@ -185,12 +174,12 @@ fn draw_game(edit rng: random.Rng) -> Game {
   wants = bargains.map(terms => Int(terms.geese))
   sizes = [wants.max() else panic("no bargains"), wants.sum(), wants.sum() + 1]
   is_in_town = to_go == 0 and not ways.is_empty()
-  var game = bargaining(
+  var game = game_of(
     ten_pounders(sizes[rng.below(sizes.size)]),
-    bargains,
+    bargains: bargains,
     ways: ways,
     to_go: to_go,
-    days_spent: inns[0].last_day - rng.below(2) - (if is_in_town { 0 } else { 1 }),
+    day: inns[0].last_day - rng.below(2) + (if is_in_town { 1 } else { 0 }),
     pence: 240 * rng.below(2),
   )
   expect game.play(:let_boy_load_cart(rng.below(2) == 0))

@@ -1,83 +1,74 @@
 // The games that tests start from.
 import json
 import ../rules/country { Way }
-import ../rules/drove { Day, Drove }
+import ../rules/drove { Drove, moved_on }
 import ../rules/fields { Countryside }
 import ../rules/flock { Flock }
-import ../rules/game { Game, Stage }
+import ../rules/game { Game, Homestead, first_purse }
 import ../rules/goose { Breed, Goose, Ounces, Percent }
 import ../rules/inns { BasePrice, Inn, Terms }
 import ../rules/order { Order }
 import ../rules/trail { Trail }
 
-// This year's weather starts with at least two fine days, as every year's does.
+pub fn at_home_with(purse: Size, seed: u32 = 1) -> Game {
+  Game.at_stage(seed, :at_home(Homestead { purse, land: Countryside() }))
+}
+
+// The first game at home whose offers include all these inns.
+pub fn game_offering(inns: [Inn], purse: Size = first_purse) -> Game {
+  var seed: u32 = 0
+  while terms_from(at_home_with(purse, seed: seed), inns).size < inns.size { seed += 1 }
+
+  at_home_with(purse, seed: seed)
+}
+
+pub fn terms_from(game: Game, inns: [Inn]) -> List<Terms> {
+  game.offers().filter(terms => inns.has(terms.inn))
+}
+
+// A new game in which this order has just been bought. Like every year, it starts with two fine
+// days.
 pub fn game_with(order: Order) -> Game {
   var game = Game(1)
   expect game.play(:set_out(order))
   game
 }
 
-// These very birds are ready to leave home, with the trap and this many pence.
-pub fn game_of(geese: [Goose], pence: Size = 240) -> Game {
-  var flock = Flock(pence + geese.size * Breed.grey.price, :trap)
-  flock.buy(:grey, geese)
-  Game.at_stage(1, Stage.away(Drove(1, flock, Countryside())))
-}
-
-pub fn two_for(inn: Inn, base_price: BasePrice = 9) -> Terms { Terms { inn, geese: 2, base_price } }
-
-pub fn sound_geese(count: Size) -> List<Goose> {
-  List.filled(count, Goose { breed: :white, ounces: 200, tar: 100 })
-}
-
-// These very birds have come by these ways, and are `to_go` quarter miles from the end of the last.
-// They have these bargains, and this many pence left after the pledges.
-pub fn bargaining(
+// A game on the road with these very birds, which are of one breed and were bought at its price.
+// They have the trap, and `pence` is what's left after their price and any pledges.
+//
+// They've come by `ways`, and on the morning of `day` are `to_go` quarter miles from the end of the
+// last. They're put there without walking, since that would change their weights, feet and purse.
+pub fn game_of(
   geese: [Goose],
-  bargains: [Terms],
+  bargains: List<Terms> = [],
   ways: List<Way> = [],
   to_go: Size = 0,
-  days_spent: Size = 0,
+  day: Int = 1,
   pence: Size = 240,
+  land: Countryside = Countryside(),
+  seed: u32 = 1,
 ) -> Game {
-  var drove = drove_in(game_of(geese, pence: pence + bargains.sum(terms => terms.pledge())))
+  breed = geese[0].breed
+  expect geese.all(goose => goose.breed == breed)
+  var flock = Flock(pence + geese.size * breed.price + bargains.sum(terms => terms.pledge()), :trap)
+  flock.buy(breed, geese)
+
+  var drove = Drove(seed, flock, land)
   for terms in bargains { drove.take_bargain(terms) }
 
-  trail = json.fill(`{"ways":?,"to_go":?}`, ways, to_go)
-  diary = json.encode(List.filled(days_spent, Day.rested))
-  at_home = json.encode(Game.at_stage(1, :away(drove)))
-  json.decode<Game>(
-    at_home.replace(json.encode(Trail()), trail).replace(`"diary":[]`, `"diary":` + diary)
-  )
+  // Reading it as a save checks its claims, so a test can't start with a bargain that's past hope.
+  game = Game.at_stage(seed, :away(moved_on(drove, trail_by(ways, to_go), day)))
+  json.decode<Game>(json.encode(game))
 }
 
-// The Anchor wants two at 9d. Agnes and Clover walk, and Barnaby, who's lame, rides.
-pub fn three_at_saltby() -> Game {
-  geese = [(191, 0), (144, 80), (143, 0)].map(((ounces, soreness)) => Goose {
-    breed: :grey,
-    ounces,
-    soreness,
-  })
+fn trail_by(ways: [Way], to_go: Size) -> Trail {
+  var trail = Trail()
+  for index, way in ways {
+    trail.advance(way, way.length() - (if index == ways.size - 1 { to_go } else { 0 }))
+  }
 
-  var game = bargaining(geese, [two_for(:anchor)], ways: [:fen_causeway], days_spent: 3)
-  expect game.play(:on_the_road(:lift(1)))
-  game
-}
-
-// Each bird has these ounces, and is this sore.
-pub fn geese_of(birds: [(Ounces, Percent)]) -> List<Goose> {
-  birds.map(((ounces, soreness)) => Goose { breed: :saddleback, ounces, soreness })
-}
-
-// Agnes and the next nine weigh 10 lb, and Keziah 9 lb 8 oz. They're in Parson's Piece, with 2d.
-pub fn eleven_in_the_field() -> Game {
-  geese = geese_of(List.filled_by(11, id => (if id == 10 { 152 } else { 160 }, 0)))
-  bargaining(geese, [], ways: [:parsons_path], to_go: 40, pence: 2)
-}
-
-// Barnaby is the lightest, at 7 lb 11 oz. The toll to Saltby is 10d for them all.
-pub fn sixteen_at_home(pence: Size = 4) -> Game {
-  game_of(geese_of(List.filled_by(16, id => (if id == 1 { 123 } else { 160 }, 0))), pence: pence)
+  trail
 }
 
 pub fn drove_in(game: Game) -> Drove {
@@ -85,17 +76,50 @@ pub fn drove_in(game: Game) -> Drove {
   drove
 }
 
-// The first new game whose offers include all these inns.
-pub fn game_offering(inns: [Inn]) -> Game {
-  var seed: u32 = 0
-  while terms_from(Game(seed), inns).size < inns.size { seed += 1 }
+pub fn two_for(inn: Inn, base_price: BasePrice = 9) -> Terms { Terms { inn, geese: 2, base_price } }
 
-  Game(seed)
+// Each bird has these ounces, and is this sore. They're barefoot.
+pub fn geese_of(birds: [(Ounces, Percent)], breed: Breed = :saddleback) -> List<Goose> {
+  birds.map(((ounces, soreness)) => Goose { breed, ounces, soreness })
 }
 
-pub fn terms_from(game: Game, inns: [Inn]) -> List<Terms> {
-  game.offers().filter(terms => inns.has(terms.inn))
+pub fn ten_pounders(count: Size) -> List<Goose> { geese_of(List.filled(count, (160, 0))) }
+
+// These weigh 12 lb 8 oz, which is enough for any inn, and are freshly shod.
+pub fn sound_geese(count: Size, breed: Breed = :white) -> List<Goose> {
+  List.filled(count, Goose { breed, ounces: 200, tar: 100 })
 }
 
 // Twenty shod Fen Greys cost £2 3s 4d, which leaves 16s 8d.
 pub fn a_score_of_greys() -> Game { game_with(Order { geese: List.filled(20, Breed.grey) }) }
+
+// The Anchor wants two of these by day 4. They can walk seven miles of the turnpike in a day.
+pub fn near_saltby(geese: [Goose], to_go: Size = 0, day: Int = 1) -> Game {
+  game_of(geese, bargains: [two_for(:anchor)], ways: [:fen_causeway], to_go: to_go, day: day)
+}
+
+// The Anchor wants two at 9d. Agnes and Clover walk, and Barnaby, who's lame, rides.
+pub fn three_at_saltby() -> Game {
+  var game = near_saltby(geese_of([(191, 0), (144, 80), (143, 0)], breed: :grey), day: 4)
+  expect game.play(:on_the_road(:lift(1)))
+  game
+}
+
+// These birds are in the first field, ten miles from Thorney.
+pub fn in_parsons_piece(
+  geese: [Goose],
+  pence: Size = 0,
+  land: Countryside = Countryside(),
+) -> Game {
+  game_of(geese, ways: [:parsons_path], to_go: 40, pence: pence, land: land)
+}
+
+// Agnes and the next nine weigh 10 lb, and Keziah 9 lb 8 oz. They're in Parson's Piece, with 2d.
+pub fn eleven_in_the_field(land: Countryside = Countryside()) -> Game {
+  in_parsons_piece(ten_pounders(10) + geese_of([(152, 0)]), pence: 2, land: land)
+}
+
+// Barnaby is the lightest, at 7 lb 11 oz. The toll to Saltby is 10d for them all.
+pub fn sixteen_at_home(pence: Size = 4) -> Game {
+  game_of(geese_of(List.filled_by(16, id => (if id == 1 { 123 } else { 160 }, 0))), pence: pence)
+}

@@ -1,8 +1,7 @@
-import json
 import test_tabs { BrowserTab, css }
-import ../helpers/games { a_score_of_greys, bargaining, game_offering, sound_geese, two_for }
-import ../helpers/page { choose, open_game, store_text, text_of, walk_to }
-import ../rules/fields { Farm, Heart }
+import ../helpers/games { a_score_of_greys, game_of, game_offering, sound_geese, two_for }
+import ../helpers/page { choose, open_game, store_game, text_of, walk_to }
+import ../rules/fields { Heart, land_in }
 import ../rules/game { Game }
 
 with test_tabs
@@ -70,11 +69,10 @@ test "the offers are marked at home, and on the road just the bargains that are 
 // A field's name is longer when it has its grade after it.
 test "no inn's sign covers a name or a number, and no two of those touch" {
   set_time_limit(240s)
-  all_six = json.encode(bargaining(sound_geese(2), Inn.all.map(inn => two_for(inn))))
+  all_six = Inn.all.map(inn => two_for(inn))
   tab = open_game(Game(1))
   for heart in Heart.all {
-    grazed = json.encode(Farm.all.map(farm => (farm, Field { farm, heart })))
-    store_text(tab, all_six.replace(`"grazed":[]`, `"grazed":` + grazed))
+    store_game(tab, game_of(sound_geese(2), bargains: all_six, land: land_in(heart)))
     expect tab.count(css(".patch.heart-{heart.name}")) == 8 and marked(tab).size == 6
     for width in [360, 1400] {
       tab.resize(width, 900)

@@ -1,5 +1,5 @@
 import test_tabs { css }
-import ../helpers/games { bargaining, sound_geese, two_for }
+import ../helpers/games { game_of, near_saltby, sound_geese, two_for }
 import ../helpers/page { choose, figures, open_game, text_of }
 import ../rules/goose { Goose }
 
@@ -7,7 +7,7 @@ with test_tabs
 
 test "an open bargain shows its terms, its days, its miles and the birds that would do" {
   geese = [200, 160, 159, 143].map(ounces => Goose { breed: :white, ounces })
-  tab = open_game(bargaining(geese, [two_for(:anchor), two_for(:swan, base_price: 8)]))
+  tab = open_game(game_of(geese, bargains: [two_for(:anchor), two_for(:swan, base_price: 8)]))
   expect tab.texts(css(".bargains li > *")) == [
     "The Anchor, Saltby",
     "2 geese of 9 lb or more, by day 4, at 9d a lb. Pledge 2s.",
@@ -27,7 +27,7 @@ test "an open bargain shows its terms, its days, its miles and the birds that wo
 }
 
 test "choosing a way loses nothing, and the first walk on it says what was lost and why" {
-  tab = open_game(bargaining(sound_geese(4), [two_for(:anchor), two_for(:swan)]))
+  tab = open_game(game_of(sound_geese(4), bargains: [two_for(:anchor), two_for(:swan)]))
   choose(tab, "Fields to Thorney")
   expect tab.count(css(".standing")) == 2 and text_of(tab, ".toast") == ""
 
@@ -43,9 +43,7 @@ test "choosing a way loses nothing, and the first walk on it says what was lost 
 }
 
 test "resting on the morning after the last day loses the bargain, and costs nothing more" {
-  tab = open_game(
-    bargaining(sound_geese(2), [two_for(:anchor)], ways: [:fen_causeway], days_spent: 4)
-  )
+  tab = open_game(near_saltby(sound_geese(2), day: 5))
   expect tab.is_visible("Day 5 of 42")
   expect text_of(tab, ".standing")
     == "No days left, so deliver this morning. You're there. 2 heavy enough now."

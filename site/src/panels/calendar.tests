@@ -1,9 +1,9 @@
-import json
 import random
 import test_tabs { css }
 import ../helpers/games { a_score_of_greys, game_of }
 import ../helpers/page { choose, open_game, text_of }
 import ../rules/country { Way }
+import ../rules/drove { with_weather }
 import ../rules/fields { Countryside }
 import ../rules/goose { Goose }
 import ../rules/order { Order }
@@ -72,7 +72,7 @@ fn with_luck(drove: Drove) -> Drove {
     Weather.fine
   })
 
-  json.decode<Drove>(json.encode(drove).replace(json.encode(drove.weather), json.encode(lucky)))
+  with_weather(drove, lucky)
 }
 
 // One goose in the cart, with money for the tolls, travels as fast as any flock can.

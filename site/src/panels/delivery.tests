@@ -1,5 +1,5 @@
 import test_tabs { BrowserTab, css, open_tab }
-import ../helpers/games { bargaining, sound_geese, three_at_saltby, two_for }
+import ../helpers/games { game_of, near_saltby, sound_geese, three_at_saltby, two_for }
 import ../helpers/page { cells, figures, open_game, question, saved_text, text_of }
 import ../rules/goose { Goose }
 
@@ -43,7 +43,7 @@ test "the ticked birds are delivered only if they're just what the inn wants" {
 test "with nothing ticked, the question names the sorest that will do, and the money" {
   birds = [(159, 80), (160, 25), (176, 25), (160, 25), (208, 0)]
   geese = birds.map(((ounces, soreness)) => Goose { breed: :white, ounces, soreness })
-  tab = open_game(bargaining(geese, [two_for(:swan, base_price: 8)], ways: [:long_drift]))
+  tab = open_game(game_of(geese, bargains: [two_for(:swan, base_price: 8)], ways: [:long_drift]))
   tab.click("Deliver")
   expect tab.is_visible("Deliver 2 geese to the Swan?")
   expect question(tab)
@@ -63,12 +63,14 @@ test "Deliver says why it can't be done outside the town, or with too few that a
     (0, "The inn wants 2 geese of 9 lb or more, and you have 1."),
   )
 
-  tab = open_game(bargaining(geese, [two_for(:anchor)], ways: [:fen_causeway], to_go: to_go))
+  tab = open_game(near_saltby(geese, to_go: to_go))
   expect text_of(tab, "#terms-deliver") == reason and tab.is_disabled("Deliver")
 }
 
 fn open_four_at_saltby() -> BrowserTab {
-  open_game(bargaining(sound_geese(4), [two_for(:anchor), two_for(:swan)], ways: [:fen_causeway]))
+  open_game(game_of(sound_geese(4), bargains: [two_for(:anchor), two_for(:swan)], ways: [
+    :fen_causeway,
+  ]))
 }
 
 test "a delivery warns if it would lose another bargain, and declining changes nothing" {
@@ -113,7 +115,7 @@ test "a yes to a delivery is refused if another tab has rested, or delivered fir
 
 test "three bargains fit a phone, with Deliver just below the day's other buttons" {
   bargains = [two_for(:anchor), two_for(:swan), two_for(:barley_mow)]
-  tab = open_game(bargaining(sound_geese(4), bargains, ways: [:fen_causeway]))
+  tab = open_game(game_of(sound_geese(4), bargains: bargains, ways: [:fen_causeway]))
   tab.resize(360, 740)
   expect not tab.overflows_horizontally(css("html"))
     and not tab.overflows_horizontally(css(".panel"))

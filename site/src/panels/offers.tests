@@ -1,14 +1,11 @@
 import random
-import ../rules/fields { Countryside }
-import ../rules/flock { Flock }
+import ../helpers/games { drove_in, game_of }
 import ../rules/goose { Goose, Ounces }
 import ../rules/payment { pay_with_goose }
 
-// Twenty barefoot Fen Greys, with this much left in the purse.
-fn drove_of(seed: Int, ounces: Ounces, pence: Size) -> Drove {
-  var flock = Flock(20 * 24 + pence, :trap)
-  flock.buy(:grey, List.filled(20, Goose { breed: :grey, ounces }))
-  Drove(seed, flock, Countryside())
+// Twenty barefoot Fen Greys of this weight, with this much left in the purse.
+fn twenty_greys(ounces: Ounces, pence: Size, seed: u32 = 1) -> Drove {
+  drove_in(game_of(List.filled(20, Goose { breed: :grey, ounces }), pence: pence, seed: seed))
 }
 
 fn total_ounces(drove: Drove) -> Int { drove.flock.birds.sum(bird => bird.goose.ounces) }
@@ -25,7 +22,7 @@ fn true_terms(deed: Deed, before: Drove, after: Drove) -> Text {
 }
 
 test "a deed is offered just when the rules accept it, and on true terms" (seed: u32, pence: u8) {
-  var drove = drove_of(seed, 170, pence), rng = random.new(seed)
+  var drove = twenty_greys(170, pence, seed: seed), rng = random.new(seed)
   while not drove.is_over() {
     way = drove.trail.way() else rng.choice(drove.open_ways()) else panic("no way on")
     offer = offers(drove, way)[max(0, rng.between(-2, 3))]
@@ -48,7 +45,7 @@ test "a deed is offered just when the rules accept it, and on true terms" (seed:
 }
 
 test "a goose is named just when the rules would take one, and it's the one that goes" (seed: u32) {
-  var rng = random.new(seed), drove = drove_of(seed, 170, seed % 12)
+  var rng = random.new(seed), drove = twenty_greys(170, seed % 12, seed: seed)
   while not drove.is_over() {
     way = drove.trail.way() else rng.choice(drove.open_ways()) else panic("no way on")
     charge: Charge = if rng.below(2) == 0 { :grazing } else { :toll(way) }
@@ -66,17 +63,17 @@ test "a goose is named just when the rules would take one, and it's the one that
 }
 
 test "the last penny is enough for a toll, for tar or for a day's grazing" {
-  expect walking(drove_of(1, 128, 12), Way.fen_causeway).step is not none
-  expect shoeing(drove_of(1, 128, 40)).step is not none
+  expect walking(twenty_greys(128, 12), Way.fen_causeway).step is not none
+  expect shoeing(twenty_greys(128, 40)).step is not none
 
-  var drove = drove_of(1, 128, 10)
+  var drove = twenty_greys(128, 10)
   drove.walk(:parsons_path)
   expect grazing(drove).step is not none
 }
 
 test "grazing stops, and says why, when the birds are full or the field is bare" {
   for (ounces, reason) in [(190, "Fully fattened"), (100, "Picked clean")] {
-    var drove = drove_of(1, ounces, 1000)
+    var drove = twenty_greys(ounces, 1000)
     drove.walk(:parsons_path)
     while grazing(drove).step is some(step) { drove.take_step(step) }
 

@@ -1,11 +1,9 @@
 import random
 import test_tabs { BrowserTab, css, open_blank_tab, open_tab }
-import ../helpers/games { drove_in, game_offering }
+import ../helpers/games { at_home_with, drove_in, game_offering }
 import ../helpers/page {
   cells, choose, figures, open_game, saved_game, store_game, store_text, text_of,
 }
-import ../rules/fields { Countryside }
-import ../rules/game { Game, Homestead }
 
 with test_tabs
 
@@ -38,10 +36,6 @@ test "a thin purse gets a warning, and an overdrawn one can't buy" {
   tab.click("One Fen Grey more")
   expect bill(tab) == "That comes to £3 1s 7d, which is 1s 7d more than you have."
   expect tab.is_disabled("Buy 20 geese")
-}
-
-fn at_home_with(purse: Size) -> Game {
-  Game.at_stage(1, :at_home(Homestead { purse, land: Countryside() }))
 }
 
 test "the bill follows a count as it's typed, and one click or tap buys that" {

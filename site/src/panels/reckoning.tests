@@ -1,10 +1,7 @@
-import json
 import test_tabs { BrowserTab, css, open_tab }
-import ../helpers/games {
-  a_score_of_greys, bargaining, game_of, sound_geese, three_at_saltby, two_for,
-}
+import ../helpers/games { a_score_of_greys, game_of, sound_geese, three_at_saltby, two_for }
 import ../helpers/page { cells, choose, figures, open_game, saved_text, text_of, walk_to }
-import ../rules/game { Game }
+import ../rules/country { Way }
 import ../rules/goose { Goose }
 
 with test_tabs
@@ -41,9 +38,9 @@ test "the fair pays by weight, the accounts add up, and the takings start the ne
 
 // Priced together, their 14 lb 14 oz would be 7s 5¼d.
 test "the reckoning says that each bird's price is rounded down" {
-  at_home = json.encode(game_of([two_riders[0], Goose { breed: :grey, ounces: 81 }]))
-  seven_miles_out = `"ways":["fen_causeway","salt_road","tollerton_road","kings_road"],"to_go":28`
-  tab = open_game(json.decode<Game>(at_home.replace(`"ways":[],"to_go":0`, seven_miles_out)))
+  geese = [two_riders[0], Goose { breed: :grey, ounces: 81 }]
+  turnpikes: List<Way> = [:fen_causeway, :salt_road, :tollerton_road, :kings_road]
+  tab = open_game(game_of(geese, ways: turnpikes, to_go: 28))
   for label in ["Cart the sorest", "Walk", "Ledger"] { tab.click(label) }
 
   expect tab.is_visible("Each bird is priced alone, and rounded down to the penny.")
@@ -169,7 +166,8 @@ test "the reckoning and the book of years show a bargain that was kept" {
 }
 
 test "the reckoning shows a lost bargain's pledge as paid and not returned" {
-  var game = bargaining(sound_geese(2), [two_for(:anchor), two_for(:swan)], days_spent: 3)
+  var game =
+    game_of(sound_geese(2, breed: :grey), bargains: [two_for(:anchor), two_for(:swan)], day: 4)
   expect game.play(:on_the_road(:rest)) and game.play(:on_the_road(:sell([0, 1])))
   tab = open_game(game)
   expect text_of(tab, ".accounts dt")

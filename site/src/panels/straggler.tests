@@ -1,6 +1,6 @@
 import random
 import test_tabs { BrowserTab, css, open_tab }
-import ../helpers/games { bargaining, game_of, sound_geese, two_for }
+import ../helpers/games { game_of, sound_geese, two_for }
 import ../helpers/page { choose, figures, open_game, question, store_game, text_of }
 import ../rules/goose { Goose, Percent }
 
@@ -114,7 +114,7 @@ test "the boy swaps a mended rider for a sorer walker" {
 }
 
 test "the question before a sale tells too few for both bargains from too few for either" {
-  tab = open_game(bargaining(sound_geese(3), [two_for(:anchor), two_for(:swan)]))
+  tab = open_game(game_of(sound_geese(3), bargains: [two_for(:anchor), two_for(:swan)]))
   tab.click("Sell for 2s 4d")
   expect question(tab).ends_with(
     "for that weight. Only 2 geese would be left, while the Anchor and the Swan want 4 together."

@@ -1,9 +1,6 @@
-import json
 import random
 import test_tabs { css, open_tab }
-import ../helpers/games {
-  bargaining, drove_in, eleven_in_the_field, game_of, geese_of, sound_geese, two_for,
-}
+import ../helpers/games { drove_in, eleven_in_the_field, game_of, geese_of, sound_geese, two_for }
 import ../helpers/page { choose, open_game, store_game, text_of }
 import ../rules/fields { Countryside }
 import ../rules/game { Game }
@@ -12,14 +9,14 @@ import ../rules/goose { Goose, Ounces, Percent }
 with test_tabs
 
 test "a card warns of just the bargains that its way would lose" {
-  tab = open_game(bargaining(sound_geese(4), [two_for(:anchor), two_for(:swan)]))
+  tab = open_game(game_of(sound_geese(4), bargains: [two_for(:anchor), two_for(:swan)]))
   expect ["stubble", "lane", "turnpike"].map(way => text_of(tab, ".ways .{way} .loss"))
     == ["Loses the Anchor's bargain", "Loses the Anchor's bargain", ""]
 }
 
 test "every way out of an inn's town loses its bargain" {
   bargains = [two_for(:anchor), two_for(:feathers)]
-  tab = open_game(bargaining(sound_geese(4), bargains, ways: [:fen_causeway]))
+  tab = open_game(game_of(sound_geese(4), bargains: bargains, ways: [:fen_causeway]))
   expect tab.texts(css(".ways .loss")) == [
     "Loses the Anchor's and the Feathers' bargains",
     "Loses the Anchor's and the Feathers' bargains",
@@ -58,11 +55,10 @@ fn draw_game(edit rng: random.Rng) -> Game {
   })
 
   routes: List<List<Way>> = [[], [:parsons_path], [:fen_causeway]]
-  var game = bargaining(
+  var game = game_of(
     geese_of(birds),
-    [],
     ways: routes[rng.below(3)],
-    days_spent: rng.below(20),
+    day: 1 + rng.below(20),
     pence: rng.below(3),
   )
   if rng.below(2) == 0 { expect game.play(:on_the_road(:cart_the_sorest)) }
@@ -105,10 +101,7 @@ test "the field's warning doesn't count the goose that would pay the fee" {
 
   var land = Countryside()
   land.glean(:parsons_piece, eaten)
-  untouched = json.encode(eleven_in_the_field())
-  tab = open_game(
-    json.decode<Game>(untouched.replace(json.encode(Countryside()), json.encode(land)))
-  )
+  tab = open_game(eleven_in_the_field(land: land))
   expect text_of(tab, ".gleanings small") == warning
 }
 

@@ -1,7 +1,7 @@
 import json
 import random
 import ../helpers/games {
-  bargaining, drove_in, game_offering, sound_geese, terms_from, three_at_saltby, two_for,
+  drove_in, game_of, game_offering, near_saltby, sound_geese, terms_from, three_at_saltby, two_for,
 }
 import ./country { Place, Way }
 import ./drove { Drove, Step }
@@ -58,19 +58,8 @@ fn after(edit game: Game, step: Step) -> List<Outcome> {
   drove_in(game).bargains.map(bargain => bargain.outcome)
 }
 
-// Two sound birds are bound for the Anchor. They can walk seven miles of the turnpike in a day.
-fn near_saltby(to_go: Size, days_spent: Size) -> Game {
-  bargaining(
-    sound_geese(2),
-    [two_for(:anchor)],
-    ways: [:fen_causeway],
-    to_go: to_go,
-    days_spent: days_spent,
-  )
-}
-
 test "a flock that's in the town when the last day ends has until the next is spent" {
-  var game = near_saltby(4, each(2, 3))
+  var game = near_saltby(sound_geese(2), to_go: 4, day: each(3, 4))
   expect after(edit game, :walk(:fen_causeway)) == [:open]
   if drove_in(game).today() == 4 { expect after(edit game, :rest) == [:open] }
   expect drove_in(game).today() == 5
@@ -78,24 +67,25 @@ test "a flock that's in the town when the last day ends has until the next is sp
 }
 
 test "a flock that's a quarter of a mile short when the last day ends has lost the bargain" {
-  var game = near_saltby(1, 2)
+  var game = near_saltby(sound_geese(2), to_go: 1, day: 3)
   expect after(edit game, :rest) == [:open]
   expect after(edit game, :rest) == [:lost(:too_late)]
   expect after(edit game, :walk(:fen_causeway)) == [:lost(:too_late)] and game.purse() == 240
 }
 
 test "the first walk on a way loses the bargains that it can't lead to, and no others" {
-  var game = bargaining(sound_geese(4), [two_for(:anchor), two_for(:swan)])
+  var game = game_of(sound_geese(4), bargains: [two_for(:anchor), two_for(:swan)])
   expect after(edit game, :walk(:parsons_path)) == [:lost(:out_of_reach), :open]
 }
 
 test "walking on from the inn's town loses its bargain, whatever the day" {
-  var game = near_saltby(0, each(3, 4))
+  var game = near_saltby(sound_geese(2), day: each(4, 5))
   expect after(edit game, :walk(:withy_lane)) == [:lost(:out_of_reach)]
 }
 
 test "a sale loses each bargain that wants more geese than are left, by itself" {
-  var game = bargaining(sound_geese(6), [two_for(:anchor), Terms { ..two_for(:swan), geese: 4 }])
+  var game =
+    game_of(sound_geese(6), bargains: [two_for(:anchor), Terms { ..two_for(:swan), geese: 4 }])
   expect after(edit game, :sell([0, 1])) == [:open, :open]
   expect after(edit game, :sell([2])) == [:open, :lost(:too_few_geese)]
   expect after(edit game, :walk(:long_drift)) == [:lost(:out_of_reach), :lost(:too_few_geese)]
@@ -126,21 +116,22 @@ test "an inn pays for each bird's weight and returns the pledge, and that takes 
 
 test "birds are delivered only in the town, and until the morning after the last day" {
   (to_go, rests, is_accepted) = each((0, 1, true), (0, 2, false), (1, 0, false))
-  var game = near_saltby(to_go, 3)
+  var game = near_saltby(sound_geese(2), to_go: to_go, day: 4)
   for _ in 0..rests { _ = after(edit game, :rest) }
 
   expect game.play(:on_the_road(:deliver(:anchor, [0, 1]))) == is_accepted
 }
 
 test "a bargain is kept once, and stays kept" {
-  var game = bargaining(sound_geese(4), [two_for(:anchor)], ways: [:fen_causeway], days_spent: 4)
+  var game = near_saltby(sound_geese(4), day: 5)
   expect after(edit game, :deliver(:anchor, [0, 1])) == [:kept]
   expect not game.play(:on_the_road(:deliver(:anchor, [2, 3])))
   expect after(edit game, :walk(:withy_lane)) == [:kept]
 }
 
 test "keeping one bargain can leave too few geese for another" {
-  var game = bargaining(sound_geese(4), [two_for(:anchor), two_for(:swan)], ways: [:fen_causeway])
+  var game =
+    game_of(sound_geese(4), bargains: [two_for(:anchor), two_for(:swan)], ways: [:fen_causeway])
   expect after(edit game, :sell([0])) == [:open, :open]
   expect drove_in(game).flock.birds[0].status == :sold(:poulterer, 40)
   expect after(edit game, :deliver(:anchor, [1, 2])) == [:kept, :lost(:too_few_geese)]
@@ -149,7 +140,7 @@ test "keeping one bargain can leave too few geese for another" {
 test "the sorest that are heavy enough are offered, then the heavier, then the first bought" {
   birds = [(159, 80), (160, 25), (176, 25), (160, 25), (208, 0)]
   geese = birds.map(((ounces, soreness)) => Goose { breed: :white, ounces, soreness })
-  var flock = drove_in(bargaining(geese, [])).flock
+  var flock = drove_in(game_of(geese)).flock
   expect flock.sorest_for(two_for(:swan)) == [1, 2]
   expect flock.sorest_for(two_for(:anchor)) == [0, 2]
   expect flock.sorest_for(two_for(:barley_mow)) == [4]
@@ -244,7 +235,8 @@ test "over random droves, bargains end in every way, as the rules and the warnin
 }
 
 test "a save isn't believed if a bargain is at odds with its pledges, or is open past hope" {
-  var game = bargaining(sound_geese(4), [two_for(:anchor), two_for(:swan)], ways: [:fen_causeway])
+  var game =
+    game_of(sound_geese(4), bargains: [two_for(:anchor), two_for(:swan)], ways: [:fen_causeway])
   _ = after(edit game, :deliver(:anchor, [0, 1]))
   honest = json.encode(game)
   (truth, forgery) = each(

@@ -1,11 +1,24 @@
-import ./goose { Goose }
+import ../helpers/games { drove_in, game_of, ten_pounders }
+import ./flock { opening_with_more }
 import ./ledger { CantAfford }
 
+// The next three alter a drove for other files' tests, since only this module can write its fields.
+
+// The drove as it would be at the end of this trail on this day, with the days before spent
+// resting.
+pub fn moved_on(drove: Drove, trail: Trail, day: Int) -> Drove {
+  Drove { ..drove, trail, diary: List.filled(day - 1, Day.rested) }
+}
+
+pub fn with_weather(drove: Drove, weather: [Weather]) -> Drove { Drove { ..drove, weather } }
+
+pub fn with_loan(drove: Drove, pence: Size) -> Drove {
+  Drove { ..drove, flock: opening_with_more(drove.flock, pence) }
+}
+
 // Ten-pound saddlebacks under a fine sky, with this much left in the purse.
-fn drove_of(geese: Size, pence: Size) -> Drove {
-  var flock = Flock(geese * 33 + pence, :trap)
-  flock.buy(:saddleback, List.filled(geese, Goose { breed: :saddleback, ounces: 160 }))
-  Drove { ..Drove(1, flock, Countryside()), weather: List.filled(42, Weather.fine) }
+fn in_fine_weather(geese: Size, pence: Size) -> Drove {
+  with_weather(drove_in(game_of(ten_pounders(geese), pence: pence)), List.filled(42, Weather.fine))
 }
 
 fn Drove.follow(edit self, route: [Way]) {
@@ -15,7 +28,7 @@ fn Drove.follow(edit self, route: [Way]) {
 }
 
 test "a toll is paid once, and bare feet slow the flock day by day" {
-  var drove = drove_of(20, 100)
+  var drove = in_fine_weather(20, 100)
   drove.walk(:fen_causeway)
   expect (drove.trail.traveled(), drove.flock.ledger.purse) == (28, 88)
 
@@ -25,7 +38,7 @@ test "a toll is paid once, and bare feet slow the flock day by day" {
 }
 
 test "a way has to start here, and its toll has to be found" {
-  var drove = drove_of(20, 11)
+  var drove = in_fine_weather(20, 11)
   expect drove.walk(:kings_road) fails Obstacle.no_such_way
   expect drove.walk(:fen_causeway) fails CantAfford { price: 12 }
   drove.walk(:long_drift)
@@ -33,7 +46,7 @@ test "a way has to start here, and its toll has to be found" {
 }
 
 test "a bird in the cart loses half the weight, and keeps its feet" {
-  var drove = drove_of(2, 100)
+  var drove = in_fine_weather(2, 100)
   drove.take_step(:lift(0))
   drove.walk(:fen_causeway)
   expect drove.flock.geese_in_hand().map(goose => (goose.ounces, goose.soreness))
@@ -48,7 +61,7 @@ test "a rider's half is rounded up, and a rest costs nothing" {
     (Step.rest, 0, 160, 160),
   )
 
-  var drove = drove_of(2, 100)
+  var drove = in_fine_weather(2, 100)
   drove.take_step(:lift(1))
   drove.take_step(step)
   expect drove.trail.traveled() == quarters
@@ -56,7 +69,7 @@ test "a rider's half is rounded up, and a rest costs nothing" {
 }
 
 test "a rider wastes no further than five pounds" {
-  var drove = drove_of(1, 100)
+  var drove = in_fine_weather(1, 100)
   drove.flock.tend((goose, _) => goose.ounces = 81)
   drove.take_step(:lift(0))
   for _ in 0..2 {
@@ -66,7 +79,7 @@ test "a rider wastes no further than five pounds" {
 }
 
 test "grazing moves weight from the field to the flock, for a fee" {
-  var drove = drove_of(20, 19)
+  var drove = in_fine_weather(20, 19)
   expect drove.graze() fails Obstacle.nothing_to_graze
   drove.walk(:parsons_path)
   drove.graze()
@@ -76,7 +89,7 @@ test "grazing moves weight from the field to the flock, for a fee" {
 }
 
 test "geese are shod only where there's tar, and only if they need it" {
-  var drove = drove_of(3, 100)
+  var drove = in_fine_weather(3, 100)
   drove.shoe()
   drove.take_step(:lift(0))
   drove.walk(:fen_causeway)
@@ -87,7 +100,7 @@ test "geese are shod only where there's tar, and only if they need it" {
 }
 
 test "a bird that treads on a thorn becomes the straggler" {
-  var drove = drove_of(20, 100), thorns = 0
+  var drove = in_fine_weather(20, 100), thorns = 0
   drove.shoe()
   for way in [Way.long_drift, Way.mill_path, Way.haze_lane] {
     while drove.trail.place() != way.to {
@@ -107,7 +120,7 @@ test "a bird that treads on a thorn becomes the straggler" {
 const direct_route: List<Way> = [:long_drift, :mill_path, :tollerton_road, :kings_road]
 
 test "a flock that arrives on the last day is sold at the fair" {
-  var drove = drove_of(1, 2)
+  var drove = in_fine_weather(1, 2)
   drove.take_step(:lift(0))
   for _ in 0..24 { drove.rest() }
 
@@ -117,7 +130,7 @@ test "a flock that arrives on the last day is sold at the fair" {
 }
 
 test "a flock that's a day late is sold at the roadside" {
-  var drove = drove_of(1, 2)
+  var drove = in_fine_weather(1, 2)
   drove.take_step(:lift(0))
   for _ in 0..25 { drove.rest() }
 
@@ -126,7 +139,7 @@ test "a flock that's a day late is sold at the roadside" {
 }
 
 test "each bird goes to whoever buys where the flock stands" {
-  var drove = drove_of(4, 100)
+  var drove = in_fine_weather(4, 100)
   drove.take_step(:sell([0]))
   drove.take_step(:lift(2))
   drove.take_step(:lift(3))
@@ -140,7 +153,7 @@ test "each bird goes to whoever buys where the flock stands" {
 }
 
 test "only walking, grazing and resting take a day" {
-  var drove = drove_of(3, 100), days = List<Int>()
+  var drove = in_fine_weather(3, 100), days = List<Int>()
   steps: List<Step> = [
     :shoe,
     :walk(:parsons_path),
@@ -160,7 +173,7 @@ test "only walking, grazing and resting take a day" {
 }
 
 test "feet mend by 9 in the cart, 7 at grass and 18 at rest" {
-  var drove = drove_of(1, 100), soreness = List<Int>()
+  var drove = in_fine_weather(1, 100), soreness = List<Int>()
   drove.flock.tend((goose, _) => goose.soreness = 40)
   steps: List<Step> = [:lift(0), :shoe, :walk(:parsons_path), :graze, :rest, :rest]
   for step in steps {
@@ -172,13 +185,13 @@ test "feet mend by 9 in the cart, 7 at grass and 18 at rest" {
 }
 
 test "there are no thorns on a turnpike" (seed: Int) {
-  var drove = Drove { ..drove_of(1, 100), seed }
+  var drove = Drove { ..in_fine_weather(1, 100), seed }
   drove.walk(:fen_causeway)
   expect drove.flock.birds[0].goose.soreness == 25
 }
 
 test "a village has no tar" {
-  var drove = drove_of(1, 100)
+  var drove = in_fine_weather(1, 100)
   drove.follow([:parsons_path])
   expect drove.shoe() fails Obstacle.no_tar_here
 }

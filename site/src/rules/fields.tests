@@ -1,3 +1,8 @@
+// Every field has this grade. It's here since only this module can build a Countryside.
+pub fn land_in(heart: Heart) -> Countryside {
+  Countryside { grazed: Map.of(Farm.all, farm => (farm, Field { farm, heart })) }
+}
+
 // Mill Field has 18 acres, and so 1,800 ounces while it's in fair heart.
 fn mill_field(eaten: Int) -> Field { Field { farm: :mill_field, eaten } }
 

@@ -1,3 +1,11 @@
+// The same flock, had its ledger opened with this many more pence.
+pub fn opening_with_more(flock: Flock, pence: Size) -> Flock {
+  var ledger = Ledger(flock.ledger.opening + pence)
+  for entry in flock.ledger.entries { ledger.record(entry) }
+
+  Flock { ..flock, ledger }
+}
+
 // Ten-pound saddlebacks, bought with a pound, whose feet are this sore.
 fn flock_of(soreness: [Percent]) -> Flock {
   var flock = Flock(240, :trap)

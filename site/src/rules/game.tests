@@ -1,12 +1,8 @@
 import random
+import ../helpers/games { drove_in }
 import ./country { Way }
 import ./ledger { Heading }
 import ./order { suggested_order }
-
-fn Game.drove(self) -> Drove {
-  :away(drove) = @stage else panic("the drover is at home")
-  drove
-}
 
 fn Game.must(edit self, move: Move) { expect @play(move) }
 
@@ -48,7 +44,7 @@ fn Habits.next_step(self, drove: Drove) -> Step {
 fn Game.drive(edit self, habits: Habits) {
   @must(:set_out(Order { ..suggested_order(@purse()), is_shod: habits.shoes }))
   @must(:let_boy_load_cart(habits.carts))
-  while not @drove().is_over() { @must(:on_the_road(habits.next_step(@drove()))) }
+  while not drove_in(self).is_over() { @must(:on_the_road(habits.next_step(drove_in(self)))) }
 }
 
 const by_turnpike: List<Way> = [:fen_causeway, :salt_road, :tollerton_road, :kings_road]
@@ -155,9 +151,9 @@ test "where a bird is when the walk begins decides what it loses" {
   var game = Game(1)
   game.must(:set_out(Order { geese: [:grey, :grey, :grey], is_shod: false }))
   game.must(:let_boy_load_cart(true))
-  before = game.drove().flock.birds
+  before = drove_in(game).flock.birds
   game.must(:on_the_road(:walk(:fen_causeway)))
-  after = game.drove().flock.birds
+  after = drove_in(game).flock.birds
   expect before.map(bird => bird.is_riding()) == [true, true, false]
   expect after.map(bird => bird.is_riding()) == [true, false, true]
   expect List.filled_by(3, id => before[id].goose.ounces - after[id].goose.ounces) == [2, 2, 4]
@@ -166,7 +162,7 @@ test "where a bird is when the walk begins decides what it loses" {
 test "a sale of several birds is refused whole if one has gone" {
   var game = Game(1)
   game.must(:set_out(Order { geese: [:grey, :grey] }))
-  expect not game.play(:on_the_road(:sell([0, 0]))) and game.drove().flock.sold() == 0
+  expect not game.play(:on_the_road(:sell([0, 0]))) and drove_in(game).flock.sold() == 0
   expect not game.play(:go_home)
 }
 
@@ -181,8 +177,8 @@ test "each kind of spending goes under its own heading, and the year goes in the
   steps: List<Step> = [:walk(:parsons_path), :graze, :sell([0, 1, 2])]
   for step in steps { game.must(:on_the_road(step)) }
 
-  ledger = game.drove().flock.ledger
-  takings = game.drove().flock.birds.sum(bird => bird.goose.ounces * 7 / 64)
+  ledger = drove_in(game).flock.ledger
+  takings = drove_in(game).flock.birds.sum(bird => bird.goose.ounces * 7 / 64)
   expect Heading.all.map(heading => ledger.total(heading))
     == [-72, -48, -6, 0, -2, 0, 0, 0, takings, 0]
   game.must(:go_home)
@@ -193,7 +189,7 @@ test "each year has its own weather" {
   var first = Game(1), second = career(1, 1, Habits { route: by_the_north })
   first.must(:set_out(Order { geese: [:grey] }))
   second.must(:set_out(Order { geese: [:grey] }))
-  expect first.drove().weather != second.drove().weather
+  expect drove_in(first).weather != drove_in(second).weather
 }
 
 test "the farm is won by the first year that ends with its price" {
@@ -225,20 +221,20 @@ fn any_step(drove: Drove, edit rng: random.Rng) -> Step {
 test "a drove played at random ends, adds up and can be saved" (seed: u32) {
   var game = Game(seed), rng = random.new(seed)
   game.must(:set_out(suggested_order(first_purse)))
-  while not game.drove().is_over() {
-    before = game.drove()
+  while not drove_in(game).is_over() {
+    before = drove_in(game)
     step = any_step(before, edit rng)
     if not game.play(:on_the_road(step)) { continue }
 
     // Weight only ever comes from a field, ounce for ounce.
-    gained = game.drove().flock.birds.sum(bird => bird.goose.ounces)
+    gained = drove_in(game).flock.birds.sum(bird => bird.goose.ounces)
       - before.flock.birds.sum(bird => bird.goose.ounces)
-    eaten = game.drove().land.fields().sum(field => field.eaten)
+    eaten = drove_in(game).land.fields().sum(field => field.eaten)
       - before.land.fields().sum(field => field.eaten)
     expect if step is :graze { gained == eaten > 0 } else { gained <= 0 and eaten == 0 }
   }
 
-  ledger = game.drove().flock.ledger
+  ledger = drove_in(game).flock.ledger
   expect first_purse + Heading.all.sum(heading => ledger.total(heading)) == game.purse()
   expect json.decode<Game>(json.encode(game)) == game
 }
@@ -259,7 +255,7 @@ test "no move panics, and the game can be saved and read after each" (seed: u32,
         :away(drove) => :on_the_road(any_step(drove, edit rng))
       })
 
-      if game.stage is :at_home(_) or game.drove().is_over() { break }
+      if game.stage is :at_home(_) or drove_in(game).is_over() { break }
     }
   }
 }

@@ -1,9 +1,10 @@
-import json
 import random
 import ../helpers/games {
-  bargaining, drove_in, eleven_in_the_field, game_of, geese_of, sixteen_at_home, two_for,
+  drove_in, eleven_in_the_field, game_of, geese_of, in_parsons_piece, sixteen_at_home, ten_pounders,
+  two_for,
 }
 import ./bargain { Bargain }
+import ./drove { with_loan }
 import ./game { Game }
 import ./goose { Goose, Ounces, Percent }
 import ./inns { Terms }
@@ -12,10 +13,6 @@ import ./ledger { Entry, Sale }
 const to_saltby = Charge.toll(:fen_causeway)
 
 fn quote(game: Game, charge: Charge) -> Payment? { payment_for(drove_in(game), charge) }
-
-fn in_parsons_piece(geese: [Goose], pence: Size = 0) -> Game {
-  bargaining(geese, [], ways: [:parsons_path], to_go: 40, pence: pence)
-}
 
 test "a goose is asked for only when the purse is short, and the rest are charged for" {
   expect quote(sixteen_at_home(), to_saltby) == Payment { bird: 1, fetches: 17, due: 9, purse: 12 }
@@ -28,8 +25,7 @@ test "a goose is asked for only when the purse is short, and the rest are charge
 
 test "no goose is asked for at another gate, past the gate or outside a field" {
   expect quote(sixteen_at_home(), each(Charge.toll(:salt_road), Charge.grazing)) is none
-  on_the_way =
-    bargaining(geese_of([(160, 0), (160, 0)]), [], ways: [:fen_causeway], to_go: 1, pence: 0)
+  on_the_way = game_of(ten_pounders(2), ways: [:fen_causeway], to_go: 1, pence: 0)
   expect quote(on_the_way, to_saltby) is none
 }
 
@@ -46,8 +42,8 @@ test "the lightest bird in hand is taken, then the sorer, then the first bought"
 }
 
 test "the last goose in hand is never taken" {
-  expect quote(game_of(geese_of([(160, 0)]), pence: 0), to_saltby) is none
-  expect quote(in_parsons_piece(geese_of([(160, 0)])), :grazing) is none
+  expect quote(game_of(ten_pounders(1), pence: 0), to_saltby) is none
+  expect quote(in_parsons_piece(ten_pounders(1)), :grazing) is none
 }
 
 // The lightest fetches 1s 5d, and the toll for the other 79 is 4s. Any of those would fetch 3s.
@@ -111,14 +107,14 @@ test "the boy fills the goose's seat before the flock sets off, if he has the jo
 
 test "a bargain that both the sale and the way would lose is lost for too few geese" {
   geese = geese_of([(160, 0), (176, 0)])
-  var game = bargaining(geese, [two_for(:anchor)], ways: [:fen_causeway], pence: 0)
+  var game = game_of(geese, bargains: [two_for(:anchor)], ways: [:fen_causeway], pence: 0)
   expect pay(edit game, :toll(:salt_road)).bargains[0].outcome == :lost(:too_few_geese)
 }
 
 test "a bargain that's already lost isn't warned of again" {
-  geese = geese_of(List.filled(4, (160, 0)))
+  geese = ten_pounders(4)
   bargains = [Terms { ..two_for(:anchor), geese: 4 }, Terms { ..two_for(:swan), geese: 3 }]
-  var game = bargaining(geese, bargains, pence: 0)
+  var game = game_of(geese, bargains: bargains, pence: 0)
   expect game.play(:on_the_road(:sell([0])))
   expect game.bargains_lost_by(:on_the_road(:sell([1])))
     == [Bargain { terms: bargains[1], outcome: :lost(:too_few_geese) }]
@@ -126,14 +122,8 @@ test "a bargain that's already lost isn't warned of again" {
 
 // What the ticket says, done by the old moves: the purse is short, so sell the lightest and go on.
 fn paid_by_hand(game: Game, step: Step) -> Game? {
-  (flock, purse) = (drove_in(game).flock, game.purse())
-  rich = json.encode(game).replace(`"purse":` + "{purse}", `"purse":` + "{purse + 999}")
-  var lent = json.decode<Game>(
-    rich.replace(
-      `"opening":` + "{flock.ledger.opening}",
-      `"opening":` + "{flock.ledger.opening + 999}",
-    )
-  )
+  flock = drove_in(game).flock
+  var lent = Game.at_stage(1, :away(with_loan(drove_in(game), 999)))
   var by_hand = copy game
   if by_hand.play(:on_the_road(step)) or not lent.play(:on_the_road(step)) { return none }
 
