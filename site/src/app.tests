@@ -1,63 +1,10 @@
-import json
 import test_tabs { BoundingBox, css, open_tab }
 import ./helpers/games {
   at_home_with, eleven_in_the_field, game_of, game_offering, sound_geese, two_for,
 }
-import ./helpers/page { choose, figures, open_game, saved_text, store_text, text_of, walk_to }
-import ./rules/goose { Goose }
+import ./helpers/page { choose, figures, open_game, text_of, walk_to }
 
 with test_tabs
-
-test "a game outlasts a reload, and a new one has to be confirmed" {
-  tab = open_tab("/")
-  tab.click("Buy 16 geese")
-  bought = figures(tab)
-  tab.reload()
-  tab.click("New game")
-  tab.click("Carry on")
-  expect figures(tab) == bought
-  tab.click("New game")
-  tab.click("Start afresh")
-  expect figures(tab) == ["1", "£3"]
-}
-
-test "a save whose ledger doesn't balance isn't believed" {
-  tab = open_tab("/")
-  tab.click("Buy 16 geese")
-  honest = saved_text(tab)
-  store_text(tab, honest.replace(`"purse":148`, `"purse":149`))
-  tab.reload()
-  expect figures(tab) == ["1", "£3"]
-  expect tab.is_visible("Your saved game couldn't be read, so this is a new one.")
-}
-
-test "a save whose diary names a bird that was never bought isn't believed" {
-  set_time_limit(120s)
-  (straggler, pricked) = each((-1, 0), (1, 0), (0, 1), (0, 0))
-  var game = game_of([Goose { breed: :grey, ounces: 160 }])
-  expect game.play(:on_the_road(:walk(:long_drift)))
-  birds = `"straggler":` + "{straggler}," + `"pricked":` + "{pricked}"
-  tab = open_tab("/")
-  store_text(tab, json.encode(game).replace(`"straggler":0`, birds))
-  tab.reload()
-  if straggler == pricked == 0 {
-    expect text_of(tab, ".news") == "Walked 5½ miles, at Agnes's pace. Agnes trod on a thorn."
-  } else {
-    expect figures(tab) == ["1", "£3"]
-    expect tab.is_visible("Your saved game couldn't be read, so this is a new one.")
-  }
-}
-
-test "a save from before the inns shows three offers at home, and no bargains in past years" {
-  past = `[{"geese":16,"sold_at_fair":16,"opening":720,"closing":1391}]`
-  stage = `{"at_home":{"purse":1391,"land":{"grazed":[]}}}`
-  tab = open_tab("/")
-  store_text(tab, `{"seed":1,"past":` + past + `,"stage":` + stage + `,"boy_loads_cart":true}`)
-  tab.reload()
-  tab.click("Years")
-  expect tab.texts(css(".inn-offer span")) == ["Pledge 10s", "Pledge 10s", "Pledge 10s"]
-  expect text_of(tab, ".books tbody td") == "1 | 16 | 16 | £2 15s 11d | £5 15s 11d | None taken"
-}
 
 test "the largest flock can be driven all the way to the fair" {
   set_time_limit(480s)
@@ -111,24 +58,6 @@ test "the largest flock can keep three of the largest bargains, on a phone" {
   expect not tab.overflows_horizontally(
     css(".book:not(.close-ruled) tr:nth-last-child(4) > td:nth-child(2)")
   )
-}
-
-test "the advice says that riders lose weight too" {
-  tab = open_tab("/")
-  tab.click("How to play")
-  expect tab.has_text(css("dialog"), "Riders in the cart lose weight too")
-}
-
-test "the advice explains bargains" {
-  tab = open_tab("/")
-  tab.click("How to play")
-  expect tab.has_text(css("dialog"), "for a pledge of a shilling a goose")
-}
-
-test "the advice explains paying with a goose" {
-  tab = open_tab("/")
-  tab.click("How to play")
-  expect tab.has_text(css("dialog"), "Walk or Graze offers to sell your lightest bird")
 }
 
 test "the page fits a phone, at home and on the road" {

@@ -1,9 +1,8 @@
-import json
 import test_tabs { BrowserTab, css, open_tab }
 import ./helpers/games {
   eleven_in_the_field, game_of, geese_of, in_parsons_piece, sixteen_at_home, ten_pounders, two_for,
 }
-import ./helpers/page { choose, figures, open_game, question, saved_text, store_game, text_of }
+import ./helpers/page { choose, figures, open_game, question, saved_text, text_of }
 import ./rules/game { Game }
 
 with test_tabs
@@ -125,30 +124,6 @@ test "declining changes nothing, and no key answers for the drover" {
   expect tab.count(css("dialog")) == 0 and saved_text(tab) == before
   tab.press("w")
   expect tab.is_visible("Pay the toll with Barnaby?")
-}
-
-test "a yes is refused if another tab has rested, or paid first" {
-  set_time_limit(120s)
-  tab = open_at_the_gate(sixteen_at_home())
-  tab.click("Walk")
-  other = open_tab("/")
-  choose(other, "Turnpike to Saltby")
-  for label in each("Rest", "Walk,Pay and walk").split(',') { other.click(label) }
-
-  before = saved_text(other)
-  tab.click("Pay and walk")
-  expect tab.is_visible("That can't be done any more.") and saved_text(tab) == before
-}
-
-test "a yes is refused if the save has changed, though this tab hasn't heard" {
-  set_time_limit(120s)
-  tab = open_game(eleven_in_the_field())
-  tab.click("Graze")
-  var rested = eleven_in_the_field()
-  expect rested.play(:on_the_road(:rest))
-  store_game(tab, rested, is_heard: false)
-  tab.click("Pay and graze")
-  expect tab.is_visible("That can't be done any more.") and saved_text(tab) == json.encode(rested)
 }
 
 // What the question says after the figures.

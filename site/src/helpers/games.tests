@@ -93,6 +93,18 @@ pub fn sound_geese(count: Size, breed: Breed = :white) -> List<Goose> {
 // Twenty shod Fen Greys cost £2 3s 4d, which leaves 16s 8d.
 pub fn a_score_of_greys() -> Game { game_with(Order { geese: List.filled(20, Breed.grey) }) }
 
+// Agnes, a Fen Grey of 10 lb, is the whole flock, and hasn't left home. She'd fetch 1s 10d there.
+pub fn one_goose(pence: Size = 240) -> Game {
+  game_of(geese_of([(160, 0)], breed: :grey), pence: pence)
+}
+
+// She's sold after a day on the lane, which leaves £1 1s 5d.
+pub fn sold_up_early() -> Game {
+  var game = one_goose()
+  expect game.play(:on_the_road(:walk(:long_drift))) and game.play(:on_the_road(:sell([0])))
+  game
+}
+
 // The Anchor wants two of these by day 4. They can walk seven miles of the turnpike in a day.
 pub fn near_saltby(geese: [Goose], to_go: Size = 0, day: Int = 1) -> Game {
   game_of(geese, bargains: [two_for(:anchor)], ways: [:fen_causeway], to_go: to_go, day: day)

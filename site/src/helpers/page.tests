@@ -40,6 +40,16 @@ pub fn cells(tab: BrowserTab, column: Int) -> List<Text> {
   tab.texts(css(".books tbody tr > :nth-child({column})"))
 }
 
+// The save, and what the reckoning, the ledger and the diary show.
+pub fn records(tab: BrowserTab) -> List<Text> {
+  books = ["Ledger", "Diary"].map(book => {
+    tab.click(book)
+    text_of(tab, ".books")
+  })
+
+  books + [saved_text(tab), text_of(tab, ".decisions")]
+}
+
 pub fn choose(tab: BrowserTab, title: Str) { tab.click(css(".choice strong", text: title)) }
 
 pub fn walk_to(tab: BrowserTab, way_title: Str) {

@@ -1,11 +1,10 @@
 import random
 import test_tabs { css }
-import ../helpers/games { a_score_of_greys, game_of }
+import ../helpers/games { a_score_of_greys, one_goose }
 import ../helpers/page { choose, open_game, text_of }
 import ../rules/country { Way }
 import ../rules/drove { with_weather }
 import ../rules/fields { Countryside }
-import ../rules/goose { Goose }
 import ../rules/order { Order }
 
 test "the calendar marks each day, and counts down the miles" with test_tabs {
@@ -41,7 +40,7 @@ test "the forecast comes true, and a dawdler is warned" with test_tabs {
 
 // Those 15 miles are all fields, where no goose walks more than 4¼ in a day.
 test "three days aren't enough from Maltham, so the drover isn't told to hurry" with test_tabs {
-  var game = game_of([Goose { breed: :grey, ounces: 160 }])
+  var game = one_goose()
   expect game.play(:on_the_road(:lift(0)))
   for way in [Way.fen_causeway, :salt_road, :tollerton_road, :malt_path] {
     while game.play(:on_the_road(:walk(way))) {}

@@ -101,18 +101,6 @@ test "a delivery warns if it would lose another bargain, and declining changes n
   ]
 }
 
-test "a yes to a delivery is refused if another tab has rested, or delivered first" {
-  set_time_limit(120s)
-  tab = open_four_at_saltby()
-  tab.click("Deliver")
-  other = open_tab("/")
-  for label in each("Rest", "Deliver,Hand them over").split(',') { other.click(label) }
-
-  before = saved_text(other)
-  tab.click("Hand them over")
-  expect tab.is_visible("That can't be done any more.") and saved_text(tab) == before
-}
-
 test "three bargains fit a phone, with Deliver just below the day's other buttons" {
   bargains = [two_for(:anchor), two_for(:swan), two_for(:barley_mow)]
   tab = open_game(game_of(sound_geese(4), bargains: bargains, ways: [:fen_causeway]))

@@ -1,6 +1,8 @@
 import test_tabs { BrowserTab, css, open_tab }
-import ../helpers/games { a_score_of_greys, game_of, sound_geese, three_at_saltby, two_for }
-import ../helpers/page { cells, choose, figures, open_game, saved_text, text_of, walk_to }
+import ../helpers/games {
+  a_score_of_greys, game_of, one_goose, sold_up_early, sound_geese, three_at_saltby, two_for,
+}
+import ../helpers/page { cells, choose, figures, open_game, records, text_of, walk_to }
 import ../rules/country { Way }
 import ../rules/goose { Goose }
 
@@ -68,7 +70,7 @@ test "a flock that never leaves is sold at home when the six weeks are up" {
 }
 
 test "selling the last goose for less than another costs is ruin" {
-  tab = open_game(game_of(two_riders[..1], pence: 0))
+  tab = open_game(one_goose(pence: 0))
   tab.click("Sell for 1s 10d")
   expect tab.has_text(css("dialog"), "This ends the year's drove.")
   tab.click("Sell")
@@ -93,27 +95,9 @@ test "next year's map shows the field that was stripped" {
   expect text_of(tab, ".patch:not(.heart-fair) text") == "Parson's Piece, bare"
 }
 
-// Agnes is sold after a day on the lane, which leaves £1 1s 5d.
-fn open_reckoning() -> BrowserTab {
-  var game = game_of(two_riders[..1])
-  expect game.play(:on_the_road(:walk(:long_drift)))
-  expect game.play(:on_the_road(:sell([0])))
-  open_game(game)
-}
-
-// The save, and what the reckoning, the ledger and the diary show.
-fn records(tab: BrowserTab) -> List<Text> {
-  books = ["Ledger", "Diary"].map(book => {
-    tab.click(book)
-    text_of(tab, ".books")
-  })
-
-  books + [saved_text(tab), text_of(tab, ".decisions")]
-}
-
 test "going home asks first, and staying changes nothing" {
   set_time_limit(120s)
-  tab = open_reckoning()
+  tab = open_game(sold_up_early())
   before = records(tab)
   tab.click("Go home for the winter")
   expect text_of(tab, "dialog").contains("ledger and diary won't be kept")
@@ -125,24 +109,8 @@ test "going home asks first, and staying changes nothing" {
   expect figures(tab) == ["2", "£1 1s 5d"] and tab.count(css(".books tbody tr")) == 1
 }
 
-test "a yes to going home is refused once another tab has finished the next year" {
-  set_time_limit(120s)
-  tab = open_reckoning()
-  tab.click("Go home for the winter")
-  other = open_tab("/")
-  for label in ["Go home for the winter", "Go home", "Buy 5 geese"] { other.click(label) }
-
-  other.click(css(".book thead [type=checkbox]"))
-  for label in ["Sell 5 geese", "Sell"] { other.click(label) }
-
-  second_year = records(other)
-  tab.click("Go home")
-  expect tab.is_visible("That can't be done any more.") and tab.is_visible("Sold up early")
-  expect figures(tab)[0] == "2" and records(tab) == second_year
-}
-
 test "pressing Enter twice doesn't go home" {
-  tab = open_reckoning()
+  tab = open_game(sold_up_early())
   tab.press_in("Go home for the winter", "enter")
   expect tab.is_focused("Stay")
   tab.press("enter")

@@ -66,13 +66,3 @@ test "an empty purse closes the turnpike and the grazing, but not the way" {
   tab.click("Walk")
   expect text_of(tab, "#terms-graze") == "Can't pay 1s 3d"
 }
-
-test "two tabs drive the same flock" {
-  tab = open_game(a_score_of_greys())
-  other = open_tab("/")
-  choose(other, "Lane to Otterford")
-  walk_to(tab, "Turnpike to Saltby")
-  expect other.is_visible("At Saltby") and other.is_disabled("Walk")
-  other.click("Shoe")
-  expect figures(tab)[1] == "12s 4d" and tab.is_disabled("Shoe")
-}

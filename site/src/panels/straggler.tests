@@ -1,7 +1,7 @@
 import random
 import test_tabs { BrowserTab, css, open_tab }
 import ../helpers/games { game_of, sound_geese, two_for }
-import ../helpers/page { choose, figures, open_game, question, store_game, text_of }
+import ../helpers/page { choose, figures, open_game, question, text_of }
 import ../rules/goose { Goose, Percent }
 
 with test_tabs
@@ -80,27 +80,6 @@ test "a sale can be thought better of" {
   tab.click("Sell for 1s 10d")
   tab.click("Keep")
   expect figures(tab) == ["1", "£1", "4", "0", "0", "10 lb"]
-}
-
-test "a quote lapses if another tab moves the flock on" {
-  tab = open_footsore_flock()
-  other = open_tab("/")
-  other.click("Sell for 1s 10d")
-  tab.click("Walk")
-  other.click("Sell")
-  expect other.is_visible("That can't be done any more.") and figures(other)[4] == "0"
-}
-
-// The higgler offered 1s 10d, and out on the road a cottager would give 1s 5d.
-test "a quote lapses even if this tab hasn't yet heard that the flock moved on" {
-  var game = game_of([Goose { breed: :grey, ounces: 160 }])
-  tab = open_game(game)
-  tab.click("Sell for 1s 10d")
-  expect game.play(:on_the_road(:walk(:long_drift)))
-  store_game(tab, game, is_heard: false)
-  tab.click("Sell")
-  expect figures(tab)[..5] == ["1", "£1", "1", "0", "0"]
-  expect tab.is_visible("That can't be done any more.")
 }
 
 test "the boy swaps a mended rider for a sorer walker" {

@@ -233,21 +233,3 @@ test "over random droves, bargains end in every way, as the rules and the warnin
   kinds: List<Outcome> = [:kept, :lost(:out_of_reach), :lost(:too_late), :lost(:too_few_geese)]
   expect kinds.all(kind => endings.count(ending => ending == kind) >= 20) and not endings.has(:open)
 }
-
-test "a save isn't believed if a bargain is at odds with its pledges, or is open past hope" {
-  var game =
-    game_of(sound_geese(4), bargains: [two_for(:anchor), two_for(:swan)], ways: [:fen_causeway])
-  _ = after(edit game, :deliver(:anchor, [0, 1]))
-  honest = json.encode(game)
-  (truth, forgery) = each(
-    (`"outcome":"kept"`, `"outcome":"open"`),
-    (`"outcome":"kept"`, `"outcome":{"lost":"too_late"}`),
-    (`"outcome":"open"`, `"outcome":"kept"`),
-    (`{"pledge_returned":"anchor"}`, `{"pledge_returned":"swan"}`),
-    (`{"pledge":"swan"}`, `"cart_hire"`),
-    (`["fen_causeway"]`, `["fen_causeway","eel_path"]`),
-  )
-
-  expect honest.contains(truth) and json.decode<Game>(honest) == game
-  expect json.try_decode<Game>(honest.replace(truth, forgery)) is none
-}

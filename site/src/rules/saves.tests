@@ -1,5 +1,6 @@
 // A save is tested against its types' claims as it's read, so a new claim could lock a player out.
 import json
+import ../helpers/games { drove_in, game_of, sound_geese, two_for }
 import ./country { Way }
 import ./drove { Day, March }
 import ./game { Game }
@@ -21,8 +22,8 @@ test "a game that the first version saved can be played on" {
 test "the riders in an old save lose weight from their next walk" {
   var game = json.decode<Game>(second_year)
   expect game.play(:on_the_road(:walk(:parsons_path)))
-  :away(drove) = game.stage else panic("the drover is at home")
-  expect drove.flock.geese_in_hand().map(goose => Int(goose.ounces)) == [139 - 1, 160 - 1, 215 - 2]
+  expect drove_in(game).flock.geese_in_hand().map(goose => Int(goose.ounces))
+    == [139 - 1, 160 - 1, 215 - 2]
 }
 
 // The last version that had no inns ended with this purse too.
@@ -75,6 +76,24 @@ test "a save isn't believed if its trail skips part of the way" {
 // Otherwise a flock could fatten in one field while another lost the grain.
 test "a save isn't believed if it files a field under another farm" {
   expect not is_believed([(`"farm": "parsons_piece"`, `"farm": "mill_field"`)])
+}
+
+test "a save isn't believed if a bargain is at odds with its pledges, or is open past hope" {
+  var game =
+    game_of(sound_geese(4), bargains: [two_for(:anchor), two_for(:swan)], ways: [:fen_causeway])
+  expect game.play(:on_the_road(:deliver(:anchor, [0, 1])))
+  honest = json.encode(game)
+  (truth, forgery) = each(
+    (`"outcome":"kept"`, `"outcome":"open"`),
+    (`"outcome":"kept"`, `"outcome":{"lost":"too_late"}`),
+    (`"outcome":"open"`, `"outcome":"kept"`),
+    (`{"pledge_returned":"anchor"}`, `{"pledge_returned":"swan"}`),
+    (`{"pledge":"swan"}`, `"cart_hire"`),
+    (`["fen_causeway"]`, `["fen_causeway","eel_path"]`),
+  )
+
+  expect honest.contains(truth) and json.decode<Game>(honest) == game
+  expect json.try_decode<Game>(honest.replace(truth, forgery)) is none
 }
 
 type NearTheFlock = Int where -2 <= it <= 7
