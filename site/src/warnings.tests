@@ -1,10 +1,15 @@
+// What the page says before a bargain is lost or left short, whatever move would do that.
 import random
 import test_tabs { BrowserTab, css, open_tab }
 import ./helpers/games {
-  drove_in, game_of, game_offering, near_saltby, ten_pounders, terms_from, two_for,
+  drove_in, game_of, game_offering, geese_of, near_saltby, sound_geese, ten_pounders, terms_from,
+  two_for,
 }
-import ./helpers/page { choose, figures, open_game, question, saved_game, store_game, text_of }
-import ./rules/bargain { Loss }
+import ./helpers/page {
+  choose, figures, open_at_the_gate, open_game, question, saved_game, saved_text, store_game,
+  text_of,
+}
+import ./rules/bargain { Bargain, Loss }
 import ./rules/country { Way }
 import ./rules/game { Game }
 import ./rules/goose { Breed, Goose }
@@ -14,6 +19,22 @@ import ./rules/order { Order }
 with test_tabs
 
 const anchor_is_late = "This loses the Anchor's bargain, since time would run out."
+
+test "a card warns of just the bargains that its way would lose" {
+  tab = open_game(game_of(sound_geese(4), bargains: [two_for(:anchor), two_for(:swan)]))
+  expect ["stubble", "lane", "turnpike"].map(way => text_of(tab, ".ways .{way} .loss"))
+    == ["Loses the Anchor's bargain", "Loses the Anchor's bargain", ""]
+}
+
+test "every way out of an inn's town loses its bargain" {
+  bargains = [two_for(:anchor), two_for(:feathers)]
+  tab = open_game(game_of(sound_geese(4), bargains: bargains, ways: [:fen_causeway]))
+  expect tab.texts(css(".ways .loss")) == [
+    "Loses the Anchor's and the Feathers' bargains",
+    "Loses the Anchor's and the Feathers' bargains",
+    "Loses the Anchor's bargain",
+  ]
+}
 
 test "in the inn's town, Rest asks only on the morning after the last day, and a no changes nothing" {
   set_time_limit(120s)
@@ -83,6 +104,160 @@ test "in a field on a bargain's last day, each deed asks, and none does once it'
   expect tab.count(css("dialog")) == 0 and tab.is_visible("Day 16 of 42")
 }
 
+test "the largest flock is asked about three bargains at once, on a phone" {
+  set_time_limit(120s)
+  inns: List<Inn> = [:anchor, :swan, :wheatsheaf]
+  bargains = inns.map(inn => Terms { ..two_for(inn), geese: 10 })
+  tab = open_game(game_of(ten_pounders(80), bargains: bargains, ways: [:fen_causeway], day: 5))
+  tab.resize(360, 740)
+  choose(tab, "Fields to Eelpool")
+  tab.click("Walk")
+  expect question(tab)
+    == "This loses the Anchor's, the Swan's and the Wheatsheaf's bargains,"
+      + " since this way doesn't lead to Saltby or Otterford or Sheafley."
+  expect not tab.overflows_horizontally(css("dialog"))
+  tab.click("Walk anyway")
+  expect tab.count(css(".standing")) == 0 and tab.is_visible("Day 6 of 42")
+}
+
+test "a sale warns once it would leave fewer geese than the bargains want together" {
+  tab = open_game(game_of(ten_pounders(5), bargains: [two_for(:anchor), two_for(:swan)]))
+  tab.click("Sell for 1s 10d")
+  expect question(tab).ends_with(" for that weight.")
+  for label in ["Sell", "Sell for 1s 10d"] { tab.click(label) }
+
+  expect question(tab).ends_with(
+    " for that weight. Only 3 geese would be left, while the Anchor and the Swan want 4 together."
+  )
+  tab.click("Sell")
+  expect tab.count(css(".standing")) == 2
+}
+
+test "the question before a sale tells too few for both bargains from too few for either" {
+  tab = open_game(game_of(sound_geese(3), bargains: [two_for(:anchor), two_for(:swan)]))
+  tab.click("Sell for 2s 4d")
+  expect question(tab).ends_with(
+    "for that weight. Only 2 geese would be left, while the Anchor and the Swan want 4 together."
+  )
+  for label in ["Sell", "Sell for 2s 4d"] { tab.click(label) }
+
+  expect question(tab).ends_with(
+    "This loses the Anchor's and the Swan's bargains, since too few geese would be left."
+  )
+}
+
+test "a bargain that's already lost isn't warned of again" {
+  geese = ten_pounders(4)
+  bargains = [Terms { ..two_for(:anchor), geese: 4 }, Terms { ..two_for(:swan), geese: 3 }]
+  var game = game_of(geese, bargains: bargains, pence: 0)
+  expect game.play(:on_the_road(:sell([0])))
+  expect game.bargains_lost_by(:on_the_road(:sell([1])))
+    == [Bargain { terms: bargains[1], outcome: :lost(:too_few_geese) }]
+}
+
+test "a delivery's warning counts only the bargains that would stay open" {
+  set_time_limit(120s)
+  (count, others, warning) = each(
+    (4, 1, ""),
+    (6, 2, ""),
+    (5, 2, " Only 3 geese would be left, while the Swan and the George want 4 together."),
+  )
+
+  bargains = [two_for(:anchor), two_for(:swan), two_for(:george)][..others + 1]
+  tab = open_game(game_of(ten_pounders(count), bargains: bargains, ways: [:fen_causeway]))
+  tab.click("Deliver")
+  expect question(tab).ends_with("returns your pledge of 2s.{warning}")
+}
+
+test "a delivery warns if it would lose another bargain, and declining changes nothing" {
+  set_time_limit(120s)
+  bargains = [two_for(:anchor), two_for(:swan)]
+  tab = open_game(game_of(sound_geese(4), bargains: bargains, ways: [:fen_causeway]))
+  tab.click("Deliver")
+  expect question(tab).ends_with("returns your pledge of 2s.")
+  for label in ["Not yet", "Sell for 3s 4d"] { tab.click(label) }
+
+  expect question(tab).ends_with(
+    "for that weight. Only 3 geese would be left, while the Anchor and the Swan want 4 together."
+  )
+  tab.click("Sell")
+  expect tab.count(css(".standing")) == 2
+
+  before = saved_text(tab)
+  tab.click("Deliver")
+  expect question(tab)
+    .ends_with("This loses the Swan's bargain, since too few geese would be left.")
+  tab.click("Not yet")
+  expect saved_text(tab) == before
+
+  for label in ["Deliver", "Hand them over"] { tab.click(label) }
+
+  expect tab.texts(css(".bargains li")) == [
+    "The Anchor's bargain was kept, and the pledge of 2s came back.",
+    "The Swan's bargain was lost, since fewer than 2 geese were left. The inn kept the pledge of 2s.",
+  ]
+}
+
+// What the question before a payment warns of.
+fn after_the_figures(tab: BrowserTab) -> Text {
+  "{question(tab).cut_text(" in the purse.").1 else panic("no figures")}".trim()
+}
+
+test "a payment's question warns of too few geese for a bargain, and a yes loses it and says so" {
+  set_time_limit(120s)
+  tab = open_at_the_gate(
+    game_of(geese_of([(160, 0), (176, 0)]), bargains: [two_for(:anchor)], pence: 0)
+  )
+  before = saved_text(tab)
+  tab.click("Walk")
+  expect after_the_figures(tab)
+    == "This loses the Anchor's bargain, since too few geese would be left."
+  tab.click("Keep Agnes")
+  expect saved_text(tab) == before and text_of(tab, ".toast") == ""
+
+  for label in ["Walk", "Pay and walk"] { tab.click(label) }
+
+  expect text_of(tab, ".toast")
+    .starts_with("The Anchor's bargain was lost, since fewer than 2 geese were left.")
+  expect figures(tab)[..5] == ["1", "1s 9d", "1", "0", "1"] and tab.is_visible("12 miles to Saltby")
+}
+
+test "a payment's question warns of the bargains that the way would lose, and of no others" {
+  set_time_limit(120s)
+  bargains = [two_for(:anchor), two_for(:feathers), two_for(:george)]
+  geese = ten_pounders(3)
+  tab = open_game(game_of(geese, bargains: bargains, ways: [:fen_causeway], pence: 0))
+  choose(tab, "Turnpike to Crowhurst")
+  tab.click("Walk")
+  expect after_the_figures(tab)
+    == "This loses the Anchor's and the Feathers' bargains, since this way doesn't lead to Saltby or Quilling."
+  tab.click("Pay and walk")
+  expect tab.count(css(".bargains .loss:not(span)")) == 2 and tab.count(css(".toast")) == 2
+}
+
+// The Swan's last day is the 12th.
+test "a payment's question warns if the day would be a bargain's last, or the drove's" {
+  set_time_limit(120s)
+  (bargains, day, expected) = each(
+    (1, 11, ""),
+    (1, 12, "This loses the Swan's bargain, since time would run out."),
+    (0, 42, "The others are sold tonight, since it's the last day."),
+  )
+
+  tab = open_game(
+    game_of(
+      ten_pounders(3),
+      bargains: List.filled(bargains, two_for(:swan)),
+      ways: [:parsons_path],
+      to_go: 40,
+      day: day,
+      pence: 0,
+    )
+  )
+  tab.click("Graze")
+  expect after_the_figures(tab) == expected
+}
+
 test "paying with a goose warns that the rest can't keep both bargains, and both stay open" {
   var game = game_offering([:anchor, :swan])
   geese = List.filled(3, Breed.saddleback) + List.filled(9, Breed.white)
@@ -103,33 +278,6 @@ test "paying with a goose warns that the rest can't keep both bargains, and both
   expect tab.count(css("dialog")) == 0 and tab.count(css(".standing")) == 2
 }
 
-test "a sale warns once it would leave fewer geese than the bargains want together" {
-  tab = open_game(game_of(ten_pounders(5), bargains: [two_for(:anchor), two_for(:swan)]))
-  tab.click("Sell for 1s 10d")
-  expect question(tab).ends_with(" for that weight.")
-  for label in ["Sell", "Sell for 1s 10d"] { tab.click(label) }
-
-  expect question(tab).ends_with(
-    " for that weight. Only 3 geese would be left, while the Anchor and the Swan want 4 together."
-  )
-  tab.click("Sell")
-  expect tab.count(css(".standing")) == 2
-}
-
-test "a delivery's warning counts only the bargains that would stay open" {
-  set_time_limit(120s)
-  (count, others, warning) = each(
-    (4, 1, ""),
-    (6, 2, ""),
-    (5, 2, " Only 3 geese would be left, while the Swan and the George want 4 together."),
-  )
-
-  bargains = [two_for(:anchor), two_for(:swan), two_for(:george)][..others + 1]
-  tab = open_game(game_of(ten_pounders(count), bargains: bargains, ways: [:fen_causeway]))
-  tab.click("Deliver")
-  expect question(tab).ends_with("returns your pledge of 2s.{warning}")
-}
-
 test "one question before a payment has both what's lost and what's left short" {
   bargains = [two_for(:anchor), two_for(:swan), two_for(:george)]
   tab = open_game(game_of(ten_pounders(4), bargains: bargains, day: 4, pence: 0))
@@ -140,22 +288,6 @@ test "one question before a payment has both what's lost and what's left short" 
   )
   tab.click("Pay and walk")
   expect tab.count(css("dialog")) == 0 and tab.count(css(".standing")) == 2
-}
-
-test "the largest flock is asked about three bargains at once, on a phone" {
-  set_time_limit(120s)
-  inns: List<Inn> = [:anchor, :swan, :wheatsheaf]
-  bargains = inns.map(inn => Terms { ..two_for(inn), geese: 10 })
-  tab = open_game(game_of(ten_pounders(80), bargains: bargains, ways: [:fen_causeway], day: 5))
-  tab.resize(360, 740)
-  choose(tab, "Fields to Eelpool")
-  tab.click("Walk")
-  expect question(tab)
-    == "This loses the Anchor's, the Swan's and the Wheatsheaf's bargains,"
-      + " since this way doesn't lead to Saltby or Otterford or Sheafley."
-  expect not tab.overflows_horizontally(css("dialog"))
-  tab.click("Walk anyway")
-  expect tab.count(css(".standing")) == 0 and tab.is_visible("Day 6 of 42")
 }
 
 // A flock with little to spare. Its first bargain is nearly due, and it has just enough geese for

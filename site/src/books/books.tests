@@ -1,17 +1,10 @@
-import random
 import test_tabs { BrowserTab, css, open_tab }
-import ../helpers/games { a_score_of_greys, game_of, game_with }
+import ../helpers/games { three_greys, a_score_of_greys, game_of, game_with }
 import ../helpers/page { cells, choose, figures, open_game, text_of }
 import ../rules/goose { Goose }
 import ../rules/order { Order }
 
 with test_tabs
-
-const three_greys: List<Goose> = [
-  Goose { breed: :grey, ounces: 128 },
-  Goose { breed: :grey, ounces: 160, soreness: 75 },
-  Goose { breed: :grey, ounces: 150, soreness: 25, tar: 40 },
-]
 
 test "the flock book lists every bird, whether walking, riding or sold" {
   tab = open_game(game_of(three_greys))
@@ -33,65 +26,6 @@ test "a full cart takes no more, and choosing a seat by hand relieves the boy" {
   tab.click("Cart Agnes")
   expect cells(tab, 4) == ["In the cart", "Walking", "In the cart"]
   expect not tab.is_checked("Have the boy do it daily")
-}
-
-test "the ticked birds are sold together, however they're sorted, and not twice" {
-  tab = open_game(game_of(three_greys))
-  tab.click("Weight")
-  expect cells(tab, 2) == ["Agnes", "Clover", "Barnaby"]
-  tab.click("Select Agnes")
-  tab.click("Select Clover")
-  tab.click("Sell 2 geese")
-  tab.click("Sell")
-  expect cells(tab, 4) == ["Sold for 1s 6d", "Sold for 1s 9d", "Walking"]
-
-  tab.click("Select Agnes")
-  tab.click("Select Barnaby")
-  expect tab.is_visible("Sell 1 goose")
-}
-
-test "turning down an offer leaves the birds ticked" {
-  tab = open_game(game_of(three_greys))
-  for label in ["Select Agnes", "Select Clover", "Sell 2 geese", "Keep"] { tab.click(label) }
-
-  expect tab.is_checked("Select Agnes") and tab.is_checked("Select Clover")
-}
-
-type Aside = decline | escape | let_quote_lapse | read_other_books | read_advice | rest
-
-fn turn_aside(tab: BrowserTab, aside: Aside) {
-  if aside is :decline | :escape | :let_quote_lapse { tab.click("Sell 2 geese") }
-  match aside {
-    :decline => tab.click("Keep")
-    :escape => tab.press("escape")
-    :let_quote_lapse => {
-      open_tab("/").click("Rest")
-      tab.click("Sell")
-    }
-    :read_other_books => for book in ["Ledger", "Diary", "Fields", "Years", "Flock"] {
-      tab.click(book)
-    }
-    :read_advice => for label in ["How to play", "Back to the geese"] { tab.click(label) }
-    :rest => tab.click("Rest")
-  }
-}
-
-test "the flock book keeps its ticks and its order through anything but a sale" {
-  set_time_limit(120s)
-  var asides: List<Aside> = Aside.all, rng = random.new(each(1, 2))
-  rng.shuffle(edit asides)
-  tab = open_game(game_of(three_greys))
-  for label in ["Weight", "Select Agnes", "Select Clover"] { tab.click(label) }
-
-  for aside in asides {
-    turn_aside(tab, aside)
-    expect cells(tab, 2) == ["Agnes", "Clover", "Barnaby"]
-    expect cells(tab, 2).map(name => tab.is_checked("Select {name}")) == [true, true, false]
-  }
-
-  tab.click("Sell 2 geese")
-  tab.click("Sell")
-  expect tab.count(css(".books input:checked")) == 0 and figures(tab)[4] == "2"
 }
 
 test "the ledger runs from the opening purse to the one that's shown" {

@@ -90,6 +90,18 @@ pub fn sound_geese(count: Size, breed: Breed = :white) -> List<Goose> {
   List.filled(count, Goose { breed, ounces: 200, tar: 100 })
 }
 
+// Agnes is sound, Barnaby lame and Clover tender.
+pub const three_greys: List<Goose> = [
+  Goose { breed: :grey, ounces: 128 },
+  Goose { breed: :grey, ounces: 160, soreness: 75 },
+  Goose { breed: :grey, ounces: 150, soreness: 25, tar: 40 },
+]
+
+// Agnes, Barnaby, Clover and Dorcas weigh ten pounds each, and haven't left home.
+pub fn four_footsore_greys() -> Game {
+  game_of(geese_of([(160, 10), (160, 100), (160, 50), (160, 70)], breed: :grey))
+}
+
 // Twenty shod Fen Greys cost £2 3s 4d, which leaves 16s 8d.
 pub fn a_score_of_greys() -> Game { game_with(Order { geese: List.filled(20, Breed.grey) }) }
 

@@ -13,6 +13,13 @@ pub fn open_game(game: Game) -> BrowserTab {
   tab
 }
 
+// The turnpike from home is chosen, and its toll is still to pay.
+pub fn open_at_the_gate(game: Game) -> BrowserTab {
+  tab = open_game(game)
+  choose(tab, "Turnpike to Saltby")
+  tab
+}
+
 // Replaces the save, as another tab would. This tab may not have heard of it yet.
 pub fn store_game(tab: BrowserTab, game: Game, is_heard: Bool = true) {
   tab.store(:local, save_key, json.encode(game), is_heard: is_heard)

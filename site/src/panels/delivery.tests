@@ -67,40 +67,6 @@ test "Deliver says why it can't be done outside the town, or with too few that a
   expect text_of(tab, "#terms-deliver") == reason and tab.is_disabled("Deliver")
 }
 
-fn open_four_at_saltby() -> BrowserTab {
-  open_game(game_of(sound_geese(4), bargains: [two_for(:anchor), two_for(:swan)], ways: [
-    :fen_causeway,
-  ]))
-}
-
-test "a delivery warns if it would lose another bargain, and declining changes nothing" {
-  set_time_limit(120s)
-  tab = open_four_at_saltby()
-  tab.click("Deliver")
-  expect question(tab).ends_with("returns your pledge of 2s.")
-  for label in ["Not yet", "Sell for 3s 4d"] { tab.click(label) }
-
-  expect question(tab).ends_with(
-    "for that weight. Only 3 geese would be left, while the Anchor and the Swan want 4 together."
-  )
-  tab.click("Sell")
-  expect tab.count(css(".standing")) == 2
-
-  before = saved_text(tab)
-  tab.click("Deliver")
-  expect question(tab)
-    .ends_with("This loses the Swan's bargain, since too few geese would be left.")
-  tab.click("Not yet")
-  expect saved_text(tab) == before
-
-  for label in ["Deliver", "Hand them over"] { tab.click(label) }
-
-  expect tab.texts(css(".bargains li")) == [
-    "The Anchor's bargain was kept, and the pledge of 2s came back.",
-    "The Swan's bargain was lost, since fewer than 2 geese were left. The inn kept the pledge of 2s.",
-  ]
-}
-
 test "three bargains fit a phone, with Deliver just below the day's other buttons" {
   bargains = [two_for(:anchor), two_for(:swan), two_for(:barley_mow)]
   tab = open_game(game_of(sound_geese(4), bargains: bargains, ways: [:fen_causeway]))

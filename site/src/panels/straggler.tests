@@ -1,26 +1,13 @@
 import random
 import test_tabs { BrowserTab, css, open_tab }
-import ../helpers/games { game_of, sound_geese, two_for }
-import ../helpers/page { choose, figures, open_game, question, text_of }
+import ../helpers/games { four_footsore_greys, game_of }
+import ../helpers/page { choose, figures, open_at_the_gate, open_game, text_of }
 import ../rules/goose { Goose, Percent }
 
 with test_tabs
 
-// Agnes, Barnaby, Clover and Dorcas weigh ten pounds each, and face the turnpike with a pound.
-fn open_footsore_flock() -> BrowserTab {
-  soreness: List<Percent> = [10, 100, 50, 70]
-  tab = open_game(game_of(soreness.map(sore => Goose {
-    breed: :grey,
-    ounces: 160,
-    soreness: sore,
-  })))
-
-  choose(tab, "Turnpike to Saltby")
-  tab
-}
-
 test "carting and then selling the stragglers each lengthen the day's walk" {
-  tab = open_footsore_flock()
+  tab = open_at_the_gate(four_footsore_greys())
 
   // Barnaby can walk 1¾ miles, and Dorcas 3½.
   expect text_of(tab, ".straggler p > *")
@@ -32,11 +19,8 @@ test "carting and then selling the stragglers each lengthen the day's walk" {
   expect text_of(tab, "#terms-walk") == "4½ miles today"
   expect text_of(tab, ".name-tag") == "Clover" and tab.count(css(".scene .riding")) == 2
 
-  tab.click("Sell for 1s 10d")
-  expect tab.is_visible(
-    "The village higgler offers 1s 10d, at 2¼d a lb. The fair would give 5s for that weight."
-  )
-  tab.click("Sell")
+  for label in ["Sell for 1s 10d", "Sell"] { tab.click(label) }
+
   expect figures(tab) == ["1", "£1 1s 10d", "1", "2", "1", "10 lb"]
   expect tab.count(css(".scene .bird")) == 3
 
@@ -75,32 +59,12 @@ test "selling a straggler wins back just the miles that it was said to cost" {
   }
 }
 
-test "a sale can be thought better of" {
-  tab = open_footsore_flock()
-  tab.click("Sell for 1s 10d")
-  tab.click("Keep")
-  expect figures(tab) == ["1", "£1", "4", "0", "0", "10 lb"]
-}
-
 test "the boy swaps a mended rider for a sorer walker" {
-  tab = open_footsore_flock()
+  tab = open_at_the_gate(four_footsore_greys())
   tab.click("Have the boy do it daily")
   expect tab.is_visible("Clover sets the pace")
 
   // Clover walks from 50 up to 65, while Dorcas rides from 70 down to 61.
   tab.click("Walk")
   expect tab.is_visible("Dorcas sets the pace")
-}
-
-test "the question before a sale tells too few for both bargains from too few for either" {
-  tab = open_game(game_of(sound_geese(3), bargains: [two_for(:anchor), two_for(:swan)]))
-  tab.click("Sell for 2s 4d")
-  expect question(tab).ends_with(
-    "for that weight. Only 2 geese would be left, while the Anchor and the Swan want 4 together."
-  )
-  for label in ["Sell", "Sell for 2s 4d"] { tab.click(label) }
-
-  expect question(tab).ends_with(
-    "This loses the Anchor's and the Swan's bargains, since too few geese would be left."
-  )
 }

@@ -1,28 +1,12 @@
 import random
 import test_tabs { css, open_tab }
-import ../helpers/games { drove_in, eleven_in_the_field, game_of, geese_of, sound_geese, two_for }
+import ../helpers/games { drove_in, eleven_in_the_field, game_of, geese_of, sound_geese }
 import ../helpers/page { choose, open_game, store_game, text_of }
 import ../rules/fields { Countryside }
 import ../rules/game { Game }
 import ../rules/goose { Goose, Ounces, Percent }
 
 with test_tabs
-
-test "a card warns of just the bargains that its way would lose" {
-  tab = open_game(game_of(sound_geese(4), bargains: [two_for(:anchor), two_for(:swan)]))
-  expect ["stubble", "lane", "turnpike"].map(way => text_of(tab, ".ways .{way} .loss"))
-    == ["Loses the Anchor's bargain", "Loses the Anchor's bargain", ""]
-}
-
-test "every way out of an inn's town loses its bargain" {
-  bargains = [two_for(:anchor), two_for(:feathers)]
-  tab = open_game(game_of(sound_geese(4), bargains: bargains, ways: [:fen_causeway]))
-  expect tab.texts(css(".ways .loss")) == [
-    "Loses the Anchor's and the Feathers' bargains",
-    "Loses the Anchor's and the Feathers' bargains",
-    "Loses the Anchor's bargain",
-  ]
-}
 
 // Half lame, Agnes walks 2¾, 3½ and 4½ miles a day on the three ways.
 test "a way's days go by the straggler's pace, and then by what's left of it" {

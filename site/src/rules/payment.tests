@@ -3,11 +3,9 @@ import ../helpers/games {
   drove_in, eleven_in_the_field, game_of, geese_of, in_parsons_piece, sixteen_at_home, ten_pounders,
   two_for,
 }
-import ./bargain { Bargain }
 import ./drove { with_loan }
 import ./game { Game }
 import ./goose { Goose, Ounces, Percent }
-import ./inns { Terms }
 import ./ledger { Entry, Sale }
 
 const to_saltby = Charge.toll(:fen_causeway)
@@ -111,16 +109,8 @@ test "a bargain that both the sale and the way would lose is lost for too few ge
   expect pay(edit game, :toll(:salt_road)).bargains[0].outcome == :lost(:too_few_geese)
 }
 
-test "a bargain that's already lost isn't warned of again" {
-  geese = ten_pounders(4)
-  bargains = [Terms { ..two_for(:anchor), geese: 4 }, Terms { ..two_for(:swan), geese: 3 }]
-  var game = game_of(geese, bargains: bargains, pence: 0)
-  expect game.play(:on_the_road(:sell([0])))
-  expect game.bargains_lost_by(:on_the_road(:sell([1])))
-    == [Bargain { terms: bargains[1], outcome: :lost(:too_few_geese) }]
-}
-
-// What the ticket says, done by the old moves: the purse is short, so sell the lightest and go on.
+// A model of the rule, made of a sale and a step. If a loan is all that the step needs, it sells
+// the lightest and goes on. It shares nothing with `payment_for`.
 fn paid_by_hand(game: Game, step: Step) -> Game? {
   flock = drove_in(game).flock
   var lent = Game.at_stage(1, :away(with_loan(drove_in(game), 999)))
