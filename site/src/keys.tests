@@ -1,5 +1,5 @@
 import test_tabs { BrowserTab, css }
-import ./helpers/games { a_score_of_greys }
+import ./helpers/games { a_score_of_greys, game_of, ten_pounders }
 import ./helpers/page { figures, open_game, text_of }
 import ./rules/game { Game }
 
@@ -18,6 +18,15 @@ test "a drove can be played by the keys, and a held key counts once" {
   tab.key_repeat("r")
   tab.key_up("r")
   expect text_of(tab, ".today strong") == "Day 3 of 42"
+}
+
+test "a number chooses a way just if the place has that many" {
+  tab = open_game(game_of(ten_pounders(2), ways: [:parsons_path]))
+  tab.press("3")
+  expect tab.count(css(".ways input")) == 2 and tab.count(css(".ways :checked")) == 0
+  expect text_of(tab, "#terms-walk") == "Choose a way"
+  tab.press("2")
+  expect text_of(tab, ".ways :checked + strong") == "Turnpike to Otterford"
 }
 
 test "the keys do nothing while the advice is open" {

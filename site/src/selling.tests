@@ -1,7 +1,7 @@
 // Selling geese along the way, by the straggler's button or by the ticks in the flock book.
 import random
 import test_tabs { BrowserTab, css, open_tab }
-import ./helpers/games { three_greys, four_footsore_greys, game_of }
+import ./helpers/games { four_footsore_greys, game_of, three_greys }
 import ./helpers/page { cells, figures, open_at_the_gate, open_game }
 
 with test_tabs

@@ -2,7 +2,7 @@
 import json
 import random
 import test_tabs { css, open_tab }
-import ./helpers/games { one_goose }
+import ./helpers/games { game_of, geese_of, near_saltby, one_goose, ten_pounders }
 import ./helpers/page { figures, open_game, saved_text, store_game, store_text, text_of }
 
 with test_tabs
@@ -18,6 +18,25 @@ test "a game outlasts a reload, and a new one has to be confirmed" {
   tab.click("New game")
   tab.click("Start afresh")
   expect figures(tab) == ["1", "£3"]
+}
+
+test "a reload forgets the way that was chosen" {
+  tab = open_game(game_of(ten_pounders(2), ways: [:parsons_path]))
+  tab.press("2")
+  expect text_of(tab, "#terms-walk") == "7 miles today"
+  tab.reload()
+  expect text_of(tab, "#terms-walk") == "Choose a way"
+}
+
+test "a reload forgets the ticks, so Deliver goes back to the sorest" {
+  tab = open_game(near_saltby(geese_of([(160, 0), (144, 80), (176, 0)]), day: 4))
+  for name in ["Agnes", "Clover"] { tab.click("Select {name}") }
+
+  expect text_of(tab, "#terms-deliver") == "The 2 you ticked, for 15s 9d and the pledge."
+  tab.reload()
+  expect tab.count(css(".books input:checked")) == 0
+  expect text_of(tab, "#terms-deliver")
+    == "The 2 sorest that are heavy enough, for 15s and the pledge."
 }
 
 test "a save whose ledger doesn't balance isn't believed" {

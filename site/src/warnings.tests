@@ -90,6 +90,27 @@ test "Walk asks before a way that doesn't lead to the inn, and a no keeps the wa
   expect tab.is_visible("Day 2 of 42") and text_of(tab, ".bargains strong") == "The Swan, Otterford"
 }
 
+test "one question has both reasons for which a walk would lose bargains, and both are then told" {
+  bargains = [two_for(:swan), two_for(:feathers)]
+  tab = open_game(game_of(ten_pounders(6), bargains: bargains, ways: [:fen_causeway], day: 12))
+  choose(tab, "Lane to Otterford")
+  tab.click("Walk")
+  expect question(tab)
+    == "This loses the Feathers' bargain, since this way doesn't lead to Quilling."
+      + " This loses the Swan's bargain, since time would run out."
+
+  tab.click("Walk anyway")
+  expect tab.count(css("dialog")) == 0 and tab.count(css(".toast")) == 2
+  for news in [
+    "The Swan's bargain was lost, since the geese weren't delivered by day 12.",
+    "The Feathers' bargain was lost, since the flock took a way that doesn't lead to Quilling.",
+  ] {
+    expect text_of(tab, ".toast").contains(news)
+  }
+
+  expect tab.is_visible("Day 13 of 42") and figures(tab)[1] == "£1"
+}
+
 test "in a field on a bargain's last day, each deed asks, and none does once it's lost" {
   set_time_limit(120s)
   tab = open_game(

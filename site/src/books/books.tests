@@ -1,5 +1,5 @@
 import test_tabs { BrowserTab, css, open_tab }
-import ../helpers/games { three_greys, a_score_of_greys, game_of, game_with }
+import ../helpers/games { a_score_of_greys, game_of, game_with, three_greys }
 import ../helpers/page { cells, choose, figures, open_game, text_of }
 import ../rules/goose { Goose }
 import ../rules/order { Order }

@@ -1,5 +1,7 @@
 import test_tabs { BrowserTab, css, open_tab }
-import ../helpers/games { game_of, near_saltby, sound_geese, three_at_saltby, two_for }
+import ../helpers/games {
+  game_of, near_saltby, sound_geese, ten_pounders, three_at_saltby, two_for,
+}
 import ../helpers/page { cells, figures, open_game, question, saved_text, text_of }
 import ../rules/goose { Goose }
 
@@ -54,6 +56,26 @@ test "with nothing ticked, the question names the sorest that will do, and the m
   // The button has gone, and the keys still work.
   tab.press("r")
   expect tab.is_visible("Day 2 of 42")
+}
+
+test "delivering the whole flock says that it ends the drove, and the reckoning has the bargain" {
+  tab = open_game(
+    game_of(
+      ten_pounders(2),
+      bargains: [two_for(:wheatsheaf, base_price: 10)],
+      ways: [:long_drift, :wold_road, :ridge_road],
+      day: 20,
+    )
+  )
+  tab.click("Deliver")
+  expect question(tab)
+    == "The Wheatsheaf gives £1 for Agnes and Barnaby, at 1s a lb, and returns your pledge of 2s."
+      + " This ends the year's drove."
+
+  tab.click("Hand them over")
+  expect tab.is_visible("Go home for the winter") and figures(tab)[1] == "£2 2s"
+  expect text_of(tab, ".bargains")
+    == "The Wheatsheaf's bargain was kept, and the pledge of 2s came back."
 }
 
 test "Deliver says why it can't be done outside the town, or with too few that are heavy enough" {

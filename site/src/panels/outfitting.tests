@@ -38,6 +38,17 @@ test "a thin purse gets a warning, and an overdrawn one can't buy" {
   expect tab.is_disabled("Buy 20 geese")
 }
 
+test "two shillings buy one Fen Grey, but not its shoes" {
+  tab = open_game(at_home_with(24))
+  expect ["Fen Greys", "Saddlebacks", "Great Whites"].map(pen => tab.value(pen)) == ["0", "0", "0"]
+  expect bill(tab) == "A drove needs at least one goose."
+  tab.click("One Fen Grey more")
+  expect bill(tab) == "That comes to 2s 2d, which is 2d more than you have."
+  for label in ["Shoe them in tar and sand", "Buy 1 goose"] { tab.click(label) }
+
+  expect figures(tab)[..3] == ["1", "0d", "1"]
+}
+
 test "the bill follows a count as it's typed, and one click or tap buys that" {
   set_time_limit(120s)
   is_by_touch = each(false, true)
@@ -123,7 +134,7 @@ test "however an order is made, the page shows it at once, and one press buys ju
 test "a typed count is kept to what makes sense" {
   tab = open_tab("/")
   for (typed, kept) in [
-    ("geese", "0"), ("500", "68"), ("-3", "0"), ("", "0"), ("07", "7"), ("0", "0"),
+    ("geese", "0"), ("500", "68"), ("1,000", "0"), ("-3", "0"), ("", "0"), ("07", "7"), ("0", "0"),
   ] {
     tab.type("Fen Greys", typed)
     tab.press("tab")
@@ -189,6 +200,15 @@ test "the offers show their terms, and none is chosen at first" {
   expect tab.count(css(".inn-offer :checked")) == 0
 }
 
+test "each offer wants two geese for every whole pound, and a shilling for each" {
+  set_time_limit(120s)
+  (purse, wanted) = each((2 * 240 - 1, 2), (2 * 240, 4), (5 * 240 - 1, 8), (5 * 240, 10))
+  tab = open_game(at_home_with(purse))
+  expect tab.texts(css(".inn-offer small")).map(terms => terms.starts_with("{wanted} geese of "))
+    == [true, true, true]
+  expect tab.texts(css(".inn-offer span")) == List.filled(3, "Pledge {wanted}s")
+}
+
 test "neither a reload nor another flock alters an offer, even before the game's first move" {
   tab = open_tab("/")
   if each(false, true) {
@@ -239,6 +259,20 @@ test "bargains that no route can keep are refused, until one is given up" {
   choose(tab, "The Feathers, Quilling")
   tab.click("Buy 16 geese")
   expect figures(tab)[1] == "6s 4d"
+}
+
+test "the bill names all three towns that no route passes, and then prices the two that one does" {
+  tab = open_game(game_offering([:swan, :feathers, :wheatsheaf]))
+  for inn in ["The Swan, Otterford", "The Feathers, Quilling", "The Wheatsheaf, Sheafley"] {
+    choose(tab, inn)
+  }
+
+  expect bill(tab) == "No route passes all of Otterford, Quilling and Sheafley."
+  expect tab.is_disabled("Buy 16 geese")
+  choose(tab, "The Feathers, Quilling")
+  expect bill(tab)
+    == "That comes to £2 19s 8d, and leaves only 4d. Tolls, tar and grazing may take 12s."
+  expect tab.is_enabled("Buy 16 geese")
 }
 
 test "the right edge of a pen's + adds a bird of that breed, in any window" {

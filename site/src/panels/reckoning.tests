@@ -1,8 +1,9 @@
 import test_tabs { BrowserTab, css, open_tab }
 import ../helpers/games {
-  a_score_of_greys, game_of, one_goose, sold_up_early, sound_geese, three_at_saltby, two_for,
+  a_score_of_greys, at_home_with, game_of, one_goose, sold_up_early, sound_geese, ten_pounders,
+  three_at_saltby, two_for,
 }
-import ../helpers/page { cells, choose, figures, open_game, records, text_of, walk_to }
+import ../helpers/page { cells, choose, figures, open_game, records, saved_game, text_of, walk_to }
 import ../rules/country { Way }
 import ../rules/goose { Goose }
 
@@ -58,6 +59,23 @@ test "twenty-five pounds win the farm" {
   expect tab.is_visible("You made the price of a farm in 1 year!")
 }
 
+// The higgler's 1s 10d makes £24 18s 2d up to just £25.
+test "a farm that's won stays won, though the purse falls below its price" {
+  set_time_limit(120s)
+  triumph = "You made the price of a farm in 1 year!"
+  tab = open_game(one_goose(pence: 25 * 240 - 22))
+  for label in ["Sell for 1s 10d", "Sell"] { tab.click(label) }
+
+  expect tab.is_visible("Sold up early") and tab.is_visible(triumph)
+  for label in ["Go home for the winter", "Go home", "Buy 80 geese"] { tab.click(label) }
+
+  tab.click(css(".book thead [type=checkbox]"))
+  for label in ["Sell 80 geese", "Sell"] { tab.click(label) }
+
+  expect figures(tab)[0] == "2" and saved_game(tab).purse() < 25 * 240
+  expect tab.is_visible("Sold up early") and tab.is_visible(triumph)
+}
+
 test "a flock that never leaves is sold at home when the six weeks are up" {
   set_time_limit(120s)
   tab = open_game(game_of(two_riders))
@@ -67,6 +85,15 @@ test "a flock that never leaves is sold at home when the six weeks are up" {
     == "You ended 93 miles short of Aldminster. The village higgler took the flock."
   expect text_of(tab, ".accounts dd") == "£1 4s | −4s | 3s 11d | £1 3s 11d"
   expect text_of(tab, ".balance dt") == "Purse now, down 1d"
+}
+
+test "Rest asks nothing on the last day, and a town's poulterer takes the flock" {
+  tab = open_game(game_of(ten_pounders(2), ways: [:fen_causeway], day: 42))
+  tab.click("Rest")
+  expect tab.count(css("dialog")) == 0 and tab.is_visible("Too late for the fair")
+  expect text_of(tab, ".news")
+    == "You ended 76 miles short of Aldminster. The town poulterer took the flock."
+  expect figures(tab)[1] == "£1 5s 4d"
 }
 
 test "selling the last goose for less than another costs is ruin" {
@@ -79,6 +106,11 @@ test "selling the last goose for less than another costs is ruin" {
   tab.click("Go home")
   tab.click("Begin again")
   expect figures(tab) == ["1", "£3"]
+}
+
+test "a drover who's a penny short of the cheapest bird is ruined" {
+  tab = open_game(at_home_with(23))
+  expect tab.is_visible("With 1s 11d in your purse, nobody in Sedge End will sell you a bird.")
 }
 
 test "next year's map shows the field that was stripped" {
