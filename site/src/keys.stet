@@ -1,7 +1,7 @@
 // The keyboard's shortcuts, which do just what the road's buttons would.
 import widgets/shortcuts { Command }
 import ./panels/offers { Deed, offers }
-import ./panels/road { take_offer }
+import ./questions
 import ./session
 
 pub type Shortcut = deed(Deed) | cart_the_sorest | choose(position: Int)
@@ -28,9 +28,11 @@ pub fn press(event: KeyEvent) {
   shortcut = @listener.press(event, commands) else return
   match shortcut {
     :deed(deed) => for offer in offers(drove, session.way_ahead) {
-      if offer.deed == deed { take_offer(offer) }
+      if offer.deed == deed { questions.do_deed(offer) }
     }
-    :cart_the_sorest => if drove.flock.could_load_better() { session.take_step(:cart_the_sorest) }
+    :cart_the_sorest => if drove.flock.could_load_better() {
+      session.make_move(:on_the_road(:cart_the_sorest))
+    }
     :choose(position) => if drove.open_ways().get(position) is some(way) { session.choose(way) }
   }
 }

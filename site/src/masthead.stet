@@ -1,5 +1,6 @@
 // The title, and the figures that a drover keeps in mind.
 import ./help { Help }
+import ./questions { ask_to_start_afresh }
 import ./rules/measures { money, weight }
 import ./session
 
@@ -31,16 +32,4 @@ pub view Masthead() {
 
 view Figure(label: Str, value: Str) {
   <div><dt>{label}</dt><dd>{value}</dd></div>
-}
-
-fn ask_to_start_afresh() {
-  is_sure = await session.confirm(
-    "Start a new game?",
-    detail: "Your purse, your flock and all that the fields remember will be gone.",
-    accept: "Start afresh",
-    decline: "Carry on",
-    is_destructive: true,
-  )
-
-  if is_sure { session.start_afresh(session.game) }
 }

@@ -5,11 +5,10 @@ import widgets/dialog
 import widgets/toasts
 import ./prose { ending_of_bargain }
 import ./rules/country { Way }
-import ./rules/drove { Drove, Step }
+import ./rules/drove { Drove }
 import ./rules/game { Game, Move }
 import ./rules/inns { Terms }
 import ./rules/order { Order, suggested_order }
-import ./rules/payment { Charge }
 
 const save_key = "geese-to-market"
 
@@ -68,6 +67,18 @@ pub fn tick(take birds: List<Int>) { @ticked = birds }
 
 pub fn change_order(changed: Order) { @own_order = changed }
 
+// Every control on the page makes its move here. Returns whether the move was accepted.
+pub fn make_move(move: Move) -> ignorable Bool {
+  were_open = @drove?.open_bargains() else []
+  if not play(move) { return false }
+
+  tell_of_losses(were_open)
+  has_walked = move is :on_the_road(:walk(_)) | :pay_with_goose(:toll(_))
+  if has_walked or move is :set_out(_) | :go_home { forget_choices() }
+  if has_walked { march() }
+  true
+}
+
 // Another tab may have saved a move that this one hasn't heard of yet. The player chose by what was
 // on the screen, so no other game is played on.
 fn play(move: Move) -> Bool {
@@ -106,31 +117,6 @@ pub fn confirm(
   is_agreed
 }
 
-pub fn set_out() {
-  if play(:set_out(@order)) { forget_choices() }
-}
-
-pub fn go_home() {
-  if play(:go_home) { forget_choices() }
-}
-
-// Returns whether the step was taken.
-pub fn take_step(step: Step) -> ignorable Bool { play_on_the_road(:on_the_road(step)) }
-
-pub fn pay_with_goose(charge: Charge) { _ = play_on_the_road(:pay_with_goose(charge)) }
-
-fn play_on_the_road(move: Move) -> Bool {
-  were_open = @drove?.open_bargains() else []
-  if not play(move) { return false }
-  tell_of_losses(were_open)
-  if move is :on_the_road(:walk(_)) | :pay_with_goose(:toll(_)) {
-    forget_choices()
-    march()
-  }
-
-  true
-}
-
 // On a phone, the list of bargains may be out of sight.
 fn tell_of_losses(were_open: [Terms]) {
   for bargain in @drove?.bargains else [] {
@@ -141,8 +127,6 @@ fn tell_of_losses(were_open: [Terms]) {
     }
   }
 }
-
-pub fn let_boy_load_cart(is_allowed: Bool) { _ = play(:let_boy_load_cart(is_allowed)) }
 
 // The day's walk has already happened. This only keeps legs moving while the scenery slides by.
 pub action march() {

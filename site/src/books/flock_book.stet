@@ -9,7 +9,7 @@ import ../rules/drove { Drove }
 import ../rules/flock { Bird, Flock }
 import ../rules/goose { Feet }
 import ../rules/measures { money, weight }
-import ../selling { ask_to_sell }
+import ../questions { ask_to_sell }
 import ../session
 
 data BirdRow {
@@ -116,10 +116,7 @@ pub view FlockBook(drove: Drove) {
         "As they stand, the fair would give {money(@rows.sum(row => row.worth else 0))} for them."
       </p>
       if not @ticked.is_empty() {
-        <button
-          class="small"
-          on.click={if await ask_to_sell(drove, @ticked) { @table.clear_selection() }}
-        >
+        <button class="small" on.click={if await ask_to_sell(@ticked) { @table.clear_selection() }}>
           "Sell {geese(@ticked.size)}"
         </button>
       }
@@ -164,7 +161,9 @@ view SeatButton(flock: Flock, id: Int) {
     class="small"
     aria-label="{words} {goose_name(id)}"
     disabled={bird.is_walking() and flock.riding() >= flock.cart.seats}
-    on.click={session.take_step(if bird.is_riding() { :set_down(id) } else { :lift(id) })}
+    on.click={session.make_move(
+      :on_the_road(if bird.is_riding() { :set_down(id) } else { :lift(id) })
+    )}
   >
     {words}
   </button>

@@ -4,7 +4,7 @@ import ../prose { geese, the_inn }
 import ../rules/drove { Drove, Objection }
 import ../rules/inns { Terms }
 import ../rules/measures { money, weight }
-import ../selling { ask_to_deliver, takings }
+import ../questions { ask_to_deliver, takings }
 import ../session
 
 // The open bargains lie along one route, so only the first of them can be delivered next.
@@ -25,7 +25,7 @@ view Delivery(drove: Drove, terms: Terms) {
       class.primary={@objection is none}
       aria-describedby="terms-deliver"
       aria-disabled={@objection is not none}
-      on.click={if @objection is none { await ask_to_deliver(drove, terms, @birds) }}
+      on.click={if @objection is none { await ask_to_deliver(terms, @birds) }}
     >
       "Deliver"
     </button>

@@ -1,5 +1,6 @@
 import random
 import ../helpers/games { drove_in, game_of }
+import ../rules/drove { Step }
 import ../rules/goose { Goose, Ounces }
 import ../rules/payment { pay_with_goose }
 
@@ -35,12 +36,12 @@ test "a deed is offered just when the rules accept it, and on true terms" (seed:
 
     before = copy drove
     drove.take_step(step) catch _ {
-      expect offer.step is none
+      expect offer.move is not some(:on_the_road(_))
       continue
     }
 
-    expect offer.charge is none
-    expect offer.step == step and offer.terms == true_terms(offer.deed, before, drove)
+    expect offer.move == Move.on_the_road(step)
+      and offer.terms == true_terms(offer.deed, before, drove)
   }
 }
 
@@ -52,30 +53,32 @@ test "a goose is named just when the rules would take one, and it's the one that
     offer = offers(drove, way)[if charge is :grazing { 1 } else { 0 }]
     entries = drove.flock.ledger.entries.size
     pay_with_goose(edit drove, charge, false) catch _ {
-      expect offer.charge is none and not offer.terms.starts_with("Pay with")
-      drove.take_step(offer.step else :rest)
+      expect offer.move is not some(:pay_with_goose(_)) and not offer.terms.starts_with("Pay with")
+      drove.take_step(if offer.move is some(:on_the_road(step)) { step } else { :rest })
       continue
     }
 
     :sale(sale) = drove.flock.ledger.entries[entries].item else panic("no goose was sold")
-    expect offer == Offer { deed: offer.deed, terms: "Pay with {goose_name(sale.bird)}", charge }
+    expect offer.move == Move.pay_with_goose(charge)
+    expect offer.terms == "Pay with {goose_name(sale.bird)}"
   }
 }
 
 test "the last penny is enough for a toll, for tar or for a day's grazing" {
-  expect walking(twenty_greys(128, 12), Way.fen_causeway).step is not none
-  expect shoeing(twenty_greys(128, 40)).step is not none
+  expect walking(twenty_greys(128, 12), Way.fen_causeway).move
+    == Move.on_the_road(:walk(:fen_causeway))
+  expect shoeing(twenty_greys(128, 40)).move == Move.on_the_road(:shoe)
 
   var drove = twenty_greys(128, 10)
   drove.walk(:parsons_path)
-  expect grazing(drove).step is not none
+  expect grazing(drove).move == Move.on_the_road(:graze)
 }
 
 test "grazing stops, and says why, when the birds are full or the field is bare" {
   for (ounces, reason) in [(190, "Fully fattened"), (100, "Picked clean")] {
     var drove = twenty_greys(ounces, 1000)
     drove.walk(:parsons_path)
-    while grazing(drove).step is some(step) { drove.take_step(step) }
+    while grazing(drove).move is some(:on_the_road(step)) { drove.take_step(step) }
 
     expect grazing(drove).terms == reason and not drove.is_over()
   }

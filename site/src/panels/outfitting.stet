@@ -49,7 +49,7 @@ pub view Outfitting(purse: Int) {
       </p>
       <button
         class="primary"
-        on.click={session.set_out()}
+        on.click={session.make_move(:set_out(session.order))}
         disabled={@order.geese.is_empty() or @left < 0 or @snag is not none}
       >
         "Buy {geese(@order.geese.size)}"

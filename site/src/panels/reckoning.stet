@@ -1,6 +1,7 @@
 // The end of a year: what the flock fetched, where the money went, and how near the farm is.
 import ../names { goose_name }
 import ../prose { geese }
+import ../questions { ask_to_go_home }
 import ../rules/country { Buyer }
 import ../rules/drove { Drove }
 import ../rules/game { price_of_a_farm }
@@ -24,18 +25,6 @@ pub view Reckoning(drove: Drove) {
       "Go home for the winter"
     </button>
   </div>
-}
-
-fn ask_to_go_home() {
-  is_agreed = await session.confirm(
-    "Go home for the winter?",
-    detail: "This year's reckoning, ledger and diary won't be kept. Only a line in the book of years will be left.",
-    accept: "Go home",
-    decline: "Stay",
-    is_destructive: true,
-  )
-
-  if is_agreed { session.go_home() }
 }
 
 // A headline, and the story below it.

@@ -1,13 +1,12 @@
 // The day's decision: which way to go, and whether to walk, graze, rest or shoe.
 import ../prose { account_of, way_title }
-import ../rules/drove { Drove, Step }
-import ../selling
+import ../questions
+import ../rules/drove { Drove }
 import ../session
-import ../warnings { warnings_of_loss }
 import ./bargains { Bargains }
 import ./calendar { Calendar }
 import ./delivery { NextDelivery }
-import ./offers { Deed, Offer, offers }
+import ./offers { Offer, offers }
 import ./straggler { Straggler }
 import ./ways { Crossroads, WayAhead }
 
@@ -33,7 +32,7 @@ pub view Road(drove: Drove) {
     if drove.trail.way() is some(way) {
       <WayAhead drove={drove} way={way}/>
     } else {
-      <Crossroads drove={drove}/>
+      <Crossroads game={session.game}/>
     }
     <div class="offers">
       for offer in offers(drove, session.way_ahead) { <OfferButton offer={offer}/> }
@@ -44,28 +43,6 @@ pub view Road(drove: Drove) {
   </div>
 }
 
-// A deed's button and its key both do this.
-pub fn take_offer(offer: Offer) {
-  if offer.step is some(step) { step_or_ask(offer.deed, step) }
-  if offer.charge is some(charge) { selling.ask_to_pay(charge) }
-}
-
-// A step is taken at once, unless it would lose a bargain.
-action step_or_ask(deed: Deed, step: Step) {
-  skip if running
-
-  lost = session.game.bargains_lost_by(:on_the_road(step))
-  is_agreed = lost.is_empty()
-    or await session.confirm(
-      "{deed.title} today?",
-      detail: warnings_of_loss(lost).join(" "),
-      accept: "{deed.title} anyway",
-      decline: "Not yet",
-    )
-
-  if is_agreed { session.take_step(step) }
-}
-
 // A button that's unavailable can still hold the focus, so a keyboard doesn't lose its place when
 // the flock arrives somewhere.
 view OfferButton(offer: Offer) {
@@ -73,8 +50,8 @@ view OfferButton(offer: Offer) {
     class.primary={offer.deed == :walk}
     aria-label={offer.deed.title}
     aria-describedby="terms-{offer.deed.name}"
-    aria-disabled={offer.step is none and offer.charge is none}
-    on.click={take_offer(offer)}
+    aria-disabled={offer.move is none}
+    on.click={questions.do_deed(offer)}
   >
     <strong>{offer.deed.title}</strong>
     <small id="terms-{offer.deed.name}">{offer.terms}</small>

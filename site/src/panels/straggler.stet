@@ -4,7 +4,7 @@ import ../rules/drove { Drove }
 import ../rules/flock { Flock }
 import ../rules/measures { miles, money, weight }
 import ../scene/party { GooseFigure }
-import ../selling { ask_to_sell }
+import ../questions { ask_to_sell }
 import ../session
 
 pub view Straggler(drove: Drove) {
@@ -18,7 +18,7 @@ pub view Straggler(drove: Drove) {
         <strong>"{goose_name(id)} sets the pace"</strong>
         <small class.loss={goose.feet() is :sore | :lame}>{condition(id, drove)}</small>
       </p>
-      <button class="small" on.click={await ask_to_sell(drove, [id])}>
+      <button class="small" on.click={await ask_to_sell([id])}>
         "Sell for {money(goose.worth(drove.trail.buyer().rate()))}"
       </button>
     } else {
@@ -48,7 +48,7 @@ view CartLoad(flock: Flock) {
     <button
       class="small"
       disabled={not flock.could_load_better()}
-      on.click={session.take_step(:cart_the_sorest)}
+      on.click={session.make_move(:on_the_road(:cart_the_sorest))}
     >
       "Cart the sorest"
     </button>
@@ -57,7 +57,7 @@ view CartLoad(flock: Flock) {
         type="checkbox"
         role="switch"
         checked={session.game.boy_loads_cart}
-        on.change={session.let_boy_load_cart(checked)}
+        on.change={session.make_move(:let_boy_load_cart(checked))}
       />
       "Have the boy do it daily"
     </label>

@@ -3,12 +3,15 @@ import ../prose { bargains_of, days, way_title }
 import ../rules/country { Way }
 import ../rules/drove { Drove }
 import ../rules/fields { Field, farm_on }
+import ../rules/game { Game }
 import ../rules/measures { miles, money, weight }
 import ../rules/payment { payment_for }
 import ../session
 import ./gauge { Gauge }
 
-pub view Crossroads(drove: Drove) {
+pub view Crossroads(game: Game) {
+  :away(drove) = game.stage else return
+
   <div class="choices ways" role="radiogroup" aria-label="Way to take">
     for way in drove.open_ways() {
       missed = drove.inns_missed_by(way)
@@ -21,7 +24,7 @@ pub view Crossroads(drove: Drove) {
         />
         <strong>{way_title(way)}</strong>
         <small>"{miles(way.length())}, {drove.going(way).title} today"</small>
-        <small>"{days(days_from_the_gate(drove, way))} at today's pace"</small>
+        <small>"{days(days_from_the_gate(game, way))} at today's pace"</small>
         <small>{attraction(drove, way)}</small>
         if not missed.is_empty() { <small class="loss">"Loses {bargains_of(missed)}"</small> }
       </label>
@@ -31,8 +34,9 @@ pub view Crossroads(drove: Drove) {
 
 // A goose that pays the toll doesn't set off with the others, and the boy may fill its seat. So
 // that day is tried, to see how far they'd go.
-fn days_from_the_gate(drove: Drove, way: Way) -> Int {
-  after = session.game.drove_after(:pay_with_goose(:toll(way))) else return drove.days_on(way)
+fn days_from_the_gate(game: Game, way: Way) -> Int {
+  :away(drove) = game.stage else panic("a drover at home is at no gate")
+  after = game.drove_after(:pay_with_goose(:toll(way))) else return drove.days_on(way)
   way.length().ceil_div(way.length() - after.trail.to_go)
 }
 
