@@ -1,6 +1,6 @@
 // The keyboard's shortcuts, which do just what the road's buttons would.
 import widgets/shortcuts { Command }
-import ./panels/offers { Deed, offers }
+import ./panels/deeds { Deed, deed_buttons }
 import ./questions
 import ./session
 
@@ -27,8 +27,8 @@ pub fn press(event: KeyEvent) {
 
   shortcut = @listener.press(event, commands) else return
   match shortcut {
-    :deed(deed) => for offer in offers(drove, session.way_ahead) {
-      if offer.deed == deed { questions.do_deed(offer) }
+    :deed(deed) => for button in deed_buttons(drove, session.way_ahead) {
+      if button.deed == deed { questions.do_deed(button) }
     }
     :cart_the_sorest => if drove.flock.could_load_better() {
       session.make_move(:on_the_road(:cart_the_sorest))

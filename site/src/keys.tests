@@ -24,7 +24,7 @@ test "a number chooses a way just if the place has that many" {
   tab = open_game(game_of(ten_pounders(2), ways: [:parsons_path]))
   tab.press("3")
   expect tab.count(css(".ways input")) == 2 and tab.count(css(".ways :checked")) == 0
-  expect text_of(tab, "#terms-walk") == "Choose a way"
+  expect text_of(tab, "#caption-walk") == "Choose a way"
   tab.press("2")
   expect text_of(tab, ".ways :checked + strong") == "Turnpike to Otterford"
 }

@@ -13,7 +13,7 @@ with test_tabs
 test "Walk asks for the lightest goose, and a yes sells it, pays the toll and walks" {
   set_time_limit(120s)
   tab = open_at_the_gate(sixteen_at_home())
-  expect tab.is_visible("Toll 10d") and text_of(tab, "#terms-walk") == "Pay with Barnaby"
+  expect tab.is_visible("Toll 10d") and text_of(tab, "#caption-walk") == "Pay with Barnaby"
   if each(true, false) { tab.click("Walk") } else { tab.press("w") }
   expect tab.is_visible("Pay the toll with Barnaby?")
   expect question(tab)
@@ -32,7 +32,7 @@ test "Walk asks for the lightest goose, and a yes sells it, pays the toll and wa
   // The keys still work, and the way that was chosen isn't carried past Saltby.
   while not tab.is_visible("At Saltby") { tab.press("w") }
 
-  expect text_of(tab, "#terms-walk") == "Choose a way"
+  expect text_of(tab, "#caption-walk") == "Choose a way"
 }
 
 // Agnes is 10 lb 12 oz after the walk, and a cottager gives 1s 6d for her.
@@ -64,7 +64,7 @@ test "only a drover who's short of coin is asked" {
 test "Graze asks for the lightest goose, and a yes sells it, pays the fee and grazes" {
   set_time_limit(120s)
   tab = open_game(eleven_in_the_field())
-  expect text_of(tab, "#terms-graze") == "Pay with Keziah"
+  expect text_of(tab, "#caption-graze") == "Pay with Keziah"
   if each(true, false) { tab.click("Graze") } else { tab.press("g") }
   expect tab.is_visible("Pay the grazing fee with Keziah?")
   expect question(tab)
@@ -96,7 +96,7 @@ test "a rider may be taken, and a tick makes no difference" {
 test "the last goose isn't asked for, and nor is one for tar" {
   set_time_limit(120s)
   (one, four) = (ten_pounders(1), ten_pounders(4))
-  (game, deed, terms) = each(
+  (game, deed, caption) = each(
     (game_of(one, pence: 0), "Walk", "Can't pay 1d"),
     (in_parsons_piece(one), "Graze", "Can't pay 1d"),
     (game_of(four, ways: [:fen_causeway], pence: 0), "Shoe", "Can't pay 8d"),
@@ -104,7 +104,7 @@ test "the last goose isn't asked for, and nor is one for tar" {
 
   tab = open_game(game)
   if deed == "Walk" { choose(tab, "Turnpike to Saltby") }
-  expect text_of(tab, "#terms-{deed.lower_ascii()}") == terms and tab.is_disabled(deed)
+  expect text_of(tab, "#caption-{deed.lower_ascii()}") == caption and tab.is_disabled(deed)
   before = saved_text(tab)
   tab.press_in(deed, "enter")
   tab.press(deed.lower_ascii().first_bytes(1))

@@ -1,7 +1,7 @@
 // Every question that comes between a control and a move. Each takes its figures and its warnings
 // from the session's game, which is the one that a yes is played on.
 import ./names { goose_name }
-import ./panels/offers { Deed, Offer }
+import ./panels/deeds { Deed, DeedButton }
 import ./prose { geese, listed, the_inn }
 import ./rules/country { Buyer }
 import ./rules/drove { Drove }
@@ -13,14 +13,14 @@ import ./session
 import ./warnings { warnings_of_loss, warnings_of_parting }
 
 // A deed's button and its key both do this.
-pub action do_deed(offer: Offer) {
+pub action do_deed(button: DeedButton) {
   skip if running
 
-  move = offer.move else return
+  move = button.move else return
   if move is :pay_with_goose(charge) {
     await ask_to_pay(charge)
   } else {
-    await ask_if_it_loses(offer.deed, move)
+    await ask_if_it_loses(button.deed, move)
   }
 }
 

@@ -88,7 +88,7 @@ fn play(move: Move) -> Bool {
   is_allowed
 }
 
-// The page only offers moves that are allowed, so a refusal means that another tab got in first.
+// A control only makes a move that's allowed, so a refusal means that another tab got in first.
 fn refuse() { toasts.show("That can't be done any more.", kind: :warning) }
 
 // Asks about the game as it stands. A yes is refused if the game has changed meanwhile.

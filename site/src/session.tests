@@ -23,19 +23,19 @@ test "a game outlasts a reload, and a new one has to be confirmed" {
 test "a reload forgets the way that was chosen" {
   tab = open_game(game_of(ten_pounders(2), ways: [:parsons_path]))
   tab.press("2")
-  expect text_of(tab, "#terms-walk") == "7 miles today"
+  expect text_of(tab, "#caption-walk") == "7 miles today"
   tab.reload()
-  expect text_of(tab, "#terms-walk") == "Choose a way"
+  expect text_of(tab, "#caption-walk") == "Choose a way"
 }
 
 test "a reload forgets the ticks, so Deliver goes back to the sorest" {
   tab = open_game(near_saltby(geese_of([(160, 0), (144, 80), (176, 0)]), day: 4))
   for name in ["Agnes", "Clover"] { tab.click("Select {name}") }
 
-  expect text_of(tab, "#terms-deliver") == "The 2 you ticked, for 15s 9d and the pledge."
+  expect text_of(tab, "#caption-deliver") == "The 2 you ticked, for 15s 9d and the pledge."
   tab.reload()
   expect tab.count(css(".books input:checked")) == 0
-  expect text_of(tab, "#terms-deliver")
+  expect text_of(tab, "#caption-deliver")
     == "The 2 sorest that are heavy enough, for 15s and the pledge."
 }
 

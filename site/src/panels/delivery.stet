@@ -23,13 +23,13 @@ view Delivery(drove: Drove, terms: Terms) {
   <div class="delivery">
     <button
       class.primary={@objection is none}
-      aria-describedby="terms-deliver"
+      aria-describedby="caption-deliver"
       aria-disabled={@objection is not none}
       on.click={if @objection is none { await ask_to_deliver(terms, @birds) }}
     >
       "Deliver"
     </button>
-    <small id="terms-deliver">
+    <small id="caption-deliver">
       if @objection is some(objection) {
         {explain(objection, terms, @birds.size, @is_own_choice)}
       } else {
@@ -40,14 +40,13 @@ view Delivery(drove: Drove, terms: Terms) {
   </div>
 }
 
-fn explain(objection: Objection, terms: Terms, offered: Int, is_own_choice: Bool) -> Text {
+fn explain(objection: Objection, terms: Terms, count: Int, is_own_choice: Bool) -> Text {
   least = weight(terms.inn.least_ounces())
   match objection {
     :not_in_town => "Only at {the_inn(terms.inn)}, in {terms.inn.town.title}."
     :wrong_number if is_own_choice =>
-      "The inn wants just {geese(terms.geese)}, and you've ticked {offered} in the flock book."
-    :wrong_number =>
-      "The inn wants {geese(terms.geese)} of {least} or more, and you have {offered}."
+      "The inn wants just {geese(terms.geese)}, and you've ticked {count} in the flock book."
+    :wrong_number => "The inn wants {geese(terms.geese)} of {least} or more, and you have {count}."
     :too_light(id) => "You've ticked {goose_name(id)}, who is under {least}."
   }
 }

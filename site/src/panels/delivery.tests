@@ -17,13 +17,13 @@ test "the ticked birds are delivered only if they're just what the inn wants" {
     ("Barnaby", "The inn wants just 2 geese, and you've ticked 3 in the flock book."),
   ] {
     tab.click("Select {name}")
-    expect text_of(tab, "#terms-deliver") == reason and tab.is_disabled("Deliver")
+    expect text_of(tab, "#caption-deliver") == reason and tab.is_disabled("Deliver")
     tab.press_in("Deliver", "enter")
     expect tab.count(css("dialog")) == 0 and saved_text(tab) == before
   }
 
   tab.click("Select Clover")
-  expect text_of(tab, "#terms-deliver") == "The 2 you ticked, for 15s 8d and the pledge."
+  expect text_of(tab, "#caption-deliver") == "The 2 you ticked, for 15s 8d and the pledge."
   for label in ["Deliver", "Hand them over"] { tab.click(label) }
 
   expect figures(tab)[..5] == ["1", "£1 17s 8d", "1", "0", "2"]
@@ -86,7 +86,7 @@ test "Deliver says why it can't be done outside the town, or with too few that a
   )
 
   tab = open_game(near_saltby(geese, to_go: to_go))
-  expect text_of(tab, "#terms-deliver") == reason and tab.is_disabled("Deliver")
+  expect text_of(tab, "#caption-deliver") == reason and tab.is_disabled("Deliver")
 }
 
 test "three bargains fit a phone, with Deliver just below the day's other buttons" {

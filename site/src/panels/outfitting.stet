@@ -96,14 +96,18 @@ fn count_in(typed: Str) -> Int {
 }
 
 // What's been typed in a pen's box, and the count that it gave the order.
-data Entry { text: Text, count: Int }
+data Typing { text: Text, count: Int }
 
 view Pen(breed: Breed) {
-  var entry: Entry? = none
+  var typing: Typing? = none
   live count: Int = session.order.count(breed)
 
-  // An entry stays as it was typed until it's finished, or something else changes the count.
-  live shown = if @entry is some(entry) and entry.count == @count { entry.text } else { "{@count}" }
+  // The text stays as it was typed until it's finished, or something else changes the count.
+  live shown = if @typing is some(typing) and typing.count == @count {
+    typing.text
+  } else {
+    "{@count}"
+  }
 
   fn set_count(wanted: Int) {
     var changed = copy session.order
@@ -113,7 +117,7 @@ view Pen(breed: Breed) {
 
   fn enter(text: Text) {
     set_count(count_in(text))
-    @entry = Entry { text, count: @count }
+    @typing = Typing { text, count: @count }
   }
 
   <div class="choice pen">
@@ -140,7 +144,7 @@ view Pen(breed: Breed) {
         aria-label="{breed.title}s"
         value={@shown}
         on.input={enter(value)}
-        on.change={@entry = none}
+        on.change={@typing = none}
       />
       <button
         type="button"

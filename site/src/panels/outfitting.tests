@@ -83,7 +83,7 @@ test "the first press of Buy counts, after typing a full flock down" {
 }
 
 // What a player might type in a pen, and how many birds that asks for.
-const entries: List<(Text, Int)> = [
+const typings: List<(Text, Int)> = [
   ("", 0), ("geese", 0), ("1.5", 0), ("7x", 0), ("-3", 0), ("0", 0), ("3", 3), ("07", 7),
   (" 12 ", 12), ("+9", 9), ("１５", 15), ("41", 41), ("500", 500), ("99999999999999999999", 500),
 ]
@@ -104,7 +104,7 @@ fn fiddle(tab: BrowserTab, edit counts: List<Int>, edit rng: random.Rng) {
       counts[pen] -= 1
     }
     else => {
-      (typed, wanted) = entries[rng.below(entries.size)]
+      (typed, wanted) = typings[rng.below(typings.size)]
       tab.type("{title}s", typed)
       counts[pen] = min(wanted, room)
     }

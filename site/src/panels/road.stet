@@ -6,7 +6,7 @@ import ../session
 import ./bargains { Bargains }
 import ./calendar { Calendar }
 import ./delivery { NextDelivery }
-import ./offers { Offer, offers }
+import ./deeds { deed_buttons }
 import ./straggler { Straggler }
 import ./ways { Crossroads, WayAhead }
 
@@ -34,9 +34,7 @@ pub view Road(drove: Drove) {
     } else {
       <Crossroads game={session.game}/>
     }
-    <div class="offers">
-      for offer in offers(drove, session.way_ahead) { <OfferButton offer={offer}/> }
-    </div>
+    <Deeds drove={drove}/>
     <NextDelivery drove={drove}/>
     <Bargains drove={drove}/>
     <Straggler drove={drove}/>
@@ -45,15 +43,19 @@ pub view Road(drove: Drove) {
 
 // A button that's unavailable can still hold the focus, so a keyboard doesn't lose its place when
 // the flock arrives somewhere.
-view OfferButton(offer: Offer) {
-  <button
-    class.primary={offer.deed == :walk}
-    aria-label={offer.deed.title}
-    aria-describedby="terms-{offer.deed.name}"
-    aria-disabled={offer.move is none}
-    on.click={questions.do_deed(offer)}
-  >
-    <strong>{offer.deed.title}</strong>
-    <small id="terms-{offer.deed.name}">{offer.terms}</small>
-  </button>
+view Deeds(drove: Drove) {
+  <div class="deeds">
+    for button in deed_buttons(drove, session.way_ahead) {
+      <button
+        class.primary={button.deed == :walk}
+        aria-label={button.deed.title}
+        aria-describedby="caption-{button.deed.name}"
+        aria-disabled={button.move is none}
+        on.click={questions.do_deed(button)}
+      >
+        <strong>{button.deed.title}</strong>
+        <small id="caption-{button.deed.name}">{button.caption}</small>
+      </button>
+    }
+  </div>
 }

@@ -19,12 +19,12 @@ test "the flock goes nowhere until a way is chosen, and then as far as the butto
     "3 days at today's pace",
     "Toll 1s",
   ]
-  expect text_of(tab, ".offers small")
+  expect text_of(tab, ".deeds small")
     == "Choose a way | Only in fields | A day to mend | Freshly shod"
   expect tab.is_disabled("Walk")
 
   choose(tab, "Turnpike to Saltby")
-  expect text_of(tab, "#terms-walk") == "7 miles today"
+  expect text_of(tab, "#caption-walk") == "7 miles today"
   tab.click("Walk")
   expect text_of(tab, ".news") == "Walked 7 miles, at Agnes's pace."
   expect tab.is_visible("12 miles to Saltby") and figures(tab)[1] == "15s 8d"
@@ -35,7 +35,7 @@ test "arriving in a town asks for a new way, and offers fresh tar" {
   tab = open_game(a_score_of_greys())
   walk_to(tab, "Turnpike to Saltby")
   expect tab.is_visible("At Saltby") and tab.is_disabled("Walk")
-  expect text_of(tab, "#terms-shoe") == "Tar for 3s 4d"
+  expect text_of(tab, "#caption-shoe") == "Tar for 3s 4d"
   tab.click("Shoe")
   expect figures(tab)[1] == "12s 4d" and tab.is_disabled("Shoe")
 }
@@ -44,7 +44,7 @@ test "grazing thins the field, with a warning before the day that would harm it"
   tab = open_game(a_score_of_greys())
   choose(tab, "Fields to Thorney")
   tab.click("Walk")
-  expect text_of(tab, "#terms-graze") == "+13 lb 12 oz for 10d"
+  expect text_of(tab, "#caption-graze") == "+13 lb 12 oz for 10d"
 
   // Of 1,400 ounces, each bird takes 11, 10 and 8, and another 7 would pass the half.
   for _ in 0..2 { tab.click("Graze") }
@@ -60,9 +60,9 @@ test "grazing thins the field, with a warning before the day that would harm it"
 test "an empty purse closes the turnpike and the grazing, but not the way" {
   tab = open_game(game_with(Order { geese: List.filled(30, Breed.grey), is_shod: false }))
   choose(tab, "Turnpike to Saltby")
-  expect text_of(tab, "#terms-walk") == "Can't pay 1s 6d" and tab.is_disabled("Walk")
-  expect text_of(tab, "#terms-shoe") == "Can't pay 5s"
+  expect text_of(tab, "#caption-walk") == "Can't pay 1s 6d" and tab.is_disabled("Walk")
+  expect text_of(tab, "#caption-shoe") == "Can't pay 5s"
   choose(tab, "Fields to Thorney")
   tab.click("Walk")
-  expect text_of(tab, "#terms-graze") == "Can't pay 1s 3d"
+  expect text_of(tab, "#caption-graze") == "Can't pay 1s 3d"
 }

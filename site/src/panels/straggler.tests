@@ -12,11 +12,11 @@ test "carting and then selling the stragglers each lengthen the day's walk" {
   // Barnaby can walk 1¾ miles, and Dorcas 3½.
   expect text_of(tab, ".straggler p > *")
     == "Barnaby sets the pace | 10 lb, lame, barefoot. Costs you 1¾ miles a day."
-  expect text_of(tab, "#terms-walk") == "1¾ miles today"
+  expect text_of(tab, "#caption-walk") == "1¾ miles today"
 
   tab.click("Cart the sorest")
   expect tab.is_disabled("Cart the sorest") and tab.is_visible("2 of 2 seats")
-  expect text_of(tab, "#terms-walk") == "4½ miles today"
+  expect text_of(tab, "#caption-walk") == "4½ miles today"
   expect text_of(tab, ".name-tag") == "Clover" and tab.count(css(".scene .riding")) == 2
 
   for label in ["Sell for 1s 10d", "Sell"] { tab.click(label) }
@@ -32,15 +32,15 @@ test "a straggler isn't blamed for miles that another bird would lose anyway" {
   tab = open_game(game_of(List.filled(2, Goose { breed: :grey, ounces: 160, soreness: 50 })))
   choose(tab, "Turnpike to Saltby")
   expect text_of(tab, ".straggler small") == "10 lb, sore, barefoot. Another is as slow."
-  expect text_of(tab, "#terms-walk") == "4½ miles today"
+  expect text_of(tab, "#caption-walk") == "4½ miles today"
   tab.click("Sell for 1s 10d")
   tab.click("Sell")
-  expect text_of(tab, "#terms-walk") == "4½ miles today"
+  expect text_of(tab, "#caption-walk") == "4½ miles today"
 }
 
-fn quarters_on_offer(tab: BrowserTab) -> Int {
-  terms = List.filled_by(40, quarters => "{miles(quarters)} today")
-  terms.find(text_of(tab, "#terms-walk")) else panic("no walk is on offer")
+fn quarters_today(tab: BrowserTab) -> Int {
+  captions = List.filled_by(40, quarters => "{miles(quarters)} today")
+  captions.find(text_of(tab, "#caption-walk")) else panic("Walk's caption has no miles")
 }
 
 test "selling a straggler wins back just the miles that it was said to cost" {
@@ -51,10 +51,10 @@ test "selling a straggler wins back just the miles that it was said to cost" {
   tab = open_game(game_of(geese))
   choose(tab, way)
   for _ in 1..geese.size {
-    (words, before) = (text_of(tab, ".straggler small"), quarters_on_offer(tab))
+    (words, before) = (text_of(tab, ".straggler small"), quarters_today(tab))
     tab.click("Sell for 1s 10d")
     tab.click("Sell")
-    gain = quarters_on_offer(tab) - before
+    gain = quarters_today(tab) - before
     expect words.cut_text("Costs you ").1 == if gain > 0 { "{miles(gain)} a day." } else { none }
   }
 }

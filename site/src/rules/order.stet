@@ -26,14 +26,14 @@ pub fn Order.set_count(edit self, breed: Breed, count: Int) {
 
 pub fn Order.shoeing_price(self) -> Int { @geese.size * shoeing_a_goose }
 
-pub fn Order.price(self) -> Int { @flock_price() + @pledges() }
+pub fn Order.price(self) -> Int { @flock_price() + @pledge_money() }
 
 pub fn Order.flock_price(self) -> Int {
   shoeing = if @is_shod { @shoeing_price() } else { 0 }
   @geese.sum(breed => breed.price) + @cart.hire + shoeing
 }
 
-pub fn Order.pledges(self) -> Int { @bargains.sum(terms => terms.pledge()) }
+pub fn Order.pledge_money(self) -> Int { @bargains.sum(terms => terms.pledge()) }
 pub fn Order.geese_promised(self) -> Int { @bargains.sum(terms => terms.geese) }
 
 // No way leads back, so one route passes all the towns if, of any two, one leads to the other.

@@ -12,7 +12,7 @@ fn twenty_greys(ounces: Ounces, pence: Size, seed: u32 = 1) -> Drove {
 fn total_ounces(drove: Drove) -> Int { drove.flock.birds.sum(bird => bird.goose.ounces) }
 
 // What the button should have said, going by what then happened.
-fn true_terms(deed: Deed, before: Drove, after: Drove) -> Text {
+fn true_caption(deed: Deed, before: Drove, after: Drove) -> Text {
   paid = -(after.flock.ledger.entries.get(before.flock.ledger.entries.size)?.pence else 0)
   match deed {
     :walk => "{miles(after.trail.traveled() - before.trail.traveled())} today"
@@ -22,12 +22,12 @@ fn true_terms(deed: Deed, before: Drove, after: Drove) -> Text {
   }
 }
 
-test "a deed is offered just when the rules accept it, and on true terms" (seed: u32, pence: u8) {
+test "a deed has a step just when the rules accept it, and a true caption" (seed: u32, pence: u8) {
   var drove = twenty_greys(170, pence, seed: seed), rng = random.new(seed)
   while not drove.is_over() {
     way = drove.trail.way() else rng.choice(drove.open_ways()) else panic("no way on")
-    offer = offers(drove, way)[max(0, rng.between(-2, 3))]
-    step: Step = match offer.deed {
+    button = deed_buttons(drove, way)[max(0, rng.between(-2, 3))]
+    step: Step = match button.deed {
       :walk => :walk(way)
       :graze => :graze
       :rest => :rest
@@ -36,12 +36,12 @@ test "a deed is offered just when the rules accept it, and on true terms" (seed:
 
     before = copy drove
     drove.take_step(step) catch _ {
-      expect offer.move is not some(:on_the_road(_))
+      expect button.move is not some(:on_the_road(_))
       continue
     }
 
-    expect offer.move == Move.on_the_road(step)
-      and offer.terms == true_terms(offer.deed, before, drove)
+    expect button.move == Move.on_the_road(step)
+      and button.caption == true_caption(button.deed, before, drove)
   }
 }
 
@@ -50,17 +50,18 @@ test "a goose is named just when the rules would take one, and it's the one that
   while not drove.is_over() {
     way = drove.trail.way() else rng.choice(drove.open_ways()) else panic("no way on")
     charge: Charge = if rng.below(2) == 0 { :grazing } else { :toll(way) }
-    offer = offers(drove, way)[if charge is :grazing { 1 } else { 0 }]
+    button = deed_buttons(drove, way)[if charge is :grazing { 1 } else { 0 }]
     entries = drove.flock.ledger.entries.size
     pay_with_goose(edit drove, charge, false) catch _ {
-      expect offer.move is not some(:pay_with_goose(_)) and not offer.terms.starts_with("Pay with")
-      drove.take_step(if offer.move is some(:on_the_road(step)) { step } else { :rest })
+      expect button.move is not some(:pay_with_goose(_))
+        and not button.caption.starts_with("Pay with")
+      drove.take_step(if button.move is some(:on_the_road(step)) { step } else { :rest })
       continue
     }
 
     :sale(sale) = drove.flock.ledger.entries[entries].item else panic("no goose was sold")
-    expect offer.move == Move.pay_with_goose(charge)
-    expect offer.terms == "Pay with {goose_name(sale.bird)}"
+    expect button.move == Move.pay_with_goose(charge)
+    expect button.caption == "Pay with {goose_name(sale.bird)}"
   }
 }
 
@@ -80,6 +81,6 @@ test "grazing stops, and says why, when the birds are full or the field is bare"
     drove.walk(:parsons_path)
     while grazing(drove).move is some(:on_the_road(step)) { drove.take_step(step) }
 
-    expect grazing(drove).terms == reason and not drove.is_over()
+    expect grazing(drove).caption == reason and not drove.is_over()
   }
 }
