@@ -6,8 +6,9 @@ import ./keys
 import ./map/county_map { CountyMap }
 import ./masthead { Masthead }
 import ./panels/outfitting { Outfitting }
-import ./panels/reckoning { Reckoning, Ruin }
+import ./panels/reckoning { Reckoning }
 import ./panels/road { Road }
+import ./panels/ruin { Ruin }
 import ./rules/game { Game }
 import ./scene/scene { Scene, Tableau, tableau_of }
 import ./session

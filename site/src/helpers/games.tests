@@ -90,6 +90,12 @@ pub fn sound_geese(count: Size, breed: Breed = :white) -> List<Goose> {
   List.filled(count, Goose { breed, ounces: 200, tar: 100 })
 }
 
+// Both fit in the trap, where the turnpikes to the fair cost each 35 ounces in this weather.
+pub const two_riders: List<Goose> = [
+  Goose { breed: :grey, ounces: 160 },
+  Goose { breed: :grey, ounces: 184 },
+]
+
 // Agnes is sound, Barnaby lame and Clover tender.
 pub const three_greys: List<Goose> = [
   Goose { breed: :grey, ounces: 128 },

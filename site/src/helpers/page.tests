@@ -64,3 +64,10 @@ pub fn walk_to(tab: BrowserTab, way_title: Str) {
   tab.click("Walk")
   while text_of(tab, ".decisions h2") == way_title { tab.click("Walk") }
 }
+
+pub fn ride_to_the_fair(tab: BrowserTab) {
+  tab.click("Cart the sorest")
+  for town in ["Saltby", "Crowhurst", "Tollerton", "Aldminster"] {
+    walk_to(tab, "Turnpike to {town}")
+  }
+}

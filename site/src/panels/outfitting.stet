@@ -8,7 +8,7 @@ import ../rules/measures { money, weight }
 import ../rules/order { Order, largest_flock }
 import ../scene/party { GooseFigure }
 import ../session
-import ./reckoning { Savings }
+import ./savings { Savings }
 
 pub view Outfitting(purse: Int) {
   live order = session.order

@@ -4,8 +4,6 @@
 .accounts .balance { border-top: 1px solid var(--foreground); border-bottom: 3px double var(--foreground); font-weight: 700; }
 
 .legacy { font-size: 0.93rem; font-style: italic; }
-.rounding, .savings { color: var(--muted-foreground); font-size: 0.93rem; }
-.triumph { padding: 8px 12px; border: 1px solid #cf9f2b; border-radius: var(--radius); background: light-dark(#fbeab4, #46380f); color: var(--foreground); font-size: 1rem; }
+.rounding { color: var(--muted-foreground); font-size: 0.93rem; }
 
 .onward { align-self: start; margin-top: auto; }
-.again { align-self: start; }

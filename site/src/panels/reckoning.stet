@@ -4,12 +4,10 @@ import ../prose { geese }
 import ../questions { ask_to_go_home }
 import ../rules/country { Buyer }
 import ../rules/drove { Drove }
-import ../rules/game { price_of_a_farm }
 import ../rules/ledger { Heading, Ledger }
 import ../rules/measures { miles, money, price_a_pound, weight }
-import ../session
 import ./bargains { Bargains }
-import ./gauge { Gauge }
+import ./savings { Savings }
 
 pub view Reckoning(drove: Drove) {
   live ending = ending_of(drove)
@@ -78,38 +76,4 @@ view Accounts(ledger: Ledger) {
       <dd>{money(ledger.purse)}</dd>
     </div>
   </dl>
-}
-
-pub view Savings() {
-  live purse = session.game.purse()
-
-  <div class="savings">
-    if session.game.year_of_the_farm() is some(year) {
-      <p class="triumph">
-        <strong>"You made the price of a farm in {year.with_noun("year", "years")}!"</strong>
-        " From now on, you drive geese for the love of it."
-      </p>
-    } else {
-      <p>
-        "A farm of your own costs {money(price_of_a_farm)}. You need {money(price_of_a_farm - @purse)} more."
-      </p>
-      <Gauge part={@purse} whole={price_of_a_farm}/>
-    }
-  </div>
-}
-
-pub view Ruin(purse: Int) {
-  <div class="panel">
-    <hgroup>
-      <h2>"Your goose is cooked"</h2>
-      <p>"With {money(purse)} in your purse, nobody in Sedge End will sell you a bird."</p>
-    </hgroup>
-    <button class="primary again" on.click={begin_again()}>"Begin again"</button>
-  </div>
-}
-
-// A drover at home has no ledger or diary to lose, so there's no need to ask.
-fn begin_again() {
-  shown = session.game
-  if shown.stage is :at_home(_) { session.start_afresh(shown) }
 }

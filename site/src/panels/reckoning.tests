@@ -1,26 +1,13 @@
 import test_tabs { BrowserTab, css, open_tab }
 import ../helpers/games {
-  a_score_of_greys, at_home_with, game_of, one_goose, sold_up_early, sound_geese, ten_pounders,
-  three_at_saltby, two_for,
+  a_score_of_greys, game_of, sold_up_early, sound_geese, ten_pounders, three_at_saltby, two_for,
+  two_riders,
 }
-import ../helpers/page { cells, choose, figures, open_game, records, saved_game, text_of, walk_to }
+import ../helpers/page { cells, choose, figures, open_game, records, ride_to_the_fair, text_of }
 import ../rules/country { Way }
 import ../rules/goose { Goose }
 
 with test_tabs
-
-// Both fit in the trap, where the turnpikes to the fair cost each 35 ounces in this weather.
-const two_riders: List<Goose> = [
-  Goose { breed: :grey, ounces: 160 },
-  Goose { breed: :grey, ounces: 184 },
-]
-
-fn ride_to_the_fair(tab: BrowserTab) {
-  tab.click("Cart the sorest")
-  for town in ["Saltby", "Crowhurst", "Tollerton", "Aldminster"] {
-    walk_to(tab, "Turnpike to {town}")
-  }
-}
 
 test "the fair pays by weight, the accounts add up, and the takings start the next year" {
   set_time_limit(120s)
@@ -52,30 +39,6 @@ test "the reckoning says that each bird's price is rounded down" {
   expect cells(tab, 4)[2..] == ["4s 11d", "2s 6d"]
 }
 
-test "twenty-five pounds win the farm" {
-  set_time_limit(120s)
-  tab = open_game(game_of(two_riders, pence: 6000 + 8 - 101))
-  ride_to_the_fair(tab)
-  expect tab.is_visible("You made the price of a farm in 1 year!")
-}
-
-// The higgler's 1s 10d makes £24 18s 2d up to just £25.
-test "a farm that's won stays won, though the purse falls below its price" {
-  set_time_limit(120s)
-  triumph = "You made the price of a farm in 1 year!"
-  tab = open_game(one_goose(pence: 25 * 240 - 22))
-  for label in ["Sell for 1s 10d", "Sell"] { tab.click(label) }
-
-  expect tab.is_visible("Sold up early") and tab.is_visible(triumph)
-  for label in ["Go home for the winter", "Go home", "Buy 80 geese"] { tab.click(label) }
-
-  tab.click(css(".book thead [type=checkbox]"))
-  for label in ["Sell 80 geese", "Sell"] { tab.click(label) }
-
-  expect figures(tab)[0] == "2" and saved_game(tab).purse() < 25 * 240
-  expect tab.is_visible("Sold up early") and tab.is_visible(triumph)
-}
-
 test "a flock that never leaves is sold at home when the six weeks are up" {
   set_time_limit(120s)
   tab = open_game(game_of(two_riders))
@@ -94,23 +57,6 @@ test "Rest asks nothing on the last day, and a town's poulterer takes the flock"
   expect text_of(tab, ".news")
     == "You ended 76 miles short of Aldminster. The town poulterer took the flock."
   expect figures(tab)[1] == "£1 5s 4d"
-}
-
-test "selling the last goose for less than another costs is ruin" {
-  tab = open_game(one_goose(pence: 0))
-  tab.click("Sell for 1s 10d")
-  expect tab.has_text(css("dialog"), "This ends the year's drove.")
-  tab.click("Sell")
-  expect tab.is_visible("Sold up early")
-  tab.click("Go home for the winter")
-  tab.click("Go home")
-  tab.click("Begin again")
-  expect figures(tab) == ["1", "£3"]
-}
-
-test "a drover who's a penny short of the cheapest bird is ruined" {
-  tab = open_game(at_home_with(23))
-  expect tab.is_visible("With 1s 11d in your purse, nobody in Sedge End will sell you a bird.")
 }
 
 test "next year's map shows the field that was stripped" {

@@ -1,0 +1,1 @@
+.again { align-self: start; }
