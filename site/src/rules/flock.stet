@@ -6,6 +6,8 @@ import ./inns { Inn, Terms }
 import ./ledger { Entry, Expense, Ledger, Sale }
 import ./weather { Going }
 
+part lemmas/flock
+
 pub const shoeing_a_goose = 2
 
 // `hire` is in pence, for the whole drove.
@@ -100,13 +102,6 @@ pub spec fn Flock.total_ounces(self) -> Int { @birds.sum(bird => bird.goose.ounc
 
 pub fn Flock.appetite(self, ration: Size) -> Int { @birds.sum(bird => bird.appetite(ration)) }
 
-// As a claim of `appetite`, this would slow the proof of grazing.
-pub proof fn only_the_hungry_eat(flock: Flock, ration: Size) {
-  claim flock.appetite(ration) >= 0
-  claim (flock.appetite(ration) > 0)
-    == (ration > 0 and any bird in flock.birds { bird.is_hungry() })
-}
-
 pub fn Flock.has_in_hand(self, id: Int) -> Bool {
   0 <= id < @birds.size and not @birds[id].is_sold()
 }
@@ -146,25 +141,6 @@ pub spec fn Flock.has_paid(self, pence: Int, earlier: Flock, day: Int) -> Bool {
 }
 
 spec fn Flock.takings(self) -> Int { @birds.sum(bird => bird.takings()) }
-
-pub proof fn selling_one_adds_its_price(earlier: Flock, id: Int, later: Flock, day: Int) {
-  require later.has_paid(0, earlier, day), later.keeps_sales_of(earlier), earlier.has_in_hand(id)
-  require every other, bird in earlier.birds {
-    other == id or later.birds[other].is_sold() == bird.is_sold()
-  }
-
-  claim if later.birds[id].status is :sold(_, pence) {
-    later.ledger.purse == earlier.ledger.purse + pence
-  }
-
-  prove later.takings() == earlier.takings() + later.birds[id].takings()
-}
-
-pub proof fn selling_none_adds_nothing(earlier: Flock, paid: Int, later: Flock, day: Int) {
-  require later.has_paid(paid, earlier, day), later.keeps_sales_of(earlier)
-  require every id, bird in earlier.birds { later.birds[id].is_sold() == bird.is_sold() }
-  claim later.ledger.purse == earlier.ledger.purse - paid
-}
 
 // Birds whose tar is still fresh aren't shod again, or charged for.
 pub fn Flock.needing_shoes(self) -> Size {

@@ -3,6 +3,8 @@ import ./flock { Bird, Cart, Flock, shoeing_a_goose }
 import ./goose { Breed, Goose, hatch }
 import ./inns { Terms }
 
+part lemmas/order
+
 // One drover and a boy can manage four score.
 pub const largest_flock = 80
 
@@ -110,20 +112,6 @@ pub fn Order.fill(self, purse: Size, seed: Int) -> Flock {
   prove bought.needing_shoes() == @geese.size
   if @is_shod { bought.shoe(1) }
   bought
-}
-
-// What the birds of the first few breeds cost.
-spec fn price_of_first(geese: [Breed], breeds: Int) -> Int {
-  geese.sum(breed => if Int(breed) < breeds { breed.price } else { 0 })
-}
-
-proof fn next_breed(geese: [Breed], breed: Breed) {
-  spec count = geese.count(other => other == breed)
-  claim geese.count(other => Int(other) < Int(breed) + 1)
-    == geese.count(other => Int(other) < Int(breed)) + count
-  claim price_of_first(geese, Int(breed) + 1)
-    == price_of_first(geese, Int(breed)) + breed.price * count
-  claim price_of_first(geese, Int(breed) + 1) <= geese.sum(other => other.price)
 }
 
 // A mixed flock that leaves enough for the road, for the player to start from.

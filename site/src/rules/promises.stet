@@ -1,13 +1,15 @@
-// What a step on the road may and must do. Each promise compares the drove before an accepted step
-// with the drove after it.
+// What a step on the road, or a payment with a goose, must do once it's accepted. Each promise
+// compares the drove before it with the drove after it.
 import ./bargain { Bargain }
+import ./country { Way }
 import ./drove { Drove, Step }
 import ./fields { Farm }
 import ./flock { selling_none_adds_nothing, selling_one_adds_its_price }
 import ./inns { Terms }
 import ./payment { Charge, payment_for }
 import ./weather { days_to_fair, going_on }
-import ./country { Way }
+
+part allowed, guarantees, lemmas/promises
 
 pub spec fn are_kept(before: Drove, step: Step, after: Drove) -> Bool {
   opaque
@@ -211,52 +213,6 @@ pub spec fn seats_as_asked(before: Drove, step: Step, after: Drove) -> Bool {
   }
 }
 
-// The steps that have to be accepted. Without this, refusing them all would keep every promise.
-pub spec fn is_allowed(drove: Drove, step: Step) -> Bool {
-  flock = drove.flock
-  price_of(drove, step) <= flock.ledger.purse and match step {
-    :walk(way) => not drove.is_over() and drove.trail.can_take(way)
-    :graze => drove.gleanings() > 0
-    :rest => not drove.is_over()
-    :shoe => drove.trail.has_tar() and flock.needing_shoes() > 0
-    :lift(id) =>
-      flock.has_in_hand(id) and (flock.birds[id].is_riding() or flock.riding() < flock.cart.seats)
-    :set_down(id) => flock.has_in_hand(id)
-    :cart_the_sorest => true
-    :sell(ids) => flock.has_each_in_hand(ids)
-    :deliver(inn, ids) => any bargain in drove.bargains {
-      bargain.terms.inn == inn and bargain.outcome == :open and meets(bargain.terms, drove, ids)
-    }
-  }
-}
-
-// The flock is in the inn's town, and no day has been spent since the last. These are just as many
-// birds as the inn wants, each in hand and none under the least weight.
-spec fn meets(terms: Terms, drove: Drove, ids: [Int]) -> Bool {
-  drove.trail.place() == terms.inn.town
-    and drove.diary.size <= terms.inn.last_day
-    and ids.size == terms.geese
-    and drove.flock.has_each_in_hand(ids)
-    and every id in ids {
-      drove.flock.birds[id].goose.ounces >= terms.inn.least_pounds * 16
-    }
-}
-
-// A goose may pay just when the step lacks nothing but coin, and the lightest one's price makes up
-// what's due for the others. There has to be another, and for grazing, another that would eat.
-pub spec fn may_pay_with_goose(drove: Drove, charge: Charge) -> Bool {
-  (flock, others) = (drove.flock, drove.flock.in_hand() - 1)
-  id = flock.lightest() else return false
-  means = flock.ledger.purse + flock.birds[id].goose.worth(drove.trail.buyer().rate())
-  others > 0 and price_of(drove, charge.step()) > flock.ledger.purse and match charge {
-    :toll(way) => drove.trail.can_take(way) and way.toll(others) <= means
-    :grazing => drove.gleanings() > 0
-      and drove.field() is some(field)
-      and field.fee(others) <= means
-      and any other, bird in flock.birds { other != id and bird.is_hungry() }
-  }
-}
-
 // Paying with a goose keeps every promise of selling the lightest, and then every promise of the
 // step. Only the boy changes a seat meanwhile.
 pub spec fn sells_and_then_steps(
@@ -290,95 +246,4 @@ pub spec fn takes_just_what_was_asked(before: Drove, charge: Charge, after: Drov
         and after.flock.ledger.purse == asked.purse
         and asked.purse == before.flock.ledger.purse + asked.fetches - asked.due
     }
-}
-
-// However empty the purse and however lame the flock, there's always a way to walk on.
-pub proof fn nobody_is_trapped(drove: Drove) {
-  claim drove.is_over() or any way: Way { is_allowed(drove, :walk(way)) }
-}
-
-// The reckoning never has a bargain that's still open, so no pledge is left in doubt.
-pub proof fn every_bargain_ends(drove: Drove) {
-  claim if drove.is_over() {
-    every bargain in drove.bargains { bargain.outcome != :open }
-  }
-}
-
-// This is why the page needn't ask before shoeing the flock or changing a seat.
-pub proof fn chores_lose_no_bargain(before: Drove, step: Step, after: Drove) {
-  require step is :shoe | :lift(_) | :set_down(_) | :cart_the_sorest, are_kept(before, step, after)
-  claim after.bargains == before.bargains
-}
-
-pub proof fn are_kept_by_carting(before: Drove, step: Step, after: Drove) {
-  require step is :lift(_) | :set_down(_) | :cart_the_sorest, after.is_reseating_of(before)
-
-  about are_kept(before, step, after)
-  claim are_kept(before, step, after)
-}
-
-// This is why the boy may reload the cart after any step.
-pub proof fn outlast_reseating(before: Drove, step: Step, after: Drove, reseated: Drove) {
-  require are_kept(before, step, after), reseated.is_reseating_of(after)
-
-  about are_kept(before, step, after), are_kept(before, step, reseated)
-  claim are_kept(before, step, reseated)
-}
-
-// How things stand once one goose of several is sold.
-pub proof fn after_selling_one(before: Drove, id: Int, after: Drove) {
-  require are_kept(before, :sell([id]), after), before.flock.has_in_hand(id)
-
-  spec buyer = before.trail.buyer()
-  spec fetched = before.flock.birds[id].goose.worth(buyer.rate())
-  claim after.trail == before.trail
-    and identical(after.land, before.land)
-    and after.diary.size == before.diary.size
-  claim after.flock.birds.size == before.flock.birds.size
-    and after.flock.birds[id].status == :sold(buyer, fetched)
-  claim every other, bird in before.flock.birds {
-    other == id
-      or (after.flock.birds[other].is_hungry() == bird.is_hungry()
-        and after.flock.birds[other].is_sold() == bird.is_sold())
-  }
-
-  claim after.flock.in_hand() == before.flock.in_hand() - 1
-  claim after.flock.ledger.purse == before.flock.ledger.purse + fetched
-
-  selling_one_adds_its_price(before.flock, id, after.flock, before.diary.size + 1)
-}
-
-// How things stand once a step that was charged for is over, unless it ended the drove.
-pub proof fn after_paying(before: Drove, charge: Charge, after: Drove) {
-  require are_kept(before, charge.step(), after), is_allowed(before, charge.step())
-  require price_of(before, charge.step()) > 0
-  claim after.diary.size == before.diary.size + 1 and after.flock.keeps_sales_of(before.flock)
-  claim if after.diary.size < days_to_fair { after.flock.in_hand() == before.flock.in_hand() }
-  claim if after.diary.size < days_to_fair {
-    after.flock.ledger.purse == before.flock.ledger.purse - price_of(before, charge.step())
-  }
-
-  if after.diary.size < days_to_fair {
-    prove not after.trail.is_at_fair()
-    selling_none_adds_nothing(
-      before.flock,
-      price_of(before, charge.step()),
-      after.flock,
-      after.diary.size,
-    )
-  }
-}
-
-// And after a payment with a goose.
-pub proof fn payments_outlast_reseating(
-  before: Drove,
-  charge: Charge,
-  after: Drove,
-  reseated: Drove,
-) {
-  require sells_and_then_steps(before, charge, true, after), reseated.is_reseating_of(after)
-
-  about sells_and_then_steps(before, charge, true, after),
-    sells_and_then_steps(before, charge, true, reseated)
-  claim sells_and_then_steps(before, charge, true, reseated)
 }
