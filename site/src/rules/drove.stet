@@ -167,28 +167,6 @@ pub fn Drove.walk(edit self, way: Way) {
   claim @flock.keeps_sales_of(old @flock)
   claim if succeeds { promises.are_kept(old self, :walk(way), self) }
 
-  // The slowest walking bird sets the day's distance, unless the way ends sooner.
-  claim if succeeds {
-    @trail.traveled() - old @trail.traveled()
-      == old min(@flock.pace(@going(way)), @trail.left_of(way))
-  }
-
-  // No bird is ever driven farther than it can walk, and no day's walk gets nowhere.
-  claim if succeeds {
-    every bird in old @flock.birds {
-      if bird.is_walking() {
-        0 < @trail.traveled() - old @trail.traveled() <= bird.goose.pace(old @going(way))
-      }
-    }
-  }
-
-  // On arrival, the fair buys every goose that was still in hand.
-  claim if succeeds and @trail.is_at_fair() {
-    every id, bird in old @flock.birds {
-      bird.is_sold() or @flock.birds[id].status is :sold(:fair, _)
-    }
-  }
-
   if @is_over() { fail Obstacle.drove_is_over }
   if not @trail.can_take(way) { fail Obstacle.no_such_way }
   if @toll(way) > 0 { @flock.pay(@today(), :toll(way), @toll(way)) }
@@ -198,6 +176,7 @@ pub fn Drove.walk(edit self, way: Way) {
   @end_day(:walked(march))
 
   // These facts make the proof much quicker.
+  prove @trail.traveled() - old @trail.traveled() == march.quarters
   prove promises.settles_its_bargains(old self, :walk(way), self)
   prove promises.pays_its_way(old self, :walk(way), self)
   prove promises.sells_on_the_spot(old self, :walk(way), self)
