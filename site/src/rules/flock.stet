@@ -106,6 +106,11 @@ pub fn Flock.has_in_hand(self, id: Int) -> Bool {
   0 <= id < @birds.size and not @birds[id].is_sold()
 }
 
+// In the order that they were bought.
+fn Flock.ids_in_hand(self) -> List<Int> {
+  List.filled_by(@birds.size, id => id).filter(id => @has_in_hand(id))
+}
+
 // Each of these birds is in hand, and none is named twice.
 pub spec fn Flock.has_each_in_hand(self, ids: [Int]) -> Bool {
   every index, id in ids { @has_in_hand(id) and not ids[..index].has(id) }
@@ -236,8 +241,7 @@ pub fn Flock.heavy_enough_for(self, inn: Inn) -> List<Int> {
     result.has(id) == (@has_in_hand(id) and @birds[id].goose.ounces >= inn.least_pounds * 16)
   }
 
-  ids = List.filled_by(@birds.size, id => id)
-  ids.filter(id => @has_in_hand(id) and @birds[id].goose.ounces >= inn.least_ounces())
+  @ids_in_hand().filter(id => @birds[id].goose.ounces >= inn.least_ounces())
 }
 
 // The birds to offer if the drover hasn't chosen, which are too few if too few are heavy enough.
@@ -314,7 +318,7 @@ pub fn Flock.cart_the_sorest(edit self) {
   claim succeeds
   claim @is_reseating_of(old self)
 
-  var ids = List.filled_by(@birds.size, id => id).filter(id => @has_in_hand(id))
+  var ids = @ids_in_hand()
   for id in ids { @set_down(id) }
 
   prove @riding() == 0
@@ -360,8 +364,7 @@ pub fn Flock.lightest(self) -> Int? {
     }
   }
 
-  ids = List.filled_by(@birds.size, id => id).filter(id => @has_in_hand(id))
-  ids.min_by(id => (@birds[id].goose.ounces, -@birds[id].goose.soreness))
+  @ids_in_hand().min_by(id => (@birds[id].goose.ounces, -@birds[id].goose.soreness))
 }
 
 // The quarter miles that the flock can cover in a day.
