@@ -6,6 +6,26 @@ import ./helpers/page { choose, figures, open_game, text_of, walk_to }
 
 with test_tabs
 
+// README.md shows these words and figures, so change the two together.
+test "the first day goes as the README says, whatever the year's luck" {
+  set_time_limit(240s)
+  tab = open_tab("/")
+  for _ in 0..20 {
+    expect text_of(tab, ".bill p") == "That comes to £2 7s 8d, and leaves 12s 4d for the road."
+    tab.click("Buy 16 geese")
+    expect tab.is_visible("At Sedge End") and tab.count(css(".ways .choice")) == 3
+    choose(tab, "Turnpike to Saltby")
+    expect tab.is_visible("Toll 10d") and text_of(tab, "#caption-walk") == "7 miles today"
+    tab.click("Walk")
+    expect text_of(tab, ".news") == "Walked 7 miles, at Agnes's pace."
+    expect tab.is_visible("Day 2 of 42") and tab.is_visible("12 miles to Saltby")
+    expect figures(tab)[1] == "11s 6d"
+
+    // Each new game draws another seed.
+    for label in ["New game", "Start afresh"] { tab.click(label) }
+  }
+}
+
 test "the largest flock can be driven all the way to the fair" {
   set_time_limit(480s)
   tab = open_game(at_home_with(4800))
